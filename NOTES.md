@@ -1,0 +1,20 @@
+# Notes
+
+## Open questions about the spec
+- **May a filler go anywhere among the parent's children, or only beside the paste?** Anywhere, since
+  a rule such as `body | header body footer` can't take a header otherwise. The nearest place wins.
+- **May an insertion wrap, split or leave the nodes that are already there?** No. The spec only speaks
+  of adding siblings and containers, so new containers hold just pasted nodes and fillers, and a
+  block that's pasted into the middle of a paragraph is refused.
+- **May a kind that needs the user's content be invented as a container?** No. The spec only forbids it
+  as filler, but a link with no address is as wrong around a node as it is beside one.
+- **Is a pasted node mended if its own children break the rules?** No, it's refused.
+
+## Rules that must always hold
+1. A tree passes the check exactly when every node's children follow that node's rule.
+2. An accepted insertion leaves the whole tree valid.
+3. An insertion never loses, repeats or reorders what I had or what I pasted.
+4. A kind that needs content from me is never made up.
+5. My paste is wrapped in the fewest containers that will work.
+6. My paste is only refused if nothing would make it fit, and I'm told where and what was expected.
+7. The kinds that are listed for a position are exactly those that I can insert there.

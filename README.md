@@ -1,0 +1,4 @@
+# allowed
+
+Checks a tree's ordered children against content rules, says what may be inserted at any position,
+and finds the wrappers or fillers that make an insertion legal.
