@@ -1,0 +1,102 @@
+// Content rules, and how a list of kinds is matched against one.
+//
+// Matching works by partial derivatives: after each child, what the rule still asks for is itself a
+// rule, called a remainder. A count is just lowered by one, so a large count costs no memory.
+
+// Says which kinds a node's children may have, and in what order. Build one with the functions
+// below. The parts are Frozen so that a remainder shares them with its rule.
+pub type Rule<K: Key + Copy + Owned> =
+  | no_children
+  | child(K)
+  | pair(Frozen<Rule<K>>, Frozen<Rule<K>>)
+  | alternatives(Frozen<List<Rule<K>>>)
+  | counted(Frozen<Rule<K>>, Int, Int?)
+
+// Allows no children.
+pub fn Rule.empty() -> Rule<K> { :no_children }
+
+// Allows exactly one child, of this kind.
+pub fn Rule.one(take kind: K) -> Rule<K> { :child(kind) }
+
+// Allows exactly one child, of any of these kinds.
+pub fn Rule.one_of(kinds: [K]) -> Rule<K> { Rule.choice(kinds.map(kind => Rule.one(kind))) }
+
+// Allows what any one of the options allows.
+pub fn Rule.choice(take options: List<Rule<K>>) -> Rule<K> { :alternatives(Frozen.of(options)) }
+
+// Allows each of the parts in turn.
+pub fn Rule.sequence(parts: [Rule<K>]) -> Rule<K> {
+  var whole = Rule<K>.empty()
+  for part in reverse parts { whole = part.then(whole) }
+  whole
+}
+
+// Allows this rule and then the next.
+pub fn Rule.then(take self, take next: Rule<K>) -> Rule<K> {
+  if self is :no_children { return next }
+  if next is :no_children { return self }
+  :pair(Frozen.of(self), Frozen.of(next))
+}
+
+// Allows this rule from `least` to `most` times. If `most` is none, there's no upper limit.
+pub fn Rule.repeat(take self, least: Int, most: Int?) -> Rule<K> {
+  :counted(Frozen.of(self), least, most)
+}
+
+pub fn Rule.optional(take self) -> Rule<K> { @repeat(0, 1) }
+pub fn Rule.zero_or_more(take self) -> Rule<K> { @repeat(0, none) }
+pub fn Rule.one_or_more(take self) -> Rule<K> { @repeat(1, none) }
+pub fn Rule.exactly(take self, count: Int) -> Rule<K> { @repeat(count, count) }
+
+// Whether children of these kinds, in this order, follow the rule.
+pub fn Rule.allows(self, kinds: [K]) -> Bool {
+  var progress = Progress<K>.start(self)
+  for kind in kinds { progress = progress.after(kind) }
+  progress.may_end()
+}
+
+// Whether the rule allows there to be no more children.
+internal fn Rule.may_end(self) -> Bool {
+  match self {
+    :no_children => true
+    :child(_) => false
+    :pair(first, second) => first.may_end() and second.may_end()
+    :alternatives(options) => options.any(option => option.may_end())
+    :counted(body, least, _) => least <= 0 or body.may_end()
+  }
+}
+
+// Returns the rules for what may follow a first child of this kind. There are none if the children
+// can't start with it, and several if it can be read in several ways.
+internal fn Rule.remainders(self, kind: K) -> List<Rule<K>> {
+  match self {
+    :no_children => []
+    :child(wanted) => if wanted == kind { [:no_children] } else { [] }
+    :pair(first, second) => {
+      within_first = first.remainders(kind).map(rest => rest.then(second.value))
+      if first.may_end() { within_first + second.remainders(kind) } else { within_first }
+    }
+    :alternatives(options) => options.flat_map(option => option.remainders(kind))
+    :counted(body, least, most) => {
+      if most is some(limit) and limit <= 0 { return [] }
+      again: Rule<K> = :counted(body, max(least, 1) - 1, most.map(limit => limit - 1))
+      body.remainders(kind).map(rest => rest.then(again))
+    }
+  }
+}
+
+// How far a list of children has got through a rule: a remainder for each way of reading them.
+internal type Progress<K: Key + Copy + Owned> { remainders: List<Rule<K>> }
+
+internal fn Progress.start(take rule: Rule<K>) -> Progress<K> { Progress { remainders: [rule] } }
+
+internal fn Progress.after(self, kind: K) -> Progress<K> {
+  var remainders = List<Rule<K>>()
+  for rule in @remainders {
+    for rest in take rule.remainders(kind) { remainders.push_unique(rest) }
+  }
+
+  Progress { remainders }
+}
+
+internal fn Progress.may_end(self) -> Bool { @remainders.any(rule => rule.may_end()) }
