@@ -85,6 +85,26 @@ internal fn Rule.remainders(self, kind: K) -> List<Rule<K>> {
   }
 }
 
+// Whether this rule allows all that the other does, because they differ only in that its counts are
+// looser. That's how a rule's remainders differ, and it doesn't look for other reasons.
+internal fn Rule.covers(self, other: Rule<K>) -> Bool {
+  match self {
+    :pair(first, second) => other is :pair(other_first, other_second)
+      and first.covers(other_first)
+      and second.covers(other_second)
+    :counted(body, least, most) => {
+      :counted(other_body, other_least, other_most) = other else return false
+      least <= other_least and is_as_high(most, other_most) and body == other_body
+    }
+    else => self == other
+  }
+}
+
+fn is_as_high(most: Int?, other: Int?) -> Bool {
+  limit = most else return true
+  other is some(other_limit) and limit >= other_limit
+}
+
 // How far a list of children has got through a rule: a remainder for each way of reading them.
 internal type Progress<K: Key + Copy + Owned> { remainders: List<Rule<K>> }
 
@@ -93,10 +113,18 @@ internal fn Progress.start(take rule: Rule<K>) -> Progress<K> { Progress { remai
 internal fn Progress.after(self, kind: K) -> Progress<K> {
   var remainders = List<Rule<K>>()
   for rule in @remainders {
-    for rest in take rule.remainders(kind) { remainders.push_unique(rest) }
+    for rest in take rule.remainders(kind) { add_unless_covered(edit remainders, rest) }
   }
 
   Progress { remainders }
 }
 
 internal fn Progress.may_end(self) -> Bool { @remainders.any(rule => rule.may_end()) }
+
+// Without this, a rule such as "up to 1,000 runs of paragraphs" would keep a remainder for each
+// number of runs that the paragraphs so far could make.
+fn add_unless_covered<K: Key + Copy + Owned>(edit rules: List<Rule<K>>, take rule: Rule<K>) {
+  if rules.any(kept => kept.covers(rule)) { return }
+  rules.retain(kept => not rule.covers(kept))
+  rules.push(rule)
+}
