@@ -4,5 +4,9 @@
 pub module
 
 import ./core/rules
+import ./core/schemas
 
 pub type Rule<K: Key + Copy + Owned> = rules.Rule<K>
+pub type Definition<K: Key + Copy + Owned> = schemas.Definition<K>
+pub type Schema<K: Key + Copy + Owned> = schemas.Schema<K>
+pub type SchemaError<K: Key + Copy + Owned> = schemas.SchemaError<K>

@@ -1,0 +1,72 @@
+// A schema gives each of the user's kinds a rule for its children.
+
+import ./rules { Rule }
+
+pub data Definition<K: Key + Copy + Owned> {
+  kind: K,
+  children: Rule<K> = :no_children,
+  // Set this if a node needs something that only the user can give, such as its text or a
+  // picture's address. Such a node is never invented.
+  needs_content: Bool = false,
+}
+
+// Why a schema was refused. Each case names a kind.
+pub type SchemaError<K: Key + Copy + Owned> =
+  | defined_twice(K)
+  // A rule names this kind, and nothing defines it.
+  | undefined(K)
+  // This kind's rule has a count that's negative, or a least count that's above its most.
+  | bad_count(K)
+  // This kind's rule has a choice with no options.
+  | empty_choice(K)
+
+SchemaError<K: Key + Copy + Owned + Shown> is Shown {
+  fn text(self) -> Text {
+    match self {
+      :defined_twice(kind) => "{kind} is defined twice"
+      :undefined(kind) => "a rule names {kind}, which isn't defined"
+      :bad_count(kind) => "the rule for {kind} has a count that's negative or out of order"
+      :empty_choice(kind) => "the rule for {kind} has a choice with no options"
+    }
+  }
+}
+
+pub type Schema<K: Key + Copy + Owned> { definitions: Map<K, Definition<K>> }
+
+// Lists of kinds come back in the order of these definitions.
+pub fn Schema.new(definitions: [Definition<K>]) -> Schema<K> fails SchemaError<K> {
+  var by_kind = Map<K, Definition<K>>()
+  for definition in definitions {
+    if by_kind.has(definition.kind) { fail :defined_twice(definition.kind) }
+    by_kind[definition.kind] = definition
+  }
+
+  for definition in definitions { check_rule(definition.children, definition.kind, by_kind) }
+  Schema { definitions: by_kind }
+}
+
+fn check_rule<K: Key + Copy + Owned>(rule: Rule<K>, owner: K, defined: Map<K, Definition<K>>)
+    fails SchemaError<K> {
+  match rule {
+    :no_children => {}
+    :child(kind) => if not defined.has(kind) { fail :undefined(kind) }
+    :pair(first, second) => {
+      check_rule(first.value, owner, defined)
+      check_rule(second.value, owner, defined)
+    }
+    :alternatives(options) => {
+      if options.is_empty() { fail :empty_choice(owner) }
+      for option in options.value { check_rule(option, owner, defined) }
+    }
+    :counted(body, least, most) => {
+      if least < 0 or (most is some(limit) and limit < least) { fail :bad_count(owner) }
+      check_rule(body.value, owner, defined)
+    }
+  }
+}
+
+// Returns every kind, in the order that they were defined.
+pub fn Schema.kinds(self) -> List<K> { @definitions.keys() }
+
+// Returns none for a kind that isn't defined.
+pub fn Schema.definition(self, kind: K) -> read Definition<K>? { @definitions.get(kind) }
