@@ -5,8 +5,11 @@ pub module
 
 import ./core/rules
 import ./core/schemas
+import ./core/trees
 
 pub type Rule<K: Key + Copy + Owned> = rules.Rule<K>
 pub type Definition<K: Key + Copy + Owned> = schemas.Definition<K>
 pub type Schema<K: Key + Copy + Owned> = schemas.Schema<K>
 pub type SchemaError<K: Key + Copy + Owned> = schemas.SchemaError<K>
+pub type Node<K: Key + Copy + Owned, C: Owned> = trees.Node<K, C>
+pub type Mismatch<K: Key + Copy + Owned> = schemas.Mismatch<K>

@@ -128,3 +128,6 @@ fn add_unless_covered<K: Key + Copy + Owned>(edit rules: List<Rule<K>>, take rul
   rules.retain(kept => not rule.covers(kept))
   rules.push(rule)
 }
+
+// Whether no reading of the children so far follows the rule.
+internal fn Progress.is_stuck(self) -> Bool { @remainders.is_empty() }

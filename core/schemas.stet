@@ -1,6 +1,9 @@
 // A schema gives each of the user's kinds a rule for its children.
 
-import ./rules { Rule }
+part checking
+
+import ./rules { Progress, Rule }
+import ./trees { Node }
 
 pub data Definition<K: Key + Copy + Owned> {
   kind: K,

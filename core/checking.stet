@@ -1,0 +1,77 @@
+// Checks a tree against a schema.
+
+part of schemas
+
+// A place where a tree breaks a rule.
+pub data Mismatch<K: Key + Copy + Owned> {
+  // The node that doesn't fit, or where the missing one would be.
+  path: List<Int>,
+  // That node's kind, or none if the children end too soon.
+  found: K?,
+  // The kinds that could come there. There are none if the children have to end.
+  expected: List<K>,
+}
+
+Mismatch<K: Key + Copy + Owned + Shown> is Shown {
+  fn text(self) -> Text {
+    names = @expected.map(kind => "{kind}")
+    expected = if names.is_empty() { "no more children" } else { names.join(" or ") }
+    found = @found.map(kind => "{kind}") else "nothing"
+    "at {@path}, expected {expected} but found {found}"
+  }
+}
+
+// A node that's waiting to be checked. It's child number `index` of a node whose path has
+// `parent_depth` steps.
+type Visit<K: Key + Copy + Owned, C: Owned> {
+  node: read Node<K, C>,
+  parent_depth: Size,
+  index: Size,
+}
+
+// Fails at the first mismatch, looking at a node's children before anything inside them. The root
+// may be of any kind that's defined, so this checks fragments as well as documents.
+pub fn Schema.check<K: Key + Copy + Owned, C: Owned>(self, tree: Node<K, C>) fails Mismatch<K> {
+  // This is a loop so that a pasted tree can't overflow the stack, however deep it is.
+  var path = List<Int>(), pending = List<Visit<K, C>>()
+  var node: read Node<K, C> = tree
+  loop {
+    @check_children(node, path)
+    for index, child in reverse node.children {
+      pending.push(Visit { node: child, parent_depth: path.size, index })
+    }
+
+    visit = pending.pop() else return
+    node = visit.node
+    path.truncate(visit.parent_depth)
+    path.push(visit.index)
+  }
+}
+
+// Checks one node's own children, and nothing inside them.
+fn Schema.check_children<K: Key + Copy + Owned, C: Owned>(self, node: Node<K, C>, path: [Int])
+    fails Mismatch<K> {
+  definition = @definition(node.kind)
+    else fail Mismatch { path, found: node.kind, expected: @kinds() }
+  var progress = Progress<K>.start(definition.children)
+  for index, child in node.children {
+    next = progress.after(child.kind)
+    if next.is_stuck() {
+      fail Mismatch { path: path + [index], found: child.kind, expected: @next_kinds(progress) }
+    }
+
+    progress = next
+  }
+
+  if not progress.may_end() {
+    fail Mismatch {
+      path: path + [node.children.size],
+      found: none,
+      expected: @next_kinds(progress),
+    }
+  }
+}
+
+fn Schema.next_kinds(self, progress: Progress<K>) -> List<K> {
+  @kinds().filter(kind => not progress.after(kind).is_stuck())
+}
