@@ -13,3 +13,4 @@ pub type Schema<K: Key + Copy + Owned> = schemas.Schema<K>
 pub type SchemaError<K: Key + Copy + Owned> = schemas.SchemaError<K>
 pub type Node<K: Key + Copy + Owned, C: Owned> = trees.Node<K, C>
 pub type Mismatch<K: Key + Copy + Owned> = schemas.Mismatch<K>
+pub type NoSuchPosition = schemas.NoSuchPosition

@@ -49,11 +49,7 @@ pub fn Rule.one_or_more(take self) -> Rule<K> { @repeat(1, none) }
 pub fn Rule.exactly(take self, count: Int) -> Rule<K> { @repeat(count, count) }
 
 // Whether children of these kinds, in this order, follow the rule.
-pub fn Rule.allows(self, kinds: [K]) -> Bool {
-  var progress = Progress<K>.start(self)
-  for kind in kinds { progress = progress.after(kind) }
-  progress.may_end()
-}
+pub fn Rule.allows(self, kinds: [K]) -> Bool { Progress<K>.start(self).after_all(kinds).may_end() }
 
 // Whether the rule allows there to be no more children.
 internal fn Rule.may_end(self) -> Bool {
@@ -117,6 +113,12 @@ internal fn Progress.after(self, kind: K) -> Progress<K> {
   }
 
   Progress { remainders }
+}
+
+internal fn Progress.after_all(self, kinds: [K]) -> Progress<K> {
+  var progress = self
+  for kind in kinds { progress = progress.after(kind) }
+  progress
 }
 
 internal fn Progress.may_end(self) -> Bool { @remainders.any(rule => rule.may_end()) }

@@ -1,6 +1,6 @@
 // A schema gives each of the user's kinds a rule for its children.
 
-part checking
+part checking, positions
 
 import ./rules { Progress, Rule }
 import ./trees { Node }

@@ -1,0 +1,38 @@
+// A position is a gap between children. It's written as the path that a node would have if it were
+// inserted there, so its last index may equal the number of children.
+
+part of schemas
+
+pub data NoSuchPosition { position: List<Int> }
+
+NoSuchPosition is Shown {
+  fn text(self) -> Text { "the tree has no position {@position}" }
+}
+
+// What surrounds a position: its parent's kind, and the kinds of the children on each side.
+internal data Gap<K: Key + Copy + Owned> { parent: K, before: List<K>, after: List<K> }
+
+fn gap_at<K: Key + Copy + Owned, C: Owned>(tree: Node<K, C>, position: [Int]) -> Gap<K>
+    fails NoSuchPosition {
+  index = position.last() else fail NoSuchPosition { position }
+  parent = tree.at(position[..position.size - 1]) else fail NoSuchPosition { position }
+  if not 0 <= index <= parent.children.size { fail NoSuchPosition { position } }
+  Gap {
+    parent: parent.kind,
+    before: parent.children[..index].map(child => child.kind),
+    after: parent.children[index..].map(child => child.kind),
+  }
+}
+
+// Returns each kind of which one node, inserted here with nothing added, would leave the parent's
+// children following its rule.
+pub fn Schema.allowed_at<K: Key + Copy + Owned, C: Owned>(
+  self,
+  tree: Node<K, C>,
+  position: [Int],
+) -> List<K> fails NoSuchPosition {
+  gap = gap_at(tree, position)
+  parent = @definition(gap.parent) else return []
+  progress = Progress<K>.start(parent.children).after_all(gap.before)
+  @kinds().filter(kind => progress.after(kind).after_all(gap.after).may_end())
+}
