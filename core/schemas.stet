@@ -1,6 +1,6 @@
 // A schema gives each of the user's kinds a rule for its children.
 
-part checking, positions
+part checking, fillers, positions
 
 import ./rules { Progress, Rule }
 import ./trees { Node }
@@ -22,6 +22,9 @@ pub type SchemaError<K: Key + Copy + Owned> =
   | bad_count(K)
   // This kind's rule has a choice with no options.
   | empty_choice(K)
+  // No node of this kind could be valid, because its required children never end, or come to more
+  // than 2^32 nodes.
+  | impossible(K)
 
 SchemaError<K: Key + Copy + Owned + Shown> is Shown {
   fn text(self) -> Text {
@@ -30,13 +33,19 @@ SchemaError<K: Key + Copy + Owned + Shown> is Shown {
       :undefined(kind) => "a rule names {kind}, which isn't defined"
       :bad_count(kind) => "the rule for {kind} has a count that's negative or out of order"
       :empty_choice(kind) => "the rule for {kind} has a choice with no options"
+      :impossible(kind) => "a valid {kind} would have no end, or more than {max_nodes} nodes"
     }
   }
 }
 
-pub type Schema<K: Key + Copy + Owned> { definitions: Map<K, Definition<K>> }
+pub type Schema<K: Key + Copy + Owned> {
+  definitions: Map<K, Definition<K>>,
+  // This has just the kinds that can be invented as fillers.
+  filler_weights: Map<K, Weight>,
+}
 
-// Lists of kinds come back in the order of these definitions.
+// Lists of kinds come back in the order of these definitions. Where several kinds would do equally
+// well as a filler or a wrapper, the one that's defined first is used.
 pub fn Schema.new(definitions: [Definition<K>]) -> Schema<K> fails SchemaError<K> {
   var by_kind = Map<K, Definition<K>>()
   for definition in definitions {
@@ -45,7 +54,14 @@ pub fn Schema.new(definitions: [Definition<K>]) -> Schema<K> fails SchemaError<K
   }
 
   for definition in definitions { check_rule(definition.children, definition.kind, by_kind) }
-  Schema { definitions: by_kind }
+
+  possible = smallest_nodes(definitions, _ => true)
+  for definition in definitions {
+    if not possible.has(definition.kind) { fail :impossible(definition.kind) }
+  }
+
+  filler_weights = smallest_nodes(definitions, definition => not definition.needs_content)
+  Schema { definitions: by_kind, filler_weights }
 }
 
 fn check_rule<K: Key + Copy + Owned>(rule: Rule<K>, owner: K, defined: Map<K, Definition<K>>)
