@@ -14,3 +14,5 @@ pub type SchemaError<K: Key + Copy + Owned> = schemas.SchemaError<K>
 pub type Node<K: Key + Copy + Owned, C: Owned> = trees.Node<K, C>
 pub type Mismatch<K: Key + Copy + Owned> = schemas.Mismatch<K>
 pub type NoSuchPosition = schemas.NoSuchPosition
+pub type Insertion<K: Key + Copy + Owned, C: Owned> = schemas.Insertion<K, C>
+pub type Refusal<K: Key + Copy + Owned> = schemas.Refusal<K>

@@ -32,11 +32,20 @@ type Visit<K: Key + Copy + Owned, C: Owned> {
 // Fails at the first mismatch, looking at a node's children before anything inside them. The root
 // may be of any kind that's defined, so this checks fragments as well as documents.
 pub fn Schema.check<K: Key + Copy + Owned, C: Owned>(self, tree: Node<K, C>) fails Mismatch<K> {
+  @check_except(tree, none)
+}
+
+// Doesn't hold the node at the path `excused` to its rule, but does check what's inside its
+// children.
+fn Schema.check_except<K: Key + Copy + Owned, C: Owned>(self, tree: Node<K, C>, excused: [Int]?)
+    fails Mismatch<K> {
   // This is a loop so that a pasted tree can't overflow the stack, however deep it is.
   var path = List<Int>(), pending = List<Visit<K, C>>()
   var node: read Node<K, C> = tree
   loop {
-    @check_children(node, path)
+    is_excused =
+      excused is some(excused_path) and path == excused_path and @definitions.has(node.kind)
+    if not is_excused { @check_children(node, path) }
     for index, child in reverse node.children {
       pending.push(Visit { node: child, parent_depth: path.size, index })
     }

@@ -7,8 +7,8 @@ part of schemas
 const max_nodes = 1 << 32
 
 // How much is invented. Of two choices with equally many nodes, the better has the lower sum of
-// ranks, where a kind's rank is its place among the definitions.
-internal data Weight { nodes: Int, ranks: Int }
+// ranks.
+data Weight { nodes: Int, ranks: Int }
 
 Weight is Ordered
 

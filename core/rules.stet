@@ -101,6 +101,15 @@ fn is_as_high(most: Int?, other: Int?) -> Bool {
   other is some(other_limit) and limit >= other_limit
 }
 
+internal fn Rule.without_upper_limits(self) -> Rule<K> {
+  match self {
+    :pair(first, second) =>
+      :pair(Frozen.of(first.without_upper_limits()), Frozen.of(second.without_upper_limits()))
+    :counted(body, least, _) => :counted(body, least, none)
+    else => self
+  }
+}
+
 // How far a list of children has got through a rule: a remainder for each way of reading them.
 internal type Progress<K: Key + Copy + Owned> { remainders: List<Rule<K>> }
 

@@ -1,8 +1,10 @@
 // A schema gives each of the user's kinds a rule for its children.
 
-part checking, fillers, positions
+part checking, fillers, inserting, positions
 
+import ./costs { Cost }
 import ./rules { Progress, Rule }
+import ./search { Step }
 import ./trees { Node }
 
 pub data Definition<K: Key + Copy + Owned> {
@@ -89,3 +91,15 @@ pub fn Schema.kinds(self) -> List<K> { @definitions.keys() }
 
 // Returns none for a kind that isn't defined.
 pub fn Schema.definition(self, kind: K) -> read Definition<K>? { @definitions.get(kind) }
+
+// A kind's place among the definitions. The search uses these in place of the user's kinds.
+internal type Rank = Size
+
+internal fn Schema.kind_count(self) -> Size { @definitions.size }
+internal fn Schema.rank(self, kind: K) -> Rank? { try @definitions.position(kind) }
+internal fn Schema.ranked(self, rank: Rank) -> read Definition<K> { @definitions.value_at(rank) }
+
+internal fn Schema.filler_cost(self, rank: Rank) -> Cost? {
+  weight = try @filler_weights.get(@ranked(rank).kind)
+  Cost { fillers: weight.nodes, ranks: weight.ranks }
+}

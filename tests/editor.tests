@@ -68,3 +68,8 @@ pub fn show(node: Tree) -> Text {
   children = if node.children.is_empty() { "" } else { "({node.children.map(show).join(" ")})" }
   "{node.kind}{content}{children}"
 }
+
+// Returns the tree after an insertion.
+pub fn paste(into: Schema<Text>, text: Str, position: [Int], pasted: Str) -> Text {
+  show(into.insert(tree(text), position, nodes(pasted)).tree)
+}

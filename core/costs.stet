@@ -1,0 +1,20 @@
+// What a way of fitting a paste costs. Costs are compared a field at a time, in this order.
+
+pub data Cost {
+  // The nodes in the fillers, at every depth.
+  fillers: Int = 0,
+  // How many of the parent's own children lie between the paste and each filler, added up.
+  distance: Int = 0,
+  // The ranks of the invented nodes' kinds, added up.
+  ranks: Int = 0,
+}
+
+Cost is Ordered
+
+pub fn Cost.plus(self, other: Cost) -> Cost {
+  Cost {
+    fillers: @fillers + other.fillers,
+    distance: @distance + other.distance,
+    ranks: @ranks + other.ranks,
+  }
+}

@@ -1,0 +1,121 @@
+// Inserts pasted nodes into a tree, with whatever has to be added to make them fit.
+
+part of schemas
+
+// The paths are in the new tree, in document order.
+pub data Insertion<K: Key + Copy + Owned, C: Owned> {
+  tree: Node<K, C>,
+  // Where each pasted node went.
+  pasted: List<List<Int>>,
+  // The siblings that were added. What's inside them isn't listed.
+  fillers: List<List<Int>>,
+}
+
+pub type Refusal<K: Key + Copy + Owned> =
+  // Nothing that could be added makes the paste fit there.
+  | no_fit
+  // A pasted node breaks a rule itself. The path starts with its index in the paste.
+  | invalid_paste(Mismatch<K>)
+  // The tree breaks a rule in a way that this insertion can't mend. The path is in the given tree.
+  | invalid_tree(Mismatch<K>)
+
+// Returns the tree with the pasted nodes at this position, and with the fewest fillers that make it
+// valid. The parent may be short of required children, but the rest of the tree has to be valid.
+pub fn Schema.insert<K: Key + Copy + Owned, C: Copy + Owned>(
+  self,
+  take tree: Node<K, C>,
+  position: [Int],
+  pasted: [Node<K, C>],
+) -> Insertion<K, C> fails Refusal<K> | NoSuchPosition {
+  gap = gap_at(tree, position)
+  parent_path = position[..position.size - 1]
+  @check_except(tree, parent_path) catch mismatch { fail Refusal<K>.invalid_tree(mismatch) }
+  for index, node in pasted {
+    @check(node) catch mismatch {
+      fail Refusal<K>.invalid_paste(Mismatch { ..mismatch, path: [index] + mismatch.path })
+    }
+  }
+
+  steps =
+    search.find_plan(self, @request(gap, pasted.map(node => node.kind))) else fail Refusal<K>.no_fit
+
+  var adjusted = take tree
+  @splice(edit adjusted, position, pasted, steps)
+  _ = @check(adjusted) catch _ { panic("a plan makes the tree valid") }
+  describe(adjusted, parent_path, steps, gap.before.size, pasted.size)
+}
+
+// The gap's parent has to be defined.
+fn Schema.request(self, gap: Gap<K>, pasted: [K]) -> search.Request<K> {
+  search.Request {
+    rule: @definitions[gap.parent].children,
+    kinds: (gap.before + pasted + gap.after).map(kind => @rank(kind)),
+    paste_start: gap.before.size,
+    paste_end: gap.before.size + pasted.size,
+  }
+}
+
+// Puts the pasted nodes at a position that exists, and rebuilds that parent's children by a plan.
+fn Schema.splice<K: Key + Copy + Owned, C: Copy + Owned>(
+  self,
+  edit node: Node<K, C>,
+  position: [Int],
+  pasted: [Node<K, C>],
+  steps: [Step],
+) {
+  index = position[0]
+  if position.size > 1 {
+    return @splice(edit node.children[index], position[1..], pasted, steps)
+  }
+
+  var given = replace(edit node.children, [])
+  after = given.split_off(index)
+  given.extend(pasted)
+  given.append(after)
+  node.children = @follow(steps, given)
+}
+
+fn Schema.follow<K: Key + Copy + Owned, C: Owned>(
+  self,
+  steps: [Step],
+  take given: List<Node<K, C>>,
+) -> List<Node<K, C>> {
+  var waiting = take given, children = List<Node<K, C>>()
+  waiting.reverse()
+  for step in steps {
+    match step {
+      :take_given => children.push(waiting.pop() else panic("a plan takes each given node once"))
+      :fill(kind) => children.push(
+        @filler<C>(@ranked(kind).kind) else panic("a plan only fills in what has a filler")
+      )
+    }
+  }
+
+  if not waiting.is_empty() { panic("a plan takes every given node") }
+  children
+}
+
+// Works out where a plan put each node that's new to the tree.
+fn describe<K: Key + Copy + Owned, C: Owned>(
+  take tree: Node<K, C>,
+  parent_path: [Int],
+  steps: [Step],
+  paste_start: Size,
+  paste_size: Size,
+) -> Insertion<K, C> {
+  var insertion = Insertion { tree, pasted: [], fillers: [] }
+  var path = parent_path + [0], taken = 0
+  for step in steps {
+    match step {
+      :take_given => {
+        if 0 <= taken - paste_start < paste_size { insertion.pasted.push(path) }
+        taken += 1
+      }
+      :fill(_) => insertion.fillers.push(path)
+    }
+
+    path[path.size - 1] += 1
+  }
+
+  insertion
+}
