@@ -14,6 +14,8 @@ pub data Move {
   target: StateId,
   // What it costs to invent that child as a filler, if that's possible.
   filler_cost: Cost?,
+  // Whether that child may be invented as a wrapper.
+  can_wrap: Bool,
 }
 
 type State {
@@ -29,6 +31,7 @@ pub type Automaton<K: Key + Copy + Owned> {
   // A state's id is its position here.
   states: Map<Rule<K>, State> = Map(),
   families: Map<Rule<K>, ()> = Map(),
+  starts: Map<Rank, StateId> = Map(),
 }
 
 pub fn Automaton.new(schema: read Schema<K>) -> Automaton<K> { Automaton { schema } }
@@ -37,6 +40,15 @@ pub fn Automaton.state_of(edit self, rule: Rule<K>) -> StateId {
   if @states.position(rule) is some(known) { return known }
   family = @families.position_or_insert(rule.without_upper_limits(), ())
   @states.position_or_insert(rule, State { may_end: rule.may_end(), family })
+}
+
+// Returns the state before the first child of a node of this kind.
+pub fn Automaton.start_of(edit self, kind: Rank) -> StateId {
+  if @starts.get(kind) is some(known) { return known }
+  schema = @schema
+  start = @state_of(schema.ranked(kind).children)
+  @starts[kind] = start
+  start
 }
 
 pub fn Automaton.may_end(self, state: StateId) -> Bool { @states.value_at(state).may_end }
@@ -56,7 +68,13 @@ pub fn Automaton.moves(edit self, state: StateId) -> Frozen<List<Move>> {
   var moves = List<Move>()
   for kind in 0..schema.kind_count() {
     for rest in rule.remainders(schema.ranked(kind).kind) {
-      moves.push(Move { kind, target: @state_of(rest), filler_cost: schema.filler_cost(kind) })
+      filler_cost = schema.filler_cost(kind)
+      moves.push(Move {
+        kind,
+        target: @state_of(rest),
+        filler_cost,
+        can_wrap: schema.can_wrap(kind),
+      })
     }
   }
 

@@ -1,8 +1,12 @@
-// What a way of fitting a paste costs. Costs are compared a field at a time, in this order.
+// What a way of fitting a paste costs. Costs are compared a field at a time, in this order, so the
+// last three only break ties.
 
 pub data Cost {
+  wrappers: Int = 0,
   // The nodes in the fillers, at every depth.
   fillers: Int = 0,
+  // The wrappers that are inside other wrappers.
+  nested: Int = 0,
   // How many of the parent's own children lie between the paste and each filler, added up.
   distance: Int = 0,
   // The ranks of the invented nodes' kinds, added up.
@@ -13,8 +17,20 @@ Cost is Ordered
 
 pub fn Cost.plus(self, other: Cost) -> Cost {
   Cost {
+    wrappers: @wrappers + other.wrappers,
     fillers: @fillers + other.fillers,
+    nested: @nested + other.nested,
     distance: @distance + other.distance,
     ranks: @ranks + other.ranks,
+  }
+}
+
+pub fn Cost.minus(self, other: Cost) -> Cost {
+  Cost {
+    wrappers: @wrappers - other.wrappers,
+    fillers: @fillers - other.fillers,
+    nested: @nested - other.nested,
+    distance: @distance - other.distance,
+    ranks: @ranks - other.ranks,
   }
 }

@@ -7,6 +7,8 @@ pub data Insertion<K: Key + Copy + Owned, C: Owned> {
   tree: Node<K, C>,
   // Where each pasted node went.
   pasted: List<List<Int>>,
+  // The containers that were put around pasted nodes.
+  wrappers: List<List<Int>>,
   // The siblings that were added. What's inside them isn't listed.
   fillers: List<List<Int>>,
 }
@@ -19,8 +21,9 @@ pub type Refusal<K: Key + Copy + Owned> =
   // The tree breaks a rule in a way that this insertion can't mend. The path is in the given tree.
   | invalid_tree(Mismatch<K>)
 
-// Returns the tree with the pasted nodes at this position, and with the fewest fillers that make it
-// valid. The parent may be short of required children, but the rest of the tree has to be valid.
+// Returns a valid tree with the pasted nodes at this position. It adds the fewest wrappers that
+// will work, and then the fewest filler nodes. The parent may be short of required children, but
+// the rest of the tree has to be valid.
 pub fn Schema.insert<K: Key + Copy + Owned, C: Copy + Owned>(
   self,
   take tree: Node<K, C>,
@@ -82,16 +85,26 @@ fn Schema.follow<K: Key + Copy + Owned, C: Owned>(
 ) -> List<Node<K, C>> {
   var waiting = take given, children = List<Node<K, C>>()
   waiting.reverse()
+
+  // Each wrapper that's open, with the siblings that come before it.
+  var enclosing = List<(K, List<Node<K, C>>)>()
   for step in steps {
     match step {
       :take_given => children.push(waiting.pop() else panic("a plan takes each given node once"))
       :fill(kind) => children.push(
         @filler<C>(@ranked(kind).kind) else panic("a plan only fills in what has a filler")
       )
+      :open(kind) => enclosing.push((@ranked(kind).kind, replace(edit children, [])))
+      :close => {
+        (kind, siblings) = enclosing.pop() else panic("a plan only closes what it opened")
+        inside = replace(edit children, siblings)
+        children.push(Node { kind, children: inside })
+      }
     }
   }
 
   if not waiting.is_empty() { panic("a plan takes every given node") }
+  if not enclosing.is_empty() { panic("a plan closes every wrapper") }
   children
 }
 
@@ -103,7 +116,7 @@ fn describe<K: Key + Copy + Owned, C: Owned>(
   paste_start: Size,
   paste_size: Size,
 ) -> Insertion<K, C> {
-  var insertion = Insertion { tree, pasted: [], fillers: [] }
+  var insertion = Insertion { tree, pasted: [], wrappers: [], fillers: [] }
   var path = parent_path + [0], taken = 0
   for step in steps {
     match step {
@@ -112,6 +125,12 @@ fn describe<K: Key + Copy + Owned, C: Owned>(
         taken += 1
       }
       :fill(_) => insertion.fillers.push(path)
+      :open(_) => {
+        insertion.wrappers.push(path)
+        path.push(0)
+        continue
+      }
+      :close => path.truncate(path.size - 1)
     }
 
     path[path.size - 1] += 1

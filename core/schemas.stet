@@ -99,6 +99,11 @@ internal fn Schema.kind_count(self) -> Size { @definitions.size }
 internal fn Schema.rank(self, kind: K) -> Rank? { try @definitions.position(kind) }
 internal fn Schema.ranked(self, rank: Rank) -> read Definition<K> { @definitions.value_at(rank) }
 
+internal fn Schema.can_wrap(self, rank: Rank) -> Bool {
+  definition = @ranked(rank)
+  not definition.needs_content and definition.children is not :no_children
+}
+
 internal fn Schema.filler_cost(self, rank: Rank) -> Cost? {
   weight = try @filler_weights.get(@ranked(rank).kind)
   Cost { fillers: weight.nodes, ranks: weight.ranks }

@@ -1,6 +1,6 @@
 // A slow, plain version of the package, written from the spec. It shares no code with the real one.
 
-import allowed { Rule }
+import allowed { Definition, Rule, Schema }
 import random { Rng }
 
 pub type Shape = one(Int) | sequence(List<Shape>) | choice(List<Shape>) | repeat(Shape, Int, Int?)
