@@ -1,6 +1,6 @@
 // A slow, plain version of the package, written from the spec. It shares no code with the real one.
 
-import allowed { Definition, Rule, Schema }
+import allowed { Definition, Node, Rule, Schema }
 import random { Rng }
 
 pub type Shape = one(Int) | sequence(List<Shape>) | choice(List<Shape>) | repeat(Shape, Int, Int?)
@@ -15,18 +15,17 @@ pub fn to_rule(shape: Shape) -> Rule<Int> {
   }
 }
 
-pub fn random_shape(edit rng: Rng, kind_count: Int, depth: Int) -> Shape {
+pub fn random_shape(edit rng: Rng, kinds: [Int], depth: Int) -> Shape {
   form = if depth == 0 { 0 } else { rng.below(7) }
   match form {
-    0 => :one(rng.below(kind_count))
-    1 | 2 =>
-      :sequence(List.filled_by(rng.below(4), _ => random_shape(edit rng, kind_count, depth - 1)))
+    0 => :one(kinds[rng.below(kinds.size)])
+    1 | 2 => :sequence(List.filled_by(rng.below(4), _ => random_shape(edit rng, kinds, depth - 1)))
     3 | 4 =>
-      :choice(List.filled_by(1 + rng.below(3), _ => random_shape(edit rng, kind_count, depth - 1)))
+      :choice(List.filled_by(1 + rng.below(3), _ => random_shape(edit rng, kinds, depth - 1)))
     else => {
       least = rng.below(3)
       most = if rng.chance(0.5) { none } else { some(least + rng.below(4)) }
-      :repeat(random_shape(edit rng, kind_count, depth - 1), least, most)
+      :repeat(random_shape(edit rng, kinds, depth - 1), least, most)
     }
   }
 }
@@ -68,4 +67,171 @@ pub fn all_lists(kind_count: Int, longest: Int) -> List<List<Int>> {
   }
 
   lists
+}
+
+// A schema whose kinds are the indexes of these lists.
+pub data World { shapes: List<Shape>, needs_content: List<Bool> }
+
+pub type Tree = Node<Int, Int>
+
+pub fn random_world(edit rng: Rng, kind_count: Int) -> World {
+  World {
+    shapes: List.filled_by(kind_count, kind => random_layer(edit rng, kind, kind_count)),
+    needs_content: List.filled_by(kind_count, _ => rng.chance(0.15)),
+  }
+}
+
+// A kind mostly holds the next two, as in a real schema, so that a paste may need several wrappers.
+// The last two are leaves.
+fn random_layer(edit rng: Rng, kind: Int, kind_count: Int) -> Shape {
+  if kind >= kind_count - 2 { return :sequence([]) }
+  kinds = [kind + 1, kind + 1, kind + 2, rng.below(kind_count)]
+  if rng.chance(0.4) { return random_shape(edit rng, kinds, 2) }
+  :repeat(random_shape(edit rng, kinds, rng.below(3)), rng.below(2), none)
+}
+
+pub fn World.to_schema(self) -> Schema<Int> {
+  Schema<Int>.new(List.filled_by(@shapes.size, kind => Definition {
+    kind,
+    children: to_rule(@shapes[kind]),
+    needs_content: @needs_content[kind],
+  }))
+}
+
+pub fn World.is_valid(self, tree: Tree) -> Bool {
+  follows(@shapes[tree.kind], tree.children.map(child => child.kind))
+    and tree.children.all(child => @is_valid(child))
+}
+
+// Returns a valid node of each kind, with content in every node, or none if some kind has none.
+pub fn World.samples(self, edit rng: Rng) -> List<Tree>? {
+  var samples = Map<Int, Tree>()
+  for _ in @shapes {
+    for kind, shape in @shapes {
+      if samples.has(kind) { continue }
+      children = sample_children(edit rng, shape, samples, extra: 0) else continue
+      samples[kind] = Tree { kind, content: 0, children }
+    }
+  }
+
+  if samples.size < @shapes.size { return none }
+  List.filled_by(@shapes.size, kind => samples[kind])
+}
+
+// Returns children that follow a shape, taking each repeat up to `extra` more times than it needs.
+pub fn sample_children(
+  edit rng: Rng,
+  shape: Shape,
+  samples: Map<Int, Tree>,
+  extra: Int,
+) -> List<Tree>? {
+  var children = List<Tree>()
+  match shape {
+    :one(kind) => children.push(try samples.get(kind))
+    :sequence(parts) => for part in parts {
+      children += try sample_children(edit rng, part, samples, extra)
+    }
+    :choice(options) => {
+      possible = options.filter_map(option => sample_children(edit rng, option, samples, extra))
+      children = try rng.choice(possible)
+    }
+    :repeat(body, least, most) => {
+      count = rng.between(least, min(least + extra, most else least + extra))
+      for _ in 0..count {
+        children += try sample_children(edit rng, body, samples, extra)
+      }
+    }
+  }
+
+  children
+}
+
+// The wrappers and the filler nodes that a way of fitting takes, or none if there's no way.
+pub type Price = (Int, Int)?
+
+// `table[kind][from][to]` is the price of one node of that kind that holds given nodes from..to.
+type PriceTable = List<List<List<Price>>>
+
+// Returns the lowest price of making the given kinds into a parent's children. It works out the
+// price of every kind over every stretch of them, again and again until none gets lower.
+pub fn World.lowest_price(
+  self,
+  parent: Int,
+  given: [Int],
+  paste_start: Int,
+  paste_end: Int,
+) -> Price {
+  var table: PriceTable =
+    List.filled(@shapes.size, List.filled(given.size + 1, no_prices(given.size)))
+  for at, kind in given { table[kind][at][at + 1] = (0, 0) }
+  loop {
+    earlier = copy table
+    for kind, shape in @shapes {
+      if @needs_content[kind] { continue }
+      for start in 0..=given.size {
+        for end, inside in prices_after(shape, free_at(start, given.size), table) {
+          (wrappers, fillers) = inside else continue
+          edit price = table[kind][start][end]
+          if start == end {
+            price = lower(price, (wrappers, fillers + 1))
+          } else if paste_start <= start and end <= paste_end {
+            price = lower(price, (wrappers + 1, fillers))
+          }
+        }
+      }
+    }
+
+    if table == earlier {
+      return prices_after(@shapes[parent], free_at(0, given.size), table)[given.size]
+    }
+  }
+}
+
+// Given the price of reaching each gap, returns the price of reaching each after one more shape.
+fn prices_after(shape: Shape, prices: [Price], table: PriceTable) -> List<Price> {
+  var best = no_prices(prices.size - 1)
+  match shape {
+    :one(kind) => for start, so_far in prices {
+      before = so_far else continue
+      for end, price in table[kind][start] {
+        if price is some(more) {
+          best[end] = lower(best[end], (before.0 + more.0, before.1 + more.1))
+        }
+      }
+    }
+    :sequence(parts) => {
+      best = prices
+      for part in parts { best = prices_after(part, best, table) }
+    }
+    :choice(options) => for option in options {
+      lower_each(edit best, prices_after(option, prices, table))
+    }
+    :repeat(body, least, most) => {
+      var reached = copy prices
+      for count in 0..=(most else least + prices.size) {
+        earlier = copy best
+        if count >= least { lower_each(edit best, reached) }
+        if count > least and best == earlier { break }
+        reached = prices_after(body, reached, table)
+      }
+    }
+  }
+
+  best
+}
+
+fn no_prices(size: Int) -> List<Price> { List<Price>.filled(size + 1, none) }
+
+fn free_at(start: Int, size: Int) -> List<Price> {
+  var prices = no_prices(size)
+  prices[start] = (0, 0)
+  prices
+}
+
+fn lower(a: Price, b: Price) -> Price {
+  if a is some(x) and b is some(y) { min(x, y) } else { a else b }
+}
+
+fn lower_each(edit best: List<Price>, others: [Price]) {
+  for at, other in others { best[at] = lower(best[at], other) }
 }

@@ -37,7 +37,7 @@ test "random rules agree with the model on every short list" {
   var rng = random.new(1)
   lists = model.all_lists(2, 5)
   for _ in 0..300 {
-    shape = model.random_shape(edit rng, 2, 3)
+    shape = model.random_shape(edit rng, [0, 1], 3)
     rule = model.to_rule(shape)
     for kinds in lists { expect rule.allows(kinds) == model.follows(shape, kinds) }
   }

@@ -1,0 +1,155 @@
+// Compares the package with the model, on random schemas, parents and pastes.
+
+import allowed { Insertion, Schema }
+import random { Rng }
+import ./model { Tree, World }
+
+const kind_count = 6
+
+type Case {
+  world: World,
+  schema: Schema<Int>,
+  samples: List<Tree>,
+  parent: Tree,
+  index: Int,
+  pasted: List<Tree>,
+}
+
+// Calls `visit` on cases in which the given nodes are numbered from 1, in the order that they
+// should end up in. Most of the parents are valid.
+fn each_case<E>(seed: Int, world_count: Int, longest_paste: Int, visit: fn(Case) fails E) {
+  var rng = random.new(seed)
+  for _ in 0..world_count {
+    world = model.random_world(edit rng, kind_count)
+    samples = world.samples(edit rng) else {
+      expect world.to_schema() fails :impossible(_)
+      continue
+    }
+
+    schema = world.to_schema()
+    for kind in 0..kind_count {
+      var children = valid_children(edit rng, world, samples, kind)
+      if rng.chance(0.3) { children.retain(_ => rng.chance(0.5)) }
+      if rng.chance(0.1) { children.push(samples[rng.below(kind_count)]) }
+      children.truncate(5)
+
+      index = rng.between(0, children.size)
+      var pasted = unwrapped(edit rng, world, samples, kind, depth: 3)
+      if rng.chance(0.5) {
+        pasted.insert(rng.between(0, pasted.size), samples[rng.below(kind_count)])
+      }
+
+      pasted.truncate(longest_paste)
+
+      for at in 0..children.size {
+        children[at].content = at + 1 + if at < index { 0 } else { pasted.size }
+      }
+
+      for at in 0..pasted.size { pasted[at].content = index + at + 1 }
+      visit(Case {
+        world,
+        schema,
+        samples,
+        parent: Tree { kind, content: 0, children },
+        index,
+        pasted,
+      })
+    }
+  }
+}
+
+fn valid_children(edit rng: Rng, world: World, samples: [Tree], kind: Int) -> List<Tree> {
+  by_kind = Map.of(samples, node => (node.kind, node))
+  model.sample_children(edit rng, world.shapes[kind], by_kind, extra: 2)
+    else panic("every kind has a sample")
+}
+
+// Returns valid children with some left out and some unwrapped, which often need wrappers to fit.
+fn unwrapped(edit rng: Rng, world: World, samples: [Tree], kind: Int, depth: Int) -> List<Tree> {
+  var nodes = List<Tree>()
+  for child in valid_children(edit rng, world, samples, kind).first_items(4) {
+    if depth > 0 and not child.children.is_empty() and rng.chance(0.7) {
+      nodes += unwrapped(edit rng, world, samples, child.kind, depth - 1)
+    } else if rng.chance(0.8) {
+      nodes.push(child)
+    }
+  }
+
+  nodes
+}
+
+fn Case.given(self, pasted: [Tree]) -> List<Tree> {
+  @parent.children[..@index] + pasted + @parent.children[@index..]
+}
+
+fn Case.lowest_price(self, pasted: [Tree]) -> model.Price {
+  @world.lowest_price(@parent.kind, kinds_of(@given(pasted)), @index, @index + pasted.size)
+}
+
+fn kinds_of(nodes: [Tree]) -> List<Int> { nodes.map(node => node.kind) }
+
+// What was added to a parent's children, judged from the tree alone: invented nodes have no
+// content.
+type Additions { given: List<Tree> = [], wrappers: Int = 0, fillers: Int = 0 }
+
+fn Additions.read(edit self, case: Case, nodes: [Tree], is_wrapped: Bool) {
+  for node in nodes {
+    if node.content is some(number) {
+      expect not is_wrapped or case.index < number <= case.index + case.pasted.size
+      @given.push(node)
+      continue
+    }
+
+    expect not case.world.needs_content[node.kind]
+    given_before = @given.size
+    @read(case, node.children, is_wrapped: true)
+    if @given.size > given_before { @wrappers += 1 } else { @fillers += 1 }
+  }
+}
+
+// Returns the number of wrappers, or none if the paste is refused.
+fn check_insertion(case: Case) -> Int? {
+  lowest = case.lowest_price(case.pasted)
+  insertion = case.schema.insert(case.parent, [case.index], case.pasted) catch _ {
+    expect lowest is none
+    return none
+  }
+
+  var added = Additions {}
+  added.read(case, insertion.tree.children, is_wrapped: false)
+  expect case.world.is_valid(insertion.tree)
+  expect added.given == case.given(case.pasted)
+  expect lowest == (added.wrappers, added.fillers)
+
+  expect insertion.pasted.filter_map(path => copy insertion.tree.at(path)) == case.pasted
+  expect insertion.wrappers.size == added.wrappers
+  for path in insertion.wrappers + insertion.fillers {
+    expect insertion.tree.at(path) is some(node) and node.content is none
+  }
+
+  added.wrappers
+}
+
+test "a paste is accepted exactly when it can fit, and with the fewest additions" {
+  set_time_limit(120s)
+  var refused = 0, wrapped = 0
+  each_case(seed: 1, world_count: 6000, longest_paste: 8, case => {
+    wrappers = check_insertion(case)
+    if wrappers is none { refused += 1 }
+    if wrappers is some(count) and count >= 2 { wrapped += 1 }
+  })
+
+  expect refused > 1000 and wrapped > 1000
+}
+
+test "the check and the allowed kinds agree with the model" {
+  each_case(seed: 2, world_count: 1000, longest_paste: 2, case => {
+    var tree = case.parent
+    tree.children = case.given(case.pasted)
+    expect (case.schema.check(tree) succeeds) == case.world.is_valid(tree)
+
+    shape = case.world.shapes[tree.kind]
+    fitting = case.samples.filter(node => model.follows(shape, kinds_of(case.given([node]))))
+    expect case.schema.allowed_at(case.parent, [case.index]) == kinds_of(fitting)
+  })
+}
