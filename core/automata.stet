@@ -2,21 +2,13 @@
 // built as the search goes, since a rule with large counts has far more remainders than a search
 // needs.
 
-import ./costs { Cost }
 import ./rules { Rule }
 import ./schemas { Rank, Schema }
 
 pub type StateId = Size
 
 // A child that may come next, and the state that it leads to.
-pub data Move {
-  kind: Rank,
-  target: StateId,
-  // What it costs to invent that child as a filler, if that's possible.
-  filler_cost: Cost?,
-  // Whether that child may be invented as a wrapper.
-  can_wrap: Bool,
-}
+pub data Move { kind: Rank, target: StateId }
 
 type State {
   may_end: Bool,
@@ -36,7 +28,7 @@ pub type Automaton<K: Key + Copy + Owned> {
 
 pub fn Automaton.new(schema: read Schema<K>) -> Automaton<K> { Automaton { schema } }
 
-pub fn Automaton.state_of(edit self, rule: Rule<K>) -> StateId {
+fn Automaton.state_of(edit self, rule: Rule<K>) -> StateId {
   if @states.position(rule) is some(known) { return known }
   family = @families.position_or_insert(rule.without_upper_limits(), ())
   @states.position_or_insert(rule, State { may_end: rule.may_end(), family })
@@ -68,13 +60,7 @@ pub fn Automaton.moves(edit self, state: StateId) -> Frozen<List<Move>> {
   var moves = List<Move>()
   for kind in 0..schema.kind_count() {
     for rest in rule.remainders(schema.ranked(kind).kind) {
-      filler_cost = schema.filler_cost(kind)
-      moves.push(Move {
-        kind,
-        target: @state_of(rest),
-        filler_cost,
-        can_wrap: schema.can_wrap(kind),
-      })
+      moves.push(Move { kind, target: @state_of(rest) })
     }
   }
 

@@ -1,6 +1,8 @@
 // What a way of fitting a paste costs. Costs are compared a field at a time, in this order, so the
 // last three only break ties.
 
+import ./schemas { Rank }
+
 pub data Cost {
   wrappers: Int = 0,
   // The nodes in the fillers, at every depth.
@@ -14,6 +16,10 @@ pub data Cost {
 }
 
 Cost is Ordered
+
+pub fn Cost.of_wrapper(kind: Rank, in_parent: Bool) -> Cost {
+  Cost { wrappers: 1, nested: if in_parent { 0 } else { 1 }, ranks: kind }
+}
 
 pub fn Cost.plus(self, other: Cost) -> Cost {
   Cost {

@@ -39,8 +39,7 @@ pub fn Schema.insert<K: Key + Copy + Owned, C: Copy + Owned>(
     }
   }
 
-  steps =
-    search.find_plan(self, @request(gap, pasted.map(node => node.kind))) else fail Refusal<K>.no_fit
+  steps = @plan(gap, pasted.map(node => node.kind)) else fail Refusal<K>.no_fit
 
   var adjusted = take tree
   @splice(edit adjusted, position, pasted, steps)
@@ -48,14 +47,20 @@ pub fn Schema.insert<K: Key + Copy + Owned, C: Copy + Owned>(
   describe(adjusted, parent_path, steps, gap.before.size, pasted.size)
 }
 
-// The gap's parent has to be defined.
-fn Schema.request(self, gap: Gap<K>, pasted: [K]) -> search.Request<K> {
-  search.Request {
-    rule: @definitions[gap.parent].children,
+// Returns the cheapest way to fit these kinds into a gap, if there is one.
+fn Schema.plan(self, gap: Gap<K>, pasted: [K]) -> List<Step>? {
+  request = Request {
+    parent: try @rank(gap.parent),
     kinds: (gap.before + pasted + gap.after).map(kind => @rank(kind)),
     paste_start: gap.before.size,
     paste_end: gap.before.size + pasted.size,
+    filler_costs: List.filled_by(@kind_count(), kind => @filler_cost(kind)),
+    may_wrap: true,
   }
+
+  // Most pastes need no wrapper, and it's much quicker to search without them.
+  search.find_plan(self, Request { ..request, may_wrap: false })
+    else search.find_plan(self, request)
 }
 
 // Puts the pasted nodes at a position that exists, and rebuilds that parent's children by a plan.

@@ -3,6 +3,7 @@
 part checking, fillers, inserting, positions
 
 import ./costs { Cost }
+import ./requests { Request }
 import ./rules { Progress, Rule }
 import ./search { Step }
 import ./trees { Node }
@@ -104,7 +105,7 @@ internal fn Schema.can_wrap(self, rank: Rank) -> Bool {
   not definition.needs_content and definition.children is not :no_children
 }
 
-internal fn Schema.filler_cost(self, rank: Rank) -> Cost? {
+fn Schema.filler_cost(self, rank: Rank) -> Cost? {
   weight = try @filler_weights.get(@ranked(rank).kind)
   Cost { fillers: weight.nodes, ranks: weight.ranks }
 }

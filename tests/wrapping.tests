@@ -68,3 +68,9 @@ test "an insertion says where its wrappers are" {
   expect insertion.wrappers == [[0, 0], [0, 0, 0], [0, 1]]
   expect insertion.pasted == [[0, 0, 0, 0], [0, 1, 0]] and insertion.fillers == [[0, 0, 0, 1]]
 }
+
+test "a long run that shares a wrapper is quick" {
+  insertion =
+    editor.schema().insert(tree("doc(paragraph)"), [1], List.filled(5000, tree("item(paragraph)")))
+  expect insertion.wrappers == [[1]]
+}

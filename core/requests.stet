@@ -1,0 +1,34 @@
+// What a search is asked to fit, and what it may do at each point.
+//
+// The given nodes are the children before the position, the pasted nodes, and the children after
+// it. Each gap between them, or at either end, is a column.
+
+import ./costs { Cost }
+import ./schemas { Rank }
+
+pub data Request {
+  parent: Rank,
+  // The given nodes' kinds, with none for a kind that isn't defined.
+  kinds: List<Rank?>,
+  paste_start: Size,
+  paste_end: Size,
+  // For each kind, what it costs as a filler, or none if it can't be one.
+  filler_costs: List<Cost?>,
+  may_wrap: Bool,
+}
+
+// Whether the node after this column is a pasted one.
+pub fn Request.is_pasted(self, column: Size) -> Bool { @paste_start <= column < @paste_end }
+
+pub fn Request.may_open(self, column: Size) -> Bool { @may_wrap and @is_pasted(column) }
+
+// Whether the node after this column can be taken as a child of this kind. A wrapper never takes in
+// the parent's own children.
+pub fn Request.may_take(self, column: Size, kind: Rank, in_parent: Bool) -> Bool {
+  column < @kinds.size and @kinds[column] == kind and (in_parent or @is_pasted(column))
+}
+
+pub fn Request.filler_cost(self, column: Size, kind: Rank) -> Cost? {
+  distance = max(0, max(@paste_start - column, column - @paste_end))
+  Cost { ..(try @filler_costs[kind]), distance }
+}
