@@ -10,9 +10,25 @@ pub type StateId = Size
 // A child that may come next, and the state that it leads to.
 pub data Move { kind: Rank, target: StateId }
 
+// Returns the moves from a remainder. `kinds` is every kind, in order of rank.
+pub fn moves_of<K: Key + Copy + Owned>(
+  rule: Rule<K>,
+  kinds: [K],
+  state_of: fn(Rule<K>) -> StateId,
+) -> List<Move> {
+  var moves = List<Move>()
+  for rank, kind in kinds {
+    for rest in rule.remainders(kind) { moves.push(Move { kind: rank, target: state_of(rest) }) }
+  }
+
+  moves
+}
+
 type State {
   may_end: Bool,
-  // States have the same family if they differ only in their upper limits.
+  // The state that stands for this one in its kind's outline.
+  outlined: Size,
+  // States have the same family if they differ only in upper limits that their outline ignores.
   family: Size,
   // This is none until it's needed.
   moves: Frozen<List<Move>>? = none,
@@ -20,51 +36,45 @@ type State {
 
 pub type Automaton<K: Key + Copy + Owned> {
   schema: read Schema<K>,
-  // A state's id is its position here.
-  states: Map<Rule<K>, State> = Map(),
-  families: Map<Rule<K>, ()> = Map(),
+  // The key is a kind and a remainder of its rule. A state's id is its position here.
+  states: Map<(Rank, Rule<K>), State> = Map(),
+  families: Map<(Size, Rule<K>), ()> = Map(),
   starts: Map<Rank, StateId> = Map(),
 }
 
 pub fn Automaton.new(schema: read Schema<K>) -> Automaton<K> { Automaton { schema } }
 
-fn Automaton.state_of(edit self, rule: Rule<K>) -> StateId {
-  if @states.position(rule) is some(known) { return known }
-  family = @families.position_or_insert(rule.without_upper_limits(), ())
-  @states.position_or_insert(rule, State { may_end: rule.may_end(), family })
+fn Automaton.state_of(edit self, owner: Rank, rule: Rule<K>) -> StateId {
+  if @states.position((owner, rule)) is some(known) { return known }
+  outlined = @schema.outline(owner).state_for(rule)
+  family = @families.position_or_insert((outlined, rule.without_upper_limits()), ())
+  @states.position_or_insert((owner, rule), State { may_end: rule.may_end(), outlined, family })
 }
 
 // Returns the state before the first child of a node of this kind.
 pub fn Automaton.start_of(edit self, kind: Rank) -> StateId {
   if @starts.get(kind) is some(known) { return known }
   schema = @schema
-  start = @state_of(schema.ranked(kind).children)
+  start = @state_of(kind, schema.ranked(kind).children)
   @starts[kind] = start
   start
 }
 
 pub fn Automaton.may_end(self, state: StateId) -> Bool { @states.value_at(state).may_end }
+pub fn Automaton.outlined(self, state: StateId) -> Size { @states.value_at(state).outlined }
 pub fn Automaton.family(self, state: StateId) -> Size { @states.value_at(state).family }
 
 // Whether `loose` is known to allow all that `tight` does.
 pub fn Automaton.covers(self, loose: StateId, tight: StateId) -> Bool {
-  loose == tight
-    or (@family(loose) == @family(tight) and @states.key_at(loose).covers(@states.key_at(tight)))
+  loose == tight or @states.key_at(loose).1.covers(@states.key_at(tight).1)
 }
 
 pub fn Automaton.moves(edit self, state: StateId) -> Frozen<List<Move>> {
   if @states.value_at(state).moves is some(known) { return known }
 
-  rule = copy @states.key_at(state)
+  (owner, rule) = copy @states.key_at(state)
   schema = @schema
-  var moves = List<Move>()
-  for kind in 0..schema.kind_count() {
-    for rest in rule.remainders(schema.ranked(kind).kind) {
-      moves.push(Move { kind, target: @state_of(rest) })
-    }
-  }
-
-  found = Frozen.of(moves)
-  @states.value_at(state).moves = found
-  found
+  moves = Frozen.of(moves_of(rule, schema.ranked_kinds(), rest => @state_of(owner, rest)))
+  @states.value_at(state).moves = moves
+  moves
 }

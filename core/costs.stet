@@ -4,6 +4,8 @@
 import ./schemas { Rank }
 
 pub data Cost {
+  // A wrapper is paid for once where it opens and again where it closes, here and in `nested` and
+  // `ranks`. An estimate forgets which wrappers are open, and could avoid either charge alone.
   wrappers: Int = 0,
   // The nodes in the fillers, at every depth.
   fillers: Int = 0,
@@ -17,7 +19,8 @@ pub data Cost {
 
 Cost is Ordered
 
-pub fn Cost.of_wrapper(kind: Rank, in_parent: Bool) -> Cost {
+// What it costs to open a wrapper, or to close it.
+pub fn Cost.of_wrapper_end(kind: Rank, in_parent: Bool) -> Cost {
   Cost { wrappers: 1, nested: if in_parent { 0 } else { 1 }, ranks: kind }
 }
 

@@ -54,7 +54,7 @@ fn Schema.plan(self, gap: Gap<K>, pasted: [K]) -> List<Step>? {
     kinds: (gap.before + pasted + gap.after).map(kind => @rank(kind)),
     paste_start: gap.before.size,
     paste_end: gap.before.size + pasted.size,
-    filler_costs: List.filled_by(@kind_count(), kind => @filler_cost(kind)),
+    filler_costs: List.filled_by(@definitions.size, kind => @filler_cost(kind)),
     may_wrap: true,
   }
 

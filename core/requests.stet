@@ -18,9 +18,10 @@ pub data Request {
 }
 
 // Whether the node after this column is a pasted one.
-pub fn Request.is_pasted(self, column: Size) -> Bool { @paste_start <= column < @paste_end }
+pub fn Request.is_pasted(self, column: Int) -> Bool { @paste_start <= column < @paste_end }
 
 pub fn Request.may_open(self, column: Size) -> Bool { @may_wrap and @is_pasted(column) }
+pub fn Request.may_close(self, column: Size) -> Bool { @may_wrap and @is_pasted(column - 1) }
 
 // Whether the node after this column can be taken as a child of this kind. A wrapper never takes in
 // the parent's own children.

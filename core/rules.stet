@@ -110,6 +110,18 @@ internal fn Rule.without_upper_limits(self) -> Rule<K> {
   }
 }
 
+// Returns a rule that allows at least as much, in which anything that's counted may come any number
+// of times.
+internal fn Rule.without_counts(self) -> Rule<K> {
+  match self {
+    :no_children | :child(_) => self
+    :pair(first, second) =>
+      :pair(Frozen.of(first.without_counts()), Frozen.of(second.without_counts()))
+    :alternatives(options) => Rule.choice(options.map(option => option.without_counts()))
+    :counted(body, _, _) => body.without_counts().zero_or_more()
+  }
+}
+
 // How far a list of children has got through a rule: a remainder for each way of reading them.
 internal type Progress<K: Key + Copy + Owned> { remainders: List<Rule<K>> }
 

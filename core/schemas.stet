@@ -3,6 +3,7 @@
 part checking, fillers, inserting, positions
 
 import ./costs { Cost }
+import ./outlines { Outline }
 import ./requests { Request }
 import ./rules { Progress, Rule }
 import ./search { Step }
@@ -45,6 +46,9 @@ pub type Schema<K: Key + Copy + Owned> {
   definitions: Map<K, Definition<K>>,
   // This has just the kinds that can be invented as fillers.
   filler_weights: Map<K, Weight>,
+  // These are in order of rank.
+  ranked_kinds: List<K>,
+  outlines: List<Outline<K>>,
 }
 
 // Lists of kinds come back in the order of these definitions. Where several kinds would do equally
@@ -64,7 +68,9 @@ pub fn Schema.new(definitions: [Definition<K>]) -> Schema<K> fails SchemaError<K
   }
 
   filler_weights = smallest_nodes(definitions, definition => not definition.needs_content)
-  Schema { definitions: by_kind, filler_weights }
+  ranked_kinds = by_kind.keys()
+  outlines = definitions.map(definition => Outline<K>.of(definition.children, ranked_kinds))
+  Schema { definitions: by_kind, filler_weights, ranked_kinds, outlines }
 }
 
 fn check_rule<K: Key + Copy + Owned>(rule: Rule<K>, owner: K, defined: Map<K, Definition<K>>)
@@ -96,7 +102,8 @@ pub fn Schema.definition(self, kind: K) -> read Definition<K>? { @definitions.ge
 // A kind's place among the definitions. The search uses these in place of the user's kinds.
 internal type Rank = Size
 
-internal fn Schema.kind_count(self) -> Size { @definitions.size }
+internal fn Schema.ranked_kinds(self) -> [K] { @ranked_kinds }
+internal fn Schema.outline(self, rank: Rank) -> read Outline<K> { @outlines[rank] }
 internal fn Schema.rank(self, kind: K) -> Rank? { try @definitions.position(kind) }
 internal fn Schema.ranked(self, rank: Rank) -> read Definition<K> { @definitions.value_at(rank) }
 

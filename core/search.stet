@@ -1,11 +1,13 @@
 // Finds the cheapest way to fit a paste among a parent's children.
 //
 // Pasted nodes can share wrappers, and wrappers can nest, so this is parsing with a cost for each
-// invented node. The search is an Earley parser that always works on its cheapest task, so the
-// first plan that it completes is the best.
+// invented node. The search is an Earley parser, run as A*: it always works on the task whose cost
+// so far plus its estimate is lowest, so the first plan that it completes is the best. Where the
+// estimates are exact it takes linear time, and at worst it's cubic in the size of the paste.
 
 import ./automata { Automaton, Move, StateId }
 import ./costs { Cost }
+import ./estimates { Estimates }
 import ./requests { Request }
 import ./schemas { Rank, Schema }
 
@@ -61,6 +63,7 @@ type Search<K: Key + Copy + Owned> {
   schema: read Schema<K>,
   request: read Request,
   automaton: Automaton<K>,
+  estimates: Estimates,
   frames: List<Frame>,
   // The frame of each kind that opens at each column.
   opened: Map<(Size, Rank), FrameId> = Map(),
@@ -75,7 +78,15 @@ type Search<K: Key + Copy + Owned> {
 // Returns the cheapest plan, if there is one.
 pub fn find_plan<K: Key + Copy + Owned>(schema: Schema<K>, request: Request) -> List<Step>? {
   parent = Frame { kind: request.parent, column: 0, opening_cost: Cost {} }
-  var search = Search<K> { schema, request, automaton: Automaton<K>.new(schema), frames: [parent] }
+  estimates = Estimates.of(schema, request)
+  var search = Search<K> {
+    schema,
+    request,
+    automaton: Automaton<K>.new(schema),
+    estimates,
+    frames: [parent],
+  }
+
   search.start_frame(parent_frame)
   search.run()
 }
@@ -114,13 +125,17 @@ fn Search.enqueue(edit self, priority: Cost, column: Size, task: Task) {
 }
 
 fn Search.offer(edit self, item: Item) {
+  Place { column, frame, state } = item.place
+  wrapper = if frame == parent_frame { none } else { some(@frames[frame].kind) }
+  estimate = @estimates.at(column, wrapper, @automaton.outlined(state)) else return
   if @lowest_offers.get(item.place) is some(lowest) and lowest <= item.cost { return }
   @lowest_offers[item.place] = item.cost
-  @enqueue(item.cost, item.place.column, :extend(item))
+  @enqueue(item.cost.plus(estimate), column, :extend(item))
 }
 
 // Keeps an item, unless one that cost no more can do all that it can. That also stops the search
-// from filling in more repeats than a rule requires.
+// from filling in more repeats than a rule requires. A family shares its estimates, so its items
+// come up in order of their cost.
 fn Search.keep(edit self, item: Item) -> LinkId? {
   Place { column, frame, state } = item.place
   edit rivals = @extended.get_or_insert((column, frame, @automaton.family(state)), [])
@@ -146,8 +161,9 @@ fn Search.extend(edit self, item: Item, link: LinkId) {
     }
 
     if @request.may_open(column) and @schema.can_wrap(kind) {
-      cost = item.cost.plus(Cost.of_wrapper(kind, in_parent))
-      @enqueue(cost, column, :open(kind, Exit { frame, state: target, link, cost }))
+      estimate = @estimates.at(column, kind, 0) else continue
+      cost = item.cost.plus(Cost.of_wrapper_end(kind, in_parent))
+      @enqueue(cost.plus(estimate), column, :open(kind, Exit { frame, state: target, link, cost }))
     }
   }
 }
@@ -181,9 +197,10 @@ fn Search.close(edit self, frame: FrameId, closing: Closing) {
 // Carries on outside a wrapper that's complete.
 fn Search.leave(edit self, frame: FrameId, closing: Closing, exit: Exit) {
   Frame { kind, opening_cost, .. } = @frames[frame]
+  inside = closing.cost.minus(opening_cost)
   @offer(Item {
     place: Place { column: closing.column, frame: exit.frame, state: exit.state },
-    cost: exit.cost.plus(closing.cost.minus(opening_cost)),
+    cost: exit.cost.plus(inside).plus(Cost.of_wrapper_end(kind, exit.frame == parent_frame)),
     link: :wrapper(exit.link, kind, closing.link),
   })
 }

@@ -24,7 +24,10 @@ pub fn random_shape(edit rng: Rng, kinds: [Int], depth: Int) -> Shape {
       :choice(List.filled_by(1 + rng.below(3), _ => random_shape(edit rng, kinds, depth - 1)))
     else => {
       least = rng.below(3)
-      most = if rng.chance(0.5) { none } else { some(least + rng.below(4)) }
+
+      // A high limit makes the search estimate without the rule's counts.
+      spare = if rng.chance(0.2) { 1000 } else { rng.below(4) }
+      most = if rng.chance(0.4) { none } else { some(least + spare) }
       :repeat(random_shape(edit rng, kinds, depth - 1), least, most)
     }
   }
@@ -48,7 +51,8 @@ fn ends(shape: Shape, kinds: [Int], starts: Set<Int>) -> Set<Int> {
     :choice(options) => for option in options { found.add_all(ends(option, kinds, starts)) }
     :repeat(body, least, most) => {
       var reached = starts
-      for count in 0..=(most else least + kinds.size) {
+      enough = least + kinds.size
+      for count in 0..=min(most else enough, enough) {
         if count >= least { found.add_all(reached) }
         reached = ends(body, kinds, reached)
       }

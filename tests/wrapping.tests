@@ -69,6 +69,11 @@ test "an insertion says where its wrappers are" {
   expect insertion.pasted == [[0, 0, 0, 0], [0, 1, 0]] and insertion.fillers == [[0, 0, 0, 1]]
 }
 
+test "a long paste that needs many wrappers is quick" {
+  pasted = nodes("text:1 paragraph item(paragraph) paragraph ".repeat(1000).trim())
+  expect editor.schema().insert(tree("doc(paragraph)"), [1], pasted).wrappers.size == 2000
+}
+
 test "a long run that shares a wrapper is quick" {
   insertion =
     editor.schema().insert(tree("doc(paragraph)"), [1], List.filled(5000, tree("item(paragraph)")))
