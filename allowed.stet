@@ -16,3 +16,4 @@ pub type Mismatch<K: Key + Copy + Owned> = schemas.Mismatch<K>
 pub type NoSuchPosition = schemas.NoSuchPosition
 pub type Insertion<K: Key + Copy + Owned, C: Owned> = schemas.Insertion<K, C>
 pub type Refusal<K: Key + Copy + Owned> = schemas.Refusal<K>
+pub type Obstacle<K: Key + Copy + Owned> = schemas.Obstacle<K>

@@ -13,12 +13,13 @@ pub data Mismatch<K: Key + Copy + Owned> {
 }
 
 Mismatch<K: Key + Copy + Owned + Shown> is Shown {
-  fn text(self) -> Text {
-    names = @expected.map(kind => "{kind}")
-    expected = if names.is_empty() { "no more children" } else { names.join(" or ") }
-    found = @found.map(kind => "{kind}") else "nothing"
-    "at {@path}, expected {expected} but found {found}"
-  }
+  fn text(self) -> Text { "at {@path}, {contrast(@expected, @found)}" }
+}
+
+fn contrast<K: Shown + Copy + Owned>(expected: [K], found: K?) -> Text {
+  names = expected.map(kind => "{kind}")
+  wanted = if names.is_empty() { "nothing more" } else { names.join(" or ") }
+  "expected {wanted} but found {found.map(kind => "{kind}") else "nothing"}"
 }
 
 // A node that's waiting to be checked. It's child number `index` of a node whose path has

@@ -13,14 +13,6 @@ pub data Insertion<K: Key + Copy + Owned, C: Owned> {
   fillers: List<List<Int>>,
 }
 
-pub type Refusal<K: Key + Copy + Owned> =
-  // Nothing that could be added makes the paste fit there.
-  | no_fit
-  // A pasted node breaks a rule itself. The path starts with its index in the paste.
-  | invalid_paste(Mismatch<K>)
-  // The tree breaks a rule in a way that this insertion can't mend. The path is in the given tree.
-  | invalid_tree(Mismatch<K>)
-
 // Returns a valid tree with the pasted nodes at this position. It adds the fewest wrappers that
 // will work, and then the fewest filler nodes. The parent may be short of required children, but
 // the rest of the tree has to be valid.
@@ -29,17 +21,18 @@ pub fn Schema.insert<K: Key + Copy + Owned, C: Copy + Owned>(
   take tree: Node<K, C>,
   position: [Int],
   pasted: [Node<K, C>],
-) -> Insertion<K, C> fails Refusal<K> | NoSuchPosition {
-  gap = gap_at(tree, position)
+) -> Insertion<K, C> fails Refusal<K> {
+  gap = gap_at(tree, position) catch problem { fail :bad_position(problem) }
   parent_path = position[..position.size - 1]
-  @check_except(tree, parent_path) catch mismatch { fail Refusal<K>.invalid_tree(mismatch) }
+  @check_except(tree, parent_path) catch mismatch { fail :invalid_tree(mismatch) }
   for index, node in pasted {
     @check(node) catch mismatch {
-      fail Refusal<K>.invalid_paste(Mismatch { ..mismatch, path: [index] + mismatch.path })
+      fail :invalid_paste(Mismatch { ..mismatch, path: [index] + mismatch.path })
     }
   }
 
-  steps = @plan(gap, pasted.map(node => node.kind)) else fail Refusal<K>.no_fit
+  kinds = pasted.map(node => node.kind)
+  steps = @plan(gap, kinds) else fail @refusal(tree, position, gap, kinds)
 
   var adjusted = take tree
   @splice(edit adjusted, position, pasted, steps)
@@ -49,18 +42,21 @@ pub fn Schema.insert<K: Key + Copy + Owned, C: Copy + Owned>(
 
 // Returns the cheapest way to fit these kinds into a gap, if there is one.
 fn Schema.plan(self, gap: Gap<K>, pasted: [K]) -> List<Step>? {
-  request = Request {
+  request = try @request(gap, pasted)
+
+  // Most pastes need no wrapper, and it's much quicker to search without them.
+  search.find_plan(self, request) else search.find_plan(self, Request { ..request, may_wrap: true })
+}
+
+// Returns none if the parent's kind isn't defined.
+fn Schema.request(self, gap: Gap<K>, pasted: [K]) -> Request? {
+  Request {
     parent: try @rank(gap.parent),
     kinds: (gap.before + pasted + gap.after).map(kind => @rank(kind)),
     paste_start: gap.before.size,
     paste_end: gap.before.size + pasted.size,
     filler_costs: List.filled_by(@definitions.size, kind => @filler_cost(kind)),
-    may_wrap: true,
   }
-
-  // Most pastes need no wrapper, and it's much quicker to search without them.
-  search.find_plan(self, Request { ..request, may_wrap: false })
-    else search.find_plan(self, request)
 }
 
 // Puts the pasted nodes at a position that exists, and rebuilds that parent's children by a plan.

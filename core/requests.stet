@@ -14,7 +14,10 @@ pub data Request {
   paste_end: Size,
   // For each kind, what it costs as a filler, or none if it can't be one.
   filler_costs: List<Cost?>,
-  may_wrap: Bool,
+  may_wrap: Bool = false,
+  // A probe only asks whether these nodes could be the start of a paste that fits. So a node of any
+  // kind may follow them, and any plan will do.
+  is_probe: Bool = false,
 }
 
 // Whether the node after this column is a pasted one.
@@ -30,6 +33,7 @@ pub fn Request.may_take(self, column: Size, kind: Rank, in_parent: Bool) -> Bool
 }
 
 pub fn Request.filler_cost(self, column: Size, kind: Rank) -> Cost? {
+  if @is_probe and column == @paste_end { return Cost { fillers: 1 } }
   distance = max(0, max(@paste_start - column, column - @paste_end))
   Cost { ..(try @filler_costs[kind]), distance }
 }

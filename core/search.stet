@@ -75,7 +75,7 @@ type Search<K: Key + Copy + Owned> {
   extended: Map<(Size, FrameId, Size), List<StateId>> = Map(),
 }
 
-// Returns the cheapest plan, if there is one.
+// Returns a plan, if there is one. It's the cheapest, unless the request is a probe.
 pub fn find_plan<K: Key + Copy + Owned>(schema: Schema<K>, request: Request) -> List<Step>? {
   parent = Frame { kind: request.parent, column: 0, opening_cost: Cost {} }
   estimates = Estimates.of(schema, request)
@@ -119,7 +119,9 @@ fn comes_first(a: Queued, b: Queued) -> Bool {
   (a.priority, b.column, b.serial) < (b.priority, a.column, a.serial)
 }
 
-fn Search.enqueue(edit self, priority: Cost, column: Size, task: Task) {
+fn Search.enqueue(edit self, bound: Cost, column: Size, task: Task) {
+  // With nothing but ties, a probe heads for the end as fast as it can.
+  priority = if @request.is_probe { Cost {} } else { bound }
   @serial += 1
   @queue.push(Queued { priority, column, serial: @serial, task }, comes_first)
 }

@@ -23,9 +23,8 @@ test "a missing child is reported where it would be" {
 }
 
 test "a child too many is reported" {
-  expect verdict("row(cell cell cell cell)") == "at [3], expected no more children but found cell"
-  expect verdict("paragraph(text:a(text:b))")
-    == "at [0, 0], expected no more children but found text"
+  expect verdict("row(cell cell cell cell)") == "at [3], expected nothing more but found cell"
+  expect verdict("paragraph(text:a(text:b))") == "at [0, 0], expected nothing more but found text"
 }
 
 test "the first of several mismatches is reported" {

@@ -38,13 +38,13 @@ test "a parent that's short of children is completed" {
 
 test "a sibling that needs content is never invented" {
   expect paste("figure", [0], "image:1") == "figure(image:1 caption)"
-  expect paste("figure", [0], "caption:1") fails :no_fit
+  expect paste("figure", [0], "caption:1") fails :no_fit(_)
 }
 
 test "a huge upper limit isn't searched" {
   schema = box_of(one("a").repeat(0, Int.max_value()).then(one("b")))
   expect editor.paste(schema, "box", [0], "a:1") == "box(a:1 b)"
-  expect editor.paste(schema, "box(b)", [0], "c") fails :no_fit
+  expect editor.paste(schema, "box(b)", [0], "c") fails :no_fit(_)
 }
 
 test "an insertion says where the pasted nodes and the fillers are" {
@@ -76,5 +76,7 @@ test "so does the rest of the tree" {
 }
 
 test "the position has to be in the tree" {
-  expect paste("doc(paragraph)", [2], "paragraph") fails NoSuchPosition { position: [2] }
+  expect paste("doc(paragraph)", [2], "paragraph") fails :bad_position(NoSuchPosition {
+    position: [2],
+  })
 }

@@ -164,10 +164,15 @@ pub fn World.lowest_price(
   given: [Int],
   paste_start: Int,
   paste_end: Int,
+  open_end: Bool = false,
 ) -> Price {
   var table: PriceTable =
     List.filled(@shapes.size, List.filled(given.size + 1, no_prices(given.size)))
   for at, kind in given { table[kind][at][at + 1] = (0, 0) }
+  if open_end {
+    for edit prices in table { prices[paste_end][paste_end] = (0, 0) }
+  }
+
   loop {
     earlier = copy table
     for kind, shape in @shapes {

@@ -1,6 +1,6 @@
 // Compares the package with the model, on random schemas, parents and pastes.
 
-import allowed { Insertion, Schema }
+import allowed { Obstacle, Schema }
 import random { Rng }
 import ./model { Tree, World }
 
@@ -140,6 +140,41 @@ test "a paste is accepted exactly when it can fit, and with the fewest additions
   })
 
   expect refused > 1000 and wrapped > 1000
+}
+
+// Whether some paste that starts with these nodes would fit. The model answers that by treating
+// every kind as a filler at the end of the paste.
+fn Case.could_start(self, start: [Tree]) -> model.Price {
+  end = @index + start.size
+  @world.lowest_price(@parent.kind, kinds_of(@given(start)), @index, end, open_end: true)
+}
+
+fn check_obstacle(case: Case, obstacle: Obstacle<Int>) {
+  start = case.pasted[..obstacle.index]
+  expect obstacle.position == [case.index]
+    and obstacle.found == case.pasted.get(obstacle.index)?.kind
+  expect case.could_start(start) is not none
+  expect obstacle.found is none or case.could_start(case.pasted[..obstacle.index + 1]) is none
+
+  possible = case.samples.filter(next => case.could_start(start + [next]) is not none)
+  direct = possible.filter(next => case.could_start(start + [next]) is some((0, _)))
+  expect obstacle.expected == kinds_of(if direct.is_empty() { possible } else { direct })
+}
+
+test "a refusal names the first node that can't fit, and what could have" {
+  var obstacles = 0
+  each_case(seed: 3, world_count: 1000, longest_paste: 5, case => {
+    _ = case.schema.insert(case.parent, [case.index], case.pasted) catch refusal {
+      if refusal is :no_fit(obstacle) {
+        check_obstacle(case, obstacle)
+        obstacles += 1
+      } else {
+        expect refusal is :invalid_tree(_) and case.could_start([]) is none
+      }
+    }
+  })
+
+  expect obstacles > 500
 }
 
 test "the check and the allowed kinds agree with the model" {

@@ -37,7 +37,7 @@ test "rows are split so that none needs a filler" {
 }
 
 test "a wrapper that needs content, or a sibling that does, is never invented" {
-  expect wrapped("caption") fails :no_fit
+  expect wrapped("caption") fails :no_fit(_)
   schema = Schema<Text>.new([
     define("box", Rule<Text>.one_of(["link", "outer"]).zero_or_more()),
     Definition { kind: "link", children: one("a"), needs_content: true },
