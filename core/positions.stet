@@ -36,3 +36,14 @@ pub fn Schema.allowed_at<K: Key + Copy + Owned, C: Owned>(
   progress = Progress<K>.start(parent.children).after_all(gap.before)
   @kinds().filter(kind => progress.after(kind).after_all(gap.after).may_end())
 }
+
+// Returns each kind of which one node could be inserted here, with wrappers and fillers if it needs
+// them. It only looks at the parent's children, and not at whether the rest of the tree is valid.
+pub fn Schema.insertable_at<K: Key + Copy + Owned, C: Owned>(
+  self,
+  tree: Node<K, C>,
+  position: [Int],
+) -> List<K> fails NoSuchPosition {
+  gap = gap_at(tree, position)
+  @kinds().filter(kind => @plan(gap, [kind]) is not none)
+}

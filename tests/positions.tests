@@ -45,3 +45,19 @@ test "a position has to be in the tree" {
     expect allowed_at("doc(paragraph)", position) fails NoSuchPosition { position }
   }
 }
+
+fn insertable_at(text: Str, position: [Int]) -> Text {
+  editor.schema().insertable_at(tree(text), position).join(" ")
+}
+
+test "more kinds can be inserted with the help of fillers and wrappers" {
+  expect insertable_at("terms(term meaning)", [2]) == "term meaning link text"
+  expect insertable_at("section(heading)", [0]) == ""
+  expect insertable_at("video", [0]) == ""
+  expect insertable_at("doc(paragraph)", [2]) fails NoSuchPosition { position: [2] }
+}
+
+test "a kind isn't offered if it would need content that's missing" {
+  offered = editor.schema().insertable_at(tree("figure"), [0])
+  expect offered == ["image"]
+}

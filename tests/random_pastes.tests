@@ -177,7 +177,7 @@ test "a refusal names the first node that can't fit, and what could have" {
   expect obstacles > 500
 }
 
-test "the check and the allowed kinds agree with the model" {
+test "the check and the listed kinds agree with the model" {
   each_case(seed: 2, world_count: 1000, longest_paste: 2, case => {
     var tree = case.parent
     tree.children = case.given(case.pasted)
@@ -186,5 +186,8 @@ test "the check and the allowed kinds agree with the model" {
     shape = case.world.shapes[tree.kind]
     fitting = case.samples.filter(node => model.follows(shape, kinds_of(case.given([node]))))
     expect case.schema.allowed_at(case.parent, [case.index]) == kinds_of(fitting)
+
+    insertable = case.samples.filter(node => case.lowest_price([node]) is not none)
+    expect case.schema.insertable_at(case.parent, [case.index]) == kinds_of(insertable)
   })
 }
