@@ -1,0 +1,133 @@
+// Runs large trees, pastes and schemas through the built package, and prints how long each takes.
+
+import allowed { Definition, Node, Rule, Schema }
+import random
+
+type Kind = doc | paragraph | list | item | quote | table | row | cell | text
+type Tree = Node<Kind, Int>
+
+fn editor_schema(least_blocks: Int = 1, most_blocks: Int? = none) -> Schema<Kind> {
+  block = Rule<Kind>.one_of([:paragraph, :list, :quote, :table])
+  Schema<Kind>.new([
+    Definition { kind: :doc, children: block.repeat(least_blocks, most_blocks) },
+    Definition { kind: :paragraph, children: Rule<Kind>.one(:text).zero_or_more() },
+    Definition { kind: :list, children: Rule<Kind>.one(:item).one_or_more() },
+    Definition { kind: :item, children: Rule<Kind>.one(:paragraph).then(block.zero_or_more()) },
+    Definition { kind: :quote, children: block.one_or_more() },
+    Definition { kind: :table, children: Rule<Kind>.one(:row).one_or_more() },
+    Definition { kind: :row, children: Rule<Kind>.one(:cell).repeat(1, 8) },
+    Definition { kind: :cell, children: block.one_or_more() },
+    Definition { kind: :text, needs_content: true },
+  ])
+}
+
+fn sample(schema: Schema<Kind>, kind: Kind) -> Tree {
+  schema.filler<Int>(kind) else Tree { kind, content: 0 }
+}
+
+// Runs a case, which returns whether it got the right answer.
+fn run<E>(title: Str, case: fn() -> Bool fails E) {
+  started = Clock.monotonic()
+  is_right = case() catch _ { panic("a large case failed") }
+  if not is_right { panic("a large case got the wrong answer") }
+  Console.print("{title}: {(Clock.monotonic() - started).ms()} ms")
+  _ = Stdout.flush()
+}
+
+// Pastes nodes of these kinds into a new document, and returns how many wrappers that took.
+fn wrappers_for(schema: Schema<Kind>, kinds: [Kind]) -> Size {
+  schema.insert(sample(schema, :doc), [1], kinds.map(kind => sample(schema, kind))).wrappers.size
+}
+
+fn repeated(pattern: [Kind], size: Size) -> List<Kind> {
+  List.filled_by(size, at => pattern[at % pattern.size])
+}
+
+fn large_trees() {
+  schema = editor_schema()
+  text = sample(schema, :text)
+  paragraph = Tree { kind: :paragraph, children: List.filled(9, text) }
+  doc = Tree { kind: :doc, children: List.filled(100_000, paragraph) }
+  run("check 1,000,000 nodes", () => {
+    schema.check(doc)
+    true
+  })
+
+  run("allowed among 100,000 siblings", () => schema.allowed_at(doc, [50_000]).size == 4)
+  run("insertable among 100,000 siblings", () => schema.insertable_at(doc, [50_000]).size == 8)
+  run(
+    "insert into 1,000,000 nodes",
+    () => schema.insert(doc, [50_000], [text]).pasted == [[50_000, 0]],
+  )
+  run("refuse among 100,000 siblings", () => obstacle_index(schema, doc, [:doc]) == 0)
+
+  var deep = copy paragraph
+  for _ in 0..10_000 { deep = Tree { kind: :quote, children: [deep] } }
+  run(
+    "insert 10,000 levels down",
+    () => schema.insert(deep, List.filled(10_000, 0), [text]).wrappers.size == 1,
+  )
+}
+
+fn obstacle_index(schema: Schema<Kind>, doc: Tree, kinds: [Kind]) -> Size? {
+  _ = schema.insert(doc, [1], kinds.map(kind => sample(schema, kind))) catch refusal {
+    return if refusal is :no_fit(obstacle) { obstacle.index } else { none }
+  }
+
+  none
+}
+
+fn large_pastes() {
+  schema = editor_schema()
+  run("paste 100,000 items", () => wrappers_for(schema, repeated([:item], 100_000)) == 1)
+  run("paste 10,000 cells", () => wrappers_for(schema, repeated([:cell], 10_000)) == 1 + 1250)
+
+  var rng = random.new(1)
+  everyday: List<Kind> = [:text, :paragraph, :list, :quote, :table, :item]
+  mixed = List.filled_by(10_000, _ => everyday[rng.below(everyday.size)])
+  run("paste 10,000 mixed blocks, items and texts", () => wrappers_for(schema, mixed) > 0)
+  run(
+    "refuse the last of those",
+    () => obstacle_index(schema, sample(schema, :doc), mixed + [:doc]) == 10_000,
+  )
+
+  // The estimates are poor here, since each node might share a wrapper with one that's far away.
+  tangled = repeated([:item, :paragraph, :cell, :text, :row], 150)
+  run("paste 150 tangled items, cells and rows", () => wrappers_for(schema, tangled) <= 150)
+}
+
+fn large_schemas() {
+  pairs = repeated([:item, :paragraph], 10_000)
+  run(
+    "paste 10,000 under a limit of 1,000,000",
+    () => wrappers_for(editor_schema(1, 1_000_000), pairs) == 5000,
+  )
+
+  demanding = editor_schema(100_000)
+  run(
+    "fill in 100,000 siblings",
+    () => demanding.insert(Tree { kind: :doc }, [0], [sample(demanding, :text)]).fillers.size
+      == 99_999,
+  )
+
+  run("wrap through a chain of 1,000 kinds", () => {
+    links =
+      List.filled_by(1000, kind => Definition { kind, children: Rule.one(kind + 1).one_or_more() })
+    chain = Schema<Int>.new(links + [Definition { kind: 1000 }])
+    chain.insert(Node<Int, Int> { kind: 0 }, [0], [Node<Int, Int> { kind: 1000 }]).wrappers.size
+      == 999
+  })
+
+  run("define 200 kinds that all hold each other", () => {
+    anything = Rule<Int>.one_of(List.filled_by(200, kind => kind)).zero_or_more()
+    Schema<Int>.new(List.filled_by(200, kind => Definition { kind, children: anything }))
+        .kinds().size
+      == 200
+  })
+}
+
+fn main() {
+  large_trees()
+  large_pastes()
+  large_schemas()
+}
