@@ -67,6 +67,7 @@ fn lightest<K: Key + Copy + Owned>(rule: Rule<K>, weights: Map<K, Weight>) -> We
 // document or an empty table. It's none if the kind, or something that it has to hold, needs
 // content.
 pub fn Schema.filler<K: Key + Copy + Owned, C: Owned>(self, kind: K) -> Node<K, C>? {
+  // allow(may-not-terminate): each child of a filler weighs less than the filler does.
   if not @filler_weights.has(kind) { return none }
   var children = List<Node<K, C>>()
   @add_fillers(edit children, @definitions[kind].children)

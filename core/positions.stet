@@ -33,8 +33,7 @@ pub fn Schema.allowed_at<K: Key + Copy + Owned, C: Owned>(
 ) -> List<K> fails NoSuchPosition {
   gap = gap_at(tree, position)
   parent = @definition(gap.parent) else return []
-  progress = Progress<K>.start(parent.children).after_all(gap.before)
-  @kinds().filter(kind => progress.after(kind).after_all(gap.after).may_end())
+  @kinds().filter(kind => parent.children.allows(gap.before + [kind] + gap.after))
 }
 
 // Returns each kind of which one node could be inserted here, with wrappers and fillers if it needs

@@ -3,6 +3,8 @@
 // Matching works by partial derivatives: after each child, what the rule still asks for is itself a
 // rule, called a remainder. A count is just lowered by one, so a large count costs no memory.
 
+part lemmas, meaning
+
 // Says which kinds a node's children may have, and in what order. Build one with the functions
 // below. The parts are Frozen so that a remainder shares them with its rule.
 pub type Rule<K: Key + Copy + Owned> =
@@ -33,6 +35,8 @@ pub fn Rule.sequence(parts: [Rule<K>]) -> Rule<K> {
 
 // Allows this rule and then the next.
 pub fn Rule.then(take self, take next: Rule<K>) -> Rule<K> {
+  claim every kinds: List<K> { result.matches(kinds) == in_turn(old self, old next, kinds) }
+
   if self is :no_children { return next }
   if next is :no_children { return self }
   :pair(Frozen.of(self), Frozen.of(next))
@@ -49,10 +53,24 @@ pub fn Rule.one_or_more(take self) -> Rule<K> { @repeat(1, none) }
 pub fn Rule.exactly(take self, count: Int) -> Rule<K> { @repeat(count, count) }
 
 // Whether children of these kinds, in this order, follow the rule.
-pub fn Rule.allows(self, kinds: [K]) -> Bool { Progress<K>.start(self).after_all(kinds).may_end() }
+pub fn Rule.allows(self, kinds: [K]) -> Bool {
+  claim result == @matches(kinds)
+
+  var progress = Progress<K>.start(self)
+  for at, kind in kinds {
+    invariant progress.accepts(kinds[at..]) == @matches(kinds)
+
+    prove identical(kinds[at..], [kind] + kinds[at + 1..])
+    progress = progress.after(kind)
+  }
+
+  progress.may_end()
+}
 
 // Whether the rule allows there to be no more children.
 internal fn Rule.may_end(self) -> Bool {
+  claim result == @matches([])
+
   match self {
     :no_children => true
     :child(_) => false
@@ -65,31 +83,80 @@ internal fn Rule.may_end(self) -> Bool {
 // Returns the rules for what may follow a first child of this kind. There are none if the children
 // can't start with it, and several if it can be read in several ways.
 internal fn Rule.remainders(self, kind: K) -> List<Rule<K>> {
+  claim every kinds: List<K> { @matches([kind] + kinds) == any_matches(result, kinds) }
+
   match self {
     :no_children => []
     :child(wanted) => if wanted == kind { [:no_children] } else { [] }
     :pair(first, second) => {
-      within_first = first.remainders(kind).map(rest => rest.then(second.value))
+      prove every kinds: List<K> {
+        @matches([kind] + kinds)
+          == (starts_in(first.value, second.value, kind, kinds)
+            or (first.matches([]) and second.matches([kind] + kinds)))
+      } by {
+        pair_starts(first.value, second.value, kind, kinds)
+      }
+
+      within_first = first.remainders_before(second.value, kind)
       if first.may_end() { within_first + second.remainders(kind) } else { within_first }
     }
     :alternatives(options) => options.flat_map(option => option.remainders(kind))
     :counted(body, least, most) => {
       if most is some(limit) and limit <= 0 { return [] }
       again: Rule<K> = :counted(body, max(least, 1) - 1, most.map(limit => limit - 1))
-      body.remainders(kind).map(rest => rest.then(again))
+      prove every kinds: List<K> {
+        @matches([kind] + kinds) == starts_in(body.value, again, kind, kinds)
+      } by {
+        repeat_starts(self, body.value, again, kind, kinds)
+      }
+
+      body.remainders_before(again, kind)
     }
   }
+}
+
+// Returns this rule's remainders, each followed by `next`.
+fn Rule.remainders_before(self, next: Rule<K>, kind: K) -> List<Rule<K>> {
+  claim every kinds: List<K> {
+    any_matches(result, kinds) == starts_in(self, next, kind, kinds)
+  }
+
+  @remainders(kind).map(rest => rest.then(next))
 }
 
 // Whether this rule allows all that the other does, because they differ only in that its counts are
 // looser. That's how a rule's remainders differ, and it doesn't look for other reasons.
 internal fn Rule.covers(self, other: Rule<K>) -> Bool {
+  claim every kinds: List<K> {
+    if result and other.matches(kinds) { @matches(kinds) }
+  }
+
   match self {
     :pair(first, second) => other is :pair(other_first, other_second)
       and first.covers(other_first)
       and second.covers(other_second)
     :counted(body, least, most) => {
       :counted(other_body, other_least, other_most) = other else return false
+      prove every kinds: List<K> {
+        if least <= other_least
+            and is_as_high(most, other_most)
+            and body == other_body
+            and other.matches(kinds) {
+          @matches(kinds)
+        }
+      } by {
+        looser_counts(
+          body.value,
+          least,
+          most is not none,
+          most else 0,
+          other_least,
+          other_most is not none,
+          other_most else 0,
+          kinds,
+        )
+      }
+
       least <= other_least and is_as_high(most, other_most) and body == other_body
     }
     else => self == other
@@ -128,25 +195,43 @@ internal type Progress<K: Key + Copy + Owned> { remainders: List<Rule<K>> }
 internal fn Progress.start(take rule: Rule<K>) -> Progress<K> { Progress { remainders: [rule] } }
 
 internal fn Progress.after(self, kind: K) -> Progress<K> {
+  claim every kinds: List<K> { result.accepts(kinds) == @accepts([kind] + kinds) }
+
   var remainders = List<Rule<K>>()
-  for rule in @remainders {
-    for rest in take rule.remainders(kind) { add_unless_covered(edit remainders, rest) }
+  for at, rule in @remainders {
+    invariant every kinds: List<K> {
+      any_matches(remainders, kinds) == any_matches(@remainders[..at], [kind] + kinds)
+    }
+
+    add_uncovered(edit remainders, rule.remainders(kind))
   }
 
   Progress { remainders }
 }
 
-internal fn Progress.after_all(self, kinds: [K]) -> Progress<K> {
-  var progress = self
-  for kind in kinds { progress = progress.after(kind) }
-  progress
-}
-
 internal fn Progress.may_end(self) -> Bool { @remainders.any(rule => rule.may_end()) }
+
+fn add_uncovered<K: Key + Copy + Owned>(edit rules: List<Rule<K>>, more: [Rule<K>]) {
+  claim every kinds: List<K> {
+    any_matches(rules, kinds) == (any_matches(old rules, kinds) or any_matches(more, kinds))
+  }
+
+  for at, rule in more {
+    invariant every kinds: List<K> {
+      any_matches(rules, kinds) == (any_matches(old rules, kinds) or any_matches(more[..at], kinds))
+    }
+
+    add_unless_covered(edit rules, rule)
+  }
+}
 
 // Without this, a rule such as "up to 1,000 runs of paragraphs" would keep a remainder for each
 // number of runs that the paragraphs so far could make.
 fn add_unless_covered<K: Key + Copy + Owned>(edit rules: List<Rule<K>>, take rule: Rule<K>) {
+  claim every kinds: List<K> {
+    any_matches(rules, kinds) == (any_matches(old rules, kinds) or (old rule).matches(kinds))
+  }
+
   if rules.any(kept => kept.covers(rule)) { return }
   rules.retain(kept => not rule.covers(kept))
   rules.push(rule)

@@ -1,0 +1,117 @@
+// The steps that the claims about matching need.
+
+part of rules
+
+// A first child either belongs to the first of two rules, or that one is left empty.
+proof fn pair_starts<K: Key + Copy + Owned>(first: Rule<K>, second: Rule<K>, kind: K, kinds: [K]) {
+  claim in_turn(first, second, [kind] + kinds)
+    == (starts_in(first, second, kind, kinds)
+      or (first.matches([]) and second.matches([kind] + kinds)))
+
+  whole = [kind] + kinds
+  prove every cut in 0..kinds.size + 1 {
+    identical(whole[..cut + 1], [kind] + kinds[..cut]) and identical(whole[cut + 1..], kinds[cut..])
+  }
+
+  prove every cut in 1..whole.size + 1 {
+    identical(whole[..cut], [kind] + kinds[..cut - 1]) and identical(whole[cut..], kinds[cut - 1..])
+  }
+
+  prove identical(whole[0..], whole) and whole[..0].size == 0
+}
+
+// A first child begins a repeat's first run, and `again` is the runs after that.
+proof fn repeat_starts<K: Key + Copy + Owned>(
+  rule: Rule<K>,
+  body: Rule<K>,
+  again: Rule<K>,
+  kind: K,
+  kinds: [K],
+) {
+  require rule is :counted(inner, least, most)
+    and identical(inner.value, body)
+    and (most is none or (most else 0) > 0)
+    and again is :counted(same, fewer, lower)
+    and identical(same.value, body)
+    and fewer == max(least - 1, 0)
+    and (lower is none) == (most is none)
+    and (most is none or (lower else 0) == (most else 0) - 1)
+  claim rule.matches([kind] + kinds) == starts_in(body, again, kind, kinds)
+
+  whole = [kind] + kinds
+  prove every cut in 0..kinds.size + 1 {
+    identical(whole[..cut + 1], [kind] + kinds[..cut]) and identical(whole[cut + 1..], kinds[cut..])
+  }
+
+  prove every cut in 1..whole.size + 1 {
+    identical(whole[..cut], [kind] + kinds[..cut - 1]) and identical(whole[cut..], kinds[cut - 1..])
+  }
+
+  prove every cut in 1..whole.size + 1 {
+    if body.matches(whole[..cut]) and again.matches(whole[cut..]) {
+      starts_in(body, again, kind, kinds)
+    }
+  }
+
+  prove rule.matches(whole)
+    == any cut in 1..whole.size + 1 { body.matches(whole[..cut]) and again.matches(whole[cut..]) }
+}
+
+// Whether `[kind] + kinds` matches the two rules in turn, with `kind` in the first one's part.
+spec fn starts_in<K: Key + Copy + Owned>(
+  first: Rule<K>,
+  second: Rule<K>,
+  kind: K,
+  kinds: [K],
+) -> Bool {
+  any cut in 0..kinds.size + 1 {
+    first.matches([kind] + kinds[..cut]) and second.matches(kinds[cut..])
+  }
+}
+
+proof fn looser_counts<K: Key + Copy + Owned>(
+  body: Rule<K>,
+  least: Int,
+  is_limited: Bool,
+  most: Int,
+  other_least: Int,
+  other_is_limited: Bool,
+  other_most: Int,
+  kinds: [K],
+) {
+  require least <= other_least and (not is_limited or (other_is_limited and most >= other_most))
+  claim if repeats(body, other_least, other_is_limited, other_most, kinds) {
+    repeats(body, least, is_limited, most, kinds)
+  }
+
+  decreases kinds.size
+
+  prove every cut in 1..kinds.size + 1 {
+    if repeats(
+      body,
+      max(other_least - 1, 0),
+      other_is_limited,
+      if other_is_limited { other_most - 1 } else { 0 },
+      kinds[cut..],
+    ) {
+      repeats(
+        body,
+        max(least - 1, 0),
+        is_limited,
+        if is_limited { most - 1 } else { 0 },
+        kinds[cut..],
+      )
+    }
+  } by {
+    looser_counts(
+      body,
+      max(least - 1, 0),
+      is_limited,
+      if is_limited { most - 1 } else { 0 },
+      max(other_least - 1, 0),
+      other_is_limited,
+      if other_is_limited { other_most - 1 } else { 0 },
+      kinds[cut..],
+    )
+  }
+}
