@@ -33,6 +33,8 @@ type Visit<K: Key + Copy + Owned, C: Owned> {
 // Fails at the first mismatch, looking at a node's children before anything inside them. The root
 // may be of any kind that's defined, so this checks fragments as well as documents.
 pub fn Schema.check<K: Key + Copy + Owned, C: Owned>(self, tree: Node<K, C>) fails Mismatch<K> {
+  claim succeeds == @is_valid(tree)
+
   @check_except(tree, none)
 }
 
@@ -40,14 +42,25 @@ pub fn Schema.check<K: Key + Copy + Owned, C: Owned>(self, tree: Node<K, C>) fai
 // children.
 fn Schema.check_except<K: Key + Copy + Owned, C: Owned>(self, tree: Node<K, C>, excused: [Int]?)
     fails Mismatch<K> {
+  claim if excused is none { succeeds == @is_valid(tree) }
+
   // This is a loop so that a pasted tree can't overflow the stack, however deep it is.
   var path = List<Int>(), pending = List<Visit<K, C>>()
   var node: read Node<K, C> = tree
   loop {
+    invariant if excused is none {
+      @is_valid(tree) == (@is_valid(node) and every waiting in pending { @is_valid(waiting.node) })
+    }
+
     is_excused =
       excused is some(excused_path) and path == excused_path and @definitions.has(node.kind)
     if not is_excused { @check_children(node, path) }
+    spec earlier = pending
     for index, child in reverse node.children {
+      invariant (every waiting in pending { @is_valid(waiting.node) })
+        == ((every waiting in earlier { @is_valid(waiting.node) })
+          and every at in index..node.children.size { @is_valid(node.children[at]) })
+
       pending.push(Visit { node: child, parent_depth: path.size, index })
     }
 
@@ -61,10 +74,17 @@ fn Schema.check_except<K: Key + Copy + Owned, C: Owned>(self, tree: Node<K, C>, 
 // Checks one node's own children, and nothing inside them.
 fn Schema.check_children<K: Key + Copy + Owned, C: Owned>(self, node: Node<K, C>, path: [Int])
     fails Mismatch<K> {
+  spec kinds = kinds_of(node.children)
+
+  claim succeeds == @permits(node.kind, kinds)
+
   definition = @definition(node.kind)
     else fail Mismatch { path, found: node.kind, expected: @kinds() }
   var progress = Progress<K>.start(definition.children)
   for index, child in node.children {
+    invariant progress.accepts(kinds[index..]) == definition.children.matches(kinds)
+
+    prove identical(kinds[index..], [child.kind] + kinds[index + 1..])
     next = progress.after(child.kind)
     if next.is_stuck() {
       fail Mismatch { path: path + [index], found: child.kind, expected: @next_kinds(progress) }

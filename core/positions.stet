@@ -10,7 +10,9 @@ NoSuchPosition is Shown {
 }
 
 // What surrounds a position: its parent's kind, and the kinds of the children on each side.
-internal data Gap<K: Key + Copy + Owned> { parent: K, before: List<K>, after: List<K> }
+data Gap<K: Key + Copy + Owned> { parent: K, before: List<K>, after: List<K> }
+
+fn Gap.with_child(self, kind: K) -> List<K> { @before + [kind] + @after }
 
 fn gap_at<K: Key + Copy + Owned, C: Owned>(tree: Node<K, C>, position: [Int]) -> Gap<K>
     fails NoSuchPosition {
@@ -31,9 +33,22 @@ pub fn Schema.allowed_at<K: Key + Copy + Owned, C: Owned>(
   tree: Node<K, C>,
   position: [Int],
 ) -> List<K> fails NoSuchPosition {
+  claim fails == not tree.has_position(position)
+  claim if succeeds and tree.find(position[..position.size - 1]) is some(parent) {
+    index = position[position.size - 1]
+    every kind: K {
+      result.has(kind)
+        == (@definitions.has(kind)
+          and @permits(
+            parent.kind,
+            kinds_of(parent.children[..index]) + [kind] + kinds_of(parent.children[index..]),
+          ))
+    }
+  }
+
   gap = gap_at(tree, position)
   parent = @definition(gap.parent) else return []
-  @kinds().filter(kind => parent.children.allows(gap.before + [kind] + gap.after))
+  @kinds().filter(kind => parent.children.allows(gap.with_child(kind)))
 }
 
 // Returns each kind of which one node could be inserted here, with wrappers and fillers if it needs

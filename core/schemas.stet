@@ -1,6 +1,6 @@
 // A schema gives each of the user's kinds a rule for its children.
 
-part checking, fillers, inserting, positions, refusals
+part checking, fillers, inserting, positions, refusals, validity
 
 import ./costs { Cost }
 import ./outlines { Outline }
