@@ -66,11 +66,25 @@ fn lightest<K: Key + Copy + Owned>(rule: Rule<K>, weights: Map<K, Weight>) -> We
 // Returns the smallest valid node of this kind that needs nothing from the user, such as a new
 // document or an empty table. It's none if the kind, or something that it has to hold, needs
 // content.
+// allow(may-not-terminate): each child of a filler weighs less than the filler does.
 pub fn Schema.filler<K: Key + Copy + Owned, C: Owned>(self, kind: K) -> Node<K, C>? {
-  // allow(may-not-terminate): each child of a filler weighs less than the filler does.
+  claim if result is some(node) { @users_nodes_in(node).size == 0 }
+
   if not @filler_weights.has(kind) { return none }
   var children = List<Node<K, C>>()
   @add_fillers(edit children, @definitions[kind].children)
+  @invent(kind, children)
+}
+
+// Every filler and wrapper is made here.
+fn Schema.invent<K: Key + Copy + Owned, C: Owned>(
+  self,
+  kind: K,
+  take children: List<Node<K, C>>,
+) -> Node<K, C> {
+  claim identical(@users_nodes_in(result), @users_nodes(old children))
+
+  if @definitions[kind].needs_content { panic("a kind that needs content is never invented") }
   Node { kind, children }
 }
 
@@ -80,6 +94,8 @@ fn Schema.add_fillers<K: Key + Copy + Owned, C: Owned>(
   edit children: List<Node<K, C>>,
   rule: Rule<K>,
 ) {
+  claim identical(@users_nodes(children), @users_nodes(old children))
+
   // This also skips a huge count of something that may be empty.
   if rule.may_end() { return }
   match rule {

@@ -22,6 +22,13 @@ pub fn Schema.insert<K: Key + Copy + Owned, C: Copy + Owned>(
   position: [Int],
   pasted: [Node<K, C>],
 ) -> Insertion<K, C> fails Refusal<K> {
+  claim if succeeds { @is_valid(result.tree) }
+
+  // Nothing of the user's is lost, repeated, moved or made up.
+  claim if succeeds {
+    identical(@users_nodes_in(result.tree), @users_nodes_with(old tree, position, pasted))
+  }
+
   gap = gap_at(tree, position) catch problem { fail :bad_position(problem) }
   parent_path = position[..position.size - 1]
   @check_except(tree, parent_path) catch mismatch { fail :invalid_tree(mismatch) }
@@ -67,6 +74,8 @@ fn Schema.splice<K: Key + Copy + Owned, C: Copy + Owned>(
   pasted: [Node<K, C>],
   steps: [Step],
 ) {
+  claim identical(@users_nodes_in(node), @users_nodes_with(old node, position, pasted))
+
   index = position[0]
   if position.size > 1 {
     return @splice(edit node.children[index], position[1..], pasted, steps)
@@ -84,12 +93,22 @@ fn Schema.follow<K: Key + Copy + Owned, C: Owned>(
   steps: [Step],
   take given: List<Node<K, C>>,
 ) -> List<Node<K, C>> {
+  claim identical(@users_nodes(result), @users_nodes(old given))
+
   var waiting = take given, children = List<Node<K, C>>()
   waiting.reverse()
 
   // Each wrapper that's open, with the siblings that come before it.
   var enclosing = List<(K, List<Node<K, C>>)>()
   for step in steps {
+    spec taken = (old given).size - waiting.size
+
+    invariant 0 <= taken and identical(waiting, (old given)[taken..].reversed())
+    invariant identical(
+      enclosing.flat_map(open => @users_nodes(open.1)) + @users_nodes(children),
+      @users_nodes((old given)[..taken]),
+    )
+
     match step {
       :take_given => children.push(waiting.pop() else panic("a plan takes each given node once"))
       :fill(kind) => children.push(
@@ -99,7 +118,7 @@ fn Schema.follow<K: Key + Copy + Owned, C: Owned>(
       :close => {
         (kind, siblings) = enclosing.pop() else panic("a plan only closes what it opened")
         inside = replace(edit children, siblings)
-        children.push(Node { kind, children: inside })
+        children.push(@invent(kind, inside))
       }
     }
   }
@@ -117,6 +136,8 @@ fn describe<K: Key + Copy + Owned, C: Owned>(
   paste_start: Size,
   paste_size: Size,
 ) -> Insertion<K, C> {
+  claim identical(result.tree, old tree)
+
   var insertion = Insertion { tree, pasted: [], wrappers: [], fillers: [] }
   var path = parent_path + [0], taken = 0
   for step in steps {

@@ -16,3 +16,47 @@ pub spec fn Schema.permits(self, parent: K, kinds: [K]) -> Bool {
 pub spec fn kinds_of<K: Key + Copy + Owned, C: Owned>(nodes: [Node<K, C>]) -> [K] {
   nodes.map(node => node.kind)
 }
+
+// Lists the kind and the content of each node that's the user's own, in document order. Those are
+// the nodes that have content, and those whose kind needs it.
+pub spec fn Schema.users_nodes<K: Key + Copy + Owned, C: Owned>(
+  self,
+  nodes: [Node<K, C>],
+) -> [(K, C?)] {
+  nodes.flat_map(node => @users_nodes_in(node))
+}
+
+pub spec fn Schema.users_nodes_in<K: Key + Copy + Owned, C: Owned>(
+  self,
+  node: Node<K, C>,
+) -> [(K, C?)] {
+  @if_users(node) + node.children.flat_map(child => @users_nodes_in(child))
+}
+
+pub spec fn Schema.if_users<K: Key + Copy + Owned, C: Owned>(self, node: Node<K, C>) -> [(K, C?)] {
+  is_users = node.content is not none
+    or (@definitions.get(node.kind) is some(definition) and definition.needs_content)
+  if is_users { [(node.kind, node.content)] } else { [] }
+}
+
+// The user's nodes in a tree, with some more at a position.
+pub spec fn Schema.users_nodes_with<K: Key + Copy + Owned, C: Owned>(
+  self,
+  tree: Node<K, C>,
+  position: [Int],
+  pasted: [Node<K, C>],
+) -> [(K, C?)] {
+  decreases position.size
+
+  if position.size == 0 or not 0 <= position[0] <= tree.children.size { return [] }
+  index = position[0]
+  before = @if_users(tree) + @users_nodes(tree.children[..index])
+  if position.size == 1 {
+    return before + @users_nodes(pasted) + @users_nodes(tree.children[index..])
+  }
+
+  if index == tree.children.size { return [] }
+  before
+    + @users_nodes_with(tree.children[index], position[1..], pasted)
+    + @users_nodes(tree.children[index + 1..])
+}
