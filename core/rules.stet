@@ -44,7 +44,10 @@ pub fn Rule.then(take self, take next: Rule<K>) -> Rule<K> {
 
 // Allows this rule from `least` to `most` times. If `most` is none, there's no upper limit.
 pub fn Rule.repeat(take self, least: Int, most: Int?) -> Rule<K> {
-  :counted(Frozen.of(self), least, most)
+  // Empty runs make up any least count, and a search would otherwise count down through all of it.
+  // Counts that are out of range are kept, for the schema to refuse.
+  is_already_met = @may_end() and 0 <= least <= (most else least)
+  :counted(Frozen.of(self), if is_already_met { 0 } else { least }, most)
 }
 
 pub fn Rule.optional(take self) -> Rule<K> { @repeat(0, 1) }

@@ -80,3 +80,8 @@ test "the position has to be in the tree" {
     position: [2],
   })
 }
+
+test "nor is a huge count of something that may be empty" {
+  schema = box_of(one("a").optional().exactly(Int.max_value()).then(one("b").repeat(1, 2)))
+  expect editor.paste(schema, "box(b)", [1], "b b") fails :no_fit(_)
+}

@@ -22,7 +22,7 @@ test "a kind is defined exactly once" {
 test "a rule that no list of children could follow is refused" {
   a = Rule.one('a')
   expect box_of(
-    each(a.repeat(-1, none), a.repeat(3, 2), a.exactly(Int.min_value()))
+    each(a.repeat(-1, none), a.repeat(3, 2), a.optional().repeat(3, 2), a.exactly(Int.min_value()))
   ) fails :bad_count('b')
   expect box_of(a.then(Rule<Char>.choice([])).optional()) fails :empty_choice('b')
 }
