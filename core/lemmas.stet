@@ -9,15 +9,10 @@ proof fn pair_starts<K: Key + Copy + Owned>(first: Rule<K>, second: Rule<K>, kin
       or (first.matches([]) and second.matches([kind] + kinds)))
 
   whole = [kind] + kinds
-  prove every cut in 0..kinds.size + 1 {
-    identical(whole[..cut + 1], [kind] + kinds[..cut]) and identical(whole[cut + 1..], kinds[cut..])
-  }
 
   prove every cut in 1..whole.size + 1 {
     identical(whole[..cut], [kind] + kinds[..cut - 1]) and identical(whole[cut..], kinds[cut - 1..])
   }
-
-  prove identical(whole[0..], whole) and whole[..0].size == 0
 }
 
 // A first child begins a repeat's first run, and `again` is the runs after that.
@@ -44,17 +39,10 @@ proof fn repeat_starts<K: Key + Copy + Owned>(
   }
 
   prove every cut in 1..whole.size + 1 {
-    identical(whole[..cut], [kind] + kinds[..cut - 1]) and identical(whole[cut..], kinds[cut - 1..])
-  }
-
-  prove every cut in 1..whole.size + 1 {
     if body.matches(whole[..cut]) and again.matches(whole[cut..]) {
       starts_in(body, again, kind, kinds)
     }
   }
-
-  prove rule.matches(whole)
-    == any cut in 1..whole.size + 1 { body.matches(whole[..cut]) and again.matches(whole[cut..]) }
 }
 
 // Whether `[kind] + kinds` matches the two rules in turn, with `kind` in the first one's part.

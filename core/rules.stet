@@ -63,7 +63,6 @@ pub fn Rule.allows(self, kinds: [K]) -> Bool {
   for at, kind in kinds {
     invariant progress.accepts(kinds[at..]) == @matches(kinds)
 
-    prove identical(kinds[at..], [kind] + kinds[at + 1..])
     progress = progress.after(kind)
   }
 
@@ -201,13 +200,7 @@ internal fn Progress.after(self, kind: K) -> Progress<K> {
   claim every kinds: List<K> { result.accepts(kinds) == @accepts([kind] + kinds) }
 
   var remainders = List<Rule<K>>()
-  for at, rule in @remainders {
-    invariant every kinds: List<K> {
-      any_matches(remainders, kinds) == any_matches(@remainders[..at], [kind] + kinds)
-    }
-
-    add_uncovered(edit remainders, rule.remainders(kind))
-  }
+  for rule in @remainders { add_uncovered(edit remainders, rule.remainders(kind)) }
 
   Progress { remainders }
 }
@@ -219,13 +212,7 @@ fn add_uncovered<K: Key + Copy + Owned>(edit rules: List<Rule<K>>, more: [Rule<K
     any_matches(rules, kinds) == (any_matches(old rules, kinds) or any_matches(more, kinds))
   }
 
-  for at, rule in more {
-    invariant every kinds: List<K> {
-      any_matches(rules, kinds) == (any_matches(old rules, kinds) or any_matches(more[..at], kinds))
-    }
-
-    add_unless_covered(edit rules, rule)
-  }
+  for rule in more { add_unless_covered(edit rules, rule) }
 }
 
 // Without this, a rule such as "up to 1,000 runs of paragraphs" would keep a remainder for each
