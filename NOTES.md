@@ -18,3 +18,19 @@
 5. My paste is wrapped in the fewest containers that will work.
 6. My paste is only refused if nothing would make it fit, and I'm told where and what was expected.
 7. The kinds that are listed for a position are exactly those that I can insert there.
+
+## Other rules
+- Fewer wrappers always wins, even if it takes more fillers or nests pasted nodes deeply.
+- Among plans with equally many wrappers and filler nodes, the best has the fewest wrappers inside
+  wrappers, then its fillers nearest the paste, and then the kinds that are defined earliest.
+- The parent of an insertion may be short of required children, and is then completed, even by an
+  empty paste. A mismatch anywhere else in the tree refuses the insertion.
+- `allowed_at` and `insertable_at` look only at the parent's children, and list nothing under a parent
+  whose kind isn't defined. Lists of kinds are in the order of the definitions.
+- The root may be of any defined kind. `check` doesn't look at content, so a node whose kind needs
+  content passes without any.
+- `check` reports one mismatch, and looks at a node's children before anything inside them.
+- A refusal's expected kinds include those that would take a wrapper only if there are no others.
+- A schema is refused for a negative count, a least count above the most, a choice with no options,
+  or a kind whose smallest valid node is endless or has over 2^32 nodes. A filler that large counts as
+  impossible.
