@@ -30,7 +30,9 @@ fn outline(node: Tree) -> Text {
 
 fn paste(schema: Schema<Kind>, edit page: Tree, position: [Int], pasted: [Tree]) {
   Console.print("Paste {pasted.map(outline).join(", ")} at {position}")
-  insertion = schema.insert(page, position, pasted) catch refusal {
+
+  // The page is copied so that it's still there if the paste is refused.
+  insertion = schema.insert(copy page, position, pasted) catch refusal {
     Console.print("  Refused: {refusal}")
     return
   }
