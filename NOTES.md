@@ -22,7 +22,9 @@
 ## Other rules
 - Fewer wrappers always wins, even if it takes more fillers or nests pasted nodes deeply.
 - Among plans with equally many wrappers and filler nodes, the best has the fewest wrappers inside
-  wrappers, then its fillers nearest the paste, and then the kinds that are defined earliest.
+  wrappers, then its fillers nearest the paste, and then the kinds that are defined earliest. For
+  several invented nodes, their distances and their kinds' places in the definitions are added up, and
+  a wrapper's place counts twice.
 - The parent of an insertion may be short of required children, and is then completed, even by an
   empty paste. A mismatch anywhere else in the tree refuses the insertion.
 - `allowed_at` and `insertable_at` look only at the parent's children, and list nothing under a parent

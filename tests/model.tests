@@ -150,8 +150,29 @@ pub fn sample_children(
   children
 }
 
-// The wrappers and the filler nodes that a way of fitting takes, or none if there's no way.
-pub type Price = (Int, Int)?
+// What a way of fitting adds. The fields are in the order that NOTES.md compares them in.
+pub data Bill {
+  wrappers: Int = 0,
+  fillers: Int = 0,
+  nested: Int = 0,
+  distance: Int = 0,
+  ranks: Int = 0,
+}
+
+pub Bill is Ordered
+
+fn Bill.plus(self, more: Bill) -> Bill {
+  Bill {
+    wrappers: @wrappers + more.wrappers,
+    fillers: @fillers + more.fillers,
+    nested: @nested + more.nested,
+    distance: @distance + more.distance,
+    ranks: @ranks + more.ranks,
+  }
+}
+
+// This is none if there's no way.
+pub type Price = Bill?
 
 // `table[kind][from][to]` is the price of one node of that kind that holds given nodes from..to.
 type PriceTable = List<List<List<Price>>>
@@ -168,9 +189,9 @@ pub fn World.lowest_price(
 ) -> Price {
   var table: PriceTable =
     List.filled(@shapes.size, List.filled(given.size + 1, no_prices(given.size)))
-  for at, kind in given { table[kind][at][at + 1] = (0, 0) }
+  for at, kind in given { table[kind][at][at + 1] = Bill {} }
   if open_end {
-    for edit prices in table { prices[paste_end][paste_end] = (0, 0) }
+    for edit prices in table { prices[paste_end][paste_end] = Bill {} }
   }
 
   loop {
@@ -179,21 +200,34 @@ pub fn World.lowest_price(
       if @needs_content[kind] { continue }
       for start in 0..=given.size {
         for end, inside in prices_after(shape, free_at(start, given.size), table) {
-          (wrappers, fillers) = inside else continue
+          bill = inside else continue
           edit price = table[kind][start][end]
           if start == end {
-            price = lower(price, (wrappers, fillers + 1))
+            price = lower(price, bill.plus(Bill { fillers: 1, ranks: kind }))
           } else if paste_start <= start and end <= paste_end {
-            price = lower(price, (wrappers + 1, fillers))
+            price = lower(price, bill.plus(Bill { wrappers: 1, nested: 1, ranks: 2 * kind }))
           }
         }
       }
     }
 
-    if table == earlier {
-      return prices_after(@shapes[parent], free_at(0, given.size), table)[given.size]
+    if table == earlier { break }
+  }
+
+  // Among the parent's own children, a wrapper isn't nested, and a filler may be far from the
+  // paste.
+  for edit prices in table {
+    for start in 0..=given.size {
+      for end in start..=given.size {
+        edit bill = prices[start][end] else continue
+        if bill.wrappers > 0 { bill.nested -= 1 }
+        if end < paste_start and start == end { bill.distance = paste_start - end }
+        if start > paste_end and start == end { bill.distance = start - paste_end }
+      }
     }
   }
+
+  prices_after(@shapes[parent], free_at(0, given.size), table)[given.size]
 }
 
 // Given the price of reaching each gap, returns the price of reaching each after one more shape.
@@ -203,9 +237,7 @@ fn prices_after(shape: Shape, prices: [Price], table: PriceTable) -> List<Price>
     :one(kind) => for start, so_far in prices {
       before = so_far else continue
       for end, price in table[kind][start] {
-        if price is some(more) {
-          best[end] = lower(best[end], (before.0 + more.0, before.1 + more.1))
-        }
+        if price is some(more) { best[end] = lower(best[end], before.plus(more)) }
       }
     }
     :sequence(parts) => {
@@ -233,7 +265,7 @@ fn no_prices(size: Int) -> List<Price> { List<Price>.filled(size + 1, none) }
 
 fn free_at(start: Int, size: Int) -> List<Price> {
   var prices = no_prices(size)
-  prices[start] = (0, 0)
+  prices[start] = Bill {}
   prices
 }
 

@@ -2,7 +2,7 @@
 
 import allowed { Obstacle, Schema }
 import random { Rng }
-import ./model { Tree, World }
+import ./model { Bill, Tree, World }
 
 const kind_count = 6
 
@@ -86,11 +86,16 @@ fn Case.lowest_price(self, pasted: [Tree]) -> model.Price {
   @world.lowest_price(@parent.kind, kinds_of(@given(pasted)), @index, @index + pasted.size)
 }
 
+// Counts the parent's own children between the paste and the gap after this many given nodes.
+fn Case.children_between(self, gap: Int) -> Int {
+  if gap < @index { @index - gap } else { max(gap - @index - @pasted.size, 0) }
+}
+
 fn kinds_of(nodes: [Tree]) -> List<Int> { nodes.map(node => node.kind) }
 
 // What was added to a parent's children, judged from the tree alone: invented nodes have no
 // content.
-type Additions { given: List<Tree> = [], wrappers: Int = 0, fillers: Int = 0 }
+type Additions { given: List<Tree> = [], bill: Bill = Bill {} }
 
 fn Additions.read(edit self, case: Case, nodes: [Tree], is_wrapped: Bool) {
   for node in nodes {
@@ -103,7 +108,15 @@ fn Additions.read(edit self, case: Case, nodes: [Tree], is_wrapped: Bool) {
     expect not case.world.needs_content[node.kind]
     given_before = @given.size
     @read(case, node.children, is_wrapped: true)
-    if @given.size > given_before { @wrappers += 1 } else { @fillers += 1 }
+    if @given.size > given_before {
+      @bill.wrappers += 1
+      @bill.ranks += 2 * node.kind
+      if is_wrapped { @bill.nested += 1 }
+    } else {
+      @bill.fillers += 1
+      @bill.ranks += node.kind
+      if not is_wrapped { @bill.distance += case.children_between(@given.size) }
+    }
   }
 }
 
@@ -119,18 +132,18 @@ fn check_insertion(case: Case) -> Int? {
   added.read(case, insertion.tree.children, is_wrapped: false)
   expect case.world.is_valid(insertion.tree)
   expect added.given == case.given(case.pasted)
-  expect lowest == (added.wrappers, added.fillers)
+  expect lowest == added.bill
 
   expect insertion.pasted.filter_map(path => copy insertion.tree.at(path)) == case.pasted
-  expect insertion.wrappers.size == added.wrappers
+  expect insertion.wrappers.size == added.bill.wrappers
   for path in insertion.wrappers + insertion.fillers {
     expect insertion.tree.at(path) is some(node) and node.content is none
   }
 
-  added.wrappers
+  added.bill.wrappers
 }
 
-test "a paste is accepted exactly when it can fit, and with the fewest additions" {
+test "a paste is accepted exactly when it can fit, with the fewest additions and the best of any tie" {
   set_time_limit(120s)
   var refused = 0, wrapped = 0
   each_case(seed: 1, world_count: 6000, longest_paste: 8, case => {
@@ -157,7 +170,7 @@ fn check_obstacle(case: Case, obstacle: Obstacle<Int>) {
   expect obstacle.found is none or case.could_start(case.pasted[..obstacle.index + 1]) is none
 
   possible = case.samples.filter(next => case.could_start(start + [next]) is not none)
-  direct = possible.filter(next => case.could_start(start + [next]) is some((0, _)))
+  direct = possible.filter(next => case.could_start(start + [next])?.wrappers == 0)
   expect obstacle.expected == kinds_of(if direct.is_empty() { possible } else { direct })
 }
 
