@@ -127,16 +127,23 @@ fn Rule.remainders_before(self, next: Rule<K>, kind: K) -> List<Rule<K>> {
 }
 
 // Whether this rule allows all that the other does, because they differ only in that its counts are
-// looser. That's how a rule's remainders differ, and it doesn't look for other reasons.
+// looser or it has more optional parts. That's how a rule's remainders differ, and it doesn't look
+// for other reasons. Each part of this rule is compared at most once.
 internal fn Rule.covers(self, other: Rule<K>) -> Bool {
   claim every kinds: List<K> {
     if result and other.matches(kinds) { @matches(kinds) }
   }
 
   match self {
-    :pair(first, second) => other is :pair(other_first, other_second)
-      and first.covers(other_first)
-      and second.covers(other_second)
+    :pair(first, second) => {
+      if other is :pair(other_first, other_second) {
+        if first.covers(other_first) { return second.covers(other_second) }
+      } else if first.covers(other) and second.may_end() {
+        return true
+      }
+
+      first.may_end() and second.covers(other)
+    }
     :counted(body, least, most) => {
       :counted(other_body, other_least, other_most) = other else return false
       prove every kinds: List<K> {
@@ -216,7 +223,8 @@ fn add_uncovered<K: Key + Copy + Owned>(edit rules: List<Rule<K>>, more: [Rule<K
 }
 
 // Without this, a rule such as "up to 1,000 runs of paragraphs" would keep a remainder for each
-// number of runs that the paragraphs so far could make.
+// number of runs that the paragraphs so far could make, and a sequence of optional parts would keep
+// one for each part.
 fn add_unless_covered<K: Key + Copy + Owned>(edit rules: List<Rule<K>>, take rule: Rule<K>) {
   claim every kinds: List<K> {
     any_matches(rules, kinds) == (any_matches(old rules, kinds) or (old rule).matches(kinds))

@@ -13,3 +13,24 @@ test "a rule covers one whose counts are tighter, and no other" {
   expect not a.repeat(1, 5)
     .covers(each(a.repeat(0, 5), a.repeat(1, 6), a.one_or_more(), Rule.one('b').repeat(1, 5)))
 }
+
+test "a sequence of optional parts keeps one remainder, whichever way it's nested" {
+  parts = List.filled(50, Rule.one('a').optional())
+  var chain = Rule<Char>.empty()
+  for part in parts { chain = chain.then(part) }
+
+  var progress = Progress<Char>.start(each(Rule<Char>.sequence(parts), chain))
+  for _ in parts {
+    progress = progress.after('a')
+    expect progress.remainders.size == 1
+  }
+
+  expect progress.after('a').is_stuck()
+}
+
+test "a rule covers one that lacks some of its optional parts, but not a required one" {
+  (a, b, c) = (Rule.one('a'), Rule.one('b'), Rule.one('c'))
+  whole = Rule<Char>.sequence([a.optional(), b, c.optional()])
+  expect whole.covers(each(b.then(c.optional()), a.optional().then(b), b))
+  expect not whole.covers(each(a.optional().then(c.optional()), a.optional(), c.optional()))
+}

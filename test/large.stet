@@ -126,8 +126,30 @@ fn large_schemas() {
   })
 }
 
+// A schema in which kind -1 holds each of these kinds in turn, if it likes.
+fn optional_parts(kinds: [Int]) -> Schema<Int> {
+  rule = Rule<Int>.sequence(kinds.map(kind => Rule.one(kind).optional()))
+  leaves = Set.of(kinds).keys().map(kind => Definition { kind })
+  Schema<Int>.new([Definition { kind: -1, children: rule }] + leaves) catch _ {
+    panic("the schema is valid")
+  }
+}
+
+fn holding(kinds: [Int]) -> Node<Int, Int> {
+  Node { kind: -1, children: kinds.map(kind => Node<Int, Int> { kind }) }
+}
+
+fn long_sequences() {
+  alike = optional_parts(List.filled(200, 0))
+  run("check 100 children against 200 optional parts of one kind", () => {
+    alike.check(holding(List.filled(100, 0)))
+    alike.allowed_at(holding(List.filled(200, 0)), [100]).is_empty()
+  })
+}
+
 fn main() {
   large_trees()
   large_pastes()
   large_schemas()
+  long_sequences()
 }
