@@ -76,6 +76,12 @@ of more than about 250. 150 tangled nodes take about a second, and 300 take seve
 what's pasted, limit its size or run the call in `tasks.isolated`. A high upper count costs nothing,
 but the work does grow with a required count.
 
+It also grows with the length of a sequence whose parts are optional. With 200 such parts and 100
+children, `check` takes under 0.05 s if the parts were given to `sequence`, and `insertable_at` or a
+refusal 0.3 s. The slowest case is a long sequence that can share out the same children in many ways:
+checking 300 children against 200 parts that each take one or two of them takes a second. Say that
+with one `repeat` instead.
+
 ## What's proved
 - `check` passes a tree exactly when every node's kind is defined and its children follow its rule.
 - `allowed_at` lists exactly the kinds that would leave the parent's children following its rule.

@@ -19,13 +19,20 @@ type Arc { from: Spot, kind: Rank, to: Spot }
 // A way to get from one spot to another without leaving the column.
 type Hop { from: Spot, cost: Cost, to: Spot }
 
+// A long sequence of optional parts has far too many arcs to look through at every column.
+type Arcs {
+  by_kind: Map<Rank, List<Arc>> = Map(),
+  // Those that a filler could be needed for.
+  for_fillers: List<Arc> = [],
+}
+
 type Layout {
   spot_count: Size = 0,
   parent_spot_count: Size = 0,
   // The first spot of each kind that could be a wrapper here.
   wrappers: Map<Rank, Spot> = Map(),
-  parent_arcs: List<Arc> = [],
-  wrapper_arcs: List<Arc> = [],
+  parent_arcs: Arcs = Arcs {},
+  wrapper_arcs: Arcs = Arcs {},
   openings: List<Hop> = [],
   closings: List<Hop> = [],
 }
@@ -60,9 +67,15 @@ fn Layout.add_moves<K: Key + Copy + Owned>(
       @closings.push(Hop { from: first + state, cost: Cost {}, to: first + outline.size() })
     }
 
+    for move in outline.filler_moves(state) {
+      edit arcs = if in_parent { @parent_arcs } else { @wrapper_arcs }
+      arcs.for_fillers.push(Arc { from: first + state, kind: move.kind, to: first + move.target })
+    }
+
     for move in outline.moves(state) {
       arc = Arc { from: first + state, kind: move.kind, to: first + move.target }
-      if in_parent { @parent_arcs.push(arc) } else { @wrapper_arcs.push(arc) }
+      edit arcs = if in_parent { @parent_arcs } else { @wrapper_arcs }
+      arcs.by_kind.get_or_insert(move.kind, []).push(arc)
       if request.may_wrap and schema.can_wrap(move.kind) {
         @add_wrapper(
           arc,
@@ -100,15 +113,18 @@ fn Layout.solve(
   for spot in endings { row[spot] = Cost {} }
 
   var hops = List<Hop>()
-  for arcs in [@parent_arcs[..], if has_wrappers { @wrapper_arcs[..] } else { [] }] {
-    for Arc { from, kind, to } in arcs {
-      if request.may_take(column, kind, from < @parent_spot_count) and later[to] is some(cost) {
-        _ = lower(edit row[from], cost)
+  for in_parent in [true, false] {
+    if not in_parent and not has_wrappers { break }
+    arcs: read Arcs = if in_parent { @parent_arcs } else { @wrapper_arcs }
+    if request.next_kind(column, in_parent) is some(kind)
+        and arcs.by_kind.get(kind) is some(taking) {
+      for Arc { from, to, .. } in taking {
+        if later[to] is some(cost) { _ = lower(edit row[from], cost) }
       }
+    }
 
-      if request.filler_cost(column, kind) is some(cost) and from != to {
-        hops.push(Hop { from, cost, to })
-      }
+    for Arc { from, kind, to } in arcs.for_fillers {
+      if request.filler_cost(column, kind) is some(cost) { hops.push(Hop { from, cost, to }) }
     }
   }
 

@@ -11,17 +11,24 @@ const max_exact_states = 256
 pub type Outline<K: Key + Copy + Owned> {
   // Each state's remainder, and its moves.
   states: Map<Rule<K>, List<Move>>,
+  // For each state, the moves that a filler could be needed for.
+  filler_moves: List<List<Move>>,
   is_exact: Bool,
 }
 
 // `kinds` is every kind, in order of rank.
 pub fn Outline.of(rule: Rule<K>, kinds: [K]) -> Outline<K> {
   if explore(rule, kinds, max_exact_states) is some(states) {
-    return Outline { states, is_exact: true }
+    return Outline { filler_moves: filler_moves(states), states, is_exact: true }
   }
 
   states = explore(rule.without_counts(), kinds, none) else panic("there was no limit to pass")
-  Outline { states, is_exact: false }
+  Outline { filler_moves: filler_moves(states), states, is_exact: false }
+}
+
+// A filler is no help if it leads to a state that allows nothing new, as an optional part does.
+fn filler_moves<K: Key + Copy + Owned>(states: Map<Rule<K>, List<Move>>) -> List<List<Move>> {
+  states.map((rule, moves) => moves.filter(move => not rule.covers(states.key_at(move.target))))
 }
 
 // Returns every remainder of a rule, or none if there are more than the limit.
@@ -48,6 +55,7 @@ fn explore<K: Key + Copy + Owned>(
 
 pub fn Outline.size(self) -> Size { @states.size }
 pub fn Outline.moves(self, state: Size) -> [Move] { @states.value_at(state) }
+pub fn Outline.filler_moves(self, state: Size) -> [Move] { @filler_moves[state] }
 pub fn Outline.may_end(self, state: Size) -> Bool { @states.key_at(state).may_end() }
 
 // Returns the state that stands for a remainder of the outlined rule. It allows at least as much.

@@ -26,10 +26,10 @@ pub fn Request.is_pasted(self, column: Int) -> Bool { @paste_start <= column < @
 pub fn Request.may_open(self, column: Size) -> Bool { @may_wrap and @is_pasted(column) }
 pub fn Request.may_close(self, column: Size) -> Bool { @may_wrap and @is_pasted(column - 1) }
 
-// Whether the node after this column can be taken as a child of this kind. A wrapper never takes in
-// the parent's own children.
-pub fn Request.may_take(self, column: Size, kind: Rank, in_parent: Bool) -> Bool {
-  column < @kinds.size and @kinds[column] == kind and (in_parent or @is_pasted(column))
+// Returns the kind of the node after this column, if it can be taken as a child. A wrapper never
+// takes in the parent's own children.
+pub fn Request.next_kind(self, column: Size, in_parent: Bool) -> Rank? {
+  if column < @kinds.size and (in_parent or @is_pasted(column)) { @kinds[column] } else { none }
 }
 
 pub fn Request.filler_cost(self, column: Size, kind: Rank) -> Cost? {

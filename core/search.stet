@@ -152,7 +152,7 @@ fn Search.extend(edit self, item: Item, link: LinkId) {
   Place { column, frame, state } = item.place
   in_parent = frame == parent_frame
   for Move { kind, target } in @automaton.moves(state).value {
-    if @request.may_take(column, kind, in_parent) {
+    if @request.next_kind(column, in_parent) == kind {
       place = Place { column: column + 1, frame, state: target }
       @offer(Item { place, cost: item.cost, link: :given(link) })
     }

@@ -126,9 +126,9 @@ fn large_schemas() {
   })
 }
 
-// A schema in which kind -1 holds each of these kinds in turn, if it likes.
-fn optional_parts(kinds: [Int]) -> Schema<Int> {
-  rule = Rule<Int>.sequence(kinds.map(kind => Rule.one(kind).optional()))
+// A schema in which kind -1 holds each of these kinds in turn, this many times.
+fn in_turn(kinds: [Int], least: Int = 0, most: Int = 1) -> Schema<Int> {
+  rule = Rule<Int>.sequence(kinds.map(kind => Rule.one(kind).repeat(least, most)))
   leaves = Set.of(kinds).keys().map(kind => Definition { kind })
   Schema<Int>.new([Definition { kind: -1, children: rule }] + leaves) catch _ {
     panic("the schema is valid")
@@ -140,10 +140,27 @@ fn holding(kinds: [Int]) -> Node<Int, Int> {
 }
 
 fn long_sequences() {
-  alike = optional_parts(List.filled(200, 0))
+  alike = in_turn(List.filled(200, 0))
   run("check 100 children against 200 optional parts of one kind", () => {
     alike.check(holding(List.filled(100, 0)))
     alike.allowed_at(holding(List.filled(200, 0)), [100]).is_empty()
+  })
+
+  ambiguous = in_turn(List.filled(200, 0), least: 1, most: 2)
+  run("check 300 children against 200 parts that take one or two", () => {
+    ambiguous.check(holding(List.filled(300, 0)))
+    true
+  })
+
+  different = in_turn(List.filled_by(200, kind => kind))
+  evens = holding(List.filled_by(100, at => 2 * at))
+  run("insertable among 200 optional kinds", () => different.insertable_at(evens, [50]) == [99])
+  run("refuse among 200 optional kinds", () => {
+    _ = different.insert(evens, [50], [evens]) catch refusal {
+      return refusal is :no_fit(obstacle) and obstacle.expected == [99]
+    }
+
+    false
   })
 }
 
