@@ -28,6 +28,8 @@ type Visit<K: Key + Copy + Owned, C: Owned> {
   node: read Node<K, C>,
   parent_depth: Size,
   index: Size,
+  // The path from it to the node that's excused, if that's inside it or is itself.
+  excused: [Int]?,
 }
 
 // Fails at the first mismatch, looking at a node's children before anything inside them. The root
@@ -38,37 +40,68 @@ pub fn Schema.check<K: Key + Copy + Owned, C: Owned>(self, tree: Node<K, C>) fai
   @check_except(tree, none)
 }
 
-// Doesn't hold the node at the path `excused` to its rule, but does check what's inside its
-// children.
+// Doesn't hold the node at the path `excused` to its rule, but does check that it has one, and
+// what's inside its children.
 fn Schema.check_except<K: Key + Copy + Owned, C: Owned>(self, tree: Node<K, C>, excused: [Int]?)
     fails Mismatch<K> {
-  claim if excused is none { succeeds == @is_valid(tree) }
+  claim succeeds == @is_valid_but_for(tree, excused)
 
   // This is a loop so that a pasted tree can't overflow the stack, however deep it is.
   var path = List<Int>(), pending = List<Visit<K, C>>()
   var node: read Node<K, C> = tree
+  var way = excused
   loop {
-    invariant if excused is none {
-      @is_valid(tree) == (@is_valid(node) and every waiting in pending { @is_valid(waiting.node) })
-    }
+    invariant @is_valid_but_for(tree, excused)
+      == (@is_valid_but_for(node, way) and @are_valid(pending))
 
-    is_excused =
-      excused is some(excused_path) and path == excused_path and @definitions.has(node.kind)
+    is_excused = way is some(rest) and rest.is_empty() and @definitions.has(node.kind)
     if not is_excused { @check_children(node, path) }
     spec earlier = pending
     for index, child in reverse node.children {
-      invariant (every waiting in pending { @is_valid(waiting.node) })
-        == ((every waiting in earlier { @is_valid(waiting.node) })
-          and every at in index..node.children.size { @is_valid(node.children[at]) })
+      invariant @are_valid(pending)
+        == (@are_valid(earlier)
+          and every at in index..node.children.size { @is_valid_child(node, at, way) })
 
-      pending.push(Visit { node: child, parent_depth: path.size, index })
+      pending.push(Visit {
+        node: child,
+        parent_depth: path.size,
+        index,
+        excused: if way is some(rest) and rest.first() == index { rest[1..] } else { none },
+      })
     }
 
     visit = pending.pop() else return
     node = visit.node
+    way = visit.excused
     path.truncate(visit.parent_depth)
     path.push(visit.index)
   }
+}
+
+spec fn Schema.is_valid_but_for<K: Key + Copy + Owned, C: Owned>(
+  self,
+  node: Node<K, C>,
+  excused: [Int]?,
+) -> Bool {
+  if excused is some(path) { @is_valid_except(node, path) } else { @is_valid(node) }
+}
+
+spec fn Schema.is_valid_child<K: Key + Copy + Owned, C: Owned>(
+  self,
+  node: Node<K, C>,
+  at: Int,
+  excused: [Int]?,
+) -> Bool {
+  if not 0 <= at < node.children.size { return false }
+  if excused is some(path) and path.size > 0 and path[0] == at {
+    return @is_valid_except(node.children[at], path[1..])
+  }
+
+  @is_valid(node.children[at])
+}
+
+spec fn Schema.are_valid<K: Key + Copy + Owned, C: Owned>(self, visits: [Visit<K, C>]) -> Bool {
+  every visit in visits { @is_valid_but_for(visit.node, visit.excused) }
 }
 
 // Checks one node's own children, and nothing inside them.

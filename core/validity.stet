@@ -8,6 +8,23 @@ pub spec fn Schema.is_valid<K: Key + Copy + Owned, C: Owned>(self, tree: Node<K,
   @permits(tree.kind, kinds_of(tree.children)) and every child in tree.children { @is_valid(child) }
 }
 
+// The tree is valid, except that the node at this path only has to be of a kind that's defined.
+pub spec fn Schema.is_valid_except<K: Key + Copy + Owned, C: Owned>(
+  self,
+  tree: Node<K, C>,
+  path: [Int],
+) -> Bool {
+  decreases path.size
+
+  if path.size == 0 {
+    return @definitions.has(tree.kind) and every child in tree.children { @is_valid(child) }
+  }
+
+  @permits(tree.kind, kinds_of(tree.children)) and every at, child in tree.children {
+    if at == path[0] { @is_valid_except(child, path[1..]) } else { @is_valid(child) }
+  }
+}
+
 // Whether a node of the parent's kind may have children of these kinds.
 pub spec fn Schema.permits(self, parent: K, kinds: [K]) -> Bool {
   @definitions.get(parent) is some(definition) and definition.children.matches(kinds)

@@ -75,6 +75,21 @@ test "so does the rest of the tree" {
   })
 }
 
+test "a parent whose kind isn't defined is reported before anything in it or in the paste" {
+  expect paste(each("video", "video(list)"), [0], each("paragraph", "list")) fails :invalid_tree(
+    Mismatch { path: [], found: "video", .. }
+  )
+}
+
+test "only the parent is excused, and not its ancestors, its children or its siblings" {
+  expect paste("list(quote)", [0, 0], "paragraph") fails :invalid_tree(Mismatch { path: [0], .. })
+  expect paste("quote(list)", [0], "paragraph") fails :invalid_tree(Mismatch { path: [0, 0], .. })
+  expect paste("doc(quote(list) quote(list))", [0, 0, 0], "text") fails :invalid_tree(Mismatch {
+    path: [1, 0, 0],
+    ..,
+  })
+}
+
 test "the position has to be in the tree" {
   expect paste("doc(paragraph)", [2], "paragraph") fails :bad_position(NoSuchPosition {
     position: [2],
