@@ -103,3 +103,121 @@ proof fn looser_counts<K: Key + Copy + Owned>(
     )
   }
 }
+
+proof fn counts_runs<K: Key + Copy + Owned>(body: Rule<K>, least: Int, most: Int?, kinds: [K]) {
+  require is_count_range(least, most)
+  claim repeats(body, least, most is not none, most else 0, kinds)
+    == is_repeat(body, least, most, kinds)
+
+  runs_of_repeats(body, least, most is not none, most else 0, kinds)
+  highest = if most is some(limit) { limit } else { least + kinds.size }
+  prove every count in least..highest + 1 {
+    if is_runs(body, count, kinds) { repeats(body, least, most is not none, most else 0, kinds) }
+  } by {
+    repeats_of_runs(body, count, least, most is not none, most else 0, kinds)
+  }
+}
+
+proof fn repeats_of_runs<K: Key + Copy + Owned>(
+  body: Rule<K>,
+  count: Int,
+  least: Int,
+  is_limited: Bool,
+  most: Int,
+  kinds: [K],
+) {
+  require 0 <= least <= count and (not is_limited or count <= most) and is_runs(body, count, kinds)
+  claim repeats(body, least, is_limited, most, kinds)
+  decreases count
+
+  if count > 0 {
+    prove every cut in 0..kinds.size + 1 {
+      if body.matches(kinds[..cut]) and is_runs(body, count - 1, kinds[cut..]) {
+        repeats(body, least, is_limited, most, kinds)
+      }
+    } by {
+      if cut == 0 {
+        repeats_of_runs(body, count - 1, 0, is_limited, most, kinds)
+        any_least(body, least, is_limited, most, kinds)
+      } else {
+        repeats_of_runs(
+          body,
+          count - 1,
+          max(least - 1, 0),
+          is_limited,
+          if is_limited { most - 1 } else { 0 },
+          kinds[cut..],
+        )
+      }
+    }
+  }
+}
+
+proof fn runs_of_repeats<K: Key + Copy + Owned>(
+  body: Rule<K>,
+  least: Int,
+  is_limited: Bool,
+  most: Int,
+  kinds: [K],
+) {
+  require 0 <= least and (not is_limited or least <= most)
+  claim if repeats(body, least, is_limited, most, kinds) {
+    any count in least..least + kinds.size + 1 {
+      (not is_limited or count <= most) and is_runs(body, count, kinds)
+    }
+  }
+
+  decreases kinds.size
+
+  if kinds.size == 0 {
+    if body.matches(kinds) { empty_runs(body, least, kinds) }
+    prove if repeats(body, least, is_limited, most, kinds) { is_runs(body, least, kinds) }
+  } else if not is_limited or most > 0 {
+    fewer = max(least - 1, 0)
+    lower = if is_limited { most - 1 } else { 0 }
+    prove every cut in 1..kinds.size + 1 {
+      if body.matches(kinds[..cut]) and repeats(body, fewer, is_limited, lower, kinds[cut..]) {
+        any count in least..least + kinds.size + 1 {
+          (not is_limited or count <= most) and is_runs(body, count, kinds)
+        }
+      }
+    } by {
+      runs_of_repeats(body, fewer, is_limited, lower, kinds[cut..])
+      prove every count in fewer..fewer + kinds.size - cut + 1 {
+        if is_runs(body, count, kinds[cut..]) { is_runs(body, count + 1, kinds) }
+      }
+    }
+  }
+}
+
+proof fn empty_runs<K: Key + Copy + Owned>(body: Rule<K>, count: Int, kinds: [K]) {
+  require kinds.size == 0 and body.matches(kinds)
+  claim is_runs(body, count, kinds)
+  decreases max(count, 0)
+
+  if count > 0 {
+    empty_runs(body, count - 1, kinds)
+    prove body.matches(kinds[..0]) and is_runs(body, count - 1, kinds[0..])
+  }
+}
+
+// If the body may be empty, the least count makes no difference.
+proof fn any_least<K: Key + Copy + Owned>(
+  body: Rule<K>,
+  least: Int,
+  is_limited: Bool,
+  most: Int,
+  kinds: [K],
+) {
+  require body.matches([])
+  claim repeats(body, least, is_limited, most, kinds) == repeats(body, 0, is_limited, most, kinds)
+  decreases kinds.size
+
+  lower = if is_limited { most - 1 } else { 0 }
+  prove every cut in 1..kinds.size + 1 {
+    repeats(body, max(least - 1, 0), is_limited, lower, kinds[cut..])
+      == repeats(body, 0, is_limited, lower, kinds[cut..])
+  } by {
+    any_least(body, max(least - 1, 0), is_limited, lower, kinds[cut..])
+  }
+}

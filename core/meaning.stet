@@ -46,6 +46,39 @@ pub spec fn in_turn<K: Key + Copy + Owned>(first: Rule<K>, second: Rule<K>, kind
   any cut in 0..kinds.size + 1 { first.matches(kinds[..cut]) and second.matches(kinds[cut..]) }
 }
 
+pub spec fn all_in_turn<K: Key + Copy + Owned>(parts: [Rule<K>], kinds: [K]) -> Bool {
+  if parts.size == 0 { return kinds.size == 0 }
+  any cut in 0..kinds.size + 1 {
+    parts[0].matches(kinds[..cut]) and all_in_turn(parts[1..], kinds[cut..])
+  }
+}
+
+// Whether the kinds can be cut into exactly this many runs that each match the body. This and
+// `is_repeat` say what a count means without the shortcuts that `repeats` takes.
+pub spec fn is_runs<K: Key + Copy + Owned>(body: Rule<K>, count: Int, kinds: [K]) -> Bool {
+  decreases max(count, 0)
+
+  if count <= 0 { return kinds.size == 0 }
+  any cut in 0..kinds.size + 1 {
+    body.matches(kinds[..cut]) and is_runs(body, count - 1, kinds[cut..])
+  }
+}
+
+// With no upper limit, there's still no use for more extra runs than there are kinds.
+pub spec fn is_repeat<K: Key + Copy + Owned>(
+  body: Rule<K>,
+  least: Int,
+  most: Int?,
+  kinds: [K],
+) -> Bool {
+  highest = if most is some(limit) { limit } else { least + kinds.size }
+  any count in least..highest + 1 { is_runs(body, count, kinds) }
+}
+
+pub spec fn is_count_range(least: Int, most: Int?) -> Bool {
+  least >= 0 and if most is some(limit) { least <= limit } else { true }
+}
+
 spec fn any_matches<K: Key + Copy + Owned>(rules: [Rule<K>], kinds: [K]) -> Bool {
   any rule in rules { rule.matches(kinds) }
 }

@@ -15,21 +15,48 @@ pub type Rule<K: Key + Copy + Owned> =
   | counted(Frozen<Rule<K>>, Int, Int?)
 
 // Allows no children.
-pub fn Rule.empty() -> Rule<K> { :no_children }
+pub fn Rule.empty() -> Rule<K> {
+  claim every kinds: List<K> { result.matches(kinds) == (kinds.size == 0) }
+
+  :no_children
+}
 
 // Allows exactly one child, of this kind.
-pub fn Rule.one(take kind: K) -> Rule<K> { :child(kind) }
+pub fn Rule.one(take kind: K) -> Rule<K> {
+  claim every kinds: List<K> { result.matches(kinds) == (kinds == [old kind]) }
+
+  :child(kind)
+}
 
 // Allows exactly one child, of any of these kinds.
-pub fn Rule.one_of(kinds: [K]) -> Rule<K> { Rule.choice(kinds.map(kind => Rule.one(kind))) }
+pub fn Rule.one_of(kinds: [K]) -> Rule<K> {
+  claim every children: List<K> {
+    result.matches(children) == (children.size == 1 and kinds.has(children[0]))
+  }
+
+  Rule.choice(kinds.map(kind => Rule.one(kind)))
+}
 
 // Allows what any one of the options allows.
-pub fn Rule.choice(take options: List<Rule<K>>) -> Rule<K> { :alternatives(Frozen.of(options)) }
+pub fn Rule.choice(take options: List<Rule<K>>) -> Rule<K> {
+  claim every kinds: List<K> {
+    result.matches(kinds) == any option in old options { option.matches(kinds) }
+  }
+
+  :alternatives(Frozen.of(options))
+}
 
 // Allows each of the parts in turn.
 pub fn Rule.sequence(parts: [Rule<K>]) -> Rule<K> {
+  claim every kinds: List<K> { result.matches(kinds) == all_in_turn(parts, kinds) }
+
   var whole = Rule<K>.empty()
-  for part in reverse parts { whole = part.then(whole) }
+  for at, part in reverse parts {
+    invariant every kinds: List<K> { whole.matches(kinds) == all_in_turn(parts[at..], kinds) }
+
+    whole = part.then(whole)
+  }
+
   whole
 }
 
@@ -44,16 +71,56 @@ pub fn Rule.then(take self, take next: Rule<K>) -> Rule<K> {
 
 // Allows this rule from `least` to `most` times. If `most` is none, there's no upper limit.
 pub fn Rule.repeat(take self, least: Int, most: Int?) -> Rule<K> {
+  claim if is_count_range(least, most) {
+    every kinds: List<K> {
+      result.matches(kinds) == is_repeat(old self, least, most, kinds)
+    }
+  }
+
+  claim result is :counted(_, kept_least, kept_most)
+    and is_count_range(kept_least, kept_most) == is_count_range(least, most)
+
   // Empty runs make up any least count, and a search would otherwise count down through all of it.
   // Counts that are out of range are kept, for the schema to refuse.
   is_already_met = @may_end() and 0 <= least <= (most else least)
+  prove every kinds: List<K> {
+    if is_count_range(least, most) {
+      repeats(self, if is_already_met { 0 } else { least }, most is not none, most else 0, kinds)
+        == is_repeat(self, least, most, kinds)
+    }
+  } by {
+    counts_runs(self, least, most, kinds)
+    if is_already_met { any_least(self, least, most is not none, most else 0, kinds) }
+  }
+
   :counted(Frozen.of(self), if is_already_met { 0 } else { least }, most)
 }
 
-pub fn Rule.optional(take self) -> Rule<K> { @repeat(0, 1) }
-pub fn Rule.zero_or_more(take self) -> Rule<K> { @repeat(0, none) }
-pub fn Rule.one_or_more(take self) -> Rule<K> { @repeat(1, none) }
-pub fn Rule.exactly(take self, count: Int) -> Rule<K> { @repeat(count, count) }
+pub fn Rule.optional(take self) -> Rule<K> {
+  claim every kinds: List<K> { result.matches(kinds) == is_repeat(old self, 0, 1, kinds) }
+
+  @repeat(0, 1)
+}
+
+pub fn Rule.zero_or_more(take self) -> Rule<K> {
+  claim every kinds: List<K> { result.matches(kinds) == is_repeat(old self, 0, none, kinds) }
+
+  @repeat(0, none)
+}
+
+pub fn Rule.one_or_more(take self) -> Rule<K> {
+  claim every kinds: List<K> { result.matches(kinds) == is_repeat(old self, 1, none, kinds) }
+
+  @repeat(1, none)
+}
+
+pub fn Rule.exactly(take self, count: Int) -> Rule<K> {
+  claim if count >= 0 {
+    every kinds: List<K> { result.matches(kinds) == is_runs(old self, count, kinds) }
+  }
+
+  @repeat(count, count)
+}
 
 // Whether children of these kinds, in this order, follow the rule.
 pub fn Rule.allows(self, kinds: [K]) -> Bool {
