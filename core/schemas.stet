@@ -50,12 +50,29 @@ pub type Schema<K: Key + Copy + Owned> {
   ranked_kinds: List<K>,
   outlines: List<Outline<K>>,
 }
+  claim identical(@ranked_kinds, @definitions.keys())
+  claim every kind, definition in @definitions {
+    definition.kind == kind and is_well_formed(definition.children, @ranked_kinds)
+  }
 
 // Lists of kinds come back in the order of these definitions. Where several kinds would do equally
 // well as a filler or a wrapper, the one that's defined first is used.
 pub fn Schema.new(definitions: [Definition<K>]) -> Schema<K> fails SchemaError<K> {
+  spec kinds = definitions.map(definition => definition.kind)
+  spec are_well_formed = (every at in 0..kinds.size { not kinds[..at].has(kinds[at]) })
+    and every definition in definitions { is_well_formed(definition.children, kinds) }
+
+  claim if are_well_formed { succeeds or fails :impossible(_) } else { fails }
+  claim if succeeds { identical(result.kinds(), kinds) }
+  claim if succeeds {
+    every definition in definitions { identical(result.definition(definition.kind), definition) }
+  }
+
   var by_kind = Map<K, Definition<K>>()
-  for definition in definitions {
+  for at, definition in definitions {
+    invariant identical(by_kind.keys(), kinds[..at])
+    invariant every earlier in 0..at { identical(by_kind.value_at(earlier), definitions[earlier]) }
+
     if by_kind.has(definition.kind) { fail :defined_twice(definition.kind) }
     by_kind[definition.kind] = definition
   }
@@ -75,6 +92,8 @@ pub fn Schema.new(definitions: [Definition<K>]) -> Schema<K> fails SchemaError<K
 
 fn check_rule<K: Key + Copy + Owned>(rule: Rule<K>, owner: K, defined: Map<K, Definition<K>>)
     fails SchemaError<K> {
+  claim succeeds == is_well_formed(rule, defined.keys())
+
   match rule {
     :no_children => {}
     :child(kind) => if not defined.has(kind) { fail :undefined(kind) }

@@ -3,6 +3,20 @@
 
 part of schemas
 
+// The rule only names these kinds, its counts are in range, and its choices have options.
+pub spec fn is_well_formed<K: Key + Copy + Owned>(rule: Rule<K>, kinds: [K]) -> Bool {
+  match rule {
+    :no_children => true
+    :child(kind) => kinds.has(kind)
+    :pair(first, second) =>
+      is_well_formed(first.value, kinds) and is_well_formed(second.value, kinds)
+    :alternatives(options) => options.size > 0
+      and every option in options.value { is_well_formed(option, kinds) }
+    :counted(body, least, most) =>
+      rules.is_count_range(least, most) and is_well_formed(body.value, kinds)
+  }
+}
+
 // Every node is of a kind that's defined, and its children follow that kind's rule.
 pub spec fn Schema.is_valid<K: Key + Copy + Owned, C: Owned>(self, tree: Node<K, C>) -> Bool {
   @permits(tree.kind, kinds_of(tree.children)) and every child in tree.children { @is_valid(child) }
