@@ -8,7 +8,7 @@ const max_nodes = 1 << 32
 
 // How much is invented. Of two choices with equally many nodes, the better has the lower sum of
 // ranks.
-data Weight { nodes: Int, ranks: Int }
+data Weight { nodes: Int, ranks: Int } where 0 <= nodes <= max_nodes
 
 Weight is Ordered
 
@@ -30,12 +30,32 @@ fn smallest_nodes<K: Key + Copy + Owned>(
   definitions: [Definition<K>],
   is_usable: fn(Definition<K>) -> Bool,
 ) -> Map<K, Weight> {
+  claim every kind, _ in result {
+    any definition in definitions { definition.kind == kind and is_usable(definition) }
+  }
+
+  claim every definition in definitions {
+    if is_usable(definition) { is_settled(definition, result) }
+  }
+
   var weights = Map<K, Weight>()
 
   // A smallest node never holds another of its own kind, so there's at most a pass for each kind.
   loop {
+    invariant every kind, _ in weights {
+      any definition in definitions { definition.kind == kind and is_usable(definition) }
+    }
+
     var has_improved = false
     for rank, definition in definitions {
+      invariant every kind, _ in weights {
+        any other in definitions { other.kind == kind and is_usable(other) }
+      }
+
+      invariant has_improved or every earlier in definitions[..rank] {
+        if is_usable(earlier) { is_settled(earlier, weights) }
+      }
+
       if not is_usable(definition) { continue }
       children = lightest(definition.children, weights) else continue
       weight = children.plus(Weight { nodes: 1, ranks: rank }) else continue
@@ -51,14 +71,34 @@ fn smallest_nodes<K: Key + Copy + Owned>(
 // Returns the weight of the lightest children that follow the rule, using only the kinds in
 // `weights`.
 fn lightest<K: Key + Copy + Owned>(rule: Rule<K>, weights: Map<K, Weight>) -> Weight? {
+  claim if fewest_nodes(rule, weights) <= max_nodes {
+    result is some(weight) and weight.nodes == fewest_nodes(rule, weights)
+  }
+
+  claim if result is some(weight) { weight.nodes == fewest_nodes(rule, weights) }
+
   nothing = Weight { nodes: 0, ranks: 0 }
   match rule {
     :no_children => nothing
     :child(kind) => weights.get(kind)
     :pair(first, second) =>
       (try lightest(first.value, weights)).plus(try lightest(second.value, weights))
-    :alternatives(options) => options.filter_map(option => lightest(option, weights)).min()
-    :counted(_, 0, _) => nothing
+    :alternatives(options) => {
+      var best: Weight? = none
+      for at, option in options.value {
+        invariant if best is some(known) {
+          known.nodes == fewest_among(options.value, at, weights)
+        } else {
+          fewest_among(options.value, at, weights) > max_nodes
+        }
+
+        weight = lightest(option, weights) else continue
+        best = min(best else weight, weight)
+      }
+
+      best
+    }
+    :counted(_, least, _) if least <= 0 => nothing
     :counted(body, least, _) => (try lightest(body.value, weights)).times(least)
   }
 }
@@ -69,11 +109,20 @@ fn lightest<K: Key + Copy + Owned>(rule: Rule<K>, weights: Map<K, Weight>) -> We
 // allow(may-not-terminate): each child of a filler weighs less than the filler does.
 pub fn Schema.filler<K: Key + Copy + Owned, C: Owned>(self, kind: K) -> Node<K, C>? {
   claim if result is some(node) { @users_nodes_in(node).size == 0 }
+  claim (result is not none) == @has_filler(kind)
+  claim if result is some(node) { node.kind == kind and @is_filler(node) }
 
   if not @filler_weights.has(kind) { return none }
   var children = List<Node<K, C>>()
   @add_fillers(edit children, @definitions[kind].children)
+  prove identical(kinds_of(children)[0..], kinds_of(children))
   @invent(kind, children)
+}
+
+pub proof fn Schema.no_filler_is_missed<K: Key + Copy + Owned, C: Owned>(self, node: Node<K, C>) {
+  claim if @is_filler(node) and node_count(node) <= 1 << 32 { @has_filler(node.kind) }
+
+  @weight_is_least(node)
 }
 
 // Every filler and wrapper is made here.
@@ -94,7 +143,12 @@ fn Schema.add_fillers<K: Key + Copy + Owned, C: Owned>(
   edit children: List<Node<K, C>>,
   rule: Rule<K>,
 ) {
+  proved require is_well_formed(rule, @ranked_kinds)
   claim identical(@users_nodes(children), @users_nodes(old children))
+  claim @adds_fillers(old children, children)
+  claim rule.matches(kinds_of(children)[(old children).size..])
+
+  spec start = children.size
 
   // This also skips a huge count of something that may be empty.
   if rule.may_end() { return }
@@ -103,13 +157,45 @@ fn Schema.add_fillers<K: Key + Copy + Owned, C: Owned>(
     :child(kind) => children.push(@filler<C>(kind) else panic("a lightest rule has only fillers"))
     :pair(first, second) => {
       @add_fillers(edit children, first.value)
+      spec middle = children
       @add_fillers(edit children, second.value)
+      spec added = kinds_of(children)[start..]
+      prove identical(added[..middle.size - start], kinds_of(middle)[start..])
+      prove identical(added[middle.size - start..], kinds_of(children)[middle.size..])
     }
     :alternatives(options) => {
       weight = lightest(rule, @filler_weights)
       best = options.first_where(option => lightest(option, @filler_weights) == weight)
       @add_fillers(edit children, best else panic("some option is the lightest"))
     }
-    :counted(body, least, _) => for _ in 0..least { @add_fillers(edit children, body.value) }
+    :counted(body, least, most) => {
+      for count in 0..least {
+        invariant identical(@users_nodes(children), @users_nodes(old children))
+        invariant @adds_fillers(old children, children)
+        invariant rules.is_runs(body.value, count, kinds_of(children)[start..])
+
+        spec earlier = children
+        @add_fillers(edit children, body.value)
+        prove identical(
+          kinds_of(children)[start..],
+          kinds_of(earlier)[start..] + kinds_of(children)[earlier.size..],
+        )
+        proof rules.one_more_run(
+          body.value,
+          count,
+          kinds_of(earlier)[start..],
+          kinds_of(children)[earlier.size..],
+        )
+      }
+
+      proof rules.repeats_of_runs(
+        body.value,
+        least,
+        least,
+        most is not none,
+        most else 0,
+        kinds_of(children)[start..],
+      )
+    }
   }
 }

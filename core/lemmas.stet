@@ -118,7 +118,7 @@ proof fn counts_runs<K: Key + Copy + Owned>(body: Rule<K>, least: Int, most: Int
   }
 }
 
-proof fn repeats_of_runs<K: Key + Copy + Owned>(
+internal proof fn repeats_of_runs<K: Key + Copy + Owned>(
   body: Rule<K>,
   count: Int,
   least: Int,
@@ -219,5 +219,30 @@ proof fn any_least<K: Key + Copy + Owned>(
       == repeats(body, 0, is_limited, lower, kinds[cut..])
   } by {
     any_least(body, max(least - 1, 0), is_limited, lower, kinds[cut..])
+  }
+}
+
+internal proof fn one_more_run<K: Key + Copy + Owned>(
+  body: Rule<K>,
+  count: Int,
+  kinds: [K],
+  run: [K],
+) {
+  require count >= 0 and is_runs(body, count, kinds) and body.matches(run)
+  claim is_runs(body, count + 1, kinds + run)
+  decreases count
+
+  whole = kinds + run
+  if count == 0 {
+    prove identical(whole[..run.size], run) and is_runs(body, 0, whole[run.size..])
+  } else {
+    prove every cut in 0..kinds.size + 1 {
+      if body.matches(kinds[..cut]) and is_runs(body, count - 1, kinds[cut..]) {
+        is_runs(body, count + 1, whole)
+      }
+    } by {
+      one_more_run(body, count - 1, kinds[cut..], run)
+      prove identical(whole[..cut], kinds[..cut]) and identical(whole[cut..], kinds[cut..] + run)
+    }
   }
 }

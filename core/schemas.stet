@@ -1,6 +1,6 @@
 // A schema gives each of the user's kinds a rule for its children.
 
-part checking, fillers, inserting, positions, refusals, validity
+part checking, filler_lemmas, fillers, inserting, positions, refusals, validity
 
 import ./costs { Cost }
 import ./outlines { Outline }
@@ -53,6 +53,12 @@ pub type Schema<K: Key + Copy + Owned> {
   claim identical(@ranked_kinds, @definitions.keys())
   claim every kind, definition in @definitions {
     definition.kind == kind and is_well_formed(definition.children, @ranked_kinds)
+  }
+  claim every kind, _ in @filler_weights {
+    @definitions.get(kind) is some(definition) and not definition.needs_content
+  }
+  claim every _, definition in @definitions {
+    definition.needs_content or is_settled(definition, @filler_weights)
   }
 
 // Lists of kinds come back in the order of these definitions. Where several kinds would do equally

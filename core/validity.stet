@@ -44,6 +44,28 @@ pub spec fn Schema.permits(self, parent: K, kinds: [K]) -> Bool {
   @definitions.get(parent) is some(definition) and definition.children.matches(kinds)
 }
 
+// Whether a node of this kind may be made up.
+pub spec fn Schema.may_invent(self, kind: K) -> Bool {
+  @definitions.get(kind) is some(definition) and not definition.needs_content
+}
+
+// The node is valid, and all of it could have been made up.
+pub spec fn Schema.is_filler<K: Key + Copy + Owned, C: Owned>(self, node: Node<K, C>) -> Bool {
+  @may_invent(node.kind)
+    and node.content is none
+    and @permits(node.kind, kinds_of(node.children))
+    and every child in node.children { @is_filler(child) }
+}
+
+// Whether `filler` makes a node of this kind. `no_filler_is_missed` says when it has to.
+pub spec fn Schema.has_filler(self, kind: K) -> Bool { @filler_weights.has(kind) }
+
+pub spec fn node_count<K: Key + Copy + Owned, C: Owned>(node: Node<K, C>) -> Int {
+  claim result >= 1
+
+  1 + node.children.sum(child => node_count(child))
+}
+
 pub spec fn kinds_of<K: Key + Copy + Owned, C: Owned>(nodes: [Node<K, C>]) -> [K] {
   nodes.map(node => node.kind)
 }
