@@ -10,18 +10,54 @@ pub type StateId = Size
 // A child that may come next, and the state that it leads to.
 pub data Move { kind: Rank, target: StateId }
 
-// Returns the moves from a remainder. `kinds` is every kind, in order of rank.
-pub fn moves_of<K: Key + Copy + Owned>(
-  rule: Rule<K>,
-  kinds: [K],
-  state_of: fn(Rule<K>) -> StateId,
-) -> List<Move> {
-  var moves = List<Move>()
-  for rank, kind in kinds {
-    for rest in rule.remainders(kind) { moves.push(Move { kind: rank, target: state_of(rest) }) }
+// The same, with the remainder that it leads to.
+pub data Successor<K: Key + Copy + Owned> { kind: Rank, rest: Rule<K> }
+
+// Returns each way to take a child. `kinds` is every kind, in order of rank.
+pub fn successors<K: Key + Copy + Owned>(rule: Rule<K>, kinds: [K]) -> List<Successor<K>> {
+  claim every next in result {
+    next.kind < kinds.size and rule.leads_to(kinds[next.kind], next.rest)
   }
 
-  moves
+  claim every rank, kind in kinds { has_successors(rule, rank, kind, result) }
+
+  var found = List<Successor<K>>()
+  for rank, kind in kinds {
+    invariant every next in found {
+      next.kind < kinds.size and rule.leads_to(kinds[next.kind], next.rest)
+    }
+
+    invariant every done in 0..rank { has_successors(rule, done, kinds[done], found) }
+
+    spec earlier = found
+    rests = rule.remainders(kind)
+    for at, rest in rests {
+      invariant found.size == earlier.size + at
+      invariant every index, next in earlier { identical(found[index], next) }
+      invariant every index in earlier.size..found.size {
+        found[index].kind == rank and identical(found[index].rest, rests[index - earlier.size])
+      }
+
+      found.push(Successor { kind: rank, rest })
+    }
+
+    prove every at, rest in rests { identical(found[earlier.size + at].rest, rest) }
+  }
+
+  found
+}
+
+pub spec fn has_successors<K: Key + Copy + Owned>(
+  rule: Rule<K>,
+  rank: Int,
+  kind: K,
+  found: [Successor<K>],
+) -> Bool {
+  every kinds: List<K> {
+    if rule.matches([kind] + kinds) {
+      any next in found { next.kind == rank and next.rest.matches(kinds) }
+    }
+  }
 }
 
 type State {
@@ -35,28 +71,45 @@ type State {
 }
 
 pub type Automaton<K: Key + Copy + Owned> {
-  schema: read Schema<K>,
+  pub readonly schema: read Schema<K>,
   // The key is a kind and a remainder of its rule. A state's id is its position here.
   states: Map<(Rank, Rule<K>), State> = Map(),
   families: Map<(Size, Rule<K>), ()> = Map(),
   starts: Map<Rank, StateId> = Map(),
 }
 
-pub fn Automaton.new(schema: read Schema<K>) -> Automaton<K> { Automaton { schema } }
+pub fn Automaton.new(schema: read Schema<K>) -> Automaton<K> {
+  claim result.is_right() and identical(result.schema, schema)
+
+  Automaton { schema }
+}
 
 fn Automaton.state_of(edit self, owner: Rank, rule: Rule<K>) -> StateId {
+  proved require @is_right() and owner < @schema.kind_count()
+  claim @is_right() and @extends(old self)
+  claim @has_state(result, owner) and identical(@rule(result), rule)
+
   if @states.position((owner, rule)) is some(known) { return known }
   outlined = @schema.outline(owner).state_for(rule)
   family = @families.position_or_insert((outlined, rule.without_upper_limits()), ())
-  @states.position_or_insert((owner, rule), State { may_end: rule.may_end(), outlined, family })
+  state =
+    @states.position_or_insert((owner, rule), State { may_end: rule.may_end(), outlined, family })
+  proof @keeps_moves(old self)
+  state
 }
 
 // Returns the state before the first child of a node of this kind.
 pub fn Automaton.start_of(edit self, kind: Rank) -> StateId {
+  proved require @is_right() and kind < @schema.kind_count()
+  claim @is_right() and @extends(old self)
+  claim @has_state(result, kind) and identical(@rule(result), @schema.rule_at(kind))
+
   if @starts.get(kind) is some(known) { return known }
   schema = @schema
   start = @state_of(kind, schema.ranked(kind).children)
+  spec earlier = self
   @starts[kind] = start
+  proof @keeps_moves(earlier)
   start
 }
 
@@ -66,15 +119,132 @@ pub fn Automaton.family(self, state: StateId) -> Size { @states.value_at(state).
 
 // Whether `loose` is known to allow all that `tight` does.
 pub fn Automaton.covers(self, loose: StateId, tight: StateId) -> Bool {
+  claim if result { @rule(loose).includes(@rule(tight)) }
+
   loose == tight or @states.key_at(loose).1.covers(@states.key_at(tight).1)
 }
 
 pub fn Automaton.moves(edit self, state: StateId) -> Frozen<List<Move>> {
+  proved require @is_right()
+  claim @is_right() and @extends(old self)
+  claim @is_explored(state) and identical(@known_moves(state), result.value)
+
   if @states.value_at(state).moves is some(known) { return known }
 
   (owner, rule) = copy @states.key_at(state)
   schema = @schema
-  moves = Frozen.of(moves_of(rule, schema.ranked_kinds(), rest => @state_of(owner, rest)))
+  nexts = successors(rule, schema.ranked_kinds())
+  var found = List<Move>()
+  for at, next in nexts {
+    invariant @is_right() and @extends(old self) and found.size == at
+    invariant every done, move in found {
+      move.kind == nexts[done].kind
+        and @has_state(move.target, owner)
+        and identical(@rule(move.target), nexts[done].rest)
+    }
+
+    found.push(Move { kind: next.kind, target: @state_of(owner, next.rest) })
+  }
+
+  prove every at, next in nexts {
+    found[at].kind == next.kind and identical(@rule(found[at].target), next.rest)
+  }
+
+  prove @are_moves(state, found)
+  moves = Frozen.of(found)
+  spec earlier = self
   @states.value_at(state).moves = moves
+  proof @keeps_moves(earlier)
   moves
+}
+
+// The claims use these.
+
+pub spec fn Automaton.size(self) -> Int { @states.size }
+
+pub spec fn Automaton.owner(self, state: Int) -> Int {
+  if 0 <= state < @states.size { @states.key_at(state).0 } else { -1 }
+}
+
+pub spec fn Automaton.has_state(self, state: Int, owner: Int) -> Bool {
+  0 <= state < @size() and @owner(state) == owner
+}
+
+pub spec fn Automaton.rule(self, state: Int) -> Rule<K> {
+  if 0 <= state < @states.size { @states.key_at(state).1 } else { :no_children }
+}
+
+pub spec fn Automaton.outlined_state(self, state: Int) -> Int {
+  if 0 <= state < @states.size { @states.value_at(state).outlined } else { -1 }
+}
+
+pub spec fn Automaton.is_explored(self, state: Int) -> Bool {
+  0 <= state < @states.size and @states.value_at(state).moves is not none
+}
+
+pub spec fn Automaton.known_moves(self, state: Int) -> [Move] {
+  if 0 <= state < @states.size and @states.value_at(state).moves is some(moves) {
+    moves.value
+  } else {
+    []
+  }
+}
+
+// Each move follows the state's rule, and there's one for every way to follow it.
+pub spec fn Automaton.are_moves(self, state: Int, moves: [Move]) -> Bool {
+  opaque
+
+  kinds = @schema.ranked_kinds()
+  (every move in moves {
+    move.kind < kinds.size
+      and @has_state(move.target, @owner(state))
+      and @rule(state).leads_to(kinds[move.kind], @rule(move.target))
+  })
+    and every rank, kind in kinds {
+      every rest: List<K> {
+        if @rule(state).matches([kind] + rest) {
+          any move in moves { move.kind == rank and @rule(move.target).matches(rest) }
+        }
+      }
+    }
+}
+
+pub spec fn Automaton.is_right(self) -> Bool {
+  (every state in 0..@size() {
+    0 <= @owner(state) < @schema.kind_count()
+      and @states.value_at(state).may_end == @rule(state).matches([])
+      and @schema.outline(@owner(state)).stands_for(@outlined_state(state), @rule(state))
+      and if @is_explored(state) { @are_moves(state, @known_moves(state)) }
+  })
+    and every kind, start in @starts {
+      @has_state(start, kind) and identical(@rule(start), @schema.rule_at(kind))
+    }
+}
+
+// Every state of the earlier automaton is still here, with the same meaning.
+pub spec fn Automaton.has_states_of(self, earlier: Automaton<K>) -> Bool {
+  identical(@schema, earlier.schema)
+    and earlier.size() <= @size()
+    and every state in 0..earlier.size() {
+      @owner(state) == earlier.owner(state)
+        and identical(@rule(state), earlier.rule(state))
+        and @outlined_state(state) == earlier.outlined_state(state)
+    }
+}
+
+pub spec fn Automaton.extends(self, earlier: Automaton<K>) -> Bool {
+  @has_states_of(earlier) and every state in 0..earlier.size() {
+    if earlier.is_explored(state) {
+      @is_explored(state) and identical(@known_moves(state), earlier.known_moves(state))
+    }
+  }
+}
+
+proof fn Automaton.keeps_moves(self, earlier: Automaton<K>) {
+  require @has_states_of(earlier)
+  claim every state in 0..earlier.size() {
+    every moves: List<Move> {
+      if earlier.are_moves(state, moves) { @are_moves(state, moves) }
+    }
+  }
 }

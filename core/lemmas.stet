@@ -246,3 +246,27 @@ internal proof fn one_more_run<K: Key + Copy + Owned>(
     }
   }
 }
+
+proof fn wider_body<K: Key + Copy + Owned>(
+  body: Rule<K>,
+  wider: Rule<K>,
+  least: Int,
+  is_limited: Bool,
+  most: Int,
+  kinds: [K],
+) {
+  require wider.includes(body) and kinds.size <= 1 << 48
+  claim if repeats(body, least, is_limited, most, kinds) { repeats(wider, 0, false, 0, kinds) }
+  decreases kinds.size
+
+  lower = if is_limited { most - 1 } else { 0 }
+  prove every cut in 1..kinds.size + 1 {
+    if body.matches(kinds[..cut])
+        and repeats(body, max(least - 1, 0), is_limited, lower, kinds[cut..]) {
+      repeats(wider, 0, false, 0, kinds)
+    }
+  } by {
+    wider_body(body, wider, max(least - 1, 0), is_limited, lower, kinds[cut..])
+    prove wider.matches(kinds[..cut])
+  }
+}

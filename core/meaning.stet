@@ -79,7 +79,21 @@ pub spec fn is_count_range(least: Int, most: Int?) -> Bool {
   least >= 0 and if most is some(limit) { least <= limit } else { true }
 }
 
-spec fn any_matches<K: Key + Copy + Owned>(rules: [Rule<K>], kinds: [K]) -> Bool {
+// Whether this rule allows all that the other does.
+internal spec fn Rule.includes(self, other: Rule<K>) -> Bool {
+  every kinds: List<K> {
+    if other.matches(kinds) { @matches(kinds) }
+  }
+}
+
+// Whether this rule allows a first child of this kind, followed by anything that `rest` allows.
+internal spec fn Rule.leads_to(self, kind: K, rest: Rule<K>) -> Bool {
+  every kinds: List<K> {
+    if rest.matches(kinds) { @matches([kind] + kinds) }
+  }
+}
+
+internal spec fn any_matches<K: Key + Copy + Owned>(rules: [Rule<K>], kinds: [K]) -> Bool {
   any rule in rules { rule.matches(kinds) }
 }
 

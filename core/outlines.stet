@@ -18,6 +18,8 @@ pub type Outline<K: Key + Copy + Owned> {
 
 // `kinds` is every kind, in order of rank.
 pub fn Outline.of(rule: Rule<K>, kinds: [K]) -> Outline<K> {
+  claim result.is_complete(kinds) and result.stands_for(0, rule)
+
   if explore(rule, kinds, max_exact_states) is some(states) {
     return Outline { filler_moves: filler_moves(states), states, is_exact: true }
   }
@@ -28,7 +30,25 @@ pub fn Outline.of(rule: Rule<K>, kinds: [K]) -> Outline<K> {
 
 // A filler is no help if it leads to a state that allows nothing new, as an optional part does.
 fn filler_moves<K: Key + Copy + Owned>(states: Map<Rule<K>, List<Move>>) -> List<List<Move>> {
-  states.map((rule, moves) => moves.filter(move => not rule.covers(states.key_at(move.target))))
+  claim result.size == states.size and every state in 0..states.size {
+    every move in states.value_at(state) {
+      result[state].has(move) or rule_of(states, state).includes(rule_of(states, move.target))
+    }
+  }
+
+  var needed = List<List<Move>>()
+  for state in 0..states.size {
+    invariant needed.size == state and every done in 0..state {
+      every move in states.value_at(done) {
+        needed[done].has(move) or rule_of(states, done).includes(rule_of(states, move.target))
+      }
+    }
+
+    rule = states.key_at(state)
+    needed.push(states.value_at(state).filter(move => not rule.covers(states.key_at(move.target))))
+  }
+
+  needed
 }
 
 // Returns every remainder of a rule, or none if there are more than the limit.
@@ -37,16 +57,45 @@ fn explore<K: Key + Copy + Owned>(
   kinds: [K],
   limit: Size?,
 ) -> Map<Rule<K>, List<Move>>? {
+  claim if result is some(found) {
+    found.size > 0
+      and identical(found.key_at(0), rule)
+      and every state in 0..found.size { has_moves(found, state, kinds) }
+  }
+
   var states = Map<Rule<K>, List<Move>>(), state = 0
   states[rule] = []
   while state < states.size {
-    moves = automata.moves_of(
-      copy states.key_at(state),
-      kinds,
-      rest => states.position_or_insert(rest, []),
-    )
+    invariant 0 <= state <= states.size and states.size > 0 and identical(states.key_at(0), rule)
+    invariant every done in 0..state { has_moves(states, done, kinds) }
+
+    spec earlier = states
+    nexts = automata.successors(states.key_at(state), kinds)
+    var moves = List<Move>()
+    for at, next in nexts {
+      invariant earlier.size <= states.size and moves.size == at
+      invariant every known in 0..earlier.size {
+        identical(states.key_at(known), earlier.key_at(known))
+          and identical(states.value_at(known), earlier.value_at(known))
+      }
+
+      invariant every done, move in moves {
+        move.kind == nexts[done].kind
+          and move.target < states.size
+          and identical(states.key_at(move.target), nexts[done].rest)
+      }
+
+      moves.push(Move { kind: next.kind, target: states.position_or_insert(next.rest, []) })
+    }
+
+    prove every at, next in nexts {
+      moves[at].kind == next.kind and identical(rule_of(states, moves[at].target), next.rest)
+    }
+
     if limit is some(most) and states.size > most { return none }
     states.value_at(state) = moves
+    prove has_moves(states, state, kinds)
+    prove every done in 0..state { has_moves(states, done, kinds) }
     state += 1
   }
 
@@ -60,6 +109,8 @@ pub fn Outline.may_end(self, state: Size) -> Bool { @states.key_at(state).may_en
 
 // Returns the state that stands for a remainder of the outlined rule. It allows at least as much.
 pub fn Outline.state_for(self, remainder: Rule<K>) -> Size {
+  claim @stands_for(result, remainder)
+
   found = if @is_exact {
     @states.position(remainder)
   } else {
@@ -67,4 +118,46 @@ pub fn Outline.state_for(self, remainder: Rule<K>) -> Size {
   }
 
   found else panic("an outline has a state for every remainder")
+}
+
+// The claims use these.
+
+pub spec fn Outline.rule(self, state: Int) -> Rule<K> { rule_of(@states, state) }
+
+pub spec fn Outline.stands_for(self, state: Int, rule: Rule<K>) -> Bool {
+  0 <= state < @states.size and @rule(state).includes(rule)
+}
+
+// There's a move for every way to follow a state's rule, and a filler only does without one that
+// wouldn't help it.
+pub spec fn Outline.is_complete(self, kinds: [K]) -> Bool {
+  opaque
+
+  @filler_moves.size == @states.size and every state in 0..@states.size {
+    has_moves(@states, state, kinds) and every move in @states.value_at(state) {
+      @filler_moves[state].has(move) or @rule(state).includes(@rule(move.target))
+    }
+  }
+}
+
+spec fn rule_of<K: Key + Copy + Owned>(states: Map<Rule<K>, List<Move>>, state: Int) -> Rule<K> {
+  if 0 <= state < states.size { states.key_at(state) } else { :no_children }
+}
+
+spec fn has_moves<K: Key + Copy + Owned>(
+  states: Map<Rule<K>, List<Move>>,
+  state: Int,
+  kinds: [K],
+) -> Bool {
+  0 <= state < states.size and every rank, kind in kinds {
+    every rest: List<K> {
+      if rule_of(states, state).matches([kind] + rest) {
+        any move in states.value_at(state) {
+          move.kind == rank
+            and move.target < states.size
+            and rule_of(states, move.target).matches(rest)
+        }
+      }
+    }
+  }
 }

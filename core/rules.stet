@@ -256,12 +256,24 @@ internal fn Rule.without_upper_limits(self) -> Rule<K> {
 // Returns a rule that allows at least as much, in which anything that's counted may come any number
 // of times.
 internal fn Rule.without_counts(self) -> Rule<K> {
+  claim result.includes(self)
+
   match self {
     :no_children | :child(_) => self
     :pair(first, second) =>
       :pair(Frozen.of(first.without_counts()), Frozen.of(second.without_counts()))
     :alternatives(options) => Rule.choice(options.map(option => option.without_counts()))
-    :counted(body, _, _) => body.without_counts().zero_or_more()
+    :counted(body, least, most) => {
+      wider = body.without_counts()
+      prove every kinds: List<K> {
+        if @matches(kinds) { is_repeat(wider, 0, none, kinds) }
+      } by {
+        wider_body(body.value, wider, least, most is not none, most else 0, kinds)
+        counts_runs(wider, 0, none, kinds)
+      }
+
+      wider.zero_or_more()
+    }
   }
 }
 

@@ -54,6 +54,10 @@ pub type Schema<K: Key + Copy + Owned> {
   claim every kind, definition in @definitions {
     definition.kind == kind and is_well_formed(definition.children, @ranked_kinds)
   }
+  claim @outlines.size == @definitions.size and every rank, outline in @outlines {
+    outline.is_complete(@ranked_kinds)
+      and outline.stands_for(0, @definitions.value_at(rank).children)
+  }
   claim every kind, _ in @filler_weights {
     @definitions.get(kind) is some(definition) and not definition.needs_content
   }
@@ -131,6 +135,12 @@ internal fn Schema.ranked_kinds(self) -> [K] { @ranked_kinds }
 internal fn Schema.outline(self, rank: Rank) -> read Outline<K> { @outlines[rank] }
 internal fn Schema.rank(self, kind: K) -> Rank? { try @definitions.position(kind) }
 internal fn Schema.ranked(self, rank: Rank) -> read Definition<K> { @definitions.value_at(rank) }
+
+internal spec fn Schema.kind_count(self) -> Int { @definitions.size }
+
+internal spec fn Schema.rule_at(self, rank: Int) -> Rule<K> {
+  if 0 <= rank < @definitions.size { @definitions.value_at(rank).children } else { :no_children }
+}
 
 internal fn Schema.can_wrap(self, rank: Rank) -> Bool {
   definition = @ranked(rank)
