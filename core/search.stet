@@ -15,7 +15,9 @@ import ./schemas { Rank, Schema }
 pub type Step = take_given | fill(Rank) | open(Rank) | close
 
 type FrameId = Size
-type LinkId = Size
+
+// An item's position among those that were kept.
+type ItemId = Size
 
 // The parent that the paste goes into.
 const parent_frame: FrameId = 0
@@ -27,6 +29,7 @@ type Frame {
   column: Size,
   // The cost of the cheapest way to open it, which its items' costs include.
   opening_cost: Cost,
+  start: StateId,
   exits: List<Exit> = [],
   closings: List<Closing> = [],
 }
@@ -35,21 +38,21 @@ type Frame {
 type Exit {
   frame: FrameId,
   state: StateId,
-  link: LinkId,
+  opener: ItemId,
   // The cost just after opening the wrapper from there.
   cost: Cost,
 }
 
-// A way to complete a wrapper's children.
-type Closing { column: Size, cost: Cost, link: LinkId }
+// An item that completes a wrapper's children.
+type Closing { column: Size, cost: Cost, item: ItemId }
 
-// An item's latest step within its frame, which leads back to the one before.
+// An item's latest step within its frame, which leads back to the item before.
 type Link =
   | start
-  | given(LinkId)
-  | filler(LinkId, Rank)
-  // The second link is the last step inside the wrapper.
-  | wrapper(LinkId, Rank, LinkId)
+  | given(ItemId, Rank)
+  | filler(ItemId, Rank)
+  // The second item is the last one inside the wrapper.
+  | wrapper(ItemId, Rank, ItemId)
 
 type Place { column: Size, frame: FrameId, state: StateId }
 
@@ -64,48 +67,45 @@ type Search<K: Key + Copy + Owned> {
   request: read Request,
   automaton: Automaton<K>,
   estimates: Estimates,
-  frames: List<Frame>,
+  frames: List<Frame> = [],
   // The frame of each kind that opens at each column.
   opened: Map<(Size, Rank), FrameId> = Map(),
-  links: List<Link> = [],
+  kept: List<Item> = [],
   queue: Heap<Queued> = Heap(),
   serial: Int = 0,
   lowest_offers: Map<Place, Cost> = Map(),
-  // The states that have been extended, by their column, frame and family.
-  extended: Map<(Size, FrameId, Size), List<StateId>> = Map(),
+  // The items that were kept, by their column, frame and family.
+  rivals: Map<(Size, FrameId, Size), List<ItemId>> = Map(),
 }
 
 // Returns a plan, if there is one. It's the cheapest, unless the request is a probe.
 pub fn find_plan<K: Key + Copy + Owned>(schema: Schema<K>, request: Request) -> List<Step>? {
-  parent = Frame { kind: request.parent, column: 0, opening_cost: Cost {} }
   estimates = Estimates.of(schema, request)
-  var search = Search<K> {
-    schema,
-    request,
-    automaton: Automaton<K>.new(schema),
-    estimates,
-    frames: [parent],
-  }
-
+  var search = Search<K> { schema, request, automaton: Automaton<K>.new(schema), estimates }
+  search.add_frame(request.parent, 0, Cost {})
   search.start_frame(parent_frame)
   search.run()
 }
 
 fn Search.run(edit self) -> List<Step>? {
-  while @queue.pop(comes_first) is some(Queued { column, task, .. }) {
-    match task {
-      :open(kind, exit) => @open(column, kind, exit)
+  while @queue.pop(comes_first) is some(queued) {
+    match queued.task {
+      :open(kind, exit) => @open(queued.column, kind, exit)
       :extend(item) => {
-        link = @keep(item) else continue
+        id = @keep(item) else continue
         if @automaton.may_end(item.place.state) {
           if item.place.frame != parent_frame {
-            @close(item.place.frame, Closing { column, cost: item.cost, link })
-          } else if column == @request.kinds.size {
-            return @steps_to(link)
+            @close(item.place.frame, Closing {
+              column: item.place.column,
+              cost: item.cost,
+              item: id,
+            })
+          } else if item.place.column == @request.kinds.size {
+            return @steps_to(id)
           }
         }
 
-        @extend(item, link)
+        @extend(id)
       }
     }
   }
@@ -135,58 +135,84 @@ fn Search.offer(edit self, item: Item) {
   @enqueue(item.cost.plus(estimate), column, :extend(item))
 }
 
+// Any cost is good enough for a probe.
+fn Search.is_as_good(self, cost: Cost, other: Cost) -> Bool { @request.is_probe or cost <= other }
+
 // Keeps an item, unless one that cost no more can do all that it can. That also stops the search
-// from filling in more repeats than a rule requires. A family shares its estimates, so its items
-// come up in order of their cost.
-fn Search.keep(edit self, item: Item) -> LinkId? {
+// from filling in more repeats than a rule requires.
+fn Search.keep(edit self, item: Item) -> ItemId? {
   Place { column, frame, state } = item.place
-  edit rivals = @extended.get_or_insert((column, frame, @automaton.family(state)), [])
-  if rivals.any(rival => @automaton.covers(rival, state)) { return none }
-  rivals.push(state)
-  @links.push(item.link)
-  @links.size - 1
+  key = (column, frame, @automaton.family(state))
+  at = @rivals.position_or_insert(key, [])
+  if @rivals.value_at(at).any(rival => @beats(@kept[rival], item)) { return none }
+  @rivals.value_at(at).push(@kept.size)
+  @kept.push(item)
+  @kept.size - 1
 }
 
-// Tries each way to add a child: the next given node, a filler or a wrapper.
-fn Search.extend(edit self, item: Item, link: LinkId) {
-  Place { column, frame, state } = item.place
-  in_parent = frame == parent_frame
-  for Move { kind, target } in @automaton.moves(state).value {
-    if @request.next_kind(column, in_parent) == kind {
-      place = Place { column: column + 1, frame, state: target }
-      @offer(Item { place, cost: item.cost, link: :given(link) })
-    }
+fn Search.beats(self, rival: Item, item: Item) -> Bool {
+  @automaton.covers(rival.place.state, item.place.state) and @is_as_good(rival.cost, item.cost)
+}
 
-    if @request.filler_cost(column, kind) is some(cost) {
-      place = Place { column, frame, state: target }
-      @offer(Item { place, cost: item.cost.plus(cost), link: :filler(link, kind) })
-    }
+fn Search.extend(edit self, id: ItemId) {
+  for move in @automaton.moves(@kept[id].place.state).value { @try_move(id, move) }
+}
 
-    if @request.may_open(column) and @schema.can_wrap(kind) {
-      estimate = @estimates.at(column, kind, 0) else continue
-      cost = item.cost.plus(Cost.of_wrapper_end(kind, in_parent))
-      @enqueue(cost.plus(estimate), column, :open(kind, Exit { frame, state: target, link, cost }))
-    }
+// Tries each way to add a child of one kind: the next given node, a filler or a wrapper.
+fn Search.try_move(edit self, id: ItemId, move: Move) {
+  Item { place: Place { column, frame, .. }, cost, .. } = @kept[id]
+  Move { kind, target } = move
+  if @request.next_kind(column, frame == parent_frame) == kind {
+    place = Place { column: column + 1, frame, state: target }
+    @offer(Item { place, cost, link: :given(id, kind) })
   }
+
+  if @request.filler_cost(column, kind) is some(filler) {
+    place = Place { column, frame, state: target }
+    @offer(Item { place, cost: cost.plus(filler), link: :filler(id, kind) })
+  }
+
+  if @request.may_open(column) and @schema.can_wrap(kind) {
+    estimate = @estimates.at(column, kind, 0) else return
+    opening_cost = cost.plus(Cost.of_wrapper_end(kind, frame == parent_frame))
+    exit = Exit { frame, state: target, opener: id, cost: opening_cost }
+    @enqueue(opening_cost.plus(estimate), column, :open(kind, exit))
+  }
+}
+
+fn Search.add_frame(edit self, kind: Rank, column: Size, opening_cost: Cost) {
+  start = @automaton.start_of(kind)
+  @frames.push(Frame { kind, column, opening_cost, start })
 }
 
 fn Search.start_frame(edit self, frame: FrameId) {
-  Frame { kind, column, opening_cost, .. } = @frames[frame]
-  place = Place { column, frame, state: @automaton.start_of(kind) }
-  @offer(Item { place, cost: opening_cost, link: :start })
+  Frame { column, opening_cost, start, .. } = @frames[frame]
+  @offer(Item { place: Place { column, frame, state: start }, cost: opening_cost, link: :start })
 }
 
 fn Search.open(edit self, column: Size, kind: Rank, exit: Exit) {
-  frame = @opened.get_or_insert((column, kind), @frames.size)
-  if frame == @frames.size {
-    @frames.push(Frame { kind, column, opening_cost: exit.cost })
-    @start_frame(frame)
-  }
-
-  @frames[frame].exits.push(exit)
+  frame_count = @frames.size
+  frame = @join_frame(column, kind, exit)
+  if frame == frame_count { @start_frame(frame) }
   for index in 0..@frames[frame].closings.size {
     @leave(frame, @frames[frame].closings[index], exit)
   }
+}
+
+// Adds an exit to its wrapper's frame, which may be a new one. The cheapest opening normally comes
+// first. If a rough estimate has held it back, it can't share a frame that would overcharge it.
+fn Search.join_frame(edit self, column: Size, kind: Rank, exit: Exit) -> FrameId {
+  var frame = @frames.size
+  if @opened.get((column, kind)) is some(known)
+      and @is_as_good(@frames[known].opening_cost, exit.cost) {
+    frame = known
+  } else {
+    @add_frame(kind, column, exit.cost)
+    @opened[(column, kind)] = frame
+  }
+
+  @frames[frame].exits.push(exit)
+  frame
 }
 
 fn Search.close(edit self, frame: FrameId, closing: Closing) {
@@ -203,22 +229,22 @@ fn Search.leave(edit self, frame: FrameId, closing: Closing, exit: Exit) {
   @offer(Item {
     place: Place { column: closing.column, frame: exit.frame, state: exit.state },
     cost: exit.cost.plus(inside).plus(Cost.of_wrapper_end(kind, exit.frame == parent_frame)),
-    link: :wrapper(exit.link, kind, closing.link),
+    link: :wrapper(exit.opener, kind, closing.item),
   })
 }
 
 // Follows the links back from a finished item.
-fn Search.steps_to(self, last: LinkId) -> List<Step> {
+fn Search.steps_to(self, last: ItemId) -> List<Step> {
   var steps = List<Step>(), at = last
-  var enclosing = List<(Rank, LinkId)>()
+  var enclosing = List<(Rank, ItemId)>()
   loop {
-    match @links[at] {
+    match @kept[at].link {
       :start => {
         (kind, earlier) = enclosing.pop() else return steps.reversed()
         steps.push(:open(kind))
         at = earlier
       }
-      :given(earlier) => {
+      :given(earlier, _) => {
         steps.push(:take_given)
         at = earlier
       }
