@@ -248,3 +248,13 @@ proof fn Automaton.keeps_moves(self, earlier: Automaton<K>) {
     }
   }
 }
+
+pub spec fn Automaton.has_move(self, from: Int, kind: Rank, to: StateId) -> Bool {
+  @is_explored(from) and @known_moves(from).has(Move { kind, target: to })
+}
+
+pub proof fn Automaton.move_is_right(self, from: Int, kind: Rank, to: StateId) {
+  require @is_right() and @has_move(from, kind, to)
+  claim kind < @schema.kind_count() and @has_state(to, @owner(from))
+  claim @rule(from).leads_to(@schema.ranked_kinds()[kind], @rule(to))
+}

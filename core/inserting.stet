@@ -39,16 +39,16 @@ pub fn Schema.insert<K: Key + Copy + Owned, C: Copy + Owned>(
   }
 
   kinds = pasted.map(node => node.kind)
-  steps = @plan(gap, kinds) else fail @refusal(tree, position, gap, kinds)
+  plan = @plan(gap, kinds) else fail @refusal(tree, position, gap, kinds)
 
   var adjusted = take tree
-  @splice(edit adjusted, position, pasted, steps)
+  @splice(edit adjusted, position, pasted, plan.steps)
   _ = @check(adjusted) catch _ { panic("a plan makes the tree valid") }
-  describe(adjusted, parent_path, steps, gap.before.size, pasted.size)
+  describe(adjusted, parent_path, plan.steps, gap.before.size, pasted.size)
 }
 
 // Returns the cheapest way to fit these kinds into a gap, if there is one.
-fn Schema.plan(self, gap: Gap<K>, pasted: [K]) -> List<Step>? {
+fn Schema.plan(self, gap: Gap<K>, pasted: [K]) -> Plan<K>? {
   request = try @request(gap, pasted)
 
   // Most pastes need no wrapper, and it's much quicker to search without them.
@@ -57,6 +57,8 @@ fn Schema.plan(self, gap: Gap<K>, pasted: [K]) -> List<Step>? {
 
 // Returns none if the parent's kind isn't defined.
 fn Schema.request(self, gap: Gap<K>, pasted: [K]) -> Request? {
+  claim if result is some(request) { request.suits(self) }
+
   Request {
     parent: try @rank(gap.parent),
     kinds: (gap.before + pasted + gap.after).map(kind => @rank(kind)),
@@ -72,7 +74,7 @@ fn Schema.splice<K: Key + Copy + Owned, C: Copy + Owned>(
   edit node: Node<K, C>,
   position: [Int],
   pasted: [Node<K, C>],
-  steps: [Step],
+  steps: [Step<K>],
 ) {
   claim identical(@users_nodes_in(node), @users_nodes_with(old node, position, pasted))
 
@@ -90,7 +92,7 @@ fn Schema.splice<K: Key + Copy + Owned, C: Copy + Owned>(
 
 fn Schema.follow<K: Key + Copy + Owned, C: Owned>(
   self,
-  steps: [Step],
+  steps: [Step<K>],
   take given: List<Node<K, C>>,
 ) -> List<Node<K, C>> {
   claim identical(@users_nodes(result), @users_nodes(old given))
@@ -111,10 +113,9 @@ fn Schema.follow<K: Key + Copy + Owned, C: Owned>(
 
     match step {
       :take_given => children.push(waiting.pop() else panic("a plan takes each given node once"))
-      :fill(kind) => children.push(
-        @filler<C>(@ranked(kind).kind) else panic("a plan only fills in what has a filler")
-      )
-      :open(kind) => enclosing.push((@ranked(kind).kind, replace(edit children, [])))
+      :fill(kind) =>
+        children.push(@filler<C>(kind) else panic("a plan only fills in what has a filler"))
+      :open(kind) => enclosing.push((kind, replace(edit children, [])))
       :close => {
         (kind, siblings) = enclosing.pop() else panic("a plan only closes what it opened")
         inside = replace(edit children, siblings)
@@ -132,7 +133,7 @@ fn Schema.follow<K: Key + Copy + Owned, C: Owned>(
 fn describe<K: Key + Copy + Owned, C: Owned>(
   take tree: Node<K, C>,
   parent_path: [Int],
-  steps: [Step],
+  steps: [Step<K>],
   paste_start: Size,
   paste_size: Size,
 ) -> Insertion<K, C> {

@@ -4,7 +4,8 @@
 // it. Each gap between them, or at either end, is a column.
 
 import ./costs { Cost }
-import ./schemas { Rank }
+import ./parts { Part, kinds_in, spans }
+import ./schemas { Rank, Schema }
 
 pub data Request {
   parent: Rank,
@@ -36,4 +37,50 @@ pub fn Request.filler_cost(self, column: Size, kind: Rank) -> Cost? {
   if @is_probe and column == @paste_end { return Cost { fillers: 1 } }
   distance = max(0, max(@paste_start - column, column - @paste_end))
   Cost { ..(try @filler_costs[kind]), distance }
+}
+
+// The claims use these.
+
+pub spec fn Request.suits<K: Key + Copy + Owned>(self, schema: Schema<K>) -> Bool {
+  @parent < schema.kind_count()
+    and @paste_start <= @paste_end <= @kinds.size
+    and @filler_costs.size == schema.kind_count()
+    and every cost in @filler_costs {
+      if cost is some(known) { known.wrappers == 0 }
+    }
+}
+
+pub spec fn Request.may_fill(self, column: Int, kind: Int) -> Bool {
+  (@is_probe and column == @paste_end)
+    or (0 <= kind < @filler_costs.size and @filler_costs[kind] is not none)
+}
+
+// Whether a search may choose these parts as the parent's children.
+pub spec fn Request.is_met_by<K: Key + Copy + Owned>(
+  self,
+  schema: Schema<K>,
+  parts: [Part<K>],
+) -> Bool {
+  spans(parts, 0, @kinds.size)
+    and schema.rule_at(@parent).matches(kinds_in(parts))
+    and every part in parts { @allows(schema, part, true) }
+}
+
+pub spec fn Request.allows<K: Key + Copy + Owned>(
+  self,
+  schema: Schema<K>,
+  part: Part<K>,
+  in_parent: Bool,
+) -> Bool {
+  kind = schema.rank(part.kind) else return false
+  match part.origin {
+    :given => part.to == part.from + 1 and @next_kind(part.from, in_parent) == kind
+    :filler => part.to == part.from and @may_fill(part.from, kind)
+    :wrapper => @may_wrap
+      and @paste_start <= part.from < part.to <= @paste_end
+      and schema.can_wrap(kind)
+      and spans(part.inside, part.from, part.to)
+      and schema.rule_at(kind).matches(kinds_in(part.inside))
+      and every inner in part.inside { @allows(schema, inner, false) }
+  }
 }

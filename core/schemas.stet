@@ -4,9 +4,10 @@ part checking, filler_lemmas, fillers, inserting, positions, refusals, validity
 
 import ./costs { Cost }
 import ./outlines { Outline }
+import ./plans { Plan, Step }
 import ./requests { Request }
 import ./rules { Progress, Rule }
-import ./search { Step }
+import ./search
 import ./trees { Node }
 
 pub data Definition<K: Key + Copy + Owned> {

@@ -5,14 +5,15 @@
 // so far plus its estimate is lowest, so the first plan that it completes is the best. Where the
 // estimates are exact it takes linear time, and at worst it's cubic in the size of the paste.
 
+part soundness
+
 import ./automata { Automaton, Move, StateId }
 import ./costs { Cost }
 import ./estimates { Estimates }
+import ./parts { Part, kinds_in, spans, wrapper_count }
+import ./plans { Plan, Step, steps_for }
 import ./requests { Request }
 import ./schemas { Rank, Schema }
-
-// A plan is a list of steps, which build the parent's new children from left to right.
-pub type Step = take_given | fill(Rank) | open(Rank) | close
 
 type FrameId = Size
 
@@ -67,7 +68,7 @@ type Search<K: Key + Copy + Owned> {
   request: read Request,
   automaton: Automaton<K>,
   estimates: Estimates,
-  frames: List<Frame> = [],
+  frames: List<Frame>,
   // The frame of each kind that opens at each column.
   opened: Map<(Size, Rank), FrameId> = Map(),
   kept: List<Item> = [],
@@ -79,16 +80,34 @@ type Search<K: Key + Copy + Owned> {
 }
 
 // Returns a plan, if there is one. It's the cheapest, unless the request is a probe.
-pub fn find_plan<K: Key + Copy + Owned>(schema: Schema<K>, request: Request) -> List<Step>? {
+pub fn find_plan<K: Key + Copy + Owned>(schema: Schema<K>, request: Request) -> Plan<K>? {
+  proved require request.suits(schema)
+  claim if result is some(plan) {
+    plan.is_spelled_out() and request.is_met_by(schema, plan.parts)
+  }
+
   estimates = Estimates.of(schema, request)
-  var search = Search<K> { schema, request, automaton: Automaton<K>.new(schema), estimates }
-  search.add_frame(request.parent, 0, Cost {})
+  var automaton = Automaton<K>.new(schema)
+  start = automaton.start_of(request.parent)
+  parent = Frame { kind: request.parent, column: 0, opening_cost: Cost {}, start }
+  var search = Search<K> { schema, request, automaton, estimates, frames: [parent] }
   search.start_frame(parent_frame)
   search.run()
 }
 
-fn Search.run(edit self) -> List<Step>? {
-  while @queue.pop(comes_first) is some(queued) {
+fn Search.run(edit self) -> Plan<K>? {
+  proved require @is_sound()
+  claim @is_same_search(old self)
+  claim if result is some(plan) {
+    plan.is_spelled_out() and @request.is_met_by(@schema, plan.parts)
+  }
+
+  loop {
+    invariant @is_sound() and @is_same_search(old self)
+
+    spec before = self
+    queued = @queue.pop(comes_first) else return none
+    proof @stays_sound(before)
     match queued.task {
       :open(kind, exit) => @open(queued.column, kind, exit)
       :extend(item) => {
@@ -101,7 +120,8 @@ fn Search.run(edit self) -> List<Step>? {
               item: id,
             })
           } else if item.place.column == @request.kinds.size {
-            return @steps_to(id)
+            proof @parts_are_allowed(id, [])
+            return Plan { steps: @steps_to(id), parts: proof_only(@parts_to(id)) }
           }
         }
 
@@ -109,8 +129,6 @@ fn Search.run(edit self) -> List<Step>? {
       }
     }
   }
-
-  none
 }
 
 // A tie goes to the task that has got furthest. That puts a filler after a pasted node, where it
@@ -120,18 +138,26 @@ fn comes_first(a: Queued, b: Queued) -> Bool {
 }
 
 fn Search.enqueue(edit self, bound: Cost, column: Size, task: Task) {
+  proved require @is_sound() and @is_sound_task(column, task)
+  claim @is_sound() and @only_queues(old self)
+
   // With nothing but ties, a probe heads for the end as fast as it can.
   priority = if @request.is_probe { Cost {} } else { bound }
   @serial += 1
   @queue.push(Queued { priority, column, serial: @serial, task }, comes_first)
+  proof @stays_sound(old self)
 }
 
 fn Search.offer(edit self, item: Item) {
+  proved require @is_sound() and @is_sound_item(item, @kept.size)
+  claim @is_sound() and @only_queues(old self)
+
   Place { column, frame, state } = item.place
   wrapper = if frame == parent_frame { none } else { some(@frames[frame].kind) }
   estimate = @estimates.at(column, wrapper, @automaton.outlined(state)) else return
   if @lowest_offers.get(item.place) is some(lowest) and lowest <= item.cost { return }
   @lowest_offers[item.place] = item.cost
+  proof @stays_sound(old self)
   @enqueue(item.cost.plus(estimate), column, :extend(item))
 }
 
@@ -141,12 +167,19 @@ fn Search.is_as_good(self, cost: Cost, other: Cost) -> Bool { @request.is_probe 
 // Keeps an item, unless one that cost no more can do all that it can. That also stops the search
 // from filling in more repeats than a rule requires.
 fn Search.keep(edit self, item: Item) -> ItemId? {
+  proved require @is_sound() and @is_sound_item(item, @kept.size)
+  claim @is_sound() and @grows_from(old self)
+  claim identical(@kept, if result is none { old @kept } else { old @kept + [item] })
+  claim if result is some(id) { id == (old @kept).size }
+
   Place { column, frame, state } = item.place
   key = (column, frame, @automaton.family(state))
   at = @rivals.position_or_insert(key, [])
+  proof @stays_sound(old self)
   if @rivals.value_at(at).any(rival => @beats(@kept[rival], item)) { return none }
   @rivals.value_at(at).push(@kept.size)
   @kept.push(item)
+  proof @stays_sound(old self)
   @kept.size - 1
 }
 
@@ -155,13 +188,28 @@ fn Search.beats(self, rival: Item, item: Item) -> Bool {
 }
 
 fn Search.extend(edit self, id: ItemId) {
-  for move in @automaton.moves(@kept[id].place.state).value { @try_move(id, move) }
+  proved require @is_sound() and id < @kept.size
+  claim @is_sound() and @grows_from(old self)
+
+  moves = @automaton.moves(@kept[id].place.state)
+  proof @stays_sound(old self)
+  spec explored = self
+  for move in moves.value {
+    invariant @is_sound() and @only_queues(explored)
+
+    @try_move(id, move)
+  }
 }
 
 // Tries each way to add a child of one kind: the next given node, a filler or a wrapper.
 fn Search.try_move(edit self, id: ItemId, move: Move) {
+  proved require @is_sound() and id < @kept.size
+  proved require @automaton.has_move(@kept[id].place.state, move.kind, move.target)
+  claim @is_sound() and @only_queues(old self)
+
   Item { place: Place { column, frame, .. }, cost, .. } = @kept[id]
   Move { kind, target } = move
+  proof @automaton.move_is_right(@kept[id].place.state, kind, target)
   if @request.next_kind(column, frame == parent_frame) == kind {
     place = Place { column: column + 1, frame, state: target }
     @offer(Item { place, cost, link: :given(id, kind) })
@@ -180,21 +228,25 @@ fn Search.try_move(edit self, id: ItemId, move: Move) {
   }
 }
 
-fn Search.add_frame(edit self, kind: Rank, column: Size, opening_cost: Cost) {
-  start = @automaton.start_of(kind)
-  @frames.push(Frame { kind, column, opening_cost, start })
-}
-
 fn Search.start_frame(edit self, frame: FrameId) {
+  proved require @is_sound() and frame < @frames.size
+  claim @is_sound() and @only_queues(old self)
+
   Frame { column, opening_cost, start, .. } = @frames[frame]
   @offer(Item { place: Place { column, frame, state: start }, cost: opening_cost, link: :start })
 }
 
 fn Search.open(edit self, column: Size, kind: Rank, exit: Exit) {
+  proved require @is_sound() and @is_sound_exit(column, kind, exit)
+  claim @is_sound() and @grows_from(old self)
+
   frame_count = @frames.size
   frame = @join_frame(column, kind, exit)
+  spec joined = self
   if frame == frame_count { @start_frame(frame) }
   for index in 0..@frames[frame].closings.size {
+    invariant @is_sound() and @only_queues(joined)
+
     @leave(frame, @frames[frame].closings[index], exit)
   }
 }
@@ -202,29 +254,49 @@ fn Search.open(edit self, column: Size, kind: Rank, exit: Exit) {
 // Adds an exit to its wrapper's frame, which may be a new one. The cheapest opening normally comes
 // first. If a rough estimate has held it back, it can't share a frame that would overcharge it.
 fn Search.join_frame(edit self, column: Size, kind: Rank, exit: Exit) -> FrameId {
+  proved require @is_sound() and @is_sound_exit(column, kind, exit)
+  claim @is_sound() and @grows_from(old self)
+  claim parent_frame < result < @frames.size and @frames[result].exits.has(exit)
+
   var frame = @frames.size
   if @opened.get((column, kind)) is some(known)
       and @is_as_good(@frames[known].opening_cost, exit.cost) {
     frame = known
   } else {
-    @add_frame(kind, column, exit.cost)
+    start = @automaton.start_of(kind)
+    @frames.push(Frame { kind, column, opening_cost: exit.cost, start })
     @opened[(column, kind)] = frame
   }
 
   @frames[frame].exits.push(exit)
+  proof @stays_sound(old self)
   frame
 }
 
 fn Search.close(edit self, frame: FrameId, closing: Closing) {
+  proved require @is_sound() and parent_frame < frame < @frames.size and @is_ending(frame, closing)
+  claim @is_sound() and @grows_from(old self)
+
   // A wrapper that holds no pasted node would be a filler.
   if closing.column == @frames[frame].column { return }
   @frames[frame].closings.push(closing)
-  for index in 0..@frames[frame].exits.size { @leave(frame, closing, @frames[frame].exits[index]) }
+  proof @stays_sound(old self)
+  spec closed = self
+  for index in 0..@frames[frame].exits.size {
+    invariant @is_sound() and @only_queues(closed)
+
+    @leave(frame, closing, @frames[frame].exits[index])
+  }
 }
 
 // Carries on outside a wrapper that's complete.
 fn Search.leave(edit self, frame: FrameId, closing: Closing, exit: Exit) {
+  proved require @is_sound() and frame < @frames.size
+  proved require @frames[frame].closings.has(closing) and @frames[frame].exits.has(exit)
+  claim @is_sound() and @only_queues(old self)
+
   Frame { kind, opening_cost, .. } = @frames[frame]
+  proof @automaton.move_is_right(@kept[exit.opener].place.state, kind, exit.state)
   inside = closing.cost.minus(opening_cost)
   @offer(Item {
     place: Place { column: closing.column, frame: exit.frame, state: exit.state },
@@ -234,10 +306,23 @@ fn Search.leave(edit self, frame: FrameId, closing: Closing, exit: Exit) {
 }
 
 // Follows the links back from a finished item.
-fn Search.steps_to(self, last: ItemId) -> List<Step> {
-  var steps = List<Step>(), at = last
-  var enclosing = List<(Rank, ItemId)>()
+fn Search.steps_to(self, last: ItemId) -> List<Step<K>> {
+  proved require @is_sound() and last < @kept.size
+  claim identical(result, steps_for(@parts_to(last)))
+
+  kinds = @schema.ranked_kinds()
+  var steps = List<Step<K>>(), at = last
+  var enclosing = List<(K, ItemId)>()
   loop {
+    invariant at < @kept.size and every outer in enclosing { outer.1 < @kept.size }
+    invariant identical(
+      steps_for(@parts_to(last)),
+      enclosing.flat_map(outer => steps_for(@parts_to(outer.1)) + [Step<K>.open(outer.0)])
+        + steps_for(@parts_to(at))
+        + steps.reversed(),
+    )
+
+    proof @last_steps(at)
     match @kept[at].link {
       :start => {
         (kind, earlier) = enclosing.pop() else return steps.reversed()
@@ -249,12 +334,12 @@ fn Search.steps_to(self, last: ItemId) -> List<Step> {
         at = earlier
       }
       :filler(earlier, kind) => {
-        steps.push(:fill(kind))
+        steps.push(:fill(kinds[kind]))
         at = earlier
       }
       :wrapper(earlier, kind, inside) => {
         steps.push(:close)
-        enclosing.push((kind, earlier))
+        enclosing.push((kinds[kind], earlier))
         at = inside
       }
     }
