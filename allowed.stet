@@ -6,6 +6,13 @@ pub module
 import ./core/rules
 import ./core/schemas
 import ./core/trees
+import ./core/parts
+
+pub type Paste<K> = schemas.Paste<K>
+
+pub type Origin = parts.Origin
+
+pub type Part<K> = parts.Part<K>
 
 pub type Rule<K: Key + Copy + Owned> = rules.Rule<K>
 pub type Definition<K: Key + Copy + Owned> = schemas.Definition<K>

@@ -108,7 +108,6 @@ fn lightest<K: Key + Copy + Owned>(rule: Rule<K>, weights: Map<K, Weight>) -> We
 // content.
 // allow(may-not-terminate): each child of a filler weighs less than the filler does.
 pub fn Schema.filler<K: Key + Copy + Owned, C: Owned>(self, kind: K) -> Node<K, C>? {
-  claim if result is some(node) { @users_nodes_in(node).size == 0 }
   claim (result is not none) == @has_filler(kind)
   claim if result is some(node) { node.kind == kind and @is_filler(node) }
 
@@ -116,25 +115,13 @@ pub fn Schema.filler<K: Key + Copy + Owned, C: Owned>(self, kind: K) -> Node<K, 
   var children = List<Node<K, C>>()
   @add_fillers(edit children, @definitions[kind].children)
   prove identical(kinds_of(children)[0..], kinds_of(children))
-  @invent(kind, children)
+  Node { kind, children }
 }
 
 pub proof fn Schema.no_filler_is_missed<K: Key + Copy + Owned, C: Owned>(self, node: Node<K, C>) {
   claim if @is_filler(node) and node_count(node) <= 1 << 32 { @has_filler(node.kind) }
 
   @weight_is_least(node)
-}
-
-// Every filler and wrapper is made here.
-fn Schema.invent<K: Key + Copy + Owned, C: Owned>(
-  self,
-  kind: K,
-  take children: List<Node<K, C>>,
-) -> Node<K, C> {
-  claim identical(@users_nodes_in(result), @users_nodes(old children))
-
-  if @definitions[kind].needs_content { panic("a kind that needs content is never invented") }
-  Node { kind, children }
 }
 
 // Adds the lightest children that follow a rule. It has to have some.
@@ -144,7 +131,6 @@ fn Schema.add_fillers<K: Key + Copy + Owned, C: Owned>(
   rule: Rule<K>,
 ) {
   proved require is_well_formed(rule, @ranked_kinds)
-  claim identical(@users_nodes(children), @users_nodes(old children))
   claim @adds_fillers(old children, children)
   claim rule.matches(kinds_of(children)[(old children).size..])
 
@@ -170,7 +156,6 @@ fn Schema.add_fillers<K: Key + Copy + Owned, C: Owned>(
     }
     :counted(body, least, most) => {
       for count in 0..least {
-        invariant identical(@users_nodes(children), @users_nodes(old children))
         invariant @adds_fillers(old children, children)
         invariant rules.is_runs(body.value, count, kinds_of(children)[start..])
 

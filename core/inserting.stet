@@ -22,7 +22,18 @@ pub fn Schema.insert<K: Key + Copy + Owned, C: Copy + Owned>(
   position: [Int],
   pasted: [Node<K, C>],
 ) -> Insertion<K, C> fails Refusal<K> {
+  spec paste = paste_at(old tree, position, kinds_of(pasted))
+
   claim if succeeds { @is_valid(result.tree) }
+
+  // The given nodes are kept whole and in order, and only wrappers and fillers are added.
+  claim if succeeds {
+    paste is some(asked) and any parts: List<Part<K>> {
+      @fits(asked, parts)
+        and @is_rebuilt(result.tree, old tree, position, pasted, parts)
+        and wrapper_count(parts) == result.wrappers.size
+    }
+  }
 
   // Nothing of the user's is lost, repeated, moved or made up.
   claim if succeeds {
@@ -33,6 +44,8 @@ pub fn Schema.insert<K: Key + Copy + Owned, C: Copy + Owned>(
   parent_path = position[..position.size - 1]
   @check_except(tree, parent_path) catch mismatch { fail :invalid_tree(mismatch) }
   for index, node in pasted {
+    invariant every earlier in pasted[..index] { @is_valid(earlier) }
+
     @check(node) catch mismatch {
       fail :invalid_paste(Mismatch { ..mismatch, path: [index] + mismatch.path })
     }
@@ -41,23 +54,44 @@ pub fn Schema.insert<K: Key + Copy + Owned, C: Copy + Owned>(
   kinds = pasted.map(node => node.kind)
   plan = @plan(gap, kinds) else fail @refusal(tree, position, gap, kinds)
 
+  spec asked = gap.with_paste(kinds)
+  prove identical(paste, asked)
   var adjusted = take tree
-  @splice(edit adjusted, position, pasted, plan.steps)
-  _ = @check(adjusted) catch _ { panic("a plan makes the tree valid") }
-  describe(adjusted, parent_path, plan.steps, gap.before.size, pasted.size)
+  @splice(edit adjusted, position, pasted, plan, proof_only(asked))
+  proof @rebuilt_is_right(adjusted, old tree, position, pasted, asked, plan.parts)
+  proof plans.each_wrapper_opens(plan.parts)
+  insertion = describe(adjusted, parent_path, plan.steps, gap.before.size, pasted.size)
+  prove @fits(asked, plan.parts)
+    and @is_rebuilt(insertion.tree, old tree, position, pasted, plan.parts)
+    and wrapper_count(plan.parts) == insertion.wrappers.size
+  insertion
 }
 
 // Returns the cheapest way to fit these kinds into a gap, if there is one.
 fn Schema.plan(self, gap: Gap<K>, pasted: [K]) -> Plan<K>? {
-  request = try @request(gap, pasted)
+  spec paste = gap.with_paste(pasted)
+
+  claim if result is some(plan) { plan.is_spelled_out() and @fits(paste, plan.parts) }
 
   // Most pastes need no wrapper, and it's much quicker to search without them.
-  search.find_plan(self, request) else search.find_plan(self, Request { ..request, may_wrap: true })
+  var request = try @request(gap, pasted)
+  if search.find_plan(self, request) is some(plan) {
+    proof @allowed_fits(request, paste, plan.parts)
+    return plan
+  }
+
+  request.may_wrap = true
+  plan = try search.find_plan(self, request)
+  proof @allowed_fits(request, paste, plan.parts)
+  plan
 }
 
 // Returns none if the parent's kind isn't defined.
 fn Schema.request(self, gap: Gap<K>, pasted: [K]) -> Request? {
-  claim if result is some(request) { request.suits(self) }
+  claim (result is not none) == @definitions.has(gap.parent)
+  claim if result is some(request) {
+    @is_request_for(request, gap.with_paste(pasted)) and not request.may_wrap
+  }
 
   Request {
     parent: try @rank(gap.parent),
@@ -74,59 +108,86 @@ fn Schema.splice<K: Key + Copy + Owned, C: Copy + Owned>(
   edit node: Node<K, C>,
   position: [Int],
   pasted: [Node<K, C>],
-  steps: [Step<K>],
+  plan: Plan<K>,
+  paste: ProofOnly<Paste<K>>,
 ) {
-  claim identical(@users_nodes_in(node), @users_nodes_with(old node, position, pasted))
+  proved require identical(paste_at(node, position, kinds_of(pasted)), paste)
+  proved require plan.is_spelled_out() and @fits(paste, plan.parts)
+  claim @is_rebuilt(node, old node, position, pasted, plan.parts)
 
   index = position[0]
   if position.size > 1 {
-    return @splice(edit node.children[index], position[1..], pasted, steps)
+    proof paste_below(node, position, kinds_of(pasted))
+    return @splice(edit node.children[index], position[1..], pasted, plan, paste)
   }
 
   var given = replace(edit node.children, [])
   after = given.split_off(index)
   given.extend(pasted)
   given.append(after)
-  node.children = @follow(steps, given)
+  prove identical(given, (old node).children[..index] + pasted + (old node).children[index..])
+  node.children = @follow(plan, given, paste)
 }
 
 fn Schema.follow<K: Key + Copy + Owned, C: Owned>(
   self,
-  steps: [Step<K>],
+  plan: Plan<K>,
   take given: List<Node<K, C>>,
+  paste: ProofOnly<Paste<K>>,
 ) -> List<Node<K, C>> {
-  claim identical(@users_nodes(result), @users_nodes(old given))
+  proved require plan.is_spelled_out()
+    and @fits(paste, plan.parts)
+    and given.size == paste.given.size
+  claim @are_made(result, plan.parts, old given)
 
   var waiting = take given, children = List<Node<K, C>>()
   waiting.reverse()
 
   // Each wrapper that's open, with the siblings that come before it.
   var enclosing = List<(K, List<Node<K, C>>)>()
-  for step in steps {
+  spec var cursor = Cursor { parts: plan.parts, from: 0, to: waiting.size, done: 0 }
+  spec var trail: [Cursor<K>] = []
+  for at, step in plan.steps {
     spec taken = (old given).size - waiting.size
 
     invariant 0 <= taken and identical(waiting, (old given)[taken..].reversed())
-    invariant identical(
-      enclosing.flat_map(open => @users_nodes(open.1)) + @users_nodes(children),
-      @users_nodes((old given)[..taken]),
-    )
+    invariant taken == reach(cursor.parts, cursor.done, cursor.from)
+    invariant @is_at(cursor, children, paste, old given)
+    invariant @is_trail(trail, cursor, enclosing, plan.parts, paste, old given)
+    invariant identical(plan.steps[at..], steps_left(trail, cursor))
 
+    proof next_step(trail, cursor)
+    prove identical(plan.steps[at..], [step] + plan.steps[at + 1..])
     match step {
-      :take_given => children.push(waiting.pop() else panic("a plan takes each given node once"))
-      :fill(kind) =>
-        children.push(@filler<C>(kind) else panic("a plan only fills in what has a filler"))
-      :open(kind) => enclosing.push((kind, replace(edit children, [])))
+      :take_given => children.push(waiting.pop() else wrong_plan())
+      :fill(kind) => children.push(@filler<C>(kind) else wrong_plan())
+      :open(kind) => {
+        enclosing.push((kind, replace(edit children, [])))
+        spec trail = trail + [cursor]
+        spec cursor = cursor.inner()
+        continue
+      }
       :close => {
-        (kind, siblings) = enclosing.pop() else panic("a plan only closes what it opened")
+        (kind, siblings) = enclosing.pop() else wrong_plan()
         inside = replace(edit children, siblings)
-        children.push(@invent(kind, inside))
+        children.push(Node { kind, children: inside })
+        spec cursor = trail[trail.size - 1]
+        spec trail = trail[..trail.size - 1]
       }
     }
+
+    spec cursor = cursor.next()
   }
 
-  if not waiting.is_empty() { panic("a plan takes every given node") }
-  if not enclosing.is_empty() { panic("a plan closes every wrapper") }
+  proof next_step(trail, cursor)
   children
+}
+
+// Its callers have to prove that they never get here.
+fn wrong_plan() -> never {
+  proved require false
+
+  panic("a plan's steps can be followed")
 }
 
 // Works out where a plan put each node that's new to the tree.
@@ -137,7 +198,7 @@ fn describe<K: Key + Copy + Owned, C: Owned>(
   paste_start: Size,
   paste_size: Size,
 ) -> Insertion<K, C> {
-  claim identical(result.tree, old tree)
+  claim identical(result.tree, old tree) and result.wrappers.size == plans.opening_count(steps)
 
   var insertion = Insertion { tree, pasted: [], wrappers: [], fillers: [] }
   var path = parent_path + [0], taken = 0

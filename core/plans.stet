@@ -1,6 +1,6 @@
 // What a search finds, and an insertion carries out.
 
-import ./parts { Part }
+import ./parts { Part, wrapper_count, wrappers_in }
 
 pub type Step<K: Key + Copy + Owned> = take_given | fill(K) | open(K) | close
 
@@ -8,7 +8,9 @@ pub type Step<K: Key + Copy + Owned> = take_given | fill(K) | open(K) | close
 // depth of wrappers can overflow the stack.
 pub data Plan<K: Key + Copy + Owned> { steps: List<Step<K>>, parts: ProofOnly<List<Part<K>>> }
 
-pub spec fn Plan.is_spelled_out(self) -> Bool { identical(@steps, steps_for(@parts)) }
+pub spec fn Plan.is_spelled_out(self) -> Bool {
+  @parts.size <= Size.max_items() and identical(@steps, steps_for(@parts))
+}
 
 pub spec fn steps_for<K: Key + Copy + Owned>(parts: [Part<K>]) -> [Step<K>] {
   parts.flat_map(part => steps_of(part))
@@ -21,4 +23,35 @@ pub spec fn steps_of<K: Key + Copy + Owned>(part: Part<K>) -> [Step<K>] {
     :wrapper =>
       [Step<K>.open(part.kind)] + part.inside.flat_map(inner => steps_of(inner)) + [Step<K>.close]
   }
+}
+
+pub spec fn opening_count<K: Key + Copy + Owned>(steps: [Step<K>]) -> Int {
+  steps.count(step => step is :open(_))
+}
+
+pub proof fn each_wrapper_opens<K: Key + Copy + Owned>(parts: [Part<K>]) {
+  claim opening_count(steps_for(parts)) == wrapper_count(parts)
+
+  prove every part in parts { opening_count(steps_of(part)) == wrappers_in(part) } by {
+    wrapper_opens(part)
+  }
+
+  openings_add_up(parts)
+}
+
+proof fn wrapper_opens<K: Key + Copy + Owned>(part: Part<K>) {
+  claim opening_count(steps_of(part)) == wrappers_in(part)
+
+  prove every inner in part.inside { opening_count(steps_of(inner)) == wrappers_in(inner) } by {
+    wrapper_opens(inner)
+  }
+
+  openings_add_up(part.inside)
+}
+
+proof fn openings_add_up<K: Key + Copy + Owned>(parts: [Part<K>]) {
+  require every part in parts { opening_count(steps_of(part)) == wrappers_in(part) }
+  claim opening_count(steps_for(parts)) == wrapper_count(parts)
+
+  if parts.size > 0 { openings_add_up(parts[..parts.size - 1]) }
 }

@@ -1,10 +1,11 @@
 // A schema gives each of the user's kinds a rule for its children.
 
-part checking, filler_lemmas, fillers, inserting, positions, refusals, validity
+part checking, filler_lemmas, fillers, fit_lemmas, fitting, inserting, positions, refusals, validity
 
 import ./costs { Cost }
 import ./outlines { Outline }
-import ./plans { Plan, Step }
+import ./parts { Part, kinds_in, reach, spans, wrapper_count, wrappers_in }
+import ./plans { Plan, Step, steps_for, steps_of }
 import ./requests { Request }
 import ./rules { Progress, Rule }
 import ./search

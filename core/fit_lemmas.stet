@@ -1,0 +1,324 @@
+// The steps that the claims about insertions need.
+
+part of schemas
+
+spec fn Gap.with_paste(self, pasted: [K]) -> Paste<K> {
+  Paste {
+    parent: @parent,
+    given: @before + pasted + @after,
+    start: @before.size,
+    end: @before.size + pasted.size,
+  }
+}
+
+spec fn Schema.is_request_for(self, request: Request, paste: Paste<K>) -> Bool {
+  request.suits(self)
+    and not request.is_probe
+    and @rank(paste.parent) == request.parent
+    and request.paste_start == paste.start
+    and request.paste_end == paste.end
+    and request.kinds.size == paste.given.size
+    and (every at, kind in paste.given { request.kinds[at] == @rank(kind) })
+    and every rank, kind in @ranked_kinds {
+      (request.filler_costs[rank] is not none) == @has_filler(kind)
+    }
+}
+
+proof fn Schema.allowed_fits(self, request: Request, paste: Paste<K>, parts: [Part<K>]) {
+  require @is_request_for(request, paste) and request.is_met_by(self, parts)
+  claim @fits(paste, parts)
+
+  prove every part in parts { @is_legal(paste, part) } by {
+    @allowed_is_legal(request, paste, part, true)
+  }
+}
+
+proof fn Schema.allowed_is_legal(
+  self,
+  request: Request,
+  paste: Paste<K>,
+  part: Part<K>,
+  in_parent: Bool,
+) {
+  require @is_request_for(request, paste) and request.allows(self, part, in_parent)
+  claim @is_legal(paste, part)
+
+  if part.origin is :wrapper {
+    prove every inner in part.inside { @is_legal(paste, inner) } by {
+      @allowed_is_legal(request, paste, inner, false)
+    }
+  }
+}
+
+// How far `follow` has got among the parts of the parent, or of a wrapper that's open.
+spec data Cursor<K: Key + Copy + Owned> { parts: [Part<K>], from: Int, to: Int, done: Int }
+
+spec fn Schema.is_at<K: Key + Copy + Owned, C: Owned>(
+  self,
+  cursor: Cursor<K>,
+  nodes: [Node<K, C>],
+  paste: Paste<K>,
+  given: [Node<K, C>],
+) -> Bool {
+  0 <= cursor.done <= cursor.parts.size
+    and spans(cursor.parts, cursor.from, cursor.to)
+    and (every part in cursor.parts { @is_legal(paste, part) })
+    and nodes.size == cursor.done
+    and every at, node in nodes { @is_made(node, cursor.parts[at], given) }
+}
+
+// Each cursor of the trail is at the wrapper that the next is inside, and `inner` comes after them.
+spec fn Schema.is_trail<K: Key + Copy + Owned, C: Owned>(
+  self,
+  trail: [Cursor<K>],
+  inner: Cursor<K>,
+  enclosing: [(K, List<Node<K, C>>)],
+  parts: [Part<K>],
+  paste: Paste<K>,
+  given: [Node<K, C>],
+) -> Bool {
+  decreases trail.size
+
+  if trail.size != enclosing.size { return false }
+  if trail.size == 0 {
+    return identical(inner.parts, parts) and inner.to == given.size
+  }
+
+  last = trail.size - 1
+  outer = trail[last]
+  if not 0 <= outer.done < outer.parts.size { return false }
+  wrapper = outer.parts[outer.done]
+  wrapper.origin is :wrapper
+    and wrapper.kind == enclosing[last].0
+    and identical(inner.parts, wrapper.inside)
+    and inner.to == wrapper.to
+    and @is_at(outer, enclosing[last].1, paste, given)
+    and @is_trail(trail[..last], outer, enclosing[..last], parts, paste, given)
+}
+
+// The steps that come after those inside the innermost wrapper.
+spec fn steps_after<K: Key + Copy + Owned>(trail: [Cursor<K>]) -> [Step<K>] {
+  if trail.size == 0 { return [] }
+  outer = trail[trail.size - 1]
+  if not 0 <= outer.done < outer.parts.size { return [] }
+  [Step<K>.close] + steps_for(outer.parts[outer.done + 1..]) + steps_after(trail[..trail.size - 1])
+}
+
+spec fn steps_left<K: Key + Copy + Owned>(trail: [Cursor<K>], cursor: Cursor<K>) -> [Step<K>] {
+  opaque
+
+  if not 0 <= cursor.done <= cursor.parts.size { return [] }
+  steps_for(cursor.parts[cursor.done..]) + steps_after(trail)
+}
+
+spec fn Cursor.next(self) -> Cursor<K> { Cursor { ..self, done: @done + 1 } }
+
+spec fn Cursor.inner(self) -> Cursor<K> {
+  if not 0 <= @done < @parts.size { return self }
+  Cursor { parts: @parts[@done].inside, from: @parts[@done].from, to: @parts[@done].to, done: 0 }
+}
+
+proof fn next_step<K: Key + Copy + Owned>(trail: [Cursor<K>], cursor: Cursor<K>) {
+  require 0 <= cursor.done <= cursor.parts.size
+  require trail.size == 0 or 0 <= trail[trail.size - 1].done < trail[trail.size - 1].parts.size
+
+  spec left = steps_left(trail, cursor)
+
+  claim if cursor.done < cursor.parts.size {
+    part = cursor.parts[cursor.done]
+    match part.origin {
+      :given => identical(left, [Step<K>.take_given] + steps_left(trail, cursor.next()))
+      :filler => identical(left, [Step<K>.fill(part.kind)] + steps_left(trail, cursor.next()))
+      :wrapper =>
+        identical(left, [Step<K>.open(part.kind)] + steps_left(trail + [cursor], cursor.inner()))
+    }
+  } else if trail.size > 0 {
+    identical(
+      left,
+      [Step<K>.close] + steps_left(trail[..trail.size - 1], trail[trail.size - 1].next()),
+    )
+  } else {
+    left.size == 0
+  }
+
+  if cursor.done < cursor.parts.size {
+    part = cursor.parts[cursor.done]
+    prove identical(cursor.parts[cursor.done..], [part] + cursor.parts[cursor.done + 1..])
+    prove identical(
+      steps_for(cursor.parts[cursor.done..]),
+      steps_of(part) + steps_for(cursor.parts[cursor.done + 1..]),
+    )
+    prove identical((trail + [cursor])[..trail.size], trail)
+  }
+}
+
+proof fn Schema.filler_is_valid<K: Key + Copy + Owned, C: Owned>(self, node: Node<K, C>) {
+  require @is_filler(node)
+  claim @is_valid(node) and @users_nodes_in(node).size == 0
+
+  prove every child in node.children { @is_valid(child) and @users_nodes_in(child).size == 0 } by {
+    @filler_is_valid(child)
+  }
+}
+
+proof fn Schema.made_is_valid<K: Key + Copy + Owned, C: Owned>(
+  self,
+  node: Node<K, C>,
+  part: Part<K>,
+  paste: Paste<K>,
+  given: [Node<K, C>],
+) {
+  require @is_made(node, part, given) and @is_legal(paste, part)
+  require identical(paste.given, kinds_of(given))
+    and every each_given in given { @is_valid(each_given) }
+  claim node.kind == part.kind and @is_valid(node)
+
+  if part.origin is :filler { @filler_is_valid(node) }
+  if part.origin is :wrapper {
+    prove every at, inner in part.inside {
+      node.children[at].kind == inner.kind and @is_valid(node.children[at])
+    } by {
+      @made_is_valid(node.children[at], inner, paste, given)
+    }
+
+    prove identical(kinds_of(node.children), kinds_in(part.inside))
+  }
+}
+
+proof fn Schema.made_keeps_order<K: Key + Copy + Owned, C: Owned>(
+  self,
+  node: Node<K, C>,
+  part: Part<K>,
+  paste: Paste<K>,
+  given: [Node<K, C>],
+) {
+  require @is_made(node, part, given) and @is_legal(paste, part) and part.from <= given.size
+  claim @holds(node, part, given)
+
+  if part.origin is :filler { @filler_is_valid(node) }
+  if part.origin is :wrapper {
+    prove every at, inner in part.inside {
+      inner.from > given.size or @holds(node.children[at], inner, given)
+    } by {
+      if inner.from <= given.size { @made_keeps_order(node.children[at], inner, paste, given) }
+    }
+
+    @runs_join(node.children, part.inside, part.inside.size, part.from, part.to, given)
+    prove identical(node.children[..part.inside.size], node.children)
+  }
+}
+
+// The user's nodes in this one are those in the part's stretch of the given nodes.
+spec fn Schema.holds<K: Key + Copy + Owned, C: Owned>(
+  self,
+  node: Node<K, C>,
+  part: Part<K>,
+  given: [Node<K, C>],
+) -> Bool {
+  part.from <= part.to <= given.size
+    and identical(@users_nodes_in(node), @users_nodes(given[part.from..part.to]))
+}
+
+proof fn Schema.runs_join<K: Key + Copy + Owned, C: Owned>(
+  self,
+  nodes: [Node<K, C>],
+  parts: [Part<K>],
+  count: Int,
+  from: Int,
+  to: Int,
+  given: [Node<K, C>],
+) {
+  require 0 <= count <= parts.size
+    and nodes.size == parts.size
+    and 0 <= from <= given.size
+    and spans(parts, from, to)
+  require every at, part in parts { part.from > given.size or @holds(nodes[at], part, given) }
+
+  spec end = reach(parts, count, from)
+
+  claim from <= end <= given.size
+    and identical(@users_nodes(nodes[..count]), @users_nodes(given[from..end]))
+
+  decreases count
+
+  if count > 0 {
+    @runs_join(nodes, parts, count - 1, from, to, given)
+    last = parts[count - 1]
+    prove last.from == reach(parts, count - 1, from) and @holds(nodes[count - 1], last, given)
+    prove identical(nodes[..count], nodes[..count - 1] + [nodes[count - 1]])
+    prove identical(given[from..end], given[from..last.from] + given[last.from..last.to])
+  }
+}
+
+proof fn Schema.rebuilt_is_right<K: Key + Copy + Owned, C: Owned>(
+  self,
+  tree: Node<K, C>,
+  earlier: Node<K, C>,
+  position: [Int],
+  pasted: [Node<K, C>],
+  paste: Paste<K>,
+  parts: [Part<K>],
+) {
+  require @is_rebuilt(tree, earlier, position, pasted, parts) and @fits(paste, parts)
+  require identical(paste_at(earlier, position, kinds_of(pasted)), paste)
+  require @is_valid_except(earlier, position[..position.size - 1])
+    and every node in pasted { @is_valid(node) }
+  claim @is_valid(tree)
+  claim identical(@users_nodes_in(tree), @users_nodes_with(earlier, position, pasted))
+  decreases position.size
+
+  index = position[0]
+  if position.size == 1 {
+    given = earlier.children[..index] + pasted + earlier.children[index..]
+    prove identical(paste.given, kinds_of(given))
+    prove every node in given { @is_valid(node) }
+    prove every at, part in parts {
+      tree.children[at].kind == part.kind and @is_valid(tree.children[at])
+    } by {
+      @made_is_valid(tree.children[at], part, paste, given)
+    }
+
+    prove identical(kinds_of(tree.children), kinds_in(parts))
+    prove every at, part in parts {
+      part.from > given.size or @holds(tree.children[at], part, given)
+    } by {
+      if part.from <= given.size { @made_keeps_order(tree.children[at], part, paste, given) }
+    }
+
+    @runs_join(tree.children, parts, parts.size, 0, given.size, given)
+    prove identical(tree.children[..parts.size], tree.children)
+      and identical(given[0..given.size], given)
+    prove identical(@users_nodes(tree.children), @users_nodes(given))
+  } else {
+    paste_below(earlier, position, kinds_of(pasted))
+    prove identical(position[..position.size - 1][1..], position[1..][..position.size - 2])
+    @rebuilt_is_right(
+      tree.children[index],
+      earlier.children[index],
+      position[1..],
+      pasted,
+      paste,
+      parts,
+    )
+    prove identical(kinds_of(tree.children), kinds_of(earlier.children))
+    prove identical(
+      tree.children,
+      earlier.children[..index] + [tree.children[index]] + earlier.children[index + 1..],
+    )
+  }
+}
+
+proof fn paste_below<K: Key + Copy + Owned, C: Owned>(
+  tree: Node<K, C>,
+  position: [Int],
+  pasted: [K],
+) {
+  require position.size > 1 and paste_at(tree, position, pasted) is not none
+  claim 0 <= position[0] < tree.children.size
+    and identical(
+      paste_at(tree.children[position[0]], position[1..], pasted),
+      paste_at(tree, position, pasted),
+    )
+
+  prove identical(position[..position.size - 1][1..], position[1..][..position.size - 2])
+}

@@ -1,0 +1,112 @@
+// What it means for a paste to fit, and for a tree to be the result. The claims about insertions
+// are stated in these terms, which share nothing with the search, and none of this is built.
+
+part of schemas
+
+// The kinds of a parent and of its given nodes, of which `start..end` are the pasted ones.
+pub spec data Paste<K: Key + Copy + Owned> { parent: K, given: [K], start: Int, end: Int }
+
+pub spec fn paste_at<K: Key + Copy + Owned, C: Owned>(
+  tree: Node<K, C>,
+  position: [Int],
+  pasted: [K],
+) -> Paste<K>? {
+  if position.size == 0 { return none }
+  parent = tree.find(position[..position.size - 1]) else return none
+  index = position[position.size - 1]
+  if not 0 <= index <= parent.children.size { return none }
+  Paste {
+    parent: parent.kind,
+    given: kinds_of(parent.children[..index]) + pasted + kinds_of(parent.children[index..]),
+    start: index,
+    end: index + pasted.size,
+  }
+}
+
+// Whether there's any way to add wrappers and fillers that makes these kinds fit at a position.
+pub spec fn Schema.can_fit<K: Key + Copy + Owned, C: Owned>(
+  self,
+  tree: Node<K, C>,
+  position: [Int],
+  pasted: [K],
+) -> Bool {
+  paste_at(tree, position, pasted) is some(paste)
+    and any parts: List<Part<K>> { @fits(paste, parts) }
+}
+
+// The parts hold all the given nodes in order, and they and their wrappers follow the rules.
+pub spec fn Schema.fits(self, paste: Paste<K>, parts: [Part<K>]) -> Bool {
+  spans(parts, 0, paste.given.size)
+    and @permits(paste.parent, kinds_in(parts))
+    and every part in parts { @is_legal(paste, part) }
+}
+
+pub spec fn Schema.is_legal(self, paste: Paste<K>, part: Part<K>) -> Bool {
+  match part.origin {
+    :given => part.to == part.from + 1
+      and part.from < paste.given.size
+      and paste.given[part.from] == part.kind
+      and @definitions.has(part.kind)
+    :filler => part.to == part.from and @has_filler(part.kind)
+    :wrapper => paste.start <= part.from < part.to <= paste.end
+      and @may_invent(part.kind)
+      and spans(part.inside, part.from, part.to)
+      and @permits(part.kind, kinds_in(part.inside))
+      and every inner in part.inside { @is_legal(paste, inner) }
+  }
+}
+
+// The new tree differs from the earlier one only in the children of the position's parent, which
+// are made as the parts say.
+pub spec fn Schema.is_rebuilt<K: Key + Copy + Owned, C: Owned>(
+  self,
+  tree: Node<K, C>,
+  earlier: Node<K, C>,
+  position: [Int],
+  pasted: [Node<K, C>],
+  parts: [Part<K>],
+) -> Bool {
+  decreases position.size
+
+  if position.size == 0 or not 0 <= position[0] <= earlier.children.size { return false }
+  if tree.kind != earlier.kind or not identical(tree.content, earlier.content) { return false }
+  index = position[0]
+  if position.size == 1 {
+    return @are_made(
+      tree.children,
+      parts,
+      earlier.children[..index] + pasted + earlier.children[index..],
+    )
+  }
+
+  index < earlier.children.size
+    and tree.children.size == earlier.children.size
+    and (every at, child in tree.children { at == index or identical(child, earlier.children[at]) })
+    and @is_rebuilt(tree.children[index], earlier.children[index], position[1..], pasted, parts)
+}
+
+pub spec fn Schema.are_made<K: Key + Copy + Owned, C: Owned>(
+  self,
+  nodes: [Node<K, C>],
+  parts: [Part<K>],
+  given: [Node<K, C>],
+) -> Bool {
+  nodes.size == parts.size and every at, part in parts { @is_made(nodes[at], part, given) }
+}
+
+// A given node is kept whole, with its content and all that's inside it.
+pub spec fn Schema.is_made<K: Key + Copy + Owned, C: Owned>(
+  self,
+  node: Node<K, C>,
+  part: Part<K>,
+  given: [Node<K, C>],
+) -> Bool {
+  match part.origin {
+    :given => part.from < given.size and identical(node, given[part.from])
+    :filler => node.kind == part.kind and @is_filler(node)
+    :wrapper => node.kind == part.kind
+      and node.content is none
+      and node.children.size == part.inside.size
+      and every at, inner in part.inside { @is_made(node.children[at], inner, given) }
+  }
+}
