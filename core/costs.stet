@@ -6,7 +6,7 @@ import ./schemas { Rank }
 pub data Cost {
   // A wrapper is paid for once where it opens and again where it closes, here and in `nested` and
   // `ranks`. An estimate forgets which wrappers are open, and could avoid either charge alone.
-  wrappers: Int = 0,
+  wrappers: Size = 0,
   // The nodes in the fillers, at every depth.
   fillers: Int = 0,
   // The wrappers that are inside other wrappers.

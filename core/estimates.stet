@@ -5,7 +5,11 @@
 // solved in one pass from right to left. It's never too high, and for most pastes it's exactly
 // right, so the search walks straight to the best plan.
 
+part estimate_lemmas
+
+import ./automata { Move }
 import ./costs { Cost }
+import ./parts { Part, kinds_in, spans, wrapper_count }
 import ./requests { Request }
 import ./schemas { Rank, Schema }
 
@@ -39,13 +43,30 @@ type Layout {
 
 // Lays out the parent, and each kind of wrapper that can be reached from it.
 fn Layout.of<K: Key + Copy + Owned>(schema: Schema<K>, request: Request) -> Layout {
+  claim result.is_complete(schema, request)
+
   size = schema.outline(request.parent).size()
   var layout = Layout { spot_count: size, parent_spot_count: size }
-  layout.add_moves(schema, request, request.parent, 0)
+  layout.add_outline(schema, request, request.parent, 0, in_parent: true)
 
   var done = 0
   while done < layout.wrappers.size {
-    layout.add_moves(schema, request, layout.wrappers.key_at(done), layout.wrappers.value_at(done))
+    invariant 0 <= done <= layout.wrappers.size
+    invariant layout.has_outline(schema, request, request.parent, 0, true)
+    invariant every at in 0..done {
+      layout.has_outline(
+        schema,
+        request,
+        layout.wrappers.key_at(at),
+        layout.wrappers.value_at(at),
+        false,
+      )
+    }
+
+    spec earlier = layout
+    kind = layout.wrappers.key_at(done)
+    layout.add_outline(schema, request, kind, layout.wrappers.value_at(done), in_parent: false)
+    proof layout.keeps_outlines(earlier, schema, request)
     done += 1
   }
 
@@ -53,50 +74,95 @@ fn Layout.of<K: Key + Copy + Owned>(schema: Schema<K>, request: Request) -> Layo
 }
 
 // Adds the moves of an outline whose spots start at `first`.
-fn Layout.add_moves<K: Key + Copy + Owned>(
+fn Layout.add_outline<K: Key + Copy + Owned>(
   edit self,
   schema: Schema<K>,
   request: Request,
   owner: Rank,
   first: Spot,
+  in_parent: Bool,
 ) {
-  outline = schema.outline(owner)
-  in_parent = first < @parent_spot_count
-  for state in 0..outline.size() {
-    if not in_parent and outline.may_end(state) {
-      @closings.push(Hop { from: first + state, cost: Cost {}, to: first + outline.size() })
-    }
+  claim @includes(old self) and @has_outline(schema, request, owner, first, in_parent)
 
-    for move in outline.filler_moves(state) {
-      edit arcs = if in_parent { @parent_arcs } else { @wrapper_arcs }
-      arcs.for_fillers.push(Arc { from: first + state, kind: move.kind, to: first + move.target })
-    }
+  for state in 0..schema.outline(owner).size() {
+    invariant @includes(old self)
+    invariant every done in 0..state { @has_state(schema, request, owner, first, in_parent, done) }
 
-    for move in outline.moves(state) {
-      arc = Arc { from: first + state, kind: move.kind, to: first + move.target }
-      edit arcs = if in_parent { @parent_arcs } else { @wrapper_arcs }
-      arcs.by_kind.get_or_insert(move.kind, []).push(arc)
-      if request.may_wrap and schema.can_wrap(move.kind) {
-        @add_wrapper(
-          arc,
-          schema.outline(move.kind).size(),
-          Cost.of_wrapper_end(move.kind, in_parent),
-        )
-      }
-    }
+    spec earlier = self
+    @add_state(schema, request, owner, first, in_parent, state)
+    proof @keeps_states(earlier, schema, request, owner, first, in_parent)
   }
 }
 
-// Lets a wrapper, whose outline has this many states, stand in for an arc.
-fn Layout.add_wrapper(edit self, arc: Arc, state_count: Size, cost: Cost) {
-  if not @wrappers.has(arc.kind) {
-    @wrappers[arc.kind] = @spot_count
+fn Layout.add_state<K: Key + Copy + Owned>(
+  edit self,
+  schema: Schema<K>,
+  request: Request,
+  owner: Rank,
+  first: Spot,
+  in_parent: Bool,
+  state: Size,
+) {
+  claim @includes(old self) and @has_state(schema, request, owner, first, in_parent, state)
+
+  outline = schema.outline(owner)
+  from = first + state
+  if not in_parent and outline.may_end(state) {
+    @closings.push(Hop { from, cost: Cost {}, to: first + outline.size() })
+  }
+
+  spec closed = self
+  for at, move in outline.filler_moves(state) {
+    invariant @includes(closed)
+    invariant every done in outline.filler_moves(state)[..at] {
+      @has_filler_arc(in_parent, from, first, done)
+    }
+
+    edit arcs = if in_parent { @parent_arcs } else { @wrapper_arcs }
+    arcs.for_fillers.push(Arc { from, kind: move.kind, to: first + move.target })
+  }
+
+  spec filled = self
+  for at, move in outline.moves(state) {
+    invariant @includes(filled)
+    invariant every done in outline.moves(state)[..at] {
+      @has_move(schema, request, in_parent, from, first, done)
+    }
+
+    spec earlier = self
+    @add_move(schema, request, in_parent, from, first, move)
+    proof @keeps_moves(earlier, schema, request, in_parent, from, first)
+  }
+}
+
+fn Layout.add_move<K: Key + Copy + Owned>(
+  edit self,
+  schema: Schema<K>,
+  request: Request,
+  in_parent: Bool,
+  from: Spot,
+  first: Spot,
+  move: Move,
+) {
+  claim @includes(old self) and @has_move(schema, request, in_parent, from, first, move)
+
+  kind = move.kind
+  to = first + move.target
+  edit arcs = if in_parent { @parent_arcs } else { @wrapper_arcs }
+  arcs.by_kind.get_or_insert(kind, []).push(Arc { from, kind, to })
+  if not request.may_wrap or not schema.can_wrap(kind) { return }
+
+  // A wrapper can stand in for the arc.
+  state_count = schema.outline(kind).size()
+  if not @wrappers.has(kind) {
+    @wrappers[kind] = @spot_count
     @spot_count += state_count + 1
   }
 
-  start = @wrappers[arc.kind]
-  @openings.push(Hop { from: arc.from, cost, to: start })
-  @closings.push(Hop { from: start + state_count, cost, to: arc.to })
+  start = @wrappers[kind]
+  cost = Cost.of_wrapper_end(kind, in_parent)
+  @openings.push(Hop { from, cost, to: start })
+  @closings.push(Hop { from: start + state_count, cost, to })
 }
 
 // Returns each spot's estimate at a column, given those at the next column. At the last one,
@@ -108,38 +174,86 @@ fn Layout.solve(
   later: [Cost?],
   endings: [Int],
 ) -> List<Cost?> {
+  proved require request.has_plain_fillers()
+  claim every spot in endings { is_within(result, spot, 0) }
+  claim @is_solved(request, column, result, later)
+
   has_wrappers = request.may_open(column) or request.may_close(column)
   var row = List<Cost?>.filled(if has_wrappers { @spot_count } else { @parent_spot_count }, none)
-  for spot in endings { row[spot] = Cost {} }
+  for at, spot in endings {
+    invariant every done in endings[..at] { is_within(row, done, 0) }
+
+    row[spot] = Cost {}
+  }
 
   var hops = List<Hop>()
-  for in_parent in [true, false] {
-    if not in_parent and not has_wrappers { break }
-    arcs: read Arcs = if in_parent { @parent_arcs } else { @wrapper_arcs }
-    if request.next_kind(column, in_parent) is some(kind)
-        and arcs.by_kind.get(kind) is some(taking) {
-      for Arc { from, to, .. } in taking {
-        if later[to] is some(cost) { _ = lower(edit row[from], cost) }
-      }
-    }
-
-    for Arc { from, kind, to } in arcs.for_fillers {
-      if request.filler_cost(column, kind) is some(cost) { hops.push(Hop { from, cost, to }) }
-    }
+  @parent_arcs.take_next(edit row, request.next_kind(column, in_parent: true), later)
+  @parent_arcs.add_fillers(edit hops, request, column)
+  if has_wrappers {
+    @wrapper_arcs.take_next(edit row, request.next_kind(column, in_parent: false), later)
+    @wrapper_arcs.add_fillers(edit hops, request, column)
   }
 
   if request.may_open(column) { hops.extend(@openings) }
   if request.may_close(column) { hops.extend(@closings) }
+  settle(edit row, hops)
+  row
+}
+
+// Lowers the estimates of the spots that can take the next given node.
+fn Arcs.take_next(self, edit row: List<Cost?>, next_kind: Rank?, later: [Cost?]) {
+  claim is_no_higher(row, old row)
+  claim if next_kind is some(kind) {
+    every arc in @of_kind(kind) { is_settled(row, arc.from, 0, later, arc.to) }
+  }
+
+  arcs = @by_kind.get(next_kind else return) else return
+  for at, arc in arcs {
+    invariant is_no_higher(row, old row)
+    invariant every done in arcs[..at] { is_settled(row, done.from, 0, later, done.to) }
+
+    if later[arc.to] is some(cost) { _ = lower(edit row[arc.from], cost) }
+  }
+}
+
+fn Arcs.add_fillers(self, edit hops: List<Hop>, request: Request, column: Size) {
+  proved require request.has_plain_fillers()
+  claim every hop in old hops { hops.has(hop) }
+  claim every arc in @for_fillers {
+    if request.may_fill(column, arc.kind) { has_hop(hops, arc.from, 0, arc.to) }
+  }
+
+  for at, arc in @for_fillers {
+    invariant every hop in old hops { hops.has(hop) }
+    invariant every done in @for_fillers[..at] {
+      if request.may_fill(column, done.kind) { has_hop(hops, done.from, 0, done.to) }
+    }
+
+    cost = request.filler_cost(column, arc.kind) else continue
+    hops.push(Hop { from: arc.from, cost, to: arc.to })
+  }
+}
+
+// Lowers the estimates until no hop leads to a cheaper way.
+fn settle(edit row: List<Cost?>, hops: [Hop]) {
+  claim is_no_higher(row, old row)
+  claim every hop in hops { is_settled(row, hop.from, hop.cost.wrappers, row, hop.to) }
 
   // Most hops lead to a later spot, so going backward settles them in a few passes.
   loop {
+    invariant is_no_higher(row, old row)
+
     var has_changed = false
-    for hop in reverse hops {
+    for at, hop in reverse hops {
+      invariant is_no_higher(row, old row)
+      invariant has_changed
+        or every done in hops[at..] { is_settled(row, done.from, done.cost.wrappers, row, done.to) }
+
       rest = row[hop.to] else continue
       if lower(edit row[hop.from], hop.cost.plus(rest)) { has_changed = true }
     }
 
-    if not has_changed { return row }
+    if not has_changed { return }
   }
 }
 
@@ -150,26 +264,44 @@ fn lower(edit best: Cost?, cost: Cost) -> Bool {
   true
 }
 
-pub type Estimates { wrappers: Map<Rank, Spot>, rows: List<List<Cost?>> }
+pub type Estimates { layout: Layout, rows: List<List<Cost?>> }
 
 pub fn Estimates.of<K: Key + Copy + Owned>(schema: Schema<K>, request: Request) -> Estimates {
+  proved require request.suits(schema)
+  claim result.are_for(schema, request)
+
   layout = Layout.of(schema, request)
   parent = schema.outline(request.parent)
-  endings = List.filled_by(parent.size(), state => state).filter(state => parent.may_end(state))
+  var endings = List<Int>()
+  for state in 0..parent.size() {
+    invariant every done in 0..state {
+      if parent.rule(done).matches([]) { endings.has(done) }
+    }
+
+    if parent.may_end(state) { endings.push(state) }
+  }
 
   last = request.kinds.size
   var rows = List<List<Cost?>>.filled(last + 1, [])
   rows[last] = layout.solve(request, last, [], endings)
   for column in reverse 0..last {
+    invariant rows.size == last + 1 and every spot in endings { is_within(rows[last], spot, 0) }
+    invariant every done in column..last + 1 {
+      layout.is_solved(request, done, rows[done], if done < last { rows[done + 1] } else { [] })
+    }
+
     rows[column] = layout.solve(request, column, rows[column + 1], [])
   }
 
-  Estimates { wrappers: layout.wrappers, rows }
+  Estimates { layout, rows }
 }
 
 // Returns a lower bound on the rest of a plan's cost, or none if it can't be finished. The state is
-// one of the wrapper's outline, or of the parent's if there's no wrapper.
+// one of the wrapper's outline, or of the parent's if there's no wrapper. `is_low_enough` proves
+// that it's a bound on the wrappers.
 pub fn Estimates.at(self, column: Size, wrapper: Rank?, state: Size) -> Cost? {
-  first = if wrapper is some(kind) { @wrappers[kind] } else { 0 }
+  claim result?.wrappers == @wrappers_at(column, wrapper, state)
+
+  first = if wrapper is some(kind) { @layout.wrappers[kind] } else { 0 }
   @rows[column][first + state]
 }

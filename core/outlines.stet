@@ -14,7 +14,7 @@ pub type Outline<K: Key + Copy + Owned> {
   // For each state, the moves that a filler could be needed for.
   filler_moves: List<List<Move>>,
   is_exact: Bool,
-}
+} where filler_moves.size == states.size
 
 // `kinds` is every kind, in order of rank.
 pub fn Outline.of(rule: Rule<K>, kinds: [K]) -> Outline<K> {
@@ -133,7 +133,7 @@ pub spec fn Outline.stands_for(self, state: Int, rule: Rule<K>) -> Bool {
 pub spec fn Outline.is_complete(self, kinds: [K]) -> Bool {
   opaque
 
-  @filler_moves.size == @states.size and every state in 0..@states.size {
+  every state in 0..@states.size {
     has_moves(@states, state, kinds) and every move in @states.value_at(state) {
       @filler_moves[state].has(move) or @rule(state).includes(@rule(move.target))
     }
@@ -160,4 +160,20 @@ spec fn has_moves<K: Key + Copy + Owned>(
       }
     }
   }
+}
+
+pub proof fn Outline.has_move_for(self, kinds: [K], state: Size, rank: Size, rest: [K]) {
+  require @is_complete(kinds)
+    and state < @size()
+    and rank < kinds.size
+    and rest.size <= Size.max_items()
+  require @rule(state).matches([kinds[rank]] + rest)
+  claim any move in @moves(state) {
+    move.kind == rank
+      and move.target < @size()
+      and @rule(move.target).matches(rest)
+      and (@filler_moves(state).has(move) or @rule(state).matches(rest))
+  }
+
+  prove has_moves(@states, state, kinds)
 }

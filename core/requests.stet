@@ -45,9 +45,13 @@ pub spec fn Request.suits<K: Key + Copy + Owned>(self, schema: Schema<K>) -> Boo
   @parent < schema.kind_count()
     and @paste_start <= @paste_end <= @kinds.size
     and @filler_costs.size == schema.kind_count()
-    and every cost in @filler_costs {
-      if cost is some(known) { known.wrappers == 0 }
-    }
+    and @has_plain_fillers()
+}
+
+pub spec fn Request.has_plain_fillers(self) -> Bool {
+  every cost in @filler_costs {
+    if cost is some(known) { known.wrappers == 0 }
+  }
 }
 
 pub spec fn Request.may_fill(self, column: Int, kind: Int) -> Bool {
