@@ -258,3 +258,14 @@ pub proof fn Automaton.move_is_right(self, from: Int, kind: Rank, to: StateId) {
   claim kind < @schema.kind_count() and @has_state(to, @owner(from))
   claim @rule(from).leads_to(@schema.ranked_kinds()[kind], @rule(to))
 }
+
+pub proof fn Automaton.has_move_for(self, state: Int, kind: Rank, rest: [K]) {
+  require @is_right()
+    and @is_explored(state)
+    and kind < @schema.kind_count()
+    and rest.size <= Size.max_items()
+  require @rule(state).matches([@schema.ranked_kinds()[kind]] + rest)
+  claim any move in @known_moves(state) { move.kind == kind and @rule(move.target).matches(rest) }
+
+  prove @are_moves(state, @known_moves(state))
+}

@@ -5,11 +5,11 @@
 // so far plus its estimate is lowest, so the first plan that it completes is the best. Where the
 // estimates are exact it takes linear time, and at worst it's cubic in the size of the paste.
 
-part soundness
+part completeness, soundness
 
 import ./automata { Automaton, Move, StateId }
 import ./costs { Cost }
-import ./estimates { Estimates }
+import ./estimates { Estimates, Finish }
 import ./parts { Part, kinds_in, spans, wrapper_count }
 import ./plans { Plan, Step, steps_for }
 import ./requests { Request }
@@ -86,6 +86,12 @@ pub fn find_plan<K: Key + Copy + Owned>(schema: Schema<K>, request: Request) -> 
     plan.is_spelled_out() and request.is_met_by(schema, plan.parts)
   }
 
+  claim request.is_probe or every other: List<Part<K>> {
+    if request.is_met_by(schema, other) {
+      result is some(plan) and wrapper_count(plan.parts) <= wrapper_count(other)
+    }
+  }
+
   estimates = Estimates.of(schema, request)
   var automaton = Automaton<K>.new(schema)
   start = automaton.start_of(request.parent)
@@ -96,22 +102,35 @@ pub fn find_plan<K: Key + Copy + Owned>(schema: Schema<K>, request: Request) -> 
 }
 
 fn Search.run(edit self) -> Plan<K>? {
-  proved require @is_sound()
+  proved require @is_ready() and @has_done_all()
   claim @is_same_search(old self)
   claim if result is some(plan) {
-    plan.is_spelled_out() and @request.is_met_by(@schema, plan.parts)
+    plan.is_spelled_out()
+      and @request.is_met_by(@schema, plan.parts)
+      and @none_costs_less(2 * wrapper_count(plan.parts))
+  } else {
+    @has_no_plan()
   }
 
   loop {
-    invariant @is_sound() and @is_same_search(old self)
+    invariant @is_ready() and @has_done_all() and @is_same_search(old self)
 
     spec before = self
-    queued = @queue.pop(comes_first) else return none
-    proof @stays_sound(before)
-    match queued.task {
-      :open(kind, exit) => @open(queued.column, kind, exit)
+    Queued { priority, column, task, .. } = @next_task() else return none
+    match task {
+      :open(kind, exit) => {
+        frame = @join_frame(column, kind, exit)
+        proof @keeps_answers(before)
+        @enter(frame, exit)
+        proof @stays_done(before)
+        prove @has_done_frames()
+      }
       :extend(item) => {
-        id = @keep(item) else continue
+        kept = @keep(item)
+        proof @keeps_answers(before)
+        proof @stays_done(before)
+        prove @has_done_frames()
+        id = kept else continue
         if @automaton.may_end(item.place.state) {
           if item.place.frame != parent_frame {
             @close(item.place.frame, Closing {
@@ -121,14 +140,38 @@ fn Search.run(edit self) -> Plan<K>? {
             })
           } else if item.place.column == @request.kinds.size {
             proof @parts_are_allowed(id, [])
+            prove @request.is_probe or 2 * wrapper_count(@parts_to(id)) <= priority.wrappers
             return Plan { steps: @steps_to(id), parts: proof_only(@parts_to(id)) }
           }
         }
 
+        prove @has_ended(id)
+        spec ended = self
         @extend(id)
+        proof @stays_done(before)
+        proof @stays_done(ended)
       }
     }
   }
+}
+
+fn Search.next_task(edit self) -> Queued? {
+  proved require @is_sound() and @has_done_all()
+  claim @is_sound() and @has_same_chart(old self) and identical(@lowest_offers, old @lowest_offers)
+  claim if result is some(next) {
+    @is_sound_task(next.column, next.task)
+      and @has_right_priority(next)
+      and @none_costs_less(next.priority.wrappers)
+      and every queued in old @queue.items() { queued == next or @queue.items().has(queued) }
+  } else {
+    @has_no_plan()
+  }
+
+  proof @some_task_is_promising()
+  proof is_an_order(@queue.items())
+  next = @queue.pop(comes_first)
+  proof @stays_sound(old self)
+  next
 }
 
 // A tie goes to the task that has got furthest. That puts a filler after a pasted node, where it
@@ -138,27 +181,39 @@ fn comes_first(a: Queued, b: Queued) -> Bool {
 }
 
 fn Search.enqueue(edit self, bound: Cost, column: Size, task: Task) {
-  proved require @is_sound() and @is_sound_task(column, task)
-  claim @is_sound() and @only_queues(old self)
+  proved require @is_sound()
+    and @is_sound_task(column, task)
+    and @bound_for(column, task) == bound.wrappers
+  claim @is_sound() and @only_queues(old self) and identical(@lowest_offers, old @lowest_offers)
+  claim any queued in @queue.items() { queued.column == column and queued.task == task }
 
   // With nothing but ties, a probe heads for the end as fast as it can.
   priority = if @request.is_probe { Cost {} } else { bound }
   @serial += 1
-  @queue.push(Queued { priority, column, serial: @serial, task }, comes_first)
+  queued = Queued { priority, column, serial: @serial, task }
+  proof is_an_order(@queue.items() + [queued])
+  @queue.push(queued, comes_first)
+  prove @queue.items().has(queued)
+    and every earlier in old @queue.items() { @queue.items().has(earlier) }
   proof @stays_sound(old self)
+  proof @keeps_answers(old self)
 }
 
 fn Search.offer(edit self, item: Item) {
-  proved require @is_sound() and @is_sound_item(item, @kept.size)
-  claim @is_sound() and @only_queues(old self)
+  proved require @is_ready() and @is_sound_item(item, @kept.size)
+  claim @is_ready() and @only_queues(old self)
+  claim @is_offered(item.place.column, item.place.frame, item.place.state, item.cost.wrappers)
 
   Place { column, frame, state } = item.place
   wrapper = if frame == parent_frame { none } else { some(@frames[frame].kind) }
   estimate = @estimates.at(column, wrapper, @automaton.outlined(state)) else return
   if @lowest_offers.get(item.place) is some(lowest) and lowest <= item.cost { return }
-  @lowest_offers[item.place] = item.cost
-  proof @stays_sound(old self)
   @enqueue(item.cost.plus(estimate), column, :extend(item))
+  spec queued = self
+  prove @is_offered(column, frame, state, item.cost.wrappers)
+  @lowest_offers[item.place] = item.cost
+  proof @stays_sound(queued)
+  proof @keeps_answers(queued)
 }
 
 // Any cost is good enough for a probe.
@@ -171,6 +226,9 @@ fn Search.keep(edit self, item: Item) -> ItemId? {
   claim @is_sound() and @grows_from(old self)
   claim identical(@kept, if result is none { old @kept } else { old @kept + [item] })
   claim if result is some(id) { id == (old @kept).size }
+  claim identical(@frames, old @frames) and @has_same_tasks(old self)
+  claim @request.is_probe
+    or @has_kept(item.place.column, item.place.frame, item.place.state, item.cost.wrappers)
 
   Place { column, frame, state } = item.place
   key = (column, frame, @automaton.family(state))
@@ -180,6 +238,7 @@ fn Search.keep(edit self, item: Item) -> ItemId? {
   @rivals.value_at(at).push(@kept.size)
   @kept.push(item)
   proof @stays_sound(old self)
+  prove @stands_in(@kept[@kept.size - 1], column, frame, state, item.cost.wrappers)
   @kept.size - 1
 }
 
@@ -188,14 +247,17 @@ fn Search.beats(self, rival: Item, item: Item) -> Bool {
 }
 
 fn Search.extend(edit self, id: ItemId) {
-  proved require @is_sound() and id < @kept.size
-  claim @is_sound() and @grows_from(old self)
+  proved require @is_ready() and id < @kept.size
+  claim @is_ready() and @advances_from(old self) and @is_extended(id)
+  claim identical(@kept, old @kept) and identical(@frames, old @frames)
 
   moves = @automaton.moves(@kept[id].place.state)
   proof @stays_sound(old self)
+  proof @keeps_answers(old self)
   spec explored = self
-  for move in moves.value {
-    invariant @is_sound() and @only_queues(explored)
+  for at, move in moves.value {
+    invariant @is_ready() and @only_queues(explored)
+    invariant every done in moves.value[..at] { @has_tried(id, done) }
 
     @try_move(id, move)
   }
@@ -203,9 +265,9 @@ fn Search.extend(edit self, id: ItemId) {
 
 // Tries each way to add a child of one kind: the next given node, a filler or a wrapper.
 fn Search.try_move(edit self, id: ItemId, move: Move) {
-  proved require @is_sound() and id < @kept.size
+  proved require @is_ready() and id < @kept.size
   proved require @automaton.has_move(@kept[id].place.state, move.kind, move.target)
-  claim @is_sound() and @only_queues(old self)
+  claim @is_ready() and @only_queues(old self) and @has_tried(id, move)
 
   Item { place: Place { column, frame, .. }, cost, .. } = @kept[id]
   Move { kind, target } = move
@@ -225,27 +287,28 @@ fn Search.try_move(edit self, id: ItemId, move: Move) {
     opening_cost = cost.plus(Cost.of_wrapper_end(kind, frame == parent_frame))
     exit = Exit { frame, state: target, opener: id, cost: opening_cost }
     @enqueue(opening_cost.plus(estimate), column, :open(kind, exit))
+    prove @is_opened(column, kind, frame, target, cost.wrappers + 1)
   }
 }
 
 fn Search.start_frame(edit self, frame: FrameId) {
-  proved require @is_sound() and frame < @frames.size
-  claim @is_sound() and @only_queues(old self)
+  proved require @is_ready() and frame < @frames.size
+  claim @is_ready() and @only_queues(old self) and @has_started(frame)
 
   Frame { column, opening_cost, start, .. } = @frames[frame]
   @offer(Item { place: Place { column, frame, state: start }, cost: opening_cost, link: :start })
 }
 
-fn Search.open(edit self, column: Size, kind: Rank, exit: Exit) {
-  proved require @is_sound() and @is_sound_exit(column, kind, exit)
-  claim @is_sound() and @grows_from(old self)
+// Starts a wrapper's frame if that's new, and leaves by this exit from each closing that it has.
+fn Search.enter(edit self, frame: FrameId, exit: Exit) {
+  proved require @is_ready() and frame < @frames.size and @frames[frame].exits.has(exit)
+  claim @is_ready() and @only_queues(old self) and @has_started(frame)
+  claim every closing in @frames[frame].closings { @has_left(frame, closing, exit) }
 
-  frame_count = @frames.size
-  frame = @join_frame(column, kind, exit)
-  spec joined = self
-  if frame == frame_count { @start_frame(frame) }
+  @start_frame(frame)
   for index in 0..@frames[frame].closings.size {
-    invariant @is_sound() and @only_queues(joined)
+    invariant @is_ready() and @only_queues(old self) and @has_started(frame)
+    invariant every done in 0..index { @has_left(frame, @frames[frame].closings[done], exit) }
 
     @leave(frame, @frames[frame].closings[index], exit)
   }
@@ -255,8 +318,21 @@ fn Search.open(edit self, column: Size, kind: Rank, exit: Exit) {
 // first. If a rough estimate has held it back, it can't share a frame that would overcharge it.
 fn Search.join_frame(edit self, column: Size, kind: Rank, exit: Exit) -> FrameId {
   proved require @is_sound() and @is_sound_exit(column, kind, exit)
-  claim @is_sound() and @grows_from(old self)
-  claim parent_frame < result < @frames.size and @frames[result].exits.has(exit)
+  claim @is_sound()
+    and @grows_from(old self)
+    and @has_same_tasks(old self)
+    and identical(@kept, old @kept)
+  claim result < @frames.size and @frames[result].exits.has(exit)
+  claim @request.is_probe
+    or @has_joined(result, column, kind, exit.frame, exit.state, exit.cost.wrappers)
+  claim every id, frame in @frames {
+    if id < (old @frames).size {
+      identical(frame.closings, (old @frames)[id].closings)
+        and identical(frame.exits, (old @frames)[id].exits + if id == result { [exit] } else { [] })
+    } else {
+      id == result and frame.closings.size == 0
+    }
+  }
 
   var frame = @frames.size
   if @opened.get((column, kind)) is some(known)
@@ -274,16 +350,20 @@ fn Search.join_frame(edit self, column: Size, kind: Rank, exit: Exit) -> FrameId
 }
 
 fn Search.close(edit self, frame: FrameId, closing: Closing) {
-  proved require @is_sound() and parent_frame < frame < @frames.size and @is_ending(frame, closing)
-  claim @is_sound() and @grows_from(old self)
+  proved require @is_ready() and @has_done_frames()
+  proved require parent_frame < frame < @frames.size and @is_ending(frame, closing)
+  claim @is_ready() and @has_done_frames() and @advances_from(old self)
+  claim identical(@kept, old @kept) and @has_ended(closing.item)
 
   // A wrapper that holds no pasted node would be a filler.
   if closing.column == @frames[frame].column { return }
   @frames[frame].closings.push(closing)
   proof @stays_sound(old self)
+  proof @keeps_answers(old self)
   spec closed = self
   for index in 0..@frames[frame].exits.size {
-    invariant @is_sound() and @only_queues(closed)
+    invariant @is_ready() and @only_queues(closed)
+    invariant every done in 0..index { @has_left(frame, closing, @frames[frame].exits[done]) }
 
     @leave(frame, closing, @frames[frame].exits[index])
   }
@@ -291,9 +371,9 @@ fn Search.close(edit self, frame: FrameId, closing: Closing) {
 
 // Carries on outside a wrapper that's complete.
 fn Search.leave(edit self, frame: FrameId, closing: Closing, exit: Exit) {
-  proved require @is_sound() and frame < @frames.size
+  proved require @is_ready() and frame < @frames.size
   proved require @frames[frame].closings.has(closing) and @frames[frame].exits.has(exit)
-  claim @is_sound() and @only_queues(old self)
+  claim @is_ready() and @only_queues(old self) and @has_left(frame, closing, exit)
 
   Frame { kind, opening_cost, .. } = @frames[frame]
   proof @automaton.move_is_right(@kept[exit.opener].place.state, kind, exit.state)

@@ -8,6 +8,7 @@ spec fn Search.is_sound(self) -> Bool {
     and @automaton.is_right()
     and identical(@automaton.schema, @schema)
     and @frames.size > 0
+    and @is_in_order()
     and (every frame in 0..@frames.size { @is_sound_frame(frame) })
     and (every id, item in @kept { @is_sound_item(item, id) })
     and (every queued in @queue.items() { @is_sound_task(queued.column, queued.task) })
@@ -138,7 +139,7 @@ spec fn Search.grows_from(self, earlier: Search<K>) -> Bool {
     }
 }
 
-spec fn Search.only_queues(self, earlier: Search<K>) -> Bool {
+spec fn Search.has_same_chart(self, earlier: Search<K>) -> Bool {
   @is_same_search(earlier)
     and identical(@automaton, earlier.automaton)
     and identical(@kept, earlier.kept)
@@ -147,6 +148,10 @@ spec fn Search.only_queues(self, earlier: Search<K>) -> Bool {
 
 proof fn Search.stays_sound(self, earlier: Search<K>) {
   require @grows_from(earlier)
+  claim every queued: Queued {
+    if earlier.has_right_priority(queued) { @has_right_priority(queued) }
+  }
+
   claim every item: Item {
     every limit in 0..earlier.kept.size + 1 {
       if earlier.is_sound_item(item, limit) {
