@@ -50,6 +50,50 @@ proof fn Schema.allowed_is_legal(
   }
 }
 
+proof fn Schema.fit_is_allowed(self, request: Request, paste: Paste<K>, parts: [Part<K>]) {
+  require @is_request_for(request, paste) and request.may_wrap and @fits(paste, parts)
+  claim request.is_met_by(self, parts)
+
+  prove every part in parts { request.allows(self, part, true) } by {
+    @legal_is_allowed(request, paste, part, true)
+  }
+}
+
+proof fn Schema.legal_is_allowed(
+  self,
+  request: Request,
+  paste: Paste<K>,
+  part: Part<K>,
+  in_parent: Bool,
+) {
+  require @is_request_for(request, paste) and request.may_wrap and @is_legal(paste, part)
+  require in_parent or (paste.start <= part.from and part.to <= paste.end)
+  claim request.allows(self, part, in_parent)
+
+  if part.origin is :wrapper {
+    prove every inner in part.inside { inner.from <= inner.to }
+    prove every at, inner in part.inside { request.allows(self, inner, false) } by {
+      stays_within(part.inside, part.from, part.to, at)
+      @legal_is_allowed(request, paste, inner, false)
+    }
+
+    prove part.inside.size > 0 and kinds_in(part.inside).size > 0
+  }
+}
+
+proof fn Schema.valid_is_excusable<K: Key + Copy + Owned, C: Owned>(
+  self,
+  tree: Node<K, C>,
+  path: [Int],
+) {
+  claim if @is_valid(tree) { @is_valid_except(tree, path) }
+  decreases path.size
+
+  if path.size > 0 and 0 <= path[0] < tree.children.size {
+    @valid_is_excusable(tree.children[path[0]], path[1..])
+  }
+}
+
 // How far `follow` has got among the parts of the parent, or of a wrapper that's open.
 spec data Cursor<K: Key + Copy + Owned> { parts: [Part<K>], from: Int, to: Int, done: Int }
 

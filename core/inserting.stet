@@ -35,6 +35,32 @@ pub fn Schema.insert<K: Key + Copy + Owned, C: Copy + Owned>(
     }
   }
 
+  // No other way to fit the paste has fewer wrappers.
+  claim if succeeds and paste is some(asked) {
+    every other: List<Part<K>> {
+      if @fits(asked, other) { result.wrappers.size <= wrapper_count(other) }
+    }
+  }
+
+  // A valid paste is only refused if nothing would make it fit, or the rest of the tree is invalid.
+  claim succeeds
+    == (@can_fit(old tree, position, kinds_of(pasted))
+      and @is_valid_except(old tree, position[..position.size - 1])
+      and every node in pasted { @is_valid(node) })
+
+  // A refusal blames the right thing.
+  claim (fails :bad_position(_)) == not (old tree).has_position(position)
+  claim if fails :invalid_tree(_) { not @is_valid(old tree) }
+  claim if fails :invalid_paste(_) {
+    any node in pasted { not @is_valid(node) }
+  }
+
+  claim if fails :no_fit(obstacle) {
+    not @can_fit(old tree, position, kinds_of(pasted))
+      and obstacle.position == position
+      and obstacle.found == kinds_of(pasted).get(obstacle.index)
+  }
+
   // Nothing of the user's is lost, repeated, moved or made up.
   claim if succeeds {
     identical(@users_nodes_in(result.tree), @users_nodes_with(old tree, position, pasted))
@@ -42,6 +68,7 @@ pub fn Schema.insert<K: Key + Copy + Owned, C: Copy + Owned>(
 
   gap = gap_at(tree, position) catch problem { fail :bad_position(problem) }
   parent_path = position[..position.size - 1]
+  proof @valid_is_excusable(tree, parent_path)
   @check_except(tree, parent_path) catch mismatch { fail :invalid_tree(mismatch) }
   for index, node in pasted {
     invariant every earlier in pasted[..index] { @is_valid(earlier) }
@@ -52,10 +79,10 @@ pub fn Schema.insert<K: Key + Copy + Owned, C: Copy + Owned>(
   }
 
   kinds = pasted.map(node => node.kind)
-  plan = @plan(gap, kinds) else fail @refusal(tree, position, gap, kinds)
-
   spec asked = gap.with_paste(kinds)
   prove identical(paste, asked)
+  plan = @plan(gap, kinds) else fail @refusal(tree, position, gap, kinds)
+
   var adjusted = take tree
   @splice(edit adjusted, position, pasted, plan, proof_only(asked))
   proof @rebuilt_is_right(adjusted, old tree, position, pasted, asked, plan.parts)
@@ -72,15 +99,27 @@ fn Schema.plan(self, gap: Gap<K>, pasted: [K]) -> Plan<K>? {
   spec paste = gap.with_paste(pasted)
 
   claim if result is some(plan) { plan.is_spelled_out() and @fits(paste, plan.parts) }
+  claim every other: List<Part<K>> {
+    if @fits(paste, other) {
+      result is some(plan) and wrapper_count(plan.parts) <= wrapper_count(other)
+    }
+  }
 
   // Most pastes need no wrapper, and it's much quicker to search without them.
   var request = try @request(gap, pasted)
   if search.find_plan(self, request) is some(plan) {
     proof @allowed_fits(request, paste, plan.parts)
+    prove every part in plan.parts { wrappers_in(part) == 0 }
     return plan
   }
 
   request.may_wrap = true
+  prove every other: List<Part<K>> {
+    if @fits(paste, other) { request.is_met_by(self, other) }
+  } by {
+    @fit_is_allowed(request, paste, other)
+  }
+
   plan = try search.find_plan(self, request)
   proof @allowed_fits(request, paste, plan.parts)
   plan

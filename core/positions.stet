@@ -58,6 +58,21 @@ pub fn Schema.insertable_at<K: Key + Copy + Owned, C: Owned>(
   tree: Node<K, C>,
   position: [Int],
 ) -> List<K> fails NoSuchPosition {
+  claim fails == not tree.has_position(position)
+  claim if succeeds {
+    every kind: K {
+      result.has(kind) == (@definitions.has(kind) and @can_fit(tree, position, [kind]))
+    }
+  }
+
   gap = gap_at(tree, position)
-  @kinds().filter(kind => @plan(gap, [kind]) is not none)
+  @kinds().filter(kind => @can_take(gap, kind))
+}
+
+fn Schema.can_take(self, gap: Gap<K>, kind: K) -> Bool {
+  claim result == any parts: List<Part<K>> { @fits(gap.with_paste([kind]), parts) }
+
+  plan = @plan(gap, [kind]) else return false
+  prove @fits(gap.with_paste([kind]), plan.parts)
+  true
 }

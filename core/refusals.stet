@@ -45,6 +45,13 @@ fn Schema.refusal<K: Key + Copy + Owned, C: Owned>(
   gap: Gap<K>,
   pasted: [K],
 ) -> Refusal<K> {
+  claim match result {
+    :no_fit(obstacle) =>
+      obstacle.position == position and obstacle.found == pasted.get(obstacle.index)
+    :invalid_tree(_) => not @is_valid(tree)
+    else => false
+  }
+
   if not @could_start(gap, [], may_wrap: false) {
     @check(tree) catch mismatch { return :invalid_tree(mismatch) }
     panic("an empty paste fits a valid tree")

@@ -4,7 +4,7 @@ part checking, filler_lemmas, fillers, fit_lemmas, fitting, inserting, positions
 
 import ./costs { Cost }
 import ./outlines { Outline }
-import ./parts { Part, kinds_in, reach, spans, wrapper_count, wrappers_in }
+import ./parts { Part, kinds_in, reach, spans, stays_within, wrapper_count, wrappers_in }
 import ./plans { Plan, Step, steps_for, steps_of }
 import ./requests { Request }
 import ./rules { Progress, Rule }
