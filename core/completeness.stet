@@ -3,18 +3,22 @@
 // Between tasks, every move from every item that was kept has been offered, and an offer is only
 // dropped if it can't be finished or another is as good. So for any plan, the first step of it that
 // hasn't been taken is waiting in the queue, with a priority that's at most that plan's price.
-// A probe is left out of all this, since it ignores costs.
+// A probe ignores costs, so for one of those, every price is within every bound.
 
 part of search
 
+spec fn Search.is_within(self, price: Int, bound: Int) -> Bool {
+  @request.is_probe or price <= bound
+}
+
 spec fn Search.none_costs_less(self, wrapper_ends: Int) -> Bool {
-  @request.is_probe or every other: List<Part<K>> {
-    if @request.is_met_by(@schema, other) { wrapper_ends <= 2 * wrapper_count(other) }
+  every other: List<Part<K>> {
+    if @request.is_met_by(@schema, other) { @is_within(wrapper_ends, 2 * wrapper_count(other)) }
   }
 }
 
 spec fn Search.has_no_plan(self) -> Bool {
-  @request.is_probe or every other: List<Part<K>> { not @request.is_met_by(@schema, other) }
+  every other: List<Part<K>> { not @request.is_met_by(@schema, other) }
 }
 
 // The queue and the index of rivals.
@@ -65,17 +69,16 @@ proof fn is_an_order(tasks: [Queued]) { claim is_strict_weak_order(tasks, comes_
 spec fn Search.is_offered(self, column: Int, frame: Int, state: Int, price: Int) -> Bool {
   opaque
 
-  @request.is_probe
-    or (@has_place(frame, state)
-      and (@estimate(column, frame, state) is none
-        or @has_kept(column, frame, state, price)
-        or any queued in @queue.items() {
-          queued.task is :extend(item)
-            and item.place.column == column
-            and item.place.frame == frame
-            and item.place.state == state
-            and item.cost.wrappers <= price
-        }))
+  (@has_place(frame, state)
+    and (@estimate(column, frame, state) is none
+      or @has_kept(column, frame, state, price)
+      or any queued in @queue.items() {
+        queued.task is :extend(item)
+          and item.place.column == column
+          and item.place.frame == frame
+          and item.place.state == state
+          and @is_within(item.cost.wrappers, price)
+      }))
 }
 
 spec fn Search.has_kept(self, column: Int, frame: Int, state: Int, price: Int) -> Bool {
@@ -92,7 +95,7 @@ spec fn Search.stands_in(
 ) -> Bool {
   item.place.column == column
     and item.place.frame == frame
-    and item.cost.wrappers <= price
+    and @is_within(item.cost.wrappers, price)
     and item.place.state < @automaton.size()
     and @automaton.rule(item.place.state).includes(@automaton.rule(state))
 }
@@ -108,8 +111,7 @@ spec fn Search.is_opened(
 ) -> Bool {
   opaque
 
-  @request.is_probe
-    or @estimates.wrappers_at(column, kind, 0) is none
+  @estimates.wrappers_at(column, kind, 0) is none
     or (any inner in 0..@frames.size { @has_joined(inner, column, kind, frame, state, price) })
     or any queued in @queue.items() {
       queued.column == column
@@ -131,7 +133,7 @@ spec fn Search.has_joined(
   parent_frame < inner < @frames.size
     and @frames[inner].column == column
     and @frames[inner].kind == kind
-    and @frames[inner].opening_cost.wrappers <= price
+    and @is_within(@frames[inner].opening_cost.wrappers, price)
     and any exit in @frames[inner].exits { exit.is_to(frame, state, price) }
 }
 
@@ -197,8 +199,10 @@ spec fn Search.is_handled(self, queued: Queued) -> Bool {
 
 proof fn Search.keeps_answers(self, earlier: Search<K>) {
   require @grows_from(earlier) and @has_endings_of(earlier)
-  require @request.is_probe
-    or every queued in earlier.queue.items() { @queue.items().has(queued) or @is_handled(queued) }
+  require every queued in earlier.queue.items() {
+    @queue.items().has(queued) or @is_handled(queued)
+  }
+
   claim @answers_all_of(earlier)
 
   prove every column: Int {
@@ -313,9 +317,11 @@ proof fn Search.stays_done(self, earlier: Search<K>) {
 
 proof fn Search.some_task_is_promising(self) {
   require @is_sound() and @has_done_all()
-  claim @request.is_probe or every other: List<Part<K>> {
+  claim every other: List<Part<K>> {
     if @request.is_met_by(@schema, other) {
-      any queued in @queue.items() { queued.priority.wrappers <= 2 * wrapper_count(other) }
+      any queued in @queue.items() {
+        @is_within(queued.priority.wrappers, 2 * wrapper_count(other))
+      }
     }
   }
 
@@ -332,10 +338,9 @@ proof fn Search.some_task_is_promising(self) {
 
 // Nothing that's waiting has a priority within the limit.
 spec fn Search.is_stalled(self, limit: Int) -> Bool {
-  not @request.is_probe
-    and @is_sound()
+  @is_sound()
     and @has_done_all()
-    and every queued in @queue.items() { queued.priority.wrappers > limit }
+    and every queued in @queue.items() { not @is_within(queued.priority.wrappers, limit) }
 }
 
 // A plan that has spent this much can finish the frame's children within the limit.
@@ -343,7 +348,7 @@ spec fn Search.can_walk(self, finish: Finish<K>, frame: Int, spent: Int, limit: 
   0 <= frame < @frames.size
     and finish.wrapper == @wrapper_of(frame)
     and @estimates.can_finish(@schema, @request, finish)
-    and spent + finish.price() <= limit
+    and @is_within(spent + finish.price(), limit)
 }
 
 spec fn Search.reaches_end(self, finish: Finish<K>, frame: Int, spent: Int) -> Bool {
@@ -351,7 +356,7 @@ spec fn Search.reaches_end(self, finish: Finish<K>, frame: Int, spent: Int) -> B
     @kept[id].place.frame == frame
       and @kept[id].place.column == finish.to
       and @automaton.rule(@kept[id].place.state).matches([])
-      and @kept[id].cost.wrappers <= spent + 2 * wrapper_count(finish.parts)
+      and @is_within(@kept[id].cost.wrappers, spent + 2 * wrapper_count(finish.parts))
   }
 }
 
@@ -473,7 +478,7 @@ proof fn Search.walk_through(
     @walk(inside, inner, @frames[inner].start, opening, limit)
     prove any closing in @frames[inner].closings {
       closing.column == first.to
-        and closing.cost.wrappers <= opening + 2 * wrapper_count(first.inside)
+        and @is_within(closing.cost.wrappers, opening + 2 * wrapper_count(first.inside))
     }
 
     @offered_for_more(first.to, frame, state, price)
@@ -481,7 +486,9 @@ proof fn Search.walk_through(
 }
 
 proof fn Search.offered_for_more(self, column: Int, frame: Int, state: Int, price: Int) {
-  claim every lower in Int.min_value()..price + 1 {
-    if @is_offered(column, frame, state, lower) { @is_offered(column, frame, state, price) }
+  claim every lower: Int {
+    if @is_within(lower, price) and @is_offered(column, frame, state, lower) {
+      @is_offered(column, frame, state, price)
+    }
   }
 }

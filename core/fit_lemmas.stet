@@ -11,9 +11,23 @@ spec fn Gap.with_paste(self, pasted: [K]) -> Paste<K> {
   }
 }
 
+spec fn Gap.is_at<K: Key + Copy + Owned, C: Owned>(
+  self,
+  tree: Node<K, C>,
+  position: [Int],
+) -> Bool {
+  position.size > 0
+    and tree.find(position[..position.size - 1]) is some(parent)
+    and @before.size == position[position.size - 1]
+    and @before.size <= parent.children.size
+    and @parent == parent.kind
+    and identical(@before, kinds_of(parent.children[..@before.size]))
+    and identical(@after, kinds_of(parent.children[@before.size..]))
+}
+
 spec fn Schema.is_request_for(self, request: Request, paste: Paste<K>) -> Bool {
   request.suits(self)
-    and not request.is_probe
+    and request.is_probe == paste.is_unfinished
     and @rank(paste.parent) == request.parent
     and request.paste_start == paste.start
     and request.paste_end == paste.end
@@ -26,7 +40,7 @@ spec fn Schema.is_request_for(self, request: Request, paste: Paste<K>) -> Bool {
 
 proof fn Schema.allowed_fits(self, request: Request, paste: Paste<K>, parts: [Part<K>]) {
   require @is_request_for(request, paste) and request.is_met_by(self, parts)
-  claim @fits(paste, parts)
+  claim @fits(paste, parts) and (request.may_wrap or has_no_wrapper(parts))
 
   prove every part in parts { @is_legal(paste, part) } by {
     @allowed_is_legal(request, paste, part, true)
@@ -51,7 +65,8 @@ proof fn Schema.allowed_is_legal(
 }
 
 proof fn Schema.fit_is_allowed(self, request: Request, paste: Paste<K>, parts: [Part<K>]) {
-  require @is_request_for(request, paste) and request.may_wrap and @fits(paste, parts)
+  require @is_request_for(request, paste) and @fits(paste, parts)
+  require request.may_wrap or has_no_wrapper(parts)
   claim request.is_met_by(self, parts)
 
   prove every part in parts { request.allows(self, part, true) } by {
@@ -66,7 +81,8 @@ proof fn Schema.legal_is_allowed(
   part: Part<K>,
   in_parent: Bool,
 ) {
-  require @is_request_for(request, paste) and request.may_wrap and @is_legal(paste, part)
+  require @is_request_for(request, paste) and @is_legal(paste, part)
+  require request.may_wrap or part.origin is not :wrapper
   require in_parent or (paste.start <= part.from and part.to <= paste.end)
   claim request.allows(self, part, in_parent)
 
@@ -78,6 +94,70 @@ proof fn Schema.legal_is_allowed(
     }
 
     prove part.inside.size > 0 and kinds_in(part.inside).size > 0
+  }
+}
+
+proof fn Gap.has_paste<K: Key + Copy + Owned, C: Owned>(
+  self,
+  tree: Node<K, C>,
+  position: [Int],
+  start: [K],
+) {
+  require @is_at(tree, position)
+  claim identical(paste_at(tree, position, start), @with_paste(start))
+}
+
+proof fn Schema.wrappers_only_help(self, paste: Paste<K>) {
+  claim if @may_start(paste, false) { @may_start(paste, true) }
+}
+
+// A valid parent's children fit as they are.
+proof fn Schema.valid_tree_can_start<K: Key + Copy + Owned, C: Owned>(
+  self,
+  tree: Node<K, C>,
+  position: [Int],
+) {
+  require @is_valid(tree) and tree.has_position(position)
+  claim @can_start(tree, position, [], false)
+
+  @valid_within(tree, position[..position.size - 1])
+  if tree.find(position[..position.size - 1]) is some(parent)
+      and paste_at(tree, position, []) is some(paste) {
+    as_given = given_parts(parent.children, parent.children.size)
+    prove identical(paste.given, kinds_of(parent.children))
+      and identical(kinds_in(as_given), paste.given)
+    prove every at, part in as_given {
+      @is_valid(parent.children[at]) and @definitions.has(part.kind)
+    }
+
+    prove @fits(Paste { ..paste, is_unfinished: true }, as_given) and has_no_wrapper(as_given)
+  }
+}
+
+spec fn given_parts<K: Key + Copy + Owned, C: Owned>(
+  nodes: [Node<K, C>],
+  count: Size,
+) -> [Part<K>] {
+  claim if count <= nodes.size { result.size == count }
+  claim every at, part in result {
+    at < nodes.size
+      and part.kind == nodes[at].kind
+      and part.origin is :given
+      and part.from == at
+      and part.to == at + 1
+  }
+
+  if not 0 < count <= nodes.size { return [] }
+  given_parts(nodes, count - 1)
+    + [Part { kind: nodes[count - 1].kind, origin: :given, from: count - 1, to: count }]
+}
+
+proof fn Schema.valid_within<K: Key + Copy + Owned, C: Owned>(self, tree: Node<K, C>, path: [Int]) {
+  claim if @is_valid(tree) and tree.find(path) is some(node) { @is_valid(node) }
+  decreases path.size
+
+  if path.size > 0 and 0 <= path[0] < tree.children.size {
+    @valid_within(tree.children[path[0]], path[1..])
   }
 }
 

@@ -4,7 +4,14 @@
 part of schemas
 
 // The kinds of a parent and of its given nodes, of which `start..end` are the pasted ones.
-pub spec data Paste<K: Key + Copy + Owned> { parent: K, given: [K], start: Int, end: Int }
+pub spec data Paste<K: Key + Copy + Owned> {
+  parent: K,
+  given: [K],
+  start: Int,
+  end: Int,
+  // Whether the user could go on, so that nodes of any kind may follow the pasted ones.
+  is_unfinished: Bool = false,
+}
 
 pub spec fn paste_at<K: Key + Copy + Owned, C: Owned>(
   tree: Node<K, C>,
@@ -34,6 +41,57 @@ pub spec fn Schema.can_fit<K: Key + Copy + Owned, C: Owned>(
     and any parts: List<Part<K>> { @fits(paste, parts) }
 }
 
+// Whether a paste that fits could start with these kinds.
+pub spec fn Schema.can_start<K: Key + Copy + Owned, C: Owned>(
+  self,
+  tree: Node<K, C>,
+  position: [Int],
+  start: [K],
+  may_wrap: Bool,
+) -> Bool {
+  paste_at(tree, position, start) is some(paste) and @may_start(paste, may_wrap)
+}
+
+pub spec fn Schema.may_start(self, paste: Paste<K>, may_wrap: Bool) -> Bool {
+  opaque
+
+  any parts: List<Part<K>> {
+    @fits(Paste { ..paste, is_unfinished: true }, parts) and (may_wrap or has_no_wrapper(parts))
+  }
+}
+
+pub spec fn has_no_wrapper<K: Key + Copy + Owned>(parts: [Part<K>]) -> Bool {
+  every part in parts { part.origin is not :wrapper }
+}
+
+// The nodes before the obstacle could start a paste, and the one at it can't follow them. The kinds
+// that are expected are those that could, leaving out any that take a wrapper if some don't.
+pub spec fn Schema.explains<K: Key + Copy + Owned, C: Owned>(
+  self,
+  obstacle: Obstacle<K>,
+  tree: Node<K, C>,
+  position: [Int],
+  pasted: [K],
+) -> Bool {
+  opaque
+
+  if obstacle.index > pasted.size { return false }
+  start = pasted[..obstacle.index]
+  may_wrap = not any kind: K {
+    @definitions.has(kind) and @can_start(tree, position, start + [kind], false)
+  }
+
+  obstacle.position == position
+    and obstacle.found == pasted.get(obstacle.index)
+    and @can_start(tree, position, start, true)
+    and (obstacle.found is none
+      or not @can_start(tree, position, pasted[..obstacle.index + 1], true))
+    and every kind: K {
+      obstacle.expected.has(kind)
+        == (@definitions.has(kind) and @can_start(tree, position, start + [kind], may_wrap))
+    }
+}
+
 // The parts hold all the given nodes in order, and they and their wrappers follow the rules.
 pub spec fn Schema.fits(self, paste: Paste<K>, parts: [Part<K>]) -> Bool {
   spans(parts, 0, paste.given.size)
@@ -47,7 +105,9 @@ pub spec fn Schema.is_legal(self, paste: Paste<K>, part: Part<K>) -> Bool {
       and part.from < paste.given.size
       and paste.given[part.from] == part.kind
       and @definitions.has(part.kind)
-    :filler => part.to == part.from and @has_filler(part.kind)
+    :filler => part.to == part.from
+      and (@has_filler(part.kind)
+        or (paste.is_unfinished and part.from == paste.end and @definitions.has(part.kind)))
     :wrapper => paste.start <= part.from < part.to <= paste.end
       and @may_invent(part.kind)
       and spans(part.inside, part.from, part.to)

@@ -57,8 +57,7 @@ pub fn Schema.insert<K: Key + Copy + Owned, C: Copy + Owned>(
 
   claim if fails :no_fit(obstacle) {
     not @can_fit(old tree, position, kinds_of(pasted))
-      and obstacle.position == position
-      and obstacle.found == kinds_of(pasted).get(obstacle.index)
+      and @explains(obstacle, old tree, position, kinds_of(pasted))
   }
 
   // Nothing of the user's is lost, repeated, moved or made up.
@@ -151,7 +150,7 @@ fn Schema.splice<K: Key + Copy + Owned, C: Copy + Owned>(
   paste: ProofOnly<Paste<K>>,
 ) {
   proved require identical(paste_at(node, position, kinds_of(pasted)), paste)
-  proved require plan.is_spelled_out() and @fits(paste, plan.parts)
+  proved require plan.is_spelled_out() and @fits(paste, plan.parts) and not paste.is_unfinished
   claim @is_rebuilt(node, old node, position, pasted, plan.parts)
 
   index = position[0]
@@ -177,6 +176,7 @@ fn Schema.follow<K: Key + Copy + Owned, C: Owned>(
   proved require plan.is_spelled_out()
     and @fits(paste, plan.parts)
     and given.size == paste.given.size
+  proved require not paste.is_unfinished
   claim @are_made(result, plan.parts, old given)
 
   var waiting = take given, children = List<Node<K, C>>()
@@ -198,8 +198,8 @@ fn Schema.follow<K: Key + Copy + Owned, C: Owned>(
     proof next_step(trail, cursor)
     prove identical(plan.steps[at..], [step] + plan.steps[at + 1..])
     match step {
-      :take_given => children.push(waiting.pop() else wrong_plan())
-      :fill(kind) => children.push(@filler<C>(kind) else wrong_plan())
+      :take_given => children.push(waiting.pop() else unreachable())
+      :fill(kind) => children.push(@filler<C>(kind) else unreachable())
       :open(kind) => {
         enclosing.push((kind, replace(edit children, [])))
         spec trail = trail + [cursor]
@@ -207,7 +207,7 @@ fn Schema.follow<K: Key + Copy + Owned, C: Owned>(
         continue
       }
       :close => {
-        (kind, siblings) = enclosing.pop() else wrong_plan()
+        (kind, siblings) = enclosing.pop() else unreachable()
         inside = replace(edit children, siblings)
         children.push(Node { kind, children: inside })
         spec cursor = trail[trail.size - 1]
@@ -223,10 +223,10 @@ fn Schema.follow<K: Key + Copy + Owned, C: Owned>(
 }
 
 // Its callers have to prove that they never get here.
-fn wrong_plan() -> never {
+fn unreachable() -> never {
   proved require false
 
-  panic("a plan's steps can be followed")
+  panic("this was proved not to happen")
 }
 
 // Works out where a plan put each node that's new to the tree.

@@ -45,23 +45,38 @@ fn Schema.refusal<K: Key + Copy + Owned, C: Owned>(
   gap: Gap<K>,
   pasted: [K],
 ) -> Refusal<K> {
+  proved require gap.is_at(tree, position)
   claim match result {
-    :no_fit(obstacle) =>
-      obstacle.position == position and obstacle.found == pasted.get(obstacle.index)
+    :no_fit(obstacle) => @explains(obstacle, tree, position, pasted)
     :invalid_tree(_) => not @is_valid(tree)
     else => false
   }
 
   if not @could_start(gap, [], may_wrap: false) {
     @check(tree) catch mismatch { return :invalid_tree(mismatch) }
-    panic("an empty paste fits a valid tree")
+    proof @valid_tree_can_start(tree, position)
+    unreachable()
   }
 
-  // If some nodes could start a paste then so could fewer, so this is a binary search.
-  sizes = List.filled_by(pasted.size, at => at + 1)
-  index = sizes.partition_point(size => @could_start(gap, pasted[..size], may_wrap: true))
+  proof @wrappers_only_help(gap.with_paste([]))
+  index = @longest_start(gap, pasted)
+  spec start = pasted[..index]
+  proof gap.has_paste(tree, position, start)
+  proof gap.has_paste(tree, position, pasted[..min(index + 1, pasted.size)])
+  prove every kind: K {
+    @can_start(tree, position, start + [kind], false)
+        == @may_start(gap.with_paste(start + [kind]), false)
+      and @can_start(tree, position, start + [kind], true)
+        == @may_start(gap.with_paste(start + [kind]), true)
+  } by {
+    gap.has_paste(tree, position, start + [kind])
+  }
 
   var expected = @kinds_after(gap, pasted[..index], may_wrap: false)
+  prove expected.is_empty()
+    or (expected.has(expected[0])
+      and @definitions.has(expected[0])
+      and @can_start(tree, position, start + [expected[0]], false))
   if expected.is_empty() {
     expected = @kinds_after(gap, pasted[..index], may_wrap: true)
   }
@@ -69,12 +84,52 @@ fn Schema.refusal<K: Key + Copy + Owned, C: Owned>(
   :no_fit(Obstacle { position, index, found: pasted.get(index), expected })
 }
 
+// Returns how many of the pasted nodes could start a paste that fits. If some could then so could
+// fewer, so this is a binary search.
+fn Schema.longest_start(self, gap: Gap<K>, pasted: [K]) -> Size {
+  proved require @may_start(gap.with_paste([]), true)
+  claim result <= pasted.size and @may_start(gap.with_paste(pasted[..result]), true)
+  claim result == pasted.size or not @may_start(gap.with_paste(pasted[..result + 1]), true)
+
+  var enough = 0, too_many = pasted.size + 1
+  prove identical(pasted[..0], [])
+  while too_many - enough > 1 {
+    invariant 0 <= enough < too_many <= pasted.size + 1
+    invariant @may_start(gap.with_paste(pasted[..enough]), true)
+    invariant too_many > pasted.size or not @may_start(gap.with_paste(pasted[..too_many]), true)
+
+    size = (enough + too_many) / 2
+    if @could_start(gap, pasted[..size], may_wrap: true) { enough = size } else { too_many = size }
+  }
+
+  enough
+}
+
 fn Schema.kinds_after(self, gap: Gap<K>, start: [K], may_wrap: Bool) -> List<K> {
+  claim every kind: K {
+    result.has(kind)
+      == (@definitions.has(kind) and @may_start(gap.with_paste(start + [kind]), may_wrap))
+  }
+
   @kinds().filter(kind => @could_start(gap, start + [kind], may_wrap))
 }
 
 // Whether some paste that starts with these kinds would fit.
 fn Schema.could_start(self, gap: Gap<K>, start: [K], may_wrap: Bool) -> Bool {
-  request = @request(gap, start) else return false
-  search.find_plan(self, Request { ..request, may_wrap, is_probe: true }) is not none
+  spec paste = Paste { ..gap.with_paste(start), is_unfinished: true }
+
+  claim result == @may_start(gap.with_paste(start), may_wrap)
+
+  request = Request { ..(@request(gap, start) else return false), may_wrap, is_probe: true }
+  prove every other: List<Part<K>> {
+    if @fits(paste, other) and (may_wrap or has_no_wrapper(other)) {
+      request.is_met_by(self, other)
+    }
+  } by {
+    @fit_is_allowed(request, paste, other)
+  }
+
+  plan = search.find_plan(self, request) else return false
+  proof @allowed_fits(request, paste, plan.parts)
+  true
 }

@@ -86,9 +86,10 @@ pub fn find_plan<K: Key + Copy + Owned>(schema: Schema<K>, request: Request) -> 
     plan.is_spelled_out() and request.is_met_by(schema, plan.parts)
   }
 
-  claim request.is_probe or every other: List<Part<K>> {
+  claim every other: List<Part<K>> {
     if request.is_met_by(schema, other) {
-      result is some(plan) and wrapper_count(plan.parts) <= wrapper_count(other)
+      result is some(plan)
+        and (request.is_probe or wrapper_count(plan.parts) <= wrapper_count(other))
     }
   }
 
@@ -227,8 +228,7 @@ fn Search.keep(edit self, item: Item) -> ItemId? {
   claim identical(@kept, if result is none { old @kept } else { old @kept + [item] })
   claim if result is some(id) { id == (old @kept).size }
   claim identical(@frames, old @frames) and @has_same_tasks(old self)
-  claim @request.is_probe
-    or @has_kept(item.place.column, item.place.frame, item.place.state, item.cost.wrappers)
+  claim @has_kept(item.place.column, item.place.frame, item.place.state, item.cost.wrappers)
 
   Place { column, frame, state } = item.place
   key = (column, frame, @automaton.family(state))
@@ -323,8 +323,7 @@ fn Search.join_frame(edit self, column: Size, kind: Rank, exit: Exit) -> FrameId
     and @has_same_tasks(old self)
     and identical(@kept, old @kept)
   claim result < @frames.size and @frames[result].exits.has(exit)
-  claim @request.is_probe
-    or @has_joined(result, column, kind, exit.frame, exit.state, exit.cost.wrappers)
+  claim @has_joined(result, column, kind, exit.frame, exit.state, exit.cost.wrappers)
   claim every id, frame in @frames {
     if id < (old @frames).size {
       identical(frame.closings, (old @frames)[id].closings)
