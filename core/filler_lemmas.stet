@@ -37,7 +37,7 @@ spec fn fewest_among<K: Key + Copy + Owned>(
   count: Int,
   weights: Map<K, Weight>,
 ) -> Int {
-  claim result >= 0
+  claim 0 <= result <= max_nodes + 1
   claim if count <= options.size {
     every at in 0..count { result <= fewest_nodes(options[at], weights) }
   }
@@ -54,6 +54,56 @@ spec fn is_settled<K: Key + Copy + Owned>(
   weights: Map<K, Weight>,
 ) -> Bool {
   nodes_of(definition.kind, weights) <= 1 + fewest_nodes(definition.children, weights)
+}
+
+// Some node of this kind is as small as its weight says.
+spec fn is_attained<K: Key + Copy + Owned>(
+  definition: Definition<K>,
+  weights: Map<K, Weight>,
+) -> Bool {
+  1 + fewest_nodes(definition.children, weights) <= nodes_of(definition.kind, weights)
+}
+
+spec fn is_lightest_of<K: Key + Copy + Owned>(
+  best: Choice?,
+  options: [Rule<K>],
+  count: Int,
+  weights: Map<K, Weight>,
+) -> Bool {
+  fewest = fewest_among(options, count, weights)
+  choice = best else return fewest > max_nodes
+  choice.index < options.size
+    and choice.weight.nodes == fewest
+    and fewest_nodes(options[choice.index], weights) == fewest
+}
+
+spec fn total_nodes<K: Key + Copy + Owned, C: Owned>(nodes: [Node<K, C>]) -> Int {
+  nodes.sum(node => node_count(node))
+}
+
+proof fn lighter_weights<K: Key + Copy + Owned>(
+  rule: Rule<K>,
+  weights: Map<K, Weight>,
+  heavier: Map<K, Weight>,
+) {
+  require every kind: K { nodes_of(kind, weights) <= nodes_of(kind, heavier) }
+  claim fewest_nodes(rule, weights) <= fewest_nodes(rule, heavier)
+
+  match rule {
+    :no_children | :child(_) => {}
+    :pair(first, second) => {
+      lighter_weights(first.value, weights, heavier)
+      lighter_weights(second.value, weights, heavier)
+    }
+    :alternatives(options) => {
+      prove every option in options.value {
+        fewest_nodes(option, weights) <= fewest_nodes(option, heavier)
+      } by {
+        lighter_weights(option, weights, heavier)
+      }
+    }
+    :counted(body, _, _) => lighter_weights(body.value, weights, heavier)
+  }
 }
 
 spec fn Schema.adds_fillers<K: Key + Copy + Owned, C: Owned>(

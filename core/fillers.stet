@@ -31,7 +31,9 @@ fn smallest_nodes<K: Key + Copy + Owned>(
   is_usable: fn(Definition<K>) -> Bool,
 ) -> Map<K, Weight> {
   claim every kind, _ in result {
-    any definition in definitions { definition.kind == kind and is_usable(definition) }
+    any definition in definitions {
+      definition.kind == kind and is_usable(definition) and is_attained(definition, result)
+    }
   }
 
   claim every definition in definitions {
@@ -43,13 +45,17 @@ fn smallest_nodes<K: Key + Copy + Owned>(
   // A smallest node never holds another of its own kind, so there's at most a pass for each kind.
   loop {
     invariant every kind, _ in weights {
-      any definition in definitions { definition.kind == kind and is_usable(definition) }
+      any definition in definitions {
+        definition.kind == kind and is_usable(definition) and is_attained(definition, weights)
+      }
     }
 
     var has_improved = false
     for rank, definition in definitions {
       invariant every kind, _ in weights {
-        any other in definitions { other.kind == kind and is_usable(other) }
+        any other in definitions {
+          other.kind == kind and is_usable(other) and is_attained(other, weights)
+        }
       }
 
       invariant has_improved or every earlier in definitions[..rank] {
@@ -60,7 +66,14 @@ fn smallest_nodes<K: Key + Copy + Owned>(
       children = lightest(definition.children, weights) else continue
       weight = children.plus(Weight { nodes: 1, ranks: rank }) else continue
       if weights.get(definition.kind) is some(known) and known <= weight { continue }
+      spec heavier = weights
       weights[definition.kind] = weight
+      prove every other in definitions {
+        fewest_nodes(other.children, weights) <= fewest_nodes(other.children, heavier)
+      } by {
+        lighter_weights(other.children, weights, heavier)
+      }
+
       has_improved = true
     }
 
@@ -83,24 +96,28 @@ fn lightest<K: Key + Copy + Owned>(rule: Rule<K>, weights: Map<K, Weight>) -> We
     :child(kind) => weights.get(kind)
     :pair(first, second) =>
       (try lightest(first.value, weights)).plus(try lightest(second.value, weights))
-    :alternatives(options) => {
-      var best: Weight? = none
-      for at, option in options.value {
-        invariant if best is some(known) {
-          known.nodes == fewest_among(options.value, at, weights)
-        } else {
-          fewest_among(options.value, at, weights) > max_nodes
-        }
-
-        weight = lightest(option, weights) else continue
-        best = min(best else weight, weight)
-      }
-
-      best
-    }
+    :alternatives(options) => (try lightest_option(options.value, weights)).weight
     :counted(_, least, _) if least <= 0 => nothing
     :counted(body, least, _) => (try lightest(body.value, weights)).times(least)
   }
+}
+
+type Choice { index: Size, weight: Weight }
+
+// A tie goes to the first.
+fn lightest_option<K: Key + Copy + Owned>(options: [Rule<K>], weights: Map<K, Weight>) -> Choice? {
+  claim is_lightest_of(result, options, options.size, weights)
+
+  var best: Choice? = none
+  for index, option in options {
+    invariant is_lightest_of(best, options, index, weights)
+
+    weight = lightest(option, weights) else continue
+    if best is some(known) and known.weight <= weight { continue }
+    best = Choice { index, weight }
+  }
+
+  best
 }
 
 // Returns the smallest valid node of this kind that needs nothing from the user, such as a new
@@ -110,6 +127,7 @@ fn lightest<K: Key + Copy + Owned>(rule: Rule<K>, weights: Map<K, Weight>) -> We
 pub fn Schema.filler<K: Key + Copy + Owned, C: Owned>(self, kind: K) -> Node<K, C>? {
   claim (result is not none) == @has_filler(kind)
   claim if result is some(node) { node.kind == kind and @is_filler(node) }
+  claim if result is some(node) { node_count(node) <= nodes_of(kind, @filler_weights) }
 
   if not @filler_weights.has(kind) { return none }
   var children = List<Node<K, C>>()
@@ -118,8 +136,12 @@ pub fn Schema.filler<K: Key + Copy + Owned, C: Owned>(self, kind: K) -> Node<K, 
   Node { kind, children }
 }
 
+// There's a filler of any kind that could have one, within the limit, and it's as small as any.
 pub proof fn Schema.no_filler_is_missed<K: Key + Copy + Owned, C: Owned>(self, node: Node<K, C>) {
   claim if @is_filler(node) and node_count(node) <= 1 << 32 { @has_filler(node.kind) }
+  claim if @is_filler(node) and @filler<C>(node.kind) returns some(made) {
+    node_count(made) <= node_count(node)
+  }
 
   @weight_is_least(node)
 }
@@ -131,6 +153,8 @@ fn Schema.add_fillers<K: Key + Copy + Owned, C: Owned>(
   rule: Rule<K>,
 ) {
   proved require is_well_formed(rule, @ranked_kinds)
+    and fewest_nodes(rule, @filler_weights) <= max_nodes
+  claim total_nodes(children) <= total_nodes(old children) + fewest_nodes(rule, @filler_weights)
   claim @adds_fillers(old children, children)
   claim rule.matches(kinds_of(children)[(old children).size..])
 
@@ -140,7 +164,7 @@ fn Schema.add_fillers<K: Key + Copy + Owned, C: Owned>(
   if rule.may_end() { return }
   match rule {
     :no_children => {}
-    :child(kind) => children.push(@filler<C>(kind) else panic("a lightest rule has only fillers"))
+    :child(kind) => children.push(@filler<C>(kind) else unreachable())
     :pair(first, second) => {
       @add_fillers(edit children, first.value)
       spec middle = children
@@ -150,13 +174,14 @@ fn Schema.add_fillers<K: Key + Copy + Owned, C: Owned>(
       prove identical(added[middle.size - start..], kinds_of(children)[middle.size..])
     }
     :alternatives(options) => {
-      weight = lightest(rule, @filler_weights)
-      best = options.first_where(option => lightest(option, @filler_weights) == weight)
-      @add_fillers(edit children, best else panic("some option is the lightest"))
+      best = lightest_option(options.value, @filler_weights) else unreachable()
+      @add_fillers(edit children, options[best.index])
     }
     :counted(body, least, most) => {
       for count in 0..least {
         invariant @adds_fillers(old children, children)
+        invariant total_nodes(children)
+          <= total_nodes(old children) + count * fewest_nodes(body.value, @filler_weights)
         invariant rules.is_runs(body.value, count, kinds_of(children)[start..])
 
         spec earlier = children

@@ -61,7 +61,9 @@ pub type Schema<K: Key + Copy + Owned> {
       and outline.stands_for(0, @definitions.value_at(rank).children)
   }
   claim every kind, _ in @filler_weights {
-    @definitions.get(kind) is some(definition) and not definition.needs_content
+    @definitions.get(kind) is some(definition)
+      and not definition.needs_content
+      and is_attained(definition, @filler_weights)
   }
   claim every _, definition in @definitions {
     definition.needs_content or is_settled(definition, @filler_weights)

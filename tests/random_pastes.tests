@@ -204,3 +204,27 @@ test "the check and the listed kinds agree with the model" {
     expect case.schema.insertable_at(case.parent, [case.index]) == kinds_of(insertable)
   })
 }
+
+test "a filler is the smallest valid node, made of the kinds that are defined earliest" {
+  var made = 0
+  each_case(seed: 4, world_count: 500, longest_paste: 0, case => {
+    kind = case.parent.kind
+    lowest = if case.world.needs_content[kind] {
+      none
+    } else {
+      case.world.lowest_price(kind, [], 0, 0)
+    }
+
+    filler = case.schema.filler<Int>(kind) else {
+      expect lowest is none
+      return
+    }
+
+    var added = Additions {}
+    added.read(case, filler.children, is_wrapped: true)
+    expect case.world.is_valid(filler) and lowest == added.bill
+    if added.bill.fillers >= 2 { made += 1 }
+  })
+
+  expect made > 100
+}
