@@ -37,12 +37,21 @@ pub fn follows(shape: Shape, kinds: [Int]) -> Bool {
   ends(shape, kinds, Set.of([0])).has(kinds.size)
 }
 
+// Whether more kinds could come after these, so that they'd follow the shape.
+pub fn could_follow(shape: Shape, kinds: [Int]) -> Bool {
+  ends(shape, kinds + [anything], Set.of([0])).has(kinds.size)
+}
+
+// This stands for any number of children, of any kinds.
+const anything = -1
+
 // Returns where a match of the shape can end, if it begins at one of `starts`.
 fn ends(shape: Shape, kinds: [Int], starts: Set<Int>) -> Set<Int> {
   var found = Set<Int>()
   match shape {
     :one(kind) => for at in starts {
       if kinds.get(at) == kind { found.add(at + 1) }
+      if kinds.get(at) == anything { found.add(at) }
     }
     :sequence(parts) => {
       found = starts

@@ -1,6 +1,6 @@
 // Compares the package with the model, on random schemas, parents and pastes.
 
-import allowed { Obstacle, Schema }
+import allowed { Mismatch, Obstacle, Schema }
 import random { Rng }
 import ./model { Bill, Tree, World }
 
@@ -95,28 +95,43 @@ fn kinds_of(nodes: [Tree]) -> List<Int> { nodes.map(node => node.kind) }
 
 // What was added to a parent's children, judged from the tree alone: invented nodes have no
 // content.
-type Additions { given: List<Tree> = [], bill: Bill = Bill {} }
+type Additions {
+  given: List<Tree> = [],
+  bill: Bill = Bill {},
+  pasted: List<List<Int>> = [],
+  wrappers: List<List<Int>> = [],
+  // This leaves out those inside other fillers.
+  fillers: List<List<Int>> = [],
+}
 
-fn Additions.read(edit self, case: Case, nodes: [Tree], is_wrapped: Bool) {
-  for node in nodes {
+fn holds_given(node: Tree) -> Bool { node.content is not none or node.children.any(holds_given) }
+
+fn Additions.read(edit self, case: Case, parent: Tree, parent_path: [Int]) {
+  is_wrapped = not parent_path.is_empty()
+  for index, node in parent.children {
+    path = parent_path + [index]
     if node.content is some(number) {
-      expect not is_wrapped or case.index < number <= case.index + case.pasted.size
+      is_pasted = case.index < number <= case.index + case.pasted.size
+      expect is_pasted or not is_wrapped
+      if is_pasted { @pasted.push(path) }
       @given.push(node)
       continue
     }
 
     expect not case.world.needs_content[node.kind]
-    given_before = @given.size
-    @read(case, node.children, is_wrapped: true)
-    if @given.size > given_before {
+    if holds_given(node) {
+      @wrappers.push(path)
       @bill.wrappers += 1
       @bill.ranks += 2 * node.kind
       if is_wrapped { @bill.nested += 1 }
     } else {
+      if holds_given(parent) { @fillers.push(path) }
       @bill.fillers += 1
       @bill.ranks += node.kind
       if not is_wrapped { @bill.distance += case.children_between(@given.size) }
     }
+
+    @read(case, node, path)
   }
 }
 
@@ -129,17 +144,15 @@ fn check_insertion(case: Case) -> Int? {
   }
 
   var added = Additions {}
-  added.read(case, insertion.tree.children, is_wrapped: false)
+  added.read(case, insertion.tree, [])
   expect case.world.is_valid(insertion.tree)
   expect added.given == case.given(case.pasted)
   expect lowest == added.bill
 
   expect insertion.pasted.filter_map(path => copy insertion.tree.at(path)) == case.pasted
-  expect insertion.wrappers.size == added.bill.wrappers
-  for path in insertion.wrappers + insertion.fillers {
-    expect insertion.tree.at(path) is some(node) and node.content is none
-  }
-
+  expect insertion.pasted == added.pasted
+  expect insertion.wrappers == added.wrappers
+  expect insertion.fillers == added.fillers
   added.bill.wrappers
 }
 
@@ -153,6 +166,11 @@ test "a paste is accepted exactly when it can fit, with the fewest additions and
   })
 
   expect refused > 1000 and wrapped > 1000
+}
+
+// `stet test --for` gives this new seeds.
+test "so is a paste in any other world" (seed: Int) {
+  each_case(seed, world_count: 2, longest_paste: 8, case => { _ = check_insertion(case) })
 }
 
 // Whether some paste that starts with these nodes would fit. The model answers that by treating
@@ -221,10 +239,63 @@ test "a filler is the smallest valid node, made of the kinds that are defined ea
     }
 
     var added = Additions {}
-    added.read(case, filler.children, is_wrapped: true)
+    added.read(case, filler, [0])
     expect case.world.is_valid(filler) and lowest == added.bill
     if added.bill.fillers >= 2 { made += 1 }
   })
 
   expect made > 100
+}
+
+// Returns the mismatch that's due, looking at a node's children before anything inside them.
+fn first_mismatch(world: World, node: Tree, path: [Int]) -> Mismatch<Int>? {
+  shape = world.shapes[node.kind]
+  kinds = kinds_of(node.children)
+  if not model.follows(shape, kinds) {
+    var index = 0
+    while index < kinds.size and model.could_follow(shape, kinds[..index + 1]) { index += 1 }
+    expected = List
+      .filled_by(kind_count, kind => kind)
+      .filter(kind => model.could_follow(shape, kinds[..index] + [kind]))
+    return Mismatch { path: path + [index], found: kinds.get(index), expected }
+  }
+
+  for index, child in node.children {
+    if first_mismatch(world, child, path + [index]) is some(mismatch) { return mismatch }
+  }
+
+  none
+}
+
+// Adds or removes a child, at any depth.
+fn damage(edit rng: Rng, edit node: Tree, samples: [Tree]) {
+  size = node.children.size
+  if size > 0 and rng.chance(0.6) {
+    damage(edit rng, edit node.children[rng.below(size)], samples)
+  } else if size > 0 and rng.chance(0.5) {
+    node.children.remove(rng.below(size))
+  } else {
+    node.children.insert(rng.between(0, size), samples[rng.below(kind_count)])
+  }
+}
+
+test "a mismatch says where a tree first goes wrong, and what was expected" {
+  var rng = random.new(5), deep = 0
+  each_case(seed: 5, world_count: 500, longest_paste: 0, case => {
+    var tree = copy case.parent
+    for _ in 0..2 { damage(edit rng, edit tree, case.samples) }
+    if first_mismatch(case.world, tree, []) is some(due) {
+      expect case.schema.check(tree) fails Mismatch {
+        path: due.path,
+        found: due.found,
+        expected: due.expected,
+      }
+
+      if due.path.size > 1 { deep += 1 }
+    } else {
+      expect case.schema.check(tree) succeeds
+    }
+  })
+
+  expect deep > 200
 }
