@@ -23,12 +23,6 @@ pub fn successors<K: Key + Copy + Owned>(rule: Rule<K>, kinds: [K]) -> List<Succ
 
   var found = List<Successor<K>>()
   for rank, kind in kinds {
-    invariant every next in found {
-      next.kind < kinds.size and rule.leads_to(kinds[next.kind], next.rest)
-    }
-
-    invariant every done in 0..rank { has_successors(rule, done, kinds[done], found) }
-
     spec earlier = found
     rests = rule.remainders(kind)
     for at, rest in rests {
@@ -40,8 +34,6 @@ pub fn successors<K: Key + Copy + Owned>(rule: Rule<K>, kinds: [K]) -> List<Succ
 
       found.push(Successor { kind: rank, rest })
     }
-
-    prove every at, rest in rests { identical(found[earlier.size + at].rest, rest) }
   }
 
   found
@@ -107,9 +99,7 @@ pub fn Automaton.start_of(edit self, kind: Rank) -> StateId {
   if @starts.get(kind) is some(known) { return known }
   schema = @schema
   start = @state_of(kind, schema.ranked(kind).children)
-  spec earlier = self
   @starts[kind] = start
-  proof @keeps_moves(earlier)
   start
 }
 
@@ -266,6 +256,4 @@ pub proof fn Automaton.has_move_for(self, state: Int, kind: Rank, rest: [K]) {
     and rest.size <= Size.max_items()
   require @rule(state).matches([@schema.ranked_kinds()[kind]] + rest)
   claim any move in @known_moves(state) { move.kind == kind and @rule(move.target).matches(rest) }
-
-  prove @are_moves(state, @known_moves(state))
 }

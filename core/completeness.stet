@@ -62,8 +62,6 @@ spec fn Search.estimate(self, column: Int, frame: Int, state: Int) -> Int? {
   @estimates.wrappers_at(column, @wrapper_of(frame), @automaton.outlined_state(state))
 }
 
-proof fn is_an_order(tasks: [Queued]) { claim is_strict_weak_order(tasks, comes_first) }
-
 // What has become of an offer.
 
 spec fn Search.is_offered(self, column: Int, frame: Int, state: Int, price: Int) -> Bool {
@@ -204,42 +202,6 @@ proof fn Search.keeps_answers(self, earlier: Search<K>) {
   }
 
   claim @answers_all_of(earlier)
-
-  prove every column: Int {
-    every frame: Int {
-      every state: Int {
-        every price: Int {
-          if earlier.is_offered(column, frame, state, price) {
-            @is_offered(column, frame, state, price)
-          }
-        }
-      }
-    }
-  } by {
-    prove if earlier.has_place(frame, state) and earlier.has_kept(column, frame, state, price) {
-      @has_kept(column, frame, state, price)
-    }
-  }
-
-  prove every column: Int {
-    every frame: Int {
-      every state: Int {
-        every price: Int {
-          every kind: Rank {
-            if earlier.is_opened(column, kind, frame, state, price) {
-              @is_opened(column, kind, frame, state, price)
-            }
-          }
-        }
-      }
-    }
-  } by {
-    prove every inner in 0..earlier.frames.size {
-      if earlier.has_joined(inner, column, kind, frame, state, price) {
-        @has_joined(inner, column, kind, frame, state, price)
-      }
-    }
-  }
 }
 
 // What has been offered by the end of each task.
@@ -330,7 +292,6 @@ proof fn Search.some_task_is_promising(self) {
   } by {
     if @is_stalled(2 * wrapper_count(other)) {
       finish = Finish { wrapper: none, from: 0, to: @request.kinds.size, parts: other, beyond: 0 }
-      prove @is_sound_frame(parent_frame) and @has_started(parent_frame)
       @walk(finish, parent_frame, @frames[parent_frame].start, 0, finish.price())
     }
   }
@@ -368,11 +329,6 @@ proof fn Search.walk(self, finish: Finish<K>, frame: Int, state: Int, spent: Int
   claim @reaches_end(finish, frame, spent)
   decreases (wrapper_count(finish.parts), finish.parts.size, 2)
 
-  prove @is_sound_frame(frame) and finish.owner(@request) == @frames[frame].kind
-  prove finish.parts.size <= Size.max_items()
-  prove @schema.outline(@frames[frame].kind)
-    .stands_for(@automaton.outlined_state(state), @automaton.rule(state))
-
   @estimates.is_low_enough(@schema, @request, finish, @automaton.outlined_state(state))
   prove @has_kept(finish.from, frame, state, spent)
   prove every id in 0..@kept.size {
@@ -380,12 +336,7 @@ proof fn Search.walk(self, finish: Finish<K>, frame: Int, state: Int, spent: Int
       @reaches_end(finish, frame, spent)
     }
   } by {
-    prove @automaton.rule(@kept[id].place.state).matches(kinds_in(finish.parts))
-    if finish.parts.size > 0 {
-      @walk_from(finish, id, limit)
-    } else {
-      prove identical(kinds_in(finish.parts), []) and finish.from == finish.to
-    }
+    if finish.parts.size > 0 { @walk_from(finish, id, limit) }
   }
 }
 
@@ -420,7 +371,6 @@ proof fn Search.walk_from(self, finish: Finish<K>, id: Int, limit: Int) {
       @automaton.move_is_right(place.state, kind, move.target)
       prove @has_tried(id, move)
       if first.origin is :wrapper {
-        prove @is_opened(first.from, kind, place.frame, move.target, spent + 1)
         @walk_through(finish, kind, place.frame, move.target, spent, limit)
         prove @is_offered(
           rest.from,
@@ -462,7 +412,6 @@ proof fn Search.walk_through(
   inside = finish.inside(kind)
   price = spent + 2 + 2 * wrapper_count(first.inside)
   prove @schema.rule_at(kind).matches(kinds_in(inside.parts)) and first.from < first.to
-  prove @schema.outline(kind).stands_for(0, @schema.rule_at(kind))
   @estimates.is_low_enough(@schema, @request, inside, 0)
   prove any inner in 0..@frames.size {
     @has_joined(inner, first.from, kind, frame, state, spent + 1)
@@ -474,7 +423,6 @@ proof fn Search.walk_through(
     }
   } by {
     opening = @frames[inner].opening_cost.wrappers
-    prove @is_sound_frame(inner) and @has_started(inner)
     @walk(inside, inner, @frames[inner].start, opening, limit)
     prove any closing in @frames[inner].closings {
       closing.column == first.to

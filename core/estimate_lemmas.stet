@@ -331,8 +331,6 @@ pub proof fn Estimates.can_finish_rest<K: Key + Copy + Owned>(
   claim wrapper_count(finish.parts)
     == wrapper_count(finish.rest().parts)
       + if first.origin is :wrapper { 1 + wrapper_count(first.inside) } else { 0 }
-
-  prove identical(finish.parts, [first] + finish.parts[1..])
 }
 
 // The estimate is at most the price of any way to finish.

@@ -86,7 +86,6 @@ fn Layout.add_outline<K: Key + Copy + Owned>(
 
   for state in 0..schema.outline(owner).size() {
     invariant @includes(old self)
-    invariant every done in 0..state { @has_state(schema, request, owner, first, in_parent, done) }
 
     spec earlier = self
     @add_state(schema, request, owner, first, in_parent, state)
@@ -111,9 +110,7 @@ fn Layout.add_state<K: Key + Copy + Owned>(
     @closings.push(Hop { from, cost: Cost {}, to: first + outline.size() })
   }
 
-  spec closed = self
   for at, move in outline.filler_moves(state) {
-    invariant @includes(closed)
     invariant every done in outline.filler_moves(state)[..at] {
       @has_filler_arc(in_parent, from, first, done)
     }
@@ -180,11 +177,7 @@ fn Layout.solve(
 
   has_wrappers = request.may_open(column) or request.may_close(column)
   var row = List<Cost?>.filled(if has_wrappers { @spot_count } else { @parent_spot_count }, none)
-  for at, spot in endings {
-    invariant every done in endings[..at] { is_within(row, done, 0) }
-
-    row[spot] = Cost {}
-  }
+  for spot in endings { row[spot] = Cost {} }
 
   var hops = List<Hop>()
   @parent_arcs.take_next(edit row, request.next_kind(column, in_parent: true), later)
@@ -209,7 +202,6 @@ fn Arcs.take_next(self, edit row: List<Cost?>, next_kind: Rank?, later: [Cost?])
 
   arcs = @by_kind.get(next_kind else return) else return
   for at, arc in arcs {
-    invariant is_no_higher(row, old row)
     invariant every done in arcs[..at] { is_settled(row, done.from, 0, later, done.to) }
 
     if later[arc.to] is some(cost) { _ = lower(edit row[arc.from], cost) }
@@ -223,12 +215,7 @@ fn Arcs.add_fillers(self, edit hops: List<Hop>, request: Request, column: Size) 
     if request.may_fill(column, arc.kind) { has_hop(hops, arc.from, 0, arc.to) }
   }
 
-  for at, arc in @for_fillers {
-    invariant every hop in old hops { hops.has(hop) }
-    invariant every done in @for_fillers[..at] {
-      if request.may_fill(column, done.kind) { has_hop(hops, done.from, 0, done.to) }
-    }
-
+  for arc in @for_fillers {
     cost = request.filler_cost(column, arc.kind) else continue
     hops.push(Hop { from: arc.from, cost, to: arc.to })
   }
@@ -241,14 +228,8 @@ fn settle(edit row: List<Cost?>, hops: [Hop]) {
 
   // Most hops lead to a later spot, so going backward settles them in a few passes.
   loop {
-    invariant is_no_higher(row, old row)
-
     var has_changed = false
-    for at, hop in reverse hops {
-      invariant is_no_higher(row, old row)
-      invariant has_changed
-        or every done in hops[at..] { is_settled(row, done.from, done.cost.wrappers, row, done.to) }
-
+    for hop in reverse hops {
       rest = row[hop.to] else continue
       if lower(edit row[hop.from], hop.cost.plus(rest)) { has_changed = true }
     }
@@ -286,6 +267,8 @@ pub fn Estimates.of<K: Key + Copy + Owned>(schema: Schema<K>, request: Request) 
   rows[last] = layout.solve(request, last, [], endings)
   for column in reverse 0..last {
     invariant rows.size == last + 1 and every spot in endings { is_within(rows[last], spot, 0) }
+
+    // Each row that's done was solved from the one after it.
     invariant every done in column..last + 1 {
       layout.is_solved(request, done, rows[done], if done < last { rows[done + 1] } else { [] })
     }

@@ -153,7 +153,6 @@ proof fn none_is_lighter<K: Key + Copy + Owned>(
         none_is_lighter(body.value, kinds[start..end], weights)
       }
 
-      prove identical(kinds[0..], kinds)
       runs_add_up(body.value, least, most is not none, most else 0, kinds, 0, weights)
     }
   }
@@ -185,7 +184,6 @@ proof fn runs_add_up<K: Key + Copy + Owned>(
 
   rest = kinds[from..]
   lower = if is_limited { most - 1 } else { 0 }
-  prove identical(rest, kinds[from..kinds.size])
   prove every cut in 1..rest.size + 1 {
     if least > 0
         and body.matches(rest[..cut])
@@ -193,9 +191,6 @@ proof fn runs_add_up<K: Key + Copy + Owned>(
       least * fewest_nodes(body, weights) <= nodes_in(rest, weights)
     }
   } by {
-    prove identical(rest[..cut], kinds[from..from + cut])
-      and identical(rest[cut..], kinds[from + cut..])
-    prove nodes_in(rest, weights) == nodes_in(rest[..cut], weights) + nodes_in(rest[cut..], weights)
     runs_add_up(body, max(least - 1, 0), is_limited, lower, kinds, from + cut, weights)
   }
 }
@@ -210,8 +205,6 @@ proof fn Schema.weight_is_least<K: Key + Copy + Owned, C: Owned>(self, node: Nod
       @weight_is_least(child)
     }
 
-    prove nodes_in(kinds_of(node.children), @filler_weights)
-      == node.children.sum(child => nodes_of(child.kind, @filler_weights))
     none_is_lighter(@definitions[node.kind].children, kinds_of(node.children), @filler_weights)
   }
 }

@@ -110,8 +110,6 @@ fn lightest_option<K: Key + Copy + Owned>(options: [Rule<K>], weights: Map<K, We
 
   var best: Choice? = none
   for index, option in options {
-    invariant is_lightest_of(best, options, index, weights)
-
     weight = lightest(option, weights) else continue
     if best is some(known) and known.weight <= weight { continue }
     best = Choice { index, weight }
@@ -132,7 +130,6 @@ pub fn Schema.filler<K: Key + Copy + Owned, C: Owned>(self, kind: K) -> Node<K, 
   if not @filler_weights.has(kind) { return none }
   var children = List<Node<K, C>>()
   @add_fillers(edit children, @definitions[kind].children)
-  prove identical(kinds_of(children)[0..], kinds_of(children))
   Node { kind, children }
 }
 
@@ -167,11 +164,7 @@ fn Schema.add_fillers<K: Key + Copy + Owned, C: Owned>(
     :child(kind) => children.push(@filler<C>(kind) else unreachable())
     :pair(first, second) => {
       @add_fillers(edit children, first.value)
-      spec middle = children
       @add_fillers(edit children, second.value)
-      spec added = kinds_of(children)[start..]
-      prove identical(added[..middle.size - start], kinds_of(middle)[start..])
-      prove identical(added[middle.size - start..], kinds_of(children)[middle.size..])
     }
     :alternatives(options) => {
       best = lightest_option(options.value, @filler_weights) else unreachable()
@@ -179,10 +172,8 @@ fn Schema.add_fillers<K: Key + Copy + Owned, C: Owned>(
     }
     :counted(body, least, most) => {
       for count in 0..least {
-        invariant @adds_fillers(old children, children)
         invariant total_nodes(children)
           <= total_nodes(old children) + count * fewest_nodes(body.value, @filler_weights)
-        invariant rules.is_runs(body.value, count, kinds_of(children)[start..])
 
         spec earlier = children
         @add_fillers(edit children, body.value)

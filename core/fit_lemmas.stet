@@ -87,28 +87,11 @@ proof fn Schema.legal_is_allowed(
   claim request.allows(self, part, in_parent)
 
   if part.origin is :wrapper {
-    prove every inner in part.inside { inner.from <= inner.to }
     prove every at, inner in part.inside { request.allows(self, inner, false) } by {
       stays_within(part.inside, part.from, part.to, at)
       @legal_is_allowed(request, paste, inner, false)
     }
-
-    prove part.inside.size > 0 and kinds_in(part.inside).size > 0
   }
-}
-
-proof fn Gap.has_paste<K: Key + Copy + Owned, C: Owned>(
-  self,
-  tree: Node<K, C>,
-  position: [Int],
-  start: [K],
-) {
-  require @is_at(tree, position)
-  claim identical(paste_at(tree, position, start), @with_paste(start))
-}
-
-proof fn Schema.wrappers_only_help(self, paste: Paste<K>) {
-  claim if @may_start(paste, false) { @may_start(paste, true) }
 }
 
 // A valid parent's children fit as they are.
@@ -126,11 +109,6 @@ proof fn Schema.valid_tree_can_start<K: Key + Copy + Owned, C: Owned>(
     as_given = given_parts(parent.children, parent.children.size)
     prove identical(paste.given, kinds_of(parent.children))
       and identical(kinds_in(as_given), paste.given)
-    prove every at, part in as_given {
-      @is_valid(parent.children[at]) and @definitions.has(part.kind)
-    }
-
-    prove @fits(Paste { ..paste, is_unfinished: true }, as_given) and has_no_wrapper(as_given)
   }
 }
 
@@ -267,12 +245,10 @@ proof fn next_step<K: Key + Copy + Owned>(trail: [Cursor<K>], cursor: Cursor<K>)
 
   if cursor.done < cursor.parts.size {
     part = cursor.parts[cursor.done]
-    prove identical(cursor.parts[cursor.done..], [part] + cursor.parts[cursor.done + 1..])
     prove identical(
       steps_for(cursor.parts[cursor.done..]),
       steps_of(part) + steps_for(cursor.parts[cursor.done + 1..]),
     )
-    prove identical((trail + [cursor])[..trail.size], trail)
   }
 }
 
@@ -304,8 +280,6 @@ proof fn Schema.made_is_valid<K: Key + Copy + Owned, C: Owned>(
     } by {
       @made_is_valid(node.children[at], inner, paste, given)
     }
-
-    prove identical(kinds_of(node.children), kinds_in(part.inside))
   }
 }
 
@@ -328,7 +302,6 @@ proof fn Schema.made_keeps_order<K: Key + Copy + Owned, C: Owned>(
     }
 
     @runs_join(node.children, part.inside, part.inside.size, part.from, part.to, given)
-    prove identical(node.children[..part.inside.size], node.children)
   }
 }
 
@@ -365,13 +338,7 @@ proof fn Schema.runs_join<K: Key + Copy + Owned, C: Owned>(
 
   decreases count
 
-  if count > 0 {
-    @runs_join(nodes, parts, count - 1, from, to, given)
-    last = parts[count - 1]
-    prove last.from == reach(parts, count - 1, from) and @holds(nodes[count - 1], last, given)
-    prove identical(nodes[..count], nodes[..count - 1] + [nodes[count - 1]])
-    prove identical(given[from..end], given[from..last.from] + given[last.from..last.to])
-  }
+  if count > 0 { @runs_join(nodes, parts, count - 1, from, to, given) }
 }
 
 proof fn Schema.rebuilt_is_right<K: Key + Copy + Owned, C: Owned>(
@@ -443,6 +410,4 @@ proof fn paste_below<K: Key + Copy + Owned, C: Owned>(
       paste_at(tree.children[position[0]], position[1..], pasted),
       paste_at(tree, position, pasted),
     )
-
-  prove identical(position[..position.size - 1][1..], position[1..][..position.size - 2])
 }

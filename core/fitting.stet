@@ -37,8 +37,13 @@ pub spec fn Schema.can_fit<K: Key + Copy + Owned, C: Owned>(
   position: [Int],
   pasted: [K],
 ) -> Bool {
-  paste_at(tree, position, pasted) is some(paste)
-    and any parts: List<Part<K>> { @fits(paste, parts) }
+  paste_at(tree, position, pasted) is some(paste) and @may_fit(paste)
+}
+
+pub spec fn Schema.may_fit(self, paste: Paste<K>) -> Bool {
+  opaque
+
+  any parts: List<Part<K>> { @fits(paste, parts) }
 }
 
 // Whether a paste that fits could start with these kinds.

@@ -79,18 +79,13 @@ pub fn Schema.insert<K: Key + Copy + Owned, C: Copy + Owned>(
 
   kinds = pasted.map(node => node.kind)
   spec asked = gap.with_paste(kinds)
-  prove identical(paste, asked)
   plan = @plan(gap, kinds) else fail @refusal(tree, position, gap, kinds)
 
   var adjusted = take tree
   @splice(edit adjusted, position, pasted, plan, proof_only(asked))
   proof @rebuilt_is_right(adjusted, old tree, position, pasted, asked, plan.parts)
   proof plans.each_wrapper_opens(plan.parts)
-  insertion = describe(adjusted, parent_path, plan.steps, gap.before.size, pasted.size)
-  prove @fits(asked, plan.parts)
-    and @is_rebuilt(insertion.tree, old tree, position, pasted, plan.parts)
-    and wrapper_count(plan.parts) == insertion.wrappers.size
-  insertion
+  describe(adjusted, parent_path, plan.steps, gap.before.size, pasted.size)
 }
 
 // Returns the cheapest way to fit these kinds into a gap, if there is one.
@@ -108,7 +103,6 @@ fn Schema.plan(self, gap: Gap<K>, pasted: [K]) -> Plan<K>? {
   var request = try @request(gap, pasted)
   if search.find_plan(self, request) is some(plan) {
     proof @allowed_fits(request, paste, plan.parts)
-    prove every part in plan.parts { wrappers_in(part) == 0 }
     return plan
   }
 
@@ -120,6 +114,8 @@ fn Schema.plan(self, gap: Gap<K>, pasted: [K]) -> Plan<K>? {
   }
 
   plan = try search.find_plan(self, request)
+
+  // What the request allows is what the claims call a fit.
   proof @allowed_fits(request, paste, plan.parts)
   plan
 }
@@ -155,7 +151,6 @@ fn Schema.splice<K: Key + Copy + Owned, C: Copy + Owned>(
 
   index = position[0]
   if position.size > 1 {
-    proof paste_below(node, position, kinds_of(pasted))
     return @splice(edit node.children[index], position[1..], pasted, plan, paste)
   }
 
@@ -163,7 +158,6 @@ fn Schema.splice<K: Key + Copy + Owned, C: Copy + Owned>(
   after = given.split_off(index)
   given.extend(pasted)
   given.append(after)
-  prove identical(given, (old node).children[..index] + pasted + (old node).children[index..])
   node.children = @follow(plan, given, paste)
 }
 

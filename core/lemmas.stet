@@ -171,7 +171,6 @@ proof fn runs_of_repeats<K: Key + Copy + Owned>(
 
   if kinds.size == 0 {
     if body.matches(kinds) { empty_runs(body, least, kinds) }
-    prove if repeats(body, least, is_limited, most, kinds) { is_runs(body, least, kinds) }
   } else if not is_limited or most > 0 {
     fewer = max(least - 1, 0)
     lower = if is_limited { most - 1 } else { 0 }
@@ -195,10 +194,7 @@ proof fn empty_runs<K: Key + Copy + Owned>(body: Rule<K>, count: Int, kinds: [K]
   claim is_runs(body, count, kinds)
   decreases max(count, 0)
 
-  if count > 0 {
-    empty_runs(body, count - 1, kinds)
-    prove body.matches(kinds[..0]) and is_runs(body, count - 1, kinds[0..])
-  }
+  if count > 0 { empty_runs(body, count - 1, kinds) }
 }
 
 // If the body may be empty, the least count makes no difference.
@@ -233,16 +229,13 @@ internal proof fn one_more_run<K: Key + Copy + Owned>(
   decreases count
 
   whole = kinds + run
-  if count == 0 {
-    prove identical(whole[..run.size], run) and is_runs(body, 0, whole[run.size..])
-  } else {
+  if count > 0 {
     prove every cut in 0..kinds.size + 1 {
       if body.matches(kinds[..cut]) and is_runs(body, count - 1, kinds[cut..]) {
         is_runs(body, count + 1, whole)
       }
     } by {
       one_more_run(body, count - 1, kinds[cut..], run)
-      prove identical(whole[..cut], kinds[..cut]) and identical(whole[cut..], kinds[cut..] + run)
     }
   }
 }
@@ -267,6 +260,5 @@ proof fn wider_body<K: Key + Copy + Owned>(
     }
   } by {
     wider_body(body, wider, max(least - 1, 0), is_limited, lower, kinds[cut..])
-    prove wider.matches(kinds[..cut])
   }
 }

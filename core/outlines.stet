@@ -38,12 +38,6 @@ fn filler_moves<K: Key + Copy + Owned>(states: Map<Rule<K>, List<Move>>) -> List
 
   var needed = List<List<Move>>()
   for state in 0..states.size {
-    invariant needed.size == state and every done in 0..state {
-      every move in states.value_at(done) {
-        needed[done].has(move) or rule_of(states, done).includes(rule_of(states, move.target))
-      }
-    }
-
     rule = states.key_at(state)
     needed.push(states.value_at(state).filter(move => not rule.covers(states.key_at(move.target))))
   }
@@ -66,7 +60,6 @@ fn explore<K: Key + Copy + Owned>(
   var states = Map<Rule<K>, List<Move>>(), state = 0
   states[rule] = []
   while state < states.size {
-    invariant 0 <= state <= states.size and states.size > 0 and identical(states.key_at(0), rule)
     invariant every done in 0..state { has_moves(states, done, kinds) }
 
     spec earlier = states
@@ -174,6 +167,4 @@ pub proof fn Outline.has_move_for(self, kinds: [K], state: Size, rank: Size, res
       and @rule(move.target).matches(rest)
       and (@filler_moves(state).has(move) or @rule(state).matches(rest))
   }
-
-  prove has_moves(@states, state, kinds)
 }

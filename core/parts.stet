@@ -46,23 +46,4 @@ pub proof fn stays_within<K: Key + Copy + Owned>(parts: [Part<K>], from: Int, to
     and 0 <= at < parts.size
     and every part in parts { part.from <= part.to }
   claim from <= parts[at].from and parts[at].to <= to
-
-  reaches_onward(parts, from, to, 0, at)
-  reaches_onward(parts, from, to, at + 1, parts.size)
-}
-
-proof fn reaches_onward<K: Key + Copy + Owned>(
-  parts: [Part<K>],
-  from: Int,
-  to: Int,
-  fewer: Int,
-  more: Int,
-) {
-  require spans(parts, from, to)
-    and 0 <= fewer <= more <= parts.size
-    and every part in parts { part.from <= part.to }
-  claim reach(parts, fewer, from) <= reach(parts, more, from)
-  decreases more
-
-  if fewer < more { reaches_onward(parts, from, to, fewer, more - 1) }
 }

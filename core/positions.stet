@@ -70,7 +70,7 @@ pub fn Schema.insertable_at<K: Key + Copy + Owned, C: Owned>(
 }
 
 fn Schema.can_take(self, gap: Gap<K>, kind: K) -> Bool {
-  claim result == any parts: List<Part<K>> { @fits(gap.with_paste([kind]), parts) }
+  claim result == @may_fit(gap.with_paste([kind]))
 
   plan = @plan(gap, [kind]) else return false
   prove @fits(gap.with_paste([kind]), plan.parts)

@@ -58,18 +58,13 @@ fn Schema.refusal<K: Key + Copy + Owned, C: Owned>(
     unreachable()
   }
 
-  proof @wrappers_only_help(gap.with_paste([]))
   index = @longest_start(gap, pasted)
   spec start = pasted[..index]
-  proof gap.has_paste(tree, position, start)
-  proof gap.has_paste(tree, position, pasted[..min(index + 1, pasted.size)])
   prove every kind: K {
     @can_start(tree, position, start + [kind], false)
         == @may_start(gap.with_paste(start + [kind]), false)
       and @can_start(tree, position, start + [kind], true)
         == @may_start(gap.with_paste(start + [kind]), true)
-  } by {
-    gap.has_paste(tree, position, start + [kind])
   }
 
   var expected = @kinds_after(gap, pasted[..index], may_wrap: false)
@@ -92,11 +87,11 @@ fn Schema.longest_start(self, gap: Gap<K>, pasted: [K]) -> Size {
   claim result == pasted.size or not @may_start(gap.with_paste(pasted[..result + 1]), true)
 
   var enough = 0, too_many = pasted.size + 1
-  prove identical(pasted[..0], [])
   while too_many - enough > 1 {
+    // The first `enough` nodes could start a paste, and the first `too_many` couldn't.
     invariant 0 <= enough < too_many <= pasted.size + 1
-    invariant @may_start(gap.with_paste(pasted[..enough]), true)
-    invariant too_many > pasted.size or not @may_start(gap.with_paste(pasted[..too_many]), true)
+      and @may_start(gap.with_paste(pasted[..enough]), true)
+      and (too_many > pasted.size or not @may_start(gap.with_paste(pasted[..too_many]), true))
 
     size = (enough + too_many) / 2
     if @could_start(gap, pasted[..size], may_wrap: true) { enough = size } else { too_many = size }

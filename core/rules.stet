@@ -51,11 +51,7 @@ pub fn Rule.sequence(parts: [Rule<K>]) -> Rule<K> {
   claim every kinds: List<K> { result.matches(kinds) == all_in_turn(parts, kinds) }
 
   var whole = Rule<K>.empty()
-  for at, part in reverse parts {
-    invariant every kinds: List<K> { whole.matches(kinds) == all_in_turn(parts[at..], kinds) }
-
-    whole = part.then(whole)
-  }
+  for part in reverse parts { whole = part.then(whole) }
 
   whole
 }

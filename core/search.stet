@@ -169,7 +169,6 @@ fn Search.next_task(edit self) -> Queued? {
   }
 
   proof @some_task_is_promising()
-  proof is_an_order(@queue.items())
   next = @queue.pop(comes_first)
   proof @stays_sound(old self)
   next
@@ -192,10 +191,7 @@ fn Search.enqueue(edit self, bound: Cost, column: Size, task: Task) {
   priority = if @request.is_probe { Cost {} } else { bound }
   @serial += 1
   queued = Queued { priority, column, serial: @serial, task }
-  proof is_an_order(@queue.items() + [queued])
   @queue.push(queued, comes_first)
-  prove @queue.items().has(queued)
-    and every earlier in old @queue.items() { @queue.items().has(earlier) }
   proof @stays_sound(old self)
   proof @keeps_answers(old self)
 }
@@ -233,12 +229,10 @@ fn Search.keep(edit self, item: Item) -> ItemId? {
   Place { column, frame, state } = item.place
   key = (column, frame, @automaton.family(state))
   at = @rivals.position_or_insert(key, [])
-  proof @stays_sound(old self)
   if @rivals.value_at(at).any(rival => @beats(@kept[rival], item)) { return none }
   @rivals.value_at(at).push(@kept.size)
   @kept.push(item)
   proof @stays_sound(old self)
-  prove @stands_in(@kept[@kept.size - 1], column, frame, state, item.cost.wrappers)
   @kept.size - 1
 }
 
@@ -271,7 +265,6 @@ fn Search.try_move(edit self, id: ItemId, move: Move) {
 
   Item { place: Place { column, frame, .. }, cost, .. } = @kept[id]
   Move { kind, target } = move
-  proof @automaton.move_is_right(@kept[id].place.state, kind, target)
   if @request.next_kind(column, frame == parent_frame) == kind {
     place = Place { column: column + 1, frame, state: target }
     @offer(Item { place, cost, link: :given(id, kind) })
@@ -307,9 +300,6 @@ fn Search.enter(edit self, frame: FrameId, exit: Exit) {
 
   @start_frame(frame)
   for index in 0..@frames[frame].closings.size {
-    invariant @is_ready() and @only_queues(old self) and @has_started(frame)
-    invariant every done in 0..index { @has_left(frame, @frames[frame].closings[done], exit) }
-
     @leave(frame, @frames[frame].closings[index], exit)
   }
 }
