@@ -91,7 +91,7 @@ fn Automaton.state_of(edit self, owner: Rank, rule: Rule<K>) -> StateId {
 }
 
 // Returns the state before the first child of a node of this kind.
-pub fn Automaton.start_of(edit self, kind: Rank) -> StateId {
+internal fn Automaton.start_of(edit self, kind: Rank) -> StateId {
   proved require @is_right() and kind < @schema.kind_count()
   claim @is_right() and @extends(old self)
   claim @has_state(result, kind) and identical(@rule(result), @schema.rule_at(kind))
@@ -114,7 +114,7 @@ pub fn Automaton.covers(self, loose: StateId, tight: StateId) -> Bool {
   loose == tight or @states.key_at(loose).1.covers(@states.key_at(tight).1)
 }
 
-pub fn Automaton.moves(edit self, state: StateId) -> Frozen<List<Move>> {
+internal fn Automaton.moves(edit self, state: StateId) -> Frozen<List<Move>> {
   proved require @is_right()
   claim @is_right() and @extends(old self)
   claim @is_explored(state) and identical(@known_moves(state), result.value)

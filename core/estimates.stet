@@ -247,7 +247,7 @@ fn lower(edit best: Cost?, cost: Cost) -> Bool {
 
 pub type Estimates { layout: Layout, rows: List<List<Cost?>> }
 
-pub fn Estimates.of<K: Key + Copy + Owned>(schema: Schema<K>, request: Request) -> Estimates {
+internal fn Estimates.of<K: Key + Copy + Owned>(schema: Schema<K>, request: Request) -> Estimates {
   proved require request.suits(schema)
   claim result.are_for(schema, request)
 

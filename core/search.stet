@@ -80,7 +80,7 @@ type Search<K: Key + Copy + Owned> {
 }
 
 // Returns a plan, if there is one. It's the cheapest, unless the request is a probe.
-pub fn find_plan<K: Key + Copy + Owned>(schema: Schema<K>, request: Request) -> Plan<K>? {
+internal fn find_plan<K: Key + Copy + Owned>(schema: Schema<K>, request: Request) -> Plan<K>? {
   proved require request.suits(schema)
   claim if result is some(plan) {
     plan.is_spelled_out() and request.is_met_by(schema, plan.parts)
