@@ -67,8 +67,8 @@ then the fewest filler nodes. Invented nodes have no content. Wrappers only go a
 fillers, and nothing that's already in the tree is split or moved to another parent.
 
 ## Speed
-`insert` checks the whole tree, which takes about 0.3 s for a million nodes. A paste of 10,000 mixed
-blocks, list items and texts fits in under 0.1 s, and explaining why one doesn't takes about 2 s.
+`insert` checks the whole tree, which takes about 0.2 s for a million nodes. A paste of 10,000 mixed
+blocks, list items and texts fits in under 0.1 s, and explaining why one doesn't takes about 3 s.
 
 Finding the fewest wrappers is cubic at worst. That shows when a paste interleaves loose parts of
 containers that can hold each other, such as list items, cells and rows, or overflows a wrapper's limit
@@ -76,27 +76,54 @@ of more than about 250. 150 tangled nodes take about a second, and 300 take seve
 what's pasted, limit its size or run the call in `tasks.isolated`. A high upper count costs nothing,
 but the work does grow with a required count.
 
-It also grows with the length of a sequence whose parts are optional. With 200 such parts and 100
-children, `check` takes under 0.05 s if the parts were given to `sequence`, and `insertable_at` or a
-refusal 0.3 s. The slowest case is a long sequence that can share out the same children in many ways:
-checking 300 children against 200 parts that each take one or two of them takes a second. Say that
-with one `repeat` instead.
+It also grows steeply with the length of a sequence whose parts are optional or counted:
+
+| A sequence of | Call | 200 parts | 400 parts |
+|-|-|-|-|
+| Optional parts of one kind, with half as many children | `check` | 0.03 s | 0.2 s |
+| The same, joined one at a time by `then` | `check` | 0.2 s | 3 s |
+| Optional parts of different kinds, with half as many children | `insertable_at` | 0.3 s | 7 s |
+| Parts that each take one or two of a kind, half of them taking two | `check` | 1 s | 16 s |
+
+So give a long list of parts to `sequence`, and say a run of equal parts with one `repeat`.
 
 ## What's proved
+**Rules and schemas**
+- Each function that builds a rule allows exactly the children that it says, if its counts are in range.
+- `Schema.new` keeps the definitions that it was given, in order. It refuses a kind that's undefined or
+  defined twice, a bad count and an empty choice, and otherwise only fails with `impossible`.
 - `check` passes a tree exactly when every node's kind is defined and its children follow its rule.
 - `allowed_at` lists exactly the kinds that would leave the parent's children following its rule.
-- An insertion keeps every node that has or needs content, from the tree and from the paste, in
-  document order with the paste at its position, and adds no such node. This relies on two of the
-  checks below.
 
-The proofs are for calls that return, and for kinds of the types that this project uses, such as Int.
-[core/meaning.stet](core/meaning.stet) and [core/validity.stet](core/validity.stet) define their terms.
+**Insertions**
+- The new tree is valid.
+- Only the parent's children change. Those that it had and those that were pasted are all kept, whole
+  and in order, whether or not they have content. Only pasted ones are put inside wrappers.
+- All that's added is wrappers and fillers, which have no content and are never of a kind that needs it.
+- No other way to fit the paste has fewer wrappers.
+- A paste is accepted exactly when the position exists, the pasted nodes are valid, the tree is valid
+  apart from the parent's own list of children, and some wrappers and fillers would make it fit.
+- A `no_fit` refusal has the position, and the point at which the paste goes wrong: the nodes before
+  it could start a paste that fits, and the next one, if there is one, can't follow them. It expects
+  exactly the kinds that could, leaving out those that take a wrapper if some don't. The other refusals
+  only blame a position, a tree or a paste that really is wrong.
+- `insertable_at` lists exactly the kinds that some wrappers and fillers would make fit, in the same
+  sense as for `insert`.
+- `filler` makes a valid node that needs nothing from the user, with as few nodes as possible. It finds
+  one whenever there's one of at most 2^32 nodes.
 
-**Checked on every insertion,** with a panic if the search ever got one wrong: the new tree is valid,
-every given node was placed, and no invented node is of a kind that needs content.
+[core/meaning.stet](core/meaning.stet), [core/validity.stet](core/validity.stet),
+[core/parts.stet](core/parts.stet) and [core/fitting.stet](core/fitting.stet) define the terms.
+
+**Where the proofs stop.** They're for calls that return or fail, and for kinds of the types that this
+project uses, such as Int. It's proved that a plan or a filler never turns out to be impossible to
+build, so `insert` doesn't check its own result. But it isn't proved that every call ends, or that
+none panics. These are checked as it runs: indexes, overflow, and that the search's look-ahead knows
+each state of a rule.
 
 **Only tested,** mostly against a slow model on thousands of random schemas:
-- The wrappers and then the fillers are the fewest, and a paste is only refused if nothing would work.
-- `insertable_at`, `filler`, and the paths and kinds in an insertion, a mismatch or a refusal.
-- Nodes that neither have nor need content are kept too, and given nodes keep their children.
-- The functions that build rules and schemas build what they say.
+- Among the ways with the fewest wrappers, `insert` adds the fewest filler nodes. It and `filler`
+  break ties as [NOTES.md](NOTES.md) says.
+- The paths in an insertion, the path and kinds in a mismatch, and the order of a list of kinds.
+- When a schema is `impossible`, and which error and kind are reported for a bad one.
+- That large inputs finish. [test/large.stet](test/large.stet) prints their times.
