@@ -249,14 +249,18 @@ proof fn wider_body<K: Key + Copy + Owned>(
   kinds: [K],
 ) {
   require wider.includes(body) and kinds.size <= 1 << 48
-  claim if repeats(body, least, is_limited, most, kinds) { repeats(wider, 0, false, 0, kinds) }
+  claim if repeats(body, least, is_limited, most, kinds) {
+    repeats(wider, least, is_limited, most, kinds)
+  }
+
   decreases kinds.size
 
   lower = if is_limited { most - 1 } else { 0 }
   prove every cut in 1..kinds.size + 1 {
     if body.matches(kinds[..cut])
         and repeats(body, max(least - 1, 0), is_limited, lower, kinds[cut..]) {
-      repeats(wider, 0, false, 0, kinds)
+      wider.matches(kinds[..cut])
+        and repeats(wider, max(least - 1, 0), is_limited, lower, kinds[cut..])
     }
   } by {
     wider_body(body, wider, max(least - 1, 0), is_limited, lower, kinds[cut..])

@@ -3,9 +3,11 @@
 import ./automata { Move }
 import ./rules { Rule }
 
-// A rule with more states than this is outlined with its counts ignored. That only makes the
-// search's estimates rougher, and never changes what a plan costs.
-const max_exact_states = 256
+// A rule with more states than this is outlined without its highest counts. That only makes the
+// search's estimates rougher, and never changes what a plan costs. But a search can take cubic time
+// where a count that was dropped matters, so an outline keeps all those that it has room for.
+const max_states = 256
+const count_bounds: List<Size> = [max_states, 64, 16, 4, 2]
 
 // State 0 is the start.
 pub type Outline<K: Key + Copy + Owned> {
@@ -13,19 +15,24 @@ pub type Outline<K: Key + Copy + Owned> {
   states: Map<Rule<K>, List<Move>>,
   // For each state, the moves that a filler could be needed for.
   filler_moves: List<List<Move>>,
-  is_exact: Bool,
+  // Only the counts below this were kept.
+  count_bound: Size,
 } where filler_moves.size == states.size
 
 // `kinds` is every kind, in order of rank.
 pub fn Outline.of(rule: Rule<K>, kinds: [K]) -> Outline<K> {
   claim result.is_complete(kinds) and result.stands_for(0, rule)
 
-  if explore(rule, kinds, max_exact_states) is some(states) {
-    return Outline { filler_moves: filler_moves(states), states, is_exact: true }
+  var tried = Set<Rule<K>>()
+  for count_bound in count_bounds {
+    rough = rule.with_counts_below(count_bound)
+    if not tried.add(rough) { continue }
+    states = explore(rough, kinds, max_states) else continue
+    return Outline { filler_moves: filler_moves(states), states, count_bound }
   }
 
-  states = explore(rule.without_counts(), kinds, none) else panic("there was no limit to pass")
-  Outline { filler_moves: filler_moves(states), states, is_exact: false }
+  states = explore(rule.with_counts_below(0), kinds, none) else panic("there was no limit to pass")
+  Outline { filler_moves: filler_moves(states), states, count_bound: 0 }
 }
 
 // A filler is no help if it leads to a state that allows nothing new, as an optional part does.
@@ -104,13 +111,20 @@ pub fn Outline.may_end(self, state: Size) -> Bool { @states.key_at(state).may_en
 pub fn Outline.state_for(self, remainder: Rule<K>) -> Size {
   claim @stands_for(result, remainder)
 
-  found = if @is_exact {
-    @states.position(remainder)
-  } else {
-    @states.position(remainder.without_counts())
+  wanted = remainder.with_counts_below(@count_bound)
+  if @states.position(wanted) is some(state) { return state }
+
+  // A count that was dropped has since run down below the bound. The tightest state that covers
+  // what's left of it gives the best estimates.
+  var tightest: Size? = none
+  for state in 0..@states.size {
+    rule = @states.key_at(state)
+    if not rule.covers(wanted) { continue }
+    if tightest is some(known) and not @states.key_at(known).covers(rule) { continue }
+    tightest = state
   }
 
-  found else panic("an outline has a state for every remainder")
+  tightest else panic("an outline has a state for every remainder")
 }
 
 // The claims use these.

@@ -1,4 +1,4 @@
-import random
+import random { Rng }
 import /tests/model { Shape }
 
 test "only a required part gives an estimate a filler to try" {
@@ -49,4 +49,43 @@ test "a huge count of one kind hides nothing that a rule says about the others" 
   huge = Rule.one(2).exactly(1_000_000).optional()
   outline = Outline<Int>.of(huge.then(model.to_rule(shape)), [0, 1, 2])
   for kinds in model.all_lists(2, 4) { expect outline.allows(kinds) == model.follows(shape, kinds) }
+}
+
+// Raises some of the counts, to either side of the bounds at which an outline drops them.
+fn with_raised_counts(edit rng: Rng, shape: Shape) -> Shape {
+  match shape {
+    :one(_) => shape
+    :sequence(parts) => :sequence(parts.map(part => with_raised_counts(edit rng, part)))
+    :choice(options) => :choice(options.map(option => with_raised_counts(edit rng, option)))
+    :repeat(body, least, most) => {
+      rise = count_bounds[rng.below(count_bounds.size)] - 2
+      :repeat(
+        with_raised_counts(edit rng, body),
+        if rng.chance(0.3) { least + rise } else { least },
+        most.map(limit => limit + rise),
+      )
+    }
+  }
+}
+
+test "an outline has a state for each remainder, as its counts run down" {
+  var rng = random.new(1), bounds = Set<Size>()
+  kinds = [0, 1, 2]
+  for _ in 0..500 {
+    parts =
+      List.filled_by(1 + rng.below(1 << rng.below(9)), _ => model.random_shape(edit rng, kinds, 3))
+    rule = model.to_rule(with_raised_counts(edit rng, :sequence(parts)))
+    outline = Outline<Int>.of(rule, kinds)
+    bounds.add(outline.count_bound)
+    var remainder = rule
+    for _ in 0..300 {
+      nexts = automata.successors(remainder, kinds)
+      state = outline.state_for(remainder)
+      expect nexts.all(next => outline.moves(state).any(move => move.kind == next.kind))
+      expect outline.may_end(state) or not remainder.may_end()
+      remainder = (rng.choice(nexts) else break).rest
+    }
+  }
+
+  expect bounds.keys().sorted().reversed() == count_bounds + [0]
 }

@@ -249,26 +249,36 @@ internal fn Rule.without_upper_limits(self) -> Rule<K> {
   }
 }
 
-// Returns a rule that allows at least as much, in which anything that's counted may come any number
-// of times.
-internal fn Rule.without_counts(self) -> Rule<K> {
+// Returns a rule that allows at least as much, which only keeps the counts that are below `bound`.
+internal fn Rule.with_counts_below(self, bound: Size) -> Rule<K> {
   claim result.includes(self)
 
   match self {
     :no_children | :child(_) => self
     :pair(first, second) =>
-      :pair(Frozen.of(first.without_counts()), Frozen.of(second.without_counts()))
-    :alternatives(options) => Rule.choice(options.map(option => option.without_counts()))
+      :pair(Frozen.of(first.with_counts_below(bound)), Frozen.of(second.with_counts_below(bound)))
+    :alternatives(options) => Rule.choice(options.map(option => option.with_counts_below(bound)))
     :counted(body, least, most) => {
-      wider = body.without_counts()
+      wider = body.with_counts_below(bound)
+      fewer = if least < bound { least } else { 0 }
+      more = if most is some(limit) and limit < bound { most } else { none }
       prove every kinds: List<K> {
-        if @matches(kinds) { is_repeat(wider, 0, none, kinds) }
+        if @matches(kinds) { repeats(wider, fewer, more is not none, more else 0, kinds) }
       } by {
         wider_body(body.value, wider, least, most is not none, most else 0, kinds)
-        counts_runs(wider, 0, none, kinds)
+        looser_counts(
+          wider,
+          fewer,
+          more is not none,
+          more else 0,
+          least,
+          most is not none,
+          most else 0,
+          kinds,
+        )
       }
 
-      wider.zero_or_more()
+      :counted(Frozen.of(wider), fewer, more)
     }
   }
 }
