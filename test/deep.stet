@@ -30,7 +30,37 @@ fn inserts_at_the_bottom(schema: Schema<Kind>) -> Bool {
   insertion.tree.at(bottom() + [0])?.content == 1
 }
 
+fn pastes_a_deep_node(schema: Schema<Kind>) -> Bool {
+  insertion = schema.insert(Tree { kind: :quote }, [0], [buried(:paragraph)])
+  insertion.tree.at([0] + bottom())?.kind == :paragraph
+}
+
+fn lists_kinds_at_the_bottom(schema: Schema<Kind>) -> Bool {
+  tree = buried(:paragraph)
+  schema.allowed_at(tree, bottom()) == [:quote, :paragraph]
+    and schema.insertable_at(tree, bottom()) == schema.kinds()
+}
+
+fn finds_a_mismatch_at_the_bottom(schema: Schema<Kind>) -> Bool {
+  schema.check(buried(:text)) catch mismatch { return mismatch.path == bottom() }
+  false
+}
+
+// The tree is used afterward, so `insert` is given a copy.
+fn refuses_at_the_bottom(schema: Schema<Kind>) -> Bool {
+  tree = buried(:paragraph)
+  _ = schema.insert(tree, bottom() + [0], [Tree { kind: :paragraph }]) catch refusal {
+    return refusal is :no_fit(_) and tree.at(bottom()) is not none
+  }
+
+  false
+}
+
 fn main() {
   schema = quoting()
+  if not pastes_a_deep_node(schema) { panic("a deep node wasn't pasted whole") }
+  if not lists_kinds_at_the_bottom(schema) { panic("the wrong kinds were listed at the bottom") }
+  if not finds_a_mismatch_at_the_bottom(schema) { panic("a mismatch at the bottom wasn't found") }
+  if not refuses_at_the_bottom(schema) { panic("a paste at the bottom wasn't refused") }
   if not inserts_at_the_bottom(schema) { panic("a paste didn't go in at the bottom") }
 }
