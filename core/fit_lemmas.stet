@@ -411,3 +411,20 @@ proof fn paste_below<K: Key + Copy + Owned, C: Owned>(
       paste_at(tree, position, pasted),
     )
 }
+
+// Each ancestor is an original node on the way to a position, less its child that's the next one.
+spec fn are_taken_apart<K: Key + Copy + Owned, C: Owned>(
+  ancestors: [Node<K, C>],
+  originals: [Node<K, C>],
+  position: [Int],
+) -> Bool {
+  ancestors.size < min(originals.size, position.size) and every depth, ancestor in ancestors {
+    original = originals[depth]
+    index = position[depth]
+    0 <= index < original.children.size
+      and identical(original.children[index], originals[depth + 1])
+      and ancestor.kind == original.kind
+      and identical(ancestor.content, original.content)
+      and identical(ancestor.children, original.children[..index] + original.children[index + 1..])
+  }
+}

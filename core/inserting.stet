@@ -81,8 +81,7 @@ pub fn Schema.insert<K: Key + Copy + Owned, C: Copy + Owned>(
   spec asked = gap.with_paste(kinds)
   plan = @plan(gap, kinds) else fail @refusal(tree, position, gap, kinds)
 
-  var adjusted = take tree
-  @splice(edit adjusted, position, pasted, plan, proof_only(asked))
+  adjusted = @splice(take tree, position, pasted, plan, proof_only(asked))
   proof @rebuilt_is_right(adjusted, old tree, position, pasted, asked, plan.parts)
   proof plans.each_wrapper_opens(plan.parts)
   describe(adjusted, parent_path, plan.steps, gap.before.size, pasted.size)
@@ -139,26 +138,48 @@ fn Schema.request(self, gap: Gap<K>, pasted: [K]) -> Request? {
 // Puts the pasted nodes at a position that exists, and rebuilds that parent's children by a plan.
 fn Schema.splice<K: Key + Copy + Owned, C: Copy + Owned>(
   self,
-  edit node: Node<K, C>,
+  take tree: Node<K, C>,
   position: [Int],
   pasted: [Node<K, C>],
   plan: Plan<K>,
   paste: ProofOnly<Paste<K>>,
-) {
-  proved require identical(paste_at(node, position, kinds_of(pasted)), paste)
+) -> Node<K, C> {
+  proved require identical(paste_at(tree, position, kinds_of(pasted)), paste)
   proved require plan.is_spelled_out() and @fits(paste, plan.parts) and not paste.is_unfinished
-  claim @is_rebuilt(node, old node, position, pasted, plan.parts)
+  claim @is_rebuilt(result, old tree, position, pasted, plan.parts)
 
-  index = position[0]
-  if position.size > 1 {
-    return @splice(edit node.children[index], position[1..], pasted, plan, paste)
+  // Each node on the way down is taken out of its parent, and put back on the way up. Recursion
+  // would overflow the stack in a very deep tree.
+  last = position.size - 1
+  var node = take tree, ancestors = List<Node<K, C>>()
+  spec var originals: [Node<K, C>] = [node]
+  for depth in 0..last {
+    invariant ancestors.size == depth and originals.size == depth + 1
+    invariant identical(originals[0], old tree) and identical(originals[depth], node)
+    invariant are_taken_apart(ancestors, originals, position)
+    invariant identical(paste_at(node, position[depth..], kinds_of(pasted)), paste)
+
+    proof paste_below(node, position[depth..], kinds_of(pasted))
+    child = node.children.remove(position[depth])
+    ancestors.push(replace(edit node, child))
+    spec originals = originals + [node]
   }
 
   var given = replace(edit node.children, [])
-  after = given.split_off(index)
+  after = given.split_off(position[last])
   given.extend(pasted)
   given.append(after)
   node.children = @follow(plan, given, paste)
+
+  for depth in reverse 0..last {
+    invariant ancestors.size == depth and are_taken_apart(ancestors, originals, position)
+    invariant @is_rebuilt(node, originals[depth], position[depth..], pasted, plan.parts)
+
+    child = replace(edit node, ancestors.pop() else unreachable())
+    node.children.insert(position[depth], child)
+  }
+
+  node
 }
 
 fn Schema.follow<K: Key + Copy + Owned, C: Owned>(
