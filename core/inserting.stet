@@ -51,6 +51,10 @@ pub fn Schema.insert<K: Key + Copy + Owned, C: Copy + Owned>(
   // A refusal blames the right thing.
   claim (fails :bad_position(_)) == not (old tree).has_position(position)
   claim if fails :invalid_tree(_) { not @is_valid(old tree) }
+  claim if fails :invalid_tree(_) and @is_valid_except(old tree, position[..position.size - 1]) {
+    every other: List<K> { not @can_fit(old tree, position, other) }
+  }
+
   claim if fails :invalid_paste(_) {
     any node in pasted { not @is_valid(node) }
   }
@@ -58,6 +62,13 @@ pub fn Schema.insert<K: Key + Copy + Owned, C: Copy + Owned>(
   claim if fails :no_fit(obstacle) {
     not @can_fit(old tree, position, kinds_of(pasted))
       and @explains(obstacle, old tree, position, kinds_of(pasted))
+  }
+
+  // Changing what comes after the node that's blamed would never help.
+  claim if fails :no_fit(obstacle) and obstacle.index < pasted.size {
+    every rest: List<K> {
+      not @can_fit(old tree, position, kinds_of(pasted)[..obstacle.index + 1] + rest)
+    }
   }
 
   // Nothing of the user's is lost, repeated, moved or made up.

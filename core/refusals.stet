@@ -52,13 +52,33 @@ fn Schema.refusal<K: Key + Copy + Owned, C: Owned>(
     else => false
   }
 
+  claim if result is :invalid_tree(_) {
+    every other: List<K> { not @can_fit(tree, position, other) }
+  }
+
+  claim if result is :no_fit(obstacle) and obstacle.index < pasted.size {
+    every rest: List<K> {
+      not @can_fit(tree, position, pasted[..obstacle.index + 1] + rest)
+    }
+  }
+
   if not @could_start(gap, [], may_wrap: false) {
+    prove every other: List<K> { not @may_fit(gap.with_paste(other)) } by {
+      @fit_has_start(gap, [], other)
+    }
+
     @check(tree) catch mismatch { return :invalid_tree(mismatch) }
     proof @valid_tree_can_start(tree, position)
     unreachable()
   }
 
   index = @longest_start(gap, pasted)
+  prove every rest: List<K> {
+    index == pasted.size or not @may_fit(gap.with_paste(pasted[..index + 1] + rest))
+  } by {
+    if index < pasted.size { @fit_has_start(gap, pasted[..index + 1], rest) }
+  }
+
   spec start = pasted[..index]
   prove every kind: K {
     @can_start(tree, position, start + [kind], false)

@@ -1,6 +1,15 @@
 // A schema gives each of the user's kinds a rule for its children.
 
-part checking, filler_lemmas, fillers, fit_lemmas, fitting, inserting, positions, refusals, validity
+part checking
+part filler_lemmas
+part fillers
+part fit_lemmas
+part fitting
+part inserting
+part positions
+part refusals
+part start_lemmas
+part validity
 
 import ./costs { Cost }
 import ./outlines { Outline }
