@@ -36,3 +36,12 @@ test "a huge count in a part that isn't used doesn't hold up a refusal" {
   schema = Schema<Text>.new([define("box", rule), define("a"), define("b")])
   expect editor.paste(schema, "box", [0], "b b") fails :no_fit(allowed.Obstacle { index: 1, .. })
 }
+
+test "a full parent refuses a long paste at once" {
+  full = Tree { kind: "quote", children: many(300, "paragraph") }
+  expect limited_to(300).insert(full, [1], many(1000, "paragraph")) fails :no_fit(allowed.Obstacle {
+    index: 0,
+    expected: [],
+    ..,
+  })
+}
