@@ -1,6 +1,7 @@
 // Rules with high counts, which the search's look-ahead is too small to keep track of.
 
-import allowed { Definition, Node, Rule, Schema }
+import allowed { Obstacle, Rule, Schema }
+import random
 import ./editor { Tree, define, one, tree }
 
 // A document whose containers all hold each other, with this limit on each list of children.
@@ -26,22 +27,40 @@ test "a limit that's never reached doesn't slow a paste" {
 
 test "nor does it slow a refusal" {
   pasted = many(1000, "paragraph") + many(2, "footer")
-  expect limited_to(1_000_000).insert(tree("doc(paragraph)"), [1], pasted) fails :no_fit(
-    allowed.Obstacle { index: 1001, .. }
-  )
+  expect limited_to(1_000_000).insert(tree("doc(paragraph)"), [1], pasted) fails :no_fit(Obstacle {
+    index: 1001,
+    ..,
+  })
 }
 
 test "a huge count in a part that isn't used doesn't hold up a refusal" {
   rule = one("a").exactly(Int.max_value()).optional().then(one("b").optional())
   schema = Schema<Text>.new([define("box", rule), define("a"), define("b")])
-  expect editor.paste(schema, "box", [0], "b b") fails :no_fit(allowed.Obstacle { index: 1, .. })
+  expect editor.paste(schema, "box", [0], "b b") fails :no_fit(Obstacle { index: 1, .. })
 }
 
 test "a full parent refuses a long paste at once" {
   full = Tree { kind: "quote", children: many(300, "paragraph") }
-  expect limited_to(300).insert(full, [1], many(1000, "paragraph")) fails :no_fit(allowed.Obstacle {
+  expect limited_to(300).insert(full, [1], many(1000, "paragraph")) fails :no_fit(Obstacle {
     index: 0,
     expected: [],
     ..,
   })
+}
+
+test "and does so whatever is pasted, and wherever" {
+  var rng = random.new(1)
+  schema = limited_to(300)
+  contents = editor.nodes("paragraph quote(paragraph) table(row(paragraph)) row(paragraph) header")
+  for parent in editor.nodes("doc(paragraph) quote(paragraph) table(row(paragraph))") {
+    full = Tree { kind: parent.kind, children: List.filled(300, parent.children[0]) }
+    for _ in 0..5 {
+      mix = List.filled_by(1 + rng.below(3), _ => contents[rng.below(contents.size)])
+      pasted = List.filled_by(1000, _ => mix[rng.below(mix.size)])
+      expect schema.insert(full, [rng.between(1, 299)], pasted) fails :no_fit(Obstacle {
+        index: 0,
+        ..,
+      })
+    }
+  }
 }
