@@ -116,6 +116,14 @@ fn Schema.plan(self, gap: Gap<K>, pasted: [K]) -> Plan<K>? {
     return plan
   }
 
+  // The estimates can't see that a parent has reached a high limit, and the search would try every
+  // way to wrap a long paste before it found that there's no room for any of it.
+  if pasted.size > 1 and not @could_start(gap, pasted[..1], may_wrap: true) {
+    proof @fit_has_start(gap, pasted[..1], pasted[1..])
+    prove not @may_fit(paste)
+    return none
+  }
+
   request.may_wrap = true
   prove every other: List<Part<K>> {
     if @fits(paste, other) { request.is_met_by(self, other) }

@@ -100,7 +100,8 @@ fn Schema.refusal<K: Key + Copy + Owned, C: Owned>(
 }
 
 // Returns how many of the pasted nodes could start a paste that fits. If some could then so could
-// fewer, so this is a binary search.
+// fewer, so this is a binary search. It tries one node first, since a parent that's full can be
+// slow to refuse more.
 fn Schema.longest_start(self, gap: Gap<K>, pasted: [K]) -> Size {
   proved require @may_start(gap.with_paste([]), true)
   claim result <= pasted.size and @may_start(gap.with_paste(pasted[..result]), true)
@@ -113,7 +114,7 @@ fn Schema.longest_start(self, gap: Gap<K>, pasted: [K]) -> Size {
       and @may_start(gap.with_paste(pasted[..enough]), true)
       and (too_many > pasted.size or not @may_start(gap.with_paste(pasted[..too_many]), true))
 
-    size = (enough + too_many) / 2
+    size = if enough == 0 { 1 } else { (enough + too_many) / 2 }
     if @could_start(gap, pasted[..size], may_wrap: true) { enough = size } else { too_many = size }
   }
 
