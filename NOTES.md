@@ -9,6 +9,9 @@
 - **May a kind that needs the user's content be invented as a container?** No. The spec only forbids it
   as filler, but a link with no address is as wrong around a node as it is beside one.
 - **Is a pasted node mended if its own children break the rules?** No, it's refused.
+- **What should a refusal expect once an earlier pasted node has needed a wrapper?** Every kind that
+  could come next, with wrappers or without, which can be most of the schema. The alternative is to
+  list only the kinds that could follow directly in the parent.
 
 ## Rules that must always hold
 1. A tree passes the check exactly when every node's children follow that node's rule.
@@ -32,7 +35,10 @@
 - The root may be of any defined kind. `check` doesn't look at content, so a node whose kind needs
   content passes without any.
 - `check` reports one mismatch, and looks at a node's children before anything inside them.
-- A refusal's expected kinds include those that would take a wrapper only if there are no others.
+- If some kinds could come next with no wrapper around them or any earlier pasted node, a refusal
+  expects only those.
+- A parent that no paste could mend is refused with its first mismatch, even if that's one that the
+  paste would have mended.
 - A schema is refused for a negative count, a least count above the most, a choice with no options,
   or a kind whose smallest valid node is endless or has over 2^32 nodes. A filler that large counts as
   impossible.

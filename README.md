@@ -104,9 +104,11 @@ So give a long list of parts to `sequence`, and say a run of equal parts with on
 - A paste is accepted exactly when the position exists, the pasted nodes are valid, the tree is valid
   apart from the parent's own list of children, and some wrappers and fillers would make it fit.
 - A `no_fit` refusal has the position, and the point at which the paste goes wrong: the nodes before
-  it could start a paste that fits, and the next one, if there is one, can't follow them. It expects
-  exactly the kinds that could, leaving out those that take a wrapper if some don't. The other refusals
-  only blame a position, a tree or a paste that really is wrong.
+  it would fit if nodes of any kinds could be added after them, and no paste fits that starts with
+  them and the next one, if there is one. It expects exactly the kinds that could come next in that
+  sense, or if some could with no wrapper around them or any earlier pasted node, just those.
+- The other refusals only blame a position, a tree or a paste that really is wrong. The parent's own
+  list of children is only blamed if no paste at that position would mend it.
 - `insertable_at` lists exactly the kinds that some wrappers and fillers would make fit, in the same
   sense as for `insert`.
 - `filler` makes a valid node that needs nothing from the user, with as few nodes as possible. It finds

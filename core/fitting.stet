@@ -70,7 +70,7 @@ pub spec fn has_no_wrapper<K: Key + Copy + Owned>(parts: [Part<K>]) -> Bool {
 }
 
 // The nodes before the obstacle could start a paste, and the one at it can't follow them. The kinds
-// that are expected are those that could, leaving out any that take a wrapper if some don't.
+// that are expected are those that could, or if some could with no wrapper at all, just those.
 pub spec fn Schema.explains<K: Key + Copy + Owned, C: Owned>(
   self,
   obstacle: Obstacle<K>,

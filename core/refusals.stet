@@ -20,8 +20,8 @@ pub data Obstacle<K: Key + Copy + Owned> {
   index: Size,
   // That node's kind, or none if the paste ends too soon.
   found: K?,
-  // The kinds that could come in its place. Those that would take a wrapper are only listed if
-  // there are no others.
+  // The kinds that could come in its place. If some could with no wrapper around them or any
+  // earlier pasted node, only those are listed.
   expected: List<K>,
 }
 

@@ -43,3 +43,26 @@ test "an invalid paste is reported as that" {
   expect refusal("doc(paragraph)", [1], "list")
     == "the paste isn't valid: at [0, 0], expected item but found nothing"
 }
+
+test "kinds that take a wrapper are expected too, once an earlier pasted node needs one" {
+  schema = Schema<Text>.new([
+    define("box", one("bag").zero_or_more()),
+    define("bag", one("a")),
+    define("a"),
+  ])
+
+  expect editor.paste(schema, "box", [0], "bag(a) box") fails :no_fit(Obstacle {
+    expected: ["bag"],
+    ..,
+  })
+
+  expect editor.paste(schema, "box", [0], "a box") fails :no_fit(Obstacle {
+    expected: ["bag", "a"],
+    ..,
+  })
+}
+
+test "an invalid parent is reported at its first mismatch, even if the paste would mend that one" {
+  expect refusal("section(paragraph quote(paragraph))", [0], "heading")
+    == "the tree isn't valid: at [0], expected heading but found paragraph"
+}
