@@ -12,6 +12,9 @@
 - **What should a refusal expect once an earlier pasted node has needed a wrapper?** Every kind that
   could come next, with wrappers or without, which can be most of the schema. The alternative is to
   list only the kinds that could follow directly in the parent.
+- **Should `insert` ever give up on a paste that's too costly to fit?** It never does, since the spec
+  asks for the fewest containers, so a few hundred nodes can take seconds and gigabytes (README.md has
+  a table). The alternative is a limit on the work, with a refusal of its own.
 
 ## Rules that must always hold
 1. A tree passes the check exactly when every node's children follow that node's rule.

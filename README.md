@@ -70,11 +70,21 @@ fillers, and nothing that's already in the tree is split or moved to another par
 `insert` checks the whole tree, which takes about 0.2 s for a million nodes. A paste of 10,000 mixed
 blocks, list items and texts fits in under 0.1 s, and explaining why one doesn't takes about 3 s.
 
-Finding the fewest wrappers is cubic at worst. That shows when a paste interleaves loose parts of
-containers that can hold each other, such as list items, cells and rows, or overflows a wrapper's limit
-of more than about 250. 150 tangled nodes take about a second, and 300 take seven. If strangers choose
-what's pasted, limit its size or run the call in `tasks.isolated`. A high upper count costs nothing,
-but the work does grow with a required count.
+Finding the fewest wrappers can take cubic time or worse, and gigabytes of memory. **If strangers
+choose what's pasted, limit its size or run the call in `tasks.isolated`, with limits on time and
+memory.** It's slow when a paste interleaves loose parts of containers that can hold each other, or
+when a count of more than about 250 decides how it fits. A high upper limit that's never reached
+costs little, unless the paste is tangled too. A parent that's already full refuses at once.
+
+| Paste | Time | Memory |
+|-|-|-|
+| 300 cells and paragraphs, alternating | 7 s | 0.3 GB |
+| 300 paragraphs and items, alternating, and then a cell | 0.4 s | 0.1 GB |
+| The same, with a limit of a million on every list of children | 21 s | 3 GB |
+| 50,000 items, where a list holds up to 250 | 0.6 s | 0.7 GB |
+| 1,000 items, where a list holds up to 300 | 8 s | 3.5 GB |
+| 400 items, into such a list that has 299 | 4 s | 2.3 GB |
+| One node too many, into a parent that takes exactly 3,000 | 11 s | 1.3 GB |
 
 It also grows steeply with the length of a sequence whose parts are optional or counted:
 
@@ -121,11 +131,13 @@ So give a long list of parts to `sequence`, and say a run of equal parts with on
 project uses, such as Int. It's proved that a plan or a filler never turns out to be impossible to
 build, so `insert` doesn't check its own result. But it isn't proved that every call ends, or that
 none panics. These are checked as it runs: indexes, overflow, and that the search's look-ahead knows
-each state of a rule.
+each state of a rule. A tree may be of any depth, but a rule's nesting and a filler's depth use the
+stack.
 
 **Only tested,** mostly against a slow model on thousands of random schemas:
 - Among the ways with the fewest wrappers, `insert` adds the fewest filler nodes. It and `filler`
   break ties as [NOTES.md](NOTES.md) says.
 - The paths in an insertion, the path and kinds in a mismatch, and the order of a list of kinds.
 - When a schema is `impossible`, and which error and kind are reported for a bad one.
-- That large inputs finish. [test/large.stet](test/large.stet) prints their times.
+- That large inputs finish. [test/large.stet](test/large.stet) prints their times, and
+  [test/deep.stet](test/deep.stet) runs each call on a tree that's a million levels deep.
