@@ -266,8 +266,6 @@ internal fn Estimates.of<K: Key + Copy + Owned>(schema: Schema<K>, request: Requ
   var rows = List<List<Cost?>>.filled(last + 1, [])
   rows[last] = layout.solve(request, last, [], endings)
   for column in reverse 0..last {
-    invariant rows.size == last + 1 and every spot in endings { is_within(rows[last], spot, 0) }
-
     // Each row that's done was solved from the one after it.
     invariant every done in column..last + 1 {
       layout.is_solved(request, done, rows[done], if done < last { rows[done + 1] } else { [] })

@@ -120,7 +120,6 @@ fn Schema.plan(self, gap: Gap<K>, pasted: [K]) -> Plan<K>? {
   // way to wrap a long paste before it found that there's no room for any of it.
   if pasted.size > 1 and not @could_start(gap, pasted[..1], may_wrap: true) {
     proof @fit_has_start(gap, pasted[..1], pasted[1..])
-    prove not @may_fit(paste)
     return none
   }
 
@@ -175,10 +174,11 @@ fn Schema.splice<K: Key + Copy + Owned, C: Copy + Owned>(
   for depth in 0..last {
     invariant ancestors.size == depth and originals.size == depth + 1
     invariant identical(originals[0], old tree) and identical(originals[depth], node)
-    invariant are_taken_apart(ancestors, originals, position)
     invariant identical(paste_at(node, position[depth..], kinds_of(pasted)), paste)
 
-    proof paste_below(node, position[depth..], kinds_of(pasted))
+    // Putting each child back would give the original tree.
+    invariant are_taken_apart(ancestors, originals, position)
+
     child = node.children.remove(position[depth])
     ancestors.push(replace(edit node, child))
     spec originals = originals + [node]

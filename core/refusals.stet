@@ -76,6 +76,7 @@ fn Schema.refusal<K: Key + Copy + Owned, C: Owned>(
   prove every rest: List<K> {
     index == pasted.size or not @may_fit(gap.with_paste(pasted[..index + 1] + rest))
   } by {
+    // A paste that fitted would have a start that did.
     if index < pasted.size { @fit_has_start(gap, pasted[..index + 1], rest) }
   }
 

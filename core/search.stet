@@ -248,9 +248,7 @@ fn Search.extend(edit self, id: ItemId) {
   moves = @automaton.moves(@kept[id].place.state)
   proof @stays_sound(old self)
   proof @keeps_answers(old self)
-  spec explored = self
   for at, move in moves.value {
-    invariant @is_ready() and @only_queues(explored)
     invariant every done in moves.value[..at] { @has_tried(id, done) }
 
     @try_move(id, move)

@@ -54,7 +54,6 @@ proof fn Schema.legal_without(self, start: Paste<K>, whole: Paste<K>, part: Part
   claim @is_legal(start, part_without(part, start.end, whole.end))
 
   if part.origin is :wrapper {
-    spans_without(part.inside, part.from, part.to, start.end, whole.end)
     prove every inner in part.inside {
       @is_legal(start, part_without(inner, start.end, whole.end))
     } by {
