@@ -14,7 +14,8 @@
   list only the kinds that could follow directly in the parent.
 - **Should `insert` ever give up on a paste that's too costly to fit?** It never does, since the spec
   asks for the fewest containers, so a few hundred nodes can take seconds and gigabytes (README.md has
-  a table). The alternative is a limit on the work, with a refusal of its own.
+  a table), and one that needs billions of required siblings never returns. The alternative is a limit
+  on the work, with a refusal of its own.
 
 ## Rules that must always hold
 1. A tree passes the check exactly when every node's children follow that node's rule.

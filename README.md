@@ -86,7 +86,10 @@ costs little, unless the paste is tangled too. A parent that's already full refu
 | 400 items, into such a list that has 299 | 4 s | 2.3 GB |
 | One node too many, into a parent that takes exactly 3,000 | 11 s | 1.3 GB |
 
-It also grows steeply with the length of a sequence whose parts are optional or counted:
+Required siblings are all made, however many there are. `Schema.new` accepts a count of billions in an
+optional part, and a paste that needs that part then runs until memory is gone.
+
+The work also grows steeply with the length of a sequence whose parts are optional or counted:
 
 | A sequence of | Call | 200 parts | 400 parts |
 |-|-|-|-|
