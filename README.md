@@ -67,8 +67,9 @@ then the fewest filler nodes. Invented nodes have no content. Wrappers only go a
 fillers, and nothing that's already in the tree is split or moved to another parent.
 
 ## Speed
-`insert` checks the whole tree, which takes about 0.2 s for a million nodes. A paste of 10,000 mixed
-blocks, list items and texts fits in under 0.1 s, and explaining why one doesn't takes about 3 s.
+`insert` checks the whole tree, which takes about 0.2 s for a million nodes, and a paste that fits just
+as it is takes about as long as checking the result. A paste of 10,000 mixed blocks, list items and
+texts fits in under 0.1 s, and explaining why one doesn't takes about 3 s.
 
 Finding the fewest wrappers can take cubic time or worse, and gigabytes of memory. **If strangers
 choose what's pasted, limit its size or run the call in `tasks.isolated`, with limits on time and

@@ -106,28 +106,127 @@ proof fn Schema.valid_tree_can_start<K: Key + Copy + Owned, C: Owned>(
   @valid_within(tree, position[..position.size - 1])
   if tree.find(position[..position.size - 1]) is some(parent)
       and paste_at(tree, position, []) is some(paste) {
-    as_given = given_parts(parent.children, parent.children.size)
     prove identical(paste.given, kinds_of(parent.children))
-      and identical(kinds_in(as_given), paste.given)
+    @fits_as_given(Paste { ..paste, is_unfinished: true })
   }
 }
 
-spec fn given_parts<K: Key + Copy + Owned, C: Owned>(
-  nodes: [Node<K, C>],
-  count: Size,
-) -> [Part<K>] {
-  claim if count <= nodes.size { result.size == count }
+spec fn given_parts<K: Key + Copy + Owned>(kinds: [K], count: Size) -> [Part<K>] {
+  claim if count <= kinds.size { result.size == count }
   claim every at, part in result {
-    at < nodes.size
-      and part.kind == nodes[at].kind
+    at < kinds.size
+      and part.kind == kinds[at]
       and part.origin is :given
       and part.from == at
       and part.to == at + 1
   }
 
-  if not 0 < count <= nodes.size { return [] }
-  given_parts(nodes, count - 1)
-    + [Part { kind: nodes[count - 1].kind, origin: :given, from: count - 1, to: count }]
+  if not 0 < count <= kinds.size { return [] }
+  given_parts(kinds, count - 1)
+    + [Part { kind: kinds[count - 1], origin: :given, from: count - 1, to: count }]
+}
+
+proof fn Schema.fits_as_given(self, paste: Paste<K>) {
+  require @permits(paste.parent, paste.given) and paste.given.size <= Size.max_items()
+
+  spec as_given = given_parts(paste.given, paste.given.size)
+
+  claim @fits(paste, as_given) and has_no_wrapper(as_given)
+
+  prove identical(kinds_in(as_given), paste.given)
+  names_what_it_matches(@definitions[paste.parent].children, @ranked_kinds, paste.given)
+}
+
+proof fn only_takes<K: Key + Copy + Owned>(kinds: [K], count: Size) {
+  require count <= kinds.size
+
+  spec steps = steps_for(given_parts(kinds, count))
+
+  claim steps.size == count and every step in steps { step is :take_given }
+  claim wrapper_count(given_parts(kinds, count)) == 0
+
+  decreases count
+
+  if count > 0 { only_takes(kinds, count - 1) }
+}
+
+proof fn names_what_it_matches<K: Key + Copy + Owned>(rule: Rule<K>, named: [K], kinds: [K]) {
+  require is_well_formed(rule, named)
+  claim if rule.matches(kinds) {
+    every kind in kinds { named.has(kind) }
+  }
+
+  match rule {
+    :no_children | :child(_) => {}
+    :pair(first, second) => {
+      prove every cut in 0..kinds.size + 1 {
+        if first.matches(kinds[..cut]) and second.matches(kinds[cut..]) {
+          every kind in kinds { named.has(kind) }
+        }
+      } by {
+        names_what_it_matches(first.value, named, kinds[..cut])
+        names_what_it_matches(second.value, named, kinds[cut..])
+      }
+    }
+    :alternatives(options) => {
+      prove every option in options.value {
+        if option.matches(kinds) {
+          every kind in kinds { named.has(kind) }
+        }
+      } by {
+        names_what_it_matches(option, named, kinds)
+      }
+    }
+    :counted(body, least, most) => {
+      prove every start in 0..kinds.size + 1 {
+        every end in start..kinds.size + 1 {
+          if body.matches(kinds[start..end]) {
+            every kind in kinds[start..end] { named.has(kind) }
+          }
+        }
+      } by {
+        names_what_it_matches(body.value, named, kinds[start..end])
+      }
+
+      runs_are_named(body.value, least, most is not none, most else 0, named, kinds, 0)
+    }
+  }
+}
+
+proof fn runs_are_named<K: Key + Copy + Owned>(
+  body: Rule<K>,
+  least: Int,
+  is_limited: Bool,
+  most: Int,
+  named: [K],
+  kinds: [K],
+  from: Int,
+) {
+  require 0 <= from <= kinds.size
+  require every start in 0..kinds.size + 1 {
+    every end in start..kinds.size + 1 {
+      if body.matches(kinds[start..end]) {
+        every kind in kinds[start..end] { named.has(kind) }
+      }
+    }
+  }
+
+  claim if rules.repeats(body, least, is_limited, most, kinds[from..]) {
+    every at in from..kinds.size { named.has(kinds[at]) }
+  }
+
+  decreases kinds.size - from
+
+  rest = kinds[from..]
+  lower = if is_limited { most - 1 } else { 0 }
+  prove every cut in 1..rest.size + 1 {
+    if body.matches(rest[..cut])
+        and rules.repeats(body, max(least - 1, 0), is_limited, lower, rest[cut..]) {
+      every at in from..kinds.size { named.has(kinds[at]) }
+    }
+  } by {
+    runs_are_named(body, max(least - 1, 0), is_limited, lower, named, kinds, from + cut)
+  }
 }
 
 proof fn Schema.valid_within<K: Key + Copy + Owned, C: Owned>(self, tree: Node<K, C>, path: [Int]) {

@@ -109,6 +109,8 @@ fn Schema.plan(self, gap: Gap<K>, pasted: [K]) -> Plan<K>? {
     }
   }
 
+  if @plan_as_is(gap, pasted) is some(plan) { return plan }
+
   // Most pastes need no wrapper, and it's much quicker to search without them.
   var request = try @request(gap, pasted)
   if search.find_plan(self, request) is some(plan) {
@@ -135,6 +137,27 @@ fn Schema.plan(self, gap: Gap<K>, pasted: [K]) -> Plan<K>? {
   // What the request allows is what the claims call a fit.
   proof @allowed_fits(request, paste, plan.parts)
   plan
+}
+
+// Returns the plan that adds nothing, if that fits. Where children can be read in many ways, a
+// search takes far longer to find it.
+fn Schema.plan_as_is(self, gap: Gap<K>, pasted: [K]) -> Plan<K>? {
+  spec paste = gap.with_paste(pasted)
+
+  claim (result is not none) == @permits(paste.parent, paste.given)
+  claim if result is some(plan) {
+    plan.is_spelled_out() and @fits(paste, plan.parts) and wrapper_count(plan.parts) == 0
+  }
+
+  given = gap.before + pasted + gap.after
+  parent = try @definition(gap.parent)
+  if not parent.children.allows(given) { return none }
+  proof @fits_as_given(paste)
+  proof only_takes(given, given.size)
+  Plan {
+    steps: List.filled(given.size, :take_given),
+    parts: proof_only(given_parts(given, given.size)),
+  }
 }
 
 // Returns none if the parent's kind isn't defined.
