@@ -3,6 +3,7 @@
 
 pub module
 
+import ./core/budgets
 import ./core/rules
 import ./core/schemas
 import ./core/trees
@@ -24,3 +25,4 @@ pub type NoSuchPosition = schemas.NoSuchPosition
 pub type Insertion<K: Key + Copy + Owned, C: Owned> = schemas.Insertion<K, C>
 pub type Refusal<K: Key + Copy + Owned> = schemas.Refusal<K>
 pub type Obstacle<K: Key + Copy + Owned> = schemas.Obstacle<K>
+pub type WorkLimit = budgets.WorkLimit

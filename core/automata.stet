@@ -2,10 +2,17 @@
 // built as the search goes, since a rule with large counts has far more remainders than a search
 // needs.
 
+import ./budgets { Budget }
 import ./rules { Rule }
 import ./schemas { Rank, Schema }
 
 pub type StateId = Size
+
+// The work for each part of a rule: to look a state up by it, to make a new state, and to find what
+// one kind leads to.
+const lookup_steps = 10
+const state_steps = 200
+const successor_steps = 3
 
 // A child that may come next, and the state that it leads to.
 pub data Move { kind: Rank, target: StateId }
@@ -54,6 +61,7 @@ pub spec fn has_successors<K: Key + Copy + Owned>(
 
 type State {
   may_end: Bool,
+  part_count: Int,
   // The state that stands for this one in its kind's outline.
   outlined: Size,
   // States have the same family if they differ only in upper limits that their outline ignores.
@@ -76,34 +84,43 @@ pub fn Automaton.new(schema: read Schema<K>) -> Automaton<K> {
   Automaton { schema }
 }
 
-fn Automaton.state_of(edit self, owner: Rank, rule: Rule<K>) -> StateId {
+fn Automaton.state_of(edit self, owner: Rank, rule: Rule<K>, edit budget: Budget) -> StateId {
   proved require @is_right() and owner < @schema.kind_count()
   claim @is_right() and @extends(old self)
   claim @has_state(result, owner) and identical(@rule(result), rule)
 
+  part_count = rule.part_count()
+  budget.count(lookup_steps * part_count)
   if @states.position((owner, rule)) is some(known) { return known }
-  outlined = @schema.outline(owner).state_for(rule)
+  budget.count(state_steps * part_count)
+  outlined = @schema.outline(owner).state_for(rule, edit budget)
   family = @families.position_or_insert((outlined, rule.without_upper_limits()), ())
-  state =
-    @states.position_or_insert((owner, rule), State { may_end: rule.may_end(), outlined, family })
+  state = @states.position_or_insert((owner, rule), State {
+    may_end: rule.may_end(),
+    part_count,
+    outlined,
+    family,
+  })
+
   proof @keeps_moves(old self)
   state
 }
 
 // Returns the state before the first child of a node of this kind.
-internal fn Automaton.start_of(edit self, kind: Rank) -> StateId {
+internal fn Automaton.start_of(edit self, kind: Rank, edit budget: Budget) -> StateId {
   proved require @is_right() and kind < @schema.kind_count()
   claim @is_right() and @extends(old self)
   claim @has_state(result, kind) and identical(@rule(result), @schema.rule_at(kind))
 
   if @starts.get(kind) is some(known) { return known }
   schema = @schema
-  start = @state_of(kind, schema.ranked(kind).children)
+  start = @state_of(kind, schema.ranked(kind).children, edit budget)
   @starts[kind] = start
   start
 }
 
 pub fn Automaton.may_end(self, state: StateId) -> Bool { @states.value_at(state).may_end }
+pub fn Automaton.part_count(self, state: StateId) -> Int { @states.value_at(state).part_count }
 pub fn Automaton.outlined(self, state: StateId) -> Size { @states.value_at(state).outlined }
 pub fn Automaton.family(self, state: StateId) -> Size { @states.value_at(state).family }
 
@@ -114,7 +131,7 @@ pub fn Automaton.covers(self, loose: StateId, tight: StateId) -> Bool {
   loose == tight or @states.key_at(loose).1.covers(@states.key_at(tight).1)
 }
 
-internal fn Automaton.moves(edit self, state: StateId) -> Frozen<List<Move>> {
+internal fn Automaton.moves(edit self, state: StateId, edit budget: Budget) -> Frozen<List<Move>> {
   proved require @is_right()
   claim @is_right() and @extends(old self)
   claim @is_explored(state) and identical(@known_moves(state), result.value)
@@ -123,6 +140,7 @@ internal fn Automaton.moves(edit self, state: StateId) -> Frozen<List<Move>> {
 
   (owner, rule) = copy @states.key_at(state)
   schema = @schema
+  budget.count(successor_steps * schema.ranked_kinds().size * @part_count(state))
   nexts = successors(rule, schema.ranked_kinds())
   var found = List<Move>()
   for at, next in nexts {
@@ -133,7 +151,7 @@ internal fn Automaton.moves(edit self, state: StateId) -> Frozen<List<Move>> {
         and identical(@rule(move.target), nexts[done].rest)
     }
 
-    found.push(Move { kind: next.kind, target: @state_of(owner, next.rest) })
+    found.push(Move { kind: next.kind, target: @state_of(owner, next.rest, edit budget) })
   }
 
   prove every at, next in nexts {

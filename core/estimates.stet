@@ -8,10 +8,16 @@
 part estimate_lemmas
 
 import ./automata { Move }
+import ./budgets { Budget, OverBudget }
 import ./costs { Cost }
 import ./parts { Part, kinds_in, spans, wrapper_count }
 import ./requests { Request }
 import ./schemas { Rank, Schema }
+
+// The work to lay out a move, to keep a spot's estimate at one column, and to try an arc or a hop.
+const move_steps = 150
+const spot_steps = 56
+const hop_steps = 2
 
 // A spot is a state of the parent's outline or of a wrapper's, or stands for the moment after a
 // wrapper of some kind has closed. The parent's spots come first.
@@ -162,6 +168,14 @@ fn Layout.add_move<K: Key + Copy + Owned>(
   @closings.push(Hop { from: start + state_count, cost, to })
 }
 
+fn Layout.move_count(self) -> Int { @parent_arcs.count() + @wrapper_arcs.count() }
+
+fn Arcs.count(self) -> Int {
+  var total = 0
+  for _, arcs in @by_kind { total += arcs.size }
+  total
+}
+
 // Returns each spot's estimate at a column, given those at the next column. At the last one,
 // `later` is empty and `endings` has the spots at which the parent may end.
 fn Layout.solve(
@@ -170,37 +184,55 @@ fn Layout.solve(
   column: Size,
   later: [Cost?],
   endings: [Int],
-) -> List<Cost?> {
+  edit budget: Budget,
+) -> List<Cost?> fails OverBudget {
   proved require request.has_plain_fillers()
-  claim every spot in endings { is_within(result, spot, 0) }
-  claim @is_solved(request, column, result, later)
+  claim succeeds or budget.is_limited()
+  claim if succeeds {
+    every spot in endings { is_within(result, spot, 0) }
+  }
+
+  claim if succeeds { @is_solved(request, column, result, later) }
 
   has_wrappers = request.may_open(column) or request.may_close(column)
   var row = List<Cost?>.filled(if has_wrappers { @spot_count } else { @parent_spot_count }, none)
+  budget.count(spot_steps * row.size)
   for spot in endings { row[spot] = Cost {} }
 
   var hops = List<Hop>()
-  @parent_arcs.take_next(edit row, request.next_kind(column, in_parent: true), later)
-  @parent_arcs.add_fillers(edit hops, request, column)
+  @parent_arcs.take_next(edit row, request.next_kind(column, in_parent: true), later, edit budget)
+  @parent_arcs.add_fillers(edit hops, request, column, edit budget)
   if has_wrappers {
-    @wrapper_arcs.take_next(edit row, request.next_kind(column, in_parent: false), later)
-    @wrapper_arcs.add_fillers(edit hops, request, column)
+    @wrapper_arcs.take_next(
+      edit row,
+      request.next_kind(column, in_parent: false),
+      later,
+      edit budget,
+    )
+    @wrapper_arcs.add_fillers(edit hops, request, column, edit budget)
   }
 
   if request.may_open(column) { hops.extend(@openings) }
   if request.may_close(column) { hops.extend(@closings) }
-  settle(edit row, hops)
+  settle(edit row, hops, edit budget)
   row
 }
 
 // Lowers the estimates of the spots that can take the next given node.
-fn Arcs.take_next(self, edit row: List<Cost?>, next_kind: Rank?, later: [Cost?]) {
+fn Arcs.take_next(
+  self,
+  edit row: List<Cost?>,
+  next_kind: Rank?,
+  later: [Cost?],
+  edit budget: Budget,
+) {
   claim is_no_higher(row, old row)
   claim if next_kind is some(kind) {
     every arc in @of_kind(kind) { is_settled(row, arc.from, 0, later, arc.to) }
   }
 
   arcs = @by_kind.get(next_kind else return) else return
+  budget.count(hop_steps * arcs.size)
   for at, arc in arcs {
     invariant every done in arcs[..at] { is_settled(row, done.from, 0, later, done.to) }
 
@@ -208,13 +240,20 @@ fn Arcs.take_next(self, edit row: List<Cost?>, next_kind: Rank?, later: [Cost?])
   }
 }
 
-fn Arcs.add_fillers(self, edit hops: List<Hop>, request: Request, column: Size) {
+fn Arcs.add_fillers(
+  self,
+  edit hops: List<Hop>,
+  request: Request,
+  column: Size,
+  edit budget: Budget,
+) {
   proved require request.has_plain_fillers()
   claim every hop in old hops { hops.has(hop) }
   claim every arc in @for_fillers {
     if request.may_fill(column, arc.kind) { has_hop(hops, arc.from, 0, arc.to) }
   }
 
+  budget.count(hop_steps * @for_fillers.size)
   for arc in @for_fillers {
     cost = request.filler_cost(column, arc.kind) else continue
     hops.push(Hop { from: arc.from, cost, to: arc.to })
@@ -222,12 +261,16 @@ fn Arcs.add_fillers(self, edit hops: List<Hop>, request: Request, column: Size) 
 }
 
 // Lowers the estimates until no hop leads to a cheaper way.
-fn settle(edit row: List<Cost?>, hops: [Hop]) {
+fn settle(edit row: List<Cost?>, hops: [Hop], edit budget: Budget) fails OverBudget {
+  claim succeeds or budget.is_limited()
   claim is_no_higher(row, old row)
-  claim every hop in hops { is_settled(row, hop.from, hop.cost.wrappers, row, hop.to) }
+  claim if succeeds {
+    every hop in hops { is_settled(row, hop.from, hop.cost.wrappers, row, hop.to) }
+  }
 
   // Most hops lead to a later spot, so going backward settles them in a few passes.
   loop {
+    budget.spend(hop_steps * hops.size)
     var has_changed = false
     for hop in reverse hops {
       rest = row[hop.to] else continue
@@ -247,11 +290,16 @@ fn lower(edit best: Cost?, cost: Cost) -> Bool {
 
 pub type Estimates { layout: Layout, rows: List<List<Cost?>> }
 
-internal fn Estimates.of<K: Key + Copy + Owned>(schema: Schema<K>, request: Request) -> Estimates {
+internal fn Estimates.of<K: Key + Copy + Owned>(
+  schema: Schema<K>,
+  request: Request,
+  edit budget: Budget,
+) -> Estimates fails OverBudget {
   proved require request.suits(schema)
-  claim result.are_for(schema, request)
+  claim if succeeds { result.are_for(schema, request) } else { budget.is_limited() }
 
   layout = Layout.of(schema, request)
+  budget.spend(move_steps * layout.move_count())
   parent = schema.outline(request.parent)
   var endings = List<Int>()
   for state in 0..parent.size() {
@@ -264,14 +312,14 @@ internal fn Estimates.of<K: Key + Copy + Owned>(schema: Schema<K>, request: Requ
 
   last = request.kinds.size
   var rows = List<List<Cost?>>.filled(last + 1, [])
-  rows[last] = layout.solve(request, last, [], endings)
+  rows[last] = layout.solve(request, last, [], endings, edit budget)
   for column in reverse 0..last {
     // Each row that's done was solved from the one after it.
     invariant every done in column..last + 1 {
       layout.is_solved(request, done, rows[done], if done < last { rows[done + 1] } else { [] })
     }
 
-    rows[column] = layout.solve(request, column, rows[column + 1], [])
+    rows[column] = layout.solve(request, column, rows[column + 1], [], edit budget)
   }
 
   Estimates { layout, rows }

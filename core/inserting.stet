@@ -2,6 +2,9 @@
 
 part of schemas
 
+// The work to look up a kind.
+const rank_steps = 20
+
 // The paths are in the new tree, in document order.
 pub data Insertion<K: Key + Copy + Owned, C: Owned> {
   tree: Node<K, C>,
@@ -15,12 +18,13 @@ pub data Insertion<K: Key + Copy + Owned, C: Owned> {
 
 // Returns a valid tree with the pasted nodes at this position. It adds the fewest wrappers that
 // will work, and then the fewest filler nodes. The parent may be short of required children, but
-// the rest of the tree has to be valid.
+// the rest of the tree has to be valid. It gives up after `work_limit` steps, unless that's none.
 pub fn Schema.insert<K: Key + Copy + Owned, C: Copy + Owned>(
   self,
   take tree: Node<K, C>,
   position: [Int],
   pasted: [Node<K, C>],
+  work_limit: WorkLimit? = none,
 ) -> Insertion<K, C> fails Refusal<K> {
   spec paste = paste_at(old tree, position, kinds_of(pasted))
 
@@ -42,11 +46,24 @@ pub fn Schema.insert<K: Key + Copy + Owned, C: Copy + Owned>(
     }
   }
 
-  // A valid paste is only refused if nothing would make it fit, or the rest of the tree is invalid.
-  claim succeeds
-    == (@can_fit(old tree, position, kinds_of(pasted))
+  // Unless it's too costly, a valid paste is only refused if nothing would make it fit, or the rest
+  // of the tree is invalid.
+  claim fails :too_costly(_)
+    or succeeds
+      == (@can_fit(old tree, position, kinds_of(pasted))
+        and @is_valid_except(old tree, position[..position.size - 1])
+        and every node in pasted { @is_valid(node) })
+
+  // Only a limit makes a paste too costly. That never hides a fault in the paste or in the rest of
+  // the tree, and never happens to a paste that fits as it is.
+  claim if fails :too_costly(at) {
+    work_limit is not none
+      and at == position
       and @is_valid_except(old tree, position[..position.size - 1])
-      and every node in pasted { @is_valid(node) })
+      and (every node in pasted { @is_valid(node) })
+      and paste is some(asked)
+      and not @permits(asked.parent, asked.given)
+  }
 
   // A refusal blames the right thing.
   claim (fails :bad_position(_)) == not (old tree).has_position(position)
@@ -90,7 +107,11 @@ pub fn Schema.insert<K: Key + Copy + Owned, C: Copy + Owned>(
 
   kinds = pasted.map(node => node.kind)
   spec asked = gap.with_paste(kinds)
-  plan = @plan(gap, kinds) else fail @refusal(tree, position, gap, kinds)
+  var budget = Budget.new(work_limit)
+  plan = (@plan(gap, kinds, edit budget)
+      else fail @refusal(tree, position, gap, kinds, edit budget)) catch OverBudget(_) {
+    fail :too_costly(position)
+  }
 
   adjusted = @splice(take tree, position, pasted, plan, proof_only(asked))
   proof @rebuilt_is_right(adjusted, old tree, position, pasted, asked, plan.parts)
@@ -99,12 +120,17 @@ pub fn Schema.insert<K: Key + Copy + Owned, C: Copy + Owned>(
 }
 
 // Returns the cheapest way to fit these kinds into a gap, if there is one.
-fn Schema.plan(self, gap: Gap<K>, pasted: [K]) -> Plan<K>? {
+fn Schema.plan(self, gap: Gap<K>, pasted: [K], edit budget: Budget) -> Plan<K>? fails OverBudget {
   spec paste = gap.with_paste(pasted)
 
-  claim if result is some(plan) { plan.is_spelled_out() and @fits(paste, plan.parts) }
+  claim if fails {
+    budget.is_limited() and not @permits(paste.parent, paste.given)
+  }
+
+  claim if succeeds and result is some(plan) { plan.is_spelled_out() and @fits(paste, plan.parts) }
+  claim if succeeds and result is none { not @permits(paste.parent, paste.given) }
   claim every other: List<Part<K>> {
-    if @fits(paste, other) {
+    if succeeds and @fits(paste, other) {
       result is some(plan) and wrapper_count(plan.parts) <= wrapper_count(other)
     }
   }
@@ -112,15 +138,15 @@ fn Schema.plan(self, gap: Gap<K>, pasted: [K]) -> Plan<K>? {
   if @plan_as_is(gap, pasted) is some(plan) { return plan }
 
   // Most pastes need no wrapper, and it's much quicker to search without them.
-  var request = try @request(gap, pasted)
-  if search.find_plan(self, request) is some(plan) {
+  var request = try @request(gap, pasted, edit budget)
+  if search.find_plan(self, request, edit budget) is some(plan) {
     proof @allowed_fits(request, paste, plan.parts)
     return plan
   }
 
   // The estimates can't see that a parent has reached a high limit, and the search would try every
   // way to wrap a long paste before it found that there's no room for any of it.
-  if pasted.size > 1 and not @could_start(gap, pasted[..1], may_wrap: true) {
+  if pasted.size > 1 and not @could_start(gap, pasted[..1], may_wrap: true, edit budget) {
     proof @fit_has_start(gap, pasted[..1], pasted[1..])
     return none
   }
@@ -132,7 +158,7 @@ fn Schema.plan(self, gap: Gap<K>, pasted: [K]) -> Plan<K>? {
     @fit_is_allowed(request, paste, other)
   }
 
-  plan = try search.find_plan(self, request)
+  plan = try search.find_plan(self, request, edit budget)
 
   // What the request allows is what the claims call a fit.
   proof @allowed_fits(request, paste, plan.parts)
@@ -161,12 +187,13 @@ fn Schema.plan_as_is(self, gap: Gap<K>, pasted: [K]) -> Plan<K>? {
 }
 
 // Returns none if the parent's kind isn't defined.
-fn Schema.request(self, gap: Gap<K>, pasted: [K]) -> Request? {
+fn Schema.request(self, gap: Gap<K>, pasted: [K], edit budget: Budget) -> Request? {
   claim (result is not none) == @definitions.has(gap.parent)
   claim if result is some(request) {
     @is_request_for(request, gap.with_paste(pasted)) and not request.may_wrap
   }
 
+  budget.count(rank_steps * (gap.before.size + pasted.size + gap.after.size + @definitions.size))
   Request {
     parent: try @rank(gap.parent),
     kinds: (gap.before + pasted + gap.after).map(kind => @rank(kind)),

@@ -1,6 +1,7 @@
 // An outline is a small, complete automaton for a kind's rule, which a search uses to look ahead.
 
 import ./automata { Move }
+import ./budgets { Budget }
 import ./rules { Rule }
 
 // A rule with more states than this is outlined without its highest counts. That only makes the
@@ -108,7 +109,7 @@ pub fn Outline.filler_moves(self, state: Size) -> [Move] { @filler_moves[state] 
 pub fn Outline.may_end(self, state: Size) -> Bool { @states.key_at(state).may_end() }
 
 // Returns the state that stands for a remainder of the outlined rule. It allows at least as much.
-pub fn Outline.state_for(self, remainder: Rule<K>) -> Size {
+pub fn Outline.state_for(self, remainder: Rule<K>, edit budget: Budget) -> Size {
   claim @stands_for(result, remainder)
 
   wanted = remainder.with_counts_below(@count_bound)
@@ -116,6 +117,7 @@ pub fn Outline.state_for(self, remainder: Rule<K>) -> Size {
 
   // A count that was dropped has since run down below the bound. The tightest state that covers
   // what's left of it gives the best estimates.
+  budget.count(@states.size * wanted.part_count())
   var tightest: Size? = none
   for state in 0..@states.size {
     rule = @states.key_at(state)

@@ -69,7 +69,7 @@ fn with_raised_counts(edit rng: Rng, shape: Shape) -> Shape {
 }
 
 test "an outline has a state for each remainder, as its counts run down" {
-  var rng = random.new(1), bounds = Set<Size>()
+  var rng = random.new(1), bounds = Set<Size>(), budget = Budget.new(none)
   kinds = [0, 1, 2]
   for _ in 0..500 {
     parts =
@@ -80,7 +80,7 @@ test "an outline has a state for each remainder, as its counts run down" {
     var remainder = rule
     for _ in 0..300 {
       nexts = automata.successors(remainder, kinds)
-      state = outline.state_for(remainder)
+      state = outline.state_for(remainder, edit budget)
       expect nexts.all(next => outline.moves(state).any(move => move.kind == next.kind))
       expect outline.may_end(state) or not remainder.may_end()
       remainder = (rng.choice(nexts) else break).rest

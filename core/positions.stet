@@ -53,6 +53,7 @@ pub fn Schema.allowed_at<K: Key + Copy + Owned, C: Owned>(
 
 // Returns each kind of which one node could be inserted here, with wrappers and fillers if it needs
 // them. It only looks at the parent's children, and not at whether the rest of the tree is valid.
+// There's no limit on its work.
 pub fn Schema.insertable_at<K: Key + Copy + Owned, C: Owned>(
   self,
   tree: Node<K, C>,
@@ -72,7 +73,9 @@ pub fn Schema.insertable_at<K: Key + Copy + Owned, C: Owned>(
 fn Schema.can_take(self, gap: Gap<K>, kind: K) -> Bool {
   claim result == @may_fit(gap.with_paste([kind]))
 
-  plan = @plan(gap, [kind]) else return false
+  var budget = Budget.new(none)
+  found = @plan(gap, [kind], edit budget) catch _ { unreachable() }
+  plan = found else return false
   prove @fits(gap.with_paste([kind]), plan.parts)
   true
 }

@@ -10,6 +10,8 @@ pub type Refusal<K: Key + Copy + Owned> =
   // The tree breaks a rule in a way that no insertion here could mend. The path is in that tree.
   | invalid_tree(Mismatch<K>)
   | bad_position(NoSuchPosition)
+  // The work limit was reached for a paste at this position. The paste may or may not fit.
+  | too_costly(List<Int>)
 
 // The point at which a paste goes wrong.
 pub data Obstacle<K: Key + Copy + Owned> {
@@ -33,6 +35,7 @@ Refusal<K: Key + Copy + Owned + Shown> is Shown {
       :invalid_paste(mismatch) => "the paste isn't valid: {mismatch}"
       :invalid_tree(mismatch) => "the tree isn't valid: {mismatch}"
       :bad_position(problem) => "{problem}"
+      :too_costly(position) => "the paste at {position} is too costly for the work limit"
     }
   }
 }
@@ -44,25 +47,27 @@ fn Schema.refusal<K: Key + Copy + Owned, C: Owned>(
   position: [Int],
   gap: Gap<K>,
   pasted: [K],
-) -> Refusal<K> {
+  edit budget: Budget,
+) -> Refusal<K> fails OverBudget {
   proved require gap.is_at(tree, position)
-  claim match result {
+  claim succeeds or budget.is_limited()
+  claim fails or match result {
     :no_fit(obstacle) => @explains(obstacle, tree, position, pasted)
     :invalid_tree(_) => not @is_valid(tree)
     else => false
   }
 
-  claim if result is :invalid_tree(_) {
+  claim if succeeds and result is :invalid_tree(_) {
     every other: List<K> { not @can_fit(tree, position, other) }
   }
 
-  claim if result is :no_fit(obstacle) and obstacle.index < pasted.size {
+  claim if succeeds and result is :no_fit(obstacle) and obstacle.index < pasted.size {
     every rest: List<K> {
       not @can_fit(tree, position, pasted[..obstacle.index + 1] + rest)
     }
   }
 
-  if not @could_start(gap, [], may_wrap: false) {
+  if not @could_start(gap, [], may_wrap: false, edit budget) {
     prove every other: List<K> { not @may_fit(gap.with_paste(other)) } by {
       @fit_has_start(gap, [], other)
     }
@@ -72,7 +77,7 @@ fn Schema.refusal<K: Key + Copy + Owned, C: Owned>(
     unreachable()
   }
 
-  index = @longest_start(gap, pasted)
+  index = @longest_start(gap, pasted, edit budget)
   prove every rest: List<K> {
     index == pasted.size or not @may_fit(gap.with_paste(pasted[..index + 1] + rest))
   } by {
@@ -88,13 +93,13 @@ fn Schema.refusal<K: Key + Copy + Owned, C: Owned>(
         == @may_start(gap.with_paste(start + [kind]), true)
   }
 
-  var expected = @kinds_after(gap, pasted[..index], may_wrap: false)
+  var expected = @kinds_after(gap, pasted[..index], may_wrap: false, edit budget)
   prove expected.is_empty()
     or (expected.has(expected[0])
       and @definitions.has(expected[0])
       and @can_start(tree, position, start + [expected[0]], false))
   if expected.is_empty() {
-    expected = @kinds_after(gap, pasted[..index], may_wrap: true)
+    expected = @kinds_after(gap, pasted[..index], may_wrap: true, edit budget)
   }
 
   :no_fit(Obstacle { position, index, found: pasted.get(index), expected })
@@ -103,10 +108,15 @@ fn Schema.refusal<K: Key + Copy + Owned, C: Owned>(
 // Returns how many of the pasted nodes could start a paste that fits. If some could then so could
 // fewer, so this is a binary search. It tries one node first, since a parent that's full can be
 // slow to refuse more.
-fn Schema.longest_start(self, gap: Gap<K>, pasted: [K]) -> Size {
+fn Schema.longest_start(self, gap: Gap<K>, pasted: [K], edit budget: Budget) -> Size
+    fails OverBudget {
   proved require @may_start(gap.with_paste([]), true)
-  claim result <= pasted.size and @may_start(gap.with_paste(pasted[..result]), true)
-  claim result == pasted.size or not @may_start(gap.with_paste(pasted[..result + 1]), true)
+  claim succeeds or budget.is_limited()
+  claim if succeeds {
+    result <= pasted.size and @may_start(gap.with_paste(pasted[..result]), true)
+  }
+
+  claim fails or result == pasted.size or not @may_start(gap.with_paste(pasted[..result + 1]), true)
 
   var enough = 0, too_many = pasted.size + 1
   while too_many - enough > 1 {
@@ -116,28 +126,57 @@ fn Schema.longest_start(self, gap: Gap<K>, pasted: [K]) -> Size {
       and (too_many > pasted.size or not @may_start(gap.with_paste(pasted[..too_many]), true))
 
     size = if enough == 0 { 1 } else { (enough + too_many) / 2 }
-    if @could_start(gap, pasted[..size], may_wrap: true) { enough = size } else { too_many = size }
+    if @could_start(gap, pasted[..size], may_wrap: true, edit budget) {
+      enough = size
+    } else {
+      too_many = size
+    }
   }
 
   enough
 }
 
-fn Schema.kinds_after(self, gap: Gap<K>, start: [K], may_wrap: Bool) -> List<K> {
-  claim every kind: K {
-    result.has(kind)
-      == (@definitions.has(kind) and @may_start(gap.with_paste(start + [kind]), may_wrap))
+fn Schema.kinds_after(self, gap: Gap<K>, start: [K], may_wrap: Bool, edit budget: Budget) -> List<K>
+    fails OverBudget {
+  claim succeeds or budget.is_limited()
+  claim if succeeds {
+    every kind: K {
+      result.has(kind)
+        == (@definitions.has(kind) and @may_start(gap.with_paste(start + [kind]), may_wrap))
+    }
   }
 
-  @kinds().filter(kind => @could_start(gap, start + [kind], may_wrap))
+  var found = List<K>()
+  for at, kind in @ranked_kinds {
+    invariant every other: K {
+      found.has(other)
+        == (@ranked_kinds[..at].has(other)
+          and @may_start(gap.with_paste(start + [other]), may_wrap))
+    }
+
+    if @could_start(gap, start + [kind], may_wrap, edit budget) { found.push(kind) }
+  }
+
+  found
 }
 
 // Whether some paste that starts with these kinds would fit.
-fn Schema.could_start(self, gap: Gap<K>, start: [K], may_wrap: Bool) -> Bool {
+fn Schema.could_start(self, gap: Gap<K>, start: [K], may_wrap: Bool, edit budget: Budget) -> Bool
+    fails OverBudget {
   spec paste = Paste { ..gap.with_paste(start), is_unfinished: true }
 
-  claim result == @may_start(gap.with_paste(start), may_wrap)
+  claim if succeeds {
+    result == @may_start(gap.with_paste(start), may_wrap)
+  } else {
+    budget.is_limited()
+  }
 
-  request = Request { ..(@request(gap, start) else return false), may_wrap, is_probe: true }
+  request = Request {
+    ..(@request(gap, start, edit budget) else return false),
+    may_wrap,
+    is_probe: true,
+  }
+
   prove every other: List<Part<K>> {
     if @fits(paste, other) and (may_wrap or has_no_wrapper(other)) {
       request.is_met_by(self, other)
@@ -146,7 +185,7 @@ fn Schema.could_start(self, gap: Gap<K>, start: [K], may_wrap: Bool) -> Bool {
     @fit_is_allowed(request, paste, other)
   }
 
-  plan = search.find_plan(self, request) else return false
+  plan = search.find_plan(self, request, edit budget) else return false
   proof @allowed_fits(request, paste, plan.parts)
   true
 }

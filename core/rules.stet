@@ -240,6 +240,16 @@ fn is_as_high(most: Int?, other: Int?) -> Bool {
   other is some(other_limit) and limit >= other_limit
 }
 
+// Counts a rule's parts, at every depth. Most work on a rule takes time in proportion to that.
+internal fn Rule.part_count(self) -> Int {
+  match self {
+    :no_children | :child(_) => 1
+    :pair(first, second) => 1 + first.part_count() + second.part_count()
+    :alternatives(options) => 1 + options.sum(option => option.part_count())
+    :counted(body, _, _) => 1 + body.part_count()
+  }
+}
+
 internal fn Rule.without_upper_limits(self) -> Rule<K> {
   match self {
     :pair(first, second) =>

@@ -11,6 +11,7 @@ part refusals
 part start_lemmas
 part validity
 
+import ./budgets { Budget, OverBudget, WorkLimit }
 import ./costs { Cost }
 import ./outlines { Outline }
 import ./parts { Part, kinds_in, reach, spans, stays_within, wrapper_count, wrappers_in }

@@ -8,12 +8,19 @@
 part completeness, soundness
 
 import ./automata { Automaton, Move, StateId }
+import ./budgets { Budget, OverBudget }
 import ./costs { Cost }
 import ./estimates { Estimates, Finish }
 import ./parts { Part, kinds_in, spans, wrapper_count }
 import ./plans { Plan, Step, steps_for }
 import ./requests { Request }
 import ./schemas { Rank, Schema }
+
+// The work to queue a task and to keep what comes of it, to make an offer, and to compare one part
+// of two rivals' rules.
+const task_steps = 500
+const offer_steps = 20
+const rival_steps = 2
 
 type FrameId = Size
 
@@ -80,32 +87,39 @@ type Search<K: Key + Copy + Owned> {
 }
 
 // Returns a plan, if there is one. It's the cheapest, unless the request is a probe.
-internal fn find_plan<K: Key + Copy + Owned>(schema: Schema<K>, request: Request) -> Plan<K>? {
+internal fn find_plan<K: Key + Copy + Owned>(
+  schema: Schema<K>,
+  request: Request,
+  edit budget: Budget,
+) -> Plan<K>? fails OverBudget {
   proved require request.suits(schema)
-  claim if result is some(plan) {
+  claim succeeds or budget.is_limited()
+  claim if succeeds and result is some(plan) {
     plan.is_spelled_out() and request.is_met_by(schema, plan.parts)
   }
 
   claim every other: List<Part<K>> {
-    if request.is_met_by(schema, other) {
+    if succeeds and request.is_met_by(schema, other) {
       result is some(plan)
         and (request.is_probe or wrapper_count(plan.parts) <= wrapper_count(other))
     }
   }
 
-  estimates = Estimates.of(schema, request)
+  estimates = Estimates.of(schema, request, edit budget)
   var automaton = Automaton<K>.new(schema)
-  start = automaton.start_of(request.parent)
+  start = automaton.start_of(request.parent, edit budget)
   parent = Frame { kind: request.parent, column: 0, opening_cost: Cost {}, start }
   var search = Search<K> { schema, request, automaton, estimates, frames: [parent] }
   search.start_frame(parent_frame)
-  search.run()
+  search.run(edit budget)
 }
 
-fn Search.run(edit self) -> Plan<K>? {
+fn Search.run(edit self, edit budget: Budget) -> Plan<K>? fails OverBudget {
   proved require @is_ready() and @has_done_all()
   claim @is_same_search(old self)
-  claim if result is some(plan) {
+  claim if fails {
+    budget.is_limited()
+  } else if result is some(plan) {
     plan.is_spelled_out()
       and @request.is_met_by(@schema, plan.parts)
       and @none_costs_less(2 * wrapper_count(plan.parts))
@@ -113,27 +127,33 @@ fn Search.run(edit self) -> Plan<K>? {
     @has_no_plan()
   }
 
+  var paid_for = 0
   loop {
     invariant @is_ready() and @has_done_all() and @is_same_search(old self)
+
+    budget.spend(task_steps * (@serial - paid_for))
+    paid_for = @serial
 
     spec before = self
     Queued { priority, column, task, .. } = @next_task() else return none
     match task {
       :open(kind, exit) => {
-        frame = @join_frame(column, kind, exit)
+        frame = @join_frame(column, kind, exit, edit budget)
         proof @keeps_answers(before)
+        budget.count(offer_steps * @frames[frame].closings.size)
         @enter(frame, exit)
         proof @stays_done(before)
         prove @has_done_frames()
       }
       :extend(item) => {
-        kept = @keep(item)
+        kept = @keep(item, edit budget)
         proof @keeps_answers(before)
         proof @stays_done(before)
         prove @has_done_frames()
         id = kept else continue
         if @automaton.may_end(item.place.state) {
           if item.place.frame != parent_frame {
+            budget.count(offer_steps * @frames[item.place.frame].exits.size)
             @close(item.place.frame, Closing {
               column: item.place.column,
               cost: item.cost,
@@ -148,7 +168,7 @@ fn Search.run(edit self) -> Plan<K>? {
 
         prove @has_ended(id)
         spec ended = self
-        @extend(id)
+        @extend(id, edit budget)
         proof @stays_done(before)
         proof @stays_done(ended)
       }
@@ -218,7 +238,7 @@ fn Search.is_as_good(self, cost: Cost, other: Cost) -> Bool { @request.is_probe 
 
 // Keeps an item, unless one that cost no more can do all that it can. That also stops the search
 // from filling in more repeats than a rule requires.
-fn Search.keep(edit self, item: Item) -> ItemId? {
+fn Search.keep(edit self, item: Item, edit budget: Budget) -> ItemId? {
   proved require @is_sound() and @is_sound_item(item, @kept.size)
   claim @is_sound() and @grows_from(old self)
   claim identical(@kept, if result is none { old @kept } else { old @kept + [item] })
@@ -229,6 +249,7 @@ fn Search.keep(edit self, item: Item) -> ItemId? {
   Place { column, frame, state } = item.place
   key = (column, frame, @automaton.family(state))
   at = @rivals.position_or_insert(key, [])
+  budget.count(rival_steps * @rivals.value_at(at).size * @automaton.part_count(state))
   if @rivals.value_at(at).any(rival => @beats(@kept[rival], item)) { return none }
   @rivals.value_at(at).push(@kept.size)
   @kept.push(item)
@@ -240,12 +261,13 @@ fn Search.beats(self, rival: Item, item: Item) -> Bool {
   @automaton.covers(rival.place.state, item.place.state) and @is_as_good(rival.cost, item.cost)
 }
 
-fn Search.extend(edit self, id: ItemId) {
+fn Search.extend(edit self, id: ItemId, edit budget: Budget) {
   proved require @is_ready() and id < @kept.size
   claim @is_ready() and @advances_from(old self) and @is_extended(id)
   claim identical(@kept, old @kept) and identical(@frames, old @frames)
 
-  moves = @automaton.moves(@kept[id].place.state)
+  moves = @automaton.moves(@kept[id].place.state, edit budget)
+  budget.count(offer_steps * moves.size)
   proof @stays_sound(old self)
   proof @keeps_answers(old self)
   for at, move in moves.value {
@@ -304,7 +326,13 @@ fn Search.enter(edit self, frame: FrameId, exit: Exit) {
 
 // Adds an exit to its wrapper's frame, which may be a new one. The cheapest opening normally comes
 // first. If a rough estimate has held it back, it can't share a frame that would overcharge it.
-fn Search.join_frame(edit self, column: Size, kind: Rank, exit: Exit) -> FrameId {
+fn Search.join_frame(
+  edit self,
+  column: Size,
+  kind: Rank,
+  exit: Exit,
+  edit budget: Budget,
+) -> FrameId {
   proved require @is_sound() and @is_sound_exit(column, kind, exit)
   claim @is_sound()
     and @grows_from(old self)
@@ -326,7 +354,7 @@ fn Search.join_frame(edit self, column: Size, kind: Rank, exit: Exit) -> FrameId
       and @is_as_good(@frames[known].opening_cost, exit.cost) {
     frame = known
   } else {
-    start = @automaton.start_of(kind)
+    start = @automaton.start_of(kind, edit budget)
     @frames.push(Frame { kind, column, opening_cost: exit.cost, start })
     @opened[(column, kind)] = frame
   }

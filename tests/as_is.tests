@@ -9,7 +9,7 @@ test "one more child goes straight into 50 runs of 50" {
   schema = Schema<Text>.new([define("box", one("a").repeat(1, 50).repeat(1, 50)), define("a")])
   box = Tree { kind: "box", children: List.filled(1000, Tree { kind: "a" }) }
   for index in 0..=1000 by 100 {
-    insertion = schema.insert(box, [index], [Tree { kind: "a" }])
+    insertion = schema.insert(box, [index], [Tree { kind: "a" }], work_limit: 0)
     expect insertion.tree.children.size == 1001 and insertion.pasted == [[index]]
     expect insertion.wrappers.is_empty() and insertion.fillers.is_empty()
   }
@@ -27,7 +27,8 @@ test "whatever is cut from valid children goes straight back, however many ways 
     to = rng.between(from, children.size)
 
     cut = model.Tree { kind: 2, children: children[..from] + children[to..] }
-    expect world.to_schema().insert(cut, [from], children[from..to]).tree.children == children
+    insertion = world.to_schema().insert(cut, [from], children[from..to], work_limit: 0)
+    expect insertion.tree.children == children
     if children.size > 500 { long += 1 }
   }
 

@@ -1,6 +1,6 @@
 // Compares the package with the model, on random schemas, parents and pastes.
 
-import allowed { Mismatch, Obstacle, Schema }
+import allowed { Insertion, Mismatch, Obstacle, Refusal, Schema, WorkLimit }
 import random { Rng }
 import ./model { Bill, Tree, World }
 
@@ -171,6 +171,33 @@ test "a paste is accepted exactly when it can fit, with the fewest additions and
 // `stet test --for` gives this new seeds.
 test "so is a paste in any other world" (seed: Int) {
   each_case(seed, world_count: 2, longest_paste: 8, case => { _ = check_insertion(case) })
+}
+
+type Answer = accepted(Insertion<Int, Int>) | refused(Refusal<Int>)
+
+fn Case.answer(self, work_limit: WorkLimit?) -> Answer {
+  insertion = @schema.insert(@parent, [@index], @pasted, work_limit) catch refusal {
+    return :refused(refusal)
+  }
+
+  :accepted(insertion)
+}
+
+test "raising the limit only ever turns too costly into the answer that no limit gives" {
+  var stopped = 0
+  each_case(seed: 6, world_count: 300, longest_paste: 8, case => {
+    due = case.answer(none)
+    too_costly = Answer.refused(:too_costly([case.index]))
+    var answers = List.filled_by(14, power => case.answer((1 << (2 * power)) - 1))
+    if answers[7] == too_costly { stopped += 1 }
+    answers.dedup()
+
+    shape = case.world.shapes[case.parent.kind]
+    fits_as_is = model.follows(shape, kinds_of(case.given(case.pasted)))
+    expect answers == if fits_as_is { [due] } else { [too_costly, due] }
+  })
+
+  expect stopped > 300
 }
 
 // Whether some paste that starts with these nodes would fit. The model answers that by treating

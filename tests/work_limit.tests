@@ -1,0 +1,75 @@
+// An insertion gives up once it has done as much work as its caller allows.
+
+import allowed { Definition, Obstacle, Rule, Schema }
+import ./editor { Tree, define, nodes, one, tree }
+
+// An editor's schema in which a list holds up to 300 items, and a table up to 1,000 rows.
+pub fn capped_schema() -> Schema<Text> {
+  block = Rule<Text>.one_of(["paragraph", "list", "quote", "table"])
+  Schema<Text>.new([
+    define("doc", block.one_or_more()),
+    define("paragraph", one("text").zero_or_more()),
+    define("list", one("item").repeat(1, 300)),
+    define("item", one("paragraph").then(block.zero_or_more())),
+    define("quote", block.one_or_more()),
+    define("table", one("row").repeat(1, 1000)),
+    define("row", one("cell").repeat(1, 8)),
+    define("cell", block.one_or_more()),
+    Definition { kind: "text", needs_content: true },
+  ])
+}
+
+fn page() -> Tree { tree("doc(paragraph)") }
+fn tangle(size: Size) -> List<Tree> { nodes("cell(paragraph) paragraph ".repeat(size / 2)) }
+
+test "a paste that needs a search is too costly for the smallest limit" {
+  insertion = capped_schema().insert(page(), [1], tangle(20))
+  expect insertion.wrappers.size == 13 and insertion.fillers.is_empty()
+  expect capped_schema().insert(page(), [1], tangle(20), work_limit: 0) fails :too_costly([1])
+}
+
+test "the refusal says where the paste was to go" {
+  _ = capped_schema().insert(page(), [0, 0], tangle(2), work_limit: 0) catch refusal {
+    expect "{refusal}" == "the paste at [0, 0] is too costly for the work limit"
+    return
+  }
+
+  expect false
+}
+
+test "a limit stops a search that would take minutes" {
+  expect capped_schema()
+    .insert(page(), [1], tangle(2000), work_limit: 20_000_000) fails :too_costly([1])
+}
+
+test "and one that would never end" {
+  rule = one("a").exactly(3_000_000_000).optional()
+  schema = Schema<Text>.new([define("box", rule), define("a")])
+  expect schema.insert(tree("box"), [0], nodes("a"), work_limit: 1_000_000) fails :too_costly([0])
+}
+
+test "a paste that can't fit is still explained" {
+  expect capped_schema().insert(page(), [1], nodes("paragraph doc(paragraph)")) fails :no_fit(
+    Obstacle {
+      position: [1],
+      index: 1,
+      found: "doc",
+      expected: ["paragraph", "list", "quote", "table"],
+    }
+  )
+}
+
+test "the explanation counts as work" {
+  // Finding that nothing fits takes one short search, and explaining it takes one for each kind.
+  leaves = List.filled_by(100, number => define("leaf{number}"))
+  schema = Schema<Text>.new([define("box", one("leaf0").optional())] + leaves)
+  expect schema.insert(tree("box"), [0], nodes("leaf1"), work_limit: 50_000) fails :too_costly(_)
+  expect schema.insert(tree("box"), [0], nodes("leaf1"), work_limit: 5_000_000) fails :no_fit(_)
+}
+
+test "the smallest limit doesn't hide a bad position, an invalid paste or an invalid tree" {
+  schema = capped_schema()
+  expect schema.insert(page(), [5], nodes("paragraph"), work_limit: 0) fails :bad_position(_)
+  expect schema.insert(page(), [1], nodes("list"), work_limit: 0) fails :invalid_paste(_)
+  expect schema.insert(tree("doc(list)"), [1], tangle(2), work_limit: 0) fails :invalid_tree(_)
+}
