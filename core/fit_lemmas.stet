@@ -142,7 +142,7 @@ proof fn only_takes<K: Key + Copy + Owned>(kinds: [K], count: Size) {
 
   spec steps = steps_for(given_parts(kinds, count))
 
-  claim steps.size == count and every step in steps { step is :take_given }
+  claim steps.size == count and plans.adds_nothing(steps)
   claim wrapper_count(given_parts(kinds, count)) == 0
 
   decreases count

@@ -2,8 +2,12 @@
 
 part of schemas
 
-// The work to look up a kind.
+// The work to look up a kind, to make a filler node, to weigh one part of its rule, and to write
+// one index of a path.
 const rank_steps = 20
+const node_steps = 100
+const weighing_steps = 5
+const index_steps = 16
 
 // The paths are in the new tree, in document order.
 pub data Insertion<K: Key + Copy + Owned, C: Owned> {
@@ -108,8 +112,12 @@ pub fn Schema.insert<K: Key + Copy + Owned, C: Copy + Owned>(
   kinds = pasted.map(node => node.kind)
   spec asked = gap.with_paste(kinds)
   var budget = Budget.new(work_limit)
-  plan = (@plan(gap, kinds, edit budget)
-      else fail @refusal(tree, position, gap, kinds, edit budget)) catch OverBudget(_) {
+  plan = {
+    found =
+      @plan(gap, kinds, edit budget) else fail @refusal(tree, position, gap, kinds, edit budget)
+    @spend_on_building(found.steps, position.size, edit budget)
+    found
+  } catch OverBudget(_) {
     fail :too_costly(position)
   }
 
@@ -123,12 +131,12 @@ pub fn Schema.insert<K: Key + Copy + Owned, C: Copy + Owned>(
 fn Schema.plan(self, gap: Gap<K>, pasted: [K], edit budget: Budget) -> Plan<K>? fails OverBudget {
   spec paste = gap.with_paste(pasted)
 
-  claim if fails {
-    budget.is_limited() and not @permits(paste.parent, paste.given)
+  claim succeeds or budget.is_limited()
+  claim if succeeds and result is some(plan) { plan.is_spelled_out() and @fits(paste, plan.parts) }
+  claim if @permits(paste.parent, paste.given) {
+    succeeds and result is some(plan) and plans.adds_nothing(plan.steps)
   }
 
-  claim if succeeds and result is some(plan) { plan.is_spelled_out() and @fits(paste, plan.parts) }
-  claim if succeeds and result is none { not @permits(paste.parent, paste.given) }
   claim every other: List<Part<K>> {
     if succeeds and @fits(paste, other) {
       result is some(plan) and wrapper_count(plan.parts) <= wrapper_count(other)
@@ -172,7 +180,10 @@ fn Schema.plan_as_is(self, gap: Gap<K>, pasted: [K]) -> Plan<K>? {
 
   claim (result is not none) == @permits(paste.parent, paste.given)
   claim if result is some(plan) {
-    plan.is_spelled_out() and @fits(paste, plan.parts) and wrapper_count(plan.parts) == 0
+    plan.is_spelled_out()
+      and @fits(paste, plan.parts)
+      and wrapper_count(plan.parts) == 0
+      and plans.adds_nothing(plan.steps)
   }
 
   given = gap.before + pasted + gap.after
@@ -200,6 +211,31 @@ fn Schema.request(self, gap: Gap<K>, pasted: [K], edit budget: Budget) -> Reques
     paste_start: gap.before.size,
     paste_end: gap.before.size + pasted.size,
     filler_costs: List.filled_by(@definitions.size, kind => @filler_cost(kind)),
+  }
+}
+
+// Pays in advance for a plan's fillers, and for the paths of all that it adds or wraps. One step of
+// a plan can stand for billions of nodes.
+fn Schema.spend_on_building(self, steps: [Step<K>], position_size: Size, edit budget: Budget)
+    fails OverBudget {
+  claim if fails { budget.is_limited() and not plans.adds_nothing(steps) }
+
+  // Any of the rules might have to be weighed for each node.
+  filler_steps = node_steps + weighing_steps * @most_parts
+  var depth = 0
+  for step in steps {
+    invariant depth == 0 or not plans.adds_nothing(steps)
+
+    path_steps = index_steps * (position_size + depth)
+    match step {
+      :take_given => if depth > 0 { budget.spend(path_steps) }
+      :fill(kind) => budget.spend(path_steps + @filler_weights[kind].nodes * filler_steps)
+      :open(_) => {
+        budget.spend(path_steps)
+        depth += 1
+      }
+      :close => depth -= 1
+    }
   }
 }
 

@@ -25,6 +25,10 @@ pub spec fn steps_of<K: Key + Copy + Owned>(part: Part<K>) -> [Step<K>] {
   }
 }
 
+pub spec fn adds_nothing<K: Key + Copy + Owned>(steps: [Step<K>]) -> Bool {
+  every step in steps { step is :take_given }
+}
+
 pub spec fn opening_count<K: Key + Copy + Owned>(steps: [Step<K>]) -> Int {
   steps.count(step => step is :open(_))
 }

@@ -61,6 +61,8 @@ pub type Schema<K: Key + Copy + Owned> {
   // These are in order of rank.
   ranked_kinds: List<K>,
   outlines: List<Outline<K>>,
+  // How many parts the largest rule has.
+  most_parts: Int,
 }
   claim identical(@ranked_kinds, @definitions.keys())
   claim every kind, definition in @definitions {
@@ -111,7 +113,8 @@ pub fn Schema.new(definitions: [Definition<K>]) -> Schema<K> fails SchemaError<K
   filler_weights = smallest_nodes(definitions, definition => not definition.needs_content)
   ranked_kinds = by_kind.keys()
   outlines = definitions.map(definition => Outline<K>.of(definition.children, ranked_kinds))
-  Schema { definitions: by_kind, filler_weights, ranked_kinds, outlines }
+  most_parts = definitions.map(definition => definition.children.part_count()).max() else 0
+  Schema { definitions: by_kind, filler_weights, ranked_kinds, outlines, most_parts }
 }
 
 fn check_rule<K: Key + Copy + Owned>(rule: Rule<K>, owner: K, defined: Map<K, Definition<K>>)

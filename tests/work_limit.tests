@@ -48,6 +48,26 @@ test "and one that would never end" {
   expect schema.insert(tree("box"), [0], nodes("a"), work_limit: 1_000_000) fails :too_costly([0])
 }
 
+test "a filler's nodes count as work, before any is made" {
+  schema = Schema<Text>.new([
+    define("box", one("a").then(one("crate")).optional()),
+    define("crate", one("a").exactly(3_000_000_000)),
+    define("a"),
+  ])
+
+  expect schema.insert(tree("box"), [0], nodes("a"), work_limit: 1_000_000) fails :too_costly([0])
+  expect schema.insertable_at(tree("box"), [0]) == ["crate", "a"]
+}
+
+test "and so do the paths of what's added" {
+  var deep = tree("paragraph")
+  for _ in 0..1000 { deep = Tree { kind: "quote", children: [deep] } }
+  pasted = nodes("text paragraph ".repeat(500))
+  expect capped_schema().insert(deep, [0], pasted, work_limit: 10_000_000) succeeds
+  expect capped_schema()
+    .insert(deep, List.filled(1000, 0), pasted, work_limit: 10_000_000) fails :too_costly(_)
+}
+
 test "a paste that can't fit is still explained" {
   expect capped_schema().insert(page(), [1], nodes("paragraph doc(paragraph)")) fails :no_fit(
     Obstacle {
