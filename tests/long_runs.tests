@@ -1,6 +1,9 @@
 // Long runs of one kind, which have to be shared out among several containers.
 
+import allowed { Definition, Rule, Schema }
+import random { Rng }
 import ./editor { Tree, tree }
+import ./model
 import ./work_limit { capped_schema }
 
 // A paste is quick if its work is in proportion to its size.
@@ -27,4 +30,51 @@ test "items fill each list before they start the next" {
 
 test "cells fill rows, and the rows fill tables" {
   expect sizes_for(many(8001, "cell(paragraph)")) == [1000, 1]
+}
+
+// Kind 0 is the root, and the kinds after these are the layers of containers, innermost first.
+const leaf = 1
+const heading = 2
+
+// A container for these kinds, which may need a heading or a second child.
+fn random_container(edit rng: Rng, kind: Int, held: [Int], most: Int) -> Definition<Int> {
+  headings = Rule.one(heading).repeat(rng.below(2), 1)
+  children = Rule<Int>.one_of(held).repeat(rng.between(1, 2), most)
+  Definition { kind, children: headings.then(children) }
+}
+
+test "a run of any length is quick to share out, among containers of any size and depth" {
+  var rng = random.new(1)
+  for _ in 0..40 {
+    size = rng.between(1000, 2000)
+    var containers = List<Definition<Int>>(), outermost = leaf, count = size, wrappers = 0
+    last = rng.between(3, 5)
+    for kind in 3..=last {
+      held: List<Int> = if kind == last and rng.chance(0.3) {
+        [outermost, kind]
+      } else {
+        [outermost]
+      }
+
+      most = if rng.chance(0.5) { rng.between(3, 20) } else { rng.between(256, 600) }
+      containers.push(random_container(edit rng, kind, held, most))
+      outermost = kind
+      count = count.ceil_div(most)
+      wrappers += count
+    }
+
+    // A leaf could hold more containers, as a cell can hold a table.
+    blocks = Rule.one(outermost).zero_or_more()
+    schema = Schema<Int>.new(
+      [
+        Definition { kind: 0, children: blocks },
+        Definition { kind: leaf, children: blocks },
+        Definition { kind: heading },
+      ] + containers
+    )
+
+    pasted = List.filled(size, model.Tree { kind: leaf })
+    insertion = schema.insert(model.Tree { kind: 0 }, [0], pasted, steps_per_node * size)
+    expect insertion.wrappers.size == wrappers
+  }
 }
