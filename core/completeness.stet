@@ -11,8 +11,9 @@ spec fn Search.is_within(self, price: Int, bound: Int) -> Bool {
   @request.is_probe or price <= bound
 }
 
+// A price that's within the floor needs no search to show it.
 spec fn Search.none_costs_less(self, wrapper_ends: Int) -> Bool {
-  every other: List<Part<K>> {
+  wrapper_ends <= @request.floor.wrappers or every other: List<Part<K>> {
     if @request.is_met_by(@schema, other) { @is_within(wrapper_ends, 2 * wrapper_count(other)) }
   }
 }
@@ -37,7 +38,8 @@ spec fn Search.is_in_order(self) -> Bool {
 spec fn Search.has_right_priority(self, queued: Queued) -> Bool {
   opaque
 
-  @request.is_probe or @bound_for(queued.column, queued.task) == queued.priority.wrappers
+  @bound_for(queued.column, queued.task) == queued.priority.wrappers
+    and queued.is_rushed == (@request.is_probe or queued.priority <= @request.floor)
 }
 
 spec fn Search.bound_for(self, column: Size, task: Task) -> Int? {

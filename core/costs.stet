@@ -34,6 +34,16 @@ pub fn Cost.plus(self, other: Cost) -> Cost {
   }
 }
 
+pub fn Cost.times(self, count: Size) -> Cost {
+  Cost {
+    wrappers: @wrappers * count,
+    fillers: @fillers * count,
+    nested: @nested * count,
+    distance: @distance * count,
+    ranks: @ranks * count,
+  }
+}
+
 pub fn Cost.minus(self, other: Cost) -> Cost {
   Cost {
     wrappers: @wrappers - other.wrappers,

@@ -12,6 +12,10 @@ data Weight { nodes: Int, ranks: Int } where 0 <= nodes <= max_nodes
 
 Weight is Ordered
 
+const weightless = Weight { nodes: 0, ranks: 0 }
+
+fn Weight.cost(self) -> Cost { Cost { fillers: @nodes, ranks: @ranks } }
+
 // Returns none if that's too many nodes.
 fn Weight.plus(self, other: Weight) -> Weight? {
   nodes = @nodes + other.nodes
@@ -90,14 +94,13 @@ fn lightest<K: Key + Copy + Owned>(rule: Rule<K>, weights: Map<K, Weight>) -> We
 
   claim if result is some(weight) { weight.nodes == fewest_nodes(rule, weights) }
 
-  nothing = Weight { nodes: 0, ranks: 0 }
   match rule {
-    :no_children => nothing
+    :no_children => weightless
     :child(kind) => weights.get(kind)
     :pair(first, second) =>
       (try lightest(first.value, weights)).plus(try lightest(second.value, weights))
     :alternatives(options) => (try lightest_option(options.value, weights)).weight
-    :counted(_, least, _) if least <= 0 => nothing
+    :counted(_, least, _) if least <= 0 => weightless
     :counted(body, least, _) => (try lightest(body.value, weights)).times(least)
   }
 }

@@ -160,6 +160,15 @@ fn Schema.plan(self, gap: Gap<K>, pasted: [K], edit budget: Budget) -> Plan<K>? 
   }
 
   request.may_wrap = true
+  for kind in long_runs(pasted) {
+    invariant @is_request_for(request, paste) and request.may_wrap
+    invariant every other: List<Part<K>> {
+      if @fits(paste, other) { request.floor.wrappers <= 2 * wrapper_count(other) }
+    }
+
+    request.floor = max(request.floor, @floor_for(gap, pasted, kind, edit budget))
+  }
+
   prove every other: List<Part<K>> {
     if @fits(paste, other) { request.is_met_by(self, other) }
   } by {
@@ -201,7 +210,9 @@ fn Schema.plan_as_is(self, gap: Gap<K>, pasted: [K]) -> Plan<K>? {
 fn Schema.request(self, gap: Gap<K>, pasted: [K], edit budget: Budget) -> Request? {
   claim (result is not none) == @definitions.has(gap.parent)
   claim if result is some(request) {
-    @is_request_for(request, gap.with_paste(pasted)) and not request.may_wrap
+    @is_request_for(request, gap.with_paste(pasted))
+      and not request.may_wrap
+      and request.floor == Cost {}
   }
 
   budget.count(rank_steps * (gap.before.size + pasted.size + gap.after.size + @definitions.size))

@@ -266,3 +266,32 @@ proof fn wider_body<K: Key + Copy + Owned>(
     wider_body(body, wider, max(least - 1, 0), is_limited, lower, kinds[cut..])
   }
 }
+
+proof fn runs_hold_at_most<K: Key + Copy + Owned>(
+  body: Rule<K>,
+  least: Int,
+  is_limited: Bool,
+  most: Int,
+  kinds: [K],
+  counted: Set<K>,
+  per_run: Int,
+) {
+  require body.holds_at_most(counted, per_run) and per_run >= 0 and kinds.size <= Size.max_items()
+  claim if repeats(body, least, is_limited, most, kinds) and (is_limited or per_run == 0) {
+    count_among(kinds, counted) <= per_run * max(most, 0)
+  }
+
+  decreases kinds.size
+
+  lower = if is_limited { most - 1 } else { 0 }
+  prove every cut in 1..kinds.size + 1 {
+    if (if is_limited { most > 0 } else { per_run == 0 })
+        and body.matches(kinds[..cut])
+        and repeats(body, max(least - 1, 0), is_limited, lower, kinds[cut..]) {
+      count_among(kinds, counted) <= per_run * max(most, 0)
+    }
+  } by {
+    runs_hold_at_most(body, max(least - 1, 0), is_limited, lower, kinds[cut..], counted, per_run)
+    prove count_among(kinds[..cut], counted) <= per_run
+  }
+}

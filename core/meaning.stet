@@ -109,3 +109,14 @@ spec fn Rule.weight(self) -> Int {
     :counted(body, _, _) => 1 + body.weight()
   }
 }
+
+internal spec fn count_among<K: Key + Copy + Owned>(kinds: [K], counted: Set<K>) -> Int {
+  kinds.count(kind => counted.has(kind))
+}
+
+// Whether no list of children that follows the rule has more than this many of these kinds.
+internal spec fn Rule.holds_at_most(self, counted: Set<K>, most: Int) -> Bool {
+  every kinds: List<K> {
+    if @matches(kinds) { count_among(kinds, counted) <= most }
+  }
+}

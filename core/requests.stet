@@ -19,6 +19,8 @@ pub data Request {
   // A probe only asks whether these nodes could be the start of a paste that fits. So a node of any
   // kind may follow them, and any plan will do.
   is_probe: Bool = false,
+  // No plan costs less, so the first that's found at this cost is the best.
+  floor: Cost = Cost {},
 }
 
 // Whether the node after this column is a pasted one.

@@ -250,6 +250,44 @@ internal fn Rule.part_count(self) -> Int {
   }
 }
 
+// Returns how many of a node's children can be of these kinds. With no limit, that's as many as a
+// list can hold.
+internal fn Rule.most_of(self, counted: Set<K>) -> Size {
+  claim result <= Size.max_items() and @holds_at_most(counted, result)
+
+  any_number = Size.max_items()
+  match self {
+    :no_children => 0
+    :child(kind) => if counted.has(kind) { 1 } else { 0 }
+    :pair(first, second) => min(first.most_of(counted) + second.most_of(counted), any_number)
+    :alternatives(options) => {
+      var most: Size = 0
+      for at, option in options.value {
+        invariant most <= any_number
+          and every done in options.value[..at] { done.holds_at_most(counted, most) }
+
+        most = max(most, option.most_of(counted))
+      }
+
+      most
+    }
+    :counted(body, least, most) => {
+      per_run = body.most_of(counted)
+      prove every kinds: List<K> {
+        if @matches(kinds) and (most is not none or per_run == 0) {
+          count_among(kinds, counted) <= per_run * max(most else 0, 0)
+        }
+      } by {
+        runs_hold_at_most(body.value, least, most is not none, most else 0, kinds, counted, per_run)
+      }
+
+      if per_run == 0 { return 0 }
+      runs = max(most else return any_number, 0)
+      min(Int(per_run).checked_mul(runs) else any_number, any_number)
+    }
+  }
+}
+
 internal fn Rule.without_upper_limits(self) -> Rule<K> {
   match self {
     :pair(first, second) =>

@@ -8,6 +8,8 @@ part fitting
 part inserting
 part positions
 part refusals
+part run_lemmas
+part runs
 part start_lemmas
 part validity
 
@@ -17,7 +19,7 @@ import ./outlines { Outline }
 import ./parts { Part, kinds_in, reach, spans, stays_within, wrapper_count, wrappers_in }
 import ./plans { Plan, Step, steps_for, steps_of }
 import ./requests { Request }
-import ./rules { Progress, Rule }
+import ./rules { Progress, Rule, count_among }
 import ./search
 import ./trees { Node }
 
@@ -165,6 +167,5 @@ internal fn Schema.can_wrap(self, rank: Rank) -> Bool {
 }
 
 fn Schema.filler_cost(self, rank: Rank) -> Cost? {
-  weight = try @filler_weights.get(@ranked(rank).kind)
-  Cost { fillers: weight.nodes, ranks: weight.ranks }
+  (try @filler_weights.get(@ranked(rank).kind)).cost()
 }

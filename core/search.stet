@@ -68,7 +68,9 @@ type Place { column: Size, frame: FrameId, state: StateId }
 type Item { place: Place, cost: Cost, link: Link }
 
 type Task = extend(Item) | open(Rank, Exit)
-type Queued { priority: Cost, column: Size, serial: Int, task: Task }
+
+// Tasks that are rushed come before the rest, and among those the furthest comes first.
+type Queued { priority: Cost, is_rushed: Bool, column: Size, serial: Int, task: Task }
 
 type Search<K: Key + Copy + Owned> {
   schema: read Schema<K>,
@@ -86,7 +88,8 @@ type Search<K: Key + Copy + Owned> {
   rivals: Map<(Size, FrameId, Size), List<ItemId>> = Map(),
 }
 
-// Returns a plan, if there is one. It's the cheapest, unless the request is a probe.
+// Returns a plan, if there is one. It's the cheapest, unless the request is a probe or its floor is
+// too high.
 internal fn find_plan<K: Key + Copy + Owned>(
   schema: Schema<K>,
   request: Request,
@@ -101,7 +104,8 @@ internal fn find_plan<K: Key + Copy + Owned>(
   claim every other: List<Part<K>> {
     if succeeds and request.is_met_by(schema, other) {
       result is some(plan)
-        and (request.is_probe or wrapper_count(plan.parts) <= wrapper_count(other))
+        and (request.is_probe
+          or 2 * wrapper_count(plan.parts) <= max(2 * wrapper_count(other), request.floor.wrappers))
     }
   }
 
@@ -197,7 +201,11 @@ fn Search.next_task(edit self) -> Queued? {
 // A tie goes to the task that has got furthest. That puts a filler after a pasted node, where it
 // could as well go before it.
 fn comes_first(a: Queued, b: Queued) -> Bool {
-  (a.priority, b.column, b.serial) < (b.priority, a.column, a.serial)
+  (b.lead(), a.priority, b.column, b.serial) < (a.lead(), b.priority, a.column, a.serial)
+}
+
+fn Queued.lead(self) -> Int {
+  if @is_rushed { @column } else { -1 }
 }
 
 fn Search.enqueue(edit self, bound: Cost, column: Size, task: Task) {
@@ -207,10 +215,11 @@ fn Search.enqueue(edit self, bound: Cost, column: Size, task: Task) {
   claim @is_sound() and @only_queues(old self) and identical(@lowest_offers, old @lowest_offers)
   claim any queued in @queue.items() { queued.column == column and queued.task == task }
 
-  // With nothing but ties, a probe heads for the end as fast as it can.
-  priority = if @request.is_probe { Cost {} } else { bound }
+  // Any plan will do for a probe, and so will any that costs no more than the floor. So these head
+  // for the end, and only turn back if the cost rises above that.
+  is_rushed = @request.is_probe or bound <= @request.floor
   @serial += 1
-  queued = Queued { priority, column, serial: @serial, task }
+  queued = Queued { priority: bound, is_rushed, column, serial: @serial, task }
   @queue.push(queued, comes_first)
   proof @stays_sound(old self)
   proof @keeps_answers(old self)

@@ -1,0 +1,109 @@
+// The aids for a long run, on runs that are short enough for the slow model.
+
+import random { Rng }
+import /tests/model { Bill, Shape, World }
+
+const kind_count = 6
+
+type Run { world: World, schema: Schema<Int>, gap: Gap<Int>, kind: Int, pasted: List<Int> }
+
+// Each kind mostly holds a few of the next, and sometimes other children beside them.
+fn cramped_shape(edit rng: Rng, kind: Int) -> Shape {
+  if kind == kind_count - 1 { return :sequence([]) }
+  any_kind = List.filled_by(kind_count, other => other)
+  held = if rng.chance(0.7) {
+    Shape.one(kind + 1)
+  } else {
+    model.random_shape(edit rng, [kind + 1, rng.below(kind_count)], 1)
+  }
+
+  least = rng.below(3)
+  most = if kind == 0 or rng.chance(0.1) { none } else { some(least + rng.between(1, 2)) }
+  var parts: List<Shape> = [:repeat(held, least, most)]
+  if rng.chance(0.3) {
+    parts.insert(rng.below(2), model.random_shape(edit rng, any_kind, 1))
+  }
+
+  :sequence(parts)
+}
+
+// Calls `visit` on pastes into kind 0 that are mostly of one kind.
+fn each_run<E>(seed: Int, count: Int, visit: fn(Run) fails E) {
+  var rng = random.new(seed)
+  for _ in 0..count {
+    world = World {
+      shapes: List.filled_by(kind_count, kind => cramped_shape(edit rng, kind)),
+      needs_content: List.filled_by(kind_count, _ => rng.chance(0.05)),
+    }
+
+    schema = world.to_schema() catch _ { continue }
+    kind = rng.between(2, 4)
+    pasted = List.filled_by(rng.between(3, 8), _ => if rng.chance(0.9) {
+      kind
+    } else {
+      rng.below(kind_count)
+    })
+
+    gap = Gap<Int> {
+      parent: 0,
+      before: List.filled(rng.below(2), 1),
+      after: List.filled(rng.below(2), 1),
+    }
+
+    visit(Run { world, schema, gap, kind, pasted })
+  }
+}
+
+fn Run.lowest_price(self) -> model.Price {
+  start = @gap.before.size
+  @world.lowest_price(0, @gap.before + @pasted + @gap.after, start, start + @pasted.size)
+}
+
+// A cost counts each of a wrapper's two ends.
+fn as_bill(cost: Cost) -> Bill {
+  Bill {
+    wrappers: cost.wrappers / 2,
+    fillers: cost.fillers,
+    nested: cost.nested / 2,
+    distance: cost.distance,
+    ranks: cost.ranks,
+  }
+}
+
+fn cost_of(request: Request, steps: [Step<Int>]) -> Cost {
+  var cost = Cost {}, column = 0, depth = 0
+  for step in steps {
+    match step {
+      :take_given => column += 1
+      :fill(kind) => cost = cost.plus(request.filler_cost(column, kind) else panic("it's a filler"))
+      :open(kind) => {
+        cost = cost.plus(Cost.of_wrapper_end(kind, in_parent: depth == 0).times(2))
+        depth += 1
+      }
+      :close => depth -= 1
+    }
+  }
+
+  cost
+}
+
+test "no plan is below the floor, and a search that rushes to it finds the best" {
+  set_time_limit(120s)
+  var reached = 0, missed = 0
+  each_run(seed: 1, count: 5000, run => {
+    var budget = Budget.new(none)
+    floor = run.schema.floor_for(run.gap, run.pasted, run.kind, edit budget)
+    plain = run.schema.request(run.gap, run.pasted, edit budget) else panic("kind 0 is defined")
+    request = Request { ..plain, may_wrap: true, floor }
+    plan = search.find_plan(run.schema, request, edit budget)
+    lowest = run.lowest_price()
+    expect plan.map(found => as_bill(cost_of(request, found.steps))) == lowest
+
+    bill = lowest else return
+    expect as_bill(floor) <= bill
+    if as_bill(floor) == bill and bill.fillers > 0 { reached += 1 }
+    if as_bill(floor) < bill and floor.wrappers > 0 { missed += 1 }
+  })
+
+  expect reached > 100 and missed > 100
+}
