@@ -32,6 +32,38 @@ test "cells fill rows, and the rows fill tables" {
   expect sizes_for(many(8001, "cell(paragraph)")) == [1000, 1]
 }
 
+test "each of several runs is shared out, among other nodes that need wrapping" {
+  rows = many(1500, "row(cell(paragraph))")
+  pasted = many(2, "text:1") + rows + many(1, "paragraph") + rows + many(700, "item(paragraph)")
+  expect sizes_for(pasted) == [2, 1000, 500, 0, 1000, 500, 300, 300, 100]
+}
+
+test "so is a run whose containers need a wrapper themselves" {
+  pasted = many(1000, "item(paragraph)")
+  limit = steps_per_node * pasted.size
+  insertion = capped_schema().insert(tree("row(cell(paragraph))"), [1], pasted, limit)
+  expect insertion.wrappers == [[1], [1, 0], [1, 1], [1, 2], [1, 3]]
+}
+
+test "any mix of runs is quick to share out, in any parent" {
+  var rng = random.new(1)
+  schema = capped_schema()
+  samples = editor.nodes("item(paragraph) row(cell(paragraph))")
+  others = editor.nodes("text:1 paragraph list(item(paragraph))")
+  for parent in editor.nodes("doc(paragraph) list(item(paragraph)) row(cell(paragraph))") {
+    runs = samples.filter(node => node.kind != parent.children[0].kind)
+    for _ in 0..3 {
+      var pasted = List<Tree>()
+      for _ in 0..rng.between(1, 3) {
+        pasted += List.filled(rng.between(1000, 2500), runs[rng.below(runs.size)])
+        pasted.push(others[rng.below(others.size)])
+      }
+
+      expect schema.insert(parent, [1], pasted, steps_per_node * pasted.size) succeeds
+    }
+  }
+}
+
 // Kind 0 is the root, and the kinds after these are the layers of containers, innermost first.
 const leaf = 1
 const heading = 2
