@@ -13,21 +13,26 @@ import ./costs { Cost }
 import ./parts { Part, kinds_in, spans, wrapper_count }
 import ./requests { Request }
 import ./schemas { Rank, Schema }
+import ./ways { Cap, Tally, Way, Ways, one_more }
 
 // The work to lay out a move, to keep a spot's estimate at one column, and to try an arc or a hop.
 const move_steps = 150
 const spot_steps = 56
 const hop_steps = 2
 
+// The work to compare two ways that have tallies.
+const tally_steps = 5
+
 // A spot is a state of the parent's outline or of a wrapper's, or stands for the moment after a
 // wrapper of some kind has closed. The parent's spots come first.
 type Spot = Size
 
 // A move from one spot to another, which adds a child of this kind.
-type Arc { from: Spot, kind: Rank, to: Spot }
+type Arc { from: Spot, kind: Rank, to: Spot, cap: Cap? = none }
 
-// A way to get from one spot to another without leaving the column.
-type Hop { from: Spot, cost: Cost, to: Spot }
+// A way to get from one spot to another without leaving the column. It may pass the start or
+// the end of a wrapper's children.
+type Hop { from: Spot, cost: Cost, to: Spot, passes: Rank? = none }
 
 // A long sequence of optional parts has far too many arcs to look through at every column.
 type Arcs {
@@ -113,7 +118,7 @@ fn Layout.add_state<K: Key + Copy + Owned>(
   outline = schema.outline(owner)
   from = first + state
   if not in_parent and outline.may_end(state) {
-    @closings.push(Hop { from, cost: Cost {}, to: first + outline.size() })
+    @closings.push(Hop { from, cost: Cost {}, to: first + outline.size(), passes: owner })
   }
 
   for at, move in outline.filler_moves(state) {
@@ -125,16 +130,17 @@ fn Layout.add_state<K: Key + Copy + Owned>(
     arcs.for_fillers.push(Arc { from, kind: move.kind, to: first + move.target })
   }
 
+  wrapper = if in_parent { none } else { some(owner) }
   spec filled = self
   for at, move in outline.moves(state) {
     invariant @includes(filled)
     invariant every done in outline.moves(state)[..at] {
-      @has_move(schema, request, in_parent, from, first, done)
+      @has_move(schema, request, wrapper, from, first, done)
     }
 
     spec earlier = self
-    @add_move(schema, request, in_parent, from, first, move)
-    proof @keeps_moves(earlier, schema, request, in_parent, from, first)
+    @add_move(schema, request, wrapper, from, first, move)
+    proof @keeps_moves(earlier, schema, request, wrapper, from, first)
   }
 }
 
@@ -142,17 +148,18 @@ fn Layout.add_move<K: Key + Copy + Owned>(
   edit self,
   schema: Schema<K>,
   request: Request,
-  in_parent: Bool,
+  wrapper: Rank?,
   from: Spot,
   first: Spot,
   move: Move,
 ) {
-  claim @includes(old self) and @has_move(schema, request, in_parent, from, first, move)
+  claim @includes(old self) and @has_move(schema, request, wrapper, from, first, move)
 
+  in_parent = wrapper is none
   kind = move.kind
   to = first + move.target
   edit arcs = if in_parent { @parent_arcs } else { @wrapper_arcs }
-  arcs.by_kind.get_or_insert(kind, []).push(Arc { from, kind, to })
+  arcs.by_kind.get_or_insert(kind, []).push(Arc { from, kind, to, cap: request.cap(wrapper, kind) })
   if not request.may_wrap or not schema.can_wrap(kind) { return }
 
   // A wrapper can stand in for the arc.
@@ -164,7 +171,7 @@ fn Layout.add_move<K: Key + Copy + Owned>(
 
   start = @wrappers[kind]
   cost = Cost.of_wrapper_end(kind, in_parent)
-  @openings.push(Hop { from, cost, to: start })
+  @openings.push(Hop { from, cost, to: start, passes: kind })
   @closings.push(Hop { from: start + state_count, cost, to })
 }
 
@@ -176,28 +183,28 @@ fn Arcs.count(self) -> Int {
   total
 }
 
-// Returns each spot's estimate at a column, given those at the next column. At the last one,
+// Returns each spot's ways at a column, given those at the next column. At the last one,
 // `later` is empty and `endings` has the spots at which the parent may end.
 fn Layout.solve(
   self,
   request: Request,
   column: Size,
-  later: [Cost?],
+  later: [Ways],
   endings: [Int],
   edit budget: Budget,
-) -> List<Cost?> fails OverBudget {
+) -> List<Ways> fails OverBudget {
   proved require request.has_plain_fillers()
   claim succeeds or budget.is_limited()
   claim if succeeds {
-    every spot in endings { is_within(result, spot, 0) }
+    every spot in endings { ways_at(result, spot).has(0, none) }
   }
 
   claim if succeeds { @is_solved(request, column, result, later) }
 
   has_wrappers = request.may_open(column) or request.may_close(column)
-  var row = List<Cost?>.filled(if has_wrappers { @spot_count } else { @parent_spot_count }, none)
+  var row = List<Ways>.filled(if has_wrappers { @spot_count } else { @parent_spot_count }, Ways {})
   budget.count(spot_steps * row.size)
-  for spot in endings { row[spot] = Cost {} }
+  for spot in endings { row[spot].plain = Cost {} }
 
   var hops = List<Hop>()
   @parent_arcs.take_next(edit row, request.next_kind(column, in_parent: true), later, edit budget)
@@ -221,23 +228,50 @@ fn Layout.solve(
 // Lowers the estimates of the spots that can take the next given node.
 fn Arcs.take_next(
   self,
-  edit row: List<Cost?>,
+  edit row: List<Ways>,
   next_kind: Rank?,
-  later: [Cost?],
+  later: [Ways],
   edit budget: Budget,
 ) {
   claim is_no_higher(row, old row)
   claim if next_kind is some(kind) {
-    every arc in @of_kind(kind) { is_settled(row, arc.from, 0, later, arc.to) }
+    every arc in @of_kind(kind) { arc.is_taken(row, later) }
   }
 
   arcs = @by_kind.get(next_kind else return) else return
   budget.count(hop_steps * arcs.size)
   for at, arc in arcs {
-    invariant every done in arcs[..at] { is_settled(row, done.from, 0, later, done.to) }
+    invariant is_no_higher(row, old row) and every done in arcs[..at] { done.is_taken(row, later) }
 
-    if later[arc.to] is some(cost) { _ = lower(edit row[arc.from], cost) }
+    arc.take_from(edit row[arc.from], later[arc.to], edit budget)
   }
+}
+
+inline fn Arc.take_from(self, edit here: Ways, rest: Ways, edit budget: Budget) {
+  claim here.includes(old here) and @leads(here, rest)
+
+  if rest.plain is some(cost) { @add_way(edit here, cost, none) }
+  spec started = here
+  for at, way in rest.tallied {
+    invariant here.includes(started)
+      and every done in rest.tallied[..at] { @has_way(here, done.cost, done.tally) }
+
+    budget.count(tally_steps * (1 + here.tallied.size))
+    @add_way(edit here, way.cost, way.tally)
+  }
+}
+
+// Adds the way that takes this arc and then goes on at this cost, unless that's over the cap.
+inline fn Arc.add_way(self, edit here: Ways, cost: Cost, tally: Tally?) {
+  claim here.includes(old here) and @has_way(here, cost, tally)
+
+  cap = @cap else {
+    _ = here.add(cost, tally)
+    return
+  }
+
+  more = one_more(tally, cap)
+  if more.count <= cap.most { _ = here.add(cost, more) }
 }
 
 fn Arcs.add_fillers(
@@ -250,7 +284,7 @@ fn Arcs.add_fillers(
   proved require request.has_plain_fillers()
   claim every hop in old hops { hops.has(hop) }
   claim every arc in @for_fillers {
-    if request.may_fill(column, arc.kind) { has_hop(hops, arc.from, 0, arc.to) }
+    if request.may_fill(column, arc.kind) { has_hop(hops, arc.from, 0, arc.to, none) }
   }
 
   budget.count(hop_steps * @for_fillers.size)
@@ -261,34 +295,59 @@ fn Arcs.add_fillers(
 }
 
 // Lowers the estimates until no hop leads to a cheaper way.
-fn settle(edit row: List<Cost?>, hops: [Hop], edit budget: Budget) fails OverBudget {
+fn settle(edit row: List<Ways>, hops: [Hop], edit budget: Budget) fails OverBudget {
   claim succeeds or budget.is_limited()
   claim is_no_higher(row, old row)
   claim if succeeds {
-    every hop in hops { is_settled(row, hop.from, hop.cost.wrappers, row, hop.to) }
+    every hop in hops { hop.is_settled(row) }
   }
 
   // Most hops lead to a later spot, so going backward settles them in a few passes.
   loop {
     budget.spend(hop_steps * hops.size)
     var has_changed = false
-    for hop in reverse hops {
-      rest = row[hop.to] else continue
-      if lower(edit row[hop.from], hop.cost.plus(rest)) { has_changed = true }
+    for at, hop in reverse hops {
+      invariant is_no_higher(row, old row)
+      invariant has_changed or every done in hops[at..] { done.is_settled(row) }
+
+      if hop.lower(edit row, edit budget) { has_changed = true }
     }
 
     if not has_changed { return }
   }
 }
 
-// Returns whether the cost was lower than the best so far.
-fn lower(edit best: Cost?, cost: Cost) -> Bool {
-  if best is some(known) and known <= cost { return false }
-  best = cost
-  true
+// Adds the ways that start with this hop, and returns whether any was new.
+inline fn Hop.lower(self, edit row: List<Ways>, edit budget: Budget) -> Bool {
+  claim is_no_higher(row, old row)
+  claim result or (identical(row, old row) and @is_settled(row))
+
+  var has_changed = row[@to].plain is some(rest) and row[@from].add(@cost.plus(rest), none)
+  if row[@to].tallied.is_empty() { return has_changed }
+  ways = copy row[@to].tallied
+  for at, way in ways {
+    invariant is_no_higher(row, old row)
+    invariant has_changed
+      or (identical(row, old row) and every done in ways[..at] { @has_way(row[@from], done) })
+
+    budget.count(tally_steps * (1 + row[@from].tallied.size))
+    if row[@from].add(@cost.plus(way.cost), way.tally.past(@passes)) { has_changed = true }
+  }
+
+  has_changed
 }
 
-pub type Estimates { layout: Layout, rows: List<List<Cost?>> }
+// A column's estimates. Only the lowest of each spot's ways is kept.
+type Row { costs: List<Cost?> = [], ways: ProofOnly<List<Ways>> = proof_only([]) }
+  claim @costs.size == @ways.size and every spot, cost in @costs { @ways[spot].are_at_least(cost) }
+
+fn Row.of(ways: [Ways]) -> Row {
+  claim identical(result.ways, ways)
+
+  Row { costs: ways.map(all => all.lowest()), ways: proof_only(ways) }
+}
+
+pub type Estimates { layout: Layout, rows: List<Row> }
 
 internal fn Estimates.of<K: Key + Copy + Owned>(
   schema: Schema<K>,
@@ -311,15 +370,22 @@ internal fn Estimates.of<K: Key + Copy + Owned>(
   }
 
   last = request.kinds.size
-  var rows = List<List<Cost?>>.filled(last + 1, [])
-  rows[last] = layout.solve(request, last, [], endings, edit budget)
+  var rows = List<Row>.filled(last + 1, Row {})
+  var later = layout.solve(request, last, [], endings, edit budget)
+  rows[last] = Row.of(later)
   for column in reverse 0..last {
     // Each row that's done was solved from the one after it.
-    invariant every done in column..last + 1 {
-      layout.is_solved(request, done, rows[done], if done < last { rows[done + 1] } else { [] })
+    invariant identical(later, rows[column].ways) and every done in column..last + 1 {
+      layout.is_solved(
+        request,
+        done,
+        rows[done].ways,
+        if done < last { rows[done + 1].ways } else { [] },
+      )
     }
 
-    rows[column] = layout.solve(request, column, rows[column + 1], [], edit budget)
+    later = layout.solve(request, column, later, [], edit budget)
+    rows[column] = Row.of(later)
   }
 
   Estimates { layout, rows }
@@ -332,5 +398,5 @@ pub fn Estimates.at(self, column: Size, wrapper: Rank?, state: Size) -> Cost? {
   claim result?.wrappers == @wrappers_at(column, wrapper, state)
 
   first = if wrapper is some(kind) { @layout.wrappers[kind] } else { 0 }
-  @rows[column][first + state]
+  @rows[column].costs[first + state]
 }

@@ -160,15 +160,7 @@ fn Schema.plan(self, gap: Gap<K>, pasted: [K], edit budget: Budget) -> Plan<K>? 
   }
 
   request.may_wrap = true
-  for kind in long_runs(pasted) {
-    invariant @is_request_for(request, paste) and request.may_wrap
-    invariant every other: List<Part<K>> {
-      if @fits(paste, other) { request.floor.wrappers <= 2 * wrapper_count(other) }
-    }
-
-    request.floor = max(request.floor, @floor_for(gap, pasted, kind, edit budget))
-  }
-
+  @count_runs(edit request, gap, pasted, edit budget)
   prove every other: List<Part<K>> {
     if @fits(paste, other) { request.is_met_by(self, other) }
   } by {

@@ -108,6 +108,9 @@ pub fn Outline.moves(self, state: Size) -> [Move] { @states.value_at(state) }
 pub fn Outline.filler_moves(self, state: Size) -> [Move] { @filler_moves[state] }
 pub fn Outline.may_end(self, state: Size) -> Bool { @states.key_at(state).may_end() }
 
+// Whether a limit of this many children could be one that was dropped.
+pub fn Outline.may_forget(self, most: Size) -> Bool { most >= max(@count_bound, 2) }
+
 // Returns the state that stands for a remainder of the outlined rule. It allows at least as much.
 pub fn Outline.state_for(self, remainder: Rule<K>, edit budget: Budget) -> Size {
   claim @stands_for(result, remainder)

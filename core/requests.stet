@@ -6,6 +6,7 @@
 import ./costs { Cost }
 import ./parts { Part, kinds_in, spans }
 import ./schemas { Rank, Schema }
+import ./ways { Cap }
 
 pub data Request {
   parent: Rank,
@@ -21,6 +22,8 @@ pub data Request {
   is_probe: Bool = false,
   // No plan costs less, so the first that's found at this cost is the best.
   floor: Cost = Cost {},
+  // The limits that the estimates should keep count of, by their wrapper and kind.
+  caps: Map<(Rank, Rank), Size> = Map(),
 }
 
 // Whether the node after this column is a pasted one.
@@ -41,6 +44,11 @@ pub fn Request.filler_cost(self, column: Size, kind: Rank) -> Cost? {
   Cost { ..(try @filler_costs[kind]), distance }
 }
 
+pub fn Request.cap(self, wrapper: Rank?, kind: Rank) -> Cap? {
+  owner = try wrapper
+  Cap { wrapper: owner, kind, most: try @caps.get((owner, kind)) }
+}
+
 // The claims use these.
 
 pub spec fn Request.suits<K: Key + Copy + Owned>(self, schema: Schema<K>) -> Bool {
@@ -48,6 +56,7 @@ pub spec fn Request.suits<K: Key + Copy + Owned>(self, schema: Schema<K>) -> Boo
     and @paste_start <= @paste_end <= @kinds.size
     and @filler_costs.size == schema.kind_count()
     and @has_plain_fillers()
+    and every key, most in @caps { schema.has_cap(key.0, key.1, most) }
 }
 
 pub spec fn Request.has_plain_fillers(self) -> Bool {

@@ -2,6 +2,19 @@
 
 part of schemas
 
+internal spec fn Schema.count_of(self, kind: Rank, parts: [Part<K>]) -> Int {
+  parts.count(part => @rank(part.kind) == kind)
+}
+
+// No node of the parent's kind has more than this many children of the other.
+internal spec fn Schema.has_cap(self, parent: Rank, kind: Rank, most: Int) -> Bool {
+  opaque
+
+  every parts: List<Part<K>> {
+    if @rule_at(parent).matches(kinds_in(parts)) { @count_of(kind, parts) <= most }
+  }
+}
+
 // Counts the wrappers of these kinds, at every depth.
 spec fn wrappers_among<K: Key + Copy + Owned>(part: Part<K>, kinds: Set<K>) -> Int {
   claim result >= 0

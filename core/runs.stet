@@ -22,6 +22,49 @@ fn long_runs<K: Key + Copy + Owned>(pasted: [K]) -> Set<K> {
   kinds
 }
 
+// Adds what counting says about each long run to a request that may wrap.
+fn Schema.count_runs(self, edit request: Request, gap: Gap<K>, pasted: [K], edit budget: Budget)
+    fails OverBudget {
+  spec paste = gap.with_paste(pasted)
+
+  proved require @is_request_for(request, paste) and request.floor == Cost {}
+  claim succeeds or budget.is_limited()
+  claim @is_request_for(request, paste) and request.may_wrap == (old request).may_wrap
+  claim every parts: List<Part<K>> {
+    if @fits(paste, parts) { request.floor.wrappers <= 2 * wrapper_count(parts) }
+  }
+
+  for kind in long_runs(pasted) {
+    invariant @is_request_for(request, paste) and request.may_wrap == (old request).may_wrap
+    invariant every parts: List<Part<K>> {
+      if @fits(paste, parts) { request.floor.wrappers <= 2 * wrapper_count(parts) }
+    }
+
+    request.floor = max(request.floor, @floor_for(gap, pasted, kind, edit budget))
+    budget.spend(counting_steps * (@definitions.size * @most_parts + pasted.size))
+    rank = @rank(kind) else continue
+    size = pasted.count(other => other == kind)
+    for wrapper, outline in @outlines {
+      invariant @is_request_for(request, paste)
+
+      most = @most_children(wrapper, rank)
+      if outline.may_forget(most) and most < size { request.caps[(wrapper, rank)] = most }
+    }
+  }
+}
+
+fn Schema.most_children(self, parent: Rank, kind: Rank) -> Size {
+  claim @has_cap(parent, kind, result)
+
+  counted = Set.of([@ranked_kinds[kind]])
+  most = @ranked(parent).children.most_of(counted)
+  prove every parts: List<Part<K>> {
+    @count_of(kind, parts) == count_among(kinds_in(parts), counted)
+  }
+
+  most
+}
+
 // Every plan has at least this many wrappers of these kinds, and the paste has this many nodes.
 data Layer<K: Key + Copy + Owned> { kinds: Set<K>, wrappers: Size, pasted: Size }
 

@@ -1,6 +1,7 @@
 // The aids for a long run, on runs that are short enough for the slow model.
 
 import random { Rng }
+import ./estimates { Estimates }
 import /tests/model { Bill, Shape, World }
 
 const kind_count = 6
@@ -106,4 +107,30 @@ test "no plan is below the floor, and a search that rushes to it finds the best"
   })
 
   expect reached > 100 and missed > 100
+}
+
+test "estimates that keep count of every limit are never too high" {
+  set_time_limit(120s)
+  var raised = 0
+  each_run(seed: 2, count: 15_000, run => {
+    var budget = Budget.new(none)
+    plain = run.schema.request(run.gap, run.pasted, edit budget) else panic("kind 0 is defined")
+    var request = Request { ..plain, may_wrap: true }
+    rough = Estimates.of(run.schema, request, edit budget).at(0, none, 0)
+    for wrapper in 0..kind_count {
+      for kind in 0..kind_count {
+        request.caps[(wrapper, kind)] = run.schema.most_children(wrapper, kind)
+      }
+    }
+
+    plan = search.find_plan(run.schema, request, edit budget)
+    lowest = run.lowest_price()
+    expect plan.map(found => as_bill(cost_of(request, found.steps))) == lowest
+
+    estimate = Estimates.of(run.schema, request, edit budget).at(0, none, 0)
+    if lowest is some(bill) { expect estimate is some(cost) and as_bill(cost) <= bill }
+    if estimate != rough { raised += 1 }
+  })
+
+  expect raised > 100
 }

@@ -1,0 +1,88 @@
+// The cheapest ways to finish a plan from one spot of the estimates.
+//
+// An outline has no room for a high limit. So a way counts the nodes of a long run that it puts in
+// one wrapper, and is dropped once they're too many. A dearer way that puts fewer there is kept
+// beside it, to take over.
+
+import ./costs { Cost }
+import ./schemas { Rank }
+
+// A wrapper of one kind holds at most so many children of another.
+pub data Cap { wrapper: Rank, kind: Rank, most: Size }
+
+// How many of a cap's children a way has, before that wrapper closes.
+pub data Tally { cap: Cap, count: Int }
+
+pub data Way { cost: Cost, tally: Tally }
+
+pub data Ways {
+  // The cheapest that has no tally.
+  plain: Cost? = none,
+  tallied: List<Way> = [],
+}
+
+// Returns a tally with one more child. A way only keeps one, so that of another cap is forgotten.
+pub fn one_more(tally: Tally?, cap: Cap) -> Tally {
+  Tally { cap, count: if tally is some(known) and known.cap == cap { known.count + 1 } else { 1 } }
+}
+
+// Returns what's left of a tally at either end of a wrapper.
+pub fn Tally.past(self, wrapper: Rank?) -> Tally? {
+  if @cap.wrapper == wrapper { none } else { self }
+}
+
+fn Tally.is_within(self, other: Tally) -> Bool { @cap == other.cap and @count <= other.count }
+fn Way.beats(self, other: Way) -> Bool { @cost <= other.cost and @tally.is_within(other.tally) }
+
+// Adds a way and returns true, unless one that's known is as good.
+pub inline fn Ways.add(edit self, cost: Cost, tally: Tally?) -> Bool {
+  claim @has(cost.wrappers, tally) and @includes(old self)
+  claim result or identical(self, old self)
+
+  if @plain is some(known) and known <= cost { return false }
+  if tally is some(count) { return @add_tallied(Way { cost, tally: count }) }
+  @plain = cost
+  true
+}
+
+fn Ways.add_tallied(edit self, way: Way) -> Bool {
+  claim @has(way.cost.wrappers, way.tally) and @includes(old self)
+  claim result or identical(self, old self)
+
+  if @tallied.any(known => known.beats(way)) { return false }
+  @tallied.retain(known => not way.beats(known))
+  @tallied.push(way)
+  true
+}
+
+pub fn Ways.lowest(self) -> Cost? {
+  claim @are_at_least(result)
+
+  var lowest = @plain
+  for way in @tallied { lowest = min(way.cost, lowest else way.cost) }
+  lowest
+}
+
+// The claims use these.
+
+// There's a way with no more wrapper ends than this, and no more of a tally.
+pub spec fn Ways.has(self, wrappers: Int, tally: Tally?) -> Bool {
+  (@plain is some(cost) and cost.wrappers <= wrappers)
+    or (tally is some(most)
+      and any way in @tallied { way.cost.wrappers <= wrappers and way.tally.is_within(most) })
+}
+
+pub spec fn Ways.includes(self, earlier: Ways) -> Bool {
+  every wrappers: Int {
+    every tally: Tally? {
+      if earlier.has(wrappers, tally) { @has(wrappers, tally) }
+    }
+  }
+}
+
+pub spec fn Ways.are_at_least(self, lowest: Cost?) -> Bool {
+  (if @plain is some(cost) { lowest is some(least) and least.wrappers <= cost.wrappers })
+    and every way in @tallied {
+      lowest is some(least) and least.wrappers <= way.cost.wrappers
+    }
+}
