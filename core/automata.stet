@@ -11,8 +11,8 @@ pub type StateId = Size
 // The work for each part of a rule: to look a state up by it, to make a new state, and to find what
 // one kind leads to.
 const lookup_steps = 10
-const state_steps = 200
-const successor_steps = 3
+const state_steps = 150
+const successor_steps = 2
 
 // A child that may come next, and the state that it leads to.
 pub data Move { kind: Rank, target: StateId }
@@ -140,7 +140,7 @@ internal fn Automaton.moves(edit self, state: StateId, edit budget: Budget) -> F
 
   (owner, rule) = copy @states.key_at(state)
   schema = @schema
-  budget.count(successor_steps * schema.ranked_kinds().size * @part_count(state))
+  budget.count(successor_steps * schema.ranked_kinds().size * rule.visit_count())
   nexts = successors(rule, schema.ranked_kinds())
   var found = List<Move>()
   for at, next in nexts {

@@ -3,7 +3,7 @@
 // Only this module can see how much has been spent or is allowed. So all that a limit can do to the
 // code that spends it is to stop it, and the same call always stops at the same place.
 
-// A number of steps. A step stands for up to about 5 ns of time or a byte of memory, so a piece of
+// A number of steps. A step stands for up to about 4 ns of time and a byte of memory, so a piece of
 // work is charged for whichever of the two it uses more of.
 pub type WorkLimit = Int where it >= 0
 

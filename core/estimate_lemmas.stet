@@ -181,8 +181,8 @@ proof fn Layout.keeps_outlines<K: Key + Copy + Owned>(
   @keeps_states(earlier, schema, request, request.parent, 0, true)
 }
 
-spec fn wrappers_of(row: [Cost?], spot: Int) -> Int? {
-  if 0 <= spot < row.size and row[spot] is some(cost) { cost.wrappers } else { none }
+spec fn Row.wrappers_at(self, spot: Int) -> Int? {
+  if 0 <= spot < @slots.size and @costs[@slots[spot]] is some(cost) { cost.wrappers } else { none }
 }
 
 spec fn ways_at(row: [Ways], spot: Int) -> Ways {
@@ -290,7 +290,7 @@ pub spec fn Estimates.wrappers_at(self, column: Int, wrapper: Rank?, state: Int)
   claim if result is some(wrappers) { wrappers >= 0 }
 
   if 0 <= column < @rows.size {
-    wrappers_of(@rows[column].costs, @first_spot(wrapper) + state)
+    @rows[column].wrappers_at(@first_spot(wrapper) + state)
   } else {
     none
   }

@@ -15,10 +15,11 @@ import ./requests { Request }
 import ./schemas { Rank, Schema }
 import ./ways { Cap, Tally, Way, Ways, one_more }
 
-// The work to lay out a move, to keep a spot's estimate at one column, and to try an arc or a hop.
+// The work to lay out a move, to keep a spot and a cost at one column, and to try an arc or a hop.
 const move_steps = 150
-const spot_steps = 56
-const hop_steps = 2
+const spot_steps = 10
+const cost_steps = 60
+const hop_steps = 3
 
 // The work to compare two ways that have tallies.
 const tally_steps = 5
@@ -203,7 +204,6 @@ fn Layout.solve(
 
   has_wrappers = request.may_open(column) or request.may_close(column)
   var row = List<Ways>.filled(if has_wrappers { @spot_count } else { @parent_spot_count }, Ways {})
-  budget.count(spot_steps * row.size)
   for spot in endings { row[spot].plain = Cost {} }
 
   var hops = List<Hop>()
@@ -337,14 +337,34 @@ inline fn Hop.lower(self, edit row: List<Ways>, edit budget: Budget) -> Bool {
   has_changed
 }
 
-// A column's estimates. Only the lowest of each spot's ways is kept.
-type Row { costs: List<Cost?> = [], ways: ProofOnly<List<Ways>> = proof_only([]) }
-  claim @costs.size == @ways.size and every spot, cost in @costs { @ways[spot].are_at_least(cost) }
+// A column's estimates, which are the lowest of each spot's ways. The states of a long count mostly
+// have the same one, so neighbors share a slot where they can.
+type Row {
+  costs: List<Cost?> = [],
+  slots: List<Size> = [],
+  ways: ProofOnly<List<Ways>> = proof_only([]),
+}
+  claim @slots.size == @ways.size and every spot, slot in @slots {
+    slot < @costs.size and @ways[spot].are_at_least(@costs[slot])
+  }
 
-fn Row.of(ways: [Ways]) -> Row {
+fn Row.of(ways: [Ways], edit budget: Budget) -> Row {
   claim identical(result.ways, ways)
 
-  Row { costs: ways.map(all => all.lowest()), ways: proof_only(ways) }
+  var costs = List<Cost?>(), slots = List<Size>.filled(ways.size, 0)
+  costs.reserve(ways.size)
+  for spot, all in ways {
+    invariant slots.size == ways.size and every done in 0..spot {
+      slots[done] < costs.size and ways[done].are_at_least(costs[slots[done]])
+    }
+
+    lowest = all.lowest()
+    if costs.is_empty() or costs[costs.size - 1] != lowest { costs.push(lowest) }
+    slots[spot] = costs.size - 1
+  }
+
+  budget.count(spot_steps * slots.size + cost_steps * costs.size)
+  Row { costs: copy costs[..], slots, ways: proof_only(ways) }
 }
 
 pub type Estimates { layout: Layout, rows: List<Row> }
@@ -372,7 +392,7 @@ internal fn Estimates.of<K: Key + Copy + Owned>(
   last = request.kinds.size
   var rows = List<Row>.filled(last + 1, Row {})
   var later = layout.solve(request, last, [], endings, edit budget)
-  rows[last] = Row.of(later)
+  rows[last] = Row.of(later, edit budget)
   for column in reverse 0..last {
     // Each row that's done was solved from the one after it.
     invariant identical(later, rows[column].ways) and every done in column..last + 1 {
@@ -385,7 +405,7 @@ internal fn Estimates.of<K: Key + Copy + Owned>(
     }
 
     later = layout.solve(request, column, later, [], edit budget)
-    rows[column] = Row.of(later)
+    rows[column] = Row.of(later, edit budget)
   }
 
   Estimates { layout, rows }
@@ -398,5 +418,5 @@ pub fn Estimates.at(self, column: Size, wrapper: Rank?, state: Size) -> Cost? {
   claim result?.wrappers == @wrappers_at(column, wrapper, state)
 
   first = if wrapper is some(kind) { @layout.wrappers[kind] } else { 0 }
-  @rows[column].costs[first + state]
+  @rows[column].costs[@rows[column].slots[first + state]]
 }

@@ -250,6 +250,17 @@ internal fn Rule.part_count(self) -> Int {
   }
 }
 
+// The parts that `remainders` may visit. It asks of each pair whether its first half may end, so a
+// long chain of `then` costs far more than its size.
+internal fn Rule.visit_count(self) -> Int {
+  match self {
+    :no_children | :child(_) => 1
+    :pair(first, second) => first.visit_count() + first.part_count() + second.visit_count()
+    :alternatives(options) => 1 + options.sum(option => option.visit_count())
+    :counted(body, _, _) => 1 + body.visit_count()
+  }
+}
+
 // Returns how many of a node's children can be of these kinds. With no limit, that's as many as a
 // list can hold.
 internal fn Rule.most_of(self, counted: Set<K>) -> Size {

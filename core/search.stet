@@ -16,11 +16,12 @@ import ./plans { Plan, Step, steps_for }
 import ./requests { Request }
 import ./schemas { Rank, Schema }
 
-// The work to queue a task and to keep what comes of it, to make an offer, and to compare one part
-// of two rivals' rules.
-const task_steps = 500
-const offer_steps = 20
-const rival_steps = 2
+// The work to queue a task and to keep what comes of it, to try a move, to leave a wrapper by one
+// exit, and to compare one part of two rivals' rules.
+const task_steps = 300
+const move_steps = 20
+const exit_steps = 40
+const rival_steps = 5
 
 type FrameId = Size
 
@@ -144,7 +145,7 @@ fn Search.run(edit self, edit budget: Budget) -> Plan<K>? fails OverBudget {
       :open(kind, exit) => {
         frame = @join_frame(column, kind, exit, edit budget)
         proof @keeps_answers(before)
-        budget.count(offer_steps * @frames[frame].closings.size)
+        budget.count(exit_steps * @frames[frame].closings.size)
         @enter(frame, exit)
         proof @stays_done(before)
         prove @has_done_frames()
@@ -157,7 +158,7 @@ fn Search.run(edit self, edit budget: Budget) -> Plan<K>? fails OverBudget {
         id = kept else continue
         if @automaton.may_end(item.place.state) {
           if item.place.frame != parent_frame {
-            budget.count(offer_steps * @frames[item.place.frame].exits.size)
+            budget.count(exit_steps * @frames[item.place.frame].exits.size)
             @close(item.place.frame, Closing {
               column: item.place.column,
               cost: item.cost,
@@ -276,7 +277,7 @@ fn Search.extend(edit self, id: ItemId, edit budget: Budget) {
   claim identical(@kept, old @kept) and identical(@frames, old @frames)
 
   moves = @automaton.moves(@kept[id].place.state, edit budget)
-  budget.count(offer_steps * moves.size)
+  budget.count(move_steps * moves.size)
   proof @stays_sound(old self)
   proof @keeps_answers(old self)
   for at, move in moves.value {
