@@ -39,7 +39,7 @@ spec fn Search.has_right_priority(self, queued: Queued) -> Bool {
   opaque
 
   @bound_for(queued.column, queued.task) == queued.priority.wrappers
-    and queued.is_rushed == (@request.is_probe or queued.priority <= @request.floor)
+    and (not queued.is_rushed or @request.is_probe or queued.priority <= @request.floor)
 }
 
 spec fn Search.bound_for(self, column: Size, task: Task) -> Int? {

@@ -70,7 +70,9 @@ type Item { place: Place, cost: Cost, link: Link }
 
 type Task = extend(Item) | open(Rank, Exit)
 
-// Tasks that are rushed come before the rest, and among those the furthest comes first.
+// Any plan will do for a probe, and so will any that costs no more than the floor. A task that
+// could lead to one is rushed: it comes before the rest, and among such tasks the furthest comes
+// first.
 type Queued { priority: Cost, is_rushed: Bool, column: Size, serial: Int, task: Task }
 
 type Search<K: Key + Copy + Owned> {
@@ -209,6 +211,17 @@ fn Queued.lead(self) -> Int {
   if @is_rushed { @column } else { -1 }
 }
 
+// Nesting can look cheap to the estimates, which needn't close all that they open. So a task that's
+// already more nested than the floor allows would lead a rush astray.
+fn Search.may_meet_floor(self, bound: Cost, task: Task) -> Bool {
+  so_far = match task {
+    :extend(item) => item.cost
+    :open(_, exit) => exit.cost
+  }
+
+  bound <= @request.floor and so_far.nested <= @request.floor.nested
+}
+
 fn Search.enqueue(edit self, bound: Cost, column: Size, task: Task) {
   proved require @is_sound()
     and @is_sound_task(column, task)
@@ -216,9 +229,7 @@ fn Search.enqueue(edit self, bound: Cost, column: Size, task: Task) {
   claim @is_sound() and @only_queues(old self) and identical(@lowest_offers, old @lowest_offers)
   claim any queued in @queue.items() { queued.column == column and queued.task == task }
 
-  // Any plan will do for a probe, and so will any that costs no more than the floor. So these head
-  // for the end, and only turn back if the cost rises above that.
-  is_rushed = @request.is_probe or bound <= @request.floor
+  is_rushed = @request.is_probe or @may_meet_floor(bound, task)
   @serial += 1
   queued = Queued { priority: bound, is_rushed, column, serial: @serial, task }
   @queue.push(queued, comes_first)

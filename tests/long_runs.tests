@@ -2,7 +2,7 @@
 
 import allowed { Definition, Rule, Schema }
 import random { Rng }
-import ./editor { Tree, tree }
+import ./editor { Tree, define, one, tree }
 import ./model
 import ./work_limit { capped_schema }
 
@@ -62,6 +62,18 @@ test "any mix of runs is quick to share out, in any parent" {
       expect schema.insert(parent, [1], pasted, steps_per_node * pasted.size) succeeds
     }
   }
+}
+
+test "a run isn't slowed by the chance to nest its containers instead of filling them" {
+  schema = Schema<Text>.new([
+    define("doc", one("table").zero_or_more()),
+    define("table", one("header").then(one("row"))),
+    define("row", one("table").zero_or_more()),
+    define("header"),
+  ])
+
+  insertion = schema.insert(tree("doc"), [0], many(1000, "header"), steps_per_node * 1000)
+  expect insertion.wrappers.size == 1000 and insertion.fillers.size == 1000
 }
 
 // Kind 0 is the root, and the kinds after these are the layers of containers, innermost first.
