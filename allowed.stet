@@ -26,3 +26,6 @@ pub type Insertion<K: Key + Copy + Owned, C: Owned> = schemas.Insertion<K, C>
 pub type Refusal<K: Key + Copy + Owned> = schemas.Refusal<K>
 pub type Obstacle<K: Key + Copy + Owned> = schemas.Obstacle<K>
 pub type WorkLimit = budgets.WorkLimit
+
+// The limit that `insert` has if its caller names none.
+pub const default_work_limit: WorkLimit = budgets.default_work_limit

@@ -7,6 +7,9 @@
 // work is charged for whichever of the two it uses more of.
 pub type WorkLimit = Int where it >= 0
 
+// This is enough for every case in test/large.stet, and stops within about 5 s and 1 GB.
+pub const default_work_limit: WorkLimit = 1_000_000_000
+
 pub data OverBudget {}
 
 pub type Budget { limit: WorkLimit?, spent: Int = 0 }

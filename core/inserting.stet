@@ -28,7 +28,7 @@ pub fn Schema.insert<K: Key + Copy + Owned, C: Copy + Owned>(
   take tree: Node<K, C>,
   position: [Int],
   pasted: [Node<K, C>],
-  work_limit: WorkLimit? = none,
+  work_limit: WorkLimit? = budgets.default_work_limit,
 ) -> Insertion<K, C> fails Refusal<K> {
   spec paste = paste_at(old tree, position, kinds_of(pasted))
 

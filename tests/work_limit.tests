@@ -55,7 +55,7 @@ test "a filler's nodes count as work, before any is made" {
     define("a"),
   ])
 
-  expect schema.insert(tree("box"), [0], nodes("a"), work_limit: 1_000_000) fails :too_costly([0])
+  expect schema.insert(tree("box"), [0], nodes("a")) fails :too_costly([0])
   expect schema.insertable_at(tree("box"), [0]) == ["crate", "a"]
 }
 
