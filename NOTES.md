@@ -1,7 +1,14 @@
 # Notes
 
 ## Open questions about the spec
-There are none.
+- **Does it matter which of several equally good fits a long run gets?** The tie rules below don't
+  say whether a filler goes before or after its neighbors inside a wrapper, or which of two containers
+  comes first. It's the same for the same call, whatever the limit. But for a run of 64 or more nodes
+  of one kind it can, rarely, differ from what the package chose before such runs were made quick.
+  Keeping every old choice would mean running the old, slow search.
+- **Should the default limit grow with a paste of more than 10,000 nodes?** It doesn't, so that no
+  paste takes more than about 5 s and 1 GB. So a run of several hundred thousand nodes is too costly
+  unless the caller raises it.
 
 ## Rules that must always hold
 1. A tree passes the check exactly when every node's children follow that node's rule.

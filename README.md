@@ -58,37 +58,74 @@ inserted there, so `[2, 0]` is the start of the root's third child.
 | `Schema.new(definitions)` | Fails if a kind is undefined or defined twice, or has a rule that no node could follow. |
 | `check(tree)` | Fails with a `Mismatch`: the path, the kind that was found and the kinds that were expected. |
 | `allowed_at(tree, position)` | Lists the kinds that fit there with nothing added. |
-| `insertable_at(tree, position)` | Lists the kinds that fit there with the help of wrappers and fillers. |
-| `insert(tree, position, pasted)` | Returns the new tree, with the paths of the pasted nodes, the wrappers and the fillers. Otherwise it fails with a `Refusal`, whose `no_fit` case has the position, the first pasted node that can't fit and the kinds that could have. |
+| `insertable_at(tree, position)` | Lists the kinds that fit there with the help of wrappers and fillers. It has no limit on its work. |
+| `insert(tree, position, pasted, work_limit)` | Returns the new tree, with the paths of the pasted nodes, the wrappers and the fillers. Otherwise it fails with a `Refusal`, whose `no_fit` case has the position, the first pasted node that can't fit and the kinds that could have. `work_limit` is optional, and a paste that needs more work is refused as `too_costly`. |
 | `filler(kind)` | Makes the smallest valid node of a kind, such as a new document, unless that needs content. |
 
 `insert` adds the fewest wrappers for the paste as a whole, so neighbors share one where they can, and
 then the fewest filler nodes. Invented nodes have no content. Wrappers only go around pasted nodes and
 fillers, and nothing that's already in the tree is split or moved to another parent.
 
+## The limit on the work
+Finding the fewest wrappers can take cubic time or worse, so `insert` counts its steps and gives up at
+a limit. It then fails with `too_costly`, which has the position and says nothing about whether the
+paste could fit. It never settles for a worse fit. The same call always gets the same answer, and a
+higher limit can only turn `too_costly` into the answer that no limit would give.
+
+**Choosing a limit.** A step takes up to about 4 ns and a byte, in an optimized build.
+
+| `work_limit` | When to use it |
+|-|-|
+| Left out, for `default_work_limit` | It's 1,000,000,000 steps, which end within about 5 s and 1 GB. |
+| `100_000_000` | To answer within about half a second. An everyday paste takes about 5,000 steps for each node, and up to 1,000 for each of the parent's children, so this still fits 10,000 nodes. |
+| `0` | To accept only what fits with nothing added. |
+| `none` | For input that you trust. A paste may then run until memory is gone. |
+
+Explaining a refusal can take twenty times the work of fitting the same paste, and more in a schema
+with many kinds. So under a low limit, a long paste that can't fit is more often `too_costly` than
+`no_fit`. A later version may count steps differently.
+
+**After `too_costly`,** nothing has been inserted. If you use your tree after the call, `insert` is
+given a copy, so you still have it. You can:
+- Try again with a higher limit, away from the thread that draws the editor, or with none inside
+  `tasks.isolated`. The work starts again from the beginning.
+- Insert the paste a piece at a time. That may take more wrappers in all.
+- Put the nodes in containers yourself. A paste that fits as it is never counts as too costly.
+- Tell the writer, and offer another position or plain text.
+
+**What isn't counted:**
+- Checking the tree and the paste, and whether the paste fits as it is, which costs as much as
+  checking the result. That's slow for the long sequences in the table under Speed.
+- Copying the tree and the pasted nodes, and listing the paths of pasted nodes that aren't wrapped.
+  Each path is as long as the position.
+- The size of your own types. Steps assume that a kind is quick to hash and that content is small.
+- The limit is tested between pieces of work, so a call can overrun by one. That only matters for a
+  rule with many hundreds of parts, where one piece can take as long as `check` does.
+
 ## Speed
 `insert` checks the whole tree, which takes about 0.2 s for a million nodes, and a paste that fits just
 as it is takes about as long as checking the result. A paste of 10,000 mixed blocks, list items and
-texts fits in under 0.1 s, and explaining why one doesn't takes about 3 s.
+texts fits in under 0.1 s, and explaining why one doesn't takes about 2 s.
 
-Finding the fewest wrappers can take cubic time or worse, and gigabytes of memory. **If strangers
-choose what's pasted, limit its size or run the call in `tasks.isolated`, with limits on time and
-memory.** It's slow when a paste interleaves loose parts of containers that can hold each other, or
-when a count of more than about 250 decides how it fits. A high upper limit that's never reached
-costs little, unless the paste is tangled too. A parent that's already full refuses at once.
+A long run of one kind is shared out among limited containers in time that's in proportion to its
+length. The default is enough for about 150,000 nodes, or fewer if the schema has limits just under
+256, since the look-ahead keeps a state for each count up to those. These pastes are still slow:
+- Those that interleave loose parts of containers that can hold each other.
+- Those that overflow the parent itself, or need thousands of siblings to reach a least count.
+- A run whose containers overflow their own containers, or can hold their own kind, unless it's all
+  that needs wrapping and the parent takes the outermost ones directly.
+- A mix of kinds that overflows a limit of more than about 250.
 
-| Paste | Time | Memory |
+| Paste | With the default | With no limit |
 |-|-|-|
-| 300 cells and paragraphs, alternating | 7 s | 0.3 GB |
-| 300 paragraphs and items, alternating, and then a cell | 0.4 s | 0.1 GB |
-| The same, with a limit of a million on every list of children | 21 s | 3 GB |
-| 50,000 items, where a list holds up to 250 | 0.6 s | 0.7 GB |
-| 1,000 items, where a list holds up to 300 | 8 s | 3.5 GB |
-| 400 items, into such a list that has 299 | 4 s | 2.3 GB |
-| One node too many, into a parent that takes exactly 3,000 | 11 s | 1.3 GB |
-
-Required siblings are all made, however many there are. `Schema.new` accepts a count of billions in an
-optional part, and a paste that needs that part then runs until memory is gone.
+| 5,000 rows, where a table holds up to 1,000 | 0.04 s | The same |
+| 100,000 items, where a list holds up to 300 | 0.7 s, 0.2 GB | The same |
+| 50,000 items, where a list holds up to 250 | 1.5 s, 0.2 GB | The same |
+| 100,000 cells, 8 to a row and 1,000 rows to a table | 0.7 s, 0.2 GB | The same |
+| 300 cells and paragraphs, alternating | Too costly after 1.5 s | 7 s, 0.3 GB |
+| 400 items, into a list of up to 300 that has 299 | Too costly after 1 s | 4 s, 2.3 GB |
+| One node too many, into a parent that takes exactly 3,000 | Too costly after 2.5 s | 14 s, 1.3 GB |
+| One node that needs 3,000,000,000 siblings | Too costly after 1.5 s | Runs out of memory |
 
 The work also grows steeply with the length of a sequence whose parts are optional or counted:
 
@@ -115,8 +152,12 @@ So give a long list of parts to `sequence`, and say a run of equal parts with on
   and in order, whether or not they have content. Only pasted ones are put inside wrappers.
 - All that's added is wrappers and fillers, which have no content and are never of a kind that needs it.
 - No other way to fit the paste has fewer wrappers.
-- A paste is accepted exactly when the position exists, the pasted nodes are valid, the tree is valid
-  apart from the parent's own list of children, and some wrappers and fillers would make it fit.
+- Unless it's `too_costly`, a paste is accepted exactly when the position exists, the pasted nodes are
+  valid, the tree is valid apart from the parent's own list of children, and some wrappers and fillers
+  would make it fit.
+- `too_costly` has the position, and only happens under a limit. It never happens to a paste that fits
+  as it is, or in place of a bad position, an invalid pasted node or a mismatch outside the parent's
+  own list of children. All else that's said here holds under any limit.
 - A `no_fit` refusal has the position, and the point at which the paste goes wrong: the nodes before
   it would fit if nodes of any kinds could be added after them, and no paste fits that starts with
   them and the next one, if there is one. It expects exactly the kinds that could come next in that
@@ -124,7 +165,7 @@ So give a long list of parts to `sequence`, and say a run of equal parts with on
 - The other refusals only blame a position, a tree or a paste that really is wrong. The parent's own
   list of children is only blamed if no paste at that position would mend it.
 - `insertable_at` lists exactly the kinds that some wrappers and fillers would make fit, in the same
-  sense as for `insert`.
+  sense as for `insert` with no limit.
 - `filler` makes a valid node that needs nothing from the user, with as few nodes as possible. It finds
   one whenever there's one of at most 2^32 nodes.
 
@@ -143,5 +184,7 @@ stack.
   break ties as [NOTES.md](NOTES.md) says.
 - The paths in an insertion, the path and kinds in a mismatch, and the order of a list of kinds.
 - When a schema is `impossible`, and which error and kind are reported for a bad one.
-- That large inputs finish. [test/large.stet](test/large.stet) prints their times, and
+- That a higher limit changes no answer but `too_costly`, down to the last tie.
+- That large inputs finish. [test/large.stet](test/large.stet) and [test/costly.stet](test/costly.stet)
+  print their times. The time and memory that a step stands for were measured by hand.
   [test/deep.stet](test/deep.stet) runs each call on a tree that's a million levels deep.
