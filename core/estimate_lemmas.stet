@@ -531,9 +531,7 @@ proof fn Estimates.has_way_for<K: Key + Copy + Owned>(
   prove @layout.has_state(schema, request, owner, spot, finish.wrapper is none, state)
   prove @layout.is_solved(request, finish.from, @row(finish.from), @row(finish.from + 1))
   if finish.parts.size == 0 {
-    prove identical(kinds_in(finish.parts), []) and finish.from == finish.to
     if finish.wrapper is not none {
-      same_to_come(schema, finish)
       hop_is_within(
         @row(finish.from),
         spot + state,
@@ -547,7 +545,6 @@ proof fn Estimates.has_way_for<K: Key + Copy + Owned>(
       )
     }
   } else {
-    @can_finish_rest(schema, request, finish)
     rest = finish.rest()
     if schema.rank(finish.parts[0].kind) is some(kind) {
       outline.has_move_for(schema.ranked_kinds(), state, kind, kinds_in(rest.parts))
@@ -673,8 +670,6 @@ proof fn same_to_come<K: Key + Copy + Owned>(schema: Schema<K>, finish: Finish<K
         to_come(schema, finish.outer, cap)
       }
   }
-
-  prove identical(finish.levels()[..finish.outer.size], finish.outer)
 }
 
 proof fn less_to_come<K: Key + Copy + Owned>(schema: Schema<K>, finish: Finish<K>) {
@@ -686,7 +681,4 @@ proof fn less_to_come<K: Key + Copy + Owned>(schema: Schema<K>, finish: Finish<K
       and (not is_counted
         or to_come(schema, finish.levels(), cap) == schema.count_of(cap.kind, finish.parts))
   }
-
-  same_to_come(schema, finish)
-  same_to_come(schema, finish.rest())
 }

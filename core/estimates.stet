@@ -251,11 +251,7 @@ inline fn Arc.take_from(self, edit here: Ways, rest: Ways, edit budget: Budget) 
   claim here.includes(old here) and @leads(here, rest)
 
   if rest.plain is some(cost) { @add_way(edit here, cost, none) }
-  spec started = here
-  for at, way in rest.tallied {
-    invariant here.includes(started)
-      and every done in rest.tallied[..at] { @has_way(here, done.cost, done.tally) }
-
+  for way in rest.tallied {
     budget.count(tally_steps * (1 + here.tallied.size))
     @add_way(edit here, way.cost, way.tally)
   }
@@ -307,7 +303,6 @@ fn settle(edit row: List<Ways>, hops: [Hop], edit budget: Budget) fails OverBudg
     budget.spend(hop_steps * hops.size)
     var has_changed = false
     for at, hop in reverse hops {
-      invariant is_no_higher(row, old row)
       invariant has_changed or every done in hops[at..] { done.is_settled(row) }
 
       if hop.lower(edit row, edit budget) { has_changed = true }
@@ -326,7 +321,6 @@ inline fn Hop.lower(self, edit row: List<Ways>, edit budget: Budget) -> Bool {
   if row[@to].tallied.is_empty() { return has_changed }
   ways = copy row[@to].tallied
   for at, way in ways {
-    invariant is_no_higher(row, old row)
     invariant has_changed
       or (identical(row, old row) and every done in ways[..at] { @has_way(row[@from], done) })
 
@@ -354,10 +348,6 @@ fn Row.of(ways: [Ways], edit budget: Budget) -> Row {
   var costs = List<Cost?>(), slots = List<Size>.filled(ways.size, 0)
   costs.reserve(ways.size)
   for spot, all in ways {
-    invariant slots.size == ways.size and every done in 0..spot {
-      slots[done] < costs.size and ways[done].are_at_least(costs[slots[done]])
-    }
-
     lowest = all.lowest()
     if costs.is_empty() or costs[costs.size - 1] != lowest { costs.push(lowest) }
     slots[spot] = costs.size - 1

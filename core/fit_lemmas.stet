@@ -106,7 +106,6 @@ proof fn Schema.valid_tree_can_start<K: Key + Copy + Owned, C: Owned>(
   @valid_within(tree, position[..position.size - 1])
   if tree.find(position[..position.size - 1]) is some(parent)
       and paste_at(tree, position, []) is some(paste) {
-    prove identical(paste.given, kinds_of(parent.children))
     @fits_as_given(Paste { ..paste, is_unfinished: true })
   }
 }
@@ -133,7 +132,6 @@ proof fn Schema.fits_as_given(self, paste: Paste<K>) {
 
   claim @fits(paste, as_given) and has_no_wrapper(as_given)
 
-  prove identical(kinds_in(as_given), paste.given)
   names_what_it_matches(@definitions[paste.parent].children, @ranked_kinds, paste.given)
 }
 

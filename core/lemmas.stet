@@ -292,6 +292,5 @@ proof fn runs_hold_at_most<K: Key + Copy + Owned>(
     }
   } by {
     runs_hold_at_most(body, max(least - 1, 0), is_limited, lower, kinds[cut..], counted, per_run)
-    prove count_among(kinds[..cut], counted) <= per_run
   }
 }

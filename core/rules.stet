@@ -273,12 +273,7 @@ internal fn Rule.most_of(self, counted: Set<K>) -> Size {
     :pair(first, second) => min(first.most_of(counted) + second.most_of(counted), any_number)
     :alternatives(options) => {
       var most: Size = 0
-      for at, option in options.value {
-        invariant most <= any_number
-          and every done in options.value[..at] { done.holds_at_most(counted, most) }
-
-        most = max(most, option.most_of(counted))
-      }
+      for option in options.value { most = max(most, option.most_of(counted)) }
 
       most
     }

@@ -73,9 +73,6 @@ proof fn Schema.needs_holders(
     }
 
     housed_add_up(parts, parts.size, 0, paste.given.size, paste, inner, outer, most)
-    prove identical(parts[..parts.size], parts)
-      and identical(paste.given[0..paste.given.size], paste.given)
-    prove count_among(kinds_in(parts), inner) <= 0
   }
 }
 
@@ -146,10 +143,6 @@ proof fn housed_add_up<K: Key + Copy + Owned>(
     housed_add_up(parts, count - 1, from, to, paste, inner, outer, most)
     last = parts[count - 1]
     prove identical(kinds_in(parts[..count]), kinds_in(parts[..count - 1]) + [last.kind])
-    prove identical(
-      paste.given[from..end],
-      paste.given[from..last.from] + paste.given[last.from..last.to],
-    )
   }
 }
 

@@ -36,17 +36,12 @@ fn Schema.count_runs(self, edit request: Request, gap: Gap<K>, pasted: [K], edit
 
   for kind in long_runs(pasted) {
     invariant @is_request_for(request, paste) and request.may_wrap == (old request).may_wrap
-    invariant every parts: List<Part<K>> {
-      if @fits(paste, parts) { request.floor.wrappers <= 2 * wrapper_count(parts) }
-    }
 
     request.floor = max(request.floor, @floor_for(gap, pasted, kind, edit budget))
     budget.spend(counting_steps * (@definitions.size * @most_parts + pasted.size))
     rank = @rank(kind) else continue
     size = pasted.count(other => other == kind)
     for wrapper, outline in @outlines {
-      invariant @is_request_for(request, paste)
-
       most = @most_children(wrapper, rank)
       if outline.may_forget(most) and most < size { request.caps[(wrapper, rank)] = most }
     }
@@ -183,8 +178,6 @@ fn Schema.layer_price(self, layer: Layer<K>, in_parent: Bool, weights: Map<K, We
 
   var cheapest: Cost? = none
   for kind in layer.kinds {
-    invariant if cheapest is some(cost) { cost.wrappers == 2 }
-
     children = lightest(@definitions[kind].children, weights) else continue
     end = Cost.of_wrapper_end(try @rank(kind), in_parent)
     cost = end.plus(children.cost()).plus(end)
