@@ -221,6 +221,10 @@ spec fn Hop.is_settled(self, row: [Ways]) -> Bool {
   is_settled(row, @from, @cost.wrappers, @to, @passes)
 }
 
+spec fn are_settled(hops: [Hop], row: [Ways]) -> Bool {
+  every hop in hops { hop.is_settled(row) }
+}
+
 spec fn Hop.has_way(self, here: Ways, way: Way) -> Bool {
   here.has(@cost.wrappers + way.cost.wrappers, way.tally.past(@passes))
 }

@@ -19,7 +19,7 @@ import ./ways { Cap, Tally, Way, Ways, one_more }
 const move_steps = 150
 const spot_steps = 10
 const cost_steps = 60
-const hop_steps = 3
+const hop_steps = 2
 
 // The work to compare two ways that have tallies.
 const tally_steps = 5
@@ -219,9 +219,9 @@ fn Layout.solve(
     @wrapper_arcs.add_fillers(edit hops, request, column, edit budget)
   }
 
-  if request.may_open(column) { hops.extend(@openings) }
-  if request.may_close(column) { hops.extend(@closings) }
-  settle(edit row, hops, edit budget)
+  openings: [Hop] = if request.may_open(column) { @openings } else { [] }
+  closings: [Hop] = if request.may_close(column) { @closings } else { [] }
+  settle(edit row, hops, openings, closings, edit budget)
   row
 }
 
@@ -291,25 +291,42 @@ fn Arcs.add_fillers(
 }
 
 // Lowers the estimates until no hop leads to a cheaper way.
-fn settle(edit row: List<Ways>, hops: [Hop], edit budget: Budget) fails OverBudget {
+fn settle(
+  edit row: List<Ways>,
+  fillers: [Hop],
+  openings: [Hop],
+  closings: [Hop],
+  edit budget: Budget,
+) fails OverBudget {
   claim succeeds or budget.is_limited()
   claim is_no_higher(row, old row)
   claim if succeeds {
-    every hop in hops { hop.is_settled(row) }
+    are_settled(fillers, row) and are_settled(openings, row) and are_settled(closings, row)
   }
+
+  loop {
+    budget.spend(hop_steps * (fillers.size + openings.size + closings.size))
+    by_closing = lower_by(edit row, closings, edit budget)
+    by_opening = lower_by(edit row, openings, edit budget)
+    by_filling = lower_by(edit row, fillers, edit budget)
+    if not (by_closing or by_opening or by_filling) { return }
+  }
+}
+
+// Tries each hop once, and returns whether any found a new way.
+fn lower_by(edit row: List<Ways>, hops: [Hop], edit budget: Budget) -> Bool {
+  claim is_no_higher(row, old row)
+  claim result or (identical(row, old row) and are_settled(hops, row))
 
   // Most hops lead to a later spot, so going backward settles them in a few passes.
-  loop {
-    budget.spend(hop_steps * hops.size)
-    var has_changed = false
-    for at, hop in reverse hops {
-      invariant has_changed or every done in hops[at..] { done.is_settled(row) }
+  var has_changed = false
+  for at, hop in reverse hops {
+    invariant has_changed or (identical(row, old row) and are_settled(hops[at..], row))
 
-      if hop.lower(edit row, edit budget) { has_changed = true }
-    }
-
-    if not has_changed { return }
+    if hop.lower(edit row, edit budget) { has_changed = true }
   }
+
+  has_changed
 }
 
 // Adds the ways that start with this hop, and returns whether any was new.
