@@ -108,8 +108,9 @@ as it is takes about as long as checking the result. A paste of 10,000 mixed blo
 texts fits in under 0.1 s, and explaining why one doesn't takes about 2 s.
 
 A long run of one kind is shared out among limited containers in time that's in proportion to its
-length. The default is enough for about 150,000 nodes, or fewer if the schema has limits just under
-256, since the look-ahead keeps a state for each count up to those. These pastes are still slow:
+length, and the default is enough for about 150,000 nodes. The look-ahead keeps a state for each count
+up to a limit of 255, so it's enough for fewer if the schema has such limits: about 70,000 with one
+list of up to 250, and under 10,000 if six kinds each hold up to 250. These pastes are still slow:
 - Those that interleave loose parts of containers that can hold each other.
 - Those that overflow the parent itself, or need thousands of siblings to reach a least count.
 - A run whose containers overflow their own containers, or can hold their own kind, unless it's all
