@@ -3,7 +3,8 @@
 // The estimate is the exact answer to an easier problem, in which nobody remembers which wrappers
 // are open, so one that closes may lead back into any state that could have opened it. That can be
 // solved in one pass from right to left. It's never too high, and for most pastes it's exactly
-// right, so the search walks straight to the best plan.
+// right, so the search walks straight to the best plan. All that it remembers of an open wrapper is
+// a tally for one of the request's caps, as ways.stet explains.
 
 part estimate_lemmas
 

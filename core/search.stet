@@ -3,7 +3,8 @@
 // Pasted nodes can share wrappers, and wrappers can nest, so this is parsing with a cost for each
 // invented node. The search is an Earley parser, run as A*: it always works on the task whose cost
 // so far plus its estimate is lowest, so the first plan that it completes is the best. Where the
-// estimates are exact it takes linear time, and at worst it's cubic in the size of the paste.
+// estimates or the request's floor are exact it takes linear time, and at worst it's cubic in the
+// size of the paste.
 
 part completeness, soundness
 
@@ -207,6 +208,7 @@ fn comes_first(a: Queued, b: Queued) -> Bool {
   (b.lead(), a.priority, b.column, b.serial) < (a.lead(), b.priority, a.column, a.serial)
 }
 
+// A higher lead comes first, whatever the priority.
 fn Queued.lead(self) -> Int {
   if @is_rushed { @column } else { -1 }
 }
