@@ -1,14 +1,10 @@
 # Notes
 
 ## Open questions about the spec
-- **Does it matter which of several equally good fits a long run gets?** The tie rules below don't
-  say whether a filler goes before or after its neighbors inside a wrapper, or which of two containers
-  comes first. It's the same for the same call, whatever the limit. But for a run of 64 or more nodes
-  of one kind it can, rarely, differ from what the package chose before such runs were made quick.
-  Keeping every old choice would mean running the old, slow search.
-- **Should the default limit grow with a paste of more than 10,000 nodes?** It doesn't, so that no
-  paste takes more than about 5 s and 1 GB. So a run of several hundred thousand nodes is too costly
-  unless the caller raises it.
+- **At a caret, which pastes fit "just as they are"?** Only those that the caret's own parent takes
+  with nothing added. One that has to leave a node takes work, even if nothing is split or added, so
+  the smallest limit refuses a paragraph at the end of a paragraph. Finding that it's the best way can
+  take a search, which the limit has to cover.
 
 ## Rules that must always hold
 1. A tree passes the check exactly when every node's children follow that node's rule.
@@ -21,6 +17,10 @@
    on the work.
 8. A limit never changes my answer, except to tell me that the paste is too costly.
 9. A paste that fits just as it is never counts as too costly.
+10. Rules 2 to 9 hold for a paste at a caret too, counting every way to leave the nodes around it.
+11. If I take out what was pasted at a caret or added, and join the halves again, I have exactly the
+    tree that I had.
+12. The root, a kind that I marked as never split and a kind that needs content are never split.
 
 ## Other rules
 - A filler may go anywhere among the parent's children, since a rule such as
@@ -34,6 +34,9 @@
   wrappers, then its fillers nearest the paste, and then the kinds that are defined earliest. For
   several invented nodes, their distances and their kinds' places in the definitions are added up, and
   a wrapper's place counts twice.
+- A run of 64 or more nodes of one kind may get any of its equally good fits, but the same call always
+  gets the same one.
+- The default limit on the work is fixed, and doesn't grow with the paste.
 - The parent of an insertion may be short of required children, and is then completed, even by an
   empty paste. A mismatch anywhere else in the tree refuses the insertion.
 - `allowed_at` and `insertable_at` look only at the parent's children, and list nothing under a parent
@@ -51,3 +54,16 @@
 - A schema is refused for a negative count, a least count above the most, a choice with no options,
   or a kind whose smallest valid node is endless or has over 2^32 nodes. A filler that large counts as
   impossible.
+
+## Other rules for a paste at a caret
+- Whether a node stays whole or is split goes by the children that it had, and not by what's pasted
+  into it. A node that was left counts as a child on its side of the caret, and a split one on both.
+- The best way has the fewest wrappers, then splits, then filler nodes, then nodes left, and then
+  pasted nodes inside second halves. If it leaves no node, the answer is `insert`'s.
+- Among ways that tie on those, the paste is shared out with the fewest wrappers inside wrappers, and
+  then with its nodes as early in the document as they can go. For that, the nodes that could take
+  them are numbered in order, and each pasted node's number is added up. Each node then gets its share
+  by `insert`'s rules.
+- A parent that breaks its rule may be mended by splitting it, even by an empty paste.
+- The kinds that are listed for a caret depend only on the children of the nodes that a paste could
+  leave or end up in.
