@@ -67,15 +67,15 @@ pub fn Schema.insertable_at<K: Key + Copy + Owned, C: Owned>(
   }
 
   gap = gap_at(tree, position)
-  @kinds().filter(kind => @can_take(gap, kind))
+  @kinds().filter(kind => @can_take(gap, [kind]))
 }
 
-fn Schema.can_take(self, gap: Gap<K>, kind: K) -> Bool {
-  claim result == @may_fit(gap.with_paste([kind]))
+fn Schema.can_take(self, gap: Gap<K>, pasted: [K]) -> Bool {
+  claim result == @may_fit(gap.with_paste(pasted))
 
   var budget = Budget.new(none)
-  found = @plan(gap, [kind], edit budget) catch _ { unreachable() }
+  found = @plan(gap, pasted, edit budget) catch _ { unreachable() }
   plan = found else return false
-  prove @fits(gap.with_paste([kind]), plan.parts)
+  prove @fits(gap.with_paste(pasted), plan.parts)
   true
 }

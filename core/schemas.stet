@@ -1,5 +1,6 @@
 // A schema gives each of the user's kinds a rule for its children.
 
+part carets
 part checking
 part filler_lemmas
 part fillers
@@ -29,6 +30,9 @@ pub data Definition<K: Key + Copy + Owned> {
   // Set this if a node needs something that only the user can give, such as its text or a
   // picture's address. Such a node is never invented.
   needs_content: Bool = false,
+  // Set this if a paste at a caret mustn't cut such a node in two, as for a table's cell. A kind
+  // that needs content is never split either.
+  never_split: Bool = false,
 }
 
 // Why a schema was refused. Each case names a kind.
