@@ -84,7 +84,12 @@ pub fn Automaton.new(schema: read Schema<K>) -> Automaton<K> {
   Automaton { schema }
 }
 
-fn Automaton.state_of(edit self, owner: Rank, rule: Rule<K>, edit budget: Budget) -> StateId {
+internal fn Automaton.state_of(
+  edit self,
+  owner: Rank,
+  rule: Rule<K>,
+  edit budget: Budget,
+) -> StateId {
   proved require @is_right() and owner < @schema.kind_count()
   claim @is_right() and @extends(old self)
   claim @has_state(result, owner) and identical(@rule(result), rule)
@@ -119,6 +124,7 @@ internal fn Automaton.start_of(edit self, kind: Rank, edit budget: Budget) -> St
   start
 }
 
+pub fn Automaton.remainder(self, state: StateId) -> Rule<K> { @states.key_at(state).1 }
 pub fn Automaton.may_end(self, state: StateId) -> Bool { @states.value_at(state).may_end }
 pub fn Automaton.part_count(self, state: StateId) -> Int { @states.value_at(state).part_count }
 pub fn Automaton.outlined(self, state: StateId) -> Size { @states.value_at(state).outlined }

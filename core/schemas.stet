@@ -170,6 +170,11 @@ internal fn Schema.can_wrap(self, rank: Rank) -> Bool {
   not definition.needs_content and definition.children is not :no_children
 }
 
-fn Schema.filler_cost(self, rank: Rank) -> Cost? {
+internal fn Schema.filler_cost(self, rank: Rank) -> Cost? {
   (try @filler_weights.get(@ranked(rank).kind)).cost()
+}
+
+// Returns the cost of the cheapest fillers that follow a rule, if any do.
+internal fn Schema.cost_to_fill(self, rule: Rule<K>) -> Cost? {
+  (try lightest(rule, @filler_weights)).cost()
 }
