@@ -12,7 +12,7 @@ import ./automata { Move }
 import ./budgets { Budget, OverBudget }
 import ./costs { Cost }
 import ./parts { Part, kinds_in, spans, wrapper_count }
-import ./requests { Request }
+import ./requests { Handover, Request }
 import ./schemas { Rank, Schema }
 import ./ways { Cap, Tally, Way, Ways, one_more }
 
@@ -206,6 +206,7 @@ fn Layout.solve(
   has_wrappers = request.may_open(column) or request.may_close(column)
   var row = List<Ways>.filled(if has_wrappers { @spot_count } else { @parent_spot_count }, Ways {})
   for spot in endings { row[spot].plain = Cost {} }
+  for handover in request.handovers { end_by(edit row, handover, column, edit budget) }
 
   var hops = List<Hop>()
   @parent_arcs.take_next(edit row, request.next_kind(column, in_parent: true), later, edit budget)
@@ -224,6 +225,17 @@ fn Layout.solve(
   closings: [Hop] = if request.may_close(column) { @closings } else { [] }
   settle(edit row, hops, openings, closings, edit budget)
   row
+}
+
+// Lowers the estimates of the parent's spots at which it could hand over the rest of the paste.
+fn end_by(edit row: List<Ways>, handover: Handover, column: Size, edit budget: Budget) {
+  claim is_no_higher(row, old row)
+
+  rest = handover.onward[column] else return
+  budget.count(hop_steps * handover.finishes.size)
+  for spot, finish in handover.finishes {
+    if finish is some(cost) { _ = row[spot].add(cost.plus(rest), none) }
+  }
 }
 
 // Lowers the estimates of the spots that can take the next given node.
@@ -391,10 +403,10 @@ internal fn Estimates.of<K: Key + Copy + Owned>(
   var endings = List<Int>()
   for state in 0..parent.size() {
     invariant every done in 0..state {
-      if parent.rule(done).matches([]) { endings.has(done) }
+      if parent.rule(done).matches([]) and not request.is_shared() { endings.has(done) }
     }
 
-    if parent.may_end(state) { endings.push(state) }
+    if parent.may_end(state) and not request.is_shared() { endings.push(state) }
   }
 
   last = request.kinds.size

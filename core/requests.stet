@@ -24,7 +24,20 @@ pub data Request {
   floor: Cost = Cost {},
   // The limits that the estimates should keep count of, by their wrapper and kind.
   caps: Map<(Rank, Rank), Size> = Map(),
+  // If there are any, the parent shares the paste with other nodes, and may take any stretch of it.
+  // Its own children aren't among the given nodes.
+  handovers: List<Handover> = [],
 }
+
+// A way for a parent to stop taking pasted nodes, and leave the rest to other nodes.
+pub data Handover {
+  // For each state of the parent's outline, the least that it costs to finish its children.
+  finishes: List<Cost?>,
+  // For each column, the least that the rest of the paste costs if it's handed over there.
+  onward: List<Cost?>,
+}
+
+pub fn Request.is_shared(self) -> Bool { not @handovers.is_empty() }
 
 // Whether the node after this column is a pasted one.
 pub fn Request.is_pasted(self, column: Int) -> Bool { @paste_start <= column < @paste_end }

@@ -6,7 +6,7 @@
 // estimates or the request's floor are exact it takes linear time, and at worst it's cubic in the
 // size of the paste.
 
-part completeness, soundness
+part completeness, soundness, stretches
 
 import ./automata { Automaton, Move, StateId }
 import ./budgets { Budget, OverBudget }
@@ -15,6 +15,7 @@ import ./estimates { Estimates, Finish }
 import ./parts { Part, kinds_in, spans, wrapper_count }
 import ./plans { Plan, Step, steps_for }
 import ./requests { Request }
+import ./rules { Rule }
 import ./schemas { Rank, Schema }
 
 // The work to queue a task and to keep what comes of it, to try a move, to leave a wrapper by one
@@ -76,6 +77,9 @@ type Task = extend(Item) | open(Rank, Exit)
 // first.
 type Queued { priority: Cost, is_rushed: Bool, column: Size, serial: Int, task: Task }
 
+// What came of a task: an item that completes a plan, another in the parent's frame, or neither.
+type Outcome = finished(ItemId) | in_parent(ItemId) | elsewhere | out_of_tasks
+
 type Search<K: Key + Copy + Owned> {
   schema: read Schema<K>,
   request: read Request,
@@ -99,7 +103,7 @@ internal fn find_plan<K: Key + Copy + Owned>(
   request: Request,
   edit budget: Budget,
 ) -> Plan<K>? fails OverBudget {
-  proved require request.suits(schema)
+  proved require request.suits(schema) and not request.is_shared()
   claim succeeds or budget.is_limited()
   claim if succeeds and result is some(plan) {
     plan.is_spelled_out() and request.is_met_by(schema, plan.parts)
@@ -114,12 +118,23 @@ internal fn find_plan<K: Key + Copy + Owned>(
   }
 
   estimates = Estimates.of(schema, request, edit budget)
+  var search = Search<K>.new(schema, request, estimates, edit budget)
+  search.start_frame(parent_frame)
+  search.run(edit budget)
+}
+
+fn Search.new(
+  schema: read Schema<K>,
+  request: read Request,
+  take estimates: Estimates,
+  edit budget: Budget,
+) -> Search<K> {
+  proved require request.suits(schema)
+
   var automaton = Automaton<K>.new(schema)
   start = automaton.start_of(request.parent, edit budget)
   parent = Frame { kind: request.parent, column: 0, opening_cost: Cost {}, start }
-  var search = Search<K> { schema, request, automaton, estimates, frames: [parent] }
-  search.start_frame(parent_frame)
-  search.run(edit budget)
+  Search<K> { schema, request, automaton, estimates, frames: [parent] }
 }
 
 fn Search.run(edit self, edit budget: Budget) -> Plan<K>? fails OverBudget {
@@ -141,45 +156,62 @@ fn Search.run(edit self, edit budget: Budget) -> Plan<K>? fails OverBudget {
 
     budget.spend(task_steps * (@serial - paid_for))
     paid_for = @serial
+    match @step(edit budget) {
+      :out_of_tasks => return none
+      :finished(id) => return Plan { steps: @steps_to(id), parts: proof_only(@parts_to(id)) }
+      :in_parent(_) | :elsewhere => {}
+    }
+  }
+}
 
-    spec before = self
-    Queued { priority, column, task, .. } = @next_task() else return none
-    match task {
-      :open(kind, exit) => {
-        frame = @join_frame(column, kind, exit, edit budget)
-        proof @keeps_answers(before)
-        budget.count(exit_steps * @frames[frame].closings.size)
-        @enter(frame, exit)
-        proof @stays_done(before)
-        prove @has_done_frames()
-      }
-      :extend(item) => {
-        kept = @keep(item, edit budget)
-        proof @keeps_answers(before)
-        proof @stays_done(before)
-        prove @has_done_frames()
-        id = kept else continue
-        if @automaton.may_end(item.place.state) {
-          if item.place.frame != parent_frame {
-            budget.count(exit_steps * @frames[item.place.frame].exits.size)
-            @close(item.place.frame, Closing {
-              column: item.place.column,
-              cost: item.cost,
-              item: id,
-            })
-          } else if item.place.column == @request.kinds.size {
-            proof @parts_are_allowed(id, [])
-            prove @request.is_probe or 2 * wrapper_count(@parts_to(id)) <= priority.wrappers
-            return Plan { steps: @steps_to(id), parts: proof_only(@parts_to(id)) }
-          }
+// Does the next task.
+fn Search.step(edit self, edit budget: Budget) -> Outcome {
+  proved require @is_ready() and @has_done_all()
+  claim @is_same_search(old self)
+  claim match result {
+    :out_of_tasks => @has_no_plan() and @is_ready() and @has_done_all()
+    :finished(id) => @is_sound()
+      and not @request.is_shared()
+      and id < @kept.size
+      and @request.is_met_by(@schema, @parts_to(id))
+      and @none_costs_less(2 * wrapper_count(@parts_to(id)))
+    :in_parent(_) | :elsewhere => @is_ready() and @has_done_all()
+  }
+
+  Queued { priority, column, task, .. } = @next_task() else return :out_of_tasks
+  match task {
+    :open(kind, exit) => {
+      frame = @join_frame(column, kind, exit, edit budget)
+      proof @keeps_answers(old self)
+      budget.count(exit_steps * @frames[frame].closings.size)
+      @enter(frame, exit)
+      proof @stays_done(old self)
+      prove @has_done_frames()
+      :elsewhere
+    }
+    :extend(item) => {
+      kept = @keep(item, edit budget)
+      proof @keeps_answers(old self)
+      proof @stays_done(old self)
+      prove @has_done_frames()
+      id = kept else return :elsewhere
+      if @automaton.may_end(item.place.state) {
+        if item.place.frame != parent_frame {
+          budget.count(exit_steps * @frames[item.place.frame].exits.size)
+          @close(item.place.frame, Closing { column: item.place.column, cost: item.cost, item: id })
+        } else if item.place.column == @request.kinds.size and not @request.is_shared() {
+          proof @parts_are_allowed(id, [])
+          prove @request.is_probe or 2 * wrapper_count(@parts_to(id)) <= priority.wrappers
+          return :finished(id)
         }
-
-        prove @has_ended(id)
-        spec ended = self
-        @extend(id, edit budget)
-        proof @stays_done(before)
-        proof @stays_done(ended)
       }
+
+      prove @has_ended(id)
+      spec ended = self
+      @extend(id, edit budget)
+      proof @stays_done(old self)
+      proof @stays_done(ended)
+      if item.place.frame == parent_frame { :in_parent(id) } else { :elsewhere }
     }
   }
 }
