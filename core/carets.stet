@@ -4,9 +4,9 @@
 
 part of schemas
 
-fn Gap.has_first(self) -> Bool { @after.is_empty() or not @before.is_empty() }
-fn Gap.has_second(self) -> Bool { not @after.is_empty() }
-fn Gap.is_split(self) -> Bool { @has_first() and @has_second() }
+internal fn Gap.has_first(self) -> Bool { @after.is_empty() or not @before.is_empty() }
+internal fn Gap.has_second(self) -> Bool { not @after.is_empty() }
+internal fn Gap.is_split(self) -> Bool { @has_first() and @has_second() }
 
 // The gaps at the end of the first piece, and at the start of the second.
 fn Gap.in_first(self) -> Gap<K> { Gap { parent: @parent, before: @before, after: [] } }

@@ -217,6 +217,12 @@ fn Schema.request(self, gap: Gap<K>, pasted: [K], edit budget: Budget) -> Reques
   }
 }
 
+// The same for a parent with no children of its own.
+internal fn Schema.bare_request(self, parent: Rank, pasted: [K], edit budget: Budget) -> Request {
+  gap = Gap { parent: @ranked_kinds[parent], before: [], after: [] }
+  @request(gap, pasted, edit budget) else unreachable()
+}
+
 // Pays in advance for a plan's fillers, and for the paths of all that it adds or wraps. One step of
 // a plan can stand for billions of nodes.
 fn Schema.spend_on_building(self, steps: [Step<K>], position_size: Size, edit budget: Budget)

@@ -104,6 +104,7 @@ fn explore<K: Key + Copy + Owned>(
 }
 
 pub fn Outline.size(self) -> Size { @states.size }
+pub fn Outline.remainder(self, state: Size) -> Rule<K> { @states.key_at(state) }
 pub fn Outline.moves(self, state: Size) -> [Move] { @states.value_at(state) }
 pub fn Outline.filler_moves(self, state: Size) -> [Move] { @filler_moves[state] }
 pub fn Outline.may_end(self, state: Size) -> Bool { @states.key_at(state).may_end() }

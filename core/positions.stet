@@ -10,7 +10,7 @@ NoSuchPosition is Shown {
 }
 
 // What surrounds a position: its parent's kind, and the kinds of the children on each side.
-data Gap<K: Key + Copy + Owned> { parent: K, before: List<K>, after: List<K> }
+internal data Gap<K: Key + Copy + Owned> { parent: K, before: List<K>, after: List<K> }
 
 fn Gap.with_child(self, kind: K) -> List<K> { @before + [kind] + @after }
 

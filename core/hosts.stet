@@ -1,0 +1,149 @@
+// The nodes that could take some of a paste at a caret, and the ways from one to the next.
+//
+// Each level has a host for what comes after the children that are before the caret. That's the
+// node's first piece if the paste goes on to leave it, and otherwise the node that the caret ends
+// up in. A second piece is another host. So a route rises through the levels, and then falls back.
+
+part of routes
+
+// The work to set up a host, and for each of its columns.
+const host_steps = 2000
+const column_steps = 150
+
+type HostId = Size
+
+type Host<K: Key + Copy + Owned> {
+  level: Size,
+  is_second: Bool,
+  kind: Rank,
+  // What the children before its stretch can leave of its rule.
+  starts: List<Reading<K>>,
+  exits: List<Exit<K>>,
+}
+
+// A way out of a host, which has these children after its stretch. It's the end of the route if
+// there's no next host.
+type Exit<K: Key + Copy + Owned> { after: [K], next: HostId?, toll: Cost = Cost {} }
+
+// Returns the hosts. A level's first is at that level's index, and every exit leads to a later one.
+fn hosts_for<K: Key + Copy + Owned>(
+  schema: Schema<K>,
+  query: Query<K>,
+  edit reader: Reader<K>,
+  edit budget: Budget,
+) -> List<Host<K>> fails OverBudget {
+  levels = query.levels
+  last = levels.size - 1
+
+  // Once a node has a second piece, so does each that's left after it.
+  second_of = List.filled_by(last, level => if levels[level].has_second() {
+    some(2 * last - level)
+  } else {
+    none
+  })
+
+  var firsts = List<Host<K>>(), seconds = List<Host<K>>()
+  for level, gap in levels {
+    budget.spend(host_steps)
+    kind = schema.rank(gap.parent) else panic("the tree was checked")
+    rule = schema.ranked(kind).children
+    inward = Exit { after: gap.after, next: if level > 0 { second_of[level - 1] } else { none } }
+    var exits: List<Exit<K>> = [inward]
+    if level < last and gap.has_first() {
+      toll = Cost { splits: Int(gap.is_split()), nodes_left: 1 }
+      exits.push(Exit { after: [], next: level + 1, toll })
+    }
+
+    starts = reader.readings(kind, rule, gap.before, edit budget)
+    firsts.push(Host { level, is_second: false, kind, starts, exits })
+    if level < last and gap.has_second() {
+      afresh = Reading { rest: rule, cost: Cost {} }
+      seconds.push(Host { level, is_second: true, kind, starts: [afresh], exits: [inward] })
+    }
+  }
+
+  firsts + seconds.reversed()
+}
+
+// Returns what it costs to take an exit at a column, or none if it can't be taken there.
+fn Query.toll(self, exit: Exit<K>, column: Size) -> Cost? {
+  handed_over = @pasted.size - column
+  if exit.next is none and handed_over > 0 { return none }
+  Cost { ..exit.toll, distance: handed_over }
+}
+
+// What a host's search is asked, and its estimates. These take in all of the hosts after it.
+type Survey { requests: List<Request>, estimates: List<Estimates> }
+
+// Each host has estimates of its own. If they shared those for their wrappers, a wrapper could seem
+// to close in another host than it opened in, and the search would be led astray.
+fn Survey.of<K: Key + Copy + Owned>(
+  schema: Schema<K>,
+  query: Query<K>,
+  hosts: [Host<K>],
+  edit reader: Reader<K>,
+  edit budget: Budget,
+) -> Survey fails OverBudget {
+  var survey = Survey { requests: [], estimates: [] }
+
+  // For each host and column, the least that it costs to start there and finish the paste.
+  var rests = List<List<Cost?>>.filled(hosts.size, [])
+  for id, host in reverse hosts {
+    budget.spend(column_steps * (query.pasted.size + 1) * (1 + host.exits.size))
+    var request = schema.bare_request(host.kind, query.pasted, edit budget)
+    request.may_wrap = query.may_wrap
+    for exit in host.exits {
+      request.handovers.push(Handover {
+        finishes: finishes_for(schema, host.kind, exit.after, edit reader, edit budget),
+        onward: List.filled_by(query.pasted.size + 1, column => {
+          toll = try query.toll(exit, column)
+          if exit.next is some(next) { toll.plus(try rests[next][column]) } else { toll }
+        }),
+      })
+    }
+
+    estimates = Estimates.of(schema, request, edit budget)
+    rests[id] = host.costs_from(schema, estimates, query.pasted.size, edit budget)
+    survey.requests.push(request)
+    survey.estimates.push(estimates)
+  }
+
+  survey.requests.reverse()
+  survey.estimates.reverse()
+  survey
+}
+
+fn finishes_for<K: Key + Copy + Owned>(
+  schema: Schema<K>,
+  kind: Rank,
+  after: [K],
+  edit reader: Reader<K>,
+  edit budget: Budget,
+) -> List<Cost?> fails OverBudget {
+  outline = schema.outline(kind)
+  List.filled_by(
+    outline.size(),
+    state => reader.cost_to_finish(kind, outline.remainder(state), after, edit budget),
+  )
+}
+
+// Returns the least that it could cost to start this host at each column, and finish the paste.
+fn Host.costs_from(
+  self,
+  schema: Schema<K>,
+  estimates: Estimates,
+  paste_size: Size,
+  edit budget: Budget,
+) -> List<Cost?> fails OverBudget {
+  var costs = List<Cost?>.filled(paste_size + 1, none)
+  for start in @starts {
+    budget.spend(start_steps * costs.size)
+    state = schema.outline(@kind).state_for(start.rest, edit budget)
+    for column in 0..costs.size {
+      cost = start.cost.plus(estimates.at(column, none, state) else continue)
+      costs[column] = min(cost, costs[column] else cost)
+    }
+  }
+
+  costs
+}
