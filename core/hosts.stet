@@ -92,6 +92,7 @@ fn Survey.of<K: Key + Copy + Owned>(
     budget.spend(column_steps * (query.pasted.size + 1) * (1 + host.exits.size))
     var request = schema.bare_request(host.kind, query.pasted, edit budget)
     request.may_wrap = query.may_wrap
+    request.is_probe = query.is_probe
     for exit in host.exits {
       request.handovers.push(Handover {
         finishes: finishes_for(schema, host.kind, exit.after, edit reader, edit budget),

@@ -25,7 +25,13 @@ pub data Share { first: Size = 0, second: Size = 0 }
 // node that the caret ends up in.
 pub data Route { shares: List<Share>, cost: Cost }
 
-type Query<K: Key + Copy + Owned> { levels: [Gap<K>], pasted: [K], may_wrap: Bool }
+type Query<K: Key + Copy + Owned> {
+  levels: [Gap<K>],
+  pasted: [K],
+  may_wrap: Bool,
+  // As for a request, nodes of any kind may follow the pasted ones, and any route will do.
+  is_probe: Bool = false,
+}
 
 // Returns the best route, if there is one.
 internal fn best_route<K: Key + Copy + Owned>(
@@ -39,6 +45,49 @@ internal fn best_route<K: Key + Copy + Owned>(
     else find_route(schema, Query { levels, pasted, may_wrap: true }, edit budget)
 }
 
+// Whether some paste that starts with these kinds would have a route.
+internal fn could_start<K: Key + Copy + Owned>(
+  schema: Schema<K>,
+  levels: [Gap<K>],
+  start: [K],
+  may_wrap: Bool,
+  edit budget: Budget,
+) -> Bool fails OverBudget {
+  query = Query { levels, pasted: start, may_wrap, is_probe: true }
+  find_route(schema, query, edit budget) is not none
+}
+
+// Returns how many of the pasted nodes could start a paste. An empty start has to be possible.
+internal fn longest_start<K: Key + Copy + Owned>(
+  schema: Schema<K>,
+  levels: [Gap<K>],
+  pasted: [K],
+  edit budget: Budget,
+) -> Size fails OverBudget {
+  var enough = 0, too_many = pasted.size + 1
+  while too_many - enough > 1 {
+    size = if enough == 0 { 1 } else { (enough + too_many) / 2 }
+    if could_start(schema, levels, pasted[..size], may_wrap: true, edit budget) {
+      enough = size
+    } else {
+      too_many = size
+    }
+  }
+
+  enough
+}
+
+// Returns each kind that could come next in a paste that starts with these.
+internal fn kinds_after<K: Key + Copy + Owned>(
+  schema: Schema<K>,
+  levels: [Gap<K>],
+  start: [K],
+  may_wrap: Bool,
+  edit budget: Budget,
+) -> List<K> fails OverBudget {
+  schema.kinds().filter(kind => could_start(schema, levels, start + [kind], may_wrap, edit budget))
+}
+
 // Where a route stops taking pasted nodes into a host.
 type Departure { host: HostId, stop: Stop }
 
@@ -48,7 +97,8 @@ type Arrival { cost: Cost, from: Departure? }
 // The second number of `take_exit` is the exit's index in its host.
 type Task = resume(HostId) | take_exit(Departure, Size) | finish(Departure)
 
-type Queued { priority: Cost, column: Size, serial: Int, task: Task }
+// A higher lead comes first, whatever the priority. For a probe, it's the column.
+type Queued { lead: Size, priority: Cost, column: Size, serial: Int, task: Task }
 
 type Router<K: Key + Copy + Owned> {
   query: read Query<K>,
@@ -104,13 +154,14 @@ fn Router.run(edit self, edit budget: Budget) -> Route? fails OverBudget {
 
 // A tie goes to the task that has got furthest, and then to the newest.
 fn comes_first(a: Queued, b: Queued) -> Bool {
-  (a.priority, b.column, b.serial) < (b.priority, a.column, a.serial)
+  (b.lead, a.priority, b.column, b.serial) < (a.lead, b.priority, a.column, a.serial)
 }
 
 fn Router.enqueue(edit self, priority: Cost, column: Size, task: Task, edit budget: Budget) {
   budget.count(task_steps)
   @serial += 1
-  @queue.push(Queued { priority, column, serial: @serial, task }, comes_first)
+  lead = if @query.is_probe { column } else { 0 }
+  @queue.push(Queued { lead, priority, column, serial: @serial, task }, comes_first)
 }
 
 // Queues a host's next task, if it has one.
@@ -121,7 +172,11 @@ fn Router.schedule(edit self, host: HostId, edit budget: Budget) {
 }
 
 fn Router.arrive(edit self, host: HostId, column: Size, arrival: Arrival, edit budget: Budget) {
-  if @arrivals.get((host, column)) is some(known) and known.cost <= arrival.cost { return }
+  if @arrivals.get((host, column)) is some(known)
+      and (@query.is_probe or known.cost <= arrival.cost) {
+    return
+  }
+
   budget.count(column_steps)
   @arrivals[(host, column)] = arrival
   for start in @hosts[host].starts {
