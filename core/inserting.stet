@@ -99,15 +99,7 @@ pub fn Schema.insert<K: Key + Copy + Owned, C: Copy + Owned>(
 
   gap = gap_at(tree, position) catch problem { fail :bad_position(problem) }
   parent_path = position[..position.size - 1]
-  proof @valid_is_excusable(tree, parent_path)
-  @check_except(tree, parent_path) catch mismatch { fail :invalid_tree(mismatch) }
-  for index, node in pasted {
-    invariant every earlier in pasted[..index] { @is_valid(earlier) }
-
-    @check(node) catch mismatch {
-      fail :invalid_paste(Mismatch { ..mismatch, path: [index] + mismatch.path })
-    }
-  }
+  @check_inputs(tree, parent_path, pasted)
 
   kinds = pasted.map(node => node.kind)
   spec asked = gap.with_paste(kinds)
@@ -124,7 +116,35 @@ pub fn Schema.insert<K: Key + Copy + Owned, C: Copy + Owned>(
   adjusted = @splice(take tree, position, pasted, plan, proof_only(asked))
   proof @rebuilt_is_right(adjusted, old tree, position, pasted, asked, plan.parts)
   proof plans.each_wrapper_opens(plan.parts)
-  describe(adjusted, parent_path, plan.steps, gap.before.size, pasted.size)
+  var insertion = Insertion { tree: adjusted, pasted: [], wrappers: [], fillers: [] }
+  insertion.describe(parent_path, plan.steps, gap.before.size, pasted.size)
+  insertion
+}
+
+// Checks the pasted nodes, and all of the tree but the parent's own list of children.
+fn Schema.check_inputs<K: Key + Copy + Owned, C: Owned>(
+  self,
+  tree: Node<K, C>,
+  parent_path: [Int],
+  pasted: [Node<K, C>],
+) fails Refusal<K> {
+  claim if not @is_valid_except(tree, parent_path) {
+    fails :invalid_tree(_) and not @is_valid(tree)
+  } else if every node in pasted { @is_valid(node) } {
+    succeeds
+  } else {
+    fails :invalid_paste(_)
+  }
+
+  proof @valid_is_excusable(tree, parent_path)
+  @check_except(tree, parent_path) catch mismatch { fail :invalid_tree(mismatch) }
+  for index, node in pasted {
+    invariant every earlier in pasted[..index] { @is_valid(earlier) }
+
+    @check(node) catch mismatch {
+      fail :invalid_paste(Mismatch { ..mismatch, path: [index] + mismatch.path })
+    }
+  }
 }
 
 // Returns the cheapest way to fit these kinds into a gap, if there is one.
@@ -261,36 +281,43 @@ fn Schema.splice<K: Key + Copy + Owned, C: Copy + Owned>(
   proved require plan.is_spelled_out() and @fits(paste, plan.parts) and not paste.is_unfinished
   claim @is_rebuilt(result, old tree, position, pasted, plan.parts)
 
-  // Each node on the way down is taken out of its parent, and put back on the way up. Recursion
-  // would overflow the stack in a very deep tree.
   last = position.size - 1
-  var node = take tree, ancestors = List<Node<K, C>>()
-  spec var originals: [Node<K, C>] = [node]
-  for depth in 0..last {
-    invariant ancestors.size == depth and originals.size == depth + 1
-    invariant identical(originals[0], old tree) and identical(originals[depth], node)
-    invariant identical(paste_at(node, position[depth..], kinds_of(pasted)), paste)
-
-    // Putting each child back would give the original tree.
-    invariant are_taken_apart(ancestors, originals, position)
-
-    child = node.children.remove(position[depth])
-    ancestors.push(replace(edit node, child))
-    spec originals = originals + [node]
-  }
-
+  var ancestors = List<Node<K, C>>()
+  var node = take_apart(take tree, position[..last], edit ancestors)
   var given = replace(edit node.children, [])
   after = given.split_off(position[last])
   given.extend(pasted)
   given.append(after)
   node.children = @follow(plan, given, paste)
+  put_together(node, position[..last], ancestors)
+}
 
-  for depth in reverse 0..last {
-    invariant ancestors.size == depth and are_taken_apart(ancestors, originals, position)
-    invariant @is_rebuilt(node, originals[depth], position[depth..], pasted, plan.parts)
+// Returns the node at a path, and leaves those above it in `ancestors`, each without the next.
+// Recursion would overflow the stack in a very deep tree.
+fn take_apart<K: Key + Copy + Owned, C: Owned>(
+  take tree: Node<K, C>,
+  path: [Int],
+  edit ancestors: List<Node<K, C>>,
+) -> Node<K, C> {
+  var node = take tree
+  for index in path {
+    child = node.children.remove(index)
+    ancestors.push(replace(edit node, child))
+  }
 
-    child = replace(edit node, ancestors.pop() else unreachable())
-    node.children.insert(position[depth], child)
+  node
+}
+
+// Undoes `take_apart`, with this node in place of the one that it returned.
+fn put_together<K: Key + Copy + Owned, C: Owned>(
+  take inner: Node<K, C>,
+  path: [Int],
+  take ancestors: List<Node<K, C>>,
+) -> Node<K, C> {
+  var node = take inner, waiting = take ancestors
+  for index in reverse path {
+    child = replace(edit node, waiting.pop() else unreachable())
+    node.children.insert(index, child)
   }
 
   node
@@ -358,27 +385,27 @@ fn unreachable() -> never {
   panic("this was proved not to happen")
 }
 
-// Works out where a plan put each node that's new to the tree.
-fn describe<K: Key + Copy + Owned, C: Owned>(
-  take tree: Node<K, C>,
+// Adds the path at which a plan put each node that's new to the tree.
+fn Insertion.describe(
+  edit self,
   parent_path: [Int],
   steps: [Step<K>],
   paste_start: Size,
   paste_size: Size,
-) -> Insertion<K, C> {
-  claim identical(result.tree, old tree) and result.wrappers.size == plans.opening_count(steps)
+) {
+  claim identical(@tree, old @tree)
+  claim @wrappers.size == (old @wrappers).size + plans.opening_count(steps)
 
-  var insertion = Insertion { tree, pasted: [], wrappers: [], fillers: [] }
   var path = parent_path + [0], taken = 0
   for step in steps {
     match step {
       :take_given => {
-        if 0 <= taken - paste_start < paste_size { insertion.pasted.push(path) }
+        if 0 <= taken - paste_start < paste_size { @pasted.push(path) }
         taken += 1
       }
-      :fill(_) => insertion.fillers.push(path)
+      :fill(_) => @fillers.push(path)
       :open(_) => {
-        insertion.wrappers.push(path)
+        @wrappers.push(path)
         path.push(0)
         continue
       }
@@ -387,6 +414,4 @@ fn describe<K: Key + Copy + Owned, C: Owned>(
 
     path[path.size - 1] += 1
   }
-
-  insertion
 }
