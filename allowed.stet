@@ -23,9 +23,11 @@ pub type Node<K: Key + Copy + Owned, C: Owned> = trees.Node<K, C>
 pub type Mismatch<K: Key + Copy + Owned> = schemas.Mismatch<K>
 pub type NoSuchPosition = schemas.NoSuchPosition
 pub type Insertion<K: Key + Copy + Owned, C: Owned> = schemas.Insertion<K, C>
+pub type CaretInsertion<K: Key + Copy + Owned, C: Owned> = schemas.CaretInsertion<K, C>
+pub type Split = schemas.Split
 pub type Refusal<K: Key + Copy + Owned> = schemas.Refusal<K>
 pub type Obstacle<K: Key + Copy + Owned> = schemas.Obstacle<K>
 pub type WorkLimit = budgets.WorkLimit
 
-// The limit that `insert` has if its caller names none.
+// The limit that `insert` and `paste_at_caret` have if their caller names none.
 pub const default_work_limit: WorkLimit = budgets.default_work_limit

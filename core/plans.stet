@@ -8,6 +8,24 @@ pub type Step<K: Key + Copy + Owned> = take_given | fill(K) | open(K) | close
 // depth of wrappers can overflow the stack.
 pub data Plan<K: Key + Copy + Owned> { steps: List<Step<K>>, parts: ProofOnly<List<Part<K>>> }
 
+// Returns the index among the parent's new children of the one that is, or holds, a given node.
+pub fn Plan.index_of(self, given: Int) -> Int {
+  var index = 0, depth = 0, taken = 0
+  for step in @steps {
+    match step {
+      :take_given if taken == given => return index
+      :take_given => taken += 1
+      :fill(_) => {}
+      :open(_) => depth += 1
+      :close => depth -= 1
+    }
+
+    if depth == 0 { index += 1 }
+  }
+
+  panic("a plan takes every given node")
+}
+
 pub spec fn Plan.is_spelled_out(self) -> Bool {
   @parts.size <= Size.max_items() and identical(@steps, steps_for(@parts))
 }

@@ -189,3 +189,30 @@ fn Schema.could_start(self, gap: Gap<K>, start: [K], may_wrap: Bool, edit budget
   proof @allowed_fits(request, paste, plan.parts)
   true
 }
+
+// Explains a paste at a caret for which there's no route, by the same rules as `refusal`.
+fn Schema.caret_refusal<K: Key + Copy + Owned, C: Owned>(
+  self,
+  tree: Node<K, C>,
+  position: [Int],
+  levels: [Gap<K>],
+  pasted: [K],
+  edit budget: Budget,
+) -> Refusal<K> fails OverBudget {
+  if levels.size == 1 {
+    return @refusal(tree, position, levels[0], pasted, edit budget)
+  }
+
+  if not routes.could_start(self, levels, [], may_wrap: false, edit budget) {
+    @check(tree) catch mismatch { return :invalid_tree(mismatch) }
+    panic("a valid tree takes an empty paste")
+  }
+
+  index = routes.longest_start(self, levels, pasted, edit budget)
+  var expected = routes.kinds_after(self, levels, pasted[..index], may_wrap: false, edit budget)
+  if expected.is_empty() {
+    expected = routes.kinds_after(self, levels, pasted[..index], may_wrap: true, edit budget)
+  }
+
+  :no_fit(Obstacle { position, index, found: pasted.get(index), expected })
+}

@@ -7,6 +7,7 @@ part fillers
 part fit_lemmas
 part fitting
 part inserting
+part pasting
 part positions
 part refusals
 part run_lemmas
@@ -20,6 +21,7 @@ import ./outlines { Outline }
 import ./parts { Part, kinds_in, reach, spans, stays_within, wrapper_count, wrappers_in }
 import ./plans { Plan, Step, steps_for, steps_of }
 import ./requests { Request }
+import ./routes { Share }
 import ./rules { Progress, Rule, count_among }
 import ./search
 import ./trees { Node }

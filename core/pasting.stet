@@ -1,0 +1,253 @@
+// Pastes nodes at a caret. A route says which of the nodes around the caret takes each stretch of
+// the paste, and each of those is then fitted just as an insertion is.
+
+part of schemas
+
+// The paths are in the new tree, as for an `Insertion`.
+pub data CaretInsertion<K: Key + Copy + Owned, C: Owned> {
+  tree: Node<K, C>,
+  pasted: List<List<Int>>,
+  wrappers: List<List<Int>>,
+  fillers: List<List<Int>>,
+  // The nodes that were cut in two, outermost first.
+  splits: List<Split>,
+}
+
+// The paths of a node's halves. The first keeps the node's content, and the second has none.
+pub data Split { first: List<Int>, second: List<Int> }
+
+// How the pasted nodes `from..to` are fitted into a gap.
+data Placement<K: Key + Copy + Owned> { gap: Gap<K>, from: Size, to: Size, plan: Plan<K> }
+
+// The same for each piece of a node that's left.
+data Pieces<K: Key + Copy + Owned> { first: Placement<K>?, second: Placement<K>? }
+
+// The nodes that are left come innermost first, and `top` is the one that the caret ends up in.
+data CaretPlan<K: Key + Copy + Owned> { left: List<Pieces<K>>, top: Placement<K> }
+
+// Returns a valid tree with the pasted nodes at this caret. Unlike `insert`, it may leave the nodes
+// around the position, and split those that have children on both sides of it. It takes the fewest
+// wrappers that will work, then the fewest splits, and then the fewest filler nodes. It gives up
+// after `work_limit` steps, unless that's none.
+pub fn Schema.paste_at_caret<K: Key + Copy + Owned, C: Copy + Owned>(
+  self,
+  take tree: Node<K, C>,
+  position: [Int],
+  pasted: [Node<K, C>],
+  work_limit: WorkLimit? = budgets.default_work_limit,
+) -> CaretInsertion<K, C> fails Refusal<K> {
+  levels = @levels_at(tree, position) catch problem { fail :bad_position(problem) }
+  @check_inputs(tree, position[..position.size - 1], pasted)
+
+  kinds = pasted.map(node => node.kind)
+  var budget = Budget.new(work_limit)
+  plan = {
+    found = @caret_plan(levels, kinds, edit budget)
+      else fail @caret_refusal(tree, position, levels, kinds, edit budget)
+    @spend_on_pasting(found, position.size, edit budget)
+    found
+  } catch OverBudget(_) {
+    fail :too_costly(position)
+  }
+
+  plan.describe(@carry_out(take tree, position, pasted, plan), position)
+}
+
+// Returns the best way to paste these kinds, if there is one.
+fn Schema.caret_plan(self, levels: [Gap<K>], pasted: [K], edit budget: Budget) -> CaretPlan<K>?
+    fails OverBudget {
+  gap = levels[0]
+  staying = if levels.size == 1 {
+    @plan(gap, pasted, edit budget)
+  } else {
+    @plan_as_is(gap, pasted)
+  }
+
+  if staying is some(plan) {
+    return CaretPlan { left: [], top: Placement { gap, from: 0, to: pasted.size, plan } }
+  }
+
+  if levels.size == 1 { return none }
+  shares = (try routes.best_route(self, levels, pasted, edit budget)).shares
+  var left = List<Pieces<K>>(), from: Size = 0, to: Size = pasted.size
+  for level, share in shares {
+    left.push(@plan_pieces(levels[level], pasted, from, to, share, edit budget))
+    from += share.first
+    to -= share.second
+  }
+
+  CaretPlan { left, top: @place(levels[shares.size], pasted, from, to, edit budget) }
+}
+
+// The pieces take their share from each end of the pasted nodes `from..to`.
+fn Schema.plan_pieces(
+  self,
+  gap: Gap<K>,
+  pasted: [K],
+  from: Size,
+  to: Size,
+  share: Share,
+  edit budget: Budget,
+) -> Pieces<K> fails OverBudget {
+  require (gap.has_first() or share.first == 0) and (gap.has_second() or share.second == 0)
+  require from + share.first + share.second <= to
+
+  var pieces = Pieces<K> { first: none, second: none }
+  if gap.has_first() {
+    pieces.first = @place(gap.in_first(), pasted, from, from + share.first, edit budget)
+  }
+
+  if gap.has_second() {
+    pieces.second = @place(gap.in_second(), pasted, to - share.second, to, edit budget)
+  }
+
+  pieces
+}
+
+fn Schema.place(
+  self,
+  gap: Gap<K>,
+  pasted: [K],
+  from: Size,
+  to: Size,
+  edit budget: Budget,
+) -> Placement<K> fails OverBudget {
+  plan = @plan(gap, pasted[from..to], edit budget) else panic("a route's stretches all fit")
+  Placement { gap, from, to, plan }
+}
+
+// Pays in advance for all that a plan adds, and for the paths of the pieces.
+fn Schema.spend_on_pasting(self, plan: CaretPlan<K>, position_size: Size, edit budget: Budget)
+    fails OverBudget {
+  for level, pieces in plan.left {
+    depth = position_size - level
+    budget.spend(2 * index_steps * depth)
+    if pieces.first is some(first) { @spend_on_building(first.plan.steps, depth, edit budget) }
+    if pieces.second is some(second) { @spend_on_building(second.plan.steps, depth, edit budget) }
+  }
+
+  @spend_on_building(plan.top.plan.steps, position_size - plan.left.size, edit budget)
+}
+
+// The node that the caret is in, with its children on each side.
+data Sides<K: Key + Copy + Owned, C: Owned> {
+  kind: K,
+  content: C?,
+  before: List<Node<K, C>>,
+  after: List<Node<K, C>>,
+}
+
+fn Sides.of(take node: Node<K, C>, index: Int) -> Sides<K, C> {
+  Node { kind, content, children } = take node
+  var before = take children
+  after = before.split_off(index)
+  Sides { kind, content, before, after }
+}
+
+fn Schema.carry_out<K: Key + Copy + Owned, C: Copy + Owned>(
+  self,
+  take tree: Node<K, C>,
+  position: [Int],
+  pasted: [Node<K, C>],
+  plan: CaretPlan<K>,
+) -> Node<K, C> {
+  last = position.size - 1
+  var ancestors = List<Node<K, C>>()
+  var sides =
+    Sides<K, C>.of(take_apart(take tree, position[..last], edit ancestors), position[last])
+  for level, pieces in plan.left {
+    outer = Sides<K, C>.of(ancestors.pop() else unreachable(), position[last - 1 - level])
+    sides = @leave(take sides, outer, pasted, pieces)
+  }
+
+  top = @fill(take sides, pasted, plan.top)
+  put_together(top, position[..last - plan.left.size], ancestors)
+}
+
+// Puts a node's pieces on each side of the caret in its parent.
+fn Schema.leave<K: Key + Copy + Owned, C: Copy + Owned>(
+  self,
+  take inner: Sides<K, C>,
+  take parent: Sides<K, C>,
+  pasted: [Node<K, C>],
+  pieces: Pieces<K>,
+) -> Sides<K, C> {
+  Sides { kind, content, before, after } = take inner
+  var outer = take parent, unclaimed = take content
+  if pieces.first is some(placement) {
+    piece = Sides { kind, content: unclaimed.take(), before, after: [] }
+    outer.before.push(@fill(piece, pasted, placement))
+  }
+
+  if pieces.second is some(placement) {
+    piece = Sides { kind, content: unclaimed, before: [], after }
+    outer.after.insert(0, @fill(piece, pasted, placement))
+  }
+
+  outer
+}
+
+// Returns the node with a stretch of the paste between its sides.
+fn Schema.fill<K: Key + Copy + Owned, C: Copy + Owned>(
+  self,
+  take sides: Sides<K, C>,
+  pasted: [Node<K, C>],
+  placement: Placement<K>,
+) -> Node<K, C> {
+  stretch = pasted[placement.from..placement.to]
+  Sides { kind, content, before, after } = take sides
+  var given = take before
+  given.extend(stretch)
+  given.append(after)
+  spec paste = placement.gap.with_paste(kinds_of(stretch))
+  Node { kind, content, children: @follow(placement.plan, given, proof_only(paste)) }
+}
+
+// Works out the paths. It goes inward, since a piece's place depends on what's added around it.
+fn CaretPlan.describe<K: Key + Copy + Owned, C: Owned>(
+  self,
+  take tree: Node<K, C>,
+  position: [Int],
+) -> CaretInsertion<K, C> {
+  var insertion = Insertion { tree, pasted: [], wrappers: [], fillers: [] }, splits = List<Split>()
+  top_path = position[..position.size - 1 - @left.size]
+  var first_path = copy top_path, second_path = copy top_path
+  var around_first: read Placement<K> = @top
+  var around_second: read Placement<K> = @top
+  @top.describe(edit insertion, top_path)
+  for pieces in reverse @left {
+    if pieces.first is some(first) {
+      first_path.push(around_first.index_before())
+      first.describe(edit insertion, first_path)
+      around_first = first
+    }
+
+    if pieces.second is some(second) {
+      second_path.push(around_second.index_after())
+      second.describe(edit insertion, second_path)
+      around_second = second
+      if pieces.first is not none {
+        splits.push(Split { first: first_path, second: second_path })
+      }
+    }
+  }
+
+  // That's document order.
+  insertion.pasted.sort()
+  insertion.wrappers.sort()
+  insertion.fillers.sort()
+  Insertion { tree: adjusted, pasted, wrappers, fillers } = take insertion
+  CaretInsertion { tree: adjusted, pasted, wrappers, fillers, splits }
+}
+
+fn Placement.describe<K: Key + Copy + Owned, C: Owned>(
+  self,
+  edit insertion: Insertion<K, C>,
+  path: [Int],
+) {
+  insertion.describe(path, @plan.steps, @gap.before.size, @to - @from)
+}
+
+// The new indexes of the node's own children that are next to the caret.
+fn Placement.index_before(self) -> Int { @plan.index_of(@gap.before.size - 1) }
+fn Placement.index_after(self) -> Int { @plan.index_of(@gap.before.size + @to - @from) }
