@@ -27,6 +27,8 @@ pub fn Cost.of_wrapper_end(kind: Rank, in_parent: Bool) -> Cost {
   Cost { wrappers: 1, nested: if in_parent { 0 } else { 1 }, ranks: kind }
 }
 
+pub fn Cost.without_ties(self) -> Cost { Cost { ..self, nested: 0, distance: 0, ranks: 0 } }
+
 pub fn Cost.plus(self, other: Cost) -> Cost {
   Cost {
     wrappers: @wrappers + other.wrappers,

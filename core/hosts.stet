@@ -21,9 +21,16 @@ type Host<K: Key + Copy + Owned> {
   exits: List<Exit<K>>,
 }
 
-// A way out of a host, which has these children after its stretch. It's the end of the route if
-// there's no next host.
-type Exit<K: Key + Copy + Owned> { after: [K], next: HostId?, toll: Cost = Cost {} }
+// A way out of a host.
+type Exit<K: Key + Copy + Owned> {
+  // The host's children after its stretch.
+  after: [K],
+  // This is none at the end of a route.
+  next: HostId?,
+  // The most pasted nodes that may be left for later hosts.
+  most_left: Size,
+  toll: Cost = Cost {},
+}
 
 // Returns the hosts. A level's first is at that level's index, and every exit leads to a later one.
 fn hosts_for<K: Key + Copy + Owned>(
@@ -47,11 +54,13 @@ fn hosts_for<K: Key + Copy + Owned>(
     budget.spend(host_steps)
     kind = schema.rank(gap.parent) else panic("the tree was checked")
     rule = schema.ranked(kind).children
-    inward = Exit { after: gap.after, next: if level > 0 { second_of[level - 1] } else { none } }
+    next = if level > 0 { second_of[level - 1] } else { none }
+    most_left = if next is none { 0 } else { query.most_in_seconds }
+    inward = Exit { after: gap.after, next, most_left }
     var exits: List<Exit<K>> = [inward]
     if level < last and gap.has_first() {
       toll = Cost { splits: Int(gap.is_split()), nodes_left: 1 }
-      exits.push(Exit { after: [], next: level + 1, toll })
+      exits.push(Exit { after: [], next: level + 1, most_left: query.pasted.size, toll })
     }
 
     starts = reader.readings(kind, rule, gap.before, edit budget)
@@ -68,7 +77,7 @@ fn hosts_for<K: Key + Copy + Owned>(
 // Returns what it costs to take an exit at a column, or none if it can't be taken there.
 fn Query.toll(self, exit: Exit<K>, column: Size) -> Cost? {
   handed_over = @pasted.size - column
-  if exit.next is none and handed_over > 0 { return none }
+  if handed_over > exit.most_left { return none }
   Cost { ..exit.toll, distance: handed_over }
 }
 

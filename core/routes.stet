@@ -31,6 +31,10 @@ type Query<K: Key + Copy + Owned> {
   may_wrap: Bool,
   // As for a request, nodes of any kind may follow the pasted ones, and any route will do.
   is_probe: Bool = false,
+  // The most pasted nodes that may go into second pieces.
+  most_in_seconds: Size = Size.max_items(),
+  // No route is wanted that costs more than this, ties apart.
+  ceiling: Cost? = none,
 }
 
 // Returns the best route, if there is one.
@@ -41,8 +45,45 @@ internal fn best_route<K: Key + Copy + Owned>(
   edit budget: Budget,
 ) -> Route? fails OverBudget {
   // Most pastes need no wrapper, and it's much quicker to search without them.
-  find_route(schema, Query { levels, pasted, may_wrap: false }, edit budget)
-    else find_route(schema, Query { levels, pasted, may_wrap: true }, edit budget)
+  for may_wrap in [false, true] {
+    query = Query { levels, pasted, may_wrap }
+    route = find_route(schema, query, edit budget) else continue
+    return fewest_in_second_halves(schema, query, route, edit budget)
+  }
+
+  none
+}
+
+// Of the routes that cost as little as this one, returns one with the fewest pasted nodes in second
+// halves. That isn't part of the cost, or the estimates for a long run would have to keep a way for
+// every column at which it could be handed over.
+fn fewest_in_second_halves<K: Key + Copy + Owned>(
+  schema: Schema<K>,
+  query: Query<K>,
+  route: Route,
+  edit budget: Budget,
+) -> Route fails OverBudget {
+  levels = query.levels[..route.shares.size + 1]
+  ceiling = route.cost.without_ties()
+  var best = copy route, too_few = -1
+  while best.in_second_halves() - too_few > 1 {
+    // This is a binary search, but the first route usually can't be bettered at all.
+    known = best.in_second_halves()
+    most_in_seconds = if best == route { known - 1 } else { (too_few + known) / 2 }
+    stricter = Query { ..query, levels, most_in_seconds, ceiling }
+    if find_route(schema, stricter, edit budget) is some(better) {
+      best = better
+    } else {
+      too_few = most_in_seconds
+    }
+  }
+
+  best
+}
+
+// If any node is split then so is the outermost that's left, which holds the others.
+fn Route.in_second_halves(self) -> Int {
+  if @cost.splits > 0 { @shares.sum(share => share.second) } else { 0 }
 }
 
 // Whether some paste that starts with these kinds would have a route.
@@ -143,6 +184,7 @@ fn find_route<K: Key + Copy + Owned>(
 fn Router.run(edit self, edit budget: Budget) -> Route? fails OverBudget {
   loop {
     Queued { priority, serial, task, .. } = try @queue.pop(comes_first)
+    if @query.ceiling is some(ceiling) and priority.without_ties() > ceiling { return none }
     budget.spend(task_steps)
     match task {
       :resume(host) => if serial == @resumptions[host] { @resume(host, edit budget) }

@@ -82,8 +82,8 @@ pub fn all_lists(kind_count: Int, longest: Int) -> List<List<Int>> {
   lists
 }
 
-// A schema whose kinds are the indexes of these lists.
-pub data World { shapes: List<Shape>, needs_content: List<Bool> }
+// A schema whose kinds are the indexes of its first two lists.
+pub data World { shapes: List<Shape>, needs_content: List<Bool>, never_split: List<Int> = [] }
 
 pub type Tree = Node<Int, Int>
 
@@ -108,6 +108,7 @@ pub fn World.to_schema(self) -> Schema<Int> {
     kind,
     children: to_rule(@shapes[kind]),
     needs_content: @needs_content[kind],
+    never_split: @never_split.has(kind),
   }))
 }
 

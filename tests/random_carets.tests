@@ -1,0 +1,215 @@
+// Compares pastes at a caret with the model, on random schemas, trees, carets and pastes.
+
+import allowed { CaretInsertion, Obstacle, Refusal, Schema, WorkLimit }
+import random { Rng }
+import ./caret_model { Score, Way }
+import ./model { Tree, World }
+import ./random_pastes { kinds_of, unwrapped, valid_children }
+
+const kind_count = 6
+
+type Case {
+  world: World,
+  schema: Schema<Int>,
+  samples: List<Tree>,
+  tree: Tree,
+  position: List<Int>,
+  pasted: List<Tree>,
+  ways: List<Way>,
+}
+
+type Pasting = CaretInsertion<Int, Int>
+
+// Calls `visit` on cases in which every node has content of its own. Most of the trees are valid,
+// and the rest are only wrong in the caret's parent.
+fn each_case<E>(seed: Int, world_count: Int, longest_paste: Int, visit: fn(Case) fails E) {
+  var rng = random.new(seed)
+  for _ in 0..world_count {
+    var world = model.random_world(edit rng, kind_count)
+    for kind in 0..kind_count {
+      if rng.chance(0.15) { world.never_split.push(kind) }
+    }
+
+    samples = world.samples(edit rng) else continue
+    schema = world.to_schema()
+    for _ in 0..3 {
+      var position = List<Int>(), pasted = List<Tree>(), count = 0
+      var tree = grow(edit rng, world, samples, rng.below(2), edit position, edit pasted)
+      if rng.chance(0.3) { pasted.push(samples[rng.below(kind_count)]) }
+      rng.shuffle(edit pasted)
+      pasted.truncate(longest_paste)
+      number(edit tree, edit count)
+      for edit node in pasted { number(edit node, edit count) }
+      ways = caret_model.ways_at(world, tree, position)
+      visit(Case { world, schema, samples, tree, position, pasted, ways })
+    }
+  }
+}
+
+// Returns a node with a caret somewhere inside it. Each node on the way there adds to the paste.
+fn grow(
+  edit rng: Rng,
+  world: World,
+  samples: [Tree],
+  kind: Int,
+  edit position: List<Int>,
+  edit pasted: List<Tree>,
+) -> Tree {
+  var children = valid_children(edit rng, world, samples, kind)
+  if children.size > 6 { children = samples[kind].children }
+  pasted += unwrapped(edit rng, world, samples, kind, depth: rng.below(3)).first_items(2)
+  if position.size < 3 and not children.is_empty() {
+    index = rng.below(children.size)
+    inner = children[index].kind
+    if inner < kind_count - 2 or rng.chance(0.2) {
+      position.push(index)
+      children[index] = grow(edit rng, world, samples, inner, edit position, edit pasted)
+      return Tree { kind, children }
+    }
+  }
+
+  if rng.chance(0.15) { children.retain(_ => rng.chance(0.5)) }
+  if rng.chance(0.1) { children.push(samples[rng.below(kind_count)]) }
+  position.push(rng.between(0, children.size))
+  Tree { kind, children }
+}
+
+fn number(edit node: Tree, edit count: Int) {
+  count += 1
+  node.content = count
+  for edit child in node.children { number(edit child, edit count) }
+}
+
+fn Case.best_score(self, pasted: [Tree], open_end: Bool = false) -> Score? {
+  caret_model.best_score(@world, @ways, kinds_of(pasted), open_end)
+}
+
+fn is_inside(path: [Int], outer: [Int]) -> Bool {
+  outer.size < path.size and path[..outer.size] == outer
+}
+
+// Takes out what was pasted or added, and joins the halves again.
+fn undone(result: Pasting) -> Tree { joined(stripped(result, result.tree, [])) }
+
+fn stripped(result: Pasting, node: Tree, path: [Int]) -> Tree {
+  var children = List<Tree>()
+  for index, child in node.children {
+    inner = path + [index]
+    if not [result.pasted, result.wrappers, result.fillers].any(paths => paths.has(inner)) {
+      children.push(stripped(result, child, inner))
+    }
+  }
+
+  expect (node.content is none) == result.splits.any(split => split.second == path)
+  Tree { ..node, children }
+}
+
+fn joined(node: Tree) -> Tree {
+  var children = List<Tree>()
+  for child in node.children {
+    if child.content is not none {
+      children.push(child)
+    } else {
+      expect children.last()?.kind == child.kind
+      children[children.size - 1].children += child.children
+    }
+  }
+
+  Tree { ..node, children: children.map(joined) }
+}
+
+fn node_at(result: Pasting, path: [Int]) -> Tree {
+  result.tree.at(path) else panic("a path leads to a node")
+}
+
+// Returns how many nodes a filler has.
+fn Case.check_filler(self, node: Tree) -> Int {
+  expect node.content is none and not @world.needs_content[node.kind]
+  1 + node.children.sum(child => @check_filler(child))
+}
+
+// Checks an answer's paths, and works out its score from them.
+fn Case.score_of(self, result: Pasting) -> Score {
+  added = result.pasted + result.wrappers + result.fillers
+  expect result.pasted.map(path => node_at(result, path)) == @pasted
+  expect [result.pasted, result.wrappers, result.fillers].all(paths => paths.is_sorted())
+  for path in result.wrappers {
+    wrapper = node_at(result, path)
+    expect wrapper.content is none and not @world.needs_content[wrapper.kind]
+    expect result.pasted.any(inner => is_inside(inner, path))
+    for index in 0..wrapper.children.size { expect added.has(path + [index]) }
+  }
+
+  for at, split in result.splits {
+    (first, second) = (node_at(result, split.first), node_at(result, split.second))
+    expect first.content == @tree.at(@position[..split.first.size])?.content
+    expect first.kind == second.kind and not split.first.is_empty()
+    expect not @world.needs_content[first.kind] and not @world.never_split.has(first.kind)
+    expect at == 0 or is_inside(split.first, result.splits[at - 1].first)
+  }
+
+  changed = added + result.splits.map(split => split.first)
+  nodes_left = @position.size - (changed.map(path => path.size).min() else @position.size)
+  var score = Score {
+    wrappers: result.wrappers.size,
+    splits: result.splits.size,
+    fillers: result.fillers.sum(path => @check_filler(node_at(result, path))),
+    nodes_left,
+    nested: result.wrappers.count(path => result.wrappers.any(outer => is_inside(path, outer))),
+  }
+
+  for path in result.pasted {
+    depth = (result.wrappers.first_where(outer => is_inside(path, outer)) else path).size - 1
+    is_in_second = result.splits.any(split => is_inside(path, split.second))
+    slots = @ways[nodes_left].slots
+    number = if is_in_second {
+      slots.find_last_where(slot => slot.depth == depth)
+    } else {
+      slots.find_where(slot => slot.depth == depth)
+    }
+
+    score.lateness += number else panic("a pasted node is in a slot")
+    score.in_second_halves += Int(is_in_second)
+  }
+
+  score
+}
+
+// Returns the answer's score, or none if the paste is refused.
+fn check_paste(case: Case) -> Score? {
+  best = case.best_score(case.pasted)
+  result = case.schema.paste_at_caret(case.tree, case.position, case.pasted) catch _ {
+    expect best is none
+    return none
+  }
+
+  expect case.world.is_valid(result.tree)
+  expect undone(result) == case.tree
+  expect case.score_of(result) == best
+  if best?.nodes_left == 0 {
+    plain = case.schema.insert(case.tree, case.position, case.pasted)
+    expect (result.tree, result.pasted, result.wrappers, result.fillers)
+      == (plain.tree, plain.pasted, plain.wrappers, plain.fillers)
+  }
+
+  best
+}
+
+test "a paste at a caret is accepted exactly when some way works, and takes the best" {
+  set_time_limit(120s)
+  var scores = List<Score>(), refused = 0
+  each_case(seed: 1, world_count: 3000, longest_paste: 5, case => {
+    if check_paste(case) is some(score) { scores.push(score) } else { refused += 1 }
+  })
+
+  expect refused > 300
+  expect scores.count(score => score.splits >= 2) > 100
+  expect scores.count(score => score.nodes_left > score.splits) > 100
+  expect scores.count(score => score.in_second_halves > 0) > 100
+  expect scores.count(score => score.nodes_left > 0 and score.wrappers > 0) > 100
+}
+
+// `stet test --for` gives this new seeds.
+test "so is one in any other world" (seed: Int) {
+  each_case(seed, world_count: 1, longest_paste: 5, case => { _ = check_paste(case) })
+}
