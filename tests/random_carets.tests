@@ -213,3 +213,76 @@ test "a paste at a caret is accepted exactly when some way works, and takes the 
 test "so is one in any other world" (seed: Int) {
   each_case(seed, world_count: 1, longest_paste: 5, case => { _ = check_paste(case) })
 }
+
+fn Case.could_start(self, start: [Tree]) -> Score? { @best_score(start, open_end: true) }
+
+fn check_obstacle(case: Case, obstacle: Obstacle<Int>) {
+  start = case.pasted[..obstacle.index]
+  expect obstacle.position == case.position
+    and obstacle.found == case.pasted.get(obstacle.index)?.kind
+  expect case.could_start(start) is not none
+  expect obstacle.found is none or case.could_start(case.pasted[..obstacle.index + 1]) is none
+
+  scores = case.samples.map(next => case.could_start(start + [next]))
+  possible = case.samples.filter(next => scores[next.kind] is not none)
+  direct = possible.filter(next => scores[next.kind]?.wrappers == 0)
+  expect obstacle.expected == kinds_of(if direct.is_empty() { possible } else { direct })
+}
+
+test "a refusal names the first node that no way can take, and what some way could have" {
+  set_time_limit(120s)
+  var obstacles = 0, invalid = 0
+  each_case(seed: 2, world_count: 700, longest_paste: 4, case => {
+    _ = case.schema.paste_at_caret(case.tree, case.position, case.pasted) catch refusal {
+      if refusal is :no_fit(obstacle) {
+        check_obstacle(case, obstacle)
+        if obstacle.index > 0 and case.ways.size > 1 { obstacles += 1 }
+      } else {
+        expect refusal is :invalid_tree(_) and case.could_start([]) is none
+        invalid += 1
+      }
+    }
+  })
+
+  expect obstacles > 100 and invalid > 20
+}
+
+test "the kinds that are listed for a caret are those that can be pasted there" {
+  set_time_limit(120s)
+  each_case(seed: 3, world_count: 700, longest_paste: 0, case => {
+    listed = case.schema.pasteable_at(case.tree, case.position)
+    expect listed == kinds_of(case.samples.filter(node => case.best_score([node]) is not none))
+    for node in case.samples {
+      expect (case.schema.paste_at_caret(case.tree, case.position, [node], none) succeeds)
+        == listed.has(node.kind)
+    }
+  })
+}
+
+type Answer = accepted(Pasting) | refused(Refusal<Int>)
+
+fn Case.answer(self, work_limit: WorkLimit?) -> Answer {
+  result = @schema.paste_at_caret(@tree, @position, @pasted, work_limit) catch refusal {
+    return :refused(refusal)
+  }
+
+  :accepted(result)
+}
+
+test "raising the limit only ever turns too costly into the answer that no limit gives" {
+  var stopped = 0
+  each_case(seed: 4, world_count: 300, longest_paste: 6, case => {
+    due = case.answer(none)
+    too_costly = Answer.refused(:too_costly(case.position))
+    var answers = List.filled_by(14, power => case.answer((1 << (2 * power)) - 1))
+    if answers[8] == too_costly { stopped += 1 }
+    answers.dedup()
+
+    parent = case.ways[0].slots[0]
+    kinds = parent.before + kinds_of(case.pasted) + parent.after
+    fits_as_is = model.follows(case.world.shapes[parent.kind], kinds)
+    expect answers == if fits_as_is { [due] } else { [too_costly, due] }
+  })
+
+  expect stopped > 100
+}
