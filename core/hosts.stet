@@ -147,7 +147,7 @@ fn Host.costs_from(
 ) -> List<Cost?> fails OverBudget {
   var costs = List<Cost?>.filled(paste_size + 1, none)
   for start in @starts {
-    budget.spend(start_steps * costs.size)
+    budget.spend(lookup_steps * costs.size)
     state = schema.outline(@kind).state_for(start.rest, edit budget)
     for column in 0..costs.size {
       cost = start.cost.plus(estimates.at(column, none, state) else continue)

@@ -14,9 +14,12 @@ import ./schemas { Gap, Rank, Schema }
 import ./search { Stop, StretchSearch }
 import ./siblings { Reader, Reading }
 
-// The work to queue a task, and to try one of a host's starts at a column.
+// The work to queue a task, and to look up a kind, an estimate or one part of a rule.
 const task_steps = 100
-const start_steps = 10
+const lookup_steps = 10
+
+// Few documents have more levels than this.
+const everyday_depth = 16
 
 // How many pasted nodes go into each piece of a node that's left.
 pub data Share { first: Size = 0, second: Size = 0 }
@@ -46,8 +49,16 @@ internal fn best_route<K: Key + Copy + Owned>(
 ) -> Route? fails OverBudget {
   // Most pastes need no wrapper, and it's much quicker to search without them.
   for may_wrap in [false, true] {
+    // A search would try every way to wrap a long paste before it found that a high limit leaves no
+    // room for any of it.
+    if may_wrap
+        and pasted.size > 1
+        and not could_start(schema, levels, pasted[..1], may_wrap, edit budget) {
+      return none
+    }
+
     query = Query { levels, pasted, may_wrap }
-    route = find_route(schema, query, edit budget) else continue
+    route = search_outward(schema, query, edit budget) else continue
     return fewest_in_second_halves(schema, query, route, edit budget)
   }
 
@@ -95,7 +106,7 @@ internal fn could_start<K: Key + Copy + Owned>(
   edit budget: Budget,
 ) -> Bool fails OverBudget {
   query = Query { levels, pasted: start, may_wrap, is_probe: true }
-  find_route(schema, query, edit budget) is not none
+  search_outward(schema, query, edit budget) is not none
 }
 
 // Returns how many of the pasted nodes could start a paste. An empty start has to be possible.
@@ -105,9 +116,12 @@ internal fn longest_start<K: Key + Copy + Owned>(
   pasted: [K],
   edit budget: Budget,
 ) -> Size fails OverBudget {
-  var enough = 0, too_many = pasted.size + 1
+  most = Query { levels, pasted, may_wrap: true }.holdable_count(schema, edit budget)
+  var enough = 0, too_many = most + 1
   while too_many - enough > 1 {
-    size = if enough == 0 { 1 } else { (enough + too_many) / 2 }
+    // This is a binary search, but a paste mostly goes wrong at once, or at a kind that nothing
+    // holds.
+    size = if enough == 0 { 1 } else if too_many > most { most } else { (enough + too_many) / 2 }
     if could_start(schema, levels, pasted[..size], may_wrap: true, edit budget) {
       enough = size
     } else {
@@ -127,6 +141,57 @@ internal fn kinds_after<K: Key + Copy + Owned>(
   edit budget: Budget,
 ) -> List<K> fails OverBudget {
   schema.kinds().filter(kind => could_start(schema, levels, start + [kind], may_wrap, edit budget))
+}
+
+// Looks at the nearest levels first, and only at more if they could give a better route. A tree can
+// be very deep, and its outer nodes can have very many children.
+fn search_outward<K: Key + Copy + Owned>(
+  schema: Schema<K>,
+  query: Query<K>,
+  edit budget: Budget,
+) -> Route? fails OverBudget {
+  // A paste that needs several wrappers can't stop early, so it would repeat its work.
+  var count = if query.may_wrap and not query.is_probe { everyday_depth } else { 2 }
+  while count < query.levels.size {
+    nearby = Query { ..query, levels: query.levels[..count] }
+    if find_route(schema, nearby, edit budget) is some(route) and nearby.is_unbeatable(route) {
+      return route
+    }
+
+    count *= 2
+  }
+
+  find_route(schema, query, edit budget)
+}
+
+// Whether no route that leaves all of these levels could be better. Wrappers are only tried once
+// it's known that every route needs one.
+fn Query.is_unbeatable(self, route: Route) -> Bool {
+  if @is_probe { return true }
+  route.cost.wrappers == (if @may_wrap { 2 } else { 0 })
+    and (route.cost.fillers == 0 or @levels[@levels.size - 1].is_split())
+}
+
+// Returns how many pasted nodes come before the first of a kind that no host could ever hold.
+fn Query.holdable_count(self, schema: Schema<K>, edit budget: Budget) -> Size fails OverBudget {
+  budget.spend(lookup_steps * (@levels.size + @pasted.size))
+  var holders = Set.of(@levels.filter_map(gap => schema.rank(gap.parent)))
+  var waiting = holders.keys(), held = Set<Rank>()
+  while waiting.pop() is some(holder) {
+    outline = schema.outline(holder)
+    for state in 0..outline.size() {
+      budget.spend(lookup_steps * outline.moves(state).size)
+      for move in outline.moves(state) {
+        held.add(move.kind)
+        if @may_wrap and schema.can_wrap(move.kind) and holders.add(move.kind) {
+          waiting.push(move.kind)
+        }
+      }
+    }
+  }
+
+  @pasted.find_where(kind => not (schema.rank(kind) is some(rank) and held.has(rank)))
+    else @pasted.size
 }
 
 // Where a route stops taking pasted nodes into a host.
@@ -161,6 +226,7 @@ fn find_route<K: Key + Copy + Owned>(
   query: Query<K>,
   edit budget: Budget,
 ) -> Route? fails OverBudget {
+  if query.holdable_count(schema, edit budget) < query.pasted.size { return none }
   var reader = Reader<K>.new(schema)
   hosts = hosts_for(schema, query, edit reader, edit budget)
   Survey { requests, estimates } = Survey.of(schema, query, hosts, edit reader, edit budget)
@@ -249,7 +315,7 @@ fn Router.take_exit(edit self, departure: Departure, index: Size, edit budget: B
   hosts = @hosts
   exit = hosts[host].exits[index]
   key = (host, index, @searches[host].rest_at(stop))
-  budget.count(start_steps * key.2.part_count())
+  budget.count(lookup_steps * key.2.part_count())
   if not @finishes.has(key) {
     @finishes[key] = @reader.cost_to_finish(hosts[host].kind, key.2, exit.after, edit budget)
   }

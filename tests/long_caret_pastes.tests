@@ -1,0 +1,64 @@
+// Long pastes and large trees at a caret. A limit stands in for the time that each may take.
+
+import allowed { CaretInsertion, Definition, Obstacle, Rule, Schema }
+import ./editor { Tree, define, nodes, one, tree }
+import ./writer { page, with_blocks }
+
+fn many(count: Size, text: Str) -> List<Tree> { nodes("{text} ".repeat(count)) }
+
+const item = "item(paragraph(text:x))"
+
+test "a long paste is explained without a search for each of its nodes and each level" {
+  pasted = many(500, "{item} paragraph text:x") + [page()]
+  expect writer.schema().paste_at_caret(page(), [0, 2, 0, 0, 1], pasted, 500_000_000) fails :no_fit(
+    Obstacle { index: 1500, .. }
+  )
+}
+
+test "a paste that's at home nearby doesn't pay for the rest of a large document" {
+  var large = page()
+  large.children += many(10_000, "section(heading paragraph)")
+  result = writer.schema().paste_at_caret(large, [0, 1, 1], nodes("paragraph"), 100_000)
+  expect result.pasted == [[0, 2]]
+}
+
+test "nor for all of a deep one" {
+  var deep = tree("paragraph(text:a text:b)")
+  for _ in 0..2000 { deep = Tree { kind: "quote", children: [deep] } }
+  caret = List.filled(2000, 0) + [1]
+  result = editor.schema().paste_at_caret(deep, caret, nodes(item), 10_000_000)
+  expect result.wrappers.size == 1 and result.splits.size == 1
+}
+
+test "but it goes far out if that saves a wrapper or a filler" {
+  schema = Schema<Text>.new([
+    define("root", Rule<Text>.one_of(["nest", "a", "b"]).zero_or_more()),
+    define(
+      "nest",
+      Rule<Text>.choice([one("nest"), one("bag"), one("b").then(one("c"))]).zero_or_more(),
+    ),
+    define("bag", one("a")),
+    define("a"),
+    define("b"),
+    define("c"),
+  ])
+
+  var deep = tree("nest")
+  for _ in 0..40 { deep = Tree { kind: "nest", children: [deep] } }
+  root = Tree { kind: "root", children: [deep] }
+  expect schema.paste_at_caret(root, List.filled(42, 0), nodes(each("a", "b"))).pasted == [[1]]
+}
+
+test "a long paste is refused at once if there's no room for its first node" {
+  schema = Schema<Text>.new([
+    define("box", one("bag").repeat(1, 300)),
+    define("bag", one("pouch").one_or_more()),
+    define("pouch", Rule<Text>.one_of(["a", "pouch"]).repeat(1, 2)),
+    define("a"),
+  ])
+
+  full = Tree { kind: "box", children: many(300, "bag(pouch(a))") }
+  expect schema.paste_at_caret(full, [0, 1], many(1000, "bag(pouch(a))"), 10_000_000) fails :no_fit(
+    Obstacle { index: 0, .. }
+  )
+}
