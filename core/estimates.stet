@@ -234,7 +234,7 @@ fn end_by(edit row: List<Ways>, handover: Handover, column: Size, edit budget: B
   rest = handover.onward[column] else return
   budget.count(hop_steps * handover.finishes.size)
   for spot, finish in handover.finishes {
-    if finish is some(cost) { _ = row[spot].add(cost.plus(rest), none) }
+    if finish is some(cost) { _ = row[spot].add(cost.plus(rest), handover.tally) }
   }
 }
 

@@ -78,7 +78,9 @@ fn hosts_for<K: Key + Copy + Owned>(
 fn Query.toll(self, exit: Exit<K>, column: Size) -> Cost? {
   handed_over = @pasted.size - column
   if handed_over > exit.most_left { return none }
-  Cost { ..exit.toll, distance: handed_over }
+
+  // A long run's ties aren't settled, or its estimates would keep a way for each column.
+  Cost { ..exit.toll, distance: if @runs.is_empty() { handed_over } else { 0 } }
 }
 
 // What a host's search is asked, and its estimates. These take in all of the hosts after it.
@@ -102,6 +104,14 @@ fn Survey.of<K: Key + Copy + Owned>(
     var request = schema.bare_request(host.kind, query.pasted, edit budget)
     request.may_wrap = query.may_wrap
     request.is_probe = query.is_probe
+    for kind in query.runs {
+      if query.may_wrap {
+        schema.cap_wrappers(edit request, query.pasted, kind, edit budget)
+      }
+
+      host.add_cap(schema, edit request, query.pasted, kind, edit budget)
+    }
+
     for exit in host.exits {
       request.handovers.push(Handover {
         finishes: finishes_for(schema, host.kind, exit.after, edit reader, edit budget),
@@ -109,6 +119,7 @@ fn Survey.of<K: Key + Copy + Owned>(
           toll = try query.toll(exit, column)
           if exit.next is some(next) { toll.plus(try rests[next][column]) } else { toll }
         }),
+        tally: exit.tally(schema, request),
       })
     }
 
@@ -121,6 +132,30 @@ fn Survey.of<K: Key + Copy + Owned>(
   survey.requests.reverse()
   survey.estimates.reverse()
   survey
+}
+
+// Has the estimates keep count of a run in the host itself, if it could overflow a limit unseen.
+fn Host.add_cap(
+  self,
+  schema: Schema<K>,
+  edit request: Request,
+  pasted: [K],
+  kind: K,
+  edit budget: Budget,
+) {
+  budget.count(lookup_steps * (pasted.size + @starts.sum(start => start.rest.part_count())))
+  rank = schema.rank(kind) else return
+  counted = Set.of([kind])
+  if not schema.outline(@kind).may_forget(schema.ranked(@kind).children.most_of(counted)) { return }
+  room = @starts.map(start => start.rest.most_of(counted)).max() else return
+  size = pasted.count(other => other == kind)
+  if @exits.any(exit => room < size + exit.after.size) { request.caps[(none, rank)] = room }
+}
+
+// Counts the children after a host's stretch against one of its caps, if any has some.
+fn Exit.tally(self, schema: Schema<K>, request: Request) -> Tally? {
+  cap = try @after.filter_map(child => request.cap(none, try schema.rank(child))).first()
+  Tally { cap, count: @after.count(child => child == schema.ranked_kinds()[cap.kind]) }
 }
 
 fn finishes_for<K: Key + Copy + Owned>(

@@ -6,7 +6,7 @@
 import ./costs { Cost }
 import ./parts { Part, kinds_in, spans }
 import ./schemas { Rank, Schema }
-import ./ways { Cap }
+import ./ways { Cap, Tally }
 
 pub data Request {
   parent: Rank,
@@ -23,7 +23,7 @@ pub data Request {
   // No plan costs less, so the first that's found at this cost is the best.
   floor: Cost = Cost {},
   // The limits that the estimates should keep count of, by their wrapper and kind.
-  caps: Map<(Rank, Rank), Size> = Map(),
+  caps: Map<(Rank?, Rank), Size> = Map(),
   // If there are any, the parent shares the paste with other nodes, and may take any stretch of it.
   // Its own children aren't among the given nodes.
   handovers: List<Handover> = [],
@@ -35,6 +35,8 @@ pub data Handover {
   finishes: List<Cost?>,
   // For each column, the least that the rest of the paste costs if it's handed over there.
   onward: List<Cost?>,
+  // The children after the stretch that count against one of the parent's caps.
+  tally: Tally? = none,
 }
 
 pub fn Request.is_shared(self) -> Bool { not @handovers.is_empty() }
@@ -58,8 +60,7 @@ pub fn Request.filler_cost(self, column: Size, kind: Rank) -> Cost? {
 }
 
 pub fn Request.cap(self, wrapper: Rank?, kind: Rank) -> Cap? {
-  owner = try wrapper
-  Cap { wrapper: owner, kind, most: try @caps.get((owner, kind)) }
+  Cap { wrapper, kind, most: try @caps.get((wrapper, kind)) }
 }
 
 // The claims use these.
@@ -69,7 +70,9 @@ pub spec fn Request.suits<K: Key + Copy + Owned>(self, schema: Schema<K>) -> Boo
     and @paste_start <= @paste_end <= @kinds.size
     and @filler_costs.size == schema.kind_count()
     and @has_plain_fillers()
-    and every key, most in @caps { schema.has_cap(key.0, key.1, most) }
+    and every key, most in @caps {
+      @is_shared() or (key.0 is some(wrapper) and schema.has_cap(wrapper, key.1, most))
+    }
 }
 
 pub spec fn Request.has_plain_fillers(self) -> Bool {

@@ -37,7 +37,11 @@ fn find_route<K: Key + Copy + Owned>(
   query: Query<K>,
   edit budget: Budget,
 ) -> Route? fails OverBudget {
-  if query.holdable_count(schema, edit budget) < query.pasted.size { return none }
+  if holdable_count(schema, query.levels, query.pasted, query.may_wrap, edit budget)
+      < query.pasted.size {
+    return none
+  }
+
   var reader = Reader<K>.new(schema)
   hosts = hosts_for(schema, query, edit reader, edit budget)
   Survey { requests, estimates } = Survey.of(schema, query, hosts, edit reader, edit budget)

@@ -10,6 +10,7 @@ import ./rules { Rule }
 import ./schemas { Gap, Rank, Schema }
 import ./search { Stop, StretchSearch }
 import ./siblings { Reader, Reading }
+import ./ways { Tally }
 
 // The work to queue a task, and to look up a kind, an estimate or one part of a rule.
 const task_steps = 100
@@ -28,6 +29,8 @@ pub data Route { shares: List<Share>, cost: Cost }
 type Query<K: Key + Copy + Owned> {
   levels: [Gap<K>],
   pasted: [K],
+  // The kinds of which the paste has a long run.
+  runs: List<K>,
   may_wrap: Bool,
   // As for a request, nodes of any kind may follow the pasted ones, and any route will do.
   is_probe: Bool = false,
@@ -35,6 +38,10 @@ type Query<K: Key + Copy + Owned> {
   most_in_seconds: Size = Size.max_items(),
   // No route is wanted that costs more than this, ties apart.
   ceiling: Cost? = none,
+}
+
+fn Query.new(levels: [Gap<K>], pasted: [K], may_wrap: Bool) -> Query<K> {
+  Query { levels, pasted, runs: schemas.long_runs(pasted).keys(), may_wrap }
 }
 
 // Returns the best route, if there is one.
@@ -54,7 +61,7 @@ internal fn best_route<K: Key + Copy + Owned>(
       return none
     }
 
-    query = Query { levels, pasted, may_wrap }
+    query = Query<K>.new(levels, pasted, may_wrap)
     route = search_outward(schema, query, edit budget) else continue
     return fewest_in_second_halves(schema, query, route, edit budget)
   }
@@ -102,7 +109,7 @@ internal fn could_start<K: Key + Copy + Owned>(
   may_wrap: Bool,
   edit budget: Budget,
 ) -> Bool fails OverBudget {
-  query = Query { levels, pasted: start, may_wrap, is_probe: true }
+  query = Query { ..Query<K>.new(levels, start, may_wrap), is_probe: true }
   search_outward(schema, query, edit budget) is not none
 }
 
@@ -113,7 +120,7 @@ internal fn longest_start<K: Key + Copy + Owned>(
   pasted: [K],
   edit budget: Budget,
 ) -> Size fails OverBudget {
-  most = Query { levels, pasted, may_wrap: true }.holdable_count(schema, edit budget)
+  most = holdable_count(schema, levels, pasted, may_wrap: true, edit budget)
   var enough = 0, too_many = most + 1
   while too_many - enough > 1 {
     // This is a binary search, but a paste mostly goes wrong at once, or at a kind that nothing
@@ -170,9 +177,15 @@ fn Query.is_unbeatable(self, route: Route) -> Bool {
 }
 
 // Returns how many pasted nodes come before the first of a kind that no host could ever hold.
-fn Query.holdable_count(self, schema: Schema<K>, edit budget: Budget) -> Size fails OverBudget {
-  budget.spend(lookup_steps * (@levels.size + @pasted.size))
-  var holders = Set.of(@levels.filter_map(gap => schema.rank(gap.parent)))
+fn holdable_count<K: Key + Copy + Owned>(
+  schema: Schema<K>,
+  levels: [Gap<K>],
+  pasted: [K],
+  may_wrap: Bool,
+  edit budget: Budget,
+) -> Size fails OverBudget {
+  budget.spend(lookup_steps * (levels.size + pasted.size))
+  var holders = Set.of(levels.filter_map(gap => schema.rank(gap.parent)))
   var waiting = holders.keys(), held = Set<Rank>()
   while waiting.pop() is some(holder) {
     outline = schema.outline(holder)
@@ -180,13 +193,13 @@ fn Query.holdable_count(self, schema: Schema<K>, edit budget: Budget) -> Size fa
       budget.spend(lookup_steps * outline.moves(state).size)
       for move in outline.moves(state) {
         held.add(move.kind)
-        if @may_wrap and schema.can_wrap(move.kind) and holders.add(move.kind) {
+        if may_wrap and schema.can_wrap(move.kind) and holders.add(move.kind) {
           waiting.push(move.kind)
         }
       }
     }
   }
 
-  @pasted.find_where(kind => not (schema.rank(kind) is some(rank) and held.has(rank)))
-    else @pasted.size
+  pasted.find_where(kind => not (schema.rank(kind) is some(rank) and held.has(rank)))
+    else pasted.size
 }

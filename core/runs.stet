@@ -12,7 +12,7 @@ const long_run = 64
 const counting_steps = 20
 
 // Returns the kinds of which the paste has a long run.
-fn long_runs<K: Key + Copy + Owned>(pasted: [K]) -> Set<K> {
+internal fn long_runs<K: Key + Copy + Owned>(pasted: [K]) -> Set<K> {
   var kinds = Set<K>(), size = 0
   for at, kind in pasted {
     size = if at > 0 and pasted[at - 1] == kind { size + 1 } else { 1 }
@@ -38,13 +38,28 @@ fn Schema.count_runs(self, edit request: Request, gap: Gap<K>, pasted: [K], edit
     invariant @is_request_for(request, paste) and request.may_wrap == (old request).may_wrap
 
     request.floor = max(request.floor, @floor_for(gap, pasted, kind, edit budget))
-    budget.spend(counting_steps * (@definitions.size * @most_parts + pasted.size))
-    rank = @rank(kind) else continue
-    size = pasted.count(other => other == kind)
-    for wrapper, outline in @outlines {
-      most = @most_children(wrapper, rank)
-      if outline.may_forget(most) and most < size { request.caps[(wrapper, rank)] = most }
-    }
+    @cap_wrappers(edit request, pasted, kind, edit budget)
+  }
+}
+
+// Has the estimates keep count of a run in each wrapper whose limit it could overflow unseen.
+internal fn Schema.cap_wrappers(
+  self,
+  edit request: Request,
+  pasted: [K],
+  kind: K,
+  edit budget: Budget,
+) fails OverBudget {
+  claim succeeds or budget.is_limited()
+  claim identical(request, Request { ..old request, caps: request.caps })
+  claim if (old request).suits(self) { request.suits(self) }
+
+  budget.spend(counting_steps * (@definitions.size * @most_parts + pasted.size))
+  rank = @rank(kind) else return
+  size = pasted.count(other => other == kind)
+  for wrapper, outline in @outlines {
+    most = @most_children(wrapper, rank)
+    if outline.may_forget(most) and most < size { request.caps[(wrapper, rank)] = most }
   }
 }
 

@@ -7,8 +7,9 @@
 import ./costs { Cost }
 import ./schemas { Rank }
 
-// A wrapper of one kind holds at most so many children of another.
-pub data Cap { wrapper: Rank, kind: Rank, most: Size }
+// A wrapper of one kind holds at most so many children of another. With no wrapper, it's the room
+// that a parent has for its stretch of a shared paste.
+pub data Cap { wrapper: Rank?, kind: Rank, most: Size }
 
 // How many of a cap's children a way has, before that wrapper closes.
 pub data Tally { cap: Cap, count: Int }
@@ -28,7 +29,7 @@ pub fn one_more(tally: Tally?, cap: Cap) -> Tally {
 
 // Returns what's left of a tally at either end of a wrapper.
 pub fn Tally.past(self, wrapper: Rank?) -> Tally? {
-  if @cap.wrapper == wrapper { none } else { self }
+  if wrapper is not none and @cap.wrapper == wrapper { none } else { self }
 }
 
 fn Tally.is_within(self, other: Tally) -> Bool { @cap == other.cap and @count <= other.count }

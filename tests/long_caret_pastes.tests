@@ -2,11 +2,52 @@
 
 import allowed { CaretInsertion, Definition, Obstacle, Rule, Schema }
 import ./editor { Tree, define, nodes, one, tree }
+import ./work_limit
 import ./writer { page, with_blocks }
 
 fn many(count: Size, text: Str) -> List<Tree> { nodes("{text} ".repeat(count)) }
 
 const item = "item(paragraph(text:x))"
+
+const row = "row(cell(paragraph))"
+
+fn in_table(row_count: Size) -> Tree { with_blocks("table({"{row} ".repeat(row_count)})") }
+
+// Returns the size of each block in the first section, after its heading.
+fn sizes(result: CaretInsertion<Text, Text>) -> List<Int> {
+  result.tree.children[0].children[1..].map(block => block.children.size)
+}
+
+test "rows that overflow a table split it, and stay out of its second half" {
+  result = writer.schema().paste_at_caret(in_table(95), [0, 1, 50], many(6, row))
+  expect sizes(result) == [56, 45] and result.splits.size == 1 and result.wrappers.is_empty()
+}
+
+test "more of them fill new tables between the halves" {
+  result = writer.schema().paste_at_caret(in_table(95), [0, 1, 50], many(250, row), 50_000_000)
+  expect sizes(result) == [100, 100, 100, 45]
+  expect result.splits.size == 1 and result.wrappers == [[0, 2], [0, 3]]
+}
+
+test "the second half takes just enough of them to save a wrapper" {
+  most = each(100, 1000)
+  pasted = many(3 * most - 30, row)
+  result = writer.schema(most).paste_at_caret(in_table(95), [0, 1, 50], pasted, 300_000_000)
+  expect sizes(result) == [most, most, most, 65]
+}
+
+test "items overflow a list with a high limit" {
+  before = tree("doc(list({"{item} ".repeat(299)}))")
+  result = work_limit.capped_schema().paste_at_caret(before, [0, 10], many(400, item), 50_000_000)
+  expect result.tree.children.map(list => list.children.size) == [300, 110, 289]
+}
+
+test "10,000 items and paragraphs in turn take a list for each item" {
+  pasted = many(5000, "{item} paragraph(text:y)")
+  result = writer.schema().paste_at_caret(page(), [0, 1, 1], pasted)
+  expect result.wrappers.size == 5000 and result.splits.size == 1 and result.fillers.is_empty()
+  expect writer.schema().paste_at_caret(page(), [0, 1, 1], pasted, 0) fails :too_costly([0, 1, 1])
+}
 
 test "a long paste is explained without a search for each of its nodes and each level" {
   pasted = many(500, "{item} paragraph text:x") + [page()]
