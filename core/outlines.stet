@@ -26,14 +26,20 @@ pub fn Outline.of(rule: Rule<K>, kinds: [K]) -> Outline<K> {
 
   var tried = Set<Rule<K>>()
   for count_bound in count_bounds {
-    rough = rule.with_counts_below(count_bound)
-    if not tried.add(rough) { continue }
-    states = explore(rough, kinds, max_states) else continue
-    return Outline { filler_moves: filler_moves(states), states, count_bound }
+    if not tried.add(rule.with_counts_below(count_bound)) { continue }
+    return Outline<K>.below(count_bound, rule, kinds) else continue
   }
 
   states = explore(rule.with_counts_below(0), kinds, none) else panic("there was no limit to pass")
   Outline { filler_moves: filler_moves(states), states, count_bound: 0 }
+}
+
+// Returns the outline that only keeps the counts below a bound, unless it has too many states.
+pub fn Outline.below(count_bound: Size, rule: Rule<K>, kinds: [K]) -> Outline<K>? {
+  claim if result is some(outline) { outline.is_complete(kinds) and outline.stands_for(0, rule) }
+
+  states = try explore(rule.with_counts_below(count_bound), kinds, max_states)
+  Outline { filler_moves: filler_moves(states), states, count_bound }
 }
 
 // A filler is no help if it leads to a state that allows nothing new, as an optional part does.
@@ -104,6 +110,7 @@ fn explore<K: Key + Copy + Owned>(
 }
 
 pub fn Outline.size(self) -> Size { @states.size }
+pub fn Outline.move_count(self) -> Int { @states.map((_, moves) => moves.size).sum() }
 pub fn Outline.remainder(self, state: Size) -> Rule<K> { @states.key_at(state) }
 pub fn Outline.moves(self, state: Size) -> [Move] { @states.value_at(state) }
 pub fn Outline.filler_moves(self, state: Size) -> [Move] { @filler_moves[state] }

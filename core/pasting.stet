@@ -68,7 +68,8 @@ fn Schema.caret_plan(self, levels: [Gap<K>], pasted: [K], edit budget: Budget) -
   }
 
   if levels.size == 1 { return none }
-  shares = (try routes.best_route(self, levels, pasted, edit budget)).shares
+  rough = @roughened_for(levels, pasted, edit budget)
+  shares = (try routes.best_route(rough, levels, pasted, edit budget)).shares
   var left = List<Pieces<K>>(), from: Size = 0, to: Size = pasted.size
   for level, share in shares {
     left.push(@plan_pieces(levels[level], pasted, from, to, share, edit budget))

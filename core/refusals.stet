@@ -203,15 +203,16 @@ fn Schema.caret_refusal<K: Key + Copy + Owned, C: Owned>(
     return @refusal(tree, position, levels[0], pasted, edit budget)
   }
 
-  if not routes.could_start(self, levels, [], may_wrap: false, edit budget) {
+  rough = @roughened_for(levels, pasted, edit budget)
+  if not routes.could_start(rough, levels, [], may_wrap: false, edit budget) {
     @check(tree) catch mismatch { return :invalid_tree(mismatch) }
     panic("a valid tree takes an empty paste")
   }
 
-  index = routes.longest_start(self, levels, pasted, edit budget)
-  var expected = routes.kinds_after(self, levels, pasted[..index], may_wrap: false, edit budget)
+  index = routes.longest_start(rough, levels, pasted, edit budget)
+  var expected = routes.kinds_after(rough, levels, pasted[..index], may_wrap: false, edit budget)
   if expected.is_empty() {
-    expected = routes.kinds_after(self, levels, pasted[..index], may_wrap: true, edit budget)
+    expected = routes.kinds_after(rough, levels, pasted[..index], may_wrap: true, edit budget)
   }
 
   :no_fit(Obstacle { position, index, found: pasted.get(index), expected })

@@ -1,3 +1,5 @@
+import random
+import /tests/model { World }
 import /tests/writer
 
 // The levels around a caret in the middle of a section's only paragraph.
@@ -43,4 +45,47 @@ test "a probe finds how far a paste gets, and what could come next in any host" 
   expect longest_start(schema, mid_paragraph(), pasted, edit budget) == 2
   expect kinds_after(schema, mid_paragraph(), pasted[..2], may_wrap: false, edit budget)
     == ["section", "heading", "paragraph", "list", "table", "figure", "link", "text"]
+}
+
+const kind_count = 6
+
+// Each kind holds a few of the next, so that a short paste overflows them.
+fn cramped_world(edit rng: random.Rng) -> World {
+  shapes = List<model.Shape>.filled_by(kind_count, kind => {
+    if kind == kind_count - 1 { return :sequence([]) }
+    held = model.random_shape(edit rng, [kind + 1, kind + 1, rng.below(kind_count)], rng.below(2))
+    :repeat(held, rng.below(2), if kind == 0 { none } else { some(rng.between(2, 4)) })
+  })
+
+  World { shapes, needs_content: List.filled(kind_count, false) }
+}
+
+test "a route is as good with every limit dropped from the outlines and kept as a cap" {
+  set_time_limit(120s)
+  var rng = random.new(1), split_and_wrapped = 0
+  for _ in 0..3000 {
+    schema = cramped_world(edit rng).to_schema() catch _ { continue }
+    levels = List.filled_by(3, level => Gap<Int> {
+      parent: 2 - level,
+      before: List.filled(rng.between(1, 2), 3 - level),
+      after: List.filled(rng.between(1, 2), 3 - level),
+    })
+
+    kind = rng.between(2, 4)
+    pasted = List.filled_by(rng.between(3, 12), _ => if rng.chance(0.9) {
+      kind
+    } else {
+      rng.below(kind_count)
+    })
+
+    var budget = Budget.new(none)
+    plain = Query<Int>.new(levels, pasted, may_wrap: true)
+    due = find_route(schema, plain, edit budget)?.cost
+    rough = schema.roughened(count_bound: 2, _ => true, edit budget)
+    found = find_route(rough, Query { ..plain, runs: schema.kinds() }, edit budget)?.cost
+    expect found.map(cost => cost.without_ties()) == due.map(cost => cost.without_ties())
+    if due is some(cost) and cost.splits > 0 and cost.wrappers > 0 { split_and_wrapped += 1 }
+  }
+
+  expect split_and_wrapped > 500
 }

@@ -10,6 +10,7 @@ part inserting
 part pasting
 part positions
 part refusals
+part roughing
 part run_lemmas
 part runs
 part start_lemmas

@@ -49,6 +49,12 @@ test "10,000 items and paragraphs in turn take a list for each item" {
   expect writer.schema().paste_at_caret(page(), [0, 1, 1], pasted, 0) fails :too_costly([0, 1, 1])
 }
 
+test "a long paste doesn't pay at every level for a limit that it can't reach" {
+  pasted = many(1000, "{item} paragraph")
+  result = writer.schema().paste_at_caret(page(), [0, 2, 0, 0, 1], pasted, 120_000_000)
+  expect result.wrappers.size == 998 and result.splits.size == 3
+}
+
 test "a long paste is explained without a search for each of its nodes and each level" {
   pasted = many(500, "{item} paragraph text:x") + [page()]
   expect writer.schema().paste_at_caret(page(), [0, 2, 0, 0, 1], pasted, 500_000_000) fails :no_fit(
