@@ -144,6 +144,8 @@ internal fn kinds_after<K: Key + Copy + Owned>(
   may_wrap: Bool,
   edit budget: Budget,
 ) -> List<K> fails OverBudget {
+  // One probe saves one for each kind.
+  if not could_start(schema, levels, start, may_wrap, edit budget) { return [] }
   schema.kinds().filter(kind => could_start(schema, levels, start + [kind], may_wrap, edit budget))
 }
 

@@ -57,7 +57,7 @@ test "a long paste doesn't pay at every level for a limit that it can't reach" {
 
 test "a long paste is explained without a search for each of its nodes and each level" {
   pasted = many(500, "{item} paragraph text:x") + [page()]
-  expect writer.schema().paste_at_caret(page(), [0, 2, 0, 0, 1], pasted, 500_000_000) fails :no_fit(
+  expect writer.schema().paste_at_caret(page(), [0, 2, 0, 0, 1], pasted, 200_000_000) fails :no_fit(
     Obstacle { index: 1500, .. }
   )
 }
