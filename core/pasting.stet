@@ -68,8 +68,7 @@ fn Schema.caret_plan(self, levels: [Gap<K>], pasted: [K], edit budget: Budget) -
   }
 
   if levels.size == 1 { return none }
-  rough = @roughened_for(levels, pasted, edit budget)
-  shares = (try routes.best_route(rough, levels, pasted, edit budget)).shares
+  shares = try @shares_for(levels, pasted, edit budget)
   var left = List<Pieces<K>>(), from: Size = 0, to: Size = pasted.size
   for level, share in shares {
     left.push(@plan_pieces(levels[level], pasted, from, to, share, edit budget))
@@ -78,6 +77,17 @@ fn Schema.caret_plan(self, levels: [Gap<K>], pasted: [K], edit budget: Budget) -
   }
 
   CaretPlan { left, top: @place(levels[shares.size], pasted, from, to, edit budget) }
+}
+
+// Returns the best route's share for each node that it leaves.
+fn Schema.shares_for(self, levels: [Gap<K>], pasted: [K], edit budget: Budget) -> List<Share>?
+    fails OverBudget {
+  if pasted.size >= long_run and @level_for_run(levels, pasted, edit budget) is some(level) {
+    return List.filled(level, Share {})
+  }
+
+  rough = @roughened_for(levels, pasted, edit budget)
+  (try routes.best_route(rough, levels, pasted, edit budget)).shares
 }
 
 // The pieces take their share from each end of the pasted nodes `from..to`.

@@ -75,6 +75,40 @@ fn Schema.most_children(self, parent: Rank, kind: Rank) -> Size {
   most
 }
 
+// Returns a level around a caret that should take all of a paste, if that's one run and counting
+// shows that no route is better. A route's search has no floor, so it's slow for a run whose
+// containers overflow their own.
+fn Schema.level_for_run(self, levels: [Gap<K>], pasted: [K], edit budget: Budget) -> Size?
+    fails OverBudget {
+  claim succeeds or budget.is_limited()
+
+  kind = try pasted.first()
+  if pasted.any(other => other != kind) { return none }
+
+  // Every route needs the layers of wrappers up to the first that some level can hold.
+  var tried = Set<K>(), lowest: (Size, Size)? = none
+  for level, gap in levels {
+    if not tried.add(gap.parent) { continue }
+    if @definitions[gap.parent].children.most_of(Set.of([kind])) > 0 { return none }
+    floor = (@floor_for(gap, pasted, kind, edit budget).wrappers, level)
+    if floor.0 > 0 { lowest = min(floor, lowest else floor) }
+  }
+
+  (wrapper_ends, level) = try lowest
+  if not levels[..level].all(gap => @are_pieces_valid(gap)) { return none }
+  steps = (try @plan(levels[level], pasted, edit budget)).steps
+  is_best = 2 * steps.count(step => step is :open(_)) == wrapper_ends
+    and not steps.any(step => step is :fill(_))
+  if is_best { level } else { none }
+}
+
+// Whether a node's pieces would need no fillers.
+fn Schema.are_pieces_valid(self, gap: Gap<K>) -> Bool {
+  rule = @definitions[gap.parent].children
+  (not gap.has_first() or rule.allows(gap.before))
+    and (not gap.has_second() or rule.allows(gap.after))
+}
+
 // Every plan has at least this many wrappers of these kinds, and the paste has this many nodes.
 data Layer<K: Key + Copy + Owned> { kinds: Set<K>, wrappers: Size, pasted: Size }
 

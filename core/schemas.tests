@@ -134,3 +134,27 @@ test "estimates that keep count of every limit are never too high" {
 
   expect raised > 100
 }
+
+test "a run that's placed by counting goes where a search of every route would put it" {
+  set_time_limit(120s)
+  var placed = 0, rng = random.new(3)
+  each_run(seed: 3, count: 25_000, run => {
+    levels = List.filled_by(rng.between(2, 3), _ => {
+      parent = rng.below(kind_count - 1)
+      Gap<Int> {
+        parent,
+        before: List.filled(rng.between(1, 2), parent + 1),
+        after: List.filled(rng.between(1, 2), parent + 1),
+      }
+    })
+
+    var budget = Budget.new(none)
+    level = run.schema.level_for_run(levels, run.pasted, edit budget) else return
+    route = routes.best_route(run.schema, levels, run.pasted, edit budget)
+    expect route?.cost.nodes_left == level
+    expect route is some(best) and best.shares.all(share => share.second == 0)
+    if level > 0 { placed += 1 }
+  })
+
+  expect placed > 100
+}

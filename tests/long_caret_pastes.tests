@@ -36,6 +36,13 @@ test "the second half takes just enough of them to save a wrapper" {
   expect sizes(result) == [most, most, most, 65]
 }
 
+test "cells fill rows, and the rows fill tables, between the halves of a paragraph" {
+  before = tree("doc(quote(paragraph(text:a text:b)))")
+  pasted = many(8001, "cell(paragraph)")
+  result = work_limit.capped_schema().paste_at_caret(before, [0, 0, 1], pasted, 200_000_000)
+  expect result.tree.children[0].children.map(block => block.children.size) == [1, 1000, 1, 1]
+}
+
 test "items overflow a list with a high limit" {
   before = tree("doc(list({"{item} ".repeat(299)}))")
   result = work_limit.capped_schema().paste_at_caret(before, [0, 10], many(400, item), 50_000_000)
