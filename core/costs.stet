@@ -1,5 +1,5 @@
 // What a way of fitting a paste costs. Costs are compared a field at a time, in this order, so the
-// last three only break ties. Only a paste at a caret has splits, or leaves a node.
+// last three only break ties, except as `of_leaving` says.
 
 import ./schemas { Rank }
 
@@ -7,10 +7,8 @@ pub data Cost {
   // A wrapper is paid for once where it opens and again where it closes, here and in `nested` and
   // `ranks`. An estimate forgets which wrappers are open, and could avoid either charge alone.
   wrappers: Size = 0,
-  splits: Int = 0,
   // The nodes in the fillers, at every depth.
   fillers: Int = 0,
-  nodes_left: Int = 0,
   // The wrappers that are inside other wrappers.
   nested: Int = 0,
   // How many of the parent's own children lie between the paste and each filler, added up. For a
@@ -27,14 +25,28 @@ pub fn Cost.of_wrapper_end(kind: Rank, in_parent: Bool) -> Cost {
   Cost { wrappers: 1, nested: if in_parent { 0 } else { 1 }, ranks: kind }
 }
 
-pub fn Cost.without_ties(self) -> Cost { Cost { ..self, nested: 0, distance: 0, ranks: 0 } }
+// No memory could hold this many fillers or wrappers.
+const outweighing = 1 << 40
+
+// What it costs a paste at a caret to leave a node. A split outweighs any fillers, and a node
+// that's left outweighs any ties. They'd have fields of their own if that didn't slow every search
+// by a tenth.
+pub fn Cost.of_leaving(is_split: Bool) -> Cost {
+  Cost { fillers: if is_split { outweighing } else { 0 }, nested: outweighing }
+}
+
+pub fn Cost.nodes_left(self) -> Size { @nested / outweighing }
+pub fn Cost.filler_nodes(self) -> Int { @fillers % outweighing }
+pub fn Cost.has_split(self) -> Bool { @fillers >= outweighing }
+
+pub fn Cost.without_ties(self) -> Cost {
+  Cost { wrappers: @wrappers, fillers: @fillers, nested: @nodes_left() * outweighing }
+}
 
 pub fn Cost.plus(self, other: Cost) -> Cost {
   Cost {
     wrappers: @wrappers + other.wrappers,
-    splits: @splits + other.splits,
     fillers: @fillers + other.fillers,
-    nodes_left: @nodes_left + other.nodes_left,
     nested: @nested + other.nested,
     distance: @distance + other.distance,
     ranks: @ranks + other.ranks,
@@ -44,9 +56,7 @@ pub fn Cost.plus(self, other: Cost) -> Cost {
 pub fn Cost.times(self, count: Size) -> Cost {
   Cost {
     wrappers: @wrappers * count,
-    splits: @splits * count,
     fillers: @fillers * count,
-    nodes_left: @nodes_left * count,
     nested: @nested * count,
     distance: @distance * count,
     ranks: @ranks * count,
@@ -56,9 +66,7 @@ pub fn Cost.times(self, count: Size) -> Cost {
 pub fn Cost.minus(self, other: Cost) -> Cost {
   Cost {
     wrappers: @wrappers - other.wrappers,
-    splits: @splits - other.splits,
     fillers: @fillers - other.fillers,
-    nodes_left: @nodes_left - other.nodes_left,
     nested: @nested - other.nested,
     distance: @distance - other.distance,
     ranks: @ranks - other.ranks,

@@ -59,7 +59,7 @@ fn hosts_for<K: Key + Copy + Owned>(
     inward = Exit { after: gap.after, next, most_left }
     var exits: List<Exit<K>> = [inward]
     if level < last and gap.has_first() {
-      toll = Cost { splits: Int(gap.is_split()), nodes_left: 1 }
+      toll = Cost.of_leaving(gap.is_split())
       exits.push(Exit { after: [], next: level + 1, most_left: query.pasted.size, toll })
     }
 

@@ -55,7 +55,8 @@ fn find_route<K: Key + Copy + Owned>(
 
   // A route can pass by any node that has no first piece.
   for level, gap in query.levels {
-    router.arrive(level, 0, Arrival { cost: Cost { nodes_left: level }, from: none }, edit budget)
+    cost = Cost.of_leaving(is_split: false).times(level)
+    router.arrive(level, 0, Arrival { cost, from: none }, edit budget)
     if gap.has_first() { break }
   }
 
@@ -146,7 +147,7 @@ fn Router.take_exit(edit self, departure: Departure, index: Size, edit budget: B
 
 // Follows the arrivals back from the end of a route.
 fn Router.route_to(self, last: Departure, cost: Cost) -> Route {
-  var shares = List.filled(cost.nodes_left, Share {}), departure = last
+  var shares = List.filled(cost.nodes_left(), Share {}), departure = last
   loop {
     Departure { host, stop } = departure
     start = @searches[host].start_before(stop)

@@ -98,7 +98,7 @@ fn fewest_in_second_halves<K: Key + Copy + Owned>(
 
 // If any node is split then so is the outermost that's left, which holds the others.
 fn Route.in_second_halves(self) -> Int {
-  if @cost.splits > 0 { @shares.sum(share => share.second) } else { 0 }
+  if @cost.has_split() { @shares.sum(share => share.second) } else { 0 }
 }
 
 // Whether some paste that starts with these kinds would have a route.
@@ -175,7 +175,7 @@ fn search_outward<K: Key + Copy + Owned>(
 fn Query.is_unbeatable(self, route: Route) -> Bool {
   if @is_probe { return true }
   route.cost.wrappers == (if @may_wrap { 2 } else { 0 })
-    and (route.cost.fillers == 0 or @levels[@levels.size - 1].is_split())
+    and (route.cost.filler_nodes() == 0 or @levels[@levels.size - 1].is_split())
 }
 
 // Returns how many pasted nodes come before the first of a kind that no host could ever hold.

@@ -29,9 +29,8 @@ test "a route shares a paste among the pieces of the nodes that it leaves" {
 }
 
 test "a route pays for the fillers that a piece needs" {
-  expect route_for(["section"]) is some(route)
-    and route.cost.splits == 2
-    and route.cost.fillers == 1
+  expect route_for(["section"])?.cost.without_ties()
+    == Cost.of_leaving(is_split: true).times(2).plus(Cost { fillers: 1 })
 }
 
 test "there's no route for a node that no host can hold" {
@@ -84,7 +83,7 @@ test "a route is as good with every limit dropped from the outlines and kept as 
     rough = schema.roughened(count_bound: 2, _ => true, edit budget)
     found = find_route(rough, Query { ..plain, runs: schema.kinds() }, edit budget)?.cost
     expect found.map(cost => cost.without_ties()) == due.map(cost => cost.without_ties())
-    if due is some(cost) and cost.splits > 0 and cost.wrappers > 0 { split_and_wrapped += 1 }
+    if due is some(cost) and cost.has_split() and cost.wrappers > 0 { split_and_wrapped += 1 }
   }
 
   expect split_and_wrapped > 500

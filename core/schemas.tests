@@ -151,7 +151,7 @@ test "a run that's placed by counting goes where a search of every route would p
     var budget = Budget.new(none)
     level = run.schema.level_for_run(levels, run.pasted, edit budget) else return
     route = routes.best_route(run.schema, levels, run.pasted, edit budget)
-    expect route?.cost.nodes_left == level
+    expect route?.shares.size == level
     expect route is some(best) and best.shares.all(share => share.second == 0)
     if level > 0 { placed += 1 }
   })
