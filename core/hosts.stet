@@ -104,7 +104,7 @@ fn Survey.of<K: Key + Copy + Owned>(
     var request = schema.bare_request(host.kind, query.pasted, edit budget)
     request.may_wrap = query.may_wrap
     request.is_probe = query.is_probe
-    for kind in query.runs {
+    for kind in query.runs.value {
       if query.may_wrap {
         schema.cap_wrappers(edit request, query.pasted, kind, edit budget)
       }

@@ -30,7 +30,7 @@ type Query<K: Key + Copy + Owned> {
   levels: [Gap<K>],
   pasted: [K],
   // The kinds of which the paste has a long run.
-  runs: List<K>,
+  runs: Frozen<List<K>>,
   may_wrap: Bool,
   // As for a request, nodes of any kind may follow the pasted ones, and any route will do.
   is_probe: Bool = false,
@@ -41,7 +41,7 @@ type Query<K: Key + Copy + Owned> {
 }
 
 fn Query.new(levels: [Gap<K>], pasted: [K], may_wrap: Bool) -> Query<K> {
-  Query { levels, pasted, runs: schemas.long_runs(pasted).keys(), may_wrap }
+  Query { levels, pasted, runs: Frozen.of(schemas.long_runs(pasted).keys()), may_wrap }
 }
 
 // Returns the best route, if there is one.

@@ -81,7 +81,7 @@ test "a route is as good with every limit dropped from the outlines and kept as 
     plain = Query<Int>.new(levels, pasted, may_wrap: true)
     due = find_route(schema, plain, edit budget)?.cost
     rough = schema.roughened(count_bound: 2, _ => true, edit budget)
-    found = find_route(rough, Query { ..plain, runs: schema.kinds() }, edit budget)?.cost
+    found = find_route(rough, Query { ..plain, runs: Frozen.of(schema.kinds()) }, edit budget)?.cost
     expect found.map(cost => cost.without_ties()) == due.map(cost => cost.without_ties())
     if due is some(cost) and cost.has_split() and cost.wrappers > 0 { split_and_wrapped += 1 }
   }

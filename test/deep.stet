@@ -56,11 +56,21 @@ fn refuses_at_the_bottom(schema: Schema<Kind>) -> Bool {
   false
 }
 
+fn pastes_at_a_caret_at_the_bottom(schema: Schema<Kind>) -> Bool {
+  caret = bottom() + [0]
+  result = schema.paste_at_caret(buried(:paragraph), caret, [
+    Tree { kind: :quote, children: [Tree { kind: :paragraph }] },
+  ])
+  result.pasted == [bottom()[1..] + [1]]
+    and schema.pasteable_at(result.tree, caret) == schema.kinds()
+}
+
 fn main() {
   schema = quoting()
   if not pastes_a_deep_node(schema) { panic("a deep node wasn't pasted whole") }
   if not lists_kinds_at_the_bottom(schema) { panic("the wrong kinds were listed at the bottom") }
   if not finds_a_mismatch_at_the_bottom(schema) { panic("a mismatch at the bottom wasn't found") }
   if not refuses_at_the_bottom(schema) { panic("a paste at the bottom wasn't refused") }
+  if not pastes_at_a_caret_at_the_bottom(schema) { panic("a paste didn't leave the bottom node") }
   if not inserts_at_the_bottom(schema) { panic("a paste didn't go in at the bottom") }
 }

@@ -1,0 +1,161 @@
+// Runs long pastes at a caret through the built package, under the default limit, and prints how
+// long each takes.
+
+import allowed { Definition, Node, Rule, Schema }
+import random
+
+type Kind =
+  | doc
+  | section
+  | heading
+  | paragraph
+  | list
+  | item
+  | table
+  | row
+  | cell
+  | figure
+  | image
+  | link
+  | text
+
+type Tree = Node<Kind, Int>
+type Rules = Rule<Kind>
+
+// How many wrappers, splits and fillers a paste took, or the node that a refusal blames.
+type Answer = accepted(Size, Size, Size) | no_fit(Size) | too_costly
+
+fn writer_schema(
+  most_rows: Int = 100,
+  most_items: Int? = none,
+  most_cells: Int? = none,
+) -> Schema<Kind> {
+  block = Rules.one_of([:paragraph, :list, :table, :figure])
+  inline = Rules.one_of([:link, :text]).zero_or_more()
+  Schema<Kind>.new([
+    Definition { kind: :doc, children: Rules.one(:section).one_or_more() },
+    Definition { kind: :section, children: Rules.one(:heading).then(block.one_or_more()) },
+    Definition { kind: :heading, children: inline },
+    Definition { kind: :paragraph, children: inline },
+    Definition { kind: :list, children: Rules.one(:item).repeat(1, most_items) },
+    Definition { kind: :item, children: Rules.one(:paragraph).then(block.zero_or_more()) },
+    Definition { kind: :table, children: Rules.one(:row).repeat(1, most_rows) },
+    Definition { kind: :row, children: Rules.one(:cell).repeat(1, most_cells), never_split: true },
+    Definition { kind: :cell, children: block.one_or_more(), never_split: true },
+    Definition { kind: :figure, children: Rules.one(:image) },
+    Definition { kind: :image, needs_content: true },
+    Definition { kind: :link, children: Rules.one(:text).one_or_more(), needs_content: true },
+    Definition { kind: :text, needs_content: true },
+  ])
+}
+
+fn sample(schema: Schema<Kind>, kind: Kind) -> Tree {
+  schema.filler<Int>(kind) else Tree { kind, content: 0 }
+}
+
+fn repeated(pattern: [Kind], size: Size) -> List<Kind> {
+  List.filled_by(size, at => pattern[at % pattern.size])
+}
+
+type Caret { schema: read Schema<Kind>, tree: Tree, position: List<Int> }
+
+// A caret after `index` of a node's children. That's inside the `outer` kinds, which are inside a
+// section.
+fn caret(schema: read Schema<Kind>, outer: [Kind], children: [Kind], index: Int) -> Caret {
+  var nodes = children.map(kind => sample(schema, kind)), position: List<Int> = [index]
+  for kind in reverse [Kind.doc, :section] + outer {
+    var node = Tree { kind, children: nodes }
+    if kind == :section or (kind == :item and node.children[0].kind != :paragraph) {
+      node.children.insert(0, sample(schema, if kind == :item { :paragraph } else { :heading }))
+      position[position.size - 1] += 1
+    }
+
+    nodes = [take node]
+    position.push(0)
+  }
+
+  Caret { schema, tree: nodes.remove(0), position: position.reversed()[1..] }
+}
+
+fn in_paragraph(schema: read Schema<Kind>, outer: [Kind], index: Int = 1) -> Caret {
+  caret(schema, outer + [:paragraph], [:text, :text], index)
+}
+
+fn Caret.answer(self, pasted: [Tree]) -> Answer {
+  result = @schema.paste_at_caret(@tree, @position, pasted) catch refusal {
+    return match refusal {
+      :no_fit(obstacle) => :no_fit(obstacle.index)
+      :too_costly(_) => :too_costly
+      else => panic("a case is invalid")
+    }
+  }
+
+  :accepted(result.wrappers.size, result.splits.size, result.fillers.size)
+}
+
+fn Caret.run(self, title: Str, kinds: [Kind], due: Answer) {
+  pasted = kinds.map(kind => sample(@schema, kind))
+  started = Clock.monotonic()
+  if @answer(pasted) != due { panic("a paste at a caret got the wrong answer") }
+  Console.print("{title}: {(Clock.monotonic() - started).ms()} ms")
+  _ = Stdout.flush()
+}
+
+fn mix(kinds: [Kind], size: Size) -> List<Kind> {
+  var rng = random.new(1)
+  List.filled_by(size, _ => kinds[rng.below(kinds.size)])
+}
+
+fn everyday() {
+  schema = writer_schema()
+  in_text = in_paragraph(schema, [])
+  in_item = in_paragraph(schema, [:list, :item])
+  pairs = repeated([:item, :paragraph], 10_000)
+  in_text.run("10,000 items and paragraphs", pairs, :accepted(5000, 1, 0))
+  in_item.run("the same in an item", pairs, :accepted(4998, 3, 0))
+  in_paragraph(schema, [:list, :item, :list, :item])
+    .run("the same in a nested item", pairs, :accepted(4996, 5, 0))
+  in_paragraph(schema, [:table, :row, :cell], index: 2)
+    .run("the same at the end of a cell", pairs, :accepted(5000, 0, 0))
+  in_text.run("100,000 paragraphs", repeated([:paragraph], 100_000), :accepted(0, 1, 0))
+
+  // Each image takes a wrapper, and so does each run of texts or items.
+  mixed = [Kind.table] + mix([:paragraph, :list, :table, :text, :item, :image], 9998) + [Kind.table]
+  runs = mixed.chunks_by(kind => kind).count(run => run[0] is :text | :item)
+  wrappers = runs + mixed.count(kind => kind == :image)
+  in_text.run("10,000 mixed nodes", mixed, :accepted(wrappers, 1, 0))
+  in_item.run("refuse a node after those", mixed + [:doc], :no_fit(10_000))
+  caret(schema, [], repeated([:paragraph], 100_000), 50_000)
+    .run("a heading among 100,000 blocks", [:heading], :accepted(0, 1, 0))
+}
+
+fn long_runs() {
+  schema = writer_schema()
+  in_table = caret(schema, [:table], repeated([:row], 95), 50)
+  in_table.run("250 rows into a table of 95", repeated([:row], 250), :accepted(2, 1, 0))
+  in_table.run("5,000 rows into it", repeated([:row], 5000), :accepted(49, 1, 0))
+
+  roomy = writer_schema(most_rows: 1000, most_items: 300, most_cells: 8)
+  caret(roomy, [:list], repeated([:item], 299), 10)
+    .run("10,000 items into a list of 299", repeated([:item], 10_000), :accepted(33, 1, 0))
+  in_paragraph(roomy, []).run("50,001 cells", repeated([:cell], 50_001), :accepted(6251 + 7, 1, 0))
+}
+
+fn tangles() {
+  schema = writer_schema(most_cells: 8)
+  in_item = in_paragraph(schema, [:list, :item])
+  in_item.run("2,000 cells and paragraphs", repeated([:cell, :paragraph], 2000), :too_costly)
+  in_item.run("1,000,000 images", repeated([:image], 1_000_000), :too_costly)
+  caret(schema, [:table], repeated([:row], 95), 50)
+    .run("5,001 cells into a table", repeated([:cell], 5001), :too_costly)
+  in_paragraph(schema, repeated([:list, :item], 20_000))
+    .run("a section that splits 20,000 levels", [:section], :too_costly)
+  in_paragraph(schema, repeated([:list, :item], 1_000_000))
+    .run("two images 1,000,000 levels down", [:image, :image], :too_costly)
+}
+
+fn main() {
+  everyday()
+  long_runs()
+  tangles()
+}
