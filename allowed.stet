@@ -10,6 +10,8 @@ import ./core/trees
 import ./core/parts
 
 pub type Paste<K> = schemas.Paste<K>
+pub type Climb<K, C> = schemas.Climb<K, C>
+pub type Stage<K, C> = schemas.Stage<K, C>
 
 pub type Origin = parts.Origin
 

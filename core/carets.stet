@@ -25,15 +25,27 @@ fn Schema.levels_at<K: Key + Copy + Owned, C: Owned>(
   tree: Node<K, C>,
   position: [Int],
 ) -> List<Gap<K>> fails NoSuchPosition {
+  claim fails == not tree.has_position(position)
+  claim if succeeds { @are_levels(result, tree, position) }
+
   var levels: List<Gap<K>> = [gap_at(tree, position)]
   var ancestors = List<read Node<K, C>>()
   var node: read Node<K, C> = tree
-  for index in position[..position.size - 1] {
+  for depth, index in position[..position.size - 1] {
+    invariant ancestors.size == depth and identical(tree.find(position[..depth]), node)
+    invariant every at, ancestor in ancestors { identical(tree.find(position[..at]), ancestor) }
+
+    proof find_next(tree, position, depth)
     ancestors.push(node)
     node = node.children[index]
   }
 
   for depth, ancestor in reverse ancestors {
+    invariant @are_levels(levels, tree, position) and levels.size == position.size - depth
+    invariant tree.find(position[..depth]) is some(left)
+      and left.kind == levels[levels.size - 1].parent
+
+    proof find_next(tree, position, depth)
     inner = levels[levels.size - 1]
     if not @may_leave(inner) { break }
     index = position[depth]
@@ -54,6 +66,8 @@ pub fn Schema.pasteable_at<K: Key + Copy + Owned, C: Owned>(
   tree: Node<K, C>,
   position: [Int],
 ) -> List<K> fails NoSuchPosition {
+  claim fails == not tree.has_position(position)
+
   levels = @levels_at(tree, position)
   @kinds().filter(kind => @can_take_around(levels, kind))
 }

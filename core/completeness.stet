@@ -221,6 +221,7 @@ spec fn Search.has_done_frames(self) -> Bool {
 }
 
 spec fn Search.has_started(self, id: Int) -> Bool {
+  if id == parent_frame and @request.is_shared() { return true }
   0 <= id < @frames.size
     and @is_offered(@frames[id].column, id, @frames[id].start, @frames[id].opening_cost.wrappers)
 }
@@ -260,7 +261,7 @@ spec fn Search.has_ended(self, id: Int) -> Bool {
   Place { column, frame, state } = @kept[id].place
   if not @has_place(frame, state) { return false }
   if not @automaton.rule(state).matches([]) { return true }
-  if frame == parent_frame { return column != @request.kinds.size }
+  if frame == parent_frame { return column != @request.kinds.size or @request.is_shared() }
   column == @frames[frame].column or any closing in @frames[frame].closings {
     closing.column == column and closing.cost.wrappers == @kept[id].cost.wrappers
   }

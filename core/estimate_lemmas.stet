@@ -278,7 +278,7 @@ pub spec fn Estimates.are_for<K: Key + Copy + Owned>(
       @layout.is_solved(request, column, @row(column), @row(column + 1))
     })
     and every state in 0..schema.outline(request.parent).size() {
-      if schema.outline(request.parent).rule(state).matches([]) {
+      if schema.outline(request.parent).rule(state).matches([]) and not request.is_shared() {
         ways_at(@row(last), state).has(0, none)
       }
     }
@@ -343,7 +343,8 @@ proof fn hop_is_within<K: Key + Copy + Owned>(
   require is_settled(row, from, price, to, passes)
     and is_within(ways_at(row, to), rest, schema, after)
   require every cap: Cap {
-    cap.wrapper == passes or to_come(schema, after, cap) <= to_come(schema, before, cap)
+    (passes is not none and cap.wrapper == passes)
+      or to_come(schema, after, cap) <= to_come(schema, before, cap)
   }
 
   claim is_within(ways_at(row, from), price + rest, schema, before)
@@ -438,6 +439,7 @@ pub spec fn Estimates.can_finish<K: Key + Copy + Owned>(
   }
 
   is_placed
+    and not request.is_shared()
     and finish.parts.size <= Size.max_items()
     and spans(finish.parts, finish.from, finish.to)
     and every part in finish.parts { request.allows(schema, part, finish.wrapper is none) }

@@ -27,6 +27,7 @@ spec fn Gap.is_at<K: Key + Copy + Owned, C: Owned>(
 
 spec fn Schema.is_request_for(self, request: Request, paste: Paste<K>) -> Bool {
   request.suits(self)
+    and not request.is_shared()
     and request.is_probe == paste.is_unfinished
     and @rank(paste.parent) == request.parent
     and request.paste_start == paste.start
@@ -509,19 +510,61 @@ proof fn paste_below<K: Key + Copy + Owned, C: Owned>(
     )
 }
 
-// Each ancestor is an original node on the way to a position, less its child that's the next one.
-spec fn are_taken_apart<K: Key + Copy + Owned, C: Owned>(
+// Each ancestor is the tree's node at that depth of the path, less its child that's the next one.
+spec fn are_taken_from<K: Key + Copy + Owned, C: Owned>(
   ancestors: [Node<K, C>],
-  originals: [Node<K, C>],
-  position: [Int],
+  tree: Node<K, C>,
+  path: [Int],
 ) -> Bool {
-  ancestors.size < min(originals.size, position.size) and every depth, ancestor in ancestors {
-    original = originals[depth]
-    index = position[depth]
-    0 <= index < original.children.size
-      and identical(original.children[index], originals[depth + 1])
+  ancestors.size == path.size and every depth, ancestor in ancestors {
+    index = path[depth]
+    tree.find(path[..depth]) is some(original)
+      and 0 <= index < original.children.size
       and ancestor.kind == original.kind
       and identical(ancestor.content, original.content)
       and identical(ancestor.children, original.children[..index] + original.children[index + 1..])
+  }
+}
+
+proof fn find_next<K: Key + Copy + Owned, C: Owned>(tree: Node<K, C>, path: [Int], depth: Int) {
+  require 0 <= depth < path.size
+  claim if tree.find(path[..depth]) is some(node) {
+    identical(tree.find(path[..depth + 1]), node.children.get(path[depth]))
+  } else {
+    tree.find(path[..depth + 1]) is none
+  }
+
+  decreases depth
+
+  if depth > 0 and 0 <= path[0] < tree.children.size {
+    find_next(tree.children[path[0]], path[1..], depth - 1)
+  }
+}
+
+proof fn Schema.replaced_is_rebuilt<K: Key + Copy + Owned, C: Owned>(
+  self,
+  tree: Node<K, C>,
+  earlier: Node<K, C>,
+  position: [Int],
+  pasted: [Node<K, C>],
+  parts: [Part<K>],
+  parent: Node<K, C>,
+) {
+  require position.size > 0 and is_replaced(tree, earlier, position[..position.size - 1], parent)
+  require earlier.find(position[..position.size - 1]) is some(original)
+    and @is_rebuilt(parent, original, position[position.size - 1..], pasted, parts)
+  claim @is_rebuilt(tree, earlier, position, pasted, parts)
+  decreases position.size
+
+  if position.size > 1 {
+    index = position[0]
+    @replaced_is_rebuilt(
+      tree.children[index],
+      earlier.children[index],
+      position[1..],
+      pasted,
+      parts,
+      parent,
+    )
   }
 }

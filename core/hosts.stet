@@ -39,6 +39,8 @@ fn hosts_for<K: Key + Copy + Owned>(
   edit reader: Reader<K>,
   edit budget: Budget,
 ) -> List<Host<K>> fails OverBudget {
+  claim succeeds or budget.is_limited()
+
   levels = query.levels
   last = levels.size - 1
 
@@ -95,34 +97,16 @@ fn Survey.of<K: Key + Copy + Owned>(
   edit reader: Reader<K>,
   edit budget: Budget,
 ) -> Survey fails OverBudget {
+  claim if succeeds { result.is_for(schema) } else { budget.is_limited() }
+
   var survey = Survey { requests: [], estimates: [] }
 
   // For each host and column, the least that it costs to start there and finish the paste.
   var rests = List<List<Cost?>>.filled(hosts.size, [])
   for id, host in reverse hosts {
-    budget.spend(column_steps * (query.pasted.size + 1) * (1 + host.exits.size))
-    var request = schema.bare_request(host.kind, query.pasted, edit budget)
-    request.may_wrap = query.may_wrap
-    request.is_probe = query.is_probe
-    for kind in query.runs.value {
-      if query.may_wrap {
-        schema.cap_wrappers(edit request, query.pasted, kind, edit budget)
-      }
+    invariant survey.is_for(schema)
 
-      host.add_cap(schema, edit request, query.pasted, kind, edit budget)
-    }
-
-    for exit in host.exits {
-      request.handovers.push(Handover {
-        finishes: finishes_for(schema, host.kind, exit.after, edit reader, edit budget),
-        onward: List.filled_by(query.pasted.size + 1, column => {
-          toll = try query.toll(exit, column)
-          if exit.next is some(next) { toll.plus(try rests[next][column]) } else { toll }
-        }),
-        tally: exit.tally(schema, request),
-      })
-    }
-
+    request = host.request(schema, query, rests, edit reader, edit budget)
     estimates = Estimates.of(schema, request, edit budget)
     rests[id] = host.costs_from(schema, estimates, query.pasted.size, edit budget)
     survey.requests.push(request)
@@ -132,6 +116,49 @@ fn Survey.of<K: Key + Copy + Owned>(
   survey.requests.reverse()
   survey.estimates.reverse()
   survey
+}
+
+spec fn Survey.is_for<K: Key + Copy + Owned>(self, schema: Schema<K>) -> Bool {
+  @estimates.size == @requests.size and every id, request in @requests {
+    request.is_shared() and @estimates[id].are_for(schema, request)
+  }
+}
+
+fn Host.request(
+  self,
+  schema: Schema<K>,
+  query: Query<K>,
+  rests: [List<Cost?>],
+  edit reader: Reader<K>,
+  edit budget: Budget,
+) -> Request fails OverBudget {
+  require not @exits.is_empty()
+  claim if succeeds { result.is_shared() and result.suits(schema) } else { budget.is_limited() }
+
+  budget.spend(column_steps * (query.pasted.size + 1) * (1 + @exits.size))
+  var request = schema.bare_request(@kind, query.pasted, edit budget)
+  request.may_wrap = query.may_wrap
+  request.is_probe = query.is_probe
+  for kind in query.runs.value {
+    if query.may_wrap {
+      schema.cap_wrappers(edit request, query.pasted, kind, edit budget)
+    }
+
+    @add_cap(schema, edit request, query.pasted, kind, edit budget)
+  }
+
+  for exit in @exits {
+    request.handovers.push(Handover {
+      finishes: finishes_for(schema, @kind, exit.after, edit reader, edit budget),
+      onward: List.filled_by(query.pasted.size + 1, column => {
+        toll = try query.toll(exit, column)
+        if exit.next is some(next) { toll.plus(try rests[next][column]) } else { toll }
+      }),
+      tally: exit.tally(schema, request),
+    })
+  }
+
+  request
 }
 
 // Has the estimates keep count of a run in the host itself, if it could overflow a limit unseen.
@@ -165,6 +192,8 @@ fn finishes_for<K: Key + Copy + Owned>(
   edit reader: Reader<K>,
   edit budget: Budget,
 ) -> List<Cost?> fails OverBudget {
+  claim succeeds or budget.is_limited()
+
   outline = schema.outline(kind)
   List.filled_by(
     outline.size(),
@@ -180,6 +209,8 @@ fn Host.costs_from(
   paste_size: Size,
   edit budget: Budget,
 ) -> List<Cost?> fails OverBudget {
+  claim succeeds or budget.is_limited()
+
   var costs = List<Cost?>.filled(paste_size + 1, none)
   for start in @starts {
     budget.spend(lookup_steps * costs.size)

@@ -239,6 +239,8 @@ fn Schema.request(self, gap: Gap<K>, pasted: [K], edit budget: Budget) -> Reques
 
 // The same for a parent with no children of its own.
 internal fn Schema.bare_request(self, parent: Rank, pasted: [K], edit budget: Budget) -> Request {
+  claim result.suits(self)
+
   gap = Gap { parent: @ranked_kinds[parent], before: [], after: [] }
   @request(gap, pasted, edit budget) else unreachable()
 }
@@ -289,7 +291,10 @@ fn Schema.splice<K: Key + Copy + Owned, C: Copy + Owned>(
   given.extend(pasted)
   given.append(after)
   node.children = @follow(plan, given, paste)
-  put_together(node, position[..last], ancestors)
+  spec parent = node
+  adjusted = put_together(node, position[..last], ancestors, proof_only(old tree))
+  proof @replaced_is_rebuilt(adjusted, old tree, position, pasted, plan.parts, parent)
+  adjusted
 }
 
 // Returns the node at a path, and leaves those above it in `ancestors`, each without the next.
@@ -299,8 +304,16 @@ fn take_apart<K: Key + Copy + Owned, C: Owned>(
   path: [Int],
   edit ancestors: List<Node<K, C>>,
 ) -> Node<K, C> {
+  proved require tree.find(path) is not none and ancestors.size == 0
+  claim identical((old tree).find(path), result) and are_taken_from(ancestors, old tree, path)
+
   var node = take tree
-  for index in path {
+  for depth, index in path {
+    invariant identical((old tree).find(path[..depth]), node)
+      and node.find(path[depth..]) is not none
+    invariant are_taken_from(ancestors, old tree, path[..depth])
+
+    proof find_next(old tree, path, depth)
     child = node.children.remove(index)
     ancestors.push(replace(edit node, child))
   }
@@ -313,9 +326,18 @@ fn put_together<K: Key + Copy + Owned, C: Owned>(
   take inner: Node<K, C>,
   path: [Int],
   take ancestors: List<Node<K, C>>,
+  earlier: ProofOnly<Node<K, C>>,
 ) -> Node<K, C> {
+  proved require are_taken_from(ancestors, earlier, path) and earlier.find(path) is not none
+  claim is_replaced(result, earlier, path, old inner)
+
   var node = take inner, waiting = take ancestors
-  for index in reverse path {
+  for depth, index in reverse path {
+    invariant are_taken_from(waiting, earlier, path[..depth])
+    invariant earlier.find(path[..depth]) is some(original)
+      and is_replaced(node, original, path[depth..], old inner)
+
+    proof find_next(earlier, path, depth)
     child = replace(edit node, waiting.pop() else unreachable())
     node.children.insert(index, child)
   }

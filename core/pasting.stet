@@ -20,7 +20,13 @@ pub data Split { first: List<Int>, second: List<Int> }
 data Placement<K: Key + Copy + Owned> { gap: Gap<K>, from: Size, to: Size, plan: Plan<K> }
 
 // The same for each piece of a node that's left.
-data Pieces<K: Key + Copy + Owned> { first: Placement<K>?, second: Placement<K>? }
+data Pieces<K: Key + Copy + Owned> {
+  first: Placement<K>? = none,
+  second: Placement<K>? = none,
+  // The pasted nodes that remain for the nodes around it.
+  rest_from: Size,
+  rest_to: Size,
+}
 
 // The nodes that are left come innermost first, and `top` is the one that the caret ends up in.
 data CaretPlan<K: Key + Copy + Owned> { left: List<Pieces<K>>, top: Placement<K> }
@@ -36,6 +42,36 @@ pub fn Schema.paste_at_caret<K: Key + Copy + Owned, C: Copy + Owned>(
   pasted: [Node<K, C>],
   work_limit: WorkLimit? = budgets.default_work_limit,
 ) -> CaretInsertion<K, C> fails Refusal<K> {
+  spec paste = paste_at(old tree, position, kinds_of(pasted))
+  spec are_inputs_valid = (old tree).has_position(position)
+    and @is_valid_except(old tree, position[..position.size - 1])
+    and every node in pasted { @is_valid(node) }
+  spec fits_as_is = paste is some(asked) and @permits(asked.parent, asked.given)
+
+  claim if succeeds { @is_valid(result.tree) }
+
+  // The given nodes are kept whole and in order, only wrappers and fillers are added, and a node is
+  // only split at the caret, and if its kind allows it.
+  claim if succeeds {
+    any climb: Climb<K, C> { @is_pasted(result.tree, old tree, position, pasted, climb) }
+  }
+
+  // Only a limit makes a paste too costly. That never hides a fault in the paste or in the rest of
+  // the tree, and never happens to a paste that fits as it is.
+  claim if fails :too_costly(at) {
+    work_limit is not none and at == position and are_inputs_valid
+  }
+
+  claim if are_inputs_valid and fits_as_is { succeeds }
+
+  // A refusal blames the right thing.
+  claim (fails :bad_position(_)) == not (old tree).has_position(position)
+  claim if succeeds or fails :no_fit(_) { are_inputs_valid }
+  claim if fails :invalid_tree(_) { not @is_valid(old tree) }
+  claim if fails :invalid_paste(_) {
+    any node in pasted { not @is_valid(node) }
+  }
+
   levels = @levels_at(tree, position) catch problem { fail :bad_position(problem) }
   @check_inputs(tree, position[..position.size - 1], pasted)
 
@@ -50,12 +86,32 @@ pub fn Schema.paste_at_caret<K: Key + Copy + Owned, C: Copy + Owned>(
     fail :too_costly(position)
   }
 
-  plan.describe(@carry_out(take tree, position, pasted, plan), position)
+  adjusted = @carry_out(take tree, position, pasted, plan, proof_only(levels))
+  prove every climb: Climb<K, C> {
+    if @is_pasted(adjusted, old tree, position, pasted, climb) { @is_valid(adjusted) }
+  } by {
+    @pasted_is_valid(adjusted, old tree, position, pasted, climb)
+  }
+
+  plan.describe(adjusted, position)
 }
 
 // Returns the best way to paste these kinds, if there is one.
 fn Schema.caret_plan(self, levels: [Gap<K>], pasted: [K], edit budget: Budget) -> CaretPlan<K>?
     fails OverBudget {
+  require levels.size > 0
+
+  spec paste = levels[0].with_paste(pasted)
+
+  claim succeeds or budget.is_limited()
+  claim if succeeds and result is some(plan) { @is_plan_for(plan, levels, pasted) }
+  claim if @permits(paste.parent, paste.given) {
+    succeeds
+      and result is some(plan)
+      and plan.left.size == 0
+      and plans.adds_nothing(plan.top.plan.steps)
+  }
+
   gap = levels[0]
   staying = if levels.size == 1 {
     @plan(gap, pasted, edit budget)
@@ -71,9 +127,13 @@ fn Schema.caret_plan(self, levels: [Gap<K>], pasted: [K], edit budget: Budget) -
   shares = try @shares_for(levels, pasted, edit budget)
   var left = List<Pieces<K>>(), from: Size = 0, to: Size = pasted.size
   for level, share in shares {
-    left.push(@plan_pieces(levels[level], pasted, from, to, share, edit budget))
-    from += share.first
-    to -= share.second
+    invariant left.size == level and @are_left(left, levels, pasted)
+    invariant from == rest_from(left, level) and to == rest_to(left, level, pasted.size)
+
+    pieces = @plan_pieces(levels[level], pasted, from, to, share, edit budget)
+    from = pieces.rest_from
+    to = pieces.rest_to
+    left.push(pieces)
   }
 
   CaretPlan { left, top: @place(levels[shares.size], pasted, from, to, edit budget) }
@@ -82,6 +142,8 @@ fn Schema.caret_plan(self, levels: [Gap<K>], pasted: [K], edit budget: Budget) -
 // Returns the best route's share for each node that it leaves.
 fn Schema.shares_for(self, levels: [Gap<K>], pasted: [K], edit budget: Budget) -> List<Share>?
     fails OverBudget {
+  claim succeeds or budget.is_limited()
+
   if pasted.size >= long_run and @level_for_run(levels, pasted, edit budget) is some(level) {
     return List.filled(level, Share {})
   }
@@ -101,15 +163,15 @@ fn Schema.plan_pieces(
   edit budget: Budget,
 ) -> Pieces<K> fails OverBudget {
   require (gap.has_first() or share.first == 0) and (gap.has_second() or share.second == 0)
-  require from + share.first + share.second <= to
+  claim if succeeds { @are_placed(result, gap, pasted, from, to) } else { budget.is_limited() }
 
-  var pieces = Pieces<K> { first: none, second: none }
+  var pieces = Pieces<K> { rest_from: from + share.first, rest_to: to - share.second }
   if gap.has_first() {
-    pieces.first = @place(gap.in_first(), pasted, from, from + share.first, edit budget)
+    pieces.first = @place(gap.in_first(), pasted, from, pieces.rest_from, edit budget)
   }
 
   if gap.has_second() {
-    pieces.second = @place(gap.in_second(), pasted, to - share.second, to, edit budget)
+    pieces.second = @place(gap.in_second(), pasted, pieces.rest_to, to, edit budget)
   }
 
   pieces
@@ -123,6 +185,8 @@ fn Schema.place(
   to: Size,
   edit budget: Budget,
 ) -> Placement<K> fails OverBudget {
+  claim if succeeds { @is_placed(result, gap, pasted, from, to) } else { budget.is_limited() }
+
   plan = @plan(gap, pasted[from..to], edit budget) else panic("a route's stretches all fit")
   Placement { gap, from, to, plan }
 }
@@ -130,6 +194,10 @@ fn Schema.place(
 // Pays in advance for all that a plan adds, and for the paths of the pieces.
 fn Schema.spend_on_pasting(self, plan: CaretPlan<K>, position_size: Size, edit budget: Budget)
     fails OverBudget {
+  claim if fails {
+    budget.is_limited() and (plan.left.size > 0 or not plans.adds_nothing(plan.top.plan.steps))
+  }
+
   for level, pieces in plan.left {
     depth = position_size - level
     budget.spend(2 * index_steps * depth)
@@ -161,18 +229,49 @@ fn Schema.carry_out<K: Key + Copy + Owned, C: Copy + Owned>(
   position: [Int],
   pasted: [Node<K, C>],
   plan: CaretPlan<K>,
+  levels: ProofOnly<List<Gap<K>>>,
 ) -> Node<K, C> {
+  proved require @are_levels(levels, tree, position)
+    and @is_plan_for(plan, levels, kinds_of(pasted))
+  claim any climb: Climb<K, C> { @is_pasted(result, old tree, position, pasted, climb) }
+
   last = position.size - 1
   var ancestors = List<Node<K, C>>()
   var sides =
     Sides<K, C>.of(take_apart(take tree, position[..last], edit ancestors), position[last])
+  spec var stages: [Stage<K, C>] = [sides.stage(0, pasted.size)]
   for level, pieces in plan.left {
-    outer = Sides<K, C>.of(ancestors.pop() else unreachable(), position[last - 1 - level])
-    sides = @leave(take sides, outer, pasted, pieces)
+    invariant are_taken_from(ancestors, old tree, position[..last - level])
+    invariant stages.size == level + 1 and sides.has_gap(levels[level])
+    invariant identical(
+      stages[0],
+      sides.stage(rest_from(plan.left, level), rest_to(plan.left, level, pasted.size)),
+    )
+    invariant (old tree).find(position[..last - level]) is some(original)
+      and @is_reached(stages, original, position[last - level..], pasted)
+
+    depth = last - 1 - level
+    proof find_next(old tree, position, depth)
+    spec original = (old tree).find(position[..depth]) else old tree
+    prove @is_outside(levels[level + 1], levels[level], original, position[depth])
+    outer = Sides<K, C>.of(ancestors.pop() else unreachable(), position[depth])
+    prove identical(outer.before, original.children[..position[depth]])
+      and identical(outer.after, original.children[position[depth] + 1..])
+    sides =
+      @leave(take sides, outer, pasted, pieces, proof_only(levels[level]), proof_only(stages[0]))
+    spec inner = stages
+    spec stages = [sides.stage(pieces.rest_from, pieces.rest_to)] + stages
+    prove identical(stages[1..], inner) and identical(position[depth..][1..], position[depth + 1..])
+    prove @is_reached(stages, original, position[depth..], pasted)
   }
 
+  path = position[..last - plan.left.size]
   top = @fill(take sides, pasted, plan.top)
-  put_together(top, position[..last - plan.left.size], ancestors)
+  spec filled = top
+  adjusted = put_together(top, path, ancestors, proof_only(old tree))
+  proof replaced_is_found(adjusted, old tree, path, filled)
+  prove @is_pasted(adjusted, old tree, position, pasted, Climb { stages })
+  adjusted
 }
 
 // Puts a node's pieces on each side of the caret in its parent.
@@ -182,7 +281,29 @@ fn Schema.leave<K: Key + Copy + Owned, C: Copy + Owned>(
   take parent: Sides<K, C>,
   pasted: [Node<K, C>],
   pieces: Pieces<K>,
+  gap: ProofOnly<Gap<K>>,
+  stage: ProofOnly<Stage<K, C>>,
 ) -> Sides<K, C> {
+  proved require identical(stage, inner.stage(stage.from, stage.to)) and inner.has_gap(gap)
+  proved require @are_placed(pieces, gap, kinds_of(pasted), stage.from, stage.to)
+  proved require not gap.is_split() or @may_split(gap.parent)
+  claim result.kind == (old parent).kind and identical(result.content, (old parent).content)
+  claim @is_left(
+    stage,
+    result.stage(pieces.rest_from, pieces.rest_to),
+    (old parent).before,
+    (old parent).after,
+    pasted,
+  )
+  claim identical(
+    kinds_of(result.before),
+    kinds_of((old parent).before) + if gap.has_first() { [gap.parent] } else { [] },
+  )
+  claim identical(
+    kinds_of(result.after),
+    (if gap.has_second() { [gap.parent] } else { [] }) + kinds_of((old parent).after),
+  )
+
   Sides { kind, content, before, after } = take inner
   var outer = take parent, unclaimed = take content
   if pieces.first is some(placement) {
@@ -205,12 +326,19 @@ fn Schema.fill<K: Key + Copy + Owned, C: Copy + Owned>(
   pasted: [Node<K, C>],
   placement: Placement<K>,
 ) -> Node<K, C> {
+  proved require sides.has_gap(placement.gap)
+    and @is_placed(placement, placement.gap, kinds_of(pasted), placement.from, placement.to)
+  claim result.kind == (old sides).kind
+  claim @is_filled(result, (old sides).stage(placement.from, placement.to), pasted)
+
   stretch = pasted[placement.from..placement.to]
   Sides { kind, content, before, after } = take sides
   var given = take before
   given.extend(stretch)
   given.append(after)
   spec paste = placement.gap.with_paste(kinds_of(stretch))
+  prove identical(kinds_of(stretch), kinds_of(pasted)[placement.from..placement.to])
+  prove identical(paste.given, kinds_of(given))
   Node { kind, content, children: @follow(placement.plan, given, proof_only(paste)) }
 }
 
@@ -220,6 +348,8 @@ fn CaretPlan.describe<K: Key + Copy + Owned, C: Owned>(
   take tree: Node<K, C>,
   position: [Int],
 ) -> CaretInsertion<K, C> {
+  claim identical(result.tree, old tree)
+
   var insertion = Insertion { tree, pasted: [], wrappers: [], fillers: [] }, splits = List<Split>()
   top_path = position[..position.size - 1 - @left.size]
   var first_path = copy top_path, second_path = copy top_path

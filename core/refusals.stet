@@ -199,6 +199,10 @@ fn Schema.caret_refusal<K: Key + Copy + Owned, C: Owned>(
   pasted: [K],
   edit budget: Budget,
 ) -> Refusal<K> fails OverBudget {
+  proved require @are_levels(levels, tree, position)
+  claim succeeds or budget.is_limited()
+  claim fails or result is :no_fit(_) or (result is :invalid_tree(_) and not @is_valid(tree))
+
   if levels.size == 1 {
     return @refusal(tree, position, levels[0], pasted, edit budget)
   }

@@ -86,13 +86,14 @@ pub spec fn Request.may_fill(self, column: Int, kind: Int) -> Bool {
     or (0 <= kind < @filler_costs.size and @filler_costs[kind] is not none)
 }
 
-// Whether a search may choose these parts as the parent's children.
+// Whether a search may choose these parts as the parent's children. A shared paste has no plan.
 pub spec fn Request.is_met_by<K: Key + Copy + Owned>(
   self,
   schema: Schema<K>,
   parts: [Part<K>],
 ) -> Bool {
-  spans(parts, 0, @kinds.size)
+  not @is_shared()
+    and spans(parts, 0, @kinds.size)
     and schema.rule_at(@parent).matches(kinds_in(parts))
     and every part in parts { @allows(schema, part, true) }
 }

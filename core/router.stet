@@ -37,6 +37,8 @@ fn find_route<K: Key + Copy + Owned>(
   query: Query<K>,
   edit budget: Budget,
 ) -> Route? fails OverBudget {
+  claim succeeds or budget.is_limited()
+
   if holdable_count(schema, query.levels, query.pasted, query.may_wrap, edit budget)
       < query.pasted.size {
     return none
@@ -46,8 +48,8 @@ fn find_route<K: Key + Copy + Owned>(
   hosts = hosts_for(schema, query, edit reader, edit budget)
   Survey { requests, estimates } = Survey.of(schema, query, hosts, edit reader, edit budget)
   var searches = List<StretchSearch<K>>()
-  for own in take estimates {
-    searches.push(StretchSearch<K>.new(schema, requests[searches.size], own, edit budget))
+  for id, own in take estimates {
+    searches.push(StretchSearch<K>.new(schema, requests[id], own, edit budget))
   }
 
   resumptions = List.filled(hosts.size, 0)
@@ -64,6 +66,8 @@ fn find_route<K: Key + Copy + Owned>(
 }
 
 fn Router.run(edit self, edit budget: Budget) -> Route? fails OverBudget {
+  claim succeeds or budget.is_limited()
+
   loop {
     Queued { priority, serial, task, .. } = try @queue.pop(comes_first)
     if @query.ceiling is some(ceiling) and priority.without_ties() > ceiling { return none }
@@ -111,6 +115,8 @@ fn Router.arrive(edit self, host: HostId, column: Size, arrival: Arrival, edit b
 }
 
 fn Router.resume(edit self, host: HostId, edit budget: Budget) fails OverBudget {
+  claim succeeds or budget.is_limited()
+
   if @searches[host].step(edit budget) is some(stop) {
     requests = @requests
     for exit, handover in requests[host].handovers {
@@ -127,6 +133,8 @@ fn Router.resume(edit self, host: HostId, edit budget: Budget) fails OverBudget 
 // Finishes a host's children, which its outline may have made look too cheap, and moves on.
 fn Router.take_exit(edit self, departure: Departure, index: Size, edit budget: Budget)
     fails OverBudget {
+  claim succeeds or budget.is_limited()
+
   Departure { host, stop } = departure
   hosts = @hosts
   exit = hosts[host].exits[index]

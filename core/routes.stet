@@ -51,6 +51,8 @@ internal fn best_route<K: Key + Copy + Owned>(
   pasted: [K],
   edit budget: Budget,
 ) -> Route? fails OverBudget {
+  claim succeeds or budget.is_limited()
+
   // Most pastes need no wrapper, and it's much quicker to search without them.
   for may_wrap in [false, true] {
     // A search would try every way to wrap a long paste before it found that a high limit leaves no
@@ -78,6 +80,8 @@ fn fewest_in_second_halves<K: Key + Copy + Owned>(
   route: Route,
   edit budget: Budget,
 ) -> Route fails OverBudget {
+  claim succeeds or budget.is_limited()
+
   levels = query.levels[..route.shares.size + 1]
   ceiling = route.cost.without_ties()
   var best = copy route, too_few = -1
@@ -109,6 +113,8 @@ internal fn could_start<K: Key + Copy + Owned>(
   may_wrap: Bool,
   edit budget: Budget,
 ) -> Bool fails OverBudget {
+  claim succeeds or budget.is_limited()
+
   query = Query { ..Query<K>.new(levels, start, may_wrap), is_probe: true }
   search_outward(schema, query, edit budget) is not none
 }
@@ -120,6 +126,8 @@ internal fn longest_start<K: Key + Copy + Owned>(
   pasted: [K],
   edit budget: Budget,
 ) -> Size fails OverBudget {
+  claim succeeds or budget.is_limited()
+
   most = holdable_count(schema, levels, pasted, may_wrap: true, edit budget)
   var enough = 0, too_many = most + 1
   while too_many - enough > 1 {
@@ -144,6 +152,8 @@ internal fn kinds_after<K: Key + Copy + Owned>(
   may_wrap: Bool,
   edit budget: Budget,
 ) -> List<K> fails OverBudget {
+  claim succeeds or budget.is_limited()
+
   // One probe saves one for each kind.
   if not could_start(schema, levels, start, may_wrap, edit budget) { return [] }
   schema.kinds().filter(kind => could_start(schema, levels, start + [kind], may_wrap, edit budget))
@@ -156,6 +166,8 @@ fn search_outward<K: Key + Copy + Owned>(
   query: Query<K>,
   edit budget: Budget,
 ) -> Route? fails OverBudget {
+  claim succeeds or budget.is_limited()
+
   // A paste that needs several wrappers can't stop early, so it would repeat its work.
   var count = if query.may_wrap and not query.is_probe { everyday_depth } else { 2 }
   while count < query.levels.size {
@@ -186,6 +198,8 @@ fn holdable_count<K: Key + Copy + Owned>(
   may_wrap: Bool,
   edit budget: Budget,
 ) -> Size fails OverBudget {
+  claim succeeds or budget.is_limited()
+
   budget.spend(lookup_steps * (levels.size + pasted.size))
   var holders = Set.of(levels.filter_map(gap => schema.rank(gap.parent)))
   var waiting = holders.keys(), held = Set<Rank>()

@@ -1,5 +1,6 @@
 // A schema gives each of the user's kinds a rule for its children.
 
+part caret_lemmas
 part carets
 part checking
 part filler_lemmas
@@ -7,6 +8,7 @@ part fillers
 part fit_lemmas
 part fitting
 part inserting
+part leaving
 part pasting
 part positions
 part refusals

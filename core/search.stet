@@ -129,7 +129,11 @@ fn Search.new(
   take estimates: Estimates,
   edit budget: Budget,
 ) -> Search<K> {
-  proved require request.suits(schema)
+  proved require request.suits(schema) and estimates.are_for(schema, request)
+  claim result.is_ready()
+    and identical(result.schema, schema)
+    and identical(result.request, request)
+  claim result.frames.size == 1 and result.frames[0].closings.size == 0 and result.kept.size == 0
 
   var automaton = Automaton<K>.new(schema)
   start = automaton.start_of(request.parent, edit budget)

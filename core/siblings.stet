@@ -38,6 +38,7 @@ internal fn Reader.readings(
   edit budget: Budget,
 ) -> List<Reading<K>> fails OverBudget {
   require owner < @automaton.schema.ranked_kinds().size
+  claim succeeds or budget.is_limited()
 
   var leads: List<Lead> = [
     Lead { state: @automaton.state_of(owner, rule, edit budget), cost: Cost {} },
@@ -59,6 +60,8 @@ internal fn Reader.cost_to_finish(
   children: [K],
   edit budget: Budget,
 ) -> Cost? fails OverBudget {
+  claim succeeds or budget.is_limited()
+
   var lowest: Cost? = none
   for reading in @readings(owner, rule, children, edit budget) {
     budget.spend(part_steps * reading.rest.part_count())
@@ -77,6 +80,8 @@ fn Reader.after_child(
   kind: Rank,
   edit budget: Budget,
 ) -> List<Lead> fails OverBudget {
+  claim succeeds or budget.is_limited()
+
   var taken = List<Lead>(), done = 0
   while done < leads.size {
     Lead { state, cost } = copy leads[done]

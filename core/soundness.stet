@@ -79,9 +79,10 @@ spec fn Search.is_sound_item(self, item: Item, limit: Int) -> Bool {
   @automaton.has_state(state, @frames[frame].kind)
     and @frames[frame].column <= column <= last_column
     and match item.link {
-      :start => column == @frames[frame].column
-        and state == @frames[frame].start
-        and item.cost.wrappers == @frames[frame].opening_cost.wrappers
+      :start => (frame == parent_frame and @request.is_shared())
+        or (column == @frames[frame].column
+          and state == @frames[frame].start
+          and item.cost.wrappers == @frames[frame].opening_cost.wrappers)
       :given(earlier, kind) => earlier < limit
         and @leads(@kept[earlier], kind, item)
         and @request.next_kind(@kept[earlier].place.column, frame == parent_frame) == kind
@@ -226,7 +227,7 @@ proof fn Search.last_steps(self, id: Int) {
 // `rest` is any kinds that the item's state allows next.
 proof fn Search.parts_are_allowed(self, id: Int, rest: [K]) {
   require @is_sound() and 0 <= id < @kept.size and rest.size + id <= @kept.size
-  require @automaton.rule(@kept[id].place.state).matches(rest)
+  require @automaton.rule(@kept[id].place.state).matches(rest) and not @request.is_shared()
 
   spec place = @kept[id].place
   spec so_far = @parts_to(id)

@@ -33,8 +33,25 @@ internal fn StretchSearch.start_at(
 ) {
   require column <= @search.request.kinds.size
 
-  state = @search.automaton.state_of(@search.request.parent, rule, edit budget)
-  @search.offer(Item { place: Place { column, frame: parent_frame, state }, cost, link: :start })
+  @search.start_at(column, rule, cost, edit budget)
+}
+
+fn Search.start_at(edit self, column: Size, rule: Rule<K>, cost: Cost, edit budget: Budget) {
+  proved require @request.is_shared()
+    and @is_ready()
+    and @has_done_all()
+    and column <= @request.kinds.size
+  claim @is_same_search(old self) and @is_ready() and @has_done_all()
+
+  state = @automaton.state_of(@request.parent, rule, edit budget)
+  proof @stays_sound(old self)
+  proof @keeps_answers(old self)
+  proof @stays_done(old self)
+  prove @is_ready()
+  prove @has_done_all()
+  spec known = self
+  @offer(Item { place: Place { column, frame: parent_frame, state }, cost, link: :start })
+  proof @stays_done(known)
 }
 
 // Returns none if there's no task to do.
@@ -45,6 +62,8 @@ internal fn StretchSearch.prospect(self) -> Prospect? {
 
 // Does the next task.
 internal fn StretchSearch.step(edit self, edit budget: Budget) -> Stop? fails OverBudget {
+  claim succeeds or budget.is_limited()
+
   budget.spend(task_steps * (@search.serial - @paid_for))
   @paid_for = @search.serial
   :in_parent(item) = @search.step(edit budget) else return none

@@ -1,0 +1,249 @@
+// The steps that the claims about a paste at a caret need.
+
+part of schemas
+
+// Each gap after the first is what leaving the one before makes of the next node up.
+spec fn Schema.are_levels<K: Key + Copy + Owned, C: Owned>(
+  self,
+  levels: [Gap<K>],
+  tree: Node<K, C>,
+  position: [Int],
+) -> Bool {
+  0 < levels.size <= position.size
+    and levels[0].is_at(tree, position)
+    and every level in 1..levels.size {
+      depth = position.size - 1 - level
+      tree.find(position[..depth]) is some(node)
+        and @is_outside(levels[level], levels[level - 1], node, position[depth])
+    }
+}
+
+spec fn Schema.is_outside<K: Key + Copy + Owned, C: Owned>(
+  self,
+  outer: Gap<K>,
+  inner: Gap<K>,
+  node: Node<K, C>,
+  index: Int,
+) -> Bool {
+  0 <= index < node.children.size
+    and (not inner.is_split() or @may_split(inner.parent))
+    and node.children[index].kind == inner.parent
+    and outer.parent == node.kind
+    and identical(outer.before, kinds_of(node.children[..index + Int(inner.has_first())]))
+    and identical(outer.after, kinds_of(node.children[index + 1 - Int(inner.has_second())..]))
+}
+
+spec fn Schema.is_placed(
+  self,
+  placement: Placement<K>,
+  gap: Gap<K>,
+  pasted: [K],
+  from: Int,
+  to: Int,
+) -> Bool {
+  identical(placement.gap, gap)
+    and placement.from == from
+    and placement.to == to
+    and from <= to <= pasted.size
+    and placement.plan.is_spelled_out()
+    and @fits(gap.with_paste(pasted[from..to]), placement.plan.parts)
+}
+
+// The pieces take the pasted nodes `from..to`, but for those that they leave for later.
+spec fn Schema.are_placed(
+  self,
+  pieces: Pieces<K>,
+  gap: Gap<K>,
+  pasted: [K],
+  from: Int,
+  to: Int,
+) -> Bool {
+  (if pieces.first is some(first) {
+    gap.has_first() and @is_placed(first, gap.in_first(), pasted, from, pieces.rest_from)
+  } else {
+    not gap.has_first() and pieces.rest_from == from
+  })
+    and if pieces.second is some(second) {
+      gap.has_second() and @is_placed(second, gap.in_second(), pasted, pieces.rest_to, to)
+    } else {
+      not gap.has_second() and pieces.rest_to == to
+    }
+}
+
+// The pasted nodes that remain once this many nodes are left.
+spec fn rest_from<K: Key + Copy + Owned>(left: [Pieces<K>], count: Int) -> Int {
+  if 0 < count <= left.size { left[count - 1].rest_from } else { 0 }
+}
+
+spec fn rest_to<K: Key + Copy + Owned>(left: [Pieces<K>], count: Int, size: Int) -> Int {
+  if 0 < count <= left.size { left[count - 1].rest_to } else { size }
+}
+
+spec fn Schema.are_left(self, left: [Pieces<K>], levels: [Gap<K>], pasted: [K]) -> Bool {
+  left.size <= levels.size and every level, pieces in left {
+    @are_placed(
+      pieces,
+      levels[level],
+      pasted,
+      rest_from(left, level),
+      rest_to(left, level, pasted.size),
+    )
+  }
+}
+
+spec fn Schema.is_plan_for(self, plan: CaretPlan<K>, levels: [Gap<K>], pasted: [K]) -> Bool {
+  count = plan.left.size
+  count < levels.size
+    and @are_left(plan.left, levels, pasted)
+    and @is_placed(
+      plan.top,
+      levels[count],
+      pasted,
+      rest_from(plan.left, count),
+      rest_to(plan.left, count, pasted.size),
+    )
+}
+
+spec fn Sides.stage(self, from: Int, to: Int) -> Stage<K, C> {
+  Stage { kind: @kind, content: @content, before: @before, after: @after, from, to }
+}
+
+spec fn Sides.has_gap(self, gap: Gap<K>) -> Bool {
+  gap.parent == @kind
+    and identical(gap.before, kinds_of(@before))
+    and identical(gap.after, kinds_of(@after))
+}
+
+proof fn replaced_is_found<K: Key + Copy + Owned, C: Owned>(
+  tree: Node<K, C>,
+  earlier: Node<K, C>,
+  path: [Int],
+  node: Node<K, C>,
+) {
+  require is_replaced(tree, earlier, path, node)
+  claim identical(tree.find(path), node)
+  decreases path.size
+
+  if path.size > 0 {
+    replaced_is_found(tree.children[path[0]], earlier.children[path[0]], path[1..], node)
+  }
+}
+
+spec fn Schema.has_valid_children<K: Key + Copy + Owned, C: Owned>(
+  self,
+  stage: Stage<K, C>,
+) -> Bool {
+  (every child in stage.before { @is_valid(child) })
+    and every child in stage.after { @is_valid(child) }
+}
+
+proof fn Schema.filled_is_valid<K: Key + Copy + Owned, C: Owned>(
+  self,
+  node: Node<K, C>,
+  stage: Stage<K, C>,
+  pasted: [Node<K, C>],
+) {
+  require @is_filled(node, stage, pasted) and @has_valid_children(stage)
+  require every each_pasted in pasted { @is_valid(each_pasted) }
+  claim @is_valid(node) and node.kind == stage.kind
+
+  prove 0 <= stage.from <= stage.to <= pasted.size
+
+  given = stage.before + pasted[stage.from..stage.to] + stage.after
+  paste = Paste {
+    parent: stage.kind,
+    given: kinds_of(given),
+    start: stage.before.size,
+    end: given.size - stage.after.size,
+  }
+
+  prove every each_given in given { @is_valid(each_given) }
+  prove every parts: List<Part<K>> {
+    if @fits(paste, parts) and @are_made(node.children, parts, given) and node.kind == stage.kind {
+      @is_valid(node)
+    }
+  } by {
+    prove every at, part in parts {
+      node.children[at].kind == part.kind and @is_valid(node.children[at])
+    } by {
+      @made_is_valid(node.children[at], part, paste, given)
+    }
+
+    prove identical(kinds_of(node.children), kinds_in(parts))
+  }
+}
+
+proof fn Schema.left_is_valid<K: Key + Copy + Owned, C: Owned>(
+  self,
+  inner: Stage<K, C>,
+  outer: Stage<K, C>,
+  siblings_before: [Node<K, C>],
+  siblings_after: [Node<K, C>],
+  pasted: [Node<K, C>],
+) {
+  require @is_left(inner, outer, siblings_before, siblings_after, pasted)
+    and @has_valid_children(inner)
+  require every node in siblings_before { @is_valid(node) }
+  require every node in siblings_after { @is_valid(node) }
+  require every node in pasted { @is_valid(node) }
+  claim @has_valid_children(outer)
+
+  stays_after = inner.after.size > 0 and inner.before.size == 0
+  if not stays_after and outer.before.last() is some(piece) {
+    @filled_is_valid(piece, Stage { ..inner, after: [], to: outer.from }, pasted)
+  }
+
+  if inner.after.size > 0 and outer.after.first() is some(piece) {
+    content = if stays_after { inner.content } else { none }
+    @filled_is_valid(piece, Stage { ..inner, content, before: [], from: outer.to }, pasted)
+  }
+}
+
+proof fn Schema.reached_is_valid<K: Key + Copy + Owned, C: Owned>(
+  self,
+  stages: [Stage<K, C>],
+  node: Node<K, C>,
+  position: [Int],
+  pasted: [Node<K, C>],
+) {
+  require position.size > 0 and @is_reached(stages, node, position, pasted)
+  require @is_valid_except(node, position[..position.size - 1])
+  require every each_pasted in pasted { @is_valid(each_pasted) }
+  claim stages.size > 0 and @has_valid_children(stages[0])
+  decreases position.size
+
+  if position.size > 1 {
+    index = position[0]
+    prove identical(position[..position.size - 1][1..], position[1..][..position.size - 2])
+    @reached_is_valid(stages[1..], node.children[index], position[1..], pasted)
+    @left_is_valid(stages[1], stages[0], node.children[..index], node.children[index + 1..], pasted)
+  }
+}
+
+proof fn Schema.pasted_is_valid<K: Key + Copy + Owned, C: Owned>(
+  self,
+  tree: Node<K, C>,
+  earlier: Node<K, C>,
+  position: [Int],
+  pasted: [Node<K, C>],
+  climb: Climb<K, C>,
+) {
+  require @is_pasted(tree, earlier, position, pasted, climb)
+  require @is_valid_except(earlier, position[..position.size - 1])
+  require every node in pasted { @is_valid(node) }
+  claim @is_valid(tree) and tree.kind == earlier.kind
+  decreases position.size
+
+  depth = position.size - climb.stages.size
+  if depth == 0 {
+    @reached_is_valid(climb.stages, earlier, position, pasted)
+    @filled_is_valid(tree, climb.stages[0], pasted)
+  } else {
+    index = position[0]
+    prove identical(position[..position.size - 1][1..], position[1..][..position.size - 2])
+    prove identical(position[..depth][1..], position[1..][..depth - 1])
+    prove identical(position[depth..], position[1..][depth - 1..])
+    @pasted_is_valid(tree.children[index], earlier.children[index], position[1..], pasted, climb)
+    prove identical(kinds_of(tree.children), kinds_of(earlier.children))
+  }
+}
