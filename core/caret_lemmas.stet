@@ -247,3 +247,222 @@ proof fn Schema.pasted_is_valid<K: Key + Copy + Owned, C: Owned>(
     prove identical(kinds_of(tree.children), kinds_of(earlier.children))
   }
 }
+
+// The copies that a node is itself, and those that a stage has or has still to place.
+
+spec fn Schema.own_copies<K: Key + Copy + Owned, C: Owned>(
+  self,
+  kind: K,
+  content: C?,
+  entry: (K, C?),
+) -> Int {
+  @if_users(Node { kind, content }).count(other => identical(other, entry))
+}
+
+spec fn Schema.copies_at<K: Key + Copy + Owned, C: Owned>(
+  self,
+  stage: Stage<K, C>,
+  pasted: [Node<K, C>],
+  entry: (K, C?),
+) -> Int {
+  if not 0 <= stage.from <= stage.to <= pasted.size { return 0 }
+  @own_copies(stage.kind, stage.content, entry)
+    + @copies_in(stage.before, entry)
+    + @copies_in(pasted[stage.from..stage.to], entry)
+    + @copies_in(stage.after, entry)
+}
+
+proof fn Schema.copies_add_up<K: Key + Copy + Owned, C: Owned>(
+  self,
+  first: [Node<K, C>],
+  second: [Node<K, C>],
+  entry: (K, C?),
+) {
+  claim @copies_in(first + second, entry) == @copies_in(first, entry) + @copies_in(second, entry)
+}
+
+proof fn Schema.copies_below<K: Key + Copy + Owned, C: Owned>(
+  self,
+  node: Node<K, C>,
+  index: Int,
+  entry: (K, C?),
+) {
+  require 0 <= index <= node.children.size
+
+  spec children = node.children
+
+  claim @copies_in([node], entry)
+    == @own_copies(node.kind, node.content, entry)
+      + @copies_in(children[..index], entry)
+      + @copies_in(children[index..], entry)
+  claim index == children.size
+    or @copies_in(children[index..], entry)
+      == @copies_in([children[index]], entry) + @copies_in(children[index + 1..], entry)
+
+  prove identical(@users_nodes([node]), @if_users(node) + @users_nodes(children))
+  prove identical(children, children[..index] + children[index..])
+  @copies_add_up(children[..index], children[index..], entry)
+  if index < children.size {
+    prove identical(children[index..], [children[index]] + children[index + 1..])
+    @copies_add_up([children[index]], children[index + 1..], entry)
+  }
+}
+
+proof fn Schema.filled_keeps_copies<K: Key + Copy + Owned, C: Owned>(
+  self,
+  node: Node<K, C>,
+  stage: Stage<K, C>,
+  pasted: [Node<K, C>],
+  entry: (K, C?),
+) {
+  require @is_filled(node, stage, pasted)
+  claim 0 <= stage.from <= stage.to <= pasted.size
+    and @copies_in([node], entry) == @copies_at(stage, pasted, entry)
+
+  prove 0 <= stage.from <= stage.to <= pasted.size
+    and node.kind == stage.kind
+    and identical(node.content, stage.content)
+
+  stretch = pasted[stage.from..stage.to]
+  given = stage.before + stretch + stage.after
+  paste = Paste {
+    parent: stage.kind,
+    given: kinds_of(given),
+    start: stage.before.size,
+    end: given.size - stage.after.size,
+  }
+
+  prove every parts: List<Part<K>> {
+    if @fits(paste, parts) and @are_made(node.children, parts, given) {
+      identical(@users_nodes(node.children), @users_nodes(given))
+    }
+  } by {
+    prove every at, part in parts {
+      part.from > given.size or @holds(node.children[at], part, given)
+    } by {
+      if part.from <= given.size { @made_keeps_order(node.children[at], part, paste, given) }
+    }
+
+    @runs_join(node.children, parts, parts.size, 0, given.size, given)
+    prove identical(node.children[..parts.size], node.children)
+      and identical(given[0..given.size], given)
+  }
+
+  prove identical(@users_nodes(node.children), @users_nodes(given))
+  @copies_below(node, 0, entry)
+  @copies_add_up(stage.before, stretch, entry)
+  @copies_add_up(stage.before + stretch, stage.after, entry)
+}
+
+proof fn Schema.left_keeps_copies<K: Key + Copy + Owned, C: Owned>(
+  self,
+  inner: Stage<K, C>,
+  outer: Stage<K, C>,
+  siblings_before: [Node<K, C>],
+  siblings_after: [Node<K, C>],
+  pasted: [Node<K, C>],
+  entry: (K, C?),
+) {
+  require @is_left(inner, outer, siblings_before, siblings_after, pasted)
+  require 0 <= outer.from <= outer.to <= pasted.size
+  claim 0 <= inner.from <= inner.to <= pasted.size
+  claim @copies_at(outer, pasted, entry)
+    == @own_copies(outer.kind, outer.content, entry)
+      + @copies_in(siblings_before, entry)
+      + @copies_at(inner, pasted, entry)
+      + @copies_in(siblings_after, entry)
+
+  stays_after = inner.after.size > 0 and inner.before.size == 0
+  if not stays_after and outer.before.last() is some(piece) {
+    @filled_keeps_copies(piece, Stage { ..inner, after: [], to: outer.from }, pasted, entry)
+    @copies_add_up(siblings_before, [piece], entry)
+  }
+
+  if inner.after.size > 0 and outer.after.first() is some(piece) {
+    content = if stays_after { inner.content } else { none }
+    @filled_keeps_copies(
+      piece,
+      Stage { ..inner, content, before: [], from: outer.to },
+      pasted,
+      entry,
+    )
+    @copies_add_up([piece], siblings_after, entry)
+  }
+
+  prove 0 <= inner.from <= outer.from and outer.to <= inner.to <= pasted.size
+  prove identical(
+    pasted[inner.from..inner.to],
+    pasted[inner.from..outer.from] + pasted[outer.from..outer.to] + pasted[outer.to..inner.to],
+  )
+  @copies_add_up(pasted[inner.from..outer.from], pasted[outer.from..outer.to], entry)
+  @copies_add_up(
+    pasted[inner.from..outer.from] + pasted[outer.from..outer.to],
+    pasted[outer.to..inner.to],
+    entry,
+  )
+}
+
+proof fn Schema.reached_keeps_copies<K: Key + Copy + Owned, C: Owned>(
+  self,
+  stages: [Stage<K, C>],
+  node: Node<K, C>,
+  position: [Int],
+  pasted: [Node<K, C>],
+  entry: (K, C?),
+) {
+  require stages.size > 0 and @is_reached(stages, node, position, pasted)
+  require 0 <= stages[0].from <= stages[0].to <= pasted.size
+  claim @copies_at(stages[0], pasted, entry)
+    == @copies_in([node], entry) + @copies_in(pasted, entry)
+  decreases position.size
+
+  index = position[0]
+  @copies_below(node, index, entry)
+  if position.size > 1 {
+    @left_keeps_copies(
+      stages[1],
+      stages[0],
+      node.children[..index],
+      node.children[index + 1..],
+      pasted,
+      entry,
+    )
+    @reached_keeps_copies(stages[1..], node.children[index], position[1..], pasted, entry)
+  }
+}
+
+proof fn Schema.pasted_keeps_copies<K: Key + Copy + Owned, C: Owned>(
+  self,
+  tree: Node<K, C>,
+  earlier: Node<K, C>,
+  position: [Int],
+  pasted: [Node<K, C>],
+  climb: Climb<K, C>,
+  entry: (K, C?),
+) {
+  require @is_pasted(tree, earlier, position, pasted, climb)
+  claim @copies_in([tree], entry) == @copies_in([earlier], entry) + @copies_in(pasted, entry)
+  decreases position.size
+
+  depth = position.size - climb.stages.size
+  if depth == 0 {
+    @filled_keeps_copies(tree, climb.stages[0], pasted, entry)
+    @reached_keeps_copies(climb.stages, earlier, position, pasted, entry)
+  } else {
+    index = position[0]
+    prove identical(position[..depth][1..], position[1..][..depth - 1])
+    prove identical(position[depth..], position[1..][depth - 1..])
+    @pasted_keeps_copies(
+      tree.children[index],
+      earlier.children[index],
+      position[1..],
+      pasted,
+      climb,
+      entry,
+    )
+    prove identical(tree.children[..index], earlier.children[..index])
+    prove identical(tree.children[index + 1..], earlier.children[index + 1..])
+    @copies_below(tree, index, entry)
+    @copies_below(earlier, index, entry)
+  }
+}

@@ -132,3 +132,12 @@ pub spec fn Schema.is_filled<K: Key + Copy + Owned, C: Owned>(
     @fits(paste, parts) and @are_made(node.children, parts, given)
   }
 }
+
+// Counts the user's nodes that have this kind and content, at every depth.
+pub spec fn Schema.copies_in<K: Key + Copy + Owned, C: Owned>(
+  self,
+  nodes: [Node<K, C>],
+  entry: (K, C?),
+) -> Int {
+  @users_nodes(nodes).count(other => identical(other, entry))
+}

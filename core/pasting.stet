@@ -56,6 +56,13 @@ pub fn Schema.paste_at_caret<K: Key + Copy + Owned, C: Copy + Owned>(
     any climb: Climb<K, C> { @is_pasted(result.tree, old tree, position, pasted, climb) }
   }
 
+  // Nothing of the user's is lost, repeated or made up, as a second half's content would be.
+  claim if succeeds {
+    every entry: (K, C?) {
+      @copies_in([result.tree], entry) == @copies_in([old tree], entry) + @copies_in(pasted, entry)
+    }
+  }
+
   // Only a limit makes a paste too costly. That never hides a fault in the paste or in the rest of
   // the tree, and never happens to a paste that fits as it is.
   claim if fails :too_costly(at) {
@@ -91,6 +98,16 @@ pub fn Schema.paste_at_caret<K: Key + Copy + Owned, C: Copy + Owned>(
     if @is_pasted(adjusted, old tree, position, pasted, climb) { @is_valid(adjusted) }
   } by {
     @pasted_is_valid(adjusted, old tree, position, pasted, climb)
+  }
+
+  prove every climb: Climb<K, C> {
+    every entry: (K, C?) {
+      if @is_pasted(adjusted, old tree, position, pasted, climb) {
+        @copies_in([adjusted], entry) == @copies_in([old tree], entry) + @copies_in(pasted, entry)
+      }
+    }
+  } by {
+    @pasted_keeps_copies(adjusted, old tree, position, pasted, climb, entry)
   }
 
   plan.describe(adjusted, position)
