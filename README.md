@@ -2,7 +2,7 @@
 
 Content rules for a structured editor. You say what children each of your node kinds may have. The
 package checks a tree, says what may be inserted at any position, and fits pasted nodes by adding the
-siblings and containers that they need.
+siblings and containers that they need. At a writer's caret, it can also split what's in the way.
 
 Add it to a program with `stet add PATH_TO_THIS_FOLDER editor/allowed`.
 
@@ -47,7 +47,8 @@ with `optional()`, `zero_or_more()`, `one_or_more()` and `exactly(n)`. A kind ca
 can be a Map's key.
 
 Set `needs_content` on a kind that only the user can supply, such as text or an image. It's never
-invented, as a filler or as a wrapper.
+invented, as a filler or as a wrapper, and never split. Set `never_split` on any other kind that a
+paste at a caret mustn't cut in two, such as a table's cell. The other calls ignore that mark.
 
 ## Calls
 A path lists child indexes from the root. A position is the path that a node would have if it were
@@ -60,25 +61,84 @@ inserted there, so `[2, 0]` is the start of the root's third child.
 | `allowed_at(tree, position)` | Lists the kinds that fit there with nothing added. |
 | `insertable_at(tree, position)` | Lists the kinds that fit there with the help of wrappers and fillers. It has no limit on its work. |
 | `insert(tree, position, pasted, work_limit)` | Returns the new tree, with the paths of the pasted nodes, the wrappers and the fillers. Otherwise it fails with a `Refusal`, whose `no_fit` case has the position, the first pasted node that can't fit and the kinds that could have. `work_limit` is optional, and a paste that needs more work is refused as `too_costly`. |
+| `paste_at_caret(tree, position, pasted, work_limit)` | Is like `insert`, but may leave the nodes around the position and split them. It also returns the paths of each split's halves. |
+| `pasteable_at(tree, position)` | Lists the kinds of which `paste_at_caret` would take one node there. It has no limit on its work. |
 | `filler(kind)` | Makes the smallest valid node of a kind, such as a new document, unless that needs content. |
 
 `insert` adds the fewest wrappers for the paste as a whole, so neighbors share one where they can, and
 then the fewest filler nodes. Invented nodes have no content. Wrappers only go around pasted nodes and
 fillers, and nothing that's already in the tree is split or moved to another parent.
 
+## Pasting at a caret
+| When | Call | To fill a menu |
+|-|-|-|
+| A writer pastes or inserts something where they're typing, which is usually inside a paragraph. | `paste_at_caret` | `pasteable_at` |
+| The nodes have to go into one parent, as for a drop between two blocks, or a change that your own code makes. | `insert` | `insertable_at` |
+
+Divide your own text at the caret first, so that the caret is a position between two nodes.
+
+```stet
+import editor/allowed { Definition, Node, Rule, Schema }
+
+type Kind = doc | paragraph | figure | image | text
+type Rules = Rule<Kind>
+type Tree = Node<Kind, Text>
+
+fn main() {
+  schema = Schema<Kind>.new([
+    Definition { kind: :doc, children: Rules.one_of([:paragraph, :figure]).one_or_more() },
+    Definition { kind: :paragraph, children: Rules.one(:text).zero_or_more() },
+    Definition { kind: :figure, children: Rules.one(:image), never_split: true },
+    Definition { kind: :image, needs_content: true },
+    Definition { kind: :text, needs_content: true },
+  ])
+
+  // The caret is between the two texts of a centered paragraph.
+  texts = [Tree { kind: :text, content: "Hello, " }, Tree { kind: :text, content: "world" }]
+  paragraph = Tree { kind: :paragraph, content: "centered", children: texts }
+  page = Tree { kind: :doc, children: [paragraph] }
+  Console.print("{schema.pasteable_at(page, [0, 1])}")  // [paragraph, figure, image, text]
+
+  // `insert` would refuse the image. This splits the paragraph, and wraps the image in a figure.
+  result = schema.paste_at_caret(page, [0, 1], [Tree { kind: :image, content: "heron.png" }])
+  Console.print("{result.tree.children.map(child => child.kind)}")  // [paragraph, figure, paragraph]
+
+  // A second half has no content, so this is where to give it its own id or attributes.
+  for split in result.splits { Console.print("{split.first} {split.second}") }  // [0] [2]
+}
+```
+
+The paste may leave the parent, then that node's parent, and so on, but never the root. A node that's
+left stays whole before the caret if none of its children comes after it, and otherwise stays whole
+after the caret if none comes before. Any other is split into two halves, unless its kind is
+`never_split` or needs content, and then it can't be left.
+
+The pasted nodes stay whole and in order. They go at the caret, at the end of what was left before it
+or at the start of what was left after it, with wrappers and fillers as for `insert`. So pasting
+`x, paragraph(y), z` into the middle of `paragraph(a b)` gives
+`paragraph(a x) paragraph(y) paragraph(z b)`. The way that's chosen has, in this order:
+1. the fewest wrappers
+2. the fewest splits
+3. the fewest filler nodes
+4. the fewest nodes left
+5. the fewest pasted nodes inside second halves.
+
+If it leaves no node, the answer is `insert`'s. Refusals are as for `insert`, counting all these ways.
+
 ## The limit on the work
 Finding the fewest wrappers can take cubic time or worse, so `insert` counts its steps and gives up at
 a limit. It then fails with `too_costly`, which has the position and says nothing about whether the
 paste could fit. It never settles for a worse fit. The same call always gets the same answer, and a
-higher limit can only turn `too_costly` into the answer that no limit would give.
+higher limit can only turn `too_costly` into the answer that no limit would give. All of this section
+goes for `paste_at_caret` too, where one limit covers the whole call.
 
 **Choosing a limit.** A step takes up to about 4 ns and a byte, in an optimized build.
 
 | `work_limit` | When to use it |
 |-|-|
 | Left out, for `default_work_limit` | It's 1,000,000,000 steps, which end within about 5 s and 1 GB. |
-| `100_000_000` | To answer within about half a second. An everyday paste takes about 5,000 steps for each node, and up to 1,000 for each of the parent's children, so this still fits 10,000 nodes. |
-| `0` | To accept only what fits with nothing added. |
+| `100_000_000` | To answer within about half a second. An everyday paste takes about 5,000 steps for each node, and up to 1,000 for each of the parent's children, so this still fits 10,000 nodes. At a caret it takes about that for each half or node that could hold it, so this fits about 2,000 in a list's item. |
+| `0` | To accept only what the parent takes with nothing added. At a caret, leaving a node takes work. |
 | `none` | For input that you trust. A paste may then run until memory is gone. |
 
 Explaining a refusal can take twenty times the work of fitting the same paste, and more in a schema
@@ -128,6 +188,26 @@ list of up to 250, and under 10,000 if six kinds each hold up to 250. These past
 | One node too many, into a parent that takes exactly 3,000 | Too costly after 2.5 s | 14 s, 1.3 GB |
 | One node that needs 3,000,000,000 siblings | Too costly after 1.5 s | Runs out of memory |
 
+A paste at a caret that needs a wrapper looks ahead in each node and half that could take some of it,
+so it's slower the deeper the caret is. These are in a schema of sections, lists and tables:
+
+| Paste at a caret | With the default |
+|-|-|
+| 100,000 paragraphs, in a paragraph | 0.1 s |
+| 10,000 items and paragraphs in turn, in a paragraph | 0.2 s |
+| The same in a list inside a list, or at the end of a cell | 0.4 s |
+| 250 rows, into a table of up to 100 that has 95 | 0.01 s |
+| 10,000 items, into a list of up to 300 that has 299 | 0.2 s |
+| 50,001 cells, 8 to a row and 1,000 rows to a table, in a paragraph | 0.4 s |
+| 5,001 such cells, into a table of up to 100 rows | Too costly after 1.5 s |
+
+The default is enough for about 10,000 nodes at a caret that's two lists deep, or a few thousand if
+they then have to be explained. A run that overflows the parent is quick if the parent can be split.
+The other slow pastes above are slow at a caret too. So are hundreds of loose nodes whose wrappers
+overflow a limit, such as cells whose rows overflow a table, unless they're one run that's all of the
+paste, and no node around the caret could hold them or their rows. A rule that requires hundreds of
+children from a choice of kinds slows any paste that could leave its node.
+
 The work also grows steeply with the length of a sequence whose parts are optional or counted:
 
 | A sequence of | Call | 200 parts | 400 parts |
@@ -170,22 +250,42 @@ So give a long list of parts to `sequence`, and say a run of equal parts with on
 - `filler` makes a valid node that needs nothing from the user, with as few nodes as possible. It finds
   one whenever there's one of at most 2^32 nodes.
 
+**Pastes at a caret**
+- The new tree is valid.
+- It's the old tree with some of the nodes around the caret left, each whole or split as described
+  above. Every node that was there or was pasted is kept, in order, and the pasted ones are kept whole.
+  All that's added is wrappers, fillers and second halves, so undoing those gives the old tree.
+- The root, a kind that's marked `never_split` and a kind that needs content are never split.
+- No content is lost or repeated, and no node of a kind that needs content is made up.
+- If the position, the pasted nodes and the rest of the tree are valid, a paste that the parent takes as
+  it is is accepted under any limit.
+- `too_costly` has the position, and only happens under a limit. Neither it nor `no_fit` happens in
+  place of a bad position, an invalid pasted node or a mismatch outside the parent's own list of
+  children. The other refusals only blame a position, a tree or a paste that really is wrong.
+
+Finding the best way at a caret, or that there's none, is only tested.
+
 [core/meaning.stet](core/meaning.stet), [core/validity.stet](core/validity.stet),
-[core/parts.stet](core/parts.stet) and [core/fitting.stet](core/fitting.stet) define the terms.
+[core/parts.stet](core/parts.stet), [core/fitting.stet](core/fitting.stet) and
+[core/leaving.stet](core/leaving.stet) define the terms.
 
 **Where the proofs stop.** They're for calls that return or fail, and for kinds of the types that this
 project uses, such as Int. It's proved that a plan or a filler never turns out to be impossible to
 build, so `insert` doesn't check its own result. But it isn't proved that every call ends, or that
 none panics. These are checked as it runs: indexes, overflow, and that the search's look-ahead knows
-each state of a rule. A tree may be of any depth, but a rule's nesting and a filler's depth use the
+each state of a rule. At a caret, so is that each node can fit the share of the paste that was chosen
+for it. A tree may be of any depth, but a rule's nesting and a filler's depth use the
 stack.
 
 **Only tested,** mostly against a slow model on thousands of random schemas:
 - Among the ways with the fewest wrappers, `insert` adds the fewest filler nodes. It and `filler`
   break ties as [NOTES.md](NOTES.md) says.
-- The paths in an insertion, the path and kinds in a mismatch, and the order of a list of kinds.
+- A paste at a caret is accepted whenever some way works, and takes the best, from the fewest wrappers
+  down to the ties. If it leaves no node, it has `insert`'s answer. What its `no_fit` says, when it
+  blames the parent's own children, and the kinds that `pasteable_at` lists are only tested too.
+- The paths in an insertion and of its splits, the path and kinds in a mismatch, and the order of a list of kinds.
 - When a schema is `impossible`, and which error and kind are reported for a bad one.
 - That a higher limit changes no answer but `too_costly`, down to the last tie.
-- That large inputs finish. [test/large.stet](test/large.stet) and [test/costly.stet](test/costly.stet)
-  print their times. The time and memory that a step stands for were measured by hand.
+- That large inputs finish. [test/large.stet](test/large.stet), [test/costly.stet](test/costly.stet) and
+  [test/carets.stet](test/carets.stet) print their times. The time and memory that a step stands for were measured by hand.
   [test/deep.stet](test/deep.stet) runs each call on a tree that's a million levels deep.

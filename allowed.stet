@@ -1,5 +1,5 @@
 // Checks a tree's ordered children against content rules, says what may be inserted at any
-// position, and finds the wrappers or fillers that make an insertion legal.
+// position, and finds the wrappers, fillers or splits that make an insertion legal.
 
 pub module
 
