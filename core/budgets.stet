@@ -26,4 +26,12 @@ pub fn Budget.spend(edit self, steps: Int) fails OverBudget {
   if @limit is some(most) and @spent > most { fail OverBudget {} }
 }
 
+// Returns a budget for an attempt that's given up after this many steps. It stops sooner only if
+// this one runs out, and then so does `pay_for`.
+pub fn Budget.attempt(self, steps: WorkLimit) -> Budget {
+  Budget { limit: if @limit is some(most) { min(steps, max(most - @spent, 0)) } else { steps } }
+}
+
+pub fn Budget.pay_for(edit self, attempt: Budget) fails OverBudget { @spend(attempt.spent) }
+
 pub spec fn Budget.is_limited(self) -> Bool { @limit is not none }

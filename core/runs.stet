@@ -11,6 +11,9 @@ const long_run = 64
 // The work to count or weigh what one part of a rule holds.
 const counting_steps = 20
 
+// The work for each node that's enough to fit a run whose floor can be met.
+const attempt_steps = 30_000
+
 // Returns the kinds of which the paste has a long run.
 internal fn long_runs<K: Key + Copy + Owned>(pasted: [K]) -> Set<K> {
   var kinds = Set<K>(), size = 0
@@ -96,7 +99,13 @@ fn Schema.level_for_run(self, levels: [Gap<K>], pasted: [K], edit budget: Budget
 
   (wrapper_ends, level) = try lowest
   if not levels[..level].all(gap => @are_pieces_valid(gap)) { return none }
-  steps = (try @plan(levels[level], pasted, edit budget)).steps
+
+  // The containers may overflow this level, which is slow, when another has room for them.
+  gap = levels[level]
+  var attempt = budget.attempt(attempt_steps * (gap.before.size + pasted.size + gap.after.size))
+  plan = @plan(gap, pasted, edit attempt) catch _ { none }
+  budget.pay_for(attempt)
+  steps = (try plan).steps
   is_best = 2 * steps.count(step => step is :open(_)) == wrapper_ends
     and not steps.any(step => step is :fill(_))
   if is_best { level } else { none }

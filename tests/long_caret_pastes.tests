@@ -43,6 +43,22 @@ test "cells fill rows, and the rows fill tables, between the halves of a paragra
   expect result.tree.children[0].children.map(block => block.children.size) == [1, 1000, 1, 1]
 }
 
+test "a run whose containers would overflow the nearest node goes to one that has room" {
+  block = Rule<Text>.one_of(["paragraph", "figure", "list"])
+  schema = Schema<Text>.new([
+    define("doc", block.one_or_more()),
+    define("list", one("item").one_or_more()),
+    define("item", block.repeat(1, 3)),
+    define("figure", one("image")),
+    define("paragraph"),
+    Definition { kind: "image", needs_content: true },
+  ])
+
+  before = tree("doc(list(item(paragraph)))")
+  result = schema.paste_at_caret(before, [0, 0, 1], many(500, "image:i"), 50_000_000)
+  expect result.wrappers.size == 500 and result.splits.is_empty()
+}
+
 test "items overflow a list with a high limit" {
   before = tree("doc(list({"{item} ".repeat(299)}))")
   result = work_limit.capped_schema().paste_at_caret(before, [0, 10], many(400, item), 50_000_000)
