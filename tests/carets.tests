@@ -91,6 +91,18 @@ test "a paste leaves as few nodes as it can" {
     == with_items("item(paragraph(text:c text:d) paragraph(text:x))")
 }
 
+test "if all else ties, a pasted node goes as early as it can" {
+  result = paste(page(), [0, 2, 0, 0, 2], "paragraph(text:x) section(heading paragraph)")
+  expect result.pasted == [[0, 2, 0, 1], [1]]
+}
+
+test "an empty paste changes nothing, unless a split would mend its parent" {
+  expect paste(page(), [0, 1, 1], "").tree == page()
+  overfull = with_blocks("table({"row(cell(paragraph)) ".repeat(101)})")
+  expect paste(overfull, [0, 1, 50], "").splits == [Split { first: [0, 1], second: [0, 2] }]
+  expect paste(overfull, [0, 1, 0], "") fails :invalid_tree(_)
+}
+
 const row = "row(cell(paragraph(text:x)))"
 
 test "a cell is never split, so a row goes in a new table inside it" {
