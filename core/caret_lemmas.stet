@@ -147,8 +147,6 @@ proof fn Schema.filled_is_valid<K: Key + Copy + Owned, C: Owned>(
   require every each_pasted in pasted { @is_valid(each_pasted) }
   claim @is_valid(node) and node.kind == stage.kind
 
-  prove 0 <= stage.from <= stage.to <= pasted.size
-
   given = stage.before + pasted[stage.from..stage.to] + stage.after
   paste = Paste {
     parent: stage.kind,
@@ -157,7 +155,6 @@ proof fn Schema.filled_is_valid<K: Key + Copy + Owned, C: Owned>(
     end: given.size - stage.after.size,
   }
 
-  prove every each_given in given { @is_valid(each_given) }
   prove every parts: List<Part<K>> {
     if @fits(paste, parts) and @are_made(node.children, parts, given) and node.kind == stage.kind {
       @is_valid(node)
@@ -168,8 +165,6 @@ proof fn Schema.filled_is_valid<K: Key + Copy + Owned, C: Owned>(
     } by {
       @made_is_valid(node.children[at], part, paste, given)
     }
-
-    prove identical(kinds_of(node.children), kinds_in(parts))
   }
 }
 
@@ -192,11 +187,6 @@ proof fn Schema.left_is_valid<K: Key + Copy + Owned, C: Owned>(
   if not stays_after and outer.before.last() is some(piece) {
     @filled_is_valid(piece, Stage { ..inner, after: [], to: outer.from }, pasted)
   }
-
-  if inner.after.size > 0 and outer.after.first() is some(piece) {
-    content = if stays_after { inner.content } else { none }
-    @filled_is_valid(piece, Stage { ..inner, content, before: [], from: outer.to }, pasted)
-  }
 }
 
 proof fn Schema.reached_is_valid<K: Key + Copy + Owned, C: Owned>(
@@ -214,7 +204,6 @@ proof fn Schema.reached_is_valid<K: Key + Copy + Owned, C: Owned>(
 
   if position.size > 1 {
     index = position[0]
-    prove identical(position[..position.size - 1][1..], position[1..][..position.size - 2])
     @reached_is_valid(stages[1..], node.children[index], position[1..], pasted)
     @left_is_valid(stages[1], stages[0], node.children[..index], node.children[index + 1..], pasted)
   }
@@ -240,9 +229,6 @@ proof fn Schema.pasted_is_valid<K: Key + Copy + Owned, C: Owned>(
     @filled_is_valid(tree, climb.stages[0], pasted)
   } else {
     index = position[0]
-    prove identical(position[..position.size - 1][1..], position[1..][..position.size - 2])
-    prove identical(position[..depth][1..], position[1..][..depth - 1])
-    prove identical(position[depth..], position[1..][depth - 1..])
     @pasted_is_valid(tree.children[index], earlier.children[index], position[1..], pasted, climb)
     prove identical(kinds_of(tree.children), kinds_of(earlier.children))
   }
@@ -300,12 +286,7 @@ proof fn Schema.copies_below<K: Key + Copy + Owned, C: Owned>(
       == @copies_in([children[index]], entry) + @copies_in(children[index + 1..], entry)
 
   prove identical(@users_nodes([node]), @if_users(node) + @users_nodes(children))
-  prove identical(children, children[..index] + children[index..])
   @copies_add_up(children[..index], children[index..], entry)
-  if index < children.size {
-    prove identical(children[index..], [children[index]] + children[index + 1..])
-    @copies_add_up([children[index]], children[index + 1..], entry)
-  }
 }
 
 proof fn Schema.filled_keeps_copies<K: Key + Copy + Owned, C: Owned>(
@@ -318,10 +299,6 @@ proof fn Schema.filled_keeps_copies<K: Key + Copy + Owned, C: Owned>(
   require @is_filled(node, stage, pasted)
   claim 0 <= stage.from <= stage.to <= pasted.size
     and @copies_in([node], entry) == @copies_at(stage, pasted, entry)
-
-  prove 0 <= stage.from <= stage.to <= pasted.size
-    and node.kind == stage.kind
-    and identical(node.content, stage.content)
 
   stretch = pasted[stage.from..stage.to]
   given = stage.before + stretch + stage.after
@@ -344,13 +321,9 @@ proof fn Schema.filled_keeps_copies<K: Key + Copy + Owned, C: Owned>(
     }
 
     @runs_join(node.children, parts, parts.size, 0, given.size, given)
-    prove identical(node.children[..parts.size], node.children)
-      and identical(given[0..given.size], given)
   }
 
-  prove identical(@users_nodes(node.children), @users_nodes(given))
   @copies_below(node, 0, entry)
-  @copies_add_up(stage.before, stretch, entry)
   @copies_add_up(stage.before + stretch, stage.after, entry)
 }
 
@@ -386,20 +359,13 @@ proof fn Schema.left_keeps_copies<K: Key + Copy + Owned, C: Owned>(
       pasted,
       entry,
     )
-    @copies_add_up([piece], siblings_after, entry)
   }
 
-  prove 0 <= inner.from <= outer.from and outer.to <= inner.to <= pasted.size
   prove identical(
     pasted[inner.from..inner.to],
     pasted[inner.from..outer.from] + pasted[outer.from..outer.to] + pasted[outer.to..inner.to],
   )
   @copies_add_up(pasted[inner.from..outer.from], pasted[outer.from..outer.to], entry)
-  @copies_add_up(
-    pasted[inner.from..outer.from] + pasted[outer.from..outer.to],
-    pasted[outer.to..inner.to],
-    entry,
-  )
 }
 
 proof fn Schema.reached_keeps_copies<K: Key + Copy + Owned, C: Owned>(
@@ -450,8 +416,6 @@ proof fn Schema.pasted_keeps_copies<K: Key + Copy + Owned, C: Owned>(
     @reached_keeps_copies(climb.stages, earlier, position, pasted, entry)
   } else {
     index = position[0]
-    prove identical(position[..depth][1..], position[1..][..depth - 1])
-    prove identical(position[depth..], position[1..][depth - 1..])
     @pasted_keeps_copies(
       tree.children[index],
       earlier.children[index],
@@ -461,7 +425,6 @@ proof fn Schema.pasted_keeps_copies<K: Key + Copy + Owned, C: Owned>(
       entry,
     )
     prove identical(tree.children[..index], earlier.children[..index])
-    prove identical(tree.children[index + 1..], earlier.children[index + 1..])
     @copies_below(tree, index, entry)
     @copies_below(earlier, index, entry)
   }

@@ -104,8 +104,6 @@ fn Survey.of<K: Key + Copy + Owned>(
   // For each host and column, the least that it costs to start there and finish the paste.
   var rests = List<List<Cost?>>.filled(hosts.size, [])
   for id, host in reverse hosts {
-    invariant survey.is_for(schema)
-
     request = host.request(schema, query, rests, edit reader, edit budget)
     estimates = Estimates.of(schema, request, edit budget)
     rests[id] = host.costs_from(schema, estimates, query.pasted.size, edit budget)

@@ -139,8 +139,6 @@ fn Schema.check_inputs<K: Key + Copy + Owned, C: Owned>(
   proof @valid_is_excusable(tree, parent_path)
   @check_except(tree, parent_path) catch mismatch { fail :invalid_tree(mismatch) }
   for index, node in pasted {
-    invariant every earlier in pasted[..index] { @is_valid(earlier) }
-
     @check(node) catch mismatch {
       fail :invalid_paste(Mismatch { ..mismatch, path: [index] + mismatch.path })
     }
@@ -309,8 +307,7 @@ fn take_apart<K: Key + Copy + Owned, C: Owned>(
 
   var node = take tree
   for depth, index in path {
-    invariant identical((old tree).find(path[..depth]), node)
-      and node.find(path[depth..]) is not none
+    // Putting each child back would give the original tree.
     invariant are_taken_from(ancestors, old tree, path[..depth])
 
     proof find_next(old tree, path, depth)

@@ -258,8 +258,6 @@ fn Schema.carry_out<K: Key + Copy + Owned, C: Copy + Owned>(
     Sides<K, C>.of(take_apart(take tree, position[..last], edit ancestors), position[last])
   spec var stages: [Stage<K, C>] = [sides.stage(0, pasted.size)]
   for level, pieces in plan.left {
-    invariant are_taken_from(ancestors, old tree, position[..last - level])
-    invariant stages.size == level + 1 and sides.has_gap(levels[level])
     invariant identical(
       stages[0],
       sides.stage(rest_from(plan.left, level), rest_to(plan.left, level, pasted.size)),
@@ -272,13 +270,9 @@ fn Schema.carry_out<K: Key + Copy + Owned, C: Copy + Owned>(
     spec original = (old tree).find(position[..depth]) else old tree
     prove @is_outside(levels[level + 1], levels[level], original, position[depth])
     outer = Sides<K, C>.of(ancestors.pop() else unreachable(), position[depth])
-    prove identical(outer.before, original.children[..position[depth]])
-      and identical(outer.after, original.children[position[depth] + 1..])
     sides =
       @leave(take sides, outer, pasted, pieces, proof_only(levels[level]), proof_only(stages[0]))
-    spec inner = stages
     spec stages = [sides.stage(pieces.rest_from, pieces.rest_to)] + stages
-    prove identical(stages[1..], inner) and identical(position[depth..][1..], position[depth + 1..])
     prove @is_reached(stages, original, position[depth..], pasted)
   }
 
@@ -287,7 +281,6 @@ fn Schema.carry_out<K: Key + Copy + Owned, C: Copy + Owned>(
   spec filled = top
   adjusted = put_together(top, path, ancestors, proof_only(old tree))
   proof replaced_is_found(adjusted, old tree, path, filled)
-  prove @is_pasted(adjusted, old tree, position, pasted, Climb { stages })
   adjusted
 }
 

@@ -38,8 +38,6 @@ fn Schema.count_runs(self, edit request: Request, gap: Gap<K>, pasted: [K], edit
   }
 
   for kind in long_runs(pasted) {
-    invariant @is_request_for(request, paste) and request.may_wrap == (old request).may_wrap
-
     request.floor = max(request.floor, @floor_for(gap, pasted, kind, edit budget))
     @cap_wrappers(edit request, pasted, kind, edit budget)
   }

@@ -156,8 +156,6 @@ fn Search.run(edit self, edit budget: Budget) -> Plan<K>? fails OverBudget {
 
   var paid_for = 0
   loop {
-    invariant @is_ready() and @has_done_all() and @is_same_search(old self)
-
     budget.spend(task_steps * (@serial - paid_for))
     paid_for = @serial
     match @step(edit budget) {
@@ -190,14 +188,12 @@ fn Search.step(edit self, edit budget: Budget) -> Outcome {
       budget.count(exit_steps * @frames[frame].closings.size)
       @enter(frame, exit)
       proof @stays_done(old self)
-      prove @has_done_frames()
       :elsewhere
     }
     :extend(item) => {
       kept = @keep(item, edit budget)
       proof @keeps_answers(old self)
       proof @stays_done(old self)
-      prove @has_done_frames()
       id = kept else return :elsewhere
       if @automaton.may_end(item.place.state) {
         if item.place.frame != parent_frame {

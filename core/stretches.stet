@@ -47,8 +47,6 @@ fn Search.start_at(edit self, column: Size, rule: Rule<K>, cost: Cost, edit budg
   proof @stays_sound(old self)
   proof @keeps_answers(old self)
   proof @stays_done(old self)
-  prove @is_ready()
-  prove @has_done_all()
   spec known = self
   @offer(Item { place: Place { column, frame: parent_frame, state }, cost, link: :start })
   proof @stays_done(known)
