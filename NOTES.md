@@ -1,15 +1,19 @@
 # Notes
 
 ## Open questions about the spec
-- **At a caret, which pastes fit "just as they are"?** Only those that the caret's own parent takes
-  with nothing added. One that has to leave a node takes work, even if nothing is split or added, so
-  the smallest limit refuses a paragraph at the end of a paragraph. Finding that it's the best way can
-  take a search, which the limit has to cover.
+- **Should a blank give way if the node around it can't do without it?** The ticket says to leave it
+  out, but that would break rule 2, so it stays. That happens to an item's first paragraph when a list,
+  an image or another item is pasted on it, and to the only block of a cell or a section when the paste
+  lands outside that node. Removing it would take a filler in its place or the removal of an ancestor,
+  and rules 13 and 14 forbid those.
+- **Where is a removed node put back, for rule 14?** Its old path is the wrong place if the paste added
+  a filler before it or before one of its ancestors. So the answer also has its position in the new tree.
 
 ## Rules that must always hold
 1. A tree passes the check exactly when every node's children follow that node's rule.
 2. An accepted insertion leaves the whole tree valid.
-3. An insertion never loses, repeats or reorders what I had or what I pasted.
+3. An insertion never loses, repeats or reorders what I had or what I pasted. A node that's handed back
+   doesn't count as lost.
 4. A kind that needs content from me is never made up.
 5. My paste is wrapped in the fewest containers that will work.
 6. I'm told that nothing fits only if nothing does, and I'm told where and what was expected.
@@ -18,9 +22,12 @@
 8. A limit never changes my answer, except to tell me that the paste is too costly.
 9. A paste that fits just as it is never counts as too costly.
 10. Rules 2 to 9 hold for a paste at a caret too, counting every way to leave the nodes around it.
-11. If I take out what was pasted at a caret or added, and join the halves again, I have exactly the
-    tree that I had.
+11. If I take out what was pasted at a caret or added, join the halves again and put any removed node
+    at its old path, I have exactly the tree that I had.
 12. The root, a kind that I marked as never split and a kind that needs content are never split.
+13. The only node that's ever removed is a childless one of a kind that I marked, with my caret in it.
+14. When a node is removed I get it back, and putting it back gives exactly the tree that I'd get
+    without the mark.
 
 ## Other rules
 - A filler may go anywhere among the parent's children, since a rule such as
@@ -56,6 +63,8 @@
   impossible.
 
 ## Other rules for a paste at a caret
+- A paste fits as it is only if the caret's own parent takes it with nothing added. So the smallest
+  limit refuses one that has to leave a node, even if nothing is split or added.
 - Whether a node stays whole or is split goes by the children that it had, and not by what's pasted
   into it. A node that was left counts as a child on its side of the caret, and a split one on both.
 - The best way has the fewest wrappers, then splits, then filler nodes, then nodes left, and then
@@ -67,3 +76,7 @@
 - A parent that breaks its rule may be mended by splitting it, even by an empty paste.
 - The kinds that are listed for a caret depend only on the children of the nodes that a paste could
   leave or end up in.
+- A blank is a childless node, whatever its content. One whose kind is marked gives way even if that
+  kind needs content or is never split.
+- A blank that's short of required children gets fillers, as any parent does, and so it stays.
+- An ancestor or a first half stays even if the blank was its only child.
