@@ -27,6 +27,7 @@ pub type NoSuchPosition = schemas.NoSuchPosition
 pub type Insertion<K: Key + Copy + Owned, C: Owned> = schemas.Insertion<K, C>
 pub type CaretInsertion<K: Key + Copy + Owned, C: Owned> = schemas.CaretInsertion<K, C>
 pub type Split = schemas.Split
+pub type Removal<K: Key + Copy + Owned, C: Owned> = schemas.Removal<K, C>
 pub type Refusal<K: Key + Copy + Owned> = schemas.Refusal<K>
 pub type Obstacle<K: Key + Copy + Owned> = schemas.Obstacle<K>
 pub type WorkLimit = budgets.WorkLimit

@@ -11,6 +11,8 @@ pub data CaretInsertion<K: Key + Copy + Owned, C: Owned> {
   fillers: List<List<Int>>,
   // The nodes that were cut in two, outermost first.
   splits: List<Split>,
+  // The blank that the caret was in, if it gave way.
+  removed: Removal<K, C>? = none,
 }
 
 // The paths of a node's halves. The first keeps the node's content, and the second has none.
@@ -34,7 +36,8 @@ data CaretPlan<K: Key + Copy + Owned> { left: List<Pieces<K>>, top: Placement<K>
 // Returns a valid tree with the pasted nodes at this caret. Unlike `insert`, it may leave the nodes
 // around the position, and split those that have children on both sides of it. It takes the fewest
 // wrappers that will work, then the fewest splits, and then the fewest filler nodes. It gives up
-// after `work_limit` steps, unless that's none.
+// after `work_limit` steps, unless that's none. If the caret's parent is blank and its kind gives
+// way, it's then removed, unless something went into it or the tree would be invalid without it.
 pub fn Schema.paste_at_caret<K: Key + Copy + Owned, C: Copy + Owned>(
   self,
   take tree: Node<K, C>,
@@ -110,7 +113,11 @@ pub fn Schema.paste_at_caret<K: Key + Copy + Owned, C: Copy + Owned>(
     @pasted_keeps_copies(adjusted, old tree, position, pasted, climb, entry)
   }
 
-  plan.describe(adjusted, position)
+  whole = plan.describe(adjusted, position)
+  if pasted.is_empty() or not @is_in_blank(levels[0]) { return whole }
+  path = plan.path_of_blank(position)
+  if not @can_spare(whole.tree, path) { return whole }
+  whole.without_blank(path, position[..position.size - 1])
 }
 
 // Returns the best way to paste these kinds, if there is one.

@@ -1,5 +1,6 @@
 // A schema gives each of the user's kinds a rule for its children.
 
+part blanks
 part caret_lemmas
 part carets
 part checking
@@ -38,6 +39,9 @@ pub data Definition<K: Key + Copy + Owned> {
   // Set this if a paste at a caret mustn't cut such a node in two, as for a table's cell. A kind
   // that needs content is never split either.
   never_split: Bool = false,
+  // Set this if a childless node should be replaced by what's pasted at a caret inside it, as for a
+  // blank paragraph. It stays if anything goes into it, or its parent's rule can't do without it.
+  gives_way: Bool = false,
 }
 
 // Why a schema was refused. Each case names a kind.

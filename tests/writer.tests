@@ -3,14 +3,14 @@
 import allowed { Definition, Rule, Schema }
 import ./editor { Tree, define, one, tree }
 
-pub fn schema(most_rows: Int = 100) -> Schema<Text> {
+pub fn schema(most_rows: Int = 100, paragraph_gives_way: Bool = false) -> Schema<Text> {
   block = Rule<Text>.one_of(["paragraph", "list", "table", "figure"])
   inline = Rule<Text>.one_of(["link", "text"]).zero_or_more()
   Schema<Text>.new([
     define("doc", one("section").one_or_more()),
     define("section", one("heading").then(block.one_or_more())),
     define("heading", inline),
-    define("paragraph", inline),
+    Definition { kind: "paragraph", children: inline, gives_way: paragraph_gives_way },
     define("list", one("item").one_or_more()),
     define("item", one("paragraph").then(block.zero_or_more())),
     define("table", one("row").repeat(1, most_rows)),
