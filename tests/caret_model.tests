@@ -1,6 +1,7 @@
 // A slow, plain version of a paste at a caret. It tries every way to leave the nodes around the
 // caret, and every way to share the paste among them.
 
+import allowed { CaretInsertion, Removal, Split }
 import ./model { Tree, World }
 
 // The fields are in the order that NOTES.md compares them in.
@@ -105,4 +106,49 @@ fn all_cuts(count: Int, size: Int) -> List<List<Int>> {
   }
 
   all
+}
+
+pub type Pasting = CaretInsertion<Int, Int>
+
+// Returns what the marks make of the answer without them. The caret's parent has to have content of
+// its own, by which it's found again.
+pub fn with_marks(world: World, tree: Tree, position: [Int], plain: Pasting) -> Pasting {
+  old_path = position[..position.size - 1]
+  parent = tree.at(old_path) else panic("the position exists")
+  if not world.gives_way.has(parent.kind) or not parent.children.is_empty() { return plain }
+  if plain.pasted.is_empty() { return plain }
+
+  // It isn't found if something went into it.
+  plain_paths = all_paths(plain.tree)
+  place = plain_paths.first_where(path => plain.tree.at(path) == parent) else return plain
+  rest = without(plain.tree, parent)
+  if not world.is_valid(rest) { return plain }
+
+  // The other nodes keep their order.
+  var moved = Map<List<Int>, List<Int>>()
+  new_paths = all_paths(rest)
+  for at, path in plain_paths.filter(other => other != place) { moved[path] = new_paths[at] }
+  Pasting {
+    tree: rest,
+    pasted: plain.pasted.map(path => moved[path]),
+    wrappers: plain.wrappers.map(path => moved[path]),
+    fillers: plain.fillers.map(path => moved[path]),
+    splits: plain.splits.map(split => Split {
+      first: moved[split.first],
+      second: moved[split.second],
+    }),
+    removed: Removal { node: parent, old_path, position: place },
+  }
+}
+
+// Returns each node's path, in document order.
+fn all_paths(node: Tree) -> List<List<Int>> {
+  var paths: List<List<Int>> = [[]]
+  for index, child in node.children { paths += all_paths(child).map(path => [index] + path) }
+  paths
+}
+
+fn without(node: Tree, unwanted: Tree) -> Tree {
+  others = node.children.filter(child => child != unwanted)
+  Tree { ..node, children: others.map(child => without(child, unwanted)) }
 }

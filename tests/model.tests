@@ -83,7 +83,12 @@ pub fn all_lists(kind_count: Int, longest: Int) -> List<List<Int>> {
 }
 
 // A schema whose kinds are the indexes of its first two lists.
-pub data World { shapes: List<Shape>, needs_content: List<Bool>, never_split: List<Int> = [] }
+pub data World {
+  shapes: List<Shape>,
+  needs_content: List<Bool>,
+  never_split: List<Int> = [],
+  gives_way: List<Int> = [],
+}
 
 pub type Tree = Node<Int, Int>
 
@@ -109,6 +114,7 @@ pub fn World.to_schema(self) -> Schema<Int> {
     children: to_rule(@shapes[kind]),
     needs_content: @needs_content[kind],
     never_split: @never_split.has(kind),
+    gives_way: @gives_way.has(kind),
   }))
 }
 

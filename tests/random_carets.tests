@@ -1,8 +1,8 @@
 // Compares pastes at a caret with the model, on random schemas, trees, carets and pastes.
 
-import allowed { CaretInsertion, Obstacle, Refusal, Schema, WorkLimit }
+import allowed { Obstacle, Refusal, Schema, WorkLimit }
 import random { Rng }
-import ./caret_model { Score, Way }
+import ./caret_model { Pasting, Score, Way }
 import ./model { Tree, World }
 import ./random_pastes { kinds_of, unwrapped, valid_children }
 
@@ -17,8 +17,6 @@ type Case {
   pasted: List<Tree>,
   ways: List<Way>,
 }
-
-type Pasting = CaretInsertion<Int, Int>
 
 // Calls `visit` on cases in which every node has content of its own. Most of the trees are valid,
 // and the rest are only wrong in the caret's parent.
@@ -285,4 +283,105 @@ test "raising the limit only ever turns too costly into the answer that no limit
   })
 
   expect stopped > 100
+}
+
+// The same case, with these kinds marked as giving way.
+fn Case.marking(self, kinds: [Int]) -> Case {
+  world = World { ..@world, gives_way: kinds }
+  Case { ..self, world, schema: world.to_schema() }
+}
+
+// The same case, with the caret in a parent that has no children.
+fn Case.blanked(self) -> Case {
+  path = @position[..@position.size - 1]
+  tree = changed_at(@tree, path, [])
+  Case { ..self, tree, position: path + [0], ways: caret_model.ways_at(@world, tree, path + [0]) }
+}
+
+fn changed_at(node: Tree, path: [Int], children: [Tree]) -> Tree {
+  index = path.first() else return Tree { ..node, children }
+  var changed = copy node
+  changed.children[index] = changed_at(node.children[index], path[1..], children)
+  changed
+}
+
+fn put_back(tree: Tree, position: [Int], node: Tree) -> Tree {
+  path = position[..position.size - 1]
+  var children = copy (tree.at(path) else panic("the position exists")).children
+  children.insert(position[position.size - 1], node)
+  changed_at(tree, path, children)
+}
+
+// Returns the answer with the marks, unless the paste is refused.
+fn check_marks(case: Case, kinds: [Int], work_limit: WorkLimit?) -> Pasting? {
+  marked = case.marking(kinds)
+  answer = marked.answer(work_limit)
+  :accepted(plain) = case.answer(work_limit) else {
+    expect answer == case.answer(work_limit)
+    return none
+  }
+
+  result = caret_model.with_marks(marked.world, case.tree, case.position, plain)
+  expect answer == :accepted(result) and plain.removed is none
+  if result.removed is some(removal) {
+    expect put_back(result.tree, removal.position, removal.node) == plain.tree
+    expect put_back(undone(result), removal.old_path, removal.node) == case.tree
+  }
+
+  result
+}
+
+// The same case, where a node may also end with some kind if it starts with another. A paste can
+// then need a filler before the caret, which random rules hardly ever ask for.
+fn Case.bracketed(self, edit rng: Rng) -> Case {
+  var world = copy @world
+  for edit shape in world.shapes {
+    (first, last) = (rng.below(kind_count), rng.below(kind_count))
+    shape = :choice([shape, :sequence([:one(first), shape, :one(last)])])
+  }
+
+  ways = caret_model.ways_at(world, @tree, @position)
+  Case { ..self, world, schema: world.to_schema(), ways }
+}
+
+test "a mark only ever takes the caret's blank parent out of the answer without it" {
+  set_time_limit(120s)
+  var rng = random.new(5), removals = List<Pasting>(), needed = 0
+  each_case(seed: 5, world_count: 2000, longest_paste: 3, case => {
+    kinds = case.schema.kinds().filter(_ => rng.chance(0.8))
+    _ = check_marks(case, kinds, none)
+    _ = check_marks(case.blanked(), kinds, rng.below(20_000))
+    for blank in [case.blanked(), case.blanked().bracketed(edit rng)] {
+      result = check_marks(blank, kinds, none) else continue
+      path = blank.position[..blank.position.size - 1]
+      parent = blank.tree.at(path) else panic("the position exists")
+      is_unused = result.tree.at(path) == parent and not case.pasted.is_empty()
+
+      // The blank stayed because its parent needs it.
+      if is_unused and kinds.has(parent.kind) { needed += 1 }
+      if result.removed is not none { removals.push(result) }
+    }
+  })
+
+  expect needed > 100 and removals.size > 500
+  expect removals.count(result => not result.splits.is_empty()) > 50
+  expect removals.count(result => not result.wrappers.is_empty()) > 50
+  expect removals.count(result => not result.fillers.is_empty()) > 50
+  expect removals.count(result => result.removed?.position != result.removed?.old_path) > 20
+}
+
+test "the other calls ignore the mark" {
+  each_case(seed: 6, world_count: 300, longest_paste: 4, case => {
+    Case { schema, tree, position, pasted, .. } = case.blanked()
+    marked = case.marking(schema.kinds()).schema
+    expect marked.pasteable_at(tree, position) == schema.pasteable_at(tree, position)
+    expect marked.insertable_at(tree, position) == schema.insertable_at(tree, position)
+    expect marked.allowed_at(tree, position) == schema.allowed_at(tree, position)
+    insertion = schema.insert(tree, position, pasted) catch refusal {
+      expect marked.insert(tree, position, pasted) fails refusal
+      return
+    }
+
+    expect marked.insert(tree, position, pasted) == insertion
+  })
 }
