@@ -22,13 +22,15 @@ type Kind =
 type Tree = Node<Kind, Int>
 type Rules = Rule<Kind>
 
-// How many wrappers, splits and fillers a paste took, or the node that a refusal blames.
-type Answer = accepted(Size, Size, Size) | no_fit(Size) | too_costly
+// How many wrappers, splits and fillers a paste took, or the node that a refusal blames. If a blank
+// gave way, just the wrappers are counted.
+type Answer = accepted(Size, Size, Size) | gave_way(Size) | no_fit(Size) | too_costly
 
 fn writer_schema(
   most_rows: Int = 100,
   most_items: Int? = none,
   most_cells: Int? = none,
+  gives_way: Bool = false,
 ) -> Schema<Kind> {
   block = Rules.one_of([:paragraph, :list, :table, :figure])
   inline = Rules.one_of([:link, :text]).zero_or_more()
@@ -36,7 +38,7 @@ fn writer_schema(
     Definition { kind: :doc, children: Rules.one(:section).one_or_more() },
     Definition { kind: :section, children: Rules.one(:heading).then(block.one_or_more()) },
     Definition { kind: :heading, children: inline },
-    Definition { kind: :paragraph, children: inline },
+    Definition { kind: :paragraph, children: inline, gives_way },
     Definition { kind: :list, children: Rules.one(:item).repeat(1, most_items) },
     Definition { kind: :item, children: Rules.one(:paragraph).then(block.zero_or_more()) },
     Definition { kind: :table, children: Rules.one(:row).repeat(1, most_rows) },
@@ -90,6 +92,7 @@ fn Caret.answer(self, pasted: [Tree]) -> Answer {
     }
   }
 
+  if result.removed is not none { return :gave_way(result.wrappers.size) }
   :accepted(result.wrappers.size, result.splits.size, result.fillers.size)
 }
 
@@ -141,6 +144,22 @@ fn long_runs() {
   in_paragraph(roomy, []).run("50,001 cells", repeated([:cell], 50_001), :accepted(6251 + 7, 1, 0))
 }
 
+fn blanks() {
+  schema = writer_schema(gives_way: true)
+  on_blank = caret(schema, [:paragraph], [], 0)
+  on_blank.run("500,000 paragraphs on a blank", repeated([:paragraph], 500_000), :gave_way(0))
+  on_blank.run("1,000,000 on it", repeated([:paragraph], 1_000_000), :too_costly)
+  on_blank.run(
+    "10,000 items and paragraphs on it",
+    repeated([:item, :paragraph], 10_000),
+    :gave_way(5000),
+  )
+
+  var among = caret(schema, [], repeated([:paragraph], 700_000), 350_000)
+  among.position.push(0)
+  among.run("an image on one of 700,000 blanks", [:image], :gave_way(1))
+}
+
 fn tangles() {
   schema = writer_schema(most_cells: 8)
   in_item = in_paragraph(schema, [:list, :item])
@@ -157,5 +176,6 @@ fn tangles() {
 fn main() {
   everyday()
   long_runs()
+  blanks()
   tangles()
 }

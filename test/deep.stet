@@ -8,10 +8,10 @@ type Tree = Node<Kind, Int>
 
 const depth = 1_000_000
 
-fn quoting() -> Schema<Kind> {
+fn quoting(gives_way: Bool = false) -> Schema<Kind> {
   Schema<Kind>.new([
     Definition { kind: :quote, children: Rule<Kind>.one_of([:quote, :paragraph]).one_or_more() },
-    Definition { kind: :paragraph, children: Rule<Kind>.one(:text).zero_or_more() },
+    Definition { kind: :paragraph, children: Rule<Kind>.one(:text).zero_or_more(), gives_way },
     Definition { kind: :text, needs_content: true },
   ])
 }
@@ -65,6 +65,14 @@ fn pastes_at_a_caret_at_the_bottom(schema: Schema<Kind>) -> Bool {
     and schema.pasteable_at(result.tree, caret) == schema.kinds()
 }
 
+fn removes_a_blank_at_the_bottom() -> Bool {
+  pasted = Tree { kind: :paragraph, content: 1 }
+  result = quoting(gives_way: true).paste_at_caret(buried(:paragraph), bottom() + [0], [pasted])
+  result.tree.at(bottom()) == pasted
+    and result.pasted == [bottom()]
+    and result.removed?.old_path == bottom()
+}
+
 fn main() {
   schema = quoting()
   if not pastes_a_deep_node(schema) { panic("a deep node wasn't pasted whole") }
@@ -72,5 +80,6 @@ fn main() {
   if not finds_a_mismatch_at_the_bottom(schema) { panic("a mismatch at the bottom wasn't found") }
   if not refuses_at_the_bottom(schema) { panic("a paste at the bottom wasn't refused") }
   if not pastes_at_a_caret_at_the_bottom(schema) { panic("a paste didn't leave the bottom node") }
+  if not removes_a_blank_at_the_bottom() { panic("a blank at the bottom didn't give way") }
   if not inserts_at_the_bottom(schema) { panic("a paste didn't go in at the bottom") }
 }
