@@ -104,8 +104,8 @@ spec fn Schema.is_plan_for(self, plan: CaretPlan<K>, levels: [Gap<K>], pasted: [
     )
 }
 
-spec fn Sides.stage(self, from: Int, to: Int) -> Stage<K, C> {
-  Stage { kind: @kind, content: @content, before: @before, after: @after, from, to }
+spec fn Sides.stage(self, from: Int, to: Int, last_index: Int) -> Stage<K, C> {
+  Stage { kind: @kind, content: @content, before: @before, after: @after, from, to, last_index }
 }
 
 spec fn Sides.has_gap(self, gap: Gap<K>) -> Bool {

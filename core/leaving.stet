@@ -12,6 +12,8 @@ pub spec data Stage<K: Key + Copy + Owned, C: Owned> {
   after: [Node<K, C>],
   from: Int,
   to: Int,
+  // Where the last of `before` ends up among the children, once any fillers are added.
+  last_index: Int,
 }
 
 // There's a stage for the node that the caret ended up in, and then one for each that it left.
@@ -129,7 +131,10 @@ pub spec fn Schema.is_filled<K: Key + Copy + Owned, C: Owned>(
   }
 
   node.kind == stage.kind and identical(node.content, stage.content) and any parts: List<Part<K>> {
-    @fits(paste, parts) and @are_made(node.children, parts, given)
+    @fits(paste, parts)
+      and @are_made(node.children, parts, given)
+      and (stage.before.size == 0
+        or stage.last_index == index_holding(parts, stage.before.size - 1))
   }
 }
 
@@ -140,4 +145,79 @@ pub spec fn Schema.copies_in<K: Key + Copy + Owned, C: Owned>(
   entry: (K, C?),
 ) -> Int {
   @users_nodes(nodes).count(other => identical(other, entry))
+}
+
+// The new path of the caret's parent, if it had no child after the caret.
+pub spec fn Climb.path_of_parent(self, position: [Int]) -> [Int] {
+  position.first_items(max(position.size - @stages.size, 0)) + last_indexes(@stages)
+}
+
+pub spec fn last_indexes<K: Key + Copy + Owned, C: Owned>(stages: [Stage<K, C>]) -> [Int] {
+  if stages.size <= 1 { [] } else { [stages[0].last_index] + last_indexes(stages[1..]) }
+}
+
+// The caret's parent is childless, and its kind is marked.
+pub spec fn Schema.is_marked_blank<K: Key + Copy + Owned, C: Owned>(
+  self,
+  tree: Node<K, C>,
+  position: [Int],
+) -> Bool {
+  position.size > 0
+    and tree.find(position[..position.size - 1]) is some(parent)
+    and parent.children.size == 0
+    and @definitions.get(parent.kind) is some(definition)
+    and definition.gives_way
+}
+
+// The node at this path is childless, and its siblings would follow their parent's rule without it.
+pub spec fn Schema.is_spare<K: Key + Copy + Owned, C: Owned>(
+  self,
+  tree: Node<K, C>,
+  path: [Int],
+) -> Bool {
+  index = path.last() else return false
+  tree.find(path[..path.size - 1]) is some(parent)
+    and 0 <= index < parent.children.size
+    and parent.children[index].children.size == 0
+    and @permits(parent.kind, kinds_of(parent.children[..index] + parent.children[index + 1..]))
+}
+
+// Putting the node at this position in the tree gives the whole one.
+pub spec fn is_taken_out<K: Key + Copy + Owned, C: Owned>(
+  tree: Node<K, C>,
+  whole: Node<K, C>,
+  position: [Int],
+  node: Node<K, C>,
+) -> Bool {
+  index = position.last() else return false
+  path = position[..position.size - 1]
+  whole.find(path) is some(parent)
+    and tree.find(path) is some(rest)
+    and is_replaced(tree, whole, path, rest)
+    and rest.kind == parent.kind
+    and identical(rest.content, parent.content)
+    and 0 <= index < parent.children.size
+    and identical(node, parent.children[index])
+    and identical(rest.children, parent.children[..index] + parent.children[index + 1..])
+}
+
+// The answer has the whole tree, but for the node at this path if that may give way and is spare.
+pub spec fn Schema.has_given_way<K: Key + Copy + Owned, C: Owned>(
+  self,
+  answer: CaretInsertion<K, C>,
+  whole: Node<K, C>,
+  path: [Int],
+  may_give_way: Bool,
+) -> Bool {
+  if may_give_way and @is_spare(whole, path) {
+    answer.removed is some(removal)
+      and identical(removal.position, path)
+      and is_taken_out(answer.tree, whole, path, removal.node)
+  } else {
+    answer.removed is none and identical(answer.tree, whole)
+  }
+}
+
+pub spec fn CaretInsertion.handed_back(self) -> [Node<K, C>] {
+  if @removed is some(removal) { [removal.node] } else { [] }
 }

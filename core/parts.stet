@@ -24,6 +24,11 @@ pub spec fn reach<K: Key + Copy + Owned>(parts: [Part<K>], count: Int, from: Int
   if 0 < count <= parts.size { parts[count - 1].to } else { from }
 }
 
+// The index of the part that is, or holds, a given node.
+pub spec fn index_holding<K: Key + Copy + Owned>(parts: [Part<K>], given: Int) -> Int {
+  parts.find_where(part => part.to > given) else 0
+}
+
 pub spec fn kinds_in<K: Key + Copy + Owned>(parts: [Part<K>]) -> [K] {
   parts.map(part => part.kind)
 }

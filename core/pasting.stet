@@ -50,19 +50,34 @@ pub fn Schema.paste_at_caret<K: Key + Copy + Owned, C: Copy + Owned>(
     and @is_valid_except(old tree, position[..position.size - 1])
     and every node in pasted { @is_valid(node) }
   spec fits_as_is = paste is some(asked) and @permits(asked.parent, asked.given)
+  spec may_give_way = pasted.size > 0 and @is_marked_blank(old tree, position)
 
   claim if succeeds { @is_valid(result.tree) }
 
   // The given nodes are kept whole and in order, only wrappers and fillers are added, and a node is
-  // only split at the caret, and if its kind allows it.
+  // only split at the caret, and if its kind allows it. A marked blank is then taken out, exactly
+  // if it's spare.
   claim if succeeds {
-    any climb: Climb<K, C> { @is_pasted(result.tree, old tree, position, pasted, climb) }
+    any whole: Node<K, C> {
+      any climb: Climb<K, C> {
+        @is_pasted(whole, old tree, position, pasted, climb)
+          and @has_given_way(result, whole, climb.path_of_parent(position), may_give_way)
+      }
+    }
+  }
+
+  // Only a marked blank that the caret was in is ever removed, and it's handed back as it was.
+  claim if succeeds and result.removed is some(removal) {
+    may_give_way
+      and identical(removal.old_path, position[..position.size - 1])
+      and identical((old tree).find(removal.old_path), removal.node)
   }
 
   // Nothing of the user's is lost, repeated or made up, as a second half's content would be.
   claim if succeeds {
     every entry: (K, C?) {
-      @copies_in([result.tree], entry) == @copies_in([old tree], entry) + @copies_in(pasted, entry)
+      @copies_in([result.tree], entry) + @copies_in(result.handed_back(), entry)
+        == @copies_in([old tree], entry) + @copies_in(pasted, entry)
     }
   }
 
@@ -113,11 +128,23 @@ pub fn Schema.paste_at_caret<K: Key + Copy + Owned, C: Copy + Owned>(
     @pasted_keeps_copies(adjusted, old tree, position, pasted, climb, entry)
   }
 
-  whole = plan.describe(adjusted, position)
-  if pasted.is_empty() or not @is_in_blank(levels[0]) { return whole }
-  path = plan.path_of_blank(position)
-  if not @can_spare(whole.tree, path) { return whole }
-  whole.without_blank(path, position[..position.size - 1])
+  prove every climb: Climb<K, C> {
+    if may_give_way and @is_pasted(adjusted, old tree, position, pasted, climb) {
+      is_same_node(
+        adjusted,
+        climb.path_of_parent(position),
+        old tree,
+        position[..position.size - 1],
+      )
+    }
+  } by {
+    @pasted_keeps_blank(adjusted, old tree, position, pasted, climb)
+  }
+
+  insertion = plan.describe(adjusted, position)
+  if pasted.is_empty() or not @is_in_blank(levels[0]) { return insertion }
+  proof @plan_is_flat(plan, levels, kinds)
+  @give_way(insertion, plan.path_of_blank(position), position[..position.size - 1])
 }
 
 // Returns the best way to paste these kinds, if there is one.
@@ -257,18 +284,26 @@ fn Schema.carry_out<K: Key + Copy + Owned, C: Copy + Owned>(
 ) -> Node<K, C> {
   proved require @are_levels(levels, tree, position)
     and @is_plan_for(plan, levels, kinds_of(pasted))
-  claim any climb: Climb<K, C> { @is_pasted(result, old tree, position, pasted, climb) }
+  claim any climb: Climb<K, C> {
+    @is_pasted(result, old tree, position, pasted, climb)
+      and identical(climb.path_of_parent(position), plan.path_of_parent(position))
+  }
 
   last = position.size - 1
   var ancestors = List<Node<K, C>>()
   var sides =
     Sides<K, C>.of(take_apart(take tree, position[..last], edit ancestors), position[last])
-  spec var stages: [Stage<K, C>] = [sides.stage(0, pasted.size)]
+  spec var stages: [Stage<K, C>] = [sides.stage(0, pasted.size, plan.last_index(0))]
   for level, pieces in plan.left {
     invariant identical(
       stages[0],
-      sides.stage(rest_from(plan.left, level), rest_to(plan.left, level, pasted.size)),
+      sides.stage(
+        rest_from(plan.left, level),
+        rest_to(plan.left, level, pasted.size),
+        plan.last_index(level),
+      ),
     )
+    invariant identical(last_indexes(stages), plan.last_indexes(level))
     invariant (old tree).find(position[..last - level]) is some(original)
       and @is_reached(stages, original, position[last - level..], pasted)
 
@@ -277,9 +312,17 @@ fn Schema.carry_out<K: Key + Copy + Owned, C: Copy + Owned>(
     spec original = (old tree).find(position[..depth]) else old tree
     prove @is_outside(levels[level + 1], levels[level], original, position[depth])
     outer = Sides<K, C>.of(ancestors.pop() else unreachable(), position[depth])
-    sides =
-      @leave(take sides, outer, pasted, pieces, proof_only(levels[level]), proof_only(stages[0]))
-    spec stages = [sides.stage(pieces.rest_from, pieces.rest_to)] + stages
+    sides = @leave(
+      take sides,
+      outer,
+      pasted,
+      pieces,
+      proof_only(levels[level]),
+      proof_only(stages[0]),
+      proof_only(plan.last_index(level + 1)),
+    )
+    spec stages =
+      [sides.stage(pieces.rest_from, pieces.rest_to, plan.last_index(level + 1))] + stages
     prove @is_reached(stages, original, position[depth..], pasted)
   }
 
@@ -300,14 +343,16 @@ fn Schema.leave<K: Key + Copy + Owned, C: Copy + Owned>(
   pieces: Pieces<K>,
   gap: ProofOnly<Gap<K>>,
   stage: ProofOnly<Stage<K, C>>,
+  last_index: ProofOnly<Int>,
 ) -> Sides<K, C> {
-  proved require identical(stage, inner.stage(stage.from, stage.to)) and inner.has_gap(gap)
+  proved require identical(stage, inner.stage(stage.from, stage.to, pieces.last_index()))
+    and inner.has_gap(gap)
   proved require @are_placed(pieces, gap, kinds_of(pasted), stage.from, stage.to)
   proved require not gap.is_split() or @may_split(gap.parent)
   claim result.kind == (old parent).kind and identical(result.content, (old parent).content)
   claim @is_left(
     stage,
-    result.stage(pieces.rest_from, pieces.rest_to),
+    result.stage(pieces.rest_from, pieces.rest_to, last_index),
     (old parent).before,
     (old parent).after,
     pasted,
@@ -346,7 +391,11 @@ fn Schema.fill<K: Key + Copy + Owned, C: Copy + Owned>(
   proved require sides.has_gap(placement.gap)
     and @is_placed(placement, placement.gap, kinds_of(pasted), placement.from, placement.to)
   claim result.kind == (old sides).kind
-  claim @is_filled(result, (old sides).stage(placement.from, placement.to), pasted)
+  claim @is_filled(
+    result,
+    (old sides).stage(placement.from, placement.to, placement.last_index()),
+    pasted,
+  )
 
   stretch = pasted[placement.from..placement.to]
   Sides { kind, content, before, after } = take sides
@@ -365,7 +414,7 @@ fn CaretPlan.describe<K: Key + Copy + Owned, C: Owned>(
   take tree: Node<K, C>,
   position: [Int],
 ) -> CaretInsertion<K, C> {
-  claim identical(result.tree, old tree)
+  claim identical(result.tree, old tree) and result.removed is none
 
   var insertion = Insertion { tree, pasted: [], wrappers: [], fillers: [] }, splits = List<Split>()
   top_path = position[..position.size - 1 - @left.size]

@@ -1,6 +1,6 @@
 // What a search finds, and an insertion carries out.
 
-import ./parts { Part, wrapper_count, wrappers_in }
+import ./parts { Part, index_holding, reach, wrapper_count, wrappers_in }
 
 pub type Step<K: Key + Copy + Owned> = take_given | fill(K) | open(K) | close
 
@@ -10,8 +10,26 @@ pub data Plan<K: Key + Copy + Owned> { steps: List<Step<K>>, parts: ProofOnly<Li
 
 // Returns the index among the parent's new children of the one that is, or holds, a given node.
 pub fn Plan.index_of(self, given: Int) -> Int {
+  spec is_flat = given >= 0 and @is_flat_before(given + 1)
+
+  claim given >= 0
+  claim if is_flat { result == index_holding(@parts, given) }
+
   var index = 0, depth = 0, taken = 0
-  for step in @steps {
+  for at, step in @steps {
+    invariant taken >= 0
+    invariant if is_flat {
+      depth == 0
+        and index == at
+        and at <= @parts.size
+        and taken == reach(@parts, at, 0)
+        and taken <= given
+        and (every part in @parts[..at] { part.to <= given })
+        and identical(@steps[at..], steps_for(@parts[at..]))
+    }
+
+    proof first_steps(@parts[min(at, @parts.size)..])
+    prove identical(@steps[at..], [step] + @steps[at + 1..])
     match step {
       :take_given if taken == given => return index
       :take_given => taken += 1
@@ -28,6 +46,15 @@ pub fn Plan.index_of(self, given: Int) -> Int {
 
 pub spec fn Plan.is_spelled_out(self) -> Bool {
   @parts.size <= Size.max_items() and identical(@steps, steps_for(@parts))
+}
+
+// No wrapper starts before this given node, so each step up to there makes one child.
+pub spec fn Plan.is_flat_before(self, end: Int) -> Bool {
+  @is_spelled_out() and every at, part in @parts {
+    part.from == reach(@parts, at, 0)
+      and (part.from >= end
+        or (part.origin is not :wrapper and part.to == part.from + Int(part.origin is :given)))
+  }
 }
 
 pub spec fn steps_for<K: Key + Copy + Owned>(parts: [Part<K>]) -> [Step<K>] {
@@ -76,4 +103,8 @@ proof fn openings_add_up<K: Key + Copy + Owned>(parts: [Part<K>]) {
   claim opening_count(steps_for(parts)) == wrapper_count(parts)
 
   if parts.size > 0 { openings_add_up(parts[..parts.size - 1]) }
+}
+
+proof fn first_steps<K: Key + Copy + Owned>(parts: [Part<K>]) {
+  claim parts.size == 0 or identical(steps_for(parts), steps_of(parts[0]) + steps_for(parts[1..]))
 }

@@ -1,5 +1,6 @@
 // A schema gives each of the user's kinds a rule for its children.
 
+part blank_lemmas
 part blanks
 part caret_lemmas
 part carets
@@ -22,7 +23,9 @@ part validity
 import ./budgets { Budget, OverBudget, WorkLimit }
 import ./costs { Cost }
 import ./outlines { Outline }
-import ./parts { Part, kinds_in, reach, spans, stays_within, wrapper_count, wrappers_in }
+import ./parts {
+  Part, index_holding, kinds_in, reach, spans, stays_within, wrapper_count, wrappers_in,
+}
 import ./plans { Plan, Step, steps_for, steps_of }
 import ./requests { Request }
 import ./routes { Share }
