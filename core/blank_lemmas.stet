@@ -50,8 +50,6 @@ proof fn Schema.plan_is_flat(self, plan: CaretPlan<K>, levels: [Gap<K>], pasted:
   require @is_plan_for(plan, levels, pasted)
   claim plan.is_flat()
 
-  count = plan.left.size
-  @placed_is_flat(plan.top, levels[count], pasted, plan.top.from, plan.top.to)
   prove every level, pieces in plan.left {
     if pieces.first is some(first) { first.is_flat() }
   } by {
@@ -86,34 +84,6 @@ proof fn Schema.filled_keeps_last<K: Key + Copy + Owned, C: Owned>(
     0 <= stage.last_index < node.children.size
       and identical(node.children[stage.last_index], stage.before[stage.before.size - 1])
   }
-
-  given = stage.before + pasted[stage.from..stage.to] + stage.after
-  paste = Paste {
-    parent: stage.kind,
-    given: kinds_of(given),
-    start: stage.before.size,
-    end: given.size - stage.after.size,
-  }
-
-  prove every parts: List<Part<K>> {
-    if stage.before.size > 0 and @fits(paste, parts) and @are_made(node.children, parts, given) {
-      at = index_holding(parts, stage.before.size - 1)
-      0 <= at < node.children.size and identical(node.children[at], given[stage.before.size - 1])
-    }
-  } by {
-    @own_child_is_given(paste, parts, stage.before.size - 1)
-  }
-}
-
-proof fn Schema.own_child_is_given(self, paste: Paste<K>, parts: [Part<K>], given: Int) {
-  require @fits(paste, parts) and 0 <= given < paste.start <= paste.given.size
-
-  spec at = index_holding(parts, given)
-
-  claim 0 <= at < parts.size and parts[at].origin is :given and parts[at].from == given
-
-  prove parts.size > 0 and parts[parts.size - 1].to > given
-  prove @is_legal(paste, parts[at])
 }
 
 // A blank stays before the caret, and so does a piece of each node around it.
@@ -177,7 +147,6 @@ proof fn Schema.pasted_keeps_blank<K: Key + Copy + Owned, C: Owned>(
   } else {
     index = position[0]
     @pasted_keeps_blank(tree.children[index], earlier.children[index], position[1..], pasted, climb)
-    prove identical(climb.path_of_parent(position), [index] + climb.path_of_parent(position[1..]))
   }
 }
 
@@ -213,9 +182,6 @@ proof fn Schema.taken_out_keeps_copies<K: Key + Copy + Owned, C: Owned>(
   index = path[0]
   if path.size > 1 {
     @taken_out_keeps_copies(tree.children[index], whole.children[index], path[1..], node, entry)
-    prove identical(tree.children[index + 1..], whole.children[index + 1..])
-  } else {
-    prove identical(tree.children[index..], whole.children[index + 1..])
   }
 
   prove identical(tree.children[..index], whole.children[..index])

@@ -87,7 +87,6 @@ fn Schema.can_spare<K: Key + Copy + Owned, C: Owned>(self, tree: Node<K, C>, pat
   if not parent.children[index].children.is_empty() { return false }
   var kinds = parent.children.map(child => child.kind)
   _ = kinds.remove(index)
-  prove identical(kinds, kinds_of(parent.children[..index] + parent.children[index + 1..]))
   @definition(parent.kind) is some(definition) and definition.children.allows(kinds)
 }
 

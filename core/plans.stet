@@ -17,7 +17,6 @@ pub fn Plan.index_of(self, given: Int) -> Int {
 
   var index = 0, depth = 0, taken = 0
   for at, step in @steps {
-    invariant taken >= 0
     invariant if is_flat {
       depth == 0
         and index == at
@@ -29,7 +28,6 @@ pub fn Plan.index_of(self, given: Int) -> Int {
     }
 
     proof first_steps(@parts[min(at, @parts.size)..])
-    prove identical(@steps[at..], [step] + @steps[at + 1..])
     match step {
       :take_given if taken == given => return index
       :take_given => taken += 1
