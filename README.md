@@ -48,7 +48,9 @@ can be a Map's key.
 
 Set `needs_content` on a kind that only the user can supply, such as text or an image. It's never
 invented, as a filler or as a wrapper, and never split. Set `never_split` on any other kind that a
-paste at a caret mustn't cut in two, such as a table's cell. The other calls ignore that mark.
+paste at a caret mustn't cut in two, such as a table's cell. Set `gives_way` on a kind whose blank
+nodes should be [replaced by what's pasted on them](#pasting-on-a-blank-line), such as a paragraph. The
+other calls ignore those two marks.
 
 ## Calls
 A path lists child indexes from the root. A position is the path that a node would have if it were
@@ -61,7 +63,7 @@ inserted there, so `[2, 0]` is the start of the root's third child.
 | `allowed_at(tree, position)` | Lists the kinds that fit there with nothing added. |
 | `insertable_at(tree, position)` | Lists the kinds that fit there with the help of wrappers and fillers. It has no limit on its work. |
 | `insert(tree, position, pasted, work_limit)` | Returns the new tree, with the paths of the pasted nodes, the wrappers and the fillers. Otherwise it fails with a `Refusal`, whose `no_fit` case has the position, the first pasted node that can't fit and the kinds that could have. `work_limit` is optional, and a paste that needs more work is refused as `too_costly`. |
-| `paste_at_caret(tree, position, pasted, work_limit)` | Is like `insert`, but may leave the nodes around the position and split them. It also returns the paths of each split's halves. |
+| `paste_at_caret(tree, position, pasted, work_limit)` | Is like `insert`, but may leave the nodes around the position and split them. It also returns the paths of each split's halves, and any blank that gave way. |
 | `pasteable_at(tree, position)` | Lists the kinds of which `paste_at_caret` would take one node there. It has no limit on its work. |
 | `filler(kind)` | Makes the smallest valid node of a kind, such as a new document, unless that needs content. |
 
@@ -125,6 +127,48 @@ or at the start of what was left after it, with wrappers and fillers as for `ins
 
 If it leaves no node, the answer is `insert`'s. Refusals are as for `insert`, counting all these ways.
 
+### Pasting on a blank line
+A writer who presses Enter and pastes a block doesn't want the blank line left above it. So mark your
+paragraphs with `gives_way`.
+
+```stet
+import editor/allowed { Definition, Node, Rule, Schema }
+
+type Kind = doc | paragraph | image | text
+type Rules = Rule<Kind>
+type Tree = Node<Kind, Text>
+
+fn main() {
+  schema = Schema<Kind>.new([
+    Definition { kind: :doc, children: Rules.one_of([:paragraph, :image]).one_or_more() },
+    Definition { kind: :paragraph, children: Rules.one(:text).zero_or_more(), gives_way: true },
+    Definition { kind: :image, needs_content: true },
+    Definition { kind: :text, needs_content: true },
+  ])
+
+  page = Tree { kind: :doc, children: [Tree { kind: :paragraph, content: "centered" }] }
+  result = schema.paste_at_caret(page, [0, 0], [Tree { kind: :image, content: "heron.png" }])
+  Console.print("{result.tree.children.map(child => child.kind)}")  // [image]
+
+  // The blank is handed back, so you can keep it for an undo or carry its attributes over.
+  if result.removed is some(removal) {
+    Console.print("{removal.node.content else ""} {removal.old_path}")  // centered [0]
+  }
+}
+```
+
+The way to paste is chosen with the blank still there, so the mark changes no refusal, no list of kinds
+and nothing about what's too costly. Then the caret's own parent is removed if all of these hold:
+- Its kind is marked, and it had no children. If your editor keeps an empty text in a blank line, take
+  that out first.
+- Something was pasted, and nothing went into it, not even a filler.
+- The tree is valid without it. So it stays if it's the paragraph that an item has to start with, or a
+  cell's only block when the paste lands outside the cell.
+
+`removed` has the `node`, its `old_path` in the tree that you gave, and the `position` in the new tree at
+which putting it back gives the tree that you'd get without the mark. Those two differ if a filler was
+added before it or one of its ancestors. All other paths in the answer are in the new tree.
+
 ## The limit on the work
 Finding the fewest wrappers can take cubic time or worse, so `insert` counts its steps and gives up at
 a limit. It then fails with `too_costly`, which has the position and says nothing about whether the
@@ -156,6 +200,7 @@ given a copy, so you still have it. You can:
 **What isn't counted:**
 - Checking the tree and the paste, and whether the paste fits as it is, which costs as much as
   checking the result. That's slow for the long sequences in the table under Speed.
+- Taking out a blank that gives way, which costs about as much as checking its siblings.
 - Copying the tree and the pasted nodes, and listing the paths of pasted nodes that aren't wrapped.
   Each path is as long as the position.
 - The size of your own types. Steps assume that a kind is quick to hash and that content is small.
@@ -194,6 +239,7 @@ so it's slower the deeper the caret is. These are in a schema of sections, lists
 | Paste at a caret | With the default |
 |-|-|
 | 100,000 paragraphs, in a paragraph | 0.1 s |
+| 500,000 paragraphs, on a blank that gives way | 0.6 s |
 | 10,000 items and paragraphs in turn, in a paragraph | 0.2 s |
 | The same in a list inside a list, or at the end of a cell | 0.4 s |
 | 250 rows, into a table of up to 100 that has 95 | 0.01 s |
@@ -252,18 +298,24 @@ So give a long list of parts to `sequence`, and say a run of equal parts with on
 
 **Pastes at a caret**
 - The new tree is valid.
-- It's the old tree with some of the nodes around the caret left, each whole or split as described
-  above. Every node that was there or was pasted is kept, in order, and the pasted ones are kept whole.
-  All that's added is wrappers, fillers and second halves, so undoing those gives the old tree.
+- With any removed node put back at its `position`, it's the old tree with some of the nodes around the
+  caret left, each whole or split as described above. Every node that was there or was pasted is kept,
+  in order, and the pasted ones are kept whole. All that's added is wrappers, fillers and second
+  halves, so undoing those gives the old tree.
+- The only node that's ever removed is the caret's own parent. It's removed exactly when its kind is
+  marked, it had no children and got none, the paste isn't empty, and its siblings follow their parent's
+  rule without it. It's handed back just as it was, with its path in the old tree.
 - The root, a kind that's marked `never_split` and a kind that needs content are never split.
-- No content is lost or repeated, and no node of a kind that needs content is made up.
+- No content is lost or repeated, counting a node that's handed back, and no node of a kind that needs
+  content is made up.
 - If the position, the pasted nodes and the rest of the tree are valid, a paste that the parent takes as
   it is is accepted under any limit.
 - `too_costly` has the position, and only happens under a limit. Neither it nor `no_fit` happens in
   place of a bad position, an invalid pasted node or a mismatch outside the parent's own list of
   children. The other refusals only blame a position, a tree or a paste that really is wrong.
 
-Finding the best way at a caret, or that there's none, is only tested.
+Finding the best way at a caret, or that there's none, is only tested. So is that it's the same way with
+`gives_way` as without.
 
 [core/meaning.stet](core/meaning.stet), [core/validity.stet](core/validity.stet),
 [core/parts.stet](core/parts.stet), [core/fitting.stet](core/fitting.stet) and
@@ -283,6 +335,8 @@ stack.
 - A paste at a caret is accepted whenever some way works, and takes the best, from the fewest wrappers
   down to the ties. If it leaves no node, it has `insert`'s answer. What its `no_fit` says, when it
   blames the parent's own children, and the kinds that `pasteable_at` lists are only tested too.
+- `gives_way` changes nothing but the removal: putting the node back gives exactly the tree without the
+  mark, and refusals, listed kinds, what's too costly and the other calls' answers are the same.
 - The paths in an insertion and of its splits, the path and kinds in a mismatch, and the order of a list of kinds.
 - When a schema is `impossible`, and which error and kind are reported for a bad one.
 - That a higher limit changes no answer but `too_costly`, down to the last tie.

@@ -8,8 +8,8 @@ pub data Removal<K: Key + Copy + Owned, C: Owned> {
   node: Node<K, C>,
   // Where it was in the old tree.
   old_path: List<Int>,
-  // Where to put it in the new tree, to get the one that its kind would give without the mark. That
-  // differs from its old path if a filler was added before it, or before one of its ancestors.
+  // Putting it here in the new tree gives the tree that you'd get without the mark. This differs
+  // from its old path if a filler was added before it, or before one of its ancestors.
   position: List<Int>,
 }
 

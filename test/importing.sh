@@ -10,7 +10,7 @@ trap 'rm -rf "$scratch"' EXIT
 stet new "$scratch/user" tool empty > /dev/null
 cd "$scratch/user"
 stet add "$package" editor/allowed > /dev/null
-for example in 1 2; do
+for example in 1 2 3; do
   awk -v wanted=$example '/^```/ { inside = /stet/ && ++count == wanted; next } inside' \
     "$package/README.md" > src/main.stet
   stet release > release.txt 2>&1 || { cat release.txt; exit 1; }
@@ -29,4 +29,6 @@ the paste doesn't fit at [1]: at its node 0, expected paragraph or list but foun
 [paragraph, figure, image, text]
 [paragraph, figure, paragraph]
 [0] [2]
+[image]
+centered [0]
 END
