@@ -269,11 +269,12 @@ So give a long list of parts to `sequence`, and say a run of equal parts with on
 **Rules and schemas**
 - Each function that builds a rule allows exactly the children that it says, if its counts are in range.
 - `Schema.new` keeps the definitions that it was given, in order. It refuses a kind that's undefined or
-  defined twice, a bad count and an empty choice, and otherwise only fails with `impossible`.
+  defined twice, a bad count and an empty choice, and otherwise only fails with `impossible`. That it
+  never calls a good schema impossible is only tested.
 - `check` passes a tree exactly when every node's kind is defined and its children follow its rule.
 - `allowed_at` lists exactly the kinds that would leave the parent's children following its rule.
 
-**Insertions**
+**Insertions by `insert`**
 - The new tree is valid.
 - Only the parent's children change. Those that it had and those that were pasted are all kept, whole
   and in order, whether or not they have content. Only pasted ones are put inside wrappers.
@@ -282,17 +283,13 @@ So give a long list of parts to `sequence`, and say a run of equal parts with on
 - Unless it's `too_costly`, a paste is accepted exactly when the position exists, the pasted nodes are
   valid, the tree is valid apart from the parent's own list of children, and some wrappers and fillers
   would make it fit.
-- `too_costly` has the position, and only happens under a limit. It never happens to a paste that fits
-  as it is, or in place of a bad position, an invalid pasted node or a mismatch outside the parent's
-  own list of children. All else that's said here holds under any limit.
-- A `no_fit` refusal has the position, and the point at which the paste goes wrong: the nodes before
-  it would fit if nodes of any kinds could be added after them, and no paste fits that starts with
-  them and the next one, if there is one. It expects exactly the kinds that could come next in that
-  sense, or if some could with no wrapper around them or any earlier pasted node, just those.
-- The other refusals only blame a position, a tree or a paste that really is wrong. The parent's own
-  list of children is only blamed if no paste at that position would mend it.
-- `insertable_at` lists exactly the kinds that some wrappers and fillers would make fit, in the same
-  sense as for `insert` with no limit.
+- A `no_fit` refusal has the position. It names the first pasted node that can't fit whatever comes
+  after it, or says that the paste ends too soon. It lists exactly the kinds that could come there. If
+  some could with no wrapper around them or any earlier pasted node, it lists just those.
+- The parent's own list of children is only blamed if no paste at that position would mend it.
+- `insertable_at` lists exactly the kinds that some wrappers and fillers would make fit among the
+  parent's children. It doesn't check the rest of the tree, and if that's invalid, `insert` refuses
+  them all.
 - `filler` makes a valid node that needs nothing from the user, with as few nodes as possible. It finds
   one whenever there's one of at most 2^32 nodes.
 
@@ -308,26 +305,27 @@ So give a long list of parts to `sequence`, and say a run of equal parts with on
 - The root, a kind that's marked `never_split` and a kind that needs content are never split.
 - No content is lost or repeated, counting a node that's handed back, and no node of a kind that needs
   content is made up.
-- If the position, the pasted nodes and the rest of the tree are valid, a paste that the parent takes as
-  it is is accepted under any limit.
-- `too_costly` has the position, and only happens under a limit. Neither it nor `no_fit` happens in
-  place of a bad position, an invalid pasted node or a mismatch outside the parent's own list of
-  children. The other refusals only blame a position, a tree or a paste that really is wrong.
 
-Finding the best way at a caret, or that there's none, is only tested. So is that it's the same way with
-`gives_way` as without.
+At a caret, it's only tested that a paste gets the fewest wrappers, and that `no_fit` means that nothing
+fits.
+
+**Refusals, by either call**
+- A position, a tree or a pasted node is only called bad or invalid if it really is.
+- `too_costly` has the position, and only happens under a limit. It never hides a bad position, an
+  invalid pasted node or a mismatch outside the parent's own list of children.
+- If there's no such fault, a paste that the parent takes with nothing added is accepted under any limit.
+
+Nothing is proved about how much work a paste takes. So it's only tested that a limit stops a long
+call, and that the default is enough for everyday pastes.
 
 [core/meaning.stet](core/meaning.stet), [core/validity.stet](core/validity.stet),
 [core/parts.stet](core/parts.stet), [core/fitting.stet](core/fitting.stet) and
 [core/leaving.stet](core/leaving.stet) define the terms.
 
 **Where the proofs stop.** They're for calls that return or fail, and for kinds of the types that this
-project uses, such as Int. It's proved that a plan or a filler never turns out to be impossible to
-build, so `insert` doesn't check its own result. But it isn't proved that every call ends, or that
-none panics. These are checked as it runs: indexes, overflow, and that the search's look-ahead knows
-each state of a rule. At a caret, so is that each node can fit the share of the paste that was chosen
-for it. A tree may be of any depth, but a rule's nesting and a filler's depth use the
-stack.
+project uses, such as Int. It isn't proved that every call ends, or that none panics. A call checks its
+indexes, its arithmetic and a few steps of its search as it runs, and would panic if one were wrong. A
+tree may be of any depth, but a very deeply nested rule or filler could overflow the stack.
 
 **Only tested,** mostly against a slow model on thousands of random schemas:
 - Among the ways with the fewest wrappers, `insert` adds the fewest filler nodes. It and `filler`
