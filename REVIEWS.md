@@ -1,5 +1,85 @@
 # Reviews
 
+## 2027-01-09, a second review, at f055416
+I found two more bugs, both in speed. I saw no wrong answer, lost content or panic. The code is the same
+as in the review below, whose bug is still open. Rules are written as they are there, and times are from
+`stet build`.
+
+### Bug 1: if sections can have subsections, a pasted article is too costly
+**Input.** No rule has a limit, and the kinds are defined in this order:
+
+```
+doc = section+
+section = heading paragraph* section*
+heading, paragraph = text*
+text: no children, and needs content
+```
+
+The tree is `doc(section(heading(h) paragraph(a b) paragraph(c)))`. The paste is a flat article, as from
+a web page or Markdown: a heading and then some paragraphs, several times over. Each holds one text.
+
+| Paste | Call | The right answer | With the default | With no limit |
+|-|-|-|-|-|
+| 26 headings, each with 9 paragraphs | `paste_at_caret` [0, 1, 1] | 25 wrappers, 2 splits | `too_costly` | 0.8 s |
+| 100 such headings | `paste_at_caret` [0, 1, 1] | 99 wrappers, 2 splits | `too_costly` | 46 s, 0.75 GB |
+| 100 such headings | `insert` [1] | 100 sections, side by side | `too_costly` | 7 s |
+| 4 headings, each with 249 paragraphs | `insert` [1] | 4 sections, side by side | `too_costly` | 1.8 s |
+
+**Why.** This is an everyday paste, in nearly the schema that SPEC.md gives as its example. README.md
+allows about 5,000 steps for a node, in each node or half that could hold it, and the first row's 260
+nodes used up a billion. The ticket on carets asked that everyday pastes of thousands of nodes be quick.
+Without `section*` in the rule, the third row gives exactly the same answer in 0.002 s, and 10,000 such
+nodes at the caret take 0.05 s. `section = heading (paragraph | section)*` is just as slow. README.md's
+nearest warning is of "loose parts of containers that can hold each other", shown by cells and
+paragraphs in turn. A reader wouldn't take that to mean headings and their paragraphs.
+
+### Bug 2: `check` takes many seconds if a run has both a high least count and a limit
+This one is much less likely to be met.
+
+**Input.** `doc = (header? paragraph+){1000,1000}`, where the other two kinds have no children, and a doc
+of 3,000 paragraphs.
+
+**The right answer** is that it's valid, at once. README.md gives about 0.2 s for a million nodes, and
+names only long sequences as slow to check. With `{500,}` or `{1,1000}` it takes 0.001 s.
+
+**What it did.** `check` passed it after 23 s, and `insert` of one paragraph at [1500] took 23 s as well,
+since no limit covers checking. With `{500,1000}` each took 7 s.
+
+### The earlier bug doesn't need one limit inside another
+Two limits side by side show it too, so try this on its fix. Take
+`doc = (paragraph | figure){0,1000} toc? (paragraph | figure){0,1000}`, where a toc has no children and
+the rest is as below. Among 1,500 paragraphs, `insert` of one image at [750] is `too_costly`, though a
+figure fits there as it is. Among 1,900, `insertable_at` [950] takes 9 s.
+
+### For the owner to decide
+README.md or NOTES.md names each of these gaps, and the review below doesn't list them.
+
+1. **A blank that gives way can leave its parent empty.** With `item = paragraph*`, an item pasted on a
+   blank bullet removes the paragraph and keeps its item. The writer still sees a blank bullet, which
+   now has no line to put a caret in.
+2. **The last tie gives pasted headings different levels.** In bug 1's schema and tree, paste
+   `heading, paragraph` three times over at [0, 1, 1]. The first two become subsections of the old
+   section, and the third starts a new section beside it.
+3. **A schema with hundreds of kinds is slow, even with no limits in it.** I made one of 345 kinds, with
+   170 inline ones that can hold each other, as in DocBook. In a doc of about 50 nodes, `pasteable_at`
+   takes 2 to 4 s, and 100 items and paragraphs in turn are too costly at a caret. With 85 kinds, those
+   take 0.05 s and 0.3 s. README.md only warns that many kinds slow a refusal.
+4. **A long chain of `then` slows `Schema.new` too.** 400 optional parts of different kinds take 25 s,
+   against 1 s by `sequence`. README.md advises `sequence`, but its table leaves this call out.
+
+### What I tried
+All of this went through built callers, which aren't committed.
+- About 380,000 random calls of `insert` and `paste_at_caret`, with up to 10 pasted nodes, against a
+  model of my own. This time it compared the last ties: the fillers' distances, the kinds' places and
+  how early the pasted nodes go. It also compared whether a paste fits, undid each accepted one by its
+  paths, and repeated each call under a low limit. Nothing differed, though one call was too costly.
+- `check`'s mismatches, `filler`'s size and ties, and which of about 21,000 schemas are impossible,
+  against the same model. Nothing differed.
+- Over 60,000 pastes of up to thousands of nodes under a low limit, in random schemas with high counts.
+  I looked for calls that outrun the limit in time or memory, and that led to bug 2.
+- Runs of one kind, and of two in turn, at up to nine carets in four schemas like real editors'.
+- Kinds that are texts, optionals, lists, tuples and records, and content that's itself optional.
+
 ## 2027-01-09, at 9a2348a
 I found one bug, in speed. I saw no wrong answer, lost content or panic.
 
