@@ -1,13 +1,7 @@
 # Notes
 
 ## Open questions about the spec
-- **Should a blank give way if the node around it can't do without it?** The ticket says to leave it
-  out, but that would break rule 2, so it stays. That happens to an item's first paragraph when a list,
-  an image or another item is pasted on it, and to the only block of a cell or a section when the paste
-  lands outside that node. Removing it would take a filler in its place or the removal of an ancestor,
-  and rules 13 and 14 forbid those.
-- **Where is a removed node put back, for rule 14?** Its old path is the wrong place if the paste added
-  a filler before it or before one of its ancestors. So the answer also has its position in the new tree.
+None.
 
 ## Rules that must always hold
 1. A tree passes the check exactly when every node's children follow that node's rule.
@@ -18,7 +12,7 @@
 5. My paste is wrapped in the fewest containers that will work.
 6. I'm told that nothing fits only if nothing does, and I'm told where and what was expected.
 7. The kinds that are listed for a position are exactly those that I can insert there with no limit
-   on the work.
+   on the work. They needn't allow for a mismatch elsewhere in the tree, which refuses them all.
 8. A limit never changes my answer, except to tell me that the paste is too costly.
 9. A paste that fits just as it is never counts as too costly.
 10. Rules 2 to 9 hold for a paste at a caret too, counting every way to leave the nodes around it.
@@ -78,5 +72,9 @@
   leave or end up in.
 - A blank is a childless node, whatever its content. One whose kind is marked gives way even if that
   kind needs content or is never split.
+- A blank stays if the node around it can't do without it. Removing it would take a filler in its place
+  or the removal of an ancestor, and rules 13 and 14 forbid those.
+- A removed node goes back at its position in the new tree, for rule 14. That differs from its old path
+  if the paste added a filler before it or before one of its ancestors.
 - A blank that's short of required children gets fillers, as any parent does, and so it stays.
 - An ancestor or a first half stays even if the blank was its only child.
