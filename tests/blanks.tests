@@ -159,3 +159,23 @@ test "the root never gives way" {
   expect paste(tree("paragraph"), [0], "text:x").tree == tree("paragraph(text:x)")
   expect paste(tree("paragraph"), [0], "paragraph") fails :no_fit(_)
 }
+
+test "a bullet keeps its blank line if it would have no other" {
+  schema = Schema<Text>.new([
+    define("doc", Rule<Text>.one_of(["paragraph", "list"]).one_or_more()),
+    Definition { kind: "paragraph", children: one("text").zero_or_more(), gives_way: true },
+    define("list", one("item").one_or_more()),
+    define("item", one("paragraph").zero_or_more()),
+    Definition { kind: "text", needs_content: true },
+  ])
+
+  before = tree("doc(list(item(paragraph(text:a)) item(paragraph)))")
+  item = schema.paste_at_caret(before, [0, 1, 0, 0], nodes("item(paragraph(text:x))"))
+  expect show(item.tree)
+    == "doc(list(item(paragraph(text:a)) item(paragraph) item(paragraph(text:x))))"
+  expect item.pasted == [[0, 2]] and item.removed is none
+
+  line = schema.paste_at_caret(before, [0, 1, 0, 0], nodes("paragraph(text:x)"))
+  expect show(line.tree) == "doc(list(item(paragraph(text:a)) item(paragraph(text:x))))"
+  expect line.removed == removal("paragraph", [0, 1, 0])
+}
