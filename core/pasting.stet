@@ -73,6 +73,13 @@ pub fn Schema.paste_at_caret<K: Key + Copy + Owned, C: Copy + Owned>(
       and identical((old tree).find(removal.old_path), removal.node)
   }
 
+  // Removing a node never leaves another without children.
+  claim if succeeds and result.removed is some(removal) {
+    removal.position.size > 0
+      and result.tree.find(removal.position[..removal.position.size - 1]) is some(holder)
+      and holder.children.size > 0
+  }
+
   // Nothing of the user's is lost, repeated or made up, as a second half's content would be.
   claim if succeeds {
     every entry: (K, C?) {
