@@ -22,6 +22,7 @@ None.
 13. The only node that's ever removed is a childless one of a kind that I marked, with my caret in it.
 14. When a node is removed I get it back, and putting it back gives exactly the tree that I'd get
     without the mark.
+15. Removing a blank never leaves a node without children.
 
 ## Other rules
 - A filler may go anywhere among the parent's children, since a rule such as
@@ -77,4 +78,3 @@ None.
 - A removed node goes back at its position in the new tree, for rule 14. That differs from its old path
   if the paste added a filler before it or before one of its ancestors.
 - A blank that's short of required children gets fillers, as any parent does, and so it stays.
-- An ancestor or a first half stays even if the blank was its only child.

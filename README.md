@@ -164,6 +164,8 @@ and nothing about what's too costly. Then the caret's own parent is removed if a
 - Something was pasted, and nothing went into it, not even a filler.
 - The tree is valid without it. So it stays if it's the paragraph that an item has to start with, or a
   cell's only block when the paste lands outside the cell.
+- The node or half that holds it has another child. So a bullet never loses its only line, even if an
+  item may be childless.
 
 `removed` has the `node`, its `old_path` in the tree that you gave, and the `position` in the new tree at
 which putting it back gives the tree that you'd get without the mark. Those two differ if a filler was
@@ -300,8 +302,9 @@ So give a long list of parts to `sequence`, and say a run of equal parts with on
   in order, and the pasted ones are kept whole. All that's added is wrappers, fillers and second
   halves, so undoing those gives the old tree.
 - The only node that's ever removed is the caret's own parent. It's removed exactly when its kind is
-  marked, it had no children and got none, the paste isn't empty, and its siblings follow their parent's
-  rule without it. It's handed back just as it was, with its path in the old tree.
+  marked, it had no children and got none, the paste isn't empty, and it has siblings that follow their
+  parent's rule without it. So no node is left without children. It's handed back just as it was, with
+  its path in the old tree.
 - The root, a kind that's marked `never_split` and a kind that needs content are never split.
 - No content is lost or repeated, counting a node that's handed back, and no node of a kind that needs
   content is made up.

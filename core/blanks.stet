@@ -78,13 +78,14 @@ fn Schema.give_way<K: Key + Copy + Owned, C: Owned>(
   rest
 }
 
-// Whether the node at this path is still childless, and its parent's rule can do without it.
+// Whether the node at this path is still childless, and its parent can do without it. A parent with
+// no children would have nowhere to put a caret, even if its rule allows that.
 fn Schema.can_spare<K: Key + Copy + Owned, C: Owned>(self, tree: Node<K, C>, path: [Int]) -> Bool {
   claim result == @is_spare(tree, path)
 
   index = path.last() else return false
   parent = tree.at(path[..path.size - 1]) else panic("a blank's path leads to it")
-  if not parent.children[index].children.is_empty() { return false }
+  if not parent.children[index].children.is_empty() or parent.children.size == 1 { return false }
   var kinds = parent.children.map(child => child.kind)
   _ = kinds.remove(index)
   @definition(parent.kind) is some(definition) and definition.children.allows(kinds)

@@ -169,7 +169,8 @@ pub spec fn Schema.is_marked_blank<K: Key + Copy + Owned, C: Owned>(
     and definition.gives_way
 }
 
-// The node at this path is childless, and its siblings would follow their parent's rule without it.
+// The node at this path is childless, and has siblings that would follow their parent's rule
+// without it.
 pub spec fn Schema.is_spare<K: Key + Copy + Owned, C: Owned>(
   self,
   tree: Node<K, C>,
@@ -179,6 +180,7 @@ pub spec fn Schema.is_spare<K: Key + Copy + Owned, C: Owned>(
   tree.find(path[..path.size - 1]) is some(parent)
     and 0 <= index < parent.children.size
     and parent.children[index].children.size == 0
+    and parent.children.size > 1
     and @permits(parent.kind, kinds_of(parent.children[..index] + parent.children[index + 1..]))
 }
 

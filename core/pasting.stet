@@ -37,7 +37,8 @@ data CaretPlan<K: Key + Copy + Owned> { left: List<Pieces<K>>, top: Placement<K>
 // around the position, and split those that have children on both sides of it. It takes the fewest
 // wrappers that will work, then the fewest splits, and then the fewest filler nodes. It gives up
 // after `work_limit` steps, unless that's none. If the caret's parent is blank and its kind gives
-// way, it's then removed, unless something went into it or the tree would be invalid without it.
+// way, it's then removed, unless something went into it, or without it the tree would be invalid or
+// its parent childless.
 pub fn Schema.paste_at_caret<K: Key + Copy + Owned, C: Copy + Owned>(
   self,
   take tree: Node<K, C>,

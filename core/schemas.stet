@@ -43,7 +43,8 @@ pub data Definition<K: Key + Copy + Owned> {
   // that needs content is never split either.
   never_split: Bool = false,
   // Set this if a childless node should be replaced by what's pasted at a caret inside it, as for a
-  // blank paragraph. It stays if anything goes into it, or its parent's rule can't do without it.
+  // blank paragraph. It stays if anything goes into it, its parent's rule can't do without it, or
+  // its parent would have no children.
   gives_way: Bool = false,
 }
 

@@ -146,13 +146,13 @@ test "a blank that's given a filler stays" {
   expect show(result.tree) == "page(box(line:l(title)) note:n)" and result.removed is none
 }
 
-test "an ancestor or a first half stays, even if it's marked and is left blank" {
+test "a blank stays if it's all that an ancestor or a first half holds, even one that's marked" {
   schema = boxes(one("line").zero_or_more())
   note = nodes("note:n")
   expect show(schema.paste_at_caret(tree("page(box:b(line:1))"), [0, 0, 0], note).tree)
-    == "page(box:b note:n)"
+    == "page(box:b(line:1) note:n)"
   expect show(schema.paste_at_caret(tree("page(box:b(line:1 line:2))"), [0, 0, 0], note).tree)
-    == "page(box:b note:n box(line:2))"
+    == "page(box:b(line:1) note:n box(line:2))"
 }
 
 test "the root never gives way" {

@@ -122,7 +122,9 @@ pub fn with_marks(world: World, tree: Tree, position: [Int], plain: Pasting) -> 
   plain_paths = all_paths(plain.tree)
   place = plain_paths.first_where(path => plain.tree.at(path) == parent) else return plain
   rest = without(plain.tree, parent)
-  if not world.is_valid(rest) { return plain }
+  if not world.is_valid(rest) or rest.at(place[..place.size - 1])?.children.size == 0 {
+    return plain
+  }
 
   // The other nodes keep their order.
   var moved = Map<List<Int>, List<Int>>()
