@@ -1,5 +1,5 @@
-import allowed { Node }
-import ./editor { Tree, tree }
+import allowed { Mismatch, Node, Schema }
+import ./editor { Tree, define, one, tree }
 
 fn verdict(text: Str) -> Text {
   editor.schema().check(tree(text)) catch mismatch { return "{mismatch}" }
@@ -51,4 +51,28 @@ test "a path leads to a node" {
   doc = tree("doc(paragraph quote(paragraph:a))")
   expect doc.at([1, 0])?.content == "a" and doc.at([])?.kind == "doc"
   expect doc.at([2]) is none and doc.at([-1]) is none and doc.at([0, 0]) is none
+}
+
+test "a high least count with a limit is quick to check, however the children could be counted" {
+  page = one("header").optional().then(one("paragraph").one_or_more())
+  least = each(1000, 500)
+  schema = Schema<Text>.new([
+    define("doc", page.repeat(least, 1000)),
+    define("header"),
+    define("paragraph"),
+  ])
+
+  paragraph = tree("paragraph")
+  long = Tree { kind: "doc", children: List.filled(3000, paragraph) }
+  expect schema.check(long) succeeds
+
+  insertion = schema.insert(long, [1500], [paragraph], work_limit: 0)
+  expect insertion.tree.children.size == 3001 and insertion.pasted == [[1500]]
+
+  short = Tree { kind: "doc", children: List.filled(least - 1, paragraph) }
+  expect schema.check(short) fails Mismatch {
+    path: [least - 1],
+    found: none,
+    expected: ["header", "paragraph"],
+  }
 }
