@@ -104,6 +104,38 @@ proof fn looser_counts<K: Key + Copy + Owned>(
   }
 }
 
+// Two ranges of counts with no gap between them allow just what their whole span does.
+proof fn counts_join<K: Key + Copy + Owned>(
+  body: Rule<K>,
+  least: Int,
+  most: Int,
+  other_least: Int,
+  is_limited: Bool,
+  other_most: Int,
+  kinds: [K],
+) {
+  require least <= other_least <= most + 1 and 0 <= most and (not is_limited or most <= other_most)
+  claim repeats(body, least, is_limited, other_most, kinds)
+    == (repeats(body, least, true, most, kinds)
+      or repeats(body, other_least, is_limited, other_most, kinds))
+  decreases kinds.size
+
+  looser_counts(body, least, is_limited, other_most, least, true, most, kinds)
+  looser_counts(body, least, is_limited, other_most, other_least, is_limited, other_most, kinds)
+  fewer = max(least - 1, 0)
+  lower = if is_limited { other_most - 1 } else { 0 }
+  prove every cut in 1..kinds.size + 1 {
+    if repeats(body, fewer, is_limited, lower, kinds[cut..]) {
+      (most > 0 and repeats(body, fewer, true, most - 1, kinds[cut..]))
+        or repeats(body, max(other_least - 1, 0), is_limited, lower, kinds[cut..])
+    }
+  } by {
+    if most > 0 {
+      counts_join(body, fewer, most - 1, max(other_least - 1, 0), is_limited, lower, kinds[cut..])
+    }
+  }
+}
+
 proof fn counts_runs<K: Key + Copy + Owned>(body: Rule<K>, least: Int, most: Int?, kinds: [K]) {
   require is_count_range(least, most)
   claim repeats(body, least, most is not none, most else 0, kinds)

@@ -235,6 +235,51 @@ internal fn Rule.covers(self, other: Rule<K>) -> Bool {
   }
 }
 
+// Returns one rule that allows just what this one or the other does, if they differ only in one
+// count, and the other's range carries on from this one's.
+fn Rule.joined(self, other: Rule<K>) -> Rule<K>? {
+  claim if result is some(both) {
+    every kinds: List<K> {
+      both.matches(kinds) == (@matches(kinds) or other.matches(kinds))
+    }
+  }
+
+  match self {
+    :pair(first, second) => {
+      :pair(other_first, other_second) = other else return none
+      if first == other_first {
+        return :pair(first, Frozen.of(try second.joined(other_second)))
+      }
+
+      start = try first.joined(other_first)
+      if second == other_second { :pair(Frozen.of(start), second) } else { none }
+    }
+    :counted(body, least, most) => {
+      :counted(other_body, other_least, other_most) = other else return none
+      limit = try most
+      carries_on = least <= other_least and max(other_least, 1) - 1 <= limit
+      if not (carries_on and is_as_high(other_most, most) and body == other_body) { return none }
+      prove every kinds: List<K> {
+        repeats(body.value, least, other_most is not none, other_most else 0, kinds)
+          == (@matches(kinds) or other.matches(kinds))
+      } by {
+        counts_join(
+          body.value,
+          least,
+          limit,
+          other_least,
+          other_most is not none,
+          other_most else 0,
+          kinds,
+        )
+      }
+
+      :counted(body, least, other_most)
+    }
+    else => none
+  }
+}
+
 fn is_as_high(most: Int?, other: Int?) -> Bool {
   limit = most else return true
   other is some(other_limit) and limit >= other_limit
@@ -363,7 +408,8 @@ fn add_uncovered<K: Key + Copy + Owned>(edit rules: List<Rule<K>>, more: [Rule<K
 
 // Without this, a rule such as "up to 1,000 runs of paragraphs" would keep a remainder for each
 // number of runs that the paragraphs so far could make, and a sequence of optional parts would keep
-// one for each part.
+// one for each part. With a least count too, none of those covers another, so they're joined.
+// allow(may-not-terminate): each call has one rule fewer than its caller.
 fn add_unless_covered<K: Key + Copy + Owned>(edit rules: List<Rule<K>>, take rule: Rule<K>) {
   claim every kinds: List<K> {
     any_matches(rules, kinds) == (any_matches(old rules, kinds) or (old rule).matches(kinds))
@@ -371,6 +417,12 @@ fn add_unless_covered<K: Key + Copy + Owned>(edit rules: List<Rule<K>>, take rul
 
   if rules.any(kept => kept.covers(rule)) { return }
   rules.retain(kept => not rule.covers(kept))
+  for at in 0..rules.size {
+    both = rules[at].joined(rule) else rule.joined(rules[at]) else continue
+    _ = rules.remove(at)
+    return add_unless_covered(edit rules, both)
+  }
+
   rules.push(rule)
 }
 
