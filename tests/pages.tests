@@ -1,6 +1,7 @@
 // Rules with two limits, by which a long list of children can be counted in many ways.
 
 import allowed { Definition, Rule, Schema }
+import random { Rng }
 import ./editor { Tree, define, nodes, one, tree }
 
 fn block() -> Rule<Text> { Rule<Text>.one_of(["paragraph", "figure"]) }
@@ -60,4 +61,45 @@ test "one with some room left lists every kind but its own" {
     == ["paragraph", "header", "footer", "figure", "text", "image"]
   expect side_by_side().insertable_at(paragraphs(1900), [950])
     == ["toc", "paragraph", "figure", "text", "image"]
+}
+
+// Returns a rule with several limits, and how many blocks it has room for.
+fn random_rule(edit rng: Rng) -> (Rule<Text>, Size) {
+  (few, several, many) = (rng.between(4, 8), rng.between(17, 30), rng.between(260, 400))
+  toc = one("toc").optional()
+  match rng.below(5) {
+    0 => (page(several).repeat(rng.between(1, 3), 40), several * 40)
+    1 => (page(few).repeat(1, many / 2), few * (many / 2))
+    2 => (toc.then(page(several).repeat(1, few)).repeat(1, 6), several * few * 6)
+    3 => (Rule<Text>.choice([block().repeat(1, few), page(several)]).repeat(1, 40), several * 40)
+    else => (Rule<Text>.sequence([page(many), toc, page(300), toc, page(many)]), 2 * many + 300)
+  }
+}
+
+test "the work is in proportion to the children, whatever the limits and however full they are" {
+  set_time_limit(120s)
+  var rng = random.new(1), accepted = 0, refused = 0
+  for _ in 0..30 {
+    (rule, room) = random_rule(edit rng)
+    schema = doc_of(rule, [define("toc")])
+    count = if rng.chance(0.4) { room - rng.below(2) } else { rng.between(room / 2, room) }
+    var doc = paragraphs(count)
+    if rng.chance(0.5) { doc.children.insert(0, tree("header")) }
+    at = rng.between(1, count)
+    size = if rng.chance(0.7) { 1 } else { rng.between(2, 80) }
+
+    // Each image needs a figure, so it fits just where that would.
+    var due = copy doc
+    for _ in 0..size { due.children.insert(at, tree("figure(image:i)")) }
+    images = List.filled(size, tree("image:i"))
+    if count + size <= room {
+      expect schema.insert(doc, [at], images, 300_000 * count).tree == due
+      accepted += 1
+    } else if size == 1 {
+      expect schema.insert(doc, [at], images, 1_000_000 * count) fails :no_fit(_)
+      refused += 1
+    }
+  }
+
+  expect accepted > 10 and refused > 3
 }
