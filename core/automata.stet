@@ -64,7 +64,7 @@ type State {
   part_count: Int,
   // The state that stands for this one in its kind's outline.
   outlined: Size,
-  // States have the same family if they differ only in upper limits that their outline ignores.
+  // States have the same family if they differ only in upper limits.
   family: Size,
   // This is none until it's needed.
   moves: Frozen<List<Move>>? = none,
@@ -74,7 +74,7 @@ pub type Automaton<K: Key + Copy + Owned> {
   pub readonly schema: read Schema<K>,
   // The key is a kind and a remainder of its rule. A state's id is its position here.
   states: Map<(Rank, Rule<K>), State> = Map(),
-  families: Map<(Size, Rule<K>), ()> = Map(),
+  families: Map<Rule<K>, ()> = Map(),
   starts: Map<Rank, StateId> = Map(),
 }
 
@@ -99,7 +99,7 @@ internal fn Automaton.state_of(
   if @states.position((owner, rule)) is some(known) { return known }
   budget.count(state_steps * part_count)
   outlined = @schema.outline(owner).state_for(rule, edit budget)
-  family = @families.position_or_insert((outlined, rule.without_upper_limits()), ())
+  family = @families.position_or_insert(rule.without_upper_limits(), ())
   state = @states.position_or_insert((owner, rule), State {
     may_end: rule.may_end(),
     part_count,
@@ -127,6 +127,7 @@ internal fn Automaton.start_of(edit self, kind: Rank, edit budget: Budget) -> St
 pub fn Automaton.remainder(self, state: StateId) -> Rule<K> { @states.key_at(state).1 }
 pub fn Automaton.may_end(self, state: StateId) -> Bool { @states.value_at(state).may_end }
 pub fn Automaton.part_count(self, state: StateId) -> Int { @states.value_at(state).part_count }
+pub fn Automaton.room(self, state: StateId) -> Int { @states.key_at(state).1.room() }
 pub fn Automaton.outlined(self, state: StateId) -> Size { @states.value_at(state).outlined }
 pub fn Automaton.family(self, state: StateId) -> Size { @states.value_at(state).family }
 

@@ -348,6 +348,17 @@ internal fn Rule.without_upper_limits(self) -> Rule<K> {
   }
 }
 
+// Adds up the limits that `without_upper_limits` drops. So of two rules that differ only in those,
+// one that covers the other has more room, unless that's more than any memory could fill.
+internal fn Rule.room(self) -> Int {
+  plenty = 1 << 40
+  match self {
+    :pair(first, second) => first.room() + second.room()
+    :counted(_, _, most) => min(most else plenty, plenty)
+    else => 0
+  }
+}
+
 // Returns a rule that allows at least as much, which only keeps the counts that are below `bound`.
 internal fn Rule.with_counts_below(self, bound: Size) -> Rule<K> {
   claim result.includes(self)

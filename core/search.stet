@@ -5,6 +5,12 @@
 // so far plus its estimate is lowest, so the first plan that it completes is the best. Where the
 // estimates or the request's floor are exact it takes linear time, and at worst it's cubic in the
 // size of the paste.
+//
+// Among tasks that tie, it follows the furthest. But the estimates can't see a high limit, so that
+// may be a way that has wasted its room, as by starting a new page for each paragraph. The search
+// would back up to a slightly better way, and redo its work, again and again. So after enough such
+// setbacks it sweeps: it takes a column at a time, roomiest first, and a wasteful way is beaten at
+// once.
 
 part completeness, soundness, stretches
 
@@ -24,6 +30,11 @@ const task_steps = 300
 const move_steps = 20
 const exit_steps = 40
 const rival_steps = 5
+
+// A search sweeps the parent's own children after this many setbacks, and one more for each column.
+// It's this many times slower to sweep the paste, which can have far more ways that tie.
+const allowed_setbacks = 1000
+const paste_patience = 4
 
 type FrameId = Size
 
@@ -75,7 +86,10 @@ type Task = extend(Item) | open(Rank, Exit)
 // Any plan will do for a probe, and so will any that costs no more than the floor. A task that
 // could lead to one is rushed: it comes before the rest, and among such tasks the furthest comes
 // first.
-type Queued { priority: Cost, is_rushed: Bool, column: Size, serial: Int, task: Task }
+type Queued { priority: Cost, is_rushed: Bool, column: Size, turn: Turn, task: Task }
+
+// Of the tasks that tie, the one with the lowest of these comes first.
+type Turn = (Int, Int)
 
 // What came of a task: an item that completes a plan, another in the parent's frame, or neither.
 type Outcome = finished(ItemId) | in_parent(ItemId) | elsewhere | out_of_tasks
@@ -92,8 +106,11 @@ type Search<K: Key + Copy + Owned> {
   queue: Heap<Queued> = Heap(),
   serial: Int = 0,
   lowest_offers: Map<Place, Cost> = Map(),
-  // The items that were kept, by their column, frame and family.
-  rivals: Map<(Size, FrameId, Size), List<ItemId>> = Map(),
+  // The items that were kept, by their column, frame and family, and outside a sweep by their state
+  // in the outline.
+  rivals: Map<(Size, FrameId, Size, Size?), List<ItemId>> = Map(),
+  // How many items have beaten one that was kept before them.
+  setbacks: Int = 0,
 }
 
 // Returns a plan, if there is one. It's the cheapest, unless the request is a probe or its floor is
@@ -234,10 +251,34 @@ fn Search.next_task(edit self) -> Queued? {
   next
 }
 
-// A tie goes to the task that has got furthest. That puts a filler after a pasted node, where it
-// could as well go before it.
 fn comes_first(a: Queued, b: Queued) -> Bool {
-  (b.lead(), a.priority, b.column, b.serial) < (a.lead(), b.priority, a.column, a.serial)
+  (b.lead(), a.priority, a.turn) < (a.lead(), b.priority, b.turn)
+}
+
+fn Search.has_lost_patience(self, times: Int = 1) -> Bool {
+  @setbacks > times * (allowed_setbacks + @request.kinds.size)
+}
+
+fn Search.sweeps(self, column: Size) -> Bool {
+  is_at_paste = @request.paste_start <= column <= @request.paste_end
+  @has_lost_patience(if is_at_paste { paste_patience } else { 1 })
+}
+
+// Outside a sweep, a tie goes to the task that has got furthest, and then to the newest. That puts
+// a filler after a pasted node, where it could as well go before it. A sweep comes after the tasks
+// that were already waiting, so that it only has to be made once, and before any new ones.
+fn Search.turn_for(self, column: Size, task: Task) -> Turn {
+  if not @sweeps(column) {
+    delay = if @has_lost_patience() { 2 * @request.kinds.size + 1 } else { 0 }
+    return (delay - column, -@serial)
+  }
+
+  state = match task {
+    :extend(item) => item.place.state
+    :open(_, exit) => exit.state
+  }
+
+  (column, -@automaton.room(state))
 }
 
 // A higher lead comes first, whatever the priority.
@@ -263,9 +304,9 @@ fn Search.enqueue(edit self, bound: Cost, column: Size, task: Task) {
   claim @is_sound() and @only_queues(old self) and identical(@lowest_offers, old @lowest_offers)
   claim any queued in @queue.items() { queued.column == column and queued.task == task }
 
-  is_rushed = @request.is_probe or @may_meet_floor(bound, task)
+  is_rushed = (@request.is_probe or @may_meet_floor(bound, task)) and not @sweeps(column)
   @serial += 1
-  queued = Queued { priority: bound, is_rushed, column, serial: @serial, task }
+  queued = Queued { priority: bound, is_rushed, column, turn: @turn_for(column, task), task }
   @queue.push(queued, comes_first)
   proof @stays_sound(old self)
   proof @keeps_answers(old self)
@@ -302,10 +343,12 @@ fn Search.keep(edit self, item: Item, edit budget: Budget) -> ItemId? {
   claim @has_kept(item.place.column, item.place.frame, item.place.state, item.cost.wrappers)
 
   Place { column, frame, state } = item.place
-  key = (column, frame, @automaton.family(state))
+  outlined = if @sweeps(column) { none } else { some(@automaton.outlined(state)) }
+  key = (column, frame, @automaton.family(state), outlined)
   at = @rivals.position_or_insert(key, [])
   budget.count(rival_steps * @rivals.value_at(at).size * @automaton.part_count(state))
   if @rivals.value_at(at).any(rival => @beats(@kept[rival], item)) { return none }
+  if @rivals.value_at(at).any(rival => @beats(item, @kept[rival])) { @setbacks += 1 }
   @rivals.value_at(at).push(@kept.size)
   @kept.push(item)
   proof @stays_sound(old self)
