@@ -103,3 +103,13 @@ test "the work is in proportion to the children, whatever the limits and however
 
   expect accepted > 10 and refused > 3
 }
+
+test "a doc of exactly 1,000 pages is quick to paste into" {
+  page_of_any_size = one("header").optional().then(block().one_or_more())
+  schema = doc_of(page_of_any_size.repeat(each(1000, 500), 1000))
+  var doc = paragraphs(3000)
+  expect schema.paste_at_caret(doc, [1505, 0], nodes("image:i"), 200_000_000).wrappers == [[1506]]
+
+  for at in 0..3000 by 10 { doc.children[at] = tree("header") }
+  expect schema.insert(doc, [1505], nodes("image:i"), 100_000_000).wrappers == [[1505]]
+}
