@@ -3,6 +3,7 @@
 // needs.
 
 import ./budgets { Budget }
+import ./outlines { Outline }
 import ./rules { Rule }
 import ./schemas { Rank, Schema }
 
@@ -57,6 +58,39 @@ pub spec fn has_successors<K: Key + Copy + Owned>(
       any next in found { next.kind == rank and next.rest.matches(kinds) }
     }
   }
+}
+
+// Joins each pair of neighbors that differ only in a count which the outline ignores. A search would
+// otherwise have to guess how many runs the children so far make, on the way to a high least count.
+fn joined<K: Key + Copy + Owned>(nexts: [Successor<K>], outline: Outline<K>) -> List<Successor<K>> {
+  claim every kind: Rank {
+    every kinds: List<K> { goes_on(result, kind, kinds) == goes_on(nexts, kind, kinds) }
+  }
+
+  claim every next in result { any other in nexts { other.kind == next.kind } }
+
+  var found = List<Successor<K>>()
+  for at, next in nexts {
+    invariant every kind: Rank {
+      every kinds: List<K> { goes_on(found, kind, kinds) == goes_on(nexts[..at], kind, kinds) }
+    }
+
+    if found.last() is some(last)
+        and last.kind == next.kind
+        and next.rest.joined(last.rest) is some(both)
+        and both != last.rest
+        and outline.has_state_for(both) {
+      found[found.size - 1].rest = both
+    } else {
+      found.push(next)
+    }
+  }
+
+  found
+}
+
+spec fn goes_on<K: Key + Copy + Owned>(nexts: [Successor<K>], kind: Int, kinds: [K]) -> Bool {
+  any next in nexts { next.kind == kind and next.rest.matches(kinds) }
 }
 
 type State {
@@ -148,7 +182,7 @@ internal fn Automaton.moves(edit self, state: StateId, edit budget: Budget) -> F
   (owner, rule) = copy @states.key_at(state)
   schema = @schema
   budget.count(successor_steps * schema.ranked_kinds().size * rule.visit_count())
-  nexts = successors(rule, schema.ranked_kinds())
+  nexts = joined(successors(rule, schema.ranked_kinds()), schema.outline(owner))
   var found = List<Move>()
   for at, next in nexts {
     invariant @is_right() and @extends(old self) and found.size == at

@@ -119,6 +119,11 @@ pub fn Outline.may_end(self, state: Size) -> Bool { @states.key_at(state).may_en
 // Whether a limit of this many children could be one that was dropped.
 pub fn Outline.may_forget(self, most: Size) -> Bool { most >= max(@count_bound, 2) }
 
+pub fn Outline.has_state_for(self, rule: Rule<K>) -> Bool {
+  wanted = rule.with_counts_below(@count_bound)
+  @states.any((state, _) => state.covers(wanted))
+}
+
 // Returns the state that stands for a remainder of the outlined rule. It allows at least as much.
 pub fn Outline.state_for(self, remainder: Rule<K>, edit budget: Budget) -> Size {
   claim @stands_for(result, remainder)

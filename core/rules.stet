@@ -237,7 +237,7 @@ internal fn Rule.covers(self, other: Rule<K>) -> Bool {
 
 // Returns one rule that allows just what this one or the other does, if they differ only in one
 // count, and the other's range carries on from this one's.
-fn Rule.joined(self, other: Rule<K>) -> Rule<K>? {
+internal fn Rule.joined(self, other: Rule<K>) -> Rule<K>? {
   claim if result is some(both) {
     every kinds: List<K> {
       both.matches(kinds) == (@matches(kinds) or other.matches(kinds))
