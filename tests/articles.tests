@@ -1,6 +1,7 @@
 // Flat articles that are pasted where sections can have subsections.
 
 import allowed { Definition, Rule, Schema }
+import random { Rng }
 import ./editor { Tree, define, nodes, one, tree }
 
 // A schema in which a section has this rule.
@@ -48,4 +49,57 @@ test "chapters of any length become sections between others" {
     == page().children + List.filled(count, tree("section({chapter(paragraphs)})"))
   expect result.wrappers == List<List<Int>>.filled_by(count, at => [at + 1])
     and result.fillers.is_empty()
+}
+
+// A schema of sections, with lists and figures among their blocks. A section is marked by a heading
+// at its start, or else at its end.
+fn random_schema(edit rng: Rng, is_marked_at_end: Bool) -> Schema<Text> {
+  block = Rule<Text>.one_of(["paragraph", "list", "figure"])
+  body = if rng.chance(0.5) {
+    block.zero_or_more().then(one("section").zero_or_more())
+  } else {
+    Rule<Text>.choice([block, one("section")]).zero_or_more()
+  }
+
+  heading = if rng.chance(0.7) { one("heading") } else { one("heading").optional() }
+  Schema<Text>.new([
+    define("doc", one("section").one_or_more()),
+    define(
+      "section",
+      if is_marked_at_end { body.then(one("heading")) } else { heading.then(body) },
+    ),
+    define("heading"),
+    define("paragraph", one("text").zero_or_more()),
+    define("list", one("paragraph").one_or_more()),
+    define("figure", one("image")),
+    Definition { kind: "image", needs_content: true },
+    Definition { kind: "text", needs_content: true },
+  ])
+}
+
+test "an article's work is in proportion to its size, whatever its sections' rule and its spread" {
+  set_time_limit(120s)
+  var rng = random.new(1)
+  for _ in 0..20 {
+    is_marked_at_end = rng.chance(0.25)
+    schema = random_schema(edit rng, is_marked_at_end)
+    blocks = nodes(if is_marked_at_end { "paragraph" } else { "paragraph list(paragraph) image:i" })
+    longest = 1 << rng.between(1, 8)
+    var pasted = List<Tree>()
+    while pasted.size < 1000 {
+      body = List.filled_by(rng.below(longest), _ => blocks[rng.below(rng.between(1, blocks.size))])
+      pasted += if is_marked_at_end { body + nodes("heading") } else { nodes("heading") + body }
+    }
+
+    // Each heading takes a section and each image a figure, but a half can stand in for a section.
+    wrappers = pasted.count(node => node.kind == "heading" or node.kind == "image")
+    line = "paragraph(text:a text:b)"
+    before = tree(
+      if is_marked_at_end { "doc(section({line} heading))" } else { "doc(section(heading {line}))" }
+    )
+    expect schema.insert(before, [1], pasted, 50_000 * pasted.size).wrappers.size == wrappers
+    caret = [0, if is_marked_at_end { 0 } else { 1 }, 1]
+    expect schema.paste_at_caret(before, caret, pasted, 200_000 * pasted.size).wrappers.size
+      == wrappers - 1
+  }
 }
