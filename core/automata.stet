@@ -60,19 +60,24 @@ pub spec fn has_successors<K: Key + Copy + Owned>(
   }
 }
 
-// Joins each pair of neighbors that differ only in a count which the outline ignores. A search would
-// otherwise have to guess how many runs the children so far make, on the way to a high least count.
+// Joins each pair of neighbors that differ only in a count which the outline ignores. A search
+// would otherwise have to guess how many runs the children so far make, on the way to a high least
+// count.
 fn joined<K: Key + Copy + Owned>(nexts: [Successor<K>], outline: Outline<K>) -> List<Successor<K>> {
   claim every kind: Rank {
     every kinds: List<K> { goes_on(result, kind, kinds) == goes_on(nexts, kind, kinds) }
   }
 
-  claim every next in result { any other in nexts { other.kind == next.kind } }
+  claim every next in result {
+    any other in nexts { other.kind == next.kind }
+  }
 
   var found = List<Successor<K>>()
   for at, next in nexts {
     invariant every kind: Rank {
-      every kinds: List<K> { goes_on(found, kind, kinds) == goes_on(nexts[..at], kind, kinds) }
+      every kinds: List<K> {
+        goes_on(found, kind, kinds) == goes_on(nexts[..at], kind, kinds)
+      }
     }
 
     if found.last() is some(last)

@@ -56,10 +56,6 @@ spec fn Search.has_place(self, frame: Int, state: Int) -> Bool {
   0 <= frame < @frames.size and 0 <= state < @automaton.size()
 }
 
-spec fn Search.wrapper_of(self, frame: Int) -> Rank? {
-  if parent_frame < frame < @frames.size { @frames[frame].kind } else { none }
-}
-
 spec fn Search.estimate(self, column: Int, frame: Int, state: Int) -> Int? {
   @estimates.wrappers_at(column, @wrapper_of(frame), @automaton.outlined_state(state))
 }
@@ -229,7 +225,8 @@ spec fn Search.has_started(self, id: Int) -> Bool {
 spec fn Search.has_left(self, id: Int, closing: Closing, exit: Exit) -> Bool {
   if not 0 <= id < @frames.size { return false }
   inside = closing.cost.wrappers - @frames[id].opening_cost.wrappers
-  @is_offered(closing.column, exit.frame, exit.state, exit.cost.wrappers + inside + 1)
+  last_ends = 2 - @request.ends_at_opening(@frames[id].kind)
+  @is_offered(closing.column, exit.frame, exit.state, exit.cost.wrappers + inside + last_ends)
 }
 
 spec fn Search.is_extended(self, id: Int) -> Bool {
@@ -249,7 +246,7 @@ spec fn Search.has_tried(self, id: Int, move: Move) -> Bool {
   })
     and (if @request.may_fill(column, move.kind) { @is_offered(column, frame, move.target, price) })
     and if @may_open(column, move.kind) {
-      @is_opened(column, move.kind, frame, move.target, price + 1)
+      @is_opened(column, move.kind, frame, move.target, price + @request.ends_at_opening(move.kind))
     }
 }
 
@@ -353,7 +350,7 @@ proof fn Search.walk_from(self, finish: Finish<K>, id: Int, limit: Int) {
   require @automaton.rule(place.state).matches(kinds_in(finish.parts))
   require if finish.parts[0].origin is :wrapper {
     @schema.rank(finish.parts[0].kind) is some(kind)
-      and @estimates.can_finish(@schema, @request, finish.inside(kind))
+      and @estimates.can_finish(@schema, @request, finish.inside(@request, kind))
   }
 
   claim @reaches_end(finish, place.frame, spent)
@@ -402,26 +399,25 @@ proof fn Search.walk_through(
   require finish.parts.size > 0 and @is_stalled(limit) and @can_walk(finish, frame, spent, limit)
 
   spec first = finish.parts[0]
+  spec opened = spent + @request.ends_at_opening(kind)
 
   require first.origin is :wrapper and @schema.rank(first.kind) == kind
-  require @estimates.can_finish(@schema, @request, finish.inside(kind))
-  require @is_opened(first.from, kind, frame, state, spent + 1)
+  require @estimates.can_finish(@schema, @request, finish.inside(@request, kind))
+  require @is_opened(first.from, kind, frame, state, opened)
 
   claim @is_offered(first.to, frame, state, spent + 2 + 2 * wrapper_count(first.inside))
 
   decreases (wrapper_count(finish.parts), finish.parts.size, 0)
 
   @estimates.can_finish_rest(@schema, @request, finish)
-  inside = finish.inside(kind)
+  inside = finish.inside(@request, kind)
   price = spent + 2 + 2 * wrapper_count(first.inside)
   prove @schema.rule_at(kind).matches(kinds_in(inside.parts)) and first.from < first.to
   @estimates.is_low_enough(@schema, @request, inside, 0)
-  prove any inner in 0..@frames.size {
-    @has_joined(inner, first.from, kind, frame, state, spent + 1)
-  }
+  prove any inner in 0..@frames.size { @has_joined(inner, first.from, kind, frame, state, opened) }
 
   prove every inner in 0..@frames.size {
-    if @has_joined(inner, first.from, kind, frame, state, spent + 1) {
+    if @has_joined(inner, first.from, kind, frame, state, opened) {
       @is_offered(first.to, frame, state, price)
     }
   } by {

@@ -6,6 +6,7 @@ import ./schemas { Rank }
 pub data Cost {
   // A wrapper is paid for once where it opens and again where it closes, here and in `nested` and
   // `ranks`. An estimate forgets which wrappers are open, and could avoid either charge alone.
+  // nesting.stet has the exceptions.
   wrappers: Size = 0,
   // The nodes in the fillers, at every depth.
   fillers: Int = 0,
@@ -34,6 +35,10 @@ const outweighing = 1 << 40
 pub fn Cost.of_leaving(is_split: Bool) -> Cost {
   Cost { fillers: if is_split { outweighing } else { 0 }, nested: outweighing }
 }
+
+// What's added to a step that a best plan never needs, so that a search tries all else that has as
+// few wrappers first.
+pub fn Cost.of_last_resort() -> Cost { Cost { fillers: outweighing } }
 
 pub fn Cost.nodes_left(self) -> Size { @nested / outweighing }
 pub fn Cost.filler_nodes(self) -> Int { @fillers % outweighing }

@@ -48,8 +48,14 @@ spec fn Layout.has_move<K: Key + Copy + Owned>(
   )
     and if request.may_wrap and move.kind < schema.kind_count() and schema.can_wrap(move.kind) {
       @wrappers.get(move.kind) is some(start)
-        and has_hop(@openings, from, 1, start, move.kind)
-        and has_hop(@closings, start + schema.outline(move.kind).size(), 1, to, none)
+        and has_hop(@openings, from, request.ends_at_opening(move.kind), start, move.kind)
+        and has_hop(
+          @closings,
+          start + schema.outline(move.kind).size(),
+          2 - request.ends_at_opening(move.kind),
+          to,
+          none,
+        )
     }
 }
 
@@ -395,7 +401,7 @@ pub spec fn Finish.rest(self) -> Finish<K> {
 }
 
 // The way to finish the first part, which is a wrapper of this kind.
-pub spec fn Finish.inside(self, kind: Rank) -> Finish<K> {
+pub spec fn Finish.inside(self, request: Request, kind: Rank) -> Finish<K> {
   if @parts.size == 0 { return self }
   first = @parts[0]
   Finish {
@@ -403,7 +409,7 @@ pub spec fn Finish.inside(self, kind: Rank) -> Finish<K> {
     from: first.from,
     to: first.to,
     parts: first.inside,
-    beyond: 1 + @rest().price(),
+    beyond: 2 - request.ends_at_opening(kind) + @rest().price(),
     outer: @rest().levels(),
   }
 }
@@ -502,7 +508,7 @@ pub spec fn Estimates.can_go_inside<K: Key + Copy + Owned>(
 ) -> Bool {
   if finish.parts.size > 0 and finish.parts[0].origin is :wrapper {
     schema.rank(finish.parts[0].kind) is some(kind)
-      and @can_finish(schema, request, finish.inside(kind))
+      and @can_finish(schema, request, finish.inside(request, kind))
   }
 }
 
@@ -634,13 +640,13 @@ proof fn Estimates.has_way_by<K: Key + Copy + Owned>(
       @has_way_for(schema, request, rest, state)
     }
     :wrapper => {
-      inside = finish.inside(kind)
+      inside = finish.inside(request, kind)
       start = @first_spot(kind)
       prove @layout.is_solved(request, first.to, @row(first.to), @row(first.to + 1))
       hop_is_within(
         @row(first.to),
         start + schema.outline(kind).size(),
-        1,
+        2 - request.ends_at_opening(kind),
         to,
         none,
         rest.price(),
@@ -655,7 +661,7 @@ proof fn Estimates.has_way_by<K: Key + Copy + Owned>(
       hop_is_within(
         row,
         from,
-        1,
+        request.ends_at_opening(kind),
         start,
         kind,
         inside.price(),

@@ -172,9 +172,8 @@ fn Layout.add_move<K: Key + Copy + Owned>(
   }
 
   start = @wrappers[kind]
-  cost = Cost.of_wrapper_end(kind, in_parent)
-  @openings.push(Hop { from, cost, to: start, passes: kind })
-  @closings.push(Hop { from: start + state_count, cost, to })
+  @openings.push(Hop { from, cost: request.opening_cost(wrapper, kind), to: start, passes: kind })
+  @closings.push(Hop { from: start + state_count, cost: request.closing_cost(wrapper, kind), to })
 }
 
 fn Layout.move_count(self) -> Int { @parent_arcs.count() + @wrapper_arcs.count() }

@@ -137,6 +137,7 @@ fn Host.request(
   var request = schema.bare_request(@kind, query.pasted, edit budget)
   request.may_wrap = query.may_wrap
   request.is_probe = query.is_probe
+  if query.has_nestings { request.nestings = schema.nestings() }
   for kind in query.runs.value {
     if query.may_wrap {
       schema.cap_wrappers(edit request, query.pasted, kind, edit budget)

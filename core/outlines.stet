@@ -18,6 +18,8 @@ pub type Outline<K: Key + Copy + Owned> {
   filler_moves: List<List<Move>>,
   // Only the counts below this were kept.
   count_bound: Size,
+  // Whether that's all of them.
+  pub readonly is_exact: Bool,
 } where filler_moves.size == states.size
 
 // `kinds` is every kind, in order of rank.
@@ -31,7 +33,12 @@ pub fn Outline.of(rule: Rule<K>, kinds: [K]) -> Outline<K> {
   }
 
   states = explore(rule.with_counts_below(0), kinds, none) else panic("there was no limit to pass")
-  Outline { filler_moves: filler_moves(states), states, count_bound: 0 }
+  Outline {
+    filler_moves: filler_moves(states),
+    states,
+    count_bound: 0,
+    is_exact: states.key_at(0) == rule,
+  }
 }
 
 // Returns the outline that only keeps the counts below a bound, unless it has too many states.
@@ -39,7 +46,12 @@ pub fn Outline.below(count_bound: Size, rule: Rule<K>, kinds: [K]) -> Outline<K>
   claim if result is some(outline) { outline.is_complete(kinds) and outline.stands_for(0, rule) }
 
   states = try explore(rule.with_counts_below(count_bound), kinds, max_states)
-  Outline { filler_moves: filler_moves(states), states, count_bound }
+  Outline {
+    filler_moves: filler_moves(states),
+    states,
+    count_bound,
+    is_exact: states.key_at(0) == rule,
+  }
 }
 
 // A filler is no help if it leads to a state that allows nothing new, as an optional part does.
@@ -115,6 +127,10 @@ pub fn Outline.remainder(self, state: Size) -> Rule<K> { @states.key_at(state) }
 pub fn Outline.moves(self, state: Size) -> [Move] { @states.value_at(state) }
 pub fn Outline.filler_moves(self, state: Size) -> [Move] { @filler_moves[state] }
 pub fn Outline.may_end(self, state: Size) -> Bool { @states.key_at(state).may_end() }
+
+pub fn Outline.covers(self, loose: Size, tight: Size) -> Bool {
+  @states.key_at(loose).covers(@states.key_at(tight))
+}
 
 // Whether a limit of this many children could be one that was dropped.
 pub fn Outline.may_forget(self, most: Size) -> Bool { most >= max(@count_bound, 2) }

@@ -3,10 +3,16 @@
 // The given nodes are the children before the position, the pasted nodes, and the children after
 // it. Each gap between them, or at either end, is a column.
 
+import ./budgets { WorkLimit }
 import ./costs { Cost }
+import ./nesting { EndCount, Nesting }
 import ./parts { Part, kinds_in, spans }
 import ./schemas { Rank, Schema }
 import ./ways { Cap, Tally }
+
+// The work that's enough for a search whose estimates are good, and more for each column.
+const patience_steps = 10_000_000
+const column_patience_steps = 10_000
 
 pub data Request {
   parent: Rank,
@@ -24,6 +30,8 @@ pub data Request {
   floor: Cost = Cost {},
   // The limits that the estimates should keep count of, by their wrapper and kind.
   caps: Map<(Rank?, Rank), Size> = Map(),
+  // The kinds that aren't listed are paid for half where they open and half where they close.
+  nestings: Map<Rank, Nesting> = Map(),
   // If there are any, the parent shares the paste with other nodes, and may take any stretch of it.
   // Its own children aren't among the given nodes.
   handovers: List<Handover> = [],
@@ -57,6 +65,32 @@ pub fn Request.filler_cost(self, column: Size, kind: Rank) -> Cost? {
   if @is_probe and column == @paste_end { return Cost { fillers: 1 } }
   distance = max(0, max(@paste_start - column, column - @paste_end))
   Cost { ..(try @filler_costs[kind]), distance }
+}
+
+// Returns how long a search should go on before it starts again with the schema's nestings, if it
+// might. They come second, since they make the estimates rougher for some other pastes.
+pub fn Request.patience<K: Key + Copy + Owned>(self, schema: Schema<K>) -> WorkLimit? {
+  if not @may_wrap or @is_probe or @nestings.size == schema.nestings().size { return none }
+  patience_steps + column_patience_steps * @kinds.size
+}
+
+pub fn Request.ends_at_opening(self, kind: Rank) -> EndCount {
+  @nestings.get(kind)?.ends_at_opening else 1
+}
+
+// What it costs to open a wrapper of this kind, in another or else in the parent.
+pub fn Request.opening_cost(self, around: Rank?, kind: Rank) -> Cost {
+  claim result.wrappers == @ends_at_opening(kind)
+
+  cost = Cost.of_wrapper_end(kind, in_parent: around is none).times(@ends_at_opening(kind))
+  is_needless = around == kind and (@nestings.get(kind)?.is_needless else false)
+  if is_needless { cost.plus(Cost.of_last_resort()) } else { cost }
+}
+
+pub fn Request.closing_cost(self, around: Rank?, kind: Rank) -> Cost {
+  claim result.wrappers == 2 - @ends_at_opening(kind)
+
+  Cost.of_wrapper_end(kind, in_parent: around is none).times(2 - @ends_at_opening(kind))
 }
 
 pub fn Request.cap(self, wrapper: Rank?, kind: Rank) -> Cap? {
@@ -114,5 +148,40 @@ pub spec fn Request.allows<K: Key + Copy + Owned>(
       and spans(part.inside, part.from, part.to)
       and schema.rule_at(kind).matches(kinds_in(part.inside))
       and every inner in part.inside { @allows(schema, inner, false) }
+  }
+}
+
+// Nestings don't change what a search may choose.
+pub proof fn Request.has_same_plans<K: Key + Copy + Owned>(
+  self,
+  schema: Schema<K>,
+  other: Request,
+) {
+  require identical(other, Request { ..self, nestings: other.nestings })
+  claim every parts: List<Part<K>> {
+    other.is_met_by(schema, parts) == @is_met_by(schema, parts)
+  } by {
+    prove every part in parts {
+      other.allows(schema, part, true) == @allows(schema, part, true)
+    } by {
+      @allows_same(schema, other, part, true)
+    }
+  }
+}
+
+proof fn Request.allows_same<K: Key + Copy + Owned>(
+  self,
+  schema: Schema<K>,
+  other: Request,
+  part: Part<K>,
+  in_parent: Bool,
+) {
+  require identical(other, Request { ..self, nestings: other.nestings })
+  claim other.allows(schema, part, in_parent) == @allows(schema, part, in_parent)
+
+  prove every inner in part.inside {
+    other.allows(schema, inner, false) == @allows(schema, inner, false)
+  } by {
+    @allows_same(schema, other, inner, false)
   }
 }

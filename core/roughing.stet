@@ -56,6 +56,7 @@ internal fn Schema.roughened(
     filler_weights: @filler_weights,
     ranked_kinds: @ranked_kinds,
     outlines,
+    nestings: @nestings,
     most_parts: @most_parts,
   }
 }

@@ -32,6 +32,7 @@ type Router<K: Key + Copy + Owned> {
   finishes: Map<(HostId, Size, Rule<K>), Cost?> = Map(),
 }
 
+// allow(may-not-terminate): a query that has nestings is never given up.
 fn find_route<K: Key + Copy + Owned>(
   schema: Schema<K>,
   query: Query<K>,
@@ -62,7 +63,15 @@ fn find_route<K: Key + Copy + Owned>(
     if gap.has_first() { break }
   }
 
-  router.run(edit budget)
+  steps = requests[0].patience(schema) else return router.run(edit budget)
+  var attempt = budget.attempt(steps)
+  route = router.run(edit attempt) catch _ {
+    budget.pay_for(attempt)
+    return find_route(schema, Query { ..query, has_nestings: true }, edit budget)
+  }
+
+  budget.pay_for(attempt)
+  route
 }
 
 fn Router.run(edit self, edit budget: Budget) -> Route? fails OverBudget {
@@ -164,6 +173,7 @@ fn Router.route_to(self, last: Departure, cost: Cost) -> Route {
       size = stop.column - start
     }
 
-    departure = @arrivals[(host, start)].from else return Route { shares, cost }
+    departure = @arrivals[(host, start)].from
+      else return Route { shares, cost, has_nestings: @query.has_nestings }
   }
 }

@@ -24,7 +24,12 @@ pub data Share { first: Size = 0, second: Size = 0 }
 
 // There's a share for each node that's left, innermost first. The rest of the paste goes into the
 // node that the caret ends up in.
-pub data Route { shares: List<Share>, cost: Cost }
+pub data Route {
+  shares: List<Share>,
+  cost: Cost,
+  // Whether it took the schema's nestings to find it, as it will to find another like it.
+  has_nestings: Bool,
+}
 
 type Query<K: Key + Copy + Owned> {
   levels: [Gap<K>],
@@ -38,6 +43,8 @@ type Query<K: Key + Copy + Owned> {
   most_in_seconds: Size = Size.max_items(),
   // No route is wanted that costs more than this, ties apart.
   ceiling: Cost? = none,
+  // Whether the hosts' requests have the schema's nestings.
+  has_nestings: Bool = false,
 }
 
 fn Query.new(levels: [Gap<K>], pasted: [K], may_wrap: Bool) -> Query<K> {
@@ -89,7 +96,7 @@ fn fewest_in_second_halves<K: Key + Copy + Owned>(
     // This is a binary search, but the first route usually can't be bettered at all.
     known = best.in_second_halves()
     most_in_seconds = if best == route { known - 1 } else { (too_few + known) / 2 }
-    stricter = Query { ..query, levels, most_in_seconds, ceiling }
+    stricter = Query { ..query, levels, most_in_seconds, ceiling, has_nestings: best.has_nestings }
     if find_route(schema, stricter, edit budget) is some(better) {
       best = better
     } else {

@@ -88,3 +88,26 @@ test "a route is as good with every limit dropped from the outlines and kept as 
 
   expect split_and_wrapped > 500
 }
+
+test "a route is as good with the schema's nestings as without them" {
+  set_time_limit(120s)
+  var rng = random.new(2), wrapped = 0
+  for _ in 0..4000 {
+    schema = model.nesting_world(edit rng, kind_count).to_schema() catch _ { continue }
+    first_split = rng.below(3)
+    levels = List.filled_by(3, level => Gap<Int> {
+      parent: if level < 2 { 1 } else { 0 },
+      before: List.filled(rng.between(1, 2), if level == 0 { rng.between(2, 5) } else { 1 }),
+      after: List.filled(Int(level >= first_split), 1),
+    })
+
+    var budget = Budget.new(none)
+    pasted = List.filled_by(rng.between(2, 8), _ => rng.between(1, kind_count - 1))
+    plain = Query<Int>.new(levels, pasted, may_wrap: true)
+    due = find_route(schema, plain, edit budget)?.cost
+    expect find_route(schema, Query { ..plain, has_nestings: true }, edit budget)?.cost == due
+    if due is some(cost) and cost.wrappers > 2 and not schema.nestings().is_empty() { wrapped += 1 }
+  }
+
+  expect wrapped > 100
+}

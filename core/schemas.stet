@@ -22,6 +22,7 @@ part validity
 
 import ./budgets { Budget, OverBudget, WorkLimit }
 import ./costs { Cost }
+import ./nesting { Nesting }
 import ./outlines { Outline }
 import ./parts {
   Part, index_holding, kinds_in, reach, spans, stays_within, wrapper_count, wrappers_in,
@@ -80,6 +81,7 @@ pub type Schema<K: Key + Copy + Owned> {
   // These are in order of rank.
   ranked_kinds: List<K>,
   outlines: List<Outline<K>>,
+  nestings: Map<Rank, Nesting>,
   // How many parts the largest rule has.
   most_parts: Int,
 }
@@ -132,8 +134,10 @@ pub fn Schema.new(definitions: [Definition<K>]) -> Schema<K> fails SchemaError<K
   filler_weights = smallest_nodes(definitions, definition => not definition.needs_content)
   ranked_kinds = by_kind.keys()
   outlines = definitions.map(definition => Outline<K>.of(definition.children, ranked_kinds))
+  var nestings = Map<Rank, Nesting>()
+  for rank in 0..outlines.size { nestings[rank] = Nesting.of(rank, outlines) else continue }
   most_parts = definitions.map(definition => definition.children.part_count()).max() else 0
-  Schema { definitions: by_kind, filler_weights, ranked_kinds, outlines, most_parts }
+  Schema { definitions: by_kind, filler_weights, ranked_kinds, outlines, nestings, most_parts }
 }
 
 fn check_rule<K: Key + Copy + Owned>(rule: Rule<K>, owner: K, defined: Map<K, Definition<K>>)
@@ -169,6 +173,7 @@ internal type Rank = Size
 
 internal fn Schema.ranked_kinds(self) -> [K] { @ranked_kinds }
 internal fn Schema.outline(self, rank: Rank) -> read Outline<K> { @outlines[rank] }
+internal fn Schema.nestings(self) -> read Map<Rank, Nesting> { @nestings }
 internal fn Schema.rank(self, kind: K) -> Rank? { try @definitions.position(kind) }
 internal fn Schema.ranked(self, rank: Rank) -> read Definition<K> { @definitions.value_at(rank) }
 

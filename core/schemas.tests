@@ -158,3 +158,28 @@ test "a run that's placed by counting goes where a search of every route would p
 
   expect placed > 100
 }
+
+test "nestings never change what the best plan costs" {
+  set_time_limit(120s)
+  var rng = random.new(4), used = List<Nesting>()
+  for _ in 0..3000 {
+    world = model.nesting_world(edit rng, kind_count)
+    schema = world.to_schema() catch _ { continue }
+    pasted = List.filled_by(rng.between(2, 7), _ => rng.between(1, kind_count - 1))
+    gap = Gap<Int> { parent: 0, before: List.filled(rng.below(2), 1), after: [] }
+
+    var budget = Budget.new(none)
+    plain = schema.request(gap, pasted, edit budget) else panic("kind 0 is defined")
+    request = Request { ..plain, may_wrap: true, nestings: schema.nestings }
+    plan = search.find_plan(schema, request, edit budget)
+    lowest = Run { world, schema, gap, kind: 1, pasted }.lowest_price()
+    expect plan.map(found => as_bill(cost_of(request, found.steps))) == lowest
+    if lowest is some(bill) and bill.wrappers > 1 {
+      used.push(schema.nestings.get(1) else continue)
+    }
+  }
+
+  expect used.count(nesting => nesting.is_needless) > 100
+  expect used.count(nesting => nesting.ends_at_opening == 2 and not nesting.is_needless) > 100
+  expect used.count(nesting => nesting.ends_at_opening == 0) > 30
+}

@@ -115,6 +115,7 @@ type Search<K: Key + Copy + Owned> {
 
 // Returns a plan, if there is one. It's the cheapest, unless the request is a probe or its floor is
 // too high.
+// allow(may-not-terminate): a request that has nestings is never given up.
 internal fn find_plan<K: Key + Copy + Owned>(
   schema: Schema<K>,
   request: Request,
@@ -137,7 +138,17 @@ internal fn find_plan<K: Key + Copy + Owned>(
   estimates = Estimates.of(schema, request, edit budget)
   var search = Search<K>.new(schema, request, estimates, edit budget)
   search.start_frame(parent_frame)
-  search.run(edit budget)
+  steps = request.patience(schema) else return search.run(edit budget)
+  var attempt = budget.attempt(steps)
+  plan = search.run(edit attempt) catch _ {
+    budget.pay_for(attempt)
+    informed = Request { ..request, nestings: schema.nestings() }
+    proof request.has_same_plans(schema, informed)
+    return find_plan(schema, informed, edit budget)
+  }
+
+  budget.pay_for(attempt)
+  plan
 }
 
 fn Search.new(
@@ -312,14 +323,18 @@ fn Search.enqueue(edit self, bound: Cost, column: Size, task: Task) {
   proof @keeps_answers(old self)
 }
 
+// Returns none for the parent's frame.
+fn Search.wrapper_of(self, frame: Int) -> Rank? {
+  if parent_frame < frame < @frames.size { @frames[frame].kind } else { none }
+}
+
 fn Search.offer(edit self, item: Item) {
   proved require @is_ready() and @is_sound_item(item, @kept.size)
   claim @is_ready() and @only_queues(old self)
   claim @is_offered(item.place.column, item.place.frame, item.place.state, item.cost.wrappers)
 
   Place { column, frame, state } = item.place
-  wrapper = if frame == parent_frame { none } else { some(@frames[frame].kind) }
-  estimate = @estimates.at(column, wrapper, @automaton.outlined(state)) else return
+  estimate = @estimates.at(column, @wrapper_of(frame), @automaton.outlined(state)) else return
   if @lowest_offers.get(item.place) is some(lowest) and lowest <= item.cost { return }
   @enqueue(item.cost.plus(estimate), column, :extend(item))
   spec queued = self
@@ -395,10 +410,10 @@ fn Search.try_move(edit self, id: ItemId, move: Move) {
 
   if @request.may_open(column) and @schema.can_wrap(kind) {
     estimate = @estimates.at(column, kind, 0) else return
-    opening_cost = cost.plus(Cost.of_wrapper_end(kind, frame == parent_frame))
+    opening_cost = cost.plus(@request.opening_cost(@wrapper_of(frame), kind))
     exit = Exit { frame, state: target, opener: id, cost: opening_cost }
     @enqueue(opening_cost.plus(estimate), column, :open(kind, exit))
-    prove @is_opened(column, kind, frame, target, cost.wrappers + 1)
+    prove @is_opened(column, kind, frame, target, cost.wrappers + @request.ends_at_opening(kind))
   }
 }
 
@@ -493,7 +508,7 @@ fn Search.leave(edit self, frame: FrameId, closing: Closing, exit: Exit) {
   inside = closing.cost.minus(opening_cost)
   @offer(Item {
     place: Place { column: closing.column, frame: exit.frame, state: exit.state },
-    cost: exit.cost.plus(inside).plus(Cost.of_wrapper_end(kind, exit.frame == parent_frame)),
+    cost: exit.cost.plus(inside).plus(@request.closing_cost(@wrapper_of(exit.frame), kind)),
     link: :wrapper(exit.opener, kind, closing.item),
   })
 }

@@ -53,7 +53,7 @@ spec fn Search.is_sound_exit(self, column: Size, kind: Rank, exit: Exit) -> Bool
     and place.column == column
     and place.frame == exit.frame
     and @automaton.has_move(place.state, kind, exit.state)
-    and exit.cost.wrappers == cost.wrappers + 1
+    and exit.cost.wrappers == cost.wrappers + @request.ends_at_opening(kind)
 }
 
 // Whether this is a kept item at which the frame's children may end.

@@ -108,6 +108,23 @@ fn random_layer(edit rng: Rng, kind: Int, kind_count: Int) -> Shape {
   :repeat(random_shape(edit rng, kinds, rng.below(3)), rng.below(2), none)
 }
 
+// The same, where kind 1 can directly hold its own kind, as a section can.
+pub fn nesting_world(edit rng: Rng, kind_count: Int) -> World {
+  var world = random_world(edit rng, kind_count)
+  others = List.filled_by(kind_count - 2, at => at + 2)
+  (first, last) = (random_shape(edit rng, others, 1), random_shape(edit rng, others, 1))
+  held = if rng.chance(0.5) { Shape.one(1) } else { :choice([:one(1), last]) }
+  inner = Shape.repeat(held, 0, if rng.chance(0.8) { none } else { some(2) })
+  world.shapes[1] = :sequence(match rng.below(5) {
+    0 => [inner, first]
+    1 => [first, inner, last]
+    else => [first, inner]
+  })
+
+  if rng.chance(0.5) { world.shapes[0] = :repeat(:one(1), 0, none) }
+  world
+}
+
 pub fn World.to_schema(self) -> Schema<Int> {
   Schema<Int>.new(List.filled_by(@shapes.size, kind => Definition {
     kind,
