@@ -2,7 +2,7 @@
 
 import allowed { Definition, Rule, Schema }
 import random { Rng }
-import ./editor { Tree, define, nodes, one, tree }
+import ./editor { Tree, define, nodes, one, show, tree }
 
 // A schema in which a section has this rule.
 fn sections_of(rule: Rule<Text>) -> Schema<Text> {
@@ -49,6 +49,28 @@ test "chapters of any length become sections between others" {
     == page().children + List.filled(count, tree("section({chapter(paragraphs)})"))
   expect result.wrappers == List<List<Int>>.filled_by(count, at => [at + 1])
     and result.fillers.is_empty()
+}
+
+test "pasted headings start sections beside the one that they split" {
+  result = article().paste_at_caret(page(), [0, 1, 1], chapters(3, 1))
+  expect show(result.tree)
+    == "doc(section(heading(text:h) paragraph(text:a)) section({chapter(1)}) section({chapter(1)}) "
+      + "section({chapter(1)} paragraph(text:b) paragraph(text:c)))"
+  expect result.wrappers == [[1], [2]]
+}
+
+test "however many there are, and however long their chapters" {
+  schema = each(article(), any_mix())
+  (count, paragraphs) = each((300, 9), (4, 249))
+  sections = schema.paste_at_caret(page(), [0, 1, 1], chapters(count, paragraphs)).tree.children
+  expect sections.size == count + 1
+  expect sections[0] == tree("section(heading(text:h) paragraph(text:a))")
+  expect sections[1..count] == List.filled(count - 1, tree("section({chapter(paragraphs)})"))
+}
+
+test "they start subsections if the paste doesn't leave the section" {
+  result = article().paste_at_caret(page(), [0, 2, 1], chapters(3, 1))
+  expect result.wrappers == [[0, 3], [0, 4], [0, 5]] and result.splits.is_empty()
 }
 
 // A schema of sections, with lists and figures among their blocks. A section is marked by a heading
