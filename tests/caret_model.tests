@@ -12,6 +12,7 @@ pub data Score {
   nodes_left: Int = 0,
   in_second_halves: Int = 0,
   nested: Int = 0,
+  in_own_kind: Int = 0,
   lateness: Int = 0,
 }
 
@@ -58,20 +59,21 @@ pub fn ways_at(world: World, tree: Tree, position: [Int]) -> List<Way> {
 
 // Returns the best score of any way. With an open end, nodes of any kinds may follow the paste.
 pub fn best_score(world: World, ways: [Way], pasted: [Int], open_end: Bool = false) -> Score? {
-  var prices = Map<(Slot, Int, Int), model.Price>(), scores = List<Score>()
+  var prices = Map<(Slot, Bool, Int, Int), model.Price>(), scores = List<Score>()
   for nodes_left, way in ways {
     for cuts in all_cuts(way.slots.size, pasted.size) {
       var score = Score { splits: way.splits, nodes_left }, fits = true
       for number, slot in way.slots {
         (from, to) = (cuts[number], cuts[number + 1])
         price = prices.get_or_insert_by(
-          (slot, from, to),
+          (slot, number != way.top, from, to),
           () => world.lowest_price(
             slot.kind,
             slot.before + pasted[from..to] + slot.after,
             slot.before.size,
             slot.before.size + to - from,
             open_end and to == pasted.size,
+            is_left: number != way.top,
           ),
         )
 
@@ -83,6 +85,7 @@ pub fn best_score(world: World, ways: [Way], pasted: [Int], open_end: Bool = fal
         score.wrappers += bill.wrappers
         score.fillers += bill.fillers
         score.nested += bill.nested
+        score.in_own_kind += bill.in_own_kind
         score.lateness += number * (to - from)
 
         // The outermost node that's left is split if any is, and it holds all that are after it.
@@ -94,6 +97,30 @@ pub fn best_score(world: World, ways: [Way], pasted: [Int], open_end: Bool = fal
   }
 
   scores.min()
+}
+
+// Whether a node that's left could take some stretch of the paste with more wrappers of its own
+// kind or with fewer, and add as much either way.
+pub fn has_stand_in(world: World, way: Way, pasted: [Int]) -> Bool {
+  for number, slot in way.slots {
+    for cuts in all_cuts(3, pasted.size) {
+      stretch = pasted[cuts[1]..cuts[2]]
+      counts = [1000, -1000].map(
+        bias => world.lowest_price(
+          slot.kind,
+          slot.before + stretch + slot.after,
+          slot.before.size,
+          slot.before.size + stretch.size,
+          is_left: number != way.top,
+          own_kind_bias: bias,
+        )?.in_own_kind
+      )
+
+      if counts[0] != counts[1] { return true }
+    }
+  }
+
+  false
 }
 
 // Returns each way to cut 0..size into this many stretches, as a list of their ends that starts

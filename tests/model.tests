@@ -190,6 +190,9 @@ pub data Bill {
   nested: Int = 0,
   distance: Int = 0,
   ranks: Int = 0,
+  // The wrappers that are directly inside a parent of their own kind, if the paste left it. This
+  // comes last, so it has no part in how that parent gets its share.
+  in_own_kind: Int = 0,
 }
 
 pub Bill is Ordered
@@ -201,6 +204,7 @@ fn Bill.plus(self, more: Bill) -> Bill {
     nested: @nested + more.nested,
     distance: @distance + more.distance,
     ranks: @ranks + more.ranks,
+    in_own_kind: @in_own_kind + more.in_own_kind,
   }
 }
 
@@ -211,7 +215,8 @@ pub type Price = Bill?
 type PriceTable = List<List<List<Price>>>
 
 // Returns the lowest price of making the given kinds into a parent's children. It works out the
-// price of every kind over every stretch of them, again and again until none gets lower.
+// price of every kind over every stretch of them, again and again until none gets lower. The bias
+// is added to the distance for each wrapper that counts as `in_own_kind`.
 pub fn World.lowest_price(
   self,
   parent: Int,
@@ -219,6 +224,8 @@ pub fn World.lowest_price(
   paste_start: Int,
   paste_end: Int,
   open_end: Bool = false,
+  is_left: Bool = false,
+  own_kind_bias: Int = 0,
 ) -> Price {
   var table: PriceTable =
     List.filled(@shapes.size, List.filled(given.size + 1, no_prices(given.size)))
@@ -249,11 +256,16 @@ pub fn World.lowest_price(
 
   // Among the parent's own children, a wrapper isn't nested, and a filler may be far from the
   // paste.
-  for edit prices in table {
+  for kind, edit prices in table {
     for start in 0..=given.size {
       for end in start..=given.size {
         edit bill = prices[start][end] else continue
         if bill.wrappers > 0 { bill.nested -= 1 }
+        if bill.wrappers > 0 and is_left and kind == parent {
+          bill.in_own_kind = 1
+          bill.distance = own_kind_bias
+        }
+
         if end < paste_start and start == end { bill.distance = paste_start - end }
         if start > paste_end and start == end { bill.distance = start - paste_end }
       }

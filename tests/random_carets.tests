@@ -20,10 +20,21 @@ type Case {
 
 // Calls `visit` on cases in which every node has content of its own. Most of the trees are valid,
 // and the rest are only wrong in the caret's parent.
-fn each_case<E>(seed: Int, world_count: Int, longest_paste: Int, visit: fn(Case) fails E) {
+fn each_case<E>(
+  seed: Int,
+  world_count: Int,
+  longest_paste: Int,
+  is_nesting: Bool = false,
+  visit: fn(Case) fails E,
+) {
   var rng = random.new(seed)
   for _ in 0..world_count {
-    var world = model.random_world(edit rng, kind_count)
+    var world = if is_nesting {
+      model.nesting_world(edit rng, kind_count)
+    } else {
+      model.random_world(edit rng, kind_count)
+    }
+
     for kind in 0..kind_count {
       if rng.chance(0.15) { world.never_split.push(kind) }
     }
@@ -156,6 +167,15 @@ fn Case.score_of(self, result: Pasting) -> Score {
     nested: result.wrappers.count(path => result.wrappers.any(outer => is_inside(path, outer))),
   }
 
+  for path in result.wrappers {
+    holder = path[..path.size - 1]
+    is_left = holder.size >= @position.size - nodes_left
+      and not result.wrappers.any(outer => is_inside(path, outer))
+    if is_left and node_at(result, holder).kind == node_at(result, path).kind {
+      score.in_own_kind += 1
+    }
+  }
+
   for path in result.pasted {
     depth = (result.wrappers.first_where(outer => is_inside(path, outer)) else path).size - 1
     is_in_second = result.splits.any(split => is_inside(path, split.second))
@@ -183,14 +203,22 @@ fn check_paste(case: Case) -> Score? {
 
   expect case.world.is_valid(result.tree)
   expect undone(result) == case.tree
-  expect case.score_of(result) == best
+  score = case.score_of(result)
+  due = best else panic("a paste was accepted that no way can take")
+
+  // As NOTES.md says, the last two ties may be left if another kind of wrapper could stand in.
+  if score != due {
+    expect Score { ..score, in_own_kind: due.in_own_kind, lateness: due.lateness } == due
+    expect caret_model.has_stand_in(case.world, case.ways[due.nodes_left], kinds_of(case.pasted))
+  }
+
   if best?.nodes_left == 0 {
     plain = case.schema.insert(case.tree, case.position, case.pasted)
     expect (result.tree, result.pasted, result.wrappers, result.fillers)
       == (plain.tree, plain.pasted, plain.wrappers, plain.fillers)
   }
 
-  best
+  score
 }
 
 test "a paste at a caret is accepted exactly when some way works, and takes the best" {
@@ -210,6 +238,18 @@ test "a paste at a caret is accepted exactly when some way works, and takes the 
 // `stet test --for` gives this new seeds.
 test "so is one in any other world" (seed: Int) {
   each_case(seed, world_count: 1, longest_paste: 5, case => { _ = check_paste(case) })
+}
+
+test "so is one where a kind can directly hold its own kind" {
+  set_time_limit(120s)
+  var inside = 0, unsettled = 0
+  each_case(seed: 7, world_count: 700, longest_paste: 6, is_nesting: true, case => {
+    score = check_paste(case) else return
+    if score.in_own_kind > 0 { inside += 1 }
+    if score != case.best_score(case.pasted) { unsettled += 1 }
+  })
+
+  expect inside > 5 and unsettled == 0
 }
 
 fn Case.could_start(self, start: [Tree]) -> Score? { @best_score(start, open_end: true) }
