@@ -64,10 +64,14 @@ None.
   into it. A node that was left counts as a child on its side of the caret, and a split one on both.
 - The best way has the fewest wrappers, then splits, then filler nodes, then nodes left, and then
   pasted nodes inside second halves. If it leaves no node, the answer is `insert`'s.
-- Among ways that tie on those, the paste is shared out with the fewest wrappers inside wrappers, and
-  then with its nodes as early in the document as they can go. For that, the nodes that could take
-  them are numbered in order, and each pasted node's number is added up. Each node then gets its share
-  by `insert`'s rules.
+- Among ways that tie on those, the paste is shared out with the fewest wrappers inside wrappers, then
+  with the fewest wrappers directly inside a node of their own kind that it left, and then with its
+  nodes as early in the document as they can go. For that, the nodes that could take them are numbered
+  in order, and each pasted node's number is added up. Each node then gets its share by `insert`'s rules.
+- Both halves of a split node count as the node that was left.
+- The last two of those ties may be left unsettled if a node that's left could take the same pasted
+  nodes as cheaply with fewer wrappers of its own kind, as when another kind could stand in. There are
+  then never more such wrappers than without the tie.
 - A parent that breaks its rule may be mended by splitting it, even by an empty paste.
 - The kinds that are listed for a caret depend only on the children of the nodes that a paste could
   leave or end up in.

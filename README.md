@@ -127,6 +127,14 @@ or at the start of what was left after it, with wrappers and fillers as for `ins
 
 If it leaves no node, the answer is `insert`'s. Refusals are as for `insert`, counting all these ways.
 
+If ways tie on all five, **a wrapper would rather go beside a node of its own kind that the paste left
+than directly inside it.** After that, pasted nodes go as early as they can. So if sections can have
+subsections, headings that are pasted into the middle of a paragraph start sections beside yours. The
+five counts still come first:
+- A caret in a subsection may give mixed levels, since a heading that starts the second half of each
+  section around it saves a wrapper.
+- At the very end of a section, the paste needn't leave it, so the headings start subsections.
+
 ### Pasting on a blank line
 A writer who presses Enter and pastes a block doesn't want the blank line left above it. So mark your
 paragraphs with `gives_way`.

@@ -36,12 +36,17 @@ pub fn Cost.of_leaving(is_split: Bool) -> Cost {
   Cost { fillers: if is_split { outweighing } else { 0 }, nested: outweighing }
 }
 
+// What it costs a route to put a wrapper where it would rather not go. That outweighs how late the
+// pasted nodes are.
+pub fn Cost.of_shunning() -> Cost { Cost { distance: outweighing } }
+
 // What's added to a step that a best plan never needs, so that a search tries all else that has as
 // few wrappers first.
 pub fn Cost.of_last_resort() -> Cost { Cost { fillers: outweighing } }
 
 pub fn Cost.nodes_left(self) -> Size { @nested / outweighing }
 pub fn Cost.filler_nodes(self) -> Int { @fillers % outweighing }
+pub fn Cost.shunned_wrappers(self) -> Int { @distance / outweighing }
 pub fn Cost.has_split(self) -> Bool { @fillers >= outweighing }
 
 pub fn Cost.without_ties(self) -> Cost {

@@ -138,6 +138,7 @@ fn Host.request(
   request.may_wrap = query.may_wrap
   request.is_probe = query.is_probe
   if query.has_nestings { request.nestings = schema.nestings() }
+  if query.shunned.get(@level) is some(kinds) { request.shunned = kinds }
   for kind in query.runs.value {
     if query.may_wrap {
       schema.cap_wrappers(edit request, query.pasted, kind, edit budget)

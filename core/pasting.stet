@@ -183,7 +183,27 @@ fn Schema.caret_plan(self, levels: [Gap<K>], pasted: [K], edit budget: Budget) -
   }
 
   if levels.size == 1 { return none }
-  shares = try @shares_for(levels, pasted, edit budget)
+  if pasted.size >= long_run and @level_for_run(levels, pasted, edit budget) is some(level) {
+    return @plan_shares(levels, pasted, List.filled(level, Share {}), edit budget)
+  }
+
+  rough = @roughened_for(levels, pasted, edit budget)
+  route = try routes.best_route(rough, levels, pasted, edit budget)
+  plan = @plan_shares(levels, pasted, route.shares, edit budget)
+  @moved_beside(rough, levels, pasted, route, plan, edit budget)
+}
+
+// Returns the plan that leaves a node for each of these shares.
+fn Schema.plan_shares(
+  self,
+  levels: [Gap<K>],
+  pasted: [K],
+  shares: [Share],
+  edit budget: Budget,
+) -> CaretPlan<K> fails OverBudget {
+  require levels.size > 0
+  claim if succeeds { @is_plan_for(result, levels, pasted) } else { budget.is_limited() }
+
   var left = List<Pieces<K>>(), from: Size = 0, to: Size = pasted.size
   for level, share in shares {
     invariant left.size == level and @are_left(left, levels, pasted)
@@ -196,19 +216,6 @@ fn Schema.caret_plan(self, levels: [Gap<K>], pasted: [K], edit budget: Budget) -
   }
 
   CaretPlan { left, top: @place(levels[shares.size], pasted, from, to, edit budget) }
-}
-
-// Returns the best route's share for each node that it leaves.
-fn Schema.shares_for(self, levels: [Gap<K>], pasted: [K], edit budget: Budget) -> List<Share>?
-    fails OverBudget {
-  claim succeeds or budget.is_limited()
-
-  if pasted.size >= long_run and @level_for_run(levels, pasted, edit budget) is some(level) {
-    return List.filled(level, Share {})
-  }
-
-  rough = @roughened_for(levels, pasted, edit budget)
-  (try routes.best_route(rough, levels, pasted, edit budget)).shares
 }
 
 // The pieces take their share from each end of the pasted nodes `from..to`.

@@ -32,6 +32,8 @@ pub data Request {
   caps: Map<(Rank?, Rank), Size> = Map(),
   // The kinds that aren't listed are paid for half where they open and half where they close.
   nestings: Map<Rank, Nesting> = Map(),
+  // The kinds of wrapper that would rather go in another node that shares the paste.
+  shunned: Set<Rank> = Set(),
   // If there are any, the parent shares the paste with other nodes, and may take any stretch of it.
   // Its own children aren't among the given nodes.
   handovers: List<Handover> = [],
@@ -83,6 +85,7 @@ pub fn Request.opening_cost(self, around: Rank?, kind: Rank) -> Cost {
   claim result.wrappers == @ends_at_opening(kind)
 
   cost = Cost.of_wrapper_end(kind, in_parent: around is none).times(@ends_at_opening(kind))
+  if around is none and @shunned.has(kind) { return cost.plus(Cost.of_shunning()) }
   is_needless = around == kind and (@nestings.get(kind)?.is_needless else false)
   if is_needless { cost.plus(Cost.of_last_resort()) } else { cost }
 }

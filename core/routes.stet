@@ -43,6 +43,8 @@ type Query<K: Key + Copy + Owned> {
   most_in_seconds: Size = Size.max_items(),
   // No route is wanted that costs more than this, ties apart.
   ceiling: Cost? = none,
+  // For each of the first few levels, the kinds of wrapper that would rather not go directly in it.
+  shunned: Frozen<List<Set<Rank>>> = Frozen.of([]),
   // Whether the hosts' requests have the schema's nestings.
   has_nestings: Bool = false,
 }
@@ -76,6 +78,28 @@ internal fn best_route<K: Key + Copy + Owned>(
   }
 
   none
+}
+
+// Of the routes that are as good as this one by all that comes first, returns one with the fewest
+// wrappers that are shunned by a node that it leaves. `shunned` has a set for each such node.
+internal fn least_shunned<K: Key + Copy + Owned>(
+  schema: Schema<K>,
+  levels: [Gap<K>],
+  pasted: [K],
+  route: Route,
+  take shunned: List<Set<Rank>>,
+  edit budget: Budget,
+) -> Route fails OverBudget {
+  claim succeeds or budget.is_limited()
+
+  query = Query {
+    ..Query<K>.new(levels[..route.shares.size + 1], pasted, may_wrap: true),
+    most_in_seconds: if route.cost.has_split() { route.in_second_halves() } else { pasted.size },
+    shunned: Frozen.of(shunned),
+    has_nestings: route.has_nestings,
+  }
+
+  find_route(schema, query, edit budget) else panic("the route itself would do")
 }
 
 // Of the routes that cost as little as this one, returns one with the fewest pasted nodes in second

@@ -1,5 +1,6 @@
 // A schema gives each of the user's kinds a rule for its children.
 
+part beside
 part blank_lemmas
 part blanks
 part caret_lemmas
@@ -29,7 +30,7 @@ import ./parts {
 }
 import ./plans { Plan, Step, steps_for, steps_of }
 import ./requests { Request }
-import ./routes { Share }
+import ./routes { Route, Share }
 import ./rules { Progress, Rule, count_among }
 import ./search
 import ./trees { Node }

@@ -4,15 +4,17 @@ import allowed { Definition, Rule, Schema }
 import random { Rng }
 import ./editor { Tree, define, nodes, one, show, tree }
 
-// A schema in which a section has this rule.
-fn sections_of(rule: Rule<Text>) -> Schema<Text> {
-  Schema<Text>.new([
-    define("doc", one("section").one_or_more()),
-    define("section", rule),
-    define("heading", one("text").zero_or_more()),
-    define("paragraph", one("text").zero_or_more()),
-    Definition { kind: "text", needs_content: true },
-  ])
+// A schema in which a section has this rule, with any other kinds at the end.
+fn sections_of(rule: Rule<Text>, others: [Definition<Text>] = []) -> Schema<Text> {
+  Schema<Text>.new(
+    [
+      define("doc", one("section").one_or_more()),
+      define("section", rule),
+      define("heading", one("text").zero_or_more()),
+      define("paragraph", one("text").zero_or_more()),
+      Definition { kind: "text", needs_content: true },
+    ] + others
+  )
 }
 
 fn article() -> Schema<Text> {
@@ -71,6 +73,24 @@ test "however many there are, and however long their chapters" {
 test "they start subsections if the paste doesn't leave the section" {
   result = article().paste_at_caret(page(), [0, 2, 1], chapters(3, 1))
   expect result.wrappers == [[0, 3], [0, 4], [0, 5]] and result.splits.is_empty()
+}
+
+test "a caret in a subsection can still give mixed levels, since that takes fewer wrappers" {
+  before = tree("doc(section(heading:h section(heading:i paragraph(text:a text:b))))")
+  result = article().paste_at_caret(before, [0, 1, 1, 1], nodes("heading:1 heading:2 heading:3"))
+  expect show(result.tree)
+    == "doc(section(heading:h section(heading:i paragraph(text:a))) section(heading:1) "
+      + "section(heading:2 section(heading:3 paragraph(text:b))))"
+}
+
+test "headings go beside, even if a later kind of wrapper could have kept them inside" {
+  blocks = Rule<Text>.one_of(["paragraph", "aside"]).zero_or_more()
+  schema = sections_of(one("heading").then(blocks).then(one("section").zero_or_more()), [
+    define("aside", one("heading").then(one("paragraph").zero_or_more())),
+  ])
+
+  expect schema.paste_at_caret(page(), [0, 1, 1], chapters(3, 1))
+    == article().paste_at_caret(page(), [0, 1, 1], chapters(3, 1))
 }
 
 // A schema of sections, with lists and figures among their blocks. A section is marked by a heading
