@@ -31,12 +31,15 @@ fn writer_schema(
   most_items: Int? = none,
   most_cells: Int? = none,
   gives_way: Bool = false,
+  has_subsections: Bool = false,
 ) -> Schema<Kind> {
   block = Rules.one_of([:paragraph, :list, :table, :figure])
   inline = Rules.one_of([:link, :text]).zero_or_more()
+  var section = Rules.one(:heading).then(block.one_or_more())
+  if has_subsections { section = section.then(Rules.one(:section).zero_or_more()) }
   Schema<Kind>.new([
     Definition { kind: :doc, children: Rules.one(:section).one_or_more() },
-    Definition { kind: :section, children: Rules.one(:heading).then(block.one_or_more()) },
+    Definition { kind: :section, children: section },
     Definition { kind: :heading, children: inline },
     Definition { kind: :paragraph, children: inline, gives_way },
     Definition { kind: :list, children: Rules.one(:item).repeat(1, most_items) },
@@ -144,6 +147,25 @@ fn long_runs() {
   in_paragraph(roomy, []).run("50,001 cells", repeated([:cell], 50_001), :accepted(6251 + 7, 1, 0))
 }
 
+fn articles() {
+  schema = writer_schema(has_subsections: true)
+  in_text = in_paragraph(schema, [])
+  chapter = [Kind.heading] + repeated([:paragraph], 9)
+  in_text.run("300 chapters", repeated(chapter, 3000), :accepted(299, 2, 0))
+  in_text.run("800 chapters", repeated(chapter, 8000), :accepted(799, 2, 0))
+  in_text.run(
+    "4 chapters of 1,000",
+    repeated([Kind.heading] + repeated([:paragraph], 999), 4000),
+    :accepted(3, 2, 0),
+  )
+  in_text.run(
+    "300 chapters with an image each",
+    repeated(chapter + [Kind.image], 3300),
+    :accepted(599, 2, 0),
+  )
+  in_text.run("100,000 chapters", repeated(chapter, 1_000_000), :too_costly)
+}
+
 fn blanks() {
   schema = writer_schema(gives_way: true)
   on_blank = caret(schema, [:paragraph], [], 0)
@@ -176,6 +198,7 @@ fn tangles() {
 fn main() {
   everyday()
   long_runs()
+  articles()
   blanks()
   tangles()
 }

@@ -101,7 +101,7 @@ fn high_counts() {
   one = Rules.one(:paragraph)
   runs = one.repeat(1, 50).repeat(1, 50)
   into_quote("one more into 50 runs of 50", runs, 1000, :accepted(0, 0))
-  into_quote("one too many into 50 runs of 50", runs, 2500, :too_costly)
+  into_quote("one too many into 50 runs of 50", runs, 2500, :refused)
   into_quote("one of 3,000,000,000", one.exactly(3_000_000_000).optional(), 0, :too_costly)
 }
 

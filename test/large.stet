@@ -164,9 +164,61 @@ fn long_sequences() {
   })
 }
 
+// A schema in which a doc has this rule, and a row can only go in a table.
+fn counted_schema(rule: Rule<Kind>) -> Schema<Kind> {
+  Schema<Kind>.new([
+    Definition { kind: :doc, children: rule },
+    Definition { kind: :quote },
+    Definition { kind: :paragraph, children: Rule<Kind>.one(:text).zero_or_more() },
+    Definition { kind: :table, children: Rule<Kind>.one(:row) },
+    Definition { kind: :row, needs_content: true },
+    Definition { kind: :text, needs_content: true },
+  ])
+}
+
+fn paragraphs(count: Size) -> Tree {
+  Tree { kind: :doc, children: List.filled(count, Tree { kind: :paragraph }) }
+}
+
+// A page is no node, but an optional quote and then some blocks.
+fn page(most_blocks: Int?) -> Rule<Kind> {
+  Rule<Kind>.one(:quote)
+    .optional()
+    .then(Rule<Kind>.one_of([:paragraph, :table]).repeat(1, most_blocks))
+}
+
+fn several_counts() {
+  row = Tree { kind: :row, content: 0 }
+  for pages in [50, 1000] {
+    schema = counted_schema(page(20).repeat(1, pages))
+    middle = 10 * pages
+    full = paragraphs(20 * pages)
+    run(
+      "insertable among {pages} full pages",
+      () => schema.insertable_at(full, [middle]) == [:quote],
+    )
+    run("pasteable among them", () => schema.pasteable_at(full, [middle - 1, 0]) == [:quote, :text])
+    run(
+      "wrap a row among half as many blocks",
+      () => schema.insert(paragraphs(middle), [middle / 2], [row]).wrappers.size == 1,
+    )
+  }
+
+  exact = counted_schema(page(none).exactly(1000))
+  run("insert among 1,000,000 blocks in exactly 1,000 pages", () => {
+    exact.insert(paragraphs(1_000_000), [1500], [Tree { kind: :paragraph }]).fillers.is_empty()
+  })
+
+  run(
+    "insertable among 3,000 of them",
+    () => exact.insertable_at(paragraphs(3000), [1500]).size == 5,
+  )
+}
+
 fn main() {
   large_trees()
   large_pastes()
   large_schemas()
   long_sequences()
+  several_counts()
 }
