@@ -1,7 +1,11 @@
 # Notes
 
 ## Open questions about the spec
-None.
+- **Must a paste keep the very same one of several equally good fits from version to version?** The
+  ticket on articles asks that answers stay as they were. What a fit adds, and every tie below, does. But
+  a search that's going badly now changes course, and may then find another fit that ties on all of
+  them. Keeping the old one would take the old time. It takes a rule that reads its children in many
+  ways, or a kind that holds its own, and was seen in about 1 in 10,000 long random pastes.
 
 ## Rules that must always hold
 1. A tree passes the check exactly when every node's children follow that node's rule.
@@ -37,7 +41,7 @@ None.
   several invented nodes, their distances and their kinds' places in the definitions are added up, and
   a wrapper's place counts twice.
 - A run of 64 or more nodes of one kind may get any of its equally good fits, but the same call always
-  gets the same one.
+  gets the same one. So may a paste whose fits tie on all of the above.
 - The default limit on the work is fixed, and doesn't grow with the paste.
 - The parent of an insertion may be short of required children, and is then completed, even by an
   empty paste. A mismatch anywhere else in the tree refuses the insertion.
@@ -69,6 +73,8 @@ None.
   nodes as early in the document as they can go. For that, the nodes that could take them are numbered
   in order, and each pasted node's number is added up. Each node then gets its share by `insert`'s rules.
 - Both halves of a split node count as the node that was left.
+- A run of 64 or more nodes of one kind needn't go as early as it can, but its wrappers still go beside
+  their own kind.
 - The last two of those ties may be left unsettled if a node that's left could take the same pasted
   nodes as cheaply with fewer wrappers of its own kind, as when another kind could stand in. There are
   then never more such wrappers than without the tie.
