@@ -86,7 +86,12 @@ fn Query.toll(self, exit: Exit<K>, column: Size) -> Cost? {
 }
 
 // What a host's search is asked, and its estimates. These take in all of the hosts after it.
-type Survey { requests: List<Request>, estimates: List<Estimates> }
+type Survey {
+  requests: List<Request>,
+  estimates: List<Estimates>,
+  // The fewest wrapper ends that they allow a whole route.
+  wrappers: Size = 0,
+}
 
 // Each host has estimates of its own. If they shared those for their wrappers, a wrapper could seem
 // to close in another host than it opened in, and the search would be led astray.
@@ -111,6 +116,8 @@ fn Survey.of<K: Key + Copy + Owned>(
     survey.estimates.push(estimates)
   }
 
+  last_entry = query.levels.find_where(gap => gap.has_first()) else query.levels.size - 1
+  survey.wrappers = rests[..last_entry + 1].filter_map(costs => costs[0]?.wrappers).min() else 0
   survey.requests.reverse()
   survey.estimates.reverse()
   survey
@@ -137,7 +144,8 @@ fn Host.request(
   var request = schema.bare_request(@kind, query.pasted, edit budget)
   request.may_wrap = query.may_wrap
   request.is_probe = query.is_probe
-  if query.has_nestings { request.nestings = schema.nestings() }
+  request.is_patient = query.has_nestings is not none
+  if query.has_nestings == true { request.nestings = schema.nestings() }
   if query.shunned.get(@level) is some(kinds) { request.shunned = kinds }
   for kind in query.runs.value {
     if query.may_wrap {

@@ -32,6 +32,8 @@ pub data Request {
   caps: Map<(Rank?, Rank), Size> = Map(),
   // The kinds that aren't listed are paid for half where they open and half where they close.
   nestings: Map<Rank, Nesting> = Map(),
+  // Whether the search goes on however long it takes, since it has already started again.
+  is_patient: Bool = false,
   // The kinds of wrapper that would rather go in another node that shares the paste.
   shunned: Set<Rank> = Set(),
   // If there are any, the parent shares the paste with other nodes, and may take any stretch of it.
@@ -69,10 +71,10 @@ pub fn Request.filler_cost(self, column: Size, kind: Rank) -> Cost? {
   Cost { ..(try @filler_costs[kind]), distance }
 }
 
-// Returns how long a search should go on before it starts again with the schema's nestings, if it
-// might. They come second, since they make the estimates rougher for some other pastes.
+// Returns how long a search should go on before it starts again, if it might. It then has the
+// schema's nestings if they raise its estimate, as they don't for every paste.
 pub fn Request.patience<K: Key + Copy + Owned>(self, schema: Schema<K>) -> WorkLimit? {
-  if not @may_wrap or @is_probe or @nestings.size == schema.nestings().size { return none }
+  if not @may_wrap or @is_probe or @is_patient or schema.nestings().is_empty() { return none }
   patience_steps + column_patience_steps * @kinds.size
 }
 
@@ -154,13 +156,18 @@ pub spec fn Request.allows<K: Key + Copy + Owned>(
   }
 }
 
-// Nestings don't change what a search may choose.
+// Starting again doesn't change what a search may choose.
 pub proof fn Request.has_same_plans<K: Key + Copy + Owned>(
   self,
   schema: Schema<K>,
   other: Request,
 ) {
-  require identical(other, Request { ..self, nestings: other.nestings })
+  require identical(other, Request {
+    ..self,
+    nestings: other.nestings,
+    is_patient: other.is_patient,
+  })
+
   claim every parts: List<Part<K>> {
     other.is_met_by(schema, parts) == @is_met_by(schema, parts)
   } by {
@@ -179,7 +186,12 @@ proof fn Request.allows_same<K: Key + Copy + Owned>(
   part: Part<K>,
   in_parent: Bool,
 ) {
-  require identical(other, Request { ..self, nestings: other.nestings })
+  require identical(other, Request {
+    ..self,
+    nestings: other.nestings,
+    is_patient: other.is_patient,
+  })
+
   claim other.allows(schema, part, in_parent) == @allows(schema, part, in_parent)
 
   prove every inner in part.inside {

@@ -32,7 +32,7 @@ type Router<K: Key + Copy + Owned> {
   finishes: Map<(HostId, Size, Rule<K>), Cost?> = Map(),
 }
 
-// allow(may-not-terminate): a query that has nestings is never given up.
+// allow(may-not-terminate): a query is only given up once.
 fn find_route<K: Key + Copy + Owned>(
   schema: Schema<K>,
   query: Query<K>,
@@ -47,7 +47,8 @@ fn find_route<K: Key + Copy + Owned>(
 
   var reader = Reader<K>.new(schema)
   hosts = hosts_for(schema, query, edit reader, edit budget)
-  Survey { requests, estimates } = Survey.of(schema, query, hosts, edit reader, edit budget)
+  Survey { requests, estimates, wrappers } =
+    Survey.of(schema, query, hosts, edit reader, edit budget)
   var searches = List<StretchSearch<K>>()
   for id, own in take estimates {
     searches.push(StretchSearch<K>.new(schema, requests[id], own, edit budget))
@@ -67,7 +68,10 @@ fn find_route<K: Key + Copy + Owned>(
   var attempt = budget.attempt(steps)
   route = router.run(edit attempt) catch _ {
     budget.pay_for(attempt)
-    return find_route(schema, Query { ..query, has_nestings: true }, edit budget)
+    informed = Query { ..query, has_nestings: true }
+    do_help =
+      Survey.of(schema, informed, hosts, edit router.reader, edit budget).wrappers > wrappers
+    return find_route(schema, Query { ..query, has_nestings: do_help }, edit budget)
   }
 
   budget.pay_for(attempt)

@@ -27,8 +27,8 @@ pub data Share { first: Size = 0, second: Size = 0 }
 pub data Route {
   shares: List<Share>,
   cost: Cost,
-  // Whether it took the schema's nestings to find it, as it will to find another like it.
-  has_nestings: Bool,
+  // This is as for the query that found it, and will do for finding another like it.
+  has_nestings: Bool?,
 }
 
 type Query<K: Key + Copy + Owned> {
@@ -45,8 +45,9 @@ type Query<K: Key + Copy + Owned> {
   ceiling: Cost? = none,
   // For each of the first few levels, the kinds of wrapper that would rather not go directly in it.
   shunned: Frozen<List<Set<Rank>>> = Frozen.of([]),
-  // Whether the hosts' requests have the schema's nestings.
-  has_nestings: Bool = false,
+  // Whether the hosts' requests have the schema's nestings. This is none until a search has run out
+  // of patience without them.
+  has_nestings: Bool? = none,
 }
 
 fn Query.new(levels: [Gap<K>], pasted: [K], may_wrap: Bool) -> Query<K> {

@@ -115,7 +115,7 @@ type Search<K: Key + Copy + Owned> {
 
 // Returns a plan, if there is one. It's the cheapest, unless the request is a probe or its floor is
 // too high.
-// allow(may-not-terminate): a request that has nestings is never given up.
+// allow(may-not-terminate): a patient request is never given up.
 internal fn find_plan<K: Key + Copy + Owned>(
   schema: Schema<K>,
   request: Request,
@@ -136,15 +136,18 @@ internal fn find_plan<K: Key + Copy + Owned>(
   }
 
   estimates = Estimates.of(schema, request, edit budget)
+  estimate = estimates.at(0, none, 0)?.wrappers else 0
   var search = Search<K>.new(schema, request, estimates, edit budget)
   search.start_frame(parent_frame)
   steps = request.patience(schema) else return search.run(edit budget)
   var attempt = budget.attempt(steps)
   plan = search.run(edit attempt) catch _ {
     budget.pay_for(attempt)
-    informed = Request { ..request, nestings: schema.nestings() }
-    proof request.has_same_plans(schema, informed)
-    return find_plan(schema, informed, edit budget)
+    var again = Request { ..request, nestings: schema.nestings(), is_patient: true }
+    other = Estimates.of(schema, again, edit budget).at(0, none, 0)?.wrappers else 0
+    if other <= estimate { again.nestings = Map() }
+    proof request.has_same_plans(schema, again)
+    return find_plan(schema, again, edit budget)
   }
 
   budget.pay_for(attempt)

@@ -145,3 +145,18 @@ test "an article's work is in proportion to its size, whatever its sections' rul
       == wrappers - 1
   }
 }
+
+test "a paste that nests both ways isn't slowed by what helps an article" {
+  brackets = Rule<Text>.sequence([one("mark"), one("group"), one("mark")])
+  schema = Schema<Text>.new([
+    define("doc", one("box").one_or_more()),
+    define("box", Rule<Text>.one_of(["pair", "group"]).zero_or_more()),
+    define("pair", one("group").exactly(2).then(one("doc")).one_or_more()),
+    define("group", Rule<Text>.choice([brackets, one("group"), one("mark")])),
+    define("mark"),
+  ])
+
+  pair = tree("pair(group(mark) group(mark) doc(box))")
+  insertion = schema.insert(pair, [3], nodes("mark ".repeat(346)), 300_000_000)
+  expect insertion.wrappers.size == 173
+}
