@@ -73,13 +73,7 @@ fn joined<K: Key + Copy + Owned>(nexts: [Successor<K>], outline: Outline<K>) -> 
   }
 
   var found = List<Successor<K>>()
-  for at, next in nexts {
-    invariant every kind: Rank {
-      every kinds: List<K> {
-        goes_on(found, kind, kinds) == goes_on(nexts[..at], kind, kinds)
-      }
-    }
-
+  for next in nexts {
     if found.last() is some(last)
         and last.kind == next.kind
         and next.rest.joined(last.rest) is some(both)

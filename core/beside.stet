@@ -24,8 +24,6 @@ fn Schema.moved_beside(
   // then don't choose. If so, it's tried again with only the kinds that they did choose.
   var best = take plan
   for spared in [Set.of(@ranked_kinds), best.kinds_of_wrapper()] {
-    invariant @is_plan_for(best, levels, pasted)
-
     budget.spend(counting_steps * route.shares.size * (@definitions.size + @most_parts))
     shunned = levels[..route.shares.size].map(gap => @shunned_by(gap.parent, spared))
     beside = routes.least_shunned(rough, levels, pasted, route, shunned, edit budget)

@@ -184,7 +184,6 @@ proof fn Schema.taken_out_keeps_copies<K: Key + Copy + Owned, C: Owned>(
     @taken_out_keeps_copies(tree.children[index], whole.children[index], path[1..], node, entry)
   }
 
-  prove identical(tree.children[..index], whole.children[..index])
   @copies_below(tree, index, entry)
   @copies_below(whole, index, entry)
 }

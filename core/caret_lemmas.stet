@@ -286,7 +286,6 @@ proof fn Schema.copies_below<K: Key + Copy + Owned, C: Owned>(
       == @copies_in([children[index]], entry) + @copies_in(children[index + 1..], entry)
 
   prove identical(@users_nodes([node]), @if_users(node) + @users_nodes(children))
-  @copies_add_up(children[..index], children[index..], entry)
 }
 
 proof fn Schema.filled_keeps_copies<K: Key + Copy + Owned, C: Owned>(

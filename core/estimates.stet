@@ -333,6 +333,7 @@ fn lower_by(edit row: List<Ways>, hops: [Hop], edit budget: Budget) -> Bool {
   // Most hops lead to a later spot, so going backward settles them in a few passes.
   var has_changed = false
   for at, hop in reverse hops {
+    // Until something changes, each hop that's been tried is settled.
     invariant has_changed or (identical(row, old row) and are_settled(hops[at..], row))
 
     if hop.lower(edit row, edit budget) { has_changed = true }
