@@ -32,9 +32,9 @@ const exit_steps = 40
 const rival_steps = 5
 
 // A search sweeps the parent's own children after this many setbacks, and one more for each column.
-// It's this many times slower to sweep the paste, which can have far more ways that tie.
+// It waits for several such allowances before it sweeps the paste, which has more ways that tie.
 const allowed_setbacks = 1000
-const paste_patience = 4
+const paste_allowances = 4
 
 type FrameId = Size
 
@@ -269,13 +269,13 @@ fn comes_first(a: Queued, b: Queued) -> Bool {
   (b.lead(), a.priority, a.turn) < (a.lead(), b.priority, b.turn)
 }
 
-fn Search.has_lost_patience(self, times: Int = 1) -> Bool {
-  @setbacks > times * (allowed_setbacks + @request.kinds.size)
+fn Search.has_used_setbacks(self, allowances: Int = 1) -> Bool {
+  @setbacks > allowances * (allowed_setbacks + @request.kinds.size)
 }
 
 fn Search.sweeps(self, column: Size) -> Bool {
   is_at_paste = @request.paste_start <= column <= @request.paste_end
-  @has_lost_patience(if is_at_paste { paste_patience } else { 1 })
+  @has_used_setbacks(if is_at_paste { paste_allowances } else { 1 })
 }
 
 // Outside a sweep, a tie goes to the task that has got furthest, and then to the newest. That puts
@@ -283,7 +283,7 @@ fn Search.sweeps(self, column: Size) -> Bool {
 // that were already waiting, so that it only has to be made once, and before any new ones.
 fn Search.turn_for(self, column: Size, task: Task) -> Turn {
   if not @sweeps(column) {
-    delay = if @has_lost_patience() { 2 * @request.kinds.size + 1 } else { 0 }
+    delay = if @has_used_setbacks() { 2 * @request.kinds.size + 1 } else { 0 }
     return (delay - column, -@serial)
   }
 

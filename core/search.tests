@@ -1,3 +1,5 @@
+import random
+import /tests/model
 import ./requests { Handover }
 import ./schemas { Definition }
 
@@ -41,4 +43,43 @@ test "a parent that shares a paste takes the stretch between where it starts and
   }
 
   expect false
+}
+
+// Returns what the best plan costs, by a search that starts with this many setbacks.
+fn lowest_cost(schema: Schema<Int>, request: Request, setbacks: Int) -> Cost? {
+  var budget = Budget.new(none)
+  var search =
+    Search<Int>.new(schema, request, Estimates.of(schema, request, edit budget), edit budget)
+  search.setbacks = setbacks
+  search.start_frame(parent_frame)
+  loop {
+    match search.step(edit budget) {
+      :out_of_tasks => return none
+      :finished(id) => return search.kept[id].cost
+      :in_parent(_) | :elsewhere => {}
+    }
+  }
+}
+
+test "a sweep finds a plan that's just as cheap, whether or not it takes in the paste" {
+  var rng = random.new(1), wrapped = 0
+  for _ in 0..3000 {
+    schema = model.random_world(edit rng, 6).to_schema() catch _ { continue }
+    own = List.filled_by(2, _ => List.filled_by(rng.below(3), _ => rng.between(1, 2)))
+    pasted = List.filled_by(rng.between(1, 5), _ => rng.between(1, 5))
+    var budget = Budget.new(none)
+    request = Request {
+      ..schema.bare_request(0, own[0] + pasted + own[1], edit budget),
+      paste_start: own[0].size,
+      paste_end: own[0].size + pasted.size,
+      may_wrap: true,
+    }
+
+    due = lowest_cost(schema, request, 0)
+    expect lowest_cost(schema, request, 2 * allowed_setbacks) == due
+    expect lowest_cost(schema, request, 2 * paste_allowances * allowed_setbacks) == due
+    if due is some(cost) and cost.wrappers > 0 and cost.fillers > 0 { wrapped += 1 }
+  }
+
+  expect wrapped > 100
 }
