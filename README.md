@@ -256,10 +256,10 @@ so it's slower the deeper the caret is. These are in a schema of sections, lists
 | 250 rows, into a table of up to 100 that has 95 | 0.01 s |
 | 10,000 items, into a list of up to 300 that has 299 | 0.2 s |
 | 50,001 cells, 8 to a row and 1,000 rows to a table, in a paragraph | 0.4 s |
-| 300 headings with nine paragraphs each, where sections have subsections | 0.3 s |
+| 300 headings with nine paragraphs each, where sections have subsections | 0.4 s |
 
 The default is enough for about 10,000 nodes at a caret that's two lists deep, or a few thousand if
-they then have to be explained. It's enough for an article of about 10,000 nodes, or somewhat fewer if
+they then have to be explained. It's enough for an article of about 8,000 nodes, or somewhat fewer if
 the caret is in a subsection. A run that overflows the parent is quick if the parent can be split.
 
 ### What's still slow

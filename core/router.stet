@@ -32,7 +32,6 @@ type Router<K: Key + Copy + Owned> {
   finishes: Map<(HostId, Size, Rule<K>), Cost?> = Map(),
 }
 
-// allow(may-not-terminate): a query is only given up once.
 fn find_route<K: Key + Copy + Owned>(
   schema: Schema<K>,
   query: Query<K>,
@@ -47,8 +46,39 @@ fn find_route<K: Key + Copy + Owned>(
 
   var reader = Reader<K>.new(schema)
   hosts = hosts_for(schema, query, edit reader, edit budget)
-  Survey { requests, estimates, wrappers } =
-    Survey.of(schema, query, hosts, edit reader, edit budget)
+  survey = Survey.of(schema, query, hosts, edit reader, edit budget)
+  steps = survey.requests[0].patience(schema)
+    else return route_by(schema, query, hosts, survey, reader, edit budget)
+  wrappers = survey.wrappers
+  var attempt = budget.attempt(steps)
+  route = route_by(schema, query, hosts, survey, reader, edit attempt) catch _ {
+    budget.pay_for(attempt)
+    var again = Query { ..query, has_nestings: true }
+    var other = Survey.of(schema, again, hosts, edit reader, edit budget)
+    if other.wrappers <= wrappers {
+      again.has_nestings = false
+      other = Survey.of(schema, again, hosts, edit reader, edit budget)
+    }
+
+    return route_by(schema, again, hosts, other, reader, edit budget)
+  }
+
+  budget.pay_for(attempt)
+  route
+}
+
+fn route_by<K: Key + Copy + Owned>(
+  schema: Schema<K>,
+  query: Query<K>,
+  hosts: [Host<K>],
+  take survey: Survey,
+  take reader: Reader<K>,
+  edit budget: Budget,
+) -> Route? fails OverBudget {
+  proved require survey.is_for(schema)
+  claim succeeds or budget.is_limited()
+
+  Survey { requests, estimates, .. } = take survey
   var searches = List<StretchSearch<K>>()
   for id, own in take estimates {
     searches.push(StretchSearch<K>.new(schema, requests[id], own, edit budget))
@@ -64,18 +94,7 @@ fn find_route<K: Key + Copy + Owned>(
     if gap.has_first() { break }
   }
 
-  steps = requests[0].patience(schema) else return router.run(edit budget)
-  var attempt = budget.attempt(steps)
-  route = router.run(edit attempt) catch _ {
-    budget.pay_for(attempt)
-    informed = Query { ..query, has_nestings: true }
-    do_help =
-      Survey.of(schema, informed, hosts, edit router.reader, edit budget).wrappers > wrappers
-    return find_route(schema, Query { ..query, has_nestings: do_help }, edit budget)
-  }
-
-  budget.pay_for(attempt)
-  route
+  router.run(edit budget)
 }
 
 fn Router.run(edit self, edit budget: Budget) -> Route? fails OverBudget {
