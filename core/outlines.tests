@@ -1,5 +1,5 @@
 import random { Rng }
-import /tests/model { Shape }
+import /tests/support/model { Shape }
 
 test "only a required part gives an estimate a filler to try" {
   optional = List.filled_by(50, kind => Rule.one(kind).optional())

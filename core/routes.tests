@@ -1,6 +1,6 @@
 import random
-import /tests/model { World }
-import /tests/writer
+import /tests/support/model { World }
+import /tests/support/writer
 
 // The levels around a caret in the middle of a section's only paragraph.
 fn mid_paragraph() -> List<Gap<Text>> {

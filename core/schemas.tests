@@ -2,7 +2,7 @@
 
 import random { Rng }
 import ./estimates { Estimates }
-import /tests/model { Bill, Shape, World }
+import /tests/support/model { Bill, Shape, World }
 
 const kind_count = 6
 

@@ -1,5 +1,5 @@
 import random
-import /tests/model
+import /tests/support/model
 import ./requests { Handover }
 import ./schemas { Definition }
 

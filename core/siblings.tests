@@ -1,6 +1,6 @@
 import random
 import ./schemas { Definition }
-import /tests/model
+import /tests/support/model
 
 const kind_count = 6
 

@@ -2,7 +2,7 @@
 
 import allowed { Definition, Rule, Schema }
 import random { Rng }
-import ./editor { Tree, define, nodes, one, show, tree }
+import ./support/notation { Tree, define, nodes, one, show, tree }
 
 // A schema in which a section has this rule, with any other kinds at the end.
 fn sections_of(rule: Rule<Text>, others: [Definition<Text>] = []) -> Schema<Text> {

@@ -2,8 +2,8 @@
 
 import allowed { Schema }
 import random
-import ./editor { Tree, define, one }
-import ./model { Shape, World }
+import ./support/model { Shape, World }
+import ./support/notation { Tree, define, one }
 
 test "one more child goes straight into 50 runs of 50" {
   schema = Schema<Text>.new([define("box", one("a").repeat(1, 50).repeat(1, 50)), define("a")])

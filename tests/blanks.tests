@@ -1,8 +1,8 @@
 // Pastes at a caret in a blank node, which gives way if its kind is marked.
 
 import allowed { CaretInsertion, Definition, Obstacle, Removal, Rule, Schema, Split }
-import ./editor { Tree, define, nodes, one, show, tree }
-import ./writer { with_blocks }
+import ./support/notation { Tree, define, nodes, one, show, tree }
+import ./support/writer { with_blocks }
 
 fn marked() -> Schema<Text> { writer.schema(paragraph_gives_way: true) }
 

@@ -1,8 +1,8 @@
 // The kinds that an Insert menu could offer at a caret.
 
 import allowed { Definition, NoSuchPosition, Schema }
-import ./editor { define, one, tree }
-import ./writer
+import ./support/notation { define, one, tree }
+import ./support/writer
 
 fn all_but(kinds: [Text]) -> List<Text> {
   writer.schema().kinds().filter(kind => not kinds.has(kind))

@@ -1,8 +1,8 @@
 // Pastes at a caret, which may leave the nodes around it and split them.
 
 import allowed { CaretInsertion, Obstacle, Split }
-import ./editor { Tree, nodes, show, tree }
-import ./writer { one_cell, one_link, page, with_blocks }
+import ./support/notation { Tree, nodes, show, tree }
+import ./support/writer { one_cell, one_link, page, with_blocks }
 
 fn paste(into: Tree, position: [Int], pasted: Str) -> CaretInsertion<Text, Text> {
   writer.schema().paste_at_caret(into, position, nodes(pasted))

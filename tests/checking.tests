@@ -1,5 +1,6 @@
 import allowed { Mismatch, Node, Schema }
-import ./editor { Tree, define, one, tree }
+import ./support/editor
+import ./support/notation { Tree, define, one, tree }
 
 fn verdict(text: Str) -> Text {
   editor.schema().check(tree(text)) catch mismatch { return "{mismatch}" }

@@ -1,5 +1,6 @@
 import allowed { Definition, Rule, Schema }
-import ./editor { define, one, show }
+import ./support/editor
+import ./support/notation { define, one, show }
 
 fn filler(schema: Schema<Text>, kind: Str) -> Text? {
   node = try schema.filler<Text>(kind)

@@ -1,13 +1,9 @@
 import allowed { Mismatch, NoSuchPosition, Rule, Schema }
-import ./editor { define, nodes, one, tree }
+import ./support/editor
+import ./support/notation { box_of, nodes, one, tree }
 
 fn paste(text: Str, position: [Int], pasted: Str) -> Text {
-  editor.paste(editor.schema(), text, position, pasted)
-}
-
-// A schema in which a box has this rule, over the leaves a, b and c.
-fn box_of(rule: Rule<Text>) -> Schema<Text> {
-  Schema<Text>.new([define("box", rule), define("a"), define("b"), define("c")])
+  notation.paste(editor.schema(), text, position, pasted)
 }
 
 test "nodes that fit are inserted as they are" {
@@ -23,12 +19,12 @@ test "required siblings are added before, between and after the pasted nodes" {
 test "a required sibling may be away from the paste" {
   schema =
     box_of(Rule<Text>.choice([one("b"), Rule<Text>.sequence([one("a"), one("b"), one("c")])]))
-  expect editor.paste(schema, "box(b:2)", [0], "a:1") == "box(a:1 b:2 c)"
+  expect notation.paste(schema, "box(b:2)", [0], "a:1") == "box(a:1 b:2 c)"
 }
 
 test "a filler that could go anywhere goes just after the paste" {
   pairs = box_of(one("a").exactly(2).zero_or_more())
-  expect editor.paste(pairs, "box(a:1 a:2 a:4 a:5)", [2], "a:3") == "box(a:1 a:2 a:3 a a:4 a:5)"
+  expect notation.paste(pairs, "box(a:1 a:2 a:4 a:5)", [2], "a:3") == "box(a:1 a:2 a:3 a a:4 a:5)"
 }
 
 test "a parent that's short of children is completed" {
@@ -43,8 +39,8 @@ test "a sibling that needs content is never invented" {
 
 test "a huge upper limit isn't searched" {
   schema = box_of(one("a").repeat(0, Int.max_value()).then(one("b")))
-  expect editor.paste(schema, "box", [0], "a:1") == "box(a:1 b)"
-  expect editor.paste(schema, "box(b)", [0], "c") fails :no_fit(_)
+  expect notation.paste(schema, "box", [0], "a:1") == "box(a:1 b)"
+  expect notation.paste(schema, "box(b)", [0], "c") fails :no_fit(_)
 }
 
 test "an insertion says where the pasted nodes and the fillers are" {
@@ -98,5 +94,5 @@ test "the position has to be in the tree" {
 
 test "nor is a huge count of something that may be empty" {
   schema = box_of(one("a").optional().exactly(Int.max_value()).then(one("b").repeat(1, 2)))
-  expect editor.paste(schema, "box(b)", [1], "b b") fails :no_fit(_)
+  expect notation.paste(schema, "box(b)", [1], "b b") fails :no_fit(_)
 }

@@ -2,7 +2,7 @@
 
 import allowed { Obstacle, Rule, Schema }
 import random
-import ./editor { Tree, define, one, tree }
+import ./support/notation { Tree, define, many, nodes, one, paste, tree }
 
 // A document whose containers all hold each other, with this limit on each list of children.
 fn limited_to(most: Int) -> Schema<Text> {
@@ -17,8 +17,6 @@ fn limited_to(most: Int) -> Schema<Text> {
     define("footer"),
   ])
 }
-
-fn many(count: Size, kind: Str) -> List<Tree> { List.filled(count, Tree { kind }) }
 
 test "a limit that's never reached doesn't slow a paste" {
   insertion = limited_to(1_000_000).insert(tree("doc(paragraph)"), [1], many(1000, "header"))
@@ -36,7 +34,7 @@ test "nor does it slow a refusal" {
 test "a huge count in a part that isn't used doesn't hold up a refusal" {
   rule = one("a").exactly(Int.max_value()).optional().then(one("b").optional())
   schema = Schema<Text>.new([define("box", rule), define("a"), define("b")])
-  expect editor.paste(schema, "box", [0], "b b") fails :no_fit(Obstacle { index: 1, .. })
+  expect paste(schema, "box", [0], "b b") fails :no_fit(Obstacle { index: 1, .. })
 }
 
 test "a full parent refuses a long paste at once" {
@@ -51,8 +49,8 @@ test "a full parent refuses a long paste at once" {
 test "and does so whatever is pasted, and wherever" {
   var rng = random.new(1)
   schema = limited_to(300)
-  contents = editor.nodes("paragraph quote(paragraph) table(row(paragraph)) row(paragraph) header")
-  for parent in editor.nodes("doc(paragraph) quote(paragraph) table(row(paragraph))") {
+  contents = nodes("paragraph quote(paragraph) table(row(paragraph)) row(paragraph) header")
+  for parent in nodes("doc(paragraph) quote(paragraph) table(row(paragraph))") {
     full = Tree { kind: parent.kind, children: List.filled(300, parent.children[0]) }
     for _ in 0..5 {
       mix = List.filled_by(1 + rng.below(3), _ => contents[rng.below(contents.size)])

@@ -1,11 +1,9 @@
 // Long pastes and large trees at a caret. A limit stands in for the time that each may take.
 
 import allowed { CaretInsertion, Definition, Obstacle, Rule, Schema }
-import ./editor { Tree, define, nodes, one, tree }
-import ./work_limit
-import ./writer { page, with_blocks }
-
-fn many(count: Size, text: Str) -> List<Tree> { nodes("{text} ".repeat(count)) }
+import ./support/editor { capped_schema }
+import ./support/notation { Tree, define, many, nodes, one, tree }
+import ./support/writer { page, with_blocks }
 
 const item = "item(paragraph(text:x))"
 
@@ -39,7 +37,7 @@ test "the second half takes just enough of them to save a wrapper" {
 test "cells fill rows, and the rows fill tables, between the halves of a paragraph" {
   before = tree("doc(quote(paragraph(text:a text:b)))")
   pasted = many(8001, "cell(paragraph)")
-  result = work_limit.capped_schema().paste_at_caret(before, [0, 0, 1], pasted, 200_000_000)
+  result = capped_schema().paste_at_caret(before, [0, 0, 1], pasted, 200_000_000)
   expect result.tree.children[0].children.map(block => block.children.size) == [1, 1000, 1, 1]
 }
 
@@ -61,7 +59,7 @@ test "a run whose containers would overflow the nearest node goes to one that ha
 
 test "items overflow a list with a high limit" {
   before = tree("doc(list({"{item} ".repeat(299)}))")
-  result = work_limit.capped_schema().paste_at_caret(before, [0, 10], many(400, item), 50_000_000)
+  result = capped_schema().paste_at_caret(before, [0, 10], many(400, item), 50_000_000)
   expect result.tree.children.map(list => list.children.size) == [300, 110, 289]
 }
 

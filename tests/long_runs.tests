@@ -2,14 +2,12 @@
 
 import allowed { Definition, Rule, Schema }
 import random { Rng }
-import ./editor { Tree, define, one, tree }
-import ./model
-import ./work_limit { capped_schema }
+import ./support/editor { capped_schema }
+import ./support/model
+import ./support/notation { Tree, define, many, nodes, one, tree }
 
 // A paste is quick if its work is in proportion to its size.
 const steps_per_node = 20_000
-
-fn many(count: Size, node: Str) -> List<Tree> { List.filled(count, tree(node)) }
 
 // Returns the size of each block that a paste adds to a new document.
 fn sizes_for(pasted: [Tree]) -> List<Int> {
@@ -48,9 +46,9 @@ test "so is a run whose containers need a wrapper themselves" {
 test "any mix of runs is quick to share out, in any parent" {
   var rng = random.new(1)
   schema = capped_schema()
-  samples = editor.nodes("item(paragraph) row(cell(paragraph))")
-  others = editor.nodes("text:1 paragraph list(item(paragraph))")
-  for parent in editor.nodes("doc(paragraph) list(item(paragraph)) row(cell(paragraph))") {
+  samples = nodes("item(paragraph) row(cell(paragraph))")
+  others = nodes("text:1 paragraph list(item(paragraph))")
+  for parent in nodes("doc(paragraph) list(item(paragraph)) row(cell(paragraph))") {
     runs = samples.filter(node => node.kind != parent.children[0].kind)
     for _ in 0..3 {
       var pasted = List<Tree>()

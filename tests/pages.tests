@@ -2,7 +2,7 @@
 
 import allowed { Definition, Rule, Schema }
 import random { Rng }
-import ./editor { Tree, define, nodes, one, tree }
+import ./support/notation { Tree, define, nodes, one, tree }
 
 fn block() -> Rule<Text> { Rule<Text>.one_of(["paragraph", "figure"]) }
 

@@ -1,5 +1,6 @@
 import allowed { NoSuchPosition }
-import ./editor { tree }
+import ./support/editor
+import ./support/notation { tree }
 
 fn allowed_at(text: Str, position: [Int]) -> Text {
   editor.schema().allowed_at(tree(text), position).join(" ")

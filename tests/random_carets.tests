@@ -2,9 +2,8 @@
 
 import allowed { Obstacle, Refusal, Schema, WorkLimit }
 import random { Rng }
-import ./caret_model { Pasting, Score, Way }
-import ./model { Tree, World }
-import ./random_pastes { kinds_of, unwrapped, valid_children }
+import ./support/caret_model { Pasting, Score, Way }
+import ./support/model { Tree, World, kinds_of, unwrapped, valid_children }
 
 const kind_count = 6
 

@@ -2,7 +2,7 @@
 
 import allowed { Insertion, Mismatch, Obstacle, Refusal, Schema, WorkLimit }
 import random { Rng }
-import ./model { Bill, Tree, World }
+import ./support/model { Bill, Tree, World, kinds_of, unwrapped, valid_children }
 
 const kind_count = 6
 
@@ -58,32 +58,6 @@ fn each_case<E>(seed: Int, world_count: Int, longest_paste: Int, visit: fn(Case)
   }
 }
 
-pub fn valid_children(edit rng: Rng, world: World, samples: [Tree], kind: Int) -> List<Tree> {
-  by_kind = Map.of(samples, node => (node.kind, node))
-  model.sample_children(edit rng, world.shapes[kind], by_kind, extra: 2)
-    else panic("every kind has a sample")
-}
-
-// Returns valid children with some left out and some unwrapped, which often need wrappers to fit.
-pub fn unwrapped(
-  edit rng: Rng,
-  world: World,
-  samples: [Tree],
-  kind: Int,
-  depth: Int,
-) -> List<Tree> {
-  var nodes = List<Tree>()
-  for child in valid_children(edit rng, world, samples, kind).first_items(4) {
-    if depth > 0 and not child.children.is_empty() and rng.chance(0.7) {
-      nodes += unwrapped(edit rng, world, samples, child.kind, depth - 1)
-    } else if rng.chance(0.8) {
-      nodes.push(child)
-    }
-  }
-
-  nodes
-}
-
 fn Case.given(self, pasted: [Tree]) -> List<Tree> {
   @parent.children[..@index] + pasted + @parent.children[@index..]
 }
@@ -96,8 +70,6 @@ fn Case.lowest_price(self, pasted: [Tree]) -> model.Price {
 fn Case.children_between(self, gap: Int) -> Int {
   if gap < @index { @index - gap } else { max(gap - @index - @pasted.size, 0) }
 }
-
-pub fn kinds_of(nodes: [Tree]) -> List<Int> { nodes.map(node => node.kind) }
 
 // What was added to a parent's children, judged from the tree alone: invented nodes have no
 // content.

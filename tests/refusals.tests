@@ -1,8 +1,9 @@
 import allowed { Definition, Obstacle, Rule, Schema }
-import ./editor { define, one }
+import ./support/editor
+import ./support/notation { define, one, paste }
 
 fn refusal(text: Str, position: [Int], pasted: Str) -> Text {
-  editor.paste(editor.schema(), text, position, pasted) catch problem { "{problem}" }
+  paste(editor.schema(), text, position, pasted) catch problem { "{problem}" }
 }
 
 test "a refusal says which pasted node doesn't fit, and what was expected" {
@@ -25,7 +26,7 @@ test "a paste that lacks content is told what's missing" {
     Definition { kind: "image", needs_content: true },
   ])
 
-  expect editor.paste(schema, "box", [0], "title") fails :no_fit(Obstacle {
+  expect paste(schema, "box", [0], "title") fails :no_fit(Obstacle {
     position: [0],
     index: 1,
     found: none,
@@ -51,15 +52,9 @@ test "kinds that take a wrapper are expected too, once an earlier pasted node ne
     define("a"),
   ])
 
-  expect editor.paste(schema, "box", [0], "bag(a) box") fails :no_fit(Obstacle {
-    expected: ["bag"],
-    ..,
-  })
+  expect paste(schema, "box", [0], "bag(a) box") fails :no_fit(Obstacle { expected: ["bag"], .. })
 
-  expect editor.paste(schema, "box", [0], "a box") fails :no_fit(Obstacle {
-    expected: ["bag", "a"],
-    ..,
-  })
+  expect paste(schema, "box", [0], "a box") fails :no_fit(Obstacle { expected: ["bag", "a"], .. })
 }
 
 test "an invalid parent is reported at its first mismatch, even if the paste would mend that one" {

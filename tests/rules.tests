@@ -1,6 +1,6 @@
 import allowed { Rule }
 import random
-import ./model
+import ./support/model
 
 fn allows(rule: Rule<Char>, letters: Str) -> Bool { rule.allows(letters.char_list()) }
 

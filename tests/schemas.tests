@@ -1,14 +1,11 @@
 import allowed { Definition, Rule, Schema, SchemaError }
-
-fn box_of(rule: Rule<Char>) -> Schema<Char> {
-  Schema<Char>.new([Definition { kind: 'b', children: rule }, Definition { kind: 'a' }])
-}
+import ./support/notation { box_of, one }
 
 test "a schema keeps its kinds in order" {
-  schema = box_of(Rule.one('a').zero_or_more())
-  expect schema.kinds() == ['b', 'a']
-  expect schema.definition('a')?.children == Rule<Char>.empty()
-  expect schema.definition('x') is none
+  schema = box_of(one("a").zero_or_more())
+  expect schema.kinds() == ["box", "a", "b", "c"]
+  expect schema.definition("a")?.children == Rule<Text>.empty()
+  expect schema.definition("x") is none
 }
 
 test "a kind is defined exactly once" {
@@ -16,15 +13,15 @@ test "a kind is defined exactly once" {
     Definition { kind: 'a' },
     Definition { kind: 'a' },
   ]) fails :defined_twice('a')
-  expect box_of(Rule.one('a').then(Rule.one('x').optional())) fails :undefined('x')
+  expect box_of(one("a").then(one("x").optional())) fails :undefined("x")
 }
 
 test "a rule that no list of children could follow is refused" {
-  a = Rule.one('a')
+  a = one("a")
   expect box_of(
     each(a.repeat(-1, none), a.repeat(3, 2), a.optional().repeat(3, 2), a.exactly(Int.min_value()))
-  ) fails :bad_count('b')
-  expect box_of(a.then(Rule<Char>.choice([])).optional()) fails :empty_choice('b')
+  ) fails :bad_count("box")
+  expect box_of(a.then(Rule<Text>.choice([])).optional()) fails :empty_choice("box")
 }
 
 test "an error names the kind" {

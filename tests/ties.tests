@@ -2,7 +2,7 @@
 // loser is the better of them by the ways that count for less.
 
 import allowed { Definition, Rule, Schema }
-import ./editor { define, one, paste }
+import ./support/notation { box_of, define, one, paste }
 
 fn either(first: Rule<Text>, second: Rule<Text>) -> Rule<Text> {
   Rule<Text>.choice([first, second])
@@ -11,11 +11,6 @@ fn either(first: Rule<Text>, second: Rule<Text>) -> Rule<Text> {
 // Returns a choice in each order, since the order of a rule's options must not break a tie.
 fn both_orders(first: Rule<Text>, second: Rule<Text>) -> List<Rule<Text>> {
   [either(first, second), either(second, first)]
-}
-
-// A box with this rule, then the containers, and then the leaves a, b and c.
-fn box_of(rule: Rule<Text>, containers: [Definition<Text>] = []) -> Schema<Text> {
-  Schema<Text>.new([define("box", rule)] + containers + [define("a"), define("b"), define("c")])
 }
 
 test "fewer wrappers win, however many fillers that takes" {

@@ -1,23 +1,8 @@
 // An insertion gives up once it has done as much work as its caller allows.
 
 import allowed { Definition, Obstacle, Rule, Schema }
-import ./editor { Tree, define, nodes, one, tree }
-
-// An editor's schema in which a list holds up to 300 items, and a table up to 1,000 rows.
-pub fn capped_schema() -> Schema<Text> {
-  block = Rule<Text>.one_of(["paragraph", "list", "quote", "table"])
-  Schema<Text>.new([
-    define("doc", block.one_or_more()),
-    define("paragraph", one("text").zero_or_more()),
-    define("list", one("item").repeat(1, 300)),
-    define("item", one("paragraph").then(block.zero_or_more())),
-    define("quote", block.one_or_more()),
-    define("table", one("row").repeat(1, 1000)),
-    define("row", one("cell").repeat(1, 8)),
-    define("cell", block.one_or_more()),
-    Definition { kind: "text", needs_content: true },
-  ])
-}
+import ./support/editor { capped_schema }
+import ./support/notation { Tree, define, nodes, one, tree }
 
 fn page() -> Tree { tree("doc(paragraph)") }
 fn tangle(size: Size) -> List<Tree> { nodes("cell(paragraph) paragraph ".repeat(size / 2)) }

@@ -1,10 +1,11 @@
 import allowed { Definition, Rule, Schema }
-import ./editor { define, nodes, one, tree }
+import ./support/editor
+import ./support/notation { define, nodes, one, paste, show, tree }
 
 // Pastes after a document's only paragraph, and returns what follows that paragraph.
 fn wrapped(pasted: Str) -> Text {
   doc = editor.schema().insert(tree("doc(paragraph)"), [1], nodes(pasted)).tree
-  doc.children[1..].map(editor.show).join(" ")
+  doc.children[1..].map(show).join(" ")
 }
 
 test "a node is wrapped by the shortest route" {
@@ -46,7 +47,7 @@ test "a wrapper that needs content, or a sibling that does, is never invented" {
     define("a"),
   ])
 
-  expect editor.paste(schema, "box", [0], "a") == "box(outer(inner(a)))"
+  expect paste(schema, "box", [0], "a") == "box(outer(inner(a)))"
 }
 
 test "a wrapper may hold another of its own kind" {
@@ -57,13 +58,13 @@ test "a wrapper may hold another of its own kind" {
     define("b"),
   ])
 
-  expect editor.paste(schema, "box", [0], "a:1 a:2 b:3") == "box(group(a:1 group(a:2 b:3) b))"
+  expect paste(schema, "box", [0], "a:1 a:2 b:3") == "box(group(a:1 group(a:2 b:3) b))"
 }
 
 test "an insertion says where its wrappers are" {
   insertion =
     editor.schema().insert(tree("doc(quote(paragraph))"), [0, 0], nodes("cell(paragraph) text:1"))
-  expect editor.show(insertion.tree)
+  expect show(insertion.tree)
     == "doc(quote(table(row(cell(paragraph) cell(paragraph))) paragraph(text:1) paragraph))"
   expect insertion.wrappers == [[0, 0], [0, 0, 0], [0, 1]]
   expect insertion.pasted == [[0, 0, 0, 0], [0, 1, 0]] and insertion.fillers == [[0, 0, 0, 1]]

@@ -1,4 +1,4 @@
-// A small editor's schema, and a short way to write its trees.
+// A short way to write schemas and trees whose kinds are texts.
 
 import allowed { Definition, Node, Rule, Schema }
 import scan
@@ -11,29 +11,9 @@ pub fn define(kind: Str, children: Rule<Text> = Rule<Text>.empty()) -> Definitio
   Definition { kind, children }
 }
 
-pub fn schema() -> Schema<Text> {
-  block = Rule<Text>.one_of(["paragraph", "list", "quote", "figure", "table", "terms"])
-  inline = Rule<Text>.one_of(["text", "link"]).zero_or_more()
-  Schema<Text>.new([
-    define("doc", block.one_or_more().then(one("section").zero_or_more())),
-    define("paragraph", inline),
-    define("section", one("heading").then(Rule<Text>.one_of(["paragraph", "list"]).zero_or_more())),
-    define("heading", one("text").zero_or_more()),
-    define("list", one("item").one_or_more()),
-    define("item", one("paragraph").then(block.zero_or_more())),
-    define("quote", block.one_or_more()),
-    define("figure", one("image").then(one("caption"))),
-    define("caption", inline),
-    define("table", one("row").one_or_more()),
-    define("row", one("cell").repeat(2, 3)),
-    define("cell", block.one_or_more()),
-    define("terms", one("term").then(one("meaning")).one_or_more()),
-    define("term", inline),
-    define("meaning", inline),
-    Definition { kind: "link", children: one("text").one_or_more(), needs_content: true },
-    Definition { kind: "image", needs_content: true },
-    Definition { kind: "text", needs_content: true },
-  ])
+// A box with this rule, then the containers, and then the leaves a, b and c.
+pub fn box_of(rule: Rule<Text>, containers: [Definition<Text>] = []) -> Schema<Text> {
+  Schema<Text>.new([define("box", rule)] + containers + [define("a"), define("b"), define("c")])
 }
 
 const word = ascii_set("abcdefghijklmnopqrstuvwxyz0123456789")
@@ -47,6 +27,9 @@ pub fn nodes(text: Str) -> List<Tree> {
 }
 
 pub fn tree(text: Str) -> Tree { nodes(text)[0] }
+
+// Reads the same nodes this many times over.
+pub fn many(count: Size, text: Str) -> List<Tree> { nodes("{text} ".repeat(count)) }
 
 fn read_nodes(edit input: scan.Scanner) -> List<Tree> {
   var found = List<Tree>()

@@ -1,7 +1,7 @@
 // A word processor's schema and documents, for pastes at a caret.
 
 import allowed { Definition, Rule, Schema }
-import ./editor { Tree, define, one, tree }
+import ./notation { Tree, define, one, tree }
 
 pub fn schema(most_rows: Int = 100, paragraph_gives_way: Bool = false) -> Schema<Text> {
   block = Rule<Text>.one_of(["paragraph", "list", "table", "figure"])

@@ -92,6 +92,8 @@ pub data World {
 
 pub type Tree = Node<Int, Int>
 
+pub fn kinds_of(nodes: [Tree]) -> List<Int> { nodes.map(node => node.kind) }
+
 pub fn random_world(edit rng: Rng, kind_count: Int) -> World {
   World {
     shapes: List.filled_by(kind_count, kind => random_layer(edit rng, kind, kind_count)),
@@ -181,6 +183,32 @@ pub fn sample_children(
   }
 
   children
+}
+
+pub fn valid_children(edit rng: Rng, world: World, samples: [Tree], kind: Int) -> List<Tree> {
+  by_kind = Map.of(samples, node => (node.kind, node))
+  sample_children(edit rng, world.shapes[kind], by_kind, extra: 2)
+    else panic("every kind has a sample")
+}
+
+// Returns valid children with some left out and some unwrapped, which often need wrappers to fit.
+pub fn unwrapped(
+  edit rng: Rng,
+  world: World,
+  samples: [Tree],
+  kind: Int,
+  depth: Int,
+) -> List<Tree> {
+  var nodes = List<Tree>()
+  for child in valid_children(edit rng, world, samples, kind).first_items(4) {
+    if depth > 0 and not child.children.is_empty() and rng.chance(0.7) {
+      nodes += unwrapped(edit rng, world, samples, child.kind, depth - 1)
+    } else if rng.chance(0.8) {
+      nodes.push(child)
+    }
+  }
+
+  nodes
 }
 
 // What a way of fitting adds. The fields are in the order that NOTES.md compares them in.
