@@ -1,7 +1,8 @@
 // Compares pastes at a caret with the model, on random schemas, trees, carets and pastes.
 
-import allowed { Obstacle, Refusal, Schema, WorkLimit }
+import allowed { Schema, WorkLimit }
 import random { Rng }
+import ./support/answers { Answer, answer_of, check_obstacle, check_rising_limits }
 import ./support/caret_model { Pasting, Score, Way }
 import ./support/model { Tree, World, kinds_of, unwrapped, valid_children }
 
@@ -253,26 +254,19 @@ test "so is one where a kind can directly hold its own kind" {
 
 fn Case.could_start(self, start: [Tree]) -> Score? { @best_score(start, open_end: true) }
 
-fn check_obstacle(case: Case, obstacle: Obstacle<Int>) {
-  start = case.pasted[..obstacle.index]
-  expect obstacle.position == case.position
-    and obstacle.found == case.pasted.get(obstacle.index)?.kind
-  expect case.could_start(start) is not none
-  expect obstacle.found is none or case.could_start(case.pasted[..obstacle.index + 1]) is none
-
-  scores = case.samples.map(next => case.could_start(start + [next]))
-  possible = case.samples.filter(next => scores[next.kind] is not none)
-  direct = possible.filter(next => scores[next.kind]?.wrappers == 0)
-  expect obstacle.expected == kinds_of(if direct.is_empty() { possible } else { direct })
-}
-
 test "a refusal names the first node that no way can take, and what some way could have" {
   set_time_limit(120s)
   var obstacles = 0, invalid = 0
   each_case(seed: 2, world_count: 700, longest_paste: 4, case => {
     _ = case.schema.paste_at_caret(case.tree, case.position, case.pasted) catch refusal {
       if refusal is :no_fit(obstacle) {
-        check_obstacle(case, obstacle)
+        check_obstacle(
+          obstacle,
+          case.position,
+          case.pasted,
+          case.samples,
+          start => case.could_start(start)?.wrappers,
+        )
         if obstacle.index > 0 and case.ways.size > 1 { obstacles += 1 }
       } else {
         expect refusal is :invalid_tree(_) and case.could_start([]) is none
@@ -296,29 +290,18 @@ test "the kinds that are listed for a caret are those that can be pasted there" 
   })
 }
 
-type Answer = accepted(Pasting) | refused(Refusal<Int>)
-
-fn Case.answer(self, work_limit: WorkLimit?) -> Answer {
-  result = @schema.paste_at_caret(@tree, @position, @pasted, work_limit) catch refusal {
-    return :refused(refusal)
-  }
-
-  :accepted(result)
+fn Case.answer(self, work_limit: WorkLimit?) -> Answer<Pasting> {
+  answer_of(() => @schema.paste_at_caret(@tree, @position, @pasted, work_limit))
 }
 
 test "raising the limit only ever turns too costly into the answer that no limit gives" {
   var stopped = 0
   each_case(seed: 4, world_count: 300, longest_paste: 6, case => {
-    due = case.answer(none)
-    too_costly = Answer.refused(:too_costly(case.position))
-    var answers = List.filled_by(14, power => case.answer((1 << (2 * power)) - 1))
-    if answers[8] == too_costly { stopped += 1 }
-    answers.dedup()
-
     parent = case.ways[0].slots[0]
     kinds = parent.before + kinds_of(case.pasted) + parent.after
     fits_as_is = model.follows(case.world.shapes[parent.kind], kinds)
-    expect answers == if fits_as_is { [due] } else { [too_costly, due] }
+    too_low = check_rising_limits(case.position, fits_as_is, limit => case.answer(limit))
+    if too_low > 50_000 { stopped += 1 }
   })
 
   expect stopped > 100

@@ -1,7 +1,8 @@
 // Compares the package with the model, on random schemas, parents and pastes.
 
-import allowed { Insertion, Mismatch, Obstacle, Refusal, Schema, WorkLimit }
+import allowed { Insertion, Mismatch, Schema, WorkLimit }
 import random { Rng }
+import ./support/answers { Answer, answer_of, check_obstacle, check_rising_limits }
 import ./support/model { Bill, Tree, World, kinds_of, unwrapped, valid_children }
 
 const kind_count = 6
@@ -151,28 +152,17 @@ test "so is a paste in any other world" (seed: Int) {
   each_case(seed, world_count: 2, longest_paste: 8, case => { _ = check_insertion(case) })
 }
 
-type Answer = accepted(Insertion<Int, Int>) | refused(Refusal<Int>)
-
-fn Case.answer(self, work_limit: WorkLimit?) -> Answer {
-  insertion = @schema.insert(@parent, [@index], @pasted, work_limit) catch refusal {
-    return :refused(refusal)
-  }
-
-  :accepted(insertion)
+fn Case.answer(self, work_limit: WorkLimit?) -> Answer<Insertion<Int, Int>> {
+  answer_of(() => @schema.insert(@parent, [@index], @pasted, work_limit))
 }
 
 test "raising the limit only ever turns too costly into the answer that no limit gives" {
   var stopped = 0
   each_case(seed: 6, world_count: 300, longest_paste: 8, case => {
-    due = case.answer(none)
-    too_costly = Answer.refused(:too_costly([case.index]))
-    var answers = List.filled_by(14, power => case.answer((1 << (2 * power)) - 1))
-    if answers[7] == too_costly { stopped += 1 }
-    answers.dedup()
-
     shape = case.world.shapes[case.parent.kind]
     fits_as_is = model.follows(shape, kinds_of(case.given(case.pasted)))
-    expect answers == if fits_as_is { [due] } else { [too_costly, due] }
+    too_low = check_rising_limits([case.index], fits_as_is, limit => case.answer(limit))
+    if too_low > 10_000 { stopped += 1 }
   })
 
   expect stopped > 300
@@ -185,24 +175,18 @@ fn Case.could_start(self, start: [Tree]) -> model.Price {
   @world.lowest_price(@parent.kind, kinds_of(@given(start)), @index, end, open_end: true)
 }
 
-fn check_obstacle(case: Case, obstacle: Obstacle<Int>) {
-  start = case.pasted[..obstacle.index]
-  expect obstacle.position == [case.index]
-    and obstacle.found == case.pasted.get(obstacle.index)?.kind
-  expect case.could_start(start) is not none
-  expect obstacle.found is none or case.could_start(case.pasted[..obstacle.index + 1]) is none
-
-  possible = case.samples.filter(next => case.could_start(start + [next]) is not none)
-  direct = possible.filter(next => case.could_start(start + [next])?.wrappers == 0)
-  expect obstacle.expected == kinds_of(if direct.is_empty() { possible } else { direct })
-}
-
 test "a refusal names the first node that can't fit, and what could have" {
   var obstacles = 0
   each_case(seed: 3, world_count: 1000, longest_paste: 5, case => {
     _ = case.schema.insert(case.parent, [case.index], case.pasted) catch refusal {
       if refusal is :no_fit(obstacle) {
-        check_obstacle(case, obstacle)
+        check_obstacle(
+          obstacle,
+          [case.index],
+          case.pasted,
+          case.samples,
+          start => case.could_start(start)?.wrappers,
+        )
         obstacles += 1
       } else {
         expect refusal is :invalid_tree(_) and case.could_start([]) is none
