@@ -43,6 +43,11 @@ test "a huge upper limit isn't searched" {
   expect notation.paste(schema, "box(b)", [0], "c") fails :no_fit(_)
 }
 
+test "nor is a huge count of something that may be empty" {
+  schema = box_of(one("a").optional().exactly(Int.max_value()).then(one("b").repeat(1, 2)))
+  expect notation.paste(schema, "box(b)", [1], "b b") fails :no_fit(_)
+}
+
 test "an insertion says where the pasted nodes and the fillers are" {
   insertion =
     editor.schema().insert(tree("doc(terms(term meaning))"), [0, 2], nodes("meaning term"))
@@ -90,9 +95,4 @@ test "the position has to be in the tree" {
   expect paste("doc(paragraph)", [2], "paragraph") fails :bad_position(NoSuchPosition {
     position: [2],
   })
-}
-
-test "nor is a huge count of something that may be empty" {
-  schema = box_of(one("a").optional().exactly(Int.max_value()).then(one("b").repeat(1, 2)))
-  expect notation.paste(schema, "box(b)", [1], "b b") fails :no_fit(_)
 }

@@ -2,7 +2,7 @@
 
 import allowed { Obstacle, Rule, Schema }
 import random
-import ./support/notation { Tree, define, many, nodes, one, paste, tree }
+import ./support/notation { Tree, define, many, nodes, one, tree }
 
 // A document whose containers all hold each other, with this limit on each list of children.
 fn limited_to(most: Int) -> Schema<Text> {
@@ -34,7 +34,16 @@ test "nor does it slow a refusal" {
 test "a huge count in a part that isn't used doesn't hold up a refusal" {
   rule = one("a").exactly(Int.max_value()).optional().then(one("b").optional())
   schema = Schema<Text>.new([define("box", rule), define("a"), define("b")])
-  expect paste(schema, "box", [0], "b b") fails :no_fit(Obstacle { index: 1, .. })
+
+  // `stet test --thorough` tries this again with damaged input, such as "a". That uses the huge
+  // count, so it runs until the limit. The default would take so long that it looks endless.
+  limit = 1_000_000
+  expect schema.insert(tree("box"), [0], nodes("b b"), limit) fails :no_fit(Obstacle {
+    index: 1,
+    ..,
+  })
+
+  expect schema.insert(tree("box"), [0], nodes("a"), limit) fails :too_costly([0])
 }
 
 test "a full parent refuses a long paste at once" {
