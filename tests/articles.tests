@@ -1,8 +1,8 @@
 // Flat articles that are pasted where sections can have subsections.
 
-import allowed { Definition, Rule, Schema }
+import allowed { Definition, Mismatch, Removal, Rule, Schema, Split }
 import random { Rng }
-import ./support/notation { Tree, define, nodes, one, show, tree }
+import ./support/notation { Tree, define, many, nodes, one, show, tree }
 
 // A schema in which a section has this rule, with any other kinds at the end.
 fn sections_of(rule: Rule<Text>, others: [Definition<Text>] = []) -> Schema<Text> {
@@ -11,7 +11,7 @@ fn sections_of(rule: Rule<Text>, others: [Definition<Text>] = []) -> Schema<Text
       define("doc", one("section").one_or_more()),
       define("section", rule),
       define("heading", one("text").zero_or_more()),
-      define("paragraph", one("text").zero_or_more()),
+      Definition { kind: "paragraph", children: one("text").zero_or_more(), gives_way: true },
       Definition { kind: "text", needs_content: true },
     ] + others
   )
@@ -33,9 +33,7 @@ fn page() -> Tree {
 
 fn chapter(paragraphs: Size) -> Text { "heading(text:x)" + " paragraph(text:y)".repeat(paragraphs) }
 
-fn chapters(count: Size, paragraphs: Size) -> List<Tree> {
-  nodes("{chapter(paragraphs)} ".repeat(count))
-}
+fn chapters(count: Size, paragraphs: Size) -> List<Tree> { many(count, chapter(paragraphs)) }
 
 test "300 chapters fit at a caret" {
   result = each(article(), any_mix()).paste_at_caret(page(), [0, 1, 1], chapters(300, 9))
@@ -70,7 +68,17 @@ test "however many there are, and however long their chapters" {
   expect sections[1..count] == List.filled(count - 1, tree("section({chapter(paragraphs)})"))
 }
 
-test "they start subsections if the paste doesn't leave the section" {
+test "a long run of headings alone starts sections side by side too" {
+  result = article().paste_at_caret(page(), [0, 1, 1], many(70, "heading(text:x)"))
+  expect result.tree.children
+    == nodes("section(heading(text:h) paragraph(text:a))")
+      + many(69, "section(heading(text:x))")
+      + nodes("section(heading(text:x) paragraph(text:b) paragraph(text:c))")
+  expect result.wrappers == List<List<Int>>.filled_by(69, at => [at + 1])
+  expect result.splits.size == 2 and result.fillers.is_empty()
+}
+
+test "headings start subsections if the paste doesn't leave the section" {
   result = article().paste_at_caret(page(), [0, 2, 1], chapters(3, 1))
   expect result.wrappers == [[0, 3], [0, 4], [0, 5]] and result.splits.is_empty()
 }
@@ -91,6 +99,30 @@ test "headings go beside, even if a later kind of wrapper could have kept them i
 
   expect schema.paste_at_caret(page(), [0, 1, 1], chapters(3, 1))
     == article().paste_at_caret(page(), [0, 1, 1], chapters(3, 1))
+}
+
+test "a blank gives way to chapters, which go beside the section that it was in" {
+  before = tree("doc(section(heading(text:h) paragraph(text:a) paragraph paragraph(text:c)))")
+  result = article().paste_at_caret(before, [0, 2, 0], chapters(3, 1))
+  expect show(result.tree)
+    == "doc(section(heading(text:h) paragraph(text:a)) section({chapter(1)}) section({chapter(1)}) "
+      + "section({chapter(1)} paragraph(text:c)))"
+  expect result.wrappers == [[1], [2]] and result.fillers.is_empty()
+  expect result.splits == [Split { first: [0], second: [3] }]
+  expect result.removed == Removal { node: tree("paragraph"), old_path: [0, 2], position: [0, 2] }
+}
+
+test "a section that lacks its heading refuses a paste in another, though the menus list kinds" {
+  schema = article()
+  broken = tree("doc(section(heading(text:h) paragraph(text:a text:b)) section(paragraph(text:c)))")
+  caret = [0, 1, 1]
+  expect schema.allowed_at(broken, caret) == ["text"]
+  expect schema.insertable_at(broken, caret) == ["text"]
+  expect schema.pasteable_at(broken, caret) == ["section", "heading", "paragraph", "text"]
+
+  mismatch = Mismatch<Text> { path: [1, 0], found: "paragraph", expected: ["heading"] }
+  expect schema.insert(broken, caret, nodes("text:x")) fails :invalid_tree(mismatch)
+  expect schema.paste_at_caret(broken, caret, nodes("text:x")) fails :invalid_tree(mismatch)
 }
 
 // A schema of sections, with lists and figures among their blocks. A section is marked by a heading

@@ -179,3 +179,21 @@ test "a bullet keeps its blank line if it would have no other" {
   expect show(line.tree) == "doc(list(item(paragraph(text:a)) item(paragraph(text:x))))"
   expect line.removed == removal("paragraph", [0, 1, 0])
 }
+
+test "a blank gives way even if its kind needs content and is never split" {
+  schema = Schema<Text>.new([
+    define("doc", Rule<Text>.one_of(["slot", "image"]).one_or_more()),
+    Definition {
+      kind: "slot",
+      children: one("text").zero_or_more(),
+      needs_content: true,
+      never_split: true,
+      gives_way: true,
+    },
+    Definition { kind: "image", needs_content: true },
+    Definition { kind: "text", needs_content: true },
+  ])
+
+  result = schema.paste_at_caret(tree("doc(slot:s)"), [0, 0], nodes("image:i"))
+  expect show(result.tree) == "doc(image:i)" and result.removed == removal("slot:s", [0])
+}

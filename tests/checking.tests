@@ -1,6 +1,6 @@
 import allowed { Mismatch, Node, Schema }
 import ./support/editor
-import ./support/notation { Tree, define, one, tree }
+import ./support/notation { Tree, define, many, one, tree }
 
 fn verdict(text: Str) -> Text {
   editor.schema().check(tree(text)) catch mismatch { return "{mismatch}" }
@@ -54,15 +54,19 @@ test "a path leads to a node" {
   expect doc.at([2]) is none and doc.at([-1]) is none and doc.at([0, 0]) is none
 }
 
-test "a high least count with a limit is quick to check, however the children could be counted" {
+// A doc holds up to 1,000 pages. A page is no node, but an optional header and then paragraphs.
+fn paged(least_pages: Int) -> Schema<Text> {
   page = one("header").optional().then(one("paragraph").one_or_more())
-  least = each(1000, 500)
-  schema = Schema<Text>.new([
-    define("doc", page.repeat(least, 1000)),
+  Schema<Text>.new([
+    define("doc", page.repeat(least_pages, 1000)),
     define("header"),
     define("paragraph"),
   ])
+}
 
+test "a high least count with a limit is quick to check, however the children could be counted" {
+  least = each(1000, 500)
+  schema = paged(least)
   paragraph = tree("paragraph")
   long = Tree { kind: "doc", children: List.filled(3000, paragraph) }
   expect schema.check(long) succeeds
@@ -76,4 +80,22 @@ test "a high least count with a limit is quick to check, however the children co
     found: none,
     expected: ["header", "paragraph"],
   }
+}
+
+fn doc_with(count: Size, children: Str) -> Tree {
+  Tree { kind: "doc", children: many(count, children) }
+}
+
+test "exactly 1,000 pages pass with or without their headers, and one more doesn't" {
+  expect paged(1000).check(doc_with(1000, each("paragraph", "header paragraph"))) succeeds
+  expect paged(1000).check(doc_with(1001, "header paragraph")) fails Mismatch {
+    path: [2000],
+    found: "header",
+    expected: ["paragraph"],
+  }
+}
+
+test "a doc that's one page short is completed by an empty paste" {
+  insertion = paged(1000).insert(doc_with(999, "paragraph"), [400], List<Tree>())
+  expect insertion.tree == doc_with(1000, "paragraph") and insertion.fillers == [[400]]
 }

@@ -1,6 +1,6 @@
 // Rules with two limits, by which a long list of children can be counted in many ways.
 
-import allowed { Definition, Rule, Schema }
+import allowed { Definition, Obstacle, Rule, Schema }
 import random { Rng }
 import ./support/notation { Tree, define, nodes, one, tree }
 
@@ -56,7 +56,25 @@ test "a doc whose pages are all full lists only the kinds that take no room" {
   expect pages().insertable_at(full, [500]) == ["header", "footer", "text"]
 }
 
-test "one with some room left lists every kind but its own" {
+test "a text goes in a new header between two full pages, and nowhere inside one" {
+  full = paragraphs(1000)
+  expect pages().allowed_at(full, [500]) == ["header", "footer"]
+  var due = copy full
+  due.children.insert(500, tree("header(text:x)"))
+  insertion = pages().insert(full, [500], nodes("text:x"))
+  expect insertion.tree == due and insertion.wrappers == [[500]] and insertion.fillers.is_empty()
+
+  expect pages().allowed_at(full, [510]).is_empty()
+    and pages().insertable_at(full, [510]).is_empty()
+  expect pages().insert(full, [510], nodes("text:x")) fails :no_fit(Obstacle {
+    position: [510],
+    index: 0,
+    found: "text",
+    expected: [],
+  })
+}
+
+test "a doc with some room left lists every kind but its own" {
   expect pages().insertable_at(paragraphs(900), [450])
     == ["paragraph", "header", "footer", "figure", "text", "image"]
   expect side_by_side().insertable_at(paragraphs(1900), [950])
