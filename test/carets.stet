@@ -1,73 +1,21 @@
 // Runs long pastes at a caret through the built package, under the default limit, and prints how
 // long each takes.
 
-import allowed { Definition, Node, Rule, Schema }
+import allowed { Schema }
 import random
-
-type Kind =
-  | doc
-  | section
-  | heading
-  | paragraph
-  | list
-  | item
-  | table
-  | row
-  | cell
-  | figure
-  | image
-  | link
-  | text
-
-type Tree = Node<Kind, Int>
-type Rules = Rule<Kind>
+import ./support/editors { Kind, Limits, Tree, repeated, sample, samples, writer_schema }
+import ./support/timing { timed }
 
 // How many wrappers, splits and fillers a paste took, or the node that a refusal blames. If a blank
 // gave way, just the wrappers are counted.
 type Answer = accepted(Size, Size, Size) | gave_way(Size) | no_fit(Size) | too_costly
-
-fn writer_schema(
-  most_rows: Int = 100,
-  most_items: Int? = none,
-  most_cells: Int? = none,
-  gives_way: Bool = false,
-  has_subsections: Bool = false,
-) -> Schema<Kind> {
-  block = Rules.one_of([:paragraph, :list, :table, :figure])
-  inline = Rules.one_of([:link, :text]).zero_or_more()
-  var section = Rules.one(:heading).then(block.one_or_more())
-  if has_subsections { section = section.then(Rules.one(:section).zero_or_more()) }
-  Schema<Kind>.new([
-    Definition { kind: :doc, children: Rules.one(:section).one_or_more() },
-    Definition { kind: :section, children: section },
-    Definition { kind: :heading, children: inline },
-    Definition { kind: :paragraph, children: inline, gives_way },
-    Definition { kind: :list, children: Rules.one(:item).repeat(1, most_items) },
-    Definition { kind: :item, children: Rules.one(:paragraph).then(block.zero_or_more()) },
-    Definition { kind: :table, children: Rules.one(:row).repeat(1, most_rows) },
-    Definition { kind: :row, children: Rules.one(:cell).repeat(1, most_cells), never_split: true },
-    Definition { kind: :cell, children: block.one_or_more(), never_split: true },
-    Definition { kind: :figure, children: Rules.one(:image) },
-    Definition { kind: :image, needs_content: true },
-    Definition { kind: :link, children: Rules.one(:text).one_or_more(), needs_content: true },
-    Definition { kind: :text, needs_content: true },
-  ])
-}
-
-fn sample(schema: Schema<Kind>, kind: Kind) -> Tree {
-  schema.filler<Int>(kind) else Tree { kind, content: 0 }
-}
-
-fn repeated(pattern: [Kind], size: Size) -> List<Kind> {
-  List.filled_by(size, at => pattern[at % pattern.size])
-}
 
 type Caret { schema: read Schema<Kind>, tree: Tree, position: List<Int> }
 
 // A caret after `index` of a node's children. That's inside the `outer` kinds, which are inside a
 // section.
 fn caret(schema: read Schema<Kind>, outer: [Kind], children: [Kind], index: Int) -> Caret {
-  var nodes = children.map(kind => sample(schema, kind)), position: List<Int> = [index]
+  var nodes = samples(schema, children), position: List<Int> = [index]
   for kind in reverse [Kind.doc, :section] + outer {
     var node = Tree { kind, children: nodes }
     if kind == :section or (kind == :item and node.children[0].kind != :paragraph) {
@@ -100,11 +48,8 @@ fn Caret.answer(self, pasted: [Tree]) -> Answer {
 }
 
 fn Caret.run(self, title: Str, kinds: [Kind], due: Answer) {
-  pasted = kinds.map(kind => sample(@schema, kind))
-  started = Clock.monotonic()
-  if @answer(pasted) != due { panic("a paste at a caret got the wrong answer") }
-  Console.print("{title}: {(Clock.monotonic() - started).ms()} ms")
-  _ = Stdout.flush()
+  pasted = samples(@schema, kinds)
+  timed(title, () => @answer(pasted) == due)
 }
 
 fn mix(kinds: [Kind], size: Size) -> List<Kind> {
@@ -141,7 +86,7 @@ fn long_runs() {
   in_table.run("250 rows into a table of 95", repeated([:row], 250), :accepted(2, 1, 0))
   in_table.run("5,000 rows into it", repeated([:row], 5000), :accepted(49, 1, 0))
 
-  roomy = writer_schema(most_rows: 1000, most_items: 300, most_cells: 8)
+  roomy = writer_schema(Limits { items: 300, rows: 1000, cells: 8 })
   caret(roomy, [:list], repeated([:item], 299), 10)
     .run("10,000 items into a list of 299", repeated([:item], 10_000), :accepted(33, 1, 0))
   in_paragraph(roomy, []).run("50,001 cells", repeated([:cell], 50_001), :accepted(6251 + 7, 1, 0))
@@ -183,7 +128,7 @@ fn blanks() {
 }
 
 fn tangles() {
-  schema = writer_schema(most_cells: 8)
+  schema = writer_schema(Limits { rows: 100, cells: 8 })
   in_item = in_paragraph(schema, [:list, :item])
   in_item.run("2,000 cells and paragraphs", repeated([:cell, :paragraph], 2000), :too_costly)
   in_item.run("1,000,000 images", repeated([:image], 1_000_000), :too_costly)

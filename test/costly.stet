@@ -1,11 +1,11 @@
 // Runs pastes that could freeze an editor through the built package, and prints how long each
 // takes. Unless a case names a limit, it has the default.
 
-import allowed { Definition, Node, Rule, Schema, WorkLimit }
+import allowed { Definition, Schema, WorkLimit }
+import ./support/editors { Kind, Limits, Rules, Tree, editor_schema, repeated, samples }
+import ./support/timing { timed }
 
-type Kind = doc | paragraph | list | item | quote | table | row | cell | text
-type Tree = Node<Kind, Int>
-type Rules = Rule<Kind>
+const limits = Limits { items: 300, rows: 1000, cells: 8 }
 
 // How many wrappers and fillers a paste took.
 type Answer = accepted(Size, Size) | too_costly | refused
@@ -13,10 +13,7 @@ type Answer = accepted(Size, Size) | too_costly | refused
 type Case { schema: read Schema<Kind>, tree: Tree, position: List<Int>, pasted: List<Tree> }
 
 fn Case.run(self, title: Str, due: Answer, work_limit: WorkLimit? = allowed.default_work_limit) {
-  started = Clock.monotonic()
-  if @answer(work_limit) != due { panic("a costly case got the wrong answer") }
-  Console.print("{title}: {(Clock.monotonic() - started).ms()} ms")
-  _ = Stdout.flush()
+  timed(title, () => @answer(work_limit) == due)
 }
 
 fn Case.answer(self, work_limit: WorkLimit?) -> Answer {
@@ -27,26 +24,6 @@ fn Case.answer(self, work_limit: WorkLimit?) -> Answer {
   :accepted(insertion.wrappers.size, insertion.fillers.size)
 }
 
-fn editor_schema(most_items: Int) -> Schema<Kind> {
-  block = Rules.one_of([:paragraph, :list, :quote, :table])
-  Schema<Kind>.new([
-    Definition { kind: :doc, children: block.one_or_more() },
-    Definition { kind: :paragraph, children: Rules.one(:text).zero_or_more() },
-    Definition { kind: :list, children: Rules.one(:item).repeat(1, most_items) },
-    Definition { kind: :item, children: Rules.one(:paragraph).then(block.zero_or_more()) },
-    Definition { kind: :quote, children: block.one_or_more() },
-    Definition { kind: :table, children: Rules.one(:row).repeat(1, 1000) },
-    Definition { kind: :row, children: Rules.one(:cell).repeat(1, 8) },
-    Definition { kind: :cell, children: block.one_or_more() },
-    Definition { kind: :text, needs_content: true },
-  ])
-}
-
-fn repeated(schema: Schema<Kind>, pattern: [Kind], size: Size) -> List<Tree> {
-  samples = pattern.map(kind => schema.filler<Int>(kind) else Tree { kind, content: 0 })
-  List.filled_by(size, at => samples[at % samples.size])
-}
-
 // A paste after the first of a document's paragraphs.
 fn among_blocks(
   schema: read Schema<Kind>,
@@ -54,36 +31,36 @@ fn among_blocks(
   size: Size,
   siblings: Size = 1,
 ) -> Case {
-  tree = Tree { kind: :doc, children: repeated(schema, [:paragraph], siblings) }
-  Case { schema, tree, position: [1], pasted: repeated(schema, pattern, size) }
+  tree = Tree { kind: :doc, children: samples(schema, repeated([:paragraph], siblings)) }
+  Case { schema, tree, position: [1], pasted: samples(schema, repeated(pattern, size)) }
 }
 
 fn long_runs() {
-  schema = editor_schema(300)
+  schema = editor_schema(limits)
   among_blocks(schema, [:row], 5000).run("5,000 rows", :accepted(5, 0))
   among_blocks(schema, [:item], 10_000, siblings: 10_000)
     .run("10,000 items among 10,000 blocks", :accepted(34, 0))
   among_blocks(schema, [:item], 100_000).run("100,000 items", :accepted(334, 0))
   among_blocks(schema, [:cell], 100_001).run("100,001 cells", :accepted(12_501 + 13, 0))
 
-  shorter = editor_schema(250)
+  shorter = editor_schema(Limits { ..limits, items: 250 })
   among_blocks(shorter, [:item], 50_000).run("50,000 items, 250 to a list", :accepted(200, 0))
 }
 
 fn tangles() {
-  schema = editor_schema(300)
+  schema = editor_schema(limits)
   tangle: List<Kind> = [:cell, :paragraph]
   among_blocks(schema, tangle, 300).run("300 tangled nodes with no limit", :accepted(188, 0), none)
   among_blocks(schema, tangle, 2000).run("2,000 tangled nodes", :too_costly)
   among_blocks(schema, tangle, 10_000, siblings: 10_000)
     .run("10,000 tangled nodes among 10,000 blocks", :too_costly)
 
-  list = Tree { kind: :list, children: repeated(schema, [:item], 299) }
+  list = Tree { kind: :list, children: samples(schema, repeated([:item], 299)) }
   nearly_full = Case {
     schema,
     tree: Tree { kind: :doc, children: [list] },
     position: [0, 10],
-    pasted: repeated(schema, [:item], 400),
+    pasted: samples(schema, repeated([:item], 400)),
   }
 
   nearly_full.run("400 items into a list of 299", :too_costly)
@@ -93,7 +70,7 @@ fn tangles() {
 fn into_quote(title: Str, rule: Rules, size: Size, due: Answer) {
   schema =
     Schema<Kind>.new([Definition { kind: :quote, children: rule }, Definition { kind: :paragraph }])
-  tree = Tree { kind: :quote, children: repeated(schema, [:paragraph], size) }
+  tree = Tree { kind: :quote, children: samples(schema, repeated([:paragraph], size)) }
   Case { schema, tree, position: [size / 2], pasted: [Tree { kind: :paragraph }] }.run(title, due)
 }
 

@@ -2,75 +2,44 @@
 
 import allowed { Definition, Node, Rule, Schema }
 import random
+import ./support/editors { Kind, Limits, Rules, Tree, editor_schema, repeated, sample, samples }
+import ./support/timing { timed }
 
-type Kind = doc | paragraph | list | item | quote | table | row | cell | text
-type Tree = Node<Kind, Int>
-
-fn editor_schema(least_blocks: Int = 1, most_blocks: Int? = none) -> Schema<Kind> {
-  block = Rule<Kind>.one_of([:paragraph, :list, :quote, :table])
-  Schema<Kind>.new([
-    Definition { kind: :doc, children: block.repeat(least_blocks, most_blocks) },
-    Definition { kind: :paragraph, children: Rule<Kind>.one(:text).zero_or_more() },
-    Definition { kind: :list, children: Rule<Kind>.one(:item).one_or_more() },
-    Definition { kind: :item, children: Rule<Kind>.one(:paragraph).then(block.zero_or_more()) },
-    Definition { kind: :quote, children: block.one_or_more() },
-    Definition { kind: :table, children: Rule<Kind>.one(:row).one_or_more() },
-    Definition { kind: :row, children: Rule<Kind>.one(:cell).repeat(1, 8) },
-    Definition { kind: :cell, children: block.one_or_more() },
-    Definition { kind: :text, needs_content: true },
-  ])
-}
-
-fn sample(schema: Schema<Kind>, kind: Kind) -> Tree {
-  schema.filler<Int>(kind) else Tree { kind, content: 0 }
-}
-
-// Runs a case, which returns whether it got the right answer.
-fn run<E>(title: Str, case: fn() -> Bool fails E) {
-  started = Clock.monotonic()
-  is_right = case() catch _ { panic("a large case failed") }
-  if not is_right { panic("a large case got the wrong answer") }
-  Console.print("{title}: {(Clock.monotonic() - started).ms()} ms")
-  _ = Stdout.flush()
-}
+const limits = Limits { cells: 8 }
 
 // Pastes nodes of these kinds into a new document, and returns how many wrappers that took.
 fn wrappers_for(schema: Schema<Kind>, kinds: [Kind]) -> Size {
-  schema.insert(sample(schema, :doc), [1], kinds.map(kind => sample(schema, kind))).wrappers.size
-}
-
-fn repeated(pattern: [Kind], size: Size) -> List<Kind> {
-  List.filled_by(size, at => pattern[at % pattern.size])
+  schema.insert(sample(schema, :doc), [1], samples(schema, kinds)).wrappers.size
 }
 
 fn large_trees() {
-  schema = editor_schema()
+  schema = editor_schema(limits)
   text = sample(schema, :text)
   paragraph = Tree { kind: :paragraph, children: List.filled(9, text) }
   doc = Tree { kind: :doc, children: List.filled(100_000, paragraph) }
-  run("check 1,000,000 nodes", () => {
+  timed("check 1,000,000 nodes", () => {
     schema.check(doc)
     true
   })
 
-  run("allowed among 100,000 siblings", () => schema.allowed_at(doc, [50_000]).size == 4)
-  run("insertable among 100,000 siblings", () => schema.insertable_at(doc, [50_000]).size == 8)
-  run(
+  timed("allowed among 100,000 siblings", () => schema.allowed_at(doc, [50_000]).size == 4)
+  timed("insertable among 100,000 siblings", () => schema.insertable_at(doc, [50_000]).size == 8)
+  timed(
     "insert into 1,000,000 nodes",
     () => schema.insert(doc, [50_000], [text]).pasted == [[50_000, 0]],
   )
-  run("refuse among 100,000 siblings", () => obstacle_index(schema, doc, [:doc]) == 0)
+  timed("refuse among 100,000 siblings", () => obstacle_index(schema, doc, [:doc]) == 0)
 
   var deep = copy paragraph
   for _ in 0..10_000 { deep = Tree { kind: :quote, children: [deep] } }
-  run(
+  timed(
     "insert 10,000 levels down",
     () => schema.insert(deep, List.filled(10_000, 0), [text]).wrappers.size == 1,
   )
 }
 
 fn obstacle_index(schema: Schema<Kind>, doc: Tree, kinds: [Kind]) -> Size? {
-  _ = schema.insert(doc, [1], kinds.map(kind => sample(schema, kind))) catch refusal {
+  _ = schema.insert(doc, [1], samples(schema, kinds)) catch refusal {
     return if refusal is :no_fit(obstacle) { obstacle.index } else { none }
   }
 
@@ -78,39 +47,39 @@ fn obstacle_index(schema: Schema<Kind>, doc: Tree, kinds: [Kind]) -> Size? {
 }
 
 fn large_pastes() {
-  schema = editor_schema()
-  run("paste 100,000 items", () => wrappers_for(schema, repeated([:item], 100_000)) == 1)
-  run("paste 10,000 cells", () => wrappers_for(schema, repeated([:cell], 10_000)) == 1 + 1250)
+  schema = editor_schema(limits)
+  timed("paste 100,000 items", () => wrappers_for(schema, repeated([:item], 100_000)) == 1)
+  timed("paste 10,000 cells", () => wrappers_for(schema, repeated([:cell], 10_000)) == 1 + 1250)
 
   var rng = random.new(1)
   everyday: List<Kind> = [:text, :paragraph, :list, :quote, :table, :item]
   mixed = List.filled_by(10_000, _ => everyday[rng.below(everyday.size)])
-  run("paste 10,000 mixed blocks, items and texts", () => wrappers_for(schema, mixed) > 0)
-  run(
+  timed("paste 10,000 mixed blocks, items and texts", () => wrappers_for(schema, mixed) > 0)
+  timed(
     "refuse the last of those",
     () => obstacle_index(schema, sample(schema, :doc), mixed + [:doc]) == 10_000,
   )
 
   // The estimates are poor here, since each node might share a wrapper with one that's far away.
   tangled = repeated([:item, :paragraph, :cell, :text, :row], 150)
-  run("paste 150 tangled items, cells and rows", () => wrappers_for(schema, tangled) <= 150)
+  timed("paste 150 tangled items, cells and rows", () => wrappers_for(schema, tangled) <= 150)
 }
 
 fn large_schemas() {
   pairs = repeated([:item, :paragraph], 10_000)
-  run(
+  timed(
     "paste 10,000 under a limit of 1,000,000",
-    () => wrappers_for(editor_schema(1, 1_000_000), pairs) == 5000,
+    () => wrappers_for(editor_schema(limits, 1, 1_000_000), pairs) == 5000,
   )
 
-  demanding = editor_schema(100_000)
-  run(
+  demanding = editor_schema(limits, 100_000)
+  timed(
     "fill in 100,000 siblings",
     () => demanding.insert(Tree { kind: :doc }, [0], [sample(demanding, :text)]).fillers.size
       == 99_999,
   )
 
-  run("wrap through a chain of 1,000 kinds", () => {
+  timed("wrap through a chain of 1,000 kinds", () => {
     links =
       List.filled_by(1000, kind => Definition { kind, children: Rule.one(kind + 1).one_or_more() })
     chain = Schema<Int>.new(links + [Definition { kind: 1000 }])
@@ -118,7 +87,7 @@ fn large_schemas() {
       == 999
   })
 
-  run("define 200 kinds that all hold each other", () => {
+  timed("define 200 kinds that all hold each other", () => {
     anything = Rule<Int>.one_of(List.filled_by(200, kind => kind)).zero_or_more()
     Schema<Int>.new(List.filled_by(200, kind => Definition { kind, children: anything }))
         .kinds().size
@@ -141,21 +110,21 @@ fn holding(kinds: [Int]) -> Node<Int, Int> {
 
 fn long_sequences() {
   alike = in_turn(List.filled(200, 0))
-  run("check 100 children against 200 optional parts of one kind", () => {
+  timed("check 100 children against 200 optional parts of one kind", () => {
     alike.check(holding(List.filled(100, 0)))
     alike.allowed_at(holding(List.filled(200, 0)), [100]).is_empty()
   })
 
   ambiguous = in_turn(List.filled(200, 0), least: 1, most: 2)
-  run("check 300 children against 200 parts that take one or two", () => {
+  timed("check 300 children against 200 parts that take one or two", () => {
     ambiguous.check(holding(List.filled(300, 0)))
     true
   })
 
   different = in_turn(List.filled_by(200, kind => kind))
   evens = holding(List.filled_by(100, at => 2 * at))
-  run("insertable among 200 optional kinds", () => different.insertable_at(evens, [50]) == [99])
-  run("refuse among 200 optional kinds", () => {
+  timed("insertable among 200 optional kinds", () => different.insertable_at(evens, [50]) == [99])
+  timed("refuse among 200 optional kinds", () => {
     _ = different.insert(evens, [50], [evens]) catch refusal {
       return refusal is :no_fit(obstacle) and obstacle.expected == [99]
     }
@@ -165,12 +134,12 @@ fn long_sequences() {
 }
 
 // A schema in which a doc has this rule, and a row can only go in a table.
-fn counted_schema(rule: Rule<Kind>) -> Schema<Kind> {
+fn counted_schema(rule: Rules) -> Schema<Kind> {
   Schema<Kind>.new([
     Definition { kind: :doc, children: rule },
     Definition { kind: :quote },
-    Definition { kind: :paragraph, children: Rule<Kind>.one(:text).zero_or_more() },
-    Definition { kind: :table, children: Rule<Kind>.one(:row) },
+    Definition { kind: :paragraph, children: Rules.one(:text).zero_or_more() },
+    Definition { kind: :table, children: Rules.one(:row) },
     Definition { kind: :row, needs_content: true },
     Definition { kind: :text, needs_content: true },
   ])
@@ -181,10 +150,8 @@ fn paragraphs(count: Size) -> Tree {
 }
 
 // A page is no node, but an optional quote and then some blocks.
-fn page(most_blocks: Int?) -> Rule<Kind> {
-  Rule<Kind>.one(:quote)
-    .optional()
-    .then(Rule<Kind>.one_of([:paragraph, :table]).repeat(1, most_blocks))
+fn page(most_blocks: Int?) -> Rules {
+  Rules.one(:quote).optional().then(Rules.one_of([:paragraph, :table]).repeat(1, most_blocks))
 }
 
 fn several_counts() {
@@ -193,23 +160,26 @@ fn several_counts() {
     schema = counted_schema(page(20).repeat(1, pages))
     middle = 10 * pages
     full = paragraphs(20 * pages)
-    run(
+    timed(
       "insertable among {pages} full pages",
       () => schema.insertable_at(full, [middle]) == [:quote],
     )
-    run("pasteable among them", () => schema.pasteable_at(full, [middle - 1, 0]) == [:quote, :text])
-    run(
+    timed(
+      "pasteable among them",
+      () => schema.pasteable_at(full, [middle - 1, 0]) == [:quote, :text],
+    )
+    timed(
       "wrap a row among half as many blocks",
       () => schema.insert(paragraphs(middle), [middle / 2], [row]).wrappers.size == 1,
     )
   }
 
   exact = counted_schema(page(none).exactly(1000))
-  run("insert among 1,000,000 blocks in exactly 1,000 pages", () => {
+  timed("insert among 1,000,000 blocks in exactly 1,000 pages", () => {
     exact.insert(paragraphs(1_000_000), [1500], [Tree { kind: :paragraph }]).fillers.is_empty()
   })
 
-  run(
+  timed(
     "insertable among 3,000 of them",
     () => exact.insertable_at(paragraphs(3000), [1500]).size == 5,
   )
