@@ -360,9 +360,7 @@ fits.
 Nothing is proved about how much work a paste takes. So it's only tested that a limit stops a long
 call, that the default is enough for everyday pastes and articles, and that checks and menus are quick.
 
-[core/meaning.stet](core/meaning.stet), [core/validity.stet](core/validity.stet),
-[core/parts.stet](core/parts.stet), [core/fitting.stet](core/fitting.stet) and
-[core/leaving.stet](core/leaving.stet) define the terms.
+The files in [core/terms](core/terms) define the terms.
 
 **Where the proofs stop.** They're for calls that return or fail, and for kinds of the types that this
 project uses, such as Int. It isn't proved that every call ends, or that none panics. A call checks its

@@ -7,7 +7,7 @@ import ./core/budgets
 import ./core/rules
 import ./core/schemas
 import ./core/trees
-import ./core/parts
+import ./core/terms/parts
 
 pub type Paste<K> = schemas.Paste<K>
 pub type Climb<K, C> = schemas.Climb<K, C>

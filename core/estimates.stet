@@ -6,12 +6,12 @@
 // right, so the search walks straight to the best plan. All that it remembers of an open wrapper is
 // a tally for one of the request's caps, as ways.stet explains.
 
-part estimate_lemmas
+part lemmas/estimate_lemmas
 
 import ./automata { Move }
 import ./budgets { Budget, OverBudget }
 import ./costs { Cost }
-import ./parts { Part, kinds_in, spans, wrapper_count }
+import ./terms/parts { Part, kinds_in, spans, wrapper_count }
 import ./requests { Handover, Request }
 import ./schemas { Rank, Schema }
 import ./ways { Cap, Tally, Way, Ways, one_more }

@@ -1,6 +1,6 @@
 // What a search finds, and an insertion carries out.
 
-import ./parts { Part, index_holding, reach, wrapper_count, wrappers_in }
+import ./terms/parts { Part, index_holding, reach, wrapper_count, wrappers_in }
 
 pub type Step<K: Key + Copy + Owned> = take_given | fill(K) | open(K) | close
 

@@ -6,7 +6,7 @@
 import ./budgets { WorkLimit }
 import ./costs { Cost }
 import ./nesting { EndCount, Nesting }
-import ./parts { Part, kinds_in, spans }
+import ./terms/parts { Part, kinds_in, spans }
 import ./schemas { Rank, Schema }
 import ./ways { Cap, Tally }
 

@@ -1,6 +1,6 @@
 // Finds the best way to share a paste out among the nodes around a caret, or how far it could get.
 
-part hosts, router
+part routes/hosts, routes/router
 
 import ./budgets { Budget, OverBudget }
 import ./costs { Cost }

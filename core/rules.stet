@@ -3,7 +3,7 @@
 // Matching works by partial derivatives: after each child, what the rule still asks for is itself a
 // rule, called a remainder. A count is just lowered by one, so a large count costs no memory.
 
-part lemmas, meaning
+part lemmas/matching_lemmas, terms/matching
 
 // Says which kinds a node's children may have, and in what order. Build one with the functions
 // below. The parts are Frozen so that a remainder shares them with its rule.

@@ -1,31 +1,18 @@
 // A schema gives each of the user's kinds a rule for its children.
 
-part beside
-part blank_lemmas
-part blanks
-part caret_lemmas
-part carets
-part checking
-part filler_lemmas
-part fillers
-part fit_lemmas
-part fitting
-part inserting
-part leaving
-part pasting
-part positions
-part refusals
-part roughing
-part run_lemmas
-part runs
-part start_lemmas
-part validity
+part schemas/checking, schemas/fillers, schemas/inserting, schemas/positions, schemas/refusals
+part schemas/runs
+part schemas/caret/beside, schemas/caret/blanks, schemas/caret/levels, schemas/caret/pasting
+part schemas/caret/roughing
+part terms/fitting, terms/leaving, terms/validity
+part lemmas/blank_lemmas, lemmas/caret_lemmas, lemmas/filler_lemmas, lemmas/fit_lemmas
+part lemmas/run_lemmas, lemmas/start_lemmas
 
 import ./budgets { Budget, OverBudget, WorkLimit }
 import ./costs { Cost }
 import ./nesting { Nesting }
 import ./outlines { Outline }
-import ./parts {
+import ./terms/parts {
   Part, index_holding, kinds_in, reach, spans, stays_within, wrapper_count, wrappers_in,
 }
 import ./plans { Plan, Step, steps_for, steps_of }

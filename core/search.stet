@@ -12,13 +12,13 @@
 // setbacks it sweeps: it takes a column at a time, roomiest first, and a wasteful way is beaten at
 // once.
 
-part completeness, soundness, stretches
+part lemmas/search_completeness, lemmas/search_soundness, search/stretches
 
 import ./automata { Automaton, Move, StateId }
 import ./budgets { Budget, OverBudget }
 import ./costs { Cost }
 import ./estimates { Estimates, Finish }
-import ./parts { Part, kinds_in, spans, wrapper_count }
+import ./terms/parts { Part, kinds_in, spans, wrapper_count }
 import ./plans { Plan, Step, steps_for }
 import ./requests { Request }
 import ./rules { Rule }
