@@ -5,8 +5,8 @@ part schemas/runs
 part schemas/caret/beside, schemas/caret/blanks, schemas/caret/levels, schemas/caret/pasting
 part schemas/caret/roughing
 part terms/fitting, terms/leaving, terms/validity
-part lemmas/blank_lemmas, lemmas/caret_lemmas, lemmas/filler_lemmas, lemmas/fit_lemmas
-part lemmas/run_lemmas, lemmas/start_lemmas
+part lemmas/blank_lemmas, lemmas/caret_lemmas, lemmas/check_lemmas, lemmas/filler_lemmas
+part lemmas/fit_lemmas, lemmas/run_lemmas, lemmas/start_lemmas
 
 import ./budgets { Budget, OverBudget, WorkLimit }
 import ./costs { Cost }
@@ -164,12 +164,6 @@ internal fn Schema.outline(self, rank: Rank) -> read Outline<K> { @outlines[rank
 internal fn Schema.nestings(self) -> read Map<Rank, Nesting> { @nestings }
 internal fn Schema.rank(self, kind: K) -> Rank? { try @definitions.position(kind) }
 internal fn Schema.ranked(self, rank: Rank) -> read Definition<K> { @definitions.value_at(rank) }
-
-internal spec fn Schema.kind_count(self) -> Int { @definitions.size }
-
-internal spec fn Schema.rule_at(self, rank: Int) -> Rule<K> {
-  if 0 <= rank < @definitions.size { @definitions.value_at(rank).children } else { :no_children }
-}
 
 internal fn Schema.can_wrap(self, rank: Rank) -> Bool {
   definition = @ranked(rank)

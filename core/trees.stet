@@ -1,6 +1,8 @@
 // The user's trees. A path lists the index of each child on the way down from the root, so [2, 0]
 // is the first child of the root's third child.
 
+part terms/paths
+
 // `content` is whatever the user keeps in a node, such as its text or its attributes. This package
 // never looks inside it.
 pub data Node<K: Key + Copy + Owned, C: Owned> {
@@ -21,17 +23,4 @@ pub fn Node.at(self, path: [Int]) -> read Node<K, C>? {
   }
 
   node
-}
-
-// The claims use these.
-
-pub spec fn Node.find(self, path: [Int]) -> Node<K, C>? {
-  if path.size == 0 { return self }
-  if 0 <= path[0] < @children.size { @children[path[0]].find(path[1..]) } else { none }
-}
-
-pub spec fn Node.has_position(self, position: [Int]) -> Bool {
-  position.size > 0
-    and @find(position[..position.size - 1]) is some(parent)
-    and 0 <= position[position.size - 1] <= parent.children.size
 }

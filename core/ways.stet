@@ -4,6 +4,8 @@
 // one wrapper, and is dropped once they're too many. A dearer way that puts fewer there is kept
 // beside it, to take over.
 
+part lemmas/way_lemmas
+
 import ./costs { Cost }
 import ./schemas { Rank }
 
@@ -62,28 +64,4 @@ pub fn Ways.lowest(self) -> Cost? {
   var lowest = @plain
   for way in @tallied { lowest = min(way.cost, lowest else way.cost) }
   lowest
-}
-
-// The claims use these.
-
-// There's a way with no more wrapper ends than this, and no more of a tally.
-pub spec fn Ways.has(self, wrappers: Int, tally: Tally?) -> Bool {
-  (@plain is some(cost) and cost.wrappers <= wrappers)
-    or (tally is some(most)
-      and any way in @tallied { way.cost.wrappers <= wrappers and way.tally.is_within(most) })
-}
-
-pub spec fn Ways.includes(self, earlier: Ways) -> Bool {
-  every wrappers: Int {
-    every tally: Tally? {
-      if earlier.has(wrappers, tally) { @has(wrappers, tally) }
-    }
-  }
-}
-
-pub spec fn Ways.are_at_least(self, lowest: Cost?) -> Bool {
-  (if @plain is some(cost) { lowest is some(least) and least.wrappers <= cost.wrappers })
-    and every way in @tallied {
-      lowest is some(least) and least.wrappers <= way.cost.wrappers
-    }
 }

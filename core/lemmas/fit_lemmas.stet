@@ -2,6 +2,12 @@
 
 part of schemas
 
+internal spec fn Schema.kind_count(self) -> Int { @definitions.size }
+
+internal spec fn Schema.rule_at(self, rank: Int) -> Rule<K> {
+  if 0 <= rank < @definitions.size { @definitions.value_at(rank).children } else { :no_children }
+}
+
 spec fn Gap.with_paste(self, pasted: [K]) -> Paste<K> {
   Paste {
     parent: @parent,
