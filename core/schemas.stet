@@ -20,7 +20,8 @@ import ./requests { Request }
 import ./routes { Route, Share }
 import ./rules { Progress, Rule, count_among }
 import ./search
-import ./trees { Node }
+import ./trees { Node, find_next, is_replaced, put_together, replaced_is_found, take_apart }
+import ./unreachable { unreachable }
 
 pub data Definition<K: Key + Copy + Owned> {
   kind: K,

@@ -114,21 +114,6 @@ spec fn Sides.has_gap(self, gap: Gap<K>) -> Bool {
     and identical(gap.after, kinds_of(@after))
 }
 
-proof fn replaced_is_found<K: Key + Copy + Owned, C: Owned>(
-  tree: Node<K, C>,
-  earlier: Node<K, C>,
-  path: [Int],
-  node: Node<K, C>,
-) {
-  require is_replaced(tree, earlier, path, node)
-  claim identical(tree.find(path), node)
-  decreases path.size
-
-  if path.size > 0 {
-    replaced_is_found(tree.children[path[0]], earlier.children[path[0]], path[1..], node)
-  }
-}
-
 spec fn Schema.has_valid_children<K: Key + Copy + Owned, C: Owned>(
   self,
   stage: Stage<K, C>,

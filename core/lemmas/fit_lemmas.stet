@@ -516,37 +516,6 @@ proof fn paste_below<K: Key + Copy + Owned, C: Owned>(
     )
 }
 
-// Each ancestor is the tree's node at that depth of the path, less its child that's the next one.
-spec fn are_taken_from<K: Key + Copy + Owned, C: Owned>(
-  ancestors: [Node<K, C>],
-  tree: Node<K, C>,
-  path: [Int],
-) -> Bool {
-  ancestors.size == path.size and every depth, ancestor in ancestors {
-    index = path[depth]
-    tree.find(path[..depth]) is some(original)
-      and 0 <= index < original.children.size
-      and ancestor.kind == original.kind
-      and identical(ancestor.content, original.content)
-      and identical(ancestor.children, original.children[..index] + original.children[index + 1..])
-  }
-}
-
-proof fn find_next<K: Key + Copy + Owned, C: Owned>(tree: Node<K, C>, path: [Int], depth: Int) {
-  require 0 <= depth < path.size
-  claim if tree.find(path[..depth]) is some(node) {
-    identical(tree.find(path[..depth + 1]), node.children.get(path[depth]))
-  } else {
-    tree.find(path[..depth + 1]) is none
-  }
-
-  decreases depth
-
-  if depth > 0 and 0 <= path[0] < tree.children.size {
-    find_next(tree.children[path[0]], path[1..], depth - 1)
-  }
-}
-
 proof fn Schema.replaced_is_rebuilt<K: Key + Copy + Owned, C: Owned>(
   self,
   tree: Node<K, C>,

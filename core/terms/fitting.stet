@@ -175,22 +175,3 @@ pub spec fn Schema.is_made<K: Key + Copy + Owned, C: Owned>(
       and every at, inner in part.inside { @is_made(node.children[at], inner, given) }
   }
 }
-
-// The new tree is the earlier one, with this node in place of the one at a path.
-pub spec fn is_replaced<K: Key + Copy + Owned, C: Owned>(
-  tree: Node<K, C>,
-  earlier: Node<K, C>,
-  path: [Int],
-  node: Node<K, C>,
-) -> Bool {
-  decreases path.size
-
-  if path.size == 0 { return identical(tree, node) }
-  index = path[0]
-  0 <= index < earlier.children.size
-    and tree.kind == earlier.kind
-    and identical(tree.content, earlier.content)
-    and tree.children.size == earlier.children.size
-    and (every at, child in tree.children { at == index or identical(child, earlier.children[at]) })
-    and is_replaced(tree.children[index], earlier.children[index], path[1..], node)
-}
