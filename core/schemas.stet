@@ -1,9 +1,9 @@
 // A schema gives each of the user's kinds a rule for its children.
 
-part schemas/checking, schemas/fillers, schemas/inserting, schemas/positions, schemas/refusals
-part schemas/runs
-part schemas/caret/beside, schemas/caret/blanks, schemas/caret/levels, schemas/caret/pasting
-part schemas/caret/roughing
+part schemas/building, schemas/checking, schemas/fillers, schemas/inserting, schemas/planning
+part schemas/positions, schemas/refusals, schemas/runs
+part schemas/caret/beside, schemas/caret/blanks, schemas/caret/building, schemas/caret/levels
+part schemas/caret/pasting, schemas/caret/paths, schemas/caret/planning, schemas/caret/roughing
 part terms/fitting, terms/leaving, terms/validity
 part lemmas/blank_lemmas, lemmas/caret_lemmas, lemmas/check_lemmas, lemmas/filler_lemmas
 part lemmas/fit_lemmas, lemmas/run_lemmas, lemmas/start_lemmas
