@@ -10,8 +10,8 @@ part lemmas/estimate_lemmas
 
 import ./automata { Move }
 import ./budgets { Budget, OverBudget }
-import ./costs { Cost }
-import ./terms/parts { Part, kinds_in, spans, wrapper_count }
+import ./costs { Cost, ends_per_wrapper, no_cost }
+import ./terms/parts { Part, kinds_in, spans, wrapper_count, wrapper_end_count }
 import ./requests { Handover, Request }
 import ./schemas { Rank, Schema }
 import ./ways { Cap, Tally, Way, Ways, one_more }
@@ -120,7 +120,7 @@ fn Layout.add_state<K: Key + Copy + Owned>(
   outline = schema.outline(owner)
   from = first + state
   if not in_parent and outline.may_end(state) {
-    @closings.push(Hop { from, cost: Cost {}, to: first + outline.size(), passes: owner })
+    @closings.push(Hop { from, cost: no_cost, to: first + outline.size(), passes: owner })
   }
 
   for at, move in outline.filler_moves(state) {
@@ -204,7 +204,7 @@ fn Layout.solve(
 
   has_wrappers = request.may_open(column) or request.may_close(column)
   var row = List<Ways>.filled(if has_wrappers { @spot_count } else { @parent_spot_count }, Ways {})
-  for spot in endings { row[spot].plain = Cost {} }
+  for spot in endings { row[spot].plain = no_cost }
   for handover in request.handovers { end_by(edit row, handover, column, edit budget) }
 
   var hops = List<Hop>()
@@ -435,7 +435,7 @@ internal fn Estimates.of<K: Key + Copy + Owned>(
 // one of the wrapper's outline, or of the parent's if there's no wrapper. `is_low_enough` proves
 // that it's a bound on the wrappers.
 pub fn Estimates.at(self, column: Size, wrapper: Rank?, state: Size) -> Cost? {
-  claim result?.wrappers == @wrappers_at(column, wrapper, state)
+  claim result?.wrapper_ends == @wrapper_ends_at(column, wrapper, state)
 
   first = if wrapper is some(kind) { @layout.wrappers[kind] } else { 0 }
   @rows[column].costs[@rows[column].slots[first + state]]

@@ -4,10 +4,11 @@
 // pasted heading, and only pay to close one. That's half the true cost, and a search would try
 // every way to nest the sections before it believed that none is so cheap.
 
+import ./costs { ends_per_wrapper }
 import ./outlines { Outline }
 import ./schemas { Rank }
 
-pub type EndCount = Int where 0 <= it <= 2
+pub type EndCount = Int where 0 <= it <= ends_per_wrapper
 
 pub data Nesting {
   // How many of such a wrapper's two ends are paid for where it opens. The rest are paid for where
@@ -47,7 +48,7 @@ pub fn Nesting.of<K: Key + Copy + Owned>(kind: Rank, outlines: [Outline<K>]) -> 
   // A new wrapper could take nothing that the one around it couldn't.
   if crossings.sources.all(state => own.covers(state, 0)) { return none }
   Nesting {
-    ends_at_opening: 2,
+    ends_at_opening: ends_per_wrapper,
     is_needless: can_hand_on(own, crossings) and outlines.all(other => takes_more(other, kind)),
   }
 }

@@ -6,7 +6,7 @@
 part lemmas/request_lemmas
 
 import ./budgets { WorkLimit }
-import ./costs { Cost }
+import ./costs { Cost, ends_per_wrapper, no_cost }
 import ./nesting { EndCount, Nesting }
 import ./terms/parts { Part, kinds_in, spans }
 import ./schemas { Rank, Schema }
@@ -29,7 +29,7 @@ pub data Request {
   // kind may follow them, and any plan will do.
   is_probe: Bool = false,
   // No plan costs less, so the first that's found at this cost is the best.
-  floor: Cost = Cost {},
+  floor: Cost = no_cost,
   // The limits that the estimates should keep count of, by their wrapper and kind.
   caps: Map<(Rank?, Rank), Size> = Map(),
   // The kinds that aren't listed are paid for half where they open and half where they close.
@@ -68,9 +68,9 @@ pub fn Request.next_kind(self, column: Size, in_parent: Bool) -> Rank? {
 }
 
 pub fn Request.filler_cost(self, column: Size, kind: Rank) -> Cost? {
-  if @is_probe and column == @paste_end { return Cost { fillers: 1 } }
+  if @is_probe and column == @paste_end { return Cost.of_fillers(1) }
   distance = max(0, max(@paste_start - column, column - @paste_end))
-  Cost { ..(try @filler_costs[kind]), distance }
+  (try @filler_costs[kind]).plus(Cost.of_distance(distance))
 }
 
 // Returns how long a search should go on before it starts again, if it might. It then has the
@@ -86,7 +86,7 @@ pub fn Request.ends_at_opening(self, kind: Rank) -> EndCount {
 
 // What it costs to open a wrapper of this kind, in another or else in the parent.
 pub fn Request.opening_cost(self, around: Rank?, kind: Rank) -> Cost {
-  claim result.wrappers == @ends_at_opening(kind)
+  claim result.wrapper_ends == @ends_at_opening(kind)
 
   cost = Cost.of_wrapper_end(kind, in_parent: around is none).times(@ends_at_opening(kind))
   if around is none and @shunned.has(kind) { return cost.plus(Cost.of_shunning()) }
@@ -95,9 +95,10 @@ pub fn Request.opening_cost(self, around: Rank?, kind: Rank) -> Cost {
 }
 
 pub fn Request.closing_cost(self, around: Rank?, kind: Rank) -> Cost {
-  claim result.wrappers == 2 - @ends_at_opening(kind)
+  claim result.wrapper_ends == ends_per_wrapper - @ends_at_opening(kind)
 
-  Cost.of_wrapper_end(kind, in_parent: around is none).times(2 - @ends_at_opening(kind))
+  Cost.of_wrapper_end(kind, in_parent: around is none)
+    .times(ends_per_wrapper - @ends_at_opening(kind))
 }
 
 pub fn Request.cap(self, wrapper: Rank?, kind: Rank) -> Cap? {

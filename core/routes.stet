@@ -3,7 +3,7 @@
 part routes/hosts, routes/router
 
 import ./budgets { Budget, OverBudget }
-import ./costs { Cost }
+import ./costs { Cost, no_cost }
 import ./estimates { Estimates }
 import ./requests { Handover, Request }
 import ./rules { Rule }
@@ -27,6 +27,8 @@ pub data Share { first: Size = 0, second: Size = 0 }
 pub data Route {
   shares: List<Share>,
   cost: Cost,
+  // Whether any of those nodes is split.
+  has_split: Bool,
   // This is as for the query that found it, and will do for finding another like it.
   has_nestings: Bool?,
 }
@@ -95,7 +97,7 @@ internal fn least_shunned<K: Key + Copy + Owned>(
 
   query = Query {
     ..Query<K>.new(levels[..route.shares.size + 1], pasted, may_wrap: true),
-    most_in_seconds: if route.cost.has_split() { route.in_second_halves() } else { pasted.size },
+    most_in_seconds: if route.has_split { route.in_second_halves() } else { pasted.size },
     shunned: Frozen.of(shunned),
     has_nestings: route.has_nestings,
   }
@@ -134,7 +136,7 @@ fn fewest_in_second_halves<K: Key + Copy + Owned>(
 
 // If any node is split then so is the outermost that's left, which holds the others.
 fn Route.in_second_halves(self) -> Int {
-  if @cost.has_split() { @shares.sum(share => share.second) } else { 0 }
+  if @has_split { @shares.sum(share => share.second) } else { 0 }
 }
 
 // Whether some paste that starts with these kinds would have a route.
@@ -218,7 +220,7 @@ fn search_outward<K: Key + Copy + Owned>(
 // it's known that every route needs one.
 fn Query.is_unbeatable(self, route: Route) -> Bool {
   if @is_probe { return true }
-  route.cost.wrappers == (if @may_wrap { 2 } else { 0 })
+  route.cost.wrappers() == (if @may_wrap { 1 } else { 0 })
     and (route.cost.filler_nodes() == 0 or @levels[@levels.size - 1].is_split())
 }
 

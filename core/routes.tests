@@ -30,7 +30,7 @@ test "a route shares a paste among the pieces of the nodes that it leaves" {
 
 test "a route pays for the fillers that a piece needs" {
   expect route_for(["section"])?.cost.without_ties()
-    == Cost.of_leaving(is_split: true).times(2).plus(Cost { fillers: 1 })
+    == Cost.of_leaving(is_split: true).times(2).plus(Cost.of_fillers(1))
 }
 
 test "there's no route for a node that no host can hold" {
@@ -79,11 +79,13 @@ test "a route is as good with every limit dropped from the outlines and kept as 
 
     var budget = Budget.new(none)
     plain = Query<Int>.new(levels, pasted, may_wrap: true)
-    due = find_route(schema, plain, edit budget)?.cost
+    due = find_route(schema, plain, edit budget)
     rough = schema.roughened(count_bound: 2, _ => true, edit budget)
     found = find_route(rough, Query { ..plain, runs: Frozen.of(schema.kinds()) }, edit budget)?.cost
-    expect found.map(cost => cost.without_ties()) == due.map(cost => cost.without_ties())
-    if due is some(cost) and cost.has_split() and cost.wrappers > 0 { split_and_wrapped += 1 }
+    expect found.map(cost => cost.without_ties()) == due.map(route => route.cost.without_ties())
+    if due is some(route) and route.has_split and route.cost.wrappers() > 0 {
+      split_and_wrapped += 1
+    }
   }
 
   expect split_and_wrapped > 500
@@ -106,7 +108,9 @@ test "a route is as good with the schema's nestings as without them" {
     plain = Query<Int>.new(levels, pasted, may_wrap: true)
     due = find_route(schema, plain, edit budget)?.cost
     expect find_route(schema, Query { ..plain, has_nestings: true }, edit budget)?.cost == due
-    if due is some(cost) and cost.wrappers > 2 and not schema.nestings().is_empty() { wrapped += 1 }
+    if due is some(cost) and cost.wrappers() > 1 and not schema.nestings().is_empty() {
+      wrapped += 1
+    }
   }
 
   expect wrapped > 100

@@ -9,11 +9,12 @@ part lemmas/blank_lemmas, lemmas/caret_lemmas, lemmas/check_lemmas, lemmas/fille
 part lemmas/fit_lemmas, lemmas/run_lemmas, lemmas/start_lemmas
 
 import ./budgets { Budget, OverBudget, WorkLimit }
-import ./costs { Cost }
+import ./costs { Cost, ends_per_wrapper, no_cost }
 import ./nesting { Nesting }
 import ./outlines { Outline }
 import ./terms/parts {
-  Part, index_holding, kinds_in, reach, spans, stays_within, wrapper_count, wrappers_in,
+  Part, index_holding, kinds_in, reach, spans, stays_within, wrapper_count, wrapper_end_count,
+  wrappers_in,
 }
 import ./plans { Plan, Step, steps_for, steps_of }
 import ./requests { Request }

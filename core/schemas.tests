@@ -60,25 +60,24 @@ fn Run.lowest_price(self) -> model.Price {
   @world.lowest_price(0, @gap.before + @pasted + @gap.after, start, start + @pasted.size)
 }
 
-// A cost counts each of a wrapper's two ends.
 fn as_bill(cost: Cost) -> Bill {
   Bill {
-    wrappers: cost.wrappers / 2,
-    fillers: cost.fillers,
-    nested: cost.nested / 2,
-    distance: cost.distance,
+    wrappers: cost.wrappers(),
+    fillers: cost.filler_nodes(),
+    nested: cost.nested_ends() / ends_per_wrapper,
+    distance: cost.distance(),
     ranks: cost.ranks,
   }
 }
 
 fn cost_of(request: Request, steps: [Step<Int>]) -> Cost {
-  var cost = Cost {}, column = 0, depth = 0
+  var cost = no_cost, column = 0, depth = 0
   for step in steps {
     match step {
       :take_given => column += 1
       :fill(kind) => cost = cost.plus(request.filler_cost(column, kind) else panic("it's a filler"))
       :open(kind) => {
-        cost = cost.plus(Cost.of_wrapper_end(kind, in_parent: depth == 0).times(2))
+        cost = cost.plus(Cost.of_wrapper_end(kind, in_parent: depth == 0).times(ends_per_wrapper))
         depth += 1
       }
       :close => depth -= 1
@@ -103,7 +102,7 @@ test "no plan is below the floor, and a search that rushes to it finds the best"
     bill = lowest else return
     expect as_bill(floor) <= bill
     if as_bill(floor) == bill and bill.fillers > 0 { reached += 1 }
-    if as_bill(floor) < bill and floor.wrappers > 0 { missed += 1 }
+    if as_bill(floor) < bill and floor.wrapper_ends > 0 { missed += 1 }
   })
 
   expect reached > 100 and missed > 100

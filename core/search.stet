@@ -16,9 +16,9 @@ part lemmas/search_completeness, lemmas/search_soundness, search/stretches
 
 import ./automata { Automaton, Move, StateId }
 import ./budgets { Budget, OverBudget }
-import ./costs { Cost }
+import ./costs { Cost, ends_per_wrapper, no_cost }
 import ./estimates { Estimates, Finish }
-import ./terms/parts { Part, kinds_in, spans, wrapper_count }
+import ./terms/parts { Part, kinds_in, spans, wrapper_count, wrapper_end_count }
 import ./plans { Plan, Step, steps_for }
 import ./requests { Request }
 import ./rules { Rule }
@@ -131,12 +131,13 @@ internal fn find_plan<K: Key + Copy + Owned>(
     if succeeds and request.is_met_by(schema, other) {
       result is some(plan)
         and (request.is_probe
-          or 2 * wrapper_count(plan.parts) <= max(2 * wrapper_count(other), request.floor.wrappers))
+          or wrapper_end_count(plan.parts)
+            <= max(wrapper_end_count(other), request.floor.wrapper_ends))
     }
   }
 
   estimates = Estimates.of(schema, request, edit budget)
-  estimate = estimates.at(0, none, 0)?.wrappers else 0
+  estimate = estimates.at(0, none, 0)?.wrapper_ends else 0
   var search = Search<K>.new(schema, request, estimates, edit budget)
   search.start_frame(parent_frame)
   steps = request.patience(schema) else return search.run(edit budget)
@@ -144,7 +145,7 @@ internal fn find_plan<K: Key + Copy + Owned>(
   plan = search.run(edit attempt) catch _ {
     budget.pay_for(attempt)
     var again = Request { ..request, nestings: schema.nestings(), is_patient: true }
-    other = Estimates.of(schema, again, edit budget).at(0, none, 0)?.wrappers else 0
+    other = Estimates.of(schema, again, edit budget).at(0, none, 0)?.wrapper_ends else 0
     if other <= estimate { again.nestings = Map() }
     proof request.has_same_plans(schema, again)
     return find_plan(schema, again, edit budget)
@@ -168,7 +169,7 @@ fn Search.new(
 
   var automaton = Automaton<K>.new(schema)
   start = automaton.start_of(request.parent, edit budget)
-  parent = Frame { kind: request.parent, column: 0, opening_cost: Cost {}, start }
+  parent = Frame { kind: request.parent, column: 0, opening_cost: no_cost, start }
   Search<K> { schema, request, automaton, estimates, frames: [parent] }
 }
 
@@ -180,7 +181,7 @@ fn Search.run(edit self, edit budget: Budget) -> Plan<K>? fails OverBudget {
   } else if result is some(plan) {
     plan.is_spelled_out()
       and @request.is_met_by(@schema, plan.parts)
-      and @none_costs_less(2 * wrapper_count(plan.parts))
+      and @none_costs_less(wrapper_end_count(plan.parts))
   } else {
     @has_no_plan()
   }
@@ -207,7 +208,7 @@ fn Search.step(edit self, edit budget: Budget) -> Outcome {
       and not @request.is_shared()
       and id < @kept.size
       and @request.is_met_by(@schema, @parts_to(id))
-      and @none_costs_less(2 * wrapper_count(@parts_to(id)))
+      and @none_costs_less(wrapper_end_count(@parts_to(id)))
     :in_parent(_) | :elsewhere => @is_ready() and @has_done_all()
   }
 
@@ -232,7 +233,7 @@ fn Search.step(edit self, edit budget: Budget) -> Outcome {
           @close(item.place.frame, Closing { column: item.place.column, cost: item.cost, item: id })
         } else if item.place.column == @request.kinds.size and not @request.is_shared() {
           proof @parts_are_allowed(id, [])
-          prove @request.is_probe or 2 * wrapper_count(@parts_to(id)) <= priority.wrappers
+          prove @request.is_probe or wrapper_end_count(@parts_to(id)) <= priority.wrapper_ends
           return :finished(id)
         }
       }
@@ -253,7 +254,7 @@ fn Search.next_task(edit self) -> Queued? {
   claim if result is some(next) {
     @is_sound_task(next.column, next.task)
       and @has_right_priority(next)
-      and @none_costs_less(next.priority.wrappers)
+      and @none_costs_less(next.priority.wrapper_ends)
       and every queued in old @queue.items() { queued == next or @queue.items().has(queued) }
   } else {
     @has_no_plan()
@@ -308,13 +309,13 @@ fn Search.may_meet_floor(self, bound: Cost, task: Task) -> Bool {
     :open(_, exit) => exit.cost
   }
 
-  bound <= @request.floor and so_far.nested <= @request.floor.nested
+  bound <= @request.floor and so_far.nested_ends() <= @request.floor.nested_ends()
 }
 
 fn Search.enqueue(edit self, bound: Cost, column: Size, task: Task) {
   proved require @is_sound()
     and @is_sound_task(column, task)
-    and @bound_for(column, task) == bound.wrappers
+    and @bound_for(column, task) == bound.wrapper_ends
   claim @is_sound() and @only_queues(old self) and identical(@lowest_offers, old @lowest_offers)
   claim any queued in @queue.items() { queued.column == column and queued.task == task }
 
@@ -334,14 +335,14 @@ fn Search.wrapper_of(self, frame: Int) -> Rank? {
 fn Search.offer(edit self, item: Item) {
   proved require @is_ready() and @is_sound_item(item, @kept.size)
   claim @is_ready() and @only_queues(old self)
-  claim @is_offered(item.place.column, item.place.frame, item.place.state, item.cost.wrappers)
+  claim @is_offered(item.place.column, item.place.frame, item.place.state, item.cost.wrapper_ends)
 
   Place { column, frame, state } = item.place
   estimate = @estimates.at(column, @wrapper_of(frame), @automaton.outlined(state)) else return
   if @lowest_offers.get(item.place) is some(lowest) and lowest <= item.cost { return }
   @enqueue(item.cost.plus(estimate), column, :extend(item))
   spec queued = self
-  prove @is_offered(column, frame, state, item.cost.wrappers)
+  prove @is_offered(column, frame, state, item.cost.wrapper_ends)
   @lowest_offers[item.place] = item.cost
   proof @stays_sound(queued)
   proof @keeps_answers(queued)
@@ -358,7 +359,7 @@ fn Search.keep(edit self, item: Item, edit budget: Budget) -> ItemId? {
   claim identical(@kept, if result is none { old @kept } else { old @kept + [item] })
   claim if result is some(id) { id == (old @kept).size }
   claim identical(@frames, old @frames) and @has_same_tasks(old self)
-  claim @has_kept(item.place.column, item.place.frame, item.place.state, item.cost.wrappers)
+  claim @has_kept(item.place.column, item.place.frame, item.place.state, item.cost.wrapper_ends)
 
   Place { column, frame, state } = item.place
   outlined = if @sweeps(column) { none } else { some(@automaton.outlined(state)) }
@@ -416,7 +417,13 @@ fn Search.try_move(edit self, id: ItemId, move: Move) {
     opening_cost = cost.plus(@request.opening_cost(@wrapper_of(frame), kind))
     exit = Exit { frame, state: target, opener: id, cost: opening_cost }
     @enqueue(opening_cost.plus(estimate), column, :open(kind, exit))
-    prove @is_opened(column, kind, frame, target, cost.wrappers + @request.ends_at_opening(kind))
+    prove @is_opened(
+      column,
+      kind,
+      frame,
+      target,
+      cost.wrapper_ends + @request.ends_at_opening(kind),
+    )
   }
 }
 
@@ -455,7 +462,7 @@ fn Search.join_frame(
     and @has_same_tasks(old self)
     and identical(@kept, old @kept)
   claim result < @frames.size and @frames[result].exits.has(exit)
-  claim @has_joined(result, column, kind, exit.frame, exit.state, exit.cost.wrappers)
+  claim @has_joined(result, column, kind, exit.frame, exit.state, exit.cost.wrapper_ends)
   claim every id, frame in @frames {
     if id < (old @frames).size {
       identical(frame.closings, (old @frames)[id].closings)

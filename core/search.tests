@@ -15,7 +15,7 @@ test "a parent that shares a paste takes the stretch between where it starts and
   ])
 
   // Of six leaves, the last can be handed over.
-  onward = List<Cost?>.filled_by(7, column => if column == 5 { Cost {} } else { none })
+  onward = List<Cost?>.filled_by(7, column => if column == 5 { no_cost } else { none })
   request = Request {
     parent: box,
     kinds: List<Rank?>.filled(6, leaf),
@@ -23,22 +23,22 @@ test "a parent that shares a paste takes the stretch between where it starts and
     paste_end: 6,
     filler_costs: [none, none, none],
     may_wrap: true,
-    handovers: [Handover { finishes: [Cost {}], onward }],
+    handovers: [Handover { finishes: [no_cost], onward }],
   }
 
   var budget = Budget.new(none)
   estimates = Estimates.of(schema, request, edit budget)
   var search = StretchSearch<Int>.new(schema, request, estimates, edit budget)
   expect search.prospect() is none
-  search.start_at(0, schema.ranked(box).children, Cost {}, edit budget)
-  search.start_at(1, schema.ranked(box).children, Cost { fillers: 1 }, edit budget)
-  expect search.prospect()?.priority.wrappers == 2 * 2
+  search.start_at(0, schema.ranked(box).children, no_cost, edit budget)
+  search.start_at(1, schema.ranked(box).children, Cost.of_fillers(1), edit budget)
+  expect search.prospect()?.priority.wrapper_ends == 2 * ends_per_wrapper
 
   while search.prospect() is not none {
     stop = search.step(edit budget) else continue
     if stop.column < 5 { continue }
     expect stop.column == 5 and search.start_before(stop) == 1
-    expect stop.cost.wrappers == 2 * 2 and stop.cost.fillers == 1
+    expect stop.cost.wrapper_ends == 2 * ends_per_wrapper and stop.cost.filler_nodes() == 1
     return
   }
 
@@ -78,7 +78,7 @@ test "a sweep finds a plan that's just as cheap, whether or not it takes in the 
     due = lowest_cost(schema, request, 0)
     expect lowest_cost(schema, request, 2 * allowed_setbacks) == due
     expect lowest_cost(schema, request, 2 * paste_allowances * allowed_setbacks) == due
-    if due is some(cost) and cost.wrappers > 0 and cost.fillers > 0 { wrapped += 1 }
+    if due is some(cost) and cost.wrapper_ends > 0 and cost.filler_nodes() > 0 { wrapped += 1 }
   }
 
   expect wrapped > 100

@@ -5,7 +5,7 @@
 
 import ./automata { Automaton, StateId }
 import ./budgets { Budget, OverBudget }
-import ./costs { Cost }
+import ./costs { Cost, no_cost }
 import ./rules { Rule }
 import ./schemas { Rank, Schema }
 
@@ -41,7 +41,7 @@ internal fn Reader.readings(
   claim succeeds or budget.is_limited()
 
   var leads: List<Lead> = [
-    Lead { state: @automaton.state_of(owner, rule, edit budget), cost: Cost {} },
+    Lead { state: @automaton.state_of(owner, rule, edit budget), cost: no_cost },
   ]
   for child in children {
     kind = @automaton.schema.rank(child) else return []

@@ -15,7 +15,7 @@ test "reading children before and after a gap costs what the slow model says" {
     var reader = Reader<Int>.new(schema), budget = Budget.new(none), fillers = List<Int>()
     for start in reader.readings(0, schema.ranked(0).children, before, edit budget) {
       finish = reader.cost_to_finish(0, start.rest, after, edit budget) else continue
-      fillers.push(start.cost.fillers + finish.fillers)
+      fillers.push(start.cost.plus(finish).filler_nodes())
     }
 
     expect fillers.min() == world.lowest_price(0, before + after, 0, 0)?.fillers
@@ -30,5 +30,5 @@ test "a high least count of one kind is read in only one way" {
   schema = Schema<Int>.new([Definition { kind: 0, children: rule }, Definition { kind: 1 }])
   var reader = Reader<Int>.new(schema), budget = Budget.new(100_000)
   expect reader.readings(0, rule, [1, 1, 1], edit budget).size == 1
-  expect reader.cost_to_finish(0, rule, [1, 1, 1], edit budget)?.fillers == 999_997
+  expect reader.cost_to_finish(0, rule, [1, 1, 1], edit budget)?.filler_nodes() == 999_997
 }

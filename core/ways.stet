@@ -39,7 +39,7 @@ fn Way.beats(self, other: Way) -> Bool { @cost <= other.cost and @tally.is_withi
 
 // Adds a way and returns true, unless one that's known is as good.
 pub inline fn Ways.add(edit self, cost: Cost, tally: Tally?) -> Bool {
-  claim @has(cost.wrappers, tally) and @includes(old self)
+  claim @has(cost.wrapper_ends, tally) and @includes(old self)
   claim result or identical(self, old self)
 
   if @plain is some(known) and known <= cost { return false }
@@ -49,7 +49,7 @@ pub inline fn Ways.add(edit self, cost: Cost, tally: Tally?) -> Bool {
 }
 
 fn Ways.add_tallied(edit self, way: Way) -> Bool {
-  claim @has(way.cost.wrappers, way.tally) and @includes(old self)
+  claim @has(way.cost.wrapper_ends, way.tally) and @includes(old self)
   claim result or identical(self, old self)
 
   if @tallied.any(known => known.beats(way)) { return false }

@@ -17,9 +17,12 @@ spec fn has_arc(arcs: [Arc], from: Int, kind: Int, to: Int, cap: Cap?) -> Bool {
   }
 }
 
-spec fn has_hop(hops: [Hop], from: Int, wrappers: Int, to: Int, passes: Rank?) -> Bool {
+spec fn has_hop(hops: [Hop], from: Int, wrapper_ends: Int, to: Int, passes: Rank?) -> Bool {
   any hop in hops {
-    hop.from == from and hop.cost.wrappers == wrappers and hop.to == to and hop.passes == passes
+    hop.from == from
+      and hop.cost.wrapper_ends == wrapper_ends
+      and hop.to == to
+      and hop.passes == passes
   }
 }
 
@@ -52,7 +55,7 @@ spec fn Layout.has_move<K: Key + Copy + Owned>(
         and has_hop(
           @closings,
           start + schema.outline(move.kind).size(),
-          2 - request.ends_at_opening(move.kind),
+          ends_per_wrapper - request.ends_at_opening(move.kind),
           to,
           none,
         )
@@ -187,8 +190,12 @@ proof fn Layout.keeps_outlines<K: Key + Copy + Owned>(
   @keeps_states(earlier, schema, request, request.parent, 0, true)
 }
 
-spec fn Row.wrappers_at(self, spot: Int) -> Int? {
-  if 0 <= spot < @slots.size and @costs[@slots[spot]] is some(cost) { cost.wrappers } else { none }
+spec fn Row.wrapper_ends_at(self, spot: Int) -> Int? {
+  if 0 <= spot < @slots.size and @costs[@slots[spot]] is some(cost) {
+    cost.wrapper_ends
+  } else {
+    none
+  }
 }
 
 spec fn ways_at(row: [Ways], spot: Int) -> Ways {
@@ -200,9 +207,9 @@ spec fn is_no_higher(row: [Ways], earlier: [Ways]) -> Bool {
 }
 
 spec fn Arc.has_way(self, here: Ways, cost: Cost, tally: Tally?) -> Bool {
-  cap = @cap else return here.has(cost.wrappers, tally)
+  cap = @cap else return here.has(cost.wrapper_ends, tally)
   count = if tally is some(known) and known.cap == cap { known.count } else { 0 }
-  count >= cap.most or here.has(cost.wrappers, Tally { cap, count: count + 1 })
+  count >= cap.most or here.has(cost.wrapper_ends, Tally { cap, count: count + 1 })
 }
 
 // Every way on from the arc's far end has a counterpart at its near end.
@@ -219,12 +226,14 @@ spec fn Arc.is_taken(self, row: [Ways], later: [Ways]) -> Bool {
 spec fn is_settled(row: [Ways], from: Int, price: Int, to: Int, passes: Rank?) -> Bool {
   here = ways_at(row, from)
   rest = ways_at(row, to)
-  (if rest.plain is some(cost) { here.has(price + cost.wrappers, none) })
-    and every way in rest.tallied { here.has(price + way.cost.wrappers, way.tally.past(passes)) }
+  (if rest.plain is some(cost) { here.has(price + cost.wrapper_ends, none) })
+    and every way in rest.tallied {
+      here.has(price + way.cost.wrapper_ends, way.tally.past(passes))
+    }
 }
 
 spec fn Hop.is_settled(self, row: [Ways]) -> Bool {
-  is_settled(row, @from, @cost.wrappers, @to, @passes)
+  is_settled(row, @from, @cost.wrapper_ends, @to, @passes)
 }
 
 spec fn are_settled(hops: [Hop], row: [Ways]) -> Bool {
@@ -232,7 +241,7 @@ spec fn are_settled(hops: [Hop], row: [Ways]) -> Bool {
 }
 
 spec fn Hop.has_way(self, here: Ways, way: Way) -> Bool {
-  here.has(@cost.wrappers + way.cost.wrappers, way.tally.past(@passes))
+  here.has(@cost.wrapper_ends + way.cost.wrapper_ends, way.tally.past(@passes))
 }
 
 spec fn Arcs.are_solved(
@@ -296,11 +305,11 @@ spec fn Estimates.first_spot(self, wrapper: Rank?) -> Int {
 }
 
 // The wrapper ends that `at` counts. Each wrapper has two.
-pub spec fn Estimates.wrappers_at(self, column: Int, wrapper: Rank?, state: Int) -> Int? {
+pub spec fn Estimates.wrapper_ends_at(self, column: Int, wrapper: Rank?, state: Int) -> Int? {
   claim if result is some(wrappers) { wrappers >= 0 }
 
   if 0 <= column < @rows.size {
-    @rows[column].wrappers_at(@first_spot(wrapper) + state)
+    @rows[column].wrapper_ends_at(@first_spot(wrapper) + state)
   } else {
     none
   }
@@ -330,7 +339,7 @@ spec fn is_within<K: Key + Copy + Owned>(
   levels: [Level<K>],
 ) -> Bool {
   ways.has(price, none) or any way in ways.tallied {
-    way.cost.wrappers <= price and way.tally.count <= to_come(schema, levels, way.tally.cap)
+    way.cost.wrapper_ends <= price and way.tally.count <= to_come(schema, levels, way.tally.cap)
   }
 }
 
@@ -390,7 +399,7 @@ pub spec fn Finish.levels(self) -> [Level<K>] {
   @outer + [Level { wrapper: @wrapper, parts: @parts }]
 }
 
-pub spec fn Finish.price(self) -> Int { 2 * wrapper_count(@parts) + @beyond }
+pub spec fn Finish.price(self) -> Int { wrapper_end_count(@parts) + @beyond }
 
 pub spec fn Finish.owner(self, request: Request) -> Rank { @wrapper else request.parent }
 
@@ -409,7 +418,7 @@ pub spec fn Finish.inside(self, request: Request, kind: Rank) -> Finish<K> {
     from: first.from,
     to: first.to,
     parts: first.inside,
-    beyond: 2 - request.ends_at_opening(kind) + @rest().price(),
+    beyond: ends_per_wrapper - request.ends_at_opening(kind) + @rest().price(),
     outer: @rest().levels(),
   }
 }
@@ -478,7 +487,7 @@ pub proof fn Estimates.is_low_enough<K: Key + Copy + Owned>(
   state: Size,
 ) {
   require @is_finish_from(schema, request, finish, state)
-  claim @wrappers_at(finish.from, finish.wrapper, state) is some(wrappers)
+  claim @wrapper_ends_at(finish.from, finish.wrapper, state) is some(wrappers)
     and wrappers <= finish.price()
   claim @can_go_inside(schema, request, finish)
 
@@ -646,7 +655,7 @@ proof fn Estimates.has_way_by<K: Key + Copy + Owned>(
       hop_is_within(
         @row(first.to),
         start + schema.outline(kind).size(),
-        2 - request.ends_at_opening(kind),
+        ends_per_wrapper - request.ends_at_opening(kind),
         to,
         none,
         rest.price(),

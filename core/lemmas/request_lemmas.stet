@@ -14,7 +14,7 @@ pub spec fn Request.suits<K: Key + Copy + Owned>(self, schema: Schema<K>) -> Boo
 
 pub spec fn Request.has_plain_fillers(self) -> Bool {
   every cost in @filler_costs {
-    if cost is some(known) { known.wrappers == 0 }
+    if cost is some(known) { known.wrapper_ends == 0 }
   }
 }
 

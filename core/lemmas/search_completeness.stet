@@ -13,8 +13,8 @@ spec fn Search.is_within(self, price: Int, bound: Int) -> Bool {
 
 // A price that's within the floor needs no search to show it.
 spec fn Search.none_costs_less(self, wrapper_ends: Int) -> Bool {
-  wrapper_ends <= @request.floor.wrappers or every other: List<Part<K>> {
-    if @request.is_met_by(@schema, other) { @is_within(wrapper_ends, 2 * wrapper_count(other)) }
+  wrapper_ends <= @request.floor.wrapper_ends or every other: List<Part<K>> {
+    if @request.is_met_by(@schema, other) { @is_within(wrapper_ends, wrapper_end_count(other)) }
   }
 }
 
@@ -38,7 +38,7 @@ spec fn Search.is_in_order(self) -> Bool {
 spec fn Search.has_right_priority(self, queued: Queued) -> Bool {
   opaque
 
-  @bound_for(queued.column, queued.task) == queued.priority.wrappers
+  @bound_for(queued.column, queued.task) == queued.priority.wrapper_ends
     and (not queued.is_rushed or @request.is_probe or queued.priority <= @request.floor)
 }
 
@@ -46,9 +46,10 @@ spec fn Search.bound_for(self, column: Size, task: Task) -> Int? {
   match task {
     :extend(item) => {
       if not @has_place(item.place.frame, item.place.state) { return none }
-      item.cost.wrappers + (try @estimate(item.place.column, item.place.frame, item.place.state))
+      item.cost.wrapper_ends
+        + (try @estimate(item.place.column, item.place.frame, item.place.state))
     }
-    :open(kind, exit) => exit.cost.wrappers + (try @estimates.wrappers_at(column, kind, 0))
+    :open(kind, exit) => exit.cost.wrapper_ends + (try @estimates.wrapper_ends_at(column, kind, 0))
   }
 }
 
@@ -57,7 +58,7 @@ spec fn Search.has_place(self, frame: Int, state: Int) -> Bool {
 }
 
 spec fn Search.estimate(self, column: Int, frame: Int, state: Int) -> Int? {
-  @estimates.wrappers_at(column, @wrapper_of(frame), @automaton.outlined_state(state))
+  @estimates.wrapper_ends_at(column, @wrapper_of(frame), @automaton.outlined_state(state))
 }
 
 // What has become of an offer.
@@ -73,7 +74,7 @@ spec fn Search.is_offered(self, column: Int, frame: Int, state: Int, price: Int)
           and item.place.column == column
           and item.place.frame == frame
           and item.place.state == state
-          and @is_within(item.cost.wrappers, price)
+          and @is_within(item.cost.wrapper_ends, price)
       }))
 }
 
@@ -91,7 +92,7 @@ spec fn Search.stands_in(
 ) -> Bool {
   item.place.column == column
     and item.place.frame == frame
-    and @is_within(item.cost.wrappers, price)
+    and @is_within(item.cost.wrapper_ends, price)
     and item.place.state < @automaton.size()
     and @automaton.rule(item.place.state).includes(@automaton.rule(state))
 }
@@ -107,7 +108,7 @@ spec fn Search.is_opened(
 ) -> Bool {
   opaque
 
-  @estimates.wrappers_at(column, kind, 0) is none
+  @estimates.wrapper_ends_at(column, kind, 0) is none
     or (any inner in 0..@frames.size { @has_joined(inner, column, kind, frame, state, price) })
     or any queued in @queue.items() {
       queued.column == column
@@ -129,17 +130,17 @@ spec fn Search.has_joined(
   parent_frame < inner < @frames.size
     and @frames[inner].column == column
     and @frames[inner].kind == kind
-    and @is_within(@frames[inner].opening_cost.wrappers, price)
+    and @is_within(@frames[inner].opening_cost.wrapper_ends, price)
     and any exit in @frames[inner].exits { exit.is_to(frame, state, price) }
 }
 
 spec fn Exit.is_to(self, frame: Int, state: Int, price: Int) -> Bool {
-  @frame == frame and @state == state and @cost.wrappers == price
+  @frame == frame and @state == state and @cost.wrapper_ends == price
 }
 
 spec fn Search.is_ready(self) -> Bool {
   @is_sound() and every place, cost in @lowest_offers {
-    @is_offered(place.column, place.frame, place.state, cost.wrappers)
+    @is_offered(place.column, place.frame, place.state, cost.wrapper_ends)
   }
 }
 
@@ -186,9 +187,9 @@ spec fn Search.has_same_tasks(self, earlier: Search<K>) -> Bool {
 spec fn Search.is_handled(self, queued: Queued) -> Bool {
   match queued.task {
     :extend(item) =>
-      @has_kept(item.place.column, item.place.frame, item.place.state, item.cost.wrappers)
+      @has_kept(item.place.column, item.place.frame, item.place.state, item.cost.wrapper_ends)
     :open(kind, exit) => any inner in 0..@frames.size {
-      @has_joined(inner, queued.column, kind, exit.frame, exit.state, exit.cost.wrappers)
+      @has_joined(inner, queued.column, kind, exit.frame, exit.state, exit.cost.wrapper_ends)
     }
   }
 }
@@ -219,14 +220,19 @@ spec fn Search.has_done_frames(self) -> Bool {
 spec fn Search.has_started(self, id: Int) -> Bool {
   if id == parent_frame and @request.is_shared() { return true }
   0 <= id < @frames.size
-    and @is_offered(@frames[id].column, id, @frames[id].start, @frames[id].opening_cost.wrappers)
+    and @is_offered(
+      @frames[id].column,
+      id,
+      @frames[id].start,
+      @frames[id].opening_cost.wrapper_ends,
+    )
 }
 
 spec fn Search.has_left(self, id: Int, closing: Closing, exit: Exit) -> Bool {
   if not 0 <= id < @frames.size { return false }
-  inside = closing.cost.wrappers - @frames[id].opening_cost.wrappers
-  last_ends = 2 - @request.ends_at_opening(@frames[id].kind)
-  @is_offered(closing.column, exit.frame, exit.state, exit.cost.wrappers + inside + last_ends)
+  inside = closing.cost.wrapper_ends - @frames[id].opening_cost.wrapper_ends
+  last_ends = ends_per_wrapper - @request.ends_at_opening(@frames[id].kind)
+  @is_offered(closing.column, exit.frame, exit.state, exit.cost.wrapper_ends + inside + last_ends)
 }
 
 spec fn Search.is_extended(self, id: Int) -> Bool {
@@ -240,7 +246,7 @@ spec fn Search.is_extended(self, id: Int) -> Bool {
 spec fn Search.has_tried(self, id: Int, move: Move) -> Bool {
   if not 0 <= id < @kept.size { return false }
   Place { column, frame, .. } = @kept[id].place
-  price = @kept[id].cost.wrappers
+  price = @kept[id].cost.wrapper_ends
   (if @request.next_kind(column, frame == parent_frame) == move.kind {
     @is_offered(column + 1, frame, move.target, price)
   })
@@ -260,7 +266,7 @@ spec fn Search.has_ended(self, id: Int) -> Bool {
   if not @automaton.rule(state).matches([]) { return true }
   if frame == parent_frame { return column != @request.kinds.size or @request.is_shared() }
   column == @frames[frame].column or any closing in @frames[frame].closings {
-    closing.column == column and closing.cost.wrappers == @kept[id].cost.wrappers
+    closing.column == column and closing.cost.wrapper_ends == @kept[id].cost.wrapper_ends
   }
 }
 
@@ -282,15 +288,15 @@ proof fn Search.some_task_is_promising(self) {
   claim every other: List<Part<K>> {
     if @request.is_met_by(@schema, other) {
       any queued in @queue.items() {
-        @is_within(queued.priority.wrappers, 2 * wrapper_count(other))
+        @is_within(queued.priority.wrapper_ends, wrapper_end_count(other))
       }
     }
   }
 
   prove every other: List<Part<K>> {
-    if @request.is_met_by(@schema, other) { not @is_stalled(2 * wrapper_count(other)) }
+    if @request.is_met_by(@schema, other) { not @is_stalled(wrapper_end_count(other)) }
   } by {
-    if @is_stalled(2 * wrapper_count(other)) {
+    if @is_stalled(wrapper_end_count(other)) {
       finish = Finish { wrapper: none, from: 0, to: @request.kinds.size, parts: other, beyond: 0 }
       @walk(finish, parent_frame, @frames[parent_frame].start, 0, finish.price())
     }
@@ -301,7 +307,7 @@ proof fn Search.some_task_is_promising(self) {
 spec fn Search.is_stalled(self, limit: Int) -> Bool {
   @is_sound()
     and @has_done_all()
-    and every queued in @queue.items() { not @is_within(queued.priority.wrappers, limit) }
+    and every queued in @queue.items() { not @is_within(queued.priority.wrapper_ends, limit) }
 }
 
 // A plan that has spent this much can finish the frame's children within the limit.
@@ -317,7 +323,7 @@ spec fn Search.reaches_end(self, finish: Finish<K>, frame: Int, spent: Int) -> B
     @kept[id].place.frame == frame
       and @kept[id].place.column == finish.to
       and @automaton.rule(@kept[id].place.state).matches([])
-      and @is_within(@kept[id].cost.wrappers, spent + 2 * wrapper_count(finish.parts))
+      and @is_within(@kept[id].cost.wrapper_ends, spent + wrapper_end_count(finish.parts))
   }
 }
 
@@ -344,7 +350,7 @@ proof fn Search.walk_from(self, finish: Finish<K>, id: Int, limit: Int) {
   require 0 <= id < @kept.size and finish.parts.size > 0 and @is_stalled(limit)
 
   spec place = @kept[id].place
-  spec spent = @kept[id].cost.wrappers
+  spec spent = @kept[id].cost.wrapper_ends
 
   require @can_walk(finish, place.frame, spent, limit) and place.column == finish.from
   require @automaton.rule(place.state).matches(kinds_in(finish.parts))
@@ -376,9 +382,15 @@ proof fn Search.walk_from(self, finish: Finish<K>, id: Int, limit: Int) {
           rest.from,
           place.frame,
           move.target,
-          spent + 2 + 2 * wrapper_count(first.inside),
+          spent + ends_per_wrapper + wrapper_end_count(first.inside),
         )
-        @walk(rest, place.frame, move.target, spent + 2 + 2 * wrapper_count(first.inside), limit)
+        @walk(
+          rest,
+          place.frame,
+          move.target,
+          spent + ends_per_wrapper + wrapper_end_count(first.inside),
+          limit,
+        )
       } else {
         @walk(rest, place.frame, move.target, spent, limit)
       }
@@ -405,13 +417,18 @@ proof fn Search.walk_through(
   require @estimates.can_finish(@schema, @request, finish.inside(@request, kind))
   require @is_opened(first.from, kind, frame, state, opened)
 
-  claim @is_offered(first.to, frame, state, spent + 2 + 2 * wrapper_count(first.inside))
+  claim @is_offered(
+    first.to,
+    frame,
+    state,
+    spent + ends_per_wrapper + wrapper_end_count(first.inside),
+  )
 
   decreases (wrapper_count(finish.parts), finish.parts.size, 0)
 
   @estimates.can_finish_rest(@schema, @request, finish)
   inside = finish.inside(@request, kind)
-  price = spent + 2 + 2 * wrapper_count(first.inside)
+  price = spent + ends_per_wrapper + wrapper_end_count(first.inside)
   prove @schema.rule_at(kind).matches(kinds_in(inside.parts)) and first.from < first.to
   @estimates.is_low_enough(@schema, @request, inside, 0)
   prove any inner in 0..@frames.size { @has_joined(inner, first.from, kind, frame, state, opened) }
@@ -421,11 +438,11 @@ proof fn Search.walk_through(
       @is_offered(first.to, frame, state, price)
     }
   } by {
-    opening = @frames[inner].opening_cost.wrappers
+    opening = @frames[inner].opening_cost.wrapper_ends
     @walk(inside, inner, @frames[inner].start, opening, limit)
     prove any closing in @frames[inner].closings {
       closing.column == first.to
-        and @is_within(closing.cost.wrappers, opening + 2 * wrapper_count(first.inside))
+        and @is_within(closing.cost.wrapper_ends, opening + wrapper_end_count(first.inside))
     }
 
     @offered_for_more(first.to, frame, state, price)

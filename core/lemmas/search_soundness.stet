@@ -21,7 +21,10 @@ spec fn Search.is_sound_frame(self, frame: Int) -> Bool {
   if not 0 <= frame < @frames.size { return false }
   Frame { kind, column, opening_cost, start, exits, closings } = @frames[frame]
   is_placed = if frame == parent_frame {
-    kind == @request.parent and column == 0 and opening_cost.wrappers == 0 and closings.size == 0
+    kind == @request.parent
+      and column == 0
+      and opening_cost.wrapper_ends == 0
+      and closings.size == 0
   } else {
     @may_open(column, kind)
   }
@@ -53,7 +56,7 @@ spec fn Search.is_sound_exit(self, column: Size, kind: Rank, exit: Exit) -> Bool
     and place.column == column
     and place.frame == exit.frame
     and @automaton.has_move(place.state, kind, exit.state)
-    and exit.cost.wrappers == cost.wrappers + @request.ends_at_opening(kind)
+    and exit.cost.wrapper_ends == cost.wrapper_ends + @request.ends_at_opening(kind)
 }
 
 // Whether this is a kept item at which the frame's children may end.
@@ -66,7 +69,7 @@ spec fn Search.is_ending(self, frame: Int, closing: Closing) -> Bool {
     and place.frame == frame
     and place.state < @automaton.size()
     and @automaton.rule(place.state).matches([])
-    and closing.cost.wrappers == cost.wrappers
+    and closing.cost.wrapper_ends == cost.wrapper_ends
 }
 
 // The item's link only leads to the first `limit` of those that were kept.
@@ -82,17 +85,17 @@ spec fn Search.is_sound_item(self, item: Item, limit: Int) -> Bool {
       :start => (frame == parent_frame and @request.is_shared())
         or (column == @frames[frame].column
           and state == @frames[frame].start
-          and item.cost.wrappers == @frames[frame].opening_cost.wrappers)
+          and item.cost.wrapper_ends == @frames[frame].opening_cost.wrapper_ends)
       :given(earlier, kind) => earlier < limit
         and @leads(@kept[earlier], kind, item)
         and @request.next_kind(@kept[earlier].place.column, frame == parent_frame) == kind
         and column == @kept[earlier].place.column + 1
-        and item.cost.wrappers == @kept[earlier].cost.wrappers
+        and item.cost.wrapper_ends == @kept[earlier].cost.wrapper_ends
       :filler(earlier, kind) => earlier < limit
         and @leads(@kept[earlier], kind, item)
         and @request.may_fill(column, kind)
         and column == @kept[earlier].place.column
-        and item.cost.wrappers == @kept[earlier].cost.wrappers
+        and item.cost.wrapper_ends == @kept[earlier].cost.wrapper_ends
       :wrapper(earlier, kind, inside) => earlier < limit
         and inside < limit
         and @leads(@kept[earlier], kind, item)
@@ -115,8 +118,11 @@ spec fn Search.wraps(self, earlier: Item, kind: Rank, inside: Item, item: Item) 
     and item.place.column == inside.place.column
     and inside.place.state < @automaton.size()
     and @automaton.rule(inside.place.state).matches([])
-    and item.cost.wrappers
-      == earlier.cost.wrappers + 2 + inside.cost.wrappers - wrapper.opening_cost.wrappers
+    and item.cost.wrapper_ends
+      == earlier.cost.wrapper_ends
+        + ends_per_wrapper
+        + inside.cost.wrapper_ends
+        - wrapper.opening_cost.wrapper_ends
 }
 
 spec fn Search.is_same_search(self, earlier: Search<K>) -> Bool {
@@ -235,8 +241,8 @@ proof fn Search.parts_are_allowed(self, id: Int, rest: [K]) {
   claim place.frame < @frames.size
     and spans(so_far, @frames[place.frame].column, place.column)
     and @schema.rule_at(@frames[place.frame].kind).matches(kinds_in(so_far) + rest)
-    and @kept[id].cost.wrappers
-      == @frames[place.frame].opening_cost.wrappers + 2 * wrapper_count(so_far)
+    and @kept[id].cost.wrapper_ends
+      == @frames[place.frame].opening_cost.wrapper_ends + wrapper_end_count(so_far)
   claim every part in so_far { @request.allows(@schema, part, place.frame == parent_frame) }
 
   decreases id

@@ -3,23 +3,26 @@
 part of ways
 
 // There's a way with no more wrapper ends than this, and no more of a tally.
-pub spec fn Ways.has(self, wrappers: Int, tally: Tally?) -> Bool {
-  (@plain is some(cost) and cost.wrappers <= wrappers)
-    or (tally is some(most)
-      and any way in @tallied { way.cost.wrappers <= wrappers and way.tally.is_within(most) })
+pub spec fn Ways.has(self, wrapper_ends: Int, tally: Tally?) -> Bool {
+  (@plain is some(cost) and cost.wrapper_ends <= wrapper_ends)
+    or (tally is some(most) and any way in @tallied {
+      way.cost.wrapper_ends <= wrapper_ends and way.tally.is_within(most)
+    })
 }
 
 pub spec fn Ways.includes(self, earlier: Ways) -> Bool {
-  every wrappers: Int {
+  every wrapper_ends: Int {
     every tally: Tally? {
-      if earlier.has(wrappers, tally) { @has(wrappers, tally) }
+      if earlier.has(wrapper_ends, tally) { @has(wrapper_ends, tally) }
     }
   }
 }
 
 pub spec fn Ways.are_at_least(self, lowest: Cost?) -> Bool {
-  (if @plain is some(cost) { lowest is some(least) and least.wrappers <= cost.wrappers })
+  (if @plain is some(cost) {
+    lowest is some(least) and least.wrapper_ends <= cost.wrapper_ends
+  })
     and every way in @tallied {
-      lowest is some(least) and least.wrappers <= way.cost.wrappers
+      lowest is some(least) and least.wrapper_ends <= way.cost.wrapper_ends
     }
 }

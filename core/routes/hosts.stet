@@ -29,7 +29,7 @@ type Exit<K: Key + Copy + Owned> {
   next: HostId?,
   // The most pasted nodes that may be left for later hosts.
   most_left: Size,
-  toll: Cost = Cost {},
+  toll: Cost = no_cost,
 }
 
 // Returns the hosts. A level's first is at that level's index, and every exit leads to a later one.
@@ -68,7 +68,7 @@ fn hosts_for<K: Key + Copy + Owned>(
     starts = reader.readings(kind, rule, gap.before, edit budget)
     firsts.push(Host { level, is_second: false, kind, starts, exits })
     if level < last and gap.has_second() {
-      afresh = Reading { rest: rule, cost: Cost {} }
+      afresh = Reading { rest: rule, cost: no_cost }
       seconds.push(Host { level, is_second: true, kind, starts: [afresh], exits: [inward] })
     }
   }
@@ -82,7 +82,7 @@ fn Query.toll(self, exit: Exit<K>, column: Size) -> Cost? {
   if handed_over > exit.most_left { return none }
 
   // A long run's ties aren't settled, or its estimates would keep a way for each column.
-  Cost { ..exit.toll, distance: if @runs.is_empty() { handed_over } else { 0 } }
+  exit.toll.plus(Cost.of_distance(if @runs.is_empty() { handed_over } else { 0 }))
 }
 
 // What a host's search is asked, and its estimates. These take in all of the hosts after it.
@@ -90,7 +90,7 @@ type Survey {
   requests: List<Request>,
   estimates: List<Estimates>,
   // The fewest wrapper ends that they allow a whole route.
-  wrappers: Size = 0,
+  wrapper_ends: Size = 0,
 }
 
 // Each host has estimates of its own. If they shared those for their wrappers, a wrapper could seem
@@ -117,7 +117,8 @@ fn Survey.of<K: Key + Copy + Owned>(
   }
 
   last_entry = query.levels.find_where(gap => gap.has_first()) else query.levels.size - 1
-  survey.wrappers = rests[..last_entry + 1].filter_map(costs => costs[0]?.wrappers).min() else 0
+  survey.wrapper_ends =
+    rests[..last_entry + 1].filter_map(costs => costs[0]?.wrapper_ends).min() else 0
   survey.requests.reverse()
   survey.estimates.reverse()
   survey

@@ -49,13 +49,13 @@ fn find_route<K: Key + Copy + Owned>(
   survey = Survey.of(schema, query, hosts, edit reader, edit budget)
   steps = survey.requests[0].patience(schema)
     else return route_by(schema, query, hosts, survey, reader, edit budget)
-  wrappers = survey.wrappers
+  wrapper_ends = survey.wrapper_ends
   var attempt = budget.attempt(steps)
   route = route_by(schema, query, hosts, survey, reader, edit attempt) catch _ {
     budget.pay_for(attempt)
     var again = Query { ..query, has_nestings: true }
     var other = Survey.of(schema, again, hosts, edit reader, edit budget)
-    if other.wrappers <= wrappers {
+    if other.wrapper_ends <= wrapper_ends {
       again.has_nestings = false
       other = Survey.of(schema, again, hosts, edit reader, edit budget)
     }
@@ -187,6 +187,7 @@ fn Router.take_exit(edit self, departure: Departure, index: Size, edit budget: B
 
 // Follows the arrivals back from the end of a route.
 fn Router.route_to(self, last: Departure, cost: Cost) -> Route {
+  has_split = @query.levels[..cost.nodes_left()].any(gap => gap.is_split())
   var shares = List.filled(cost.nodes_left(), Share {}), departure = last
   loop {
     Departure { host, stop } = departure
@@ -197,6 +198,6 @@ fn Router.route_to(self, last: Departure, cost: Cost) -> Route {
     }
 
     departure = @arrivals[(host, start)].from
-      else return Route { shares, cost, has_nestings: @query.has_nestings }
+      else return Route { shares, cost, has_split, has_nestings: @query.has_nestings }
   }
 }

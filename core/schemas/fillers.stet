@@ -14,7 +14,7 @@ Weight is Ordered
 
 const weightless = Weight { nodes: 0, ranks: 0 }
 
-fn Weight.cost(self) -> Cost { Cost { fillers: @nodes, ranks: @ranks } }
+fn Weight.cost(self) -> Cost { Cost.of_fillers(@nodes, @ranks) }
 
 // Returns none if that's too many nodes.
 fn Weight.plus(self, other: Weight) -> Weight? {

@@ -82,7 +82,7 @@ fn Schema.request(self, gap: Gap<K>, pasted: [K], edit budget: Budget) -> Reques
   claim if result is some(request) {
     @is_request_for(request, gap.with_paste(pasted))
       and not request.may_wrap
-      and request.floor == Cost {}
+      and request.floor == no_cost
   }
 
   budget.count(rank_steps * (gap.before.size + pasted.size + gap.after.size + @definitions.size))

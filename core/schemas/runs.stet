@@ -30,11 +30,11 @@ fn Schema.count_runs(self, edit request: Request, gap: Gap<K>, pasted: [K], edit
     fails OverBudget {
   spec paste = gap.with_paste(pasted)
 
-  proved require @is_request_for(request, paste) and request.floor == Cost {}
+  proved require @is_request_for(request, paste) and request.floor == no_cost
   claim succeeds or budget.is_limited()
   claim @is_request_for(request, paste) and request.may_wrap == (old request).may_wrap
   claim every parts: List<Part<K>> {
-    if @fits(paste, parts) { request.floor.wrappers <= 2 * wrapper_count(parts) }
+    if @fits(paste, parts) { request.floor.wrapper_ends <= wrapper_end_count(parts) }
   }
 
   for kind in long_runs(pasted) {
@@ -91,11 +91,11 @@ fn Schema.level_for_run(self, levels: [Gap<K>], pasted: [K], edit budget: Budget
   for level, gap in levels {
     if not tried.add(gap.parent) { continue }
     if @definitions[gap.parent].children.most_of(Set.of([kind])) > 0 { return none }
-    floor = (@floor_for(gap, pasted, kind, edit budget).wrappers, level)
+    floor = (@floor_for(gap, pasted, kind, edit budget).wrappers(), level)
     if floor.0 > 0 { lowest = min(floor, lowest else floor) }
   }
 
-  (wrapper_ends, level) = try lowest
+  (wrappers, level) = try lowest
   if not levels[..level].all(gap => @are_pieces_valid(gap)) { return none }
 
   // The containers may overflow this level, which is slow, when another has room for them.
@@ -104,8 +104,8 @@ fn Schema.level_for_run(self, levels: [Gap<K>], pasted: [K], edit budget: Budget
   plan = @plan(gap, pasted, edit attempt) catch _ { none }
   budget.pay_for(attempt)
   steps = (try plan).steps
-  is_best = 2 * steps.count(step => step is :open(_)) == wrapper_ends
-    and not steps.any(step => step is :fill(_))
+  is_best =
+    steps.count(step => step is :open(_)) == wrappers and not steps.any(step => step is :fill(_))
   if is_best { level } else { none }
 }
 
@@ -131,13 +131,13 @@ fn Schema.floor_for(self, gap: Gap<K>, pasted: [K], kind: K, edit budget: Budget
 
   claim if succeeds {
     every parts: List<Part<K>> {
-      if @fits(paste, parts) { result.wrappers <= 2 * wrapper_count(parts) }
+      if @fits(paste, parts) { result.wrapper_ends <= wrapper_end_count(parts) }
     }
   } else {
     budget.is_limited()
   }
 
-  rule = (@definition(gap.parent) else return Cost {}).children
+  rule = (@definition(gap.parent) else return no_cost).children
   var layers: List<Layer<K>> = [Layer<K>.of(Set.of([kind]), 0, pasted)], used = Set.of([kind])
   while rule.most_of(layers[layers.size - 1].kinds) == 0 {
     invariant layers.size > 0
@@ -147,8 +147,8 @@ fn Schema.floor_for(self, gap: Gap<K>, pasted: [K], kind: K, edit budget: Budget
     invariant @needs(paste, used, layers.sum(layer => layer.wrappers))
 
     budget.spend(counting_steps * (@definitions.size * @most_parts + pasted.size))
-    outer = @layer_around(layers[layers.size - 1], pasted, proof_only(paste)) else return Cost {}
-    if used.has_any(outer.kinds) { return Cost {} }
+    outer = @layer_around(layers[layers.size - 1], pasted, proof_only(paste)) else return no_cost
+    if used.has_any(outer.kinds) { return no_cost }
     spec earlier = used
     used.add_all(outer.kinds)
     proof @needs_both(
@@ -163,7 +163,7 @@ fn Schema.floor_for(self, gap: Gap<K>, pasted: [K], kind: K, edit budget: Budget
   }
 
   proof @needs_in_all(paste, used, layers.sum(layer => layer.wrappers))
-  @price_of(layers, pasted + used.keys()) else Cost {}
+  @price_of(layers, pasted + used.keys()) else no_cost
 }
 
 // Returns the wrappers that a layer's nodes have to go in, or none if no kind could hold them.
@@ -204,12 +204,14 @@ fn Schema.layer_around(
 // theirs would be a filler, unless it's of a kind that's `supplied`.
 fn Schema.price_of(self, layers: [Layer<K>], supplied: [K]) -> Cost? {
   require layers.size > 0
-  claim if result is some(price) { price.wrappers <= 2 * layers.sum(layer => layer.wrappers) }
+  claim if result is some(price) {
+    price.wrapper_ends <= ends_per_wrapper * layers.sum(layer => layer.wrappers)
+  }
 
-  var weights = copy @filler_weights, price = Cost {}
+  var weights = copy @filler_weights, price = no_cost
   for kind in supplied { weights[kind] = weightless }
   for at in 1..layers.size {
-    invariant price.wrappers <= 2 * layers[..at].sum(layer => layer.wrappers)
+    invariant price.wrapper_ends <= ends_per_wrapper * layers[..at].sum(layer => layer.wrappers)
 
     inner = layers[at - 1]
     in_parent = at == layers.size - 1
@@ -230,7 +232,7 @@ fn Schema.price_of(self, layers: [Layer<K>], supplied: [K]) -> Cost? {
 
 // Returns the least that a layer's wrappers could cost, with the children that they require.
 fn Schema.layer_price(self, layer: Layer<K>, in_parent: Bool, weights: Map<K, Weight>) -> Cost? {
-  claim if result is some(price) { price.wrappers == 2 * layer.wrappers }
+  claim if result is some(price) { price.wrapper_ends == ends_per_wrapper * layer.wrappers }
 
   var cheapest: Cost? = none
   for kind in layer.kinds {

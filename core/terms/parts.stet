@@ -2,6 +2,8 @@
 // position, the pasted nodes and the children after it. The claims about insertions are stated in
 // these terms, and none of this is built.
 
+import ../costs { ends_per_wrapper }
+
 pub type Origin = given | filler | wrapper
 
 // One child. It is, or holds, the given nodes `from..to`. Only a wrapper has parts inside it.
@@ -38,6 +40,11 @@ pub spec fn wrapper_count<K: Key + Copy + Owned>(parts: [Part<K>]) -> Int {
   claim result >= 0
 
   parts.sum(part => wrappers_in(part))
+}
+
+// Counts the wrappers' ends, which is what a search pays for.
+pub spec fn wrapper_end_count<K: Key + Copy + Owned>(parts: [Part<K>]) -> Int {
+  ends_per_wrapper * wrapper_count(parts)
 }
 
 pub spec fn wrappers_in<K: Key + Copy + Owned>(part: Part<K>) -> Int {
