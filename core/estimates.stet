@@ -13,6 +13,7 @@ import ./budgets { Budget, OverBudget }
 import ./costs { Cost, ends_per_wrapper, no_cost }
 import ./terms/parts { Part, kinds_in, spans, wrapper_count, wrapper_end_count }
 import ./requests { Handover, Request }
+import ./restarts { Guide }
 import ./schemas { Rank, Schema }
 import ./ways { Cap, Tally, Way, Ways, one_more }
 
@@ -439,4 +440,8 @@ pub fn Estimates.at(self, column: Size, wrapper: Rank?, state: Size) -> Cost? {
 
   first = if wrapper is some(kind) { @layout.wrappers[kind] } else { 0 }
   @rows[column].costs[@rows[column].slots[first + state]]
+}
+
+pub Estimates is Guide {
+  fn fewest_wrapper_ends(self) -> Size { @at(0, none, 0)?.wrapper_ends else 0 }
 }

@@ -5,16 +5,12 @@
 
 part lemmas/request_lemmas
 
-import ./budgets { WorkLimit }
 import ./costs { Cost, ends_per_wrapper, no_cost }
-import ./nesting { EndCount, Nesting }
+import ./nesting { EndCount }
 import ./terms/parts { Part, kinds_in, spans }
+import ./restarts { Pass }
 import ./schemas { Rank, Schema }
 import ./ways { Cap, Tally }
-
-// The work that's enough for a search whose estimates are good, and more for each column.
-const patience_steps = 10_000_000
-const column_patience_steps = 10_000
 
 pub data Request {
   parent: Rank,
@@ -32,10 +28,7 @@ pub data Request {
   floor: Cost = no_cost,
   // The limits that the estimates should keep count of, by their wrapper and kind.
   caps: Map<(Rank?, Rank), Size> = Map(),
-  // The kinds that aren't listed are paid for half where they open and half where they close.
-  nestings: Map<Rank, Nesting> = Map(),
-  // Whether the search goes on however long it takes, since it has already started again.
-  is_patient: Bool = false,
+  pass: Pass = :first,
   // The kinds of wrapper that would rather go in another node that shares the paste.
   shunned: Set<Rank> = Set(),
   // If there are any, the parent shares the paste with other nodes, and may take any stretch of it.
@@ -73,15 +66,9 @@ pub fn Request.filler_cost(self, column: Size, kind: Rank) -> Cost? {
   (try @filler_costs[kind]).plus(Cost.of_distance(distance))
 }
 
-// Returns how long a search should go on before it starts again, if it might. It then has the
-// schema's nestings if they raise its estimate, as they don't for every paste.
-pub fn Request.patience<K: Key + Copy + Owned>(self, schema: Schema<K>) -> WorkLimit? {
-  if not @may_wrap or @is_probe or @is_patient or schema.nestings().is_empty() { return none }
-  patience_steps + column_patience_steps * @kinds.size
-}
-
+// Without a nesting, a wrapper is paid for half where it opens and half where it closes.
 pub fn Request.ends_at_opening(self, kind: Rank) -> EndCount {
-  @nestings.get(kind)?.ends_at_opening else 1
+  @pass.nesting(kind)?.ends_at_opening else 1
 }
 
 // What it costs to open a wrapper of this kind, in another or else in the parent.
@@ -90,7 +77,7 @@ pub fn Request.opening_cost(self, around: Rank?, kind: Rank) -> Cost {
 
   cost = Cost.of_wrapper_end(kind, in_parent: around is none).times(@ends_at_opening(kind))
   if around is none and @shunned.has(kind) { return cost.plus(Cost.of_shunning()) }
-  is_needless = around == kind and (@nestings.get(kind)?.is_needless else false)
+  is_needless = around == kind and (@pass.nesting(kind)?.is_needless else false)
   if is_needless { cost.plus(Cost.of_last_resort()) } else { cost }
 }
 

@@ -6,6 +6,7 @@ import ./budgets { Budget, OverBudget }
 import ./costs { Cost, no_cost }
 import ./estimates { Estimates }
 import ./requests { Handover, Request }
+import ./restarts { Guide, Pass, Trial }
 import ./rules { Rule }
 import ./schemas { Gap, Rank, Schema }
 import ./search { Stop, StretchSearch }
@@ -29,8 +30,8 @@ pub data Route {
   cost: Cost,
   // Whether any of those nodes is split.
   has_split: Bool,
-  // This is as for the query that found it, and will do for finding another like it.
-  has_nestings: Bool?,
+  // The pass that found it. A search for another like it starts there.
+  pass: Pass,
 }
 
 type Query<K: Key + Copy + Owned> {
@@ -47,9 +48,7 @@ type Query<K: Key + Copy + Owned> {
   ceiling: Cost? = none,
   // For each of the first few levels, the kinds of wrapper that would rather not go directly in it.
   shunned: Frozen<List<Set<Rank>>> = Frozen.of([]),
-  // Whether the hosts' requests have the schema's nestings. This is none until a search has run out
-  // of patience without them.
-  has_nestings: Bool? = none,
+  pass: Pass = :first,
 }
 
 fn Query.new(levels: [Gap<K>], pasted: [K], may_wrap: Bool) -> Query<K> {
@@ -99,7 +98,7 @@ internal fn least_shunned<K: Key + Copy + Owned>(
     ..Query<K>.new(levels[..route.shares.size + 1], pasted, may_wrap: true),
     most_in_seconds: if route.has_split { route.in_second_halves() } else { pasted.size },
     shunned: Frozen.of(shunned),
-    has_nestings: route.has_nestings,
+    pass: route.pass,
   }
 
   find_route(schema, query, edit budget) else panic("the route itself would do")
@@ -123,7 +122,7 @@ fn fewest_in_second_halves<K: Key + Copy + Owned>(
     // This is a binary search, but the first route usually can't be bettered at all.
     known = best.in_second_halves()
     most_in_seconds = if best == route { known - 1 } else { (too_few + known) / 2 }
-    stricter = Query { ..query, levels, most_in_seconds, ceiling, has_nestings: best.has_nestings }
+    stricter = Query { ..query, levels, most_in_seconds, ceiling, pass: best.pass }
     if find_route(schema, stricter, edit budget) is some(better) {
       best = better
     } else {

@@ -107,7 +107,8 @@ test "a route is as good with the schema's nestings as without them" {
     pasted = List.filled_by(rng.between(2, 8), _ => rng.between(1, kind_count - 1))
     plain = Query<Int>.new(levels, pasted, may_wrap: true)
     due = find_route(schema, plain, edit budget)?.cost
-    expect find_route(schema, Query { ..plain, has_nestings: true }, edit budget)?.cost == due
+    nested = Query { ..plain, pass: :second_with(Frozen.of(schema.nestings())) }
+    expect find_route(schema, nested, edit budget)?.cost == due
     if due is some(cost) and cost.wrappers() > 1 and not schema.nestings().is_empty() {
       wrapped += 1
     }

@@ -169,7 +169,7 @@ test "nestings never change what the best plan costs" {
 
     var budget = Budget.new(none)
     plain = schema.request(gap, pasted, edit budget) else panic("kind 0 is defined")
-    request = Request { ..plain, may_wrap: true, nestings: schema.nestings }
+    request = Request { ..plain, may_wrap: true, pass: :second_with(Frozen.of(schema.nestings)) }
     plan = search.find_plan(schema, request, edit budget)
     lowest = Run { world, schema, gap, kind: 1, pasted }.lowest_price()
     expect plan.map(found => as_bill(cost_of(request, found.steps))) == lowest

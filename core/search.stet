@@ -21,6 +21,7 @@ import ./estimates { Estimates, Finish }
 import ./terms/parts { Part, kinds_in, spans, wrapper_count, wrapper_end_count }
 import ./plans { Plan, Step, steps_for }
 import ./requests { Request }
+import ./restarts { Trial }
 import ./rules { Rule }
 import ./schemas { Rank, Schema }
 
@@ -115,7 +116,7 @@ type Search<K: Key + Copy + Owned> {
 
 // Returns a plan, if there is one. It's the cheapest, unless the request is a probe or its floor is
 // too high.
-// allow(may-not-terminate): a patient request is never given up.
+// allow(may-not-terminate): a second pass is never given up.
 internal fn find_plan<K: Key + Copy + Owned>(
   schema: Schema<K>,
   request: Request,
@@ -137,22 +138,26 @@ internal fn find_plan<K: Key + Copy + Owned>(
   }
 
   estimates = Estimates.of(schema, request, edit budget)
-  estimate = estimates.at(0, none, 0)?.wrapper_ends else 0
   var search = Search<K>.new(schema, request, estimates, edit budget)
   search.start_frame(parent_frame)
-  steps = request.patience(schema) else return search.run(edit budget)
-  var attempt = budget.attempt(steps)
-  plan = search.run(edit attempt) catch _ {
-    budget.pay_for(attempt)
-    var again = Request { ..request, nestings: schema.nestings(), is_patient: true }
-    other = Estimates.of(schema, again, edit budget).at(0, none, 0)?.wrapper_ends else 0
-    if other <= estimate { again.nestings = Map() }
-    proof request.has_same_plans(schema, again)
-    return find_plan(schema, again, edit budget)
-  }
+  trial = Trial.of(schema, request, search.estimates) else return search.run(edit budget)
+  outcome = trial.run(
+    schema,
+    search,
+    edit budget,
+    search: (first, work) => first.run(edit work),
+    guide_for: (pass, work) => Estimates.of(schema, Request { ..request, pass }, edit work),
+  )
 
-  budget.pay_for(attempt)
-  plan
+  match take outcome {
+    :finished(plan) => plan
+    :start_again(pass, _) => {
+      // This makes its estimates afresh. Keeping the guide would change which calls are too costly.
+      again = Request { ..request, pass }
+      proof request.has_same_plans(schema, again)
+      find_plan(schema, again, edit budget)
+    }
+  }
 }
 
 fn Search.new(

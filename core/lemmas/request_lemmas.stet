@@ -60,11 +60,7 @@ pub proof fn Request.has_same_plans<K: Key + Copy + Owned>(
   schema: Schema<K>,
   other: Request,
 ) {
-  require identical(other, Request {
-    ..self,
-    nestings: other.nestings,
-    is_patient: other.is_patient,
-  })
+  require identical(other, Request { ..self, pass: other.pass })
 
   claim every parts: List<Part<K>> {
     other.is_met_by(schema, parts) == @is_met_by(schema, parts)
@@ -84,11 +80,7 @@ proof fn Request.allows_same<K: Key + Copy + Owned>(
   part: Part<K>,
   in_parent: Bool,
 ) {
-  require identical(other, Request {
-    ..self,
-    nestings: other.nestings,
-    is_patient: other.is_patient,
-  })
+  require identical(other, Request { ..self, pass: other.pass })
 
   claim other.allows(schema, part, in_parent) == @allows(schema, part, in_parent)
 

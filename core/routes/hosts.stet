@@ -93,6 +93,10 @@ type Survey {
   wrapper_ends: Size = 0,
 }
 
+Survey is Guide {
+  fn fewest_wrapper_ends(self) -> Size { @wrapper_ends }
+}
+
 // Each host has estimates of its own. If they shared those for their wrappers, a wrapper could seem
 // to close in another host than it opened in, and the search would be led astray.
 fn Survey.of<K: Key + Copy + Owned>(
@@ -145,8 +149,7 @@ fn Host.request(
   var request = schema.bare_request(@kind, query.pasted, edit budget)
   request.may_wrap = query.may_wrap
   request.is_probe = query.is_probe
-  request.is_patient = query.has_nestings is not none
-  if query.has_nestings == true { request.nestings = schema.nestings() }
+  request.pass = query.pass
   if query.shunned.get(@level) is some(kinds) { request.shunned = kinds }
   for kind in query.runs.value {
     if query.may_wrap {

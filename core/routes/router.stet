@@ -47,24 +47,30 @@ fn find_route<K: Key + Copy + Owned>(
   var reader = Reader<K>.new(schema)
   hosts = hosts_for(schema, query, edit reader, edit budget)
   survey = Survey.of(schema, query, hosts, edit reader, edit budget)
-  steps = survey.requests[0].patience(schema)
+  trial = Trial.of(schema, survey.requests[0], survey)
     else return route_by(schema, query, hosts, survey, reader, edit budget)
-  wrapper_ends = survey.wrapper_ends
-  var attempt = budget.attempt(steps)
-  route = route_by(schema, query, hosts, survey, reader, edit attempt) catch _ {
-    budget.pay_for(attempt)
-    var again = Query { ..query, has_nestings: true }
-    var other = Survey.of(schema, again, hosts, edit reader, edit budget)
-    if other.wrapper_ends <= wrapper_ends {
-      again.has_nestings = false
-      other = Survey.of(schema, again, hosts, edit reader, edit budget)
+  outcome = trial.run(
+    schema,
+    (survey, reader),
+    edit budget,
+    search: (first, work) => route_by(schema, query, hosts, first.0, first.1, edit work),
+    guide_for: (pass, work) => Survey.of(
+      schema,
+      Query { ..query, pass },
+      hosts,
+      edit reader,
+      edit work,
+    ),
+  )
+
+  match take outcome {
+    :finished(route) => route
+    :start_again(pass, guide) => {
+      again = Query { ..query, pass }
+      second = guide else Survey.of(schema, again, hosts, edit reader, edit budget)
+      route_by(schema, again, hosts, second, reader, edit budget)
     }
-
-    return route_by(schema, again, hosts, other, reader, edit budget)
   }
-
-  budget.pay_for(attempt)
-  route
 }
 
 fn route_by<K: Key + Copy + Owned>(
@@ -198,6 +204,6 @@ fn Router.route_to(self, last: Departure, cost: Cost) -> Route {
     }
 
     departure = @arrivals[(host, start)].from
-      else return Route { shares, cost, has_split, has_nestings: @query.has_nestings }
+      else return Route { shares, cost, has_split, pass: @query.pass }
   }
 }
