@@ -1,4 +1,4 @@
-// Finds the best way to share a paste out among the nodes around a caret, or how far it could get.
+// Finds the best way to share a paste out among the nodes around a caret, or whether there's any.
 
 part routes/hosts, routes/router
 
@@ -70,7 +70,7 @@ internal fn best_route<K: Key + Copy + Owned>(
     // room for any of it.
     if may_wrap
         and pasted.size > 1
-        and not could_start(schema, levels, pasted[..1], may_wrap, edit budget) {
+        and not probe(schema, levels, pasted[..1], may_wrap, edit budget) {
       return none
     }
 
@@ -139,7 +139,7 @@ fn Route.in_second_halves(self) -> Int {
 }
 
 // Whether some paste that starts with these kinds would have a route.
-internal fn could_start<K: Key + Copy + Owned>(
+internal fn probe<K: Key + Copy + Owned>(
   schema: Schema<K>,
   levels: [Gap<K>],
   start: [K],
@@ -150,46 +150,6 @@ internal fn could_start<K: Key + Copy + Owned>(
 
   query = Query { ..Query<K>.new(levels, start, may_wrap), is_probe: true }
   search_outward(schema, query, edit budget) is not none
-}
-
-// Returns how many of the pasted nodes could start a paste. An empty start has to be possible.
-internal fn longest_start<K: Key + Copy + Owned>(
-  schema: Schema<K>,
-  levels: [Gap<K>],
-  pasted: [K],
-  edit budget: Budget,
-) -> Size fails OverBudget {
-  claim succeeds or budget.is_limited()
-
-  most = holdable_count(schema, levels, pasted, may_wrap: true, edit budget)
-  var enough = 0, too_many = most + 1
-  while too_many - enough > 1 {
-    // This is a binary search, but a paste mostly goes wrong at once, or at a kind that nothing
-    // holds.
-    size = if enough == 0 { 1 } else if too_many > most { most } else { (enough + too_many) / 2 }
-    if could_start(schema, levels, pasted[..size], may_wrap: true, edit budget) {
-      enough = size
-    } else {
-      too_many = size
-    }
-  }
-
-  enough
-}
-
-// Returns each kind that could come next in a paste that starts with these.
-internal fn kinds_after<K: Key + Copy + Owned>(
-  schema: Schema<K>,
-  levels: [Gap<K>],
-  start: [K],
-  may_wrap: Bool,
-  edit budget: Budget,
-) -> List<K> fails OverBudget {
-  claim succeeds or budget.is_limited()
-
-  // One probe saves one for each kind.
-  if not could_start(schema, levels, start, may_wrap, edit budget) { return [] }
-  schema.kinds().filter(kind => could_start(schema, levels, start + [kind], may_wrap, edit budget))
 }
 
 // Looks at the nearest levels first, and only at more if they could give a better route. A tree can
@@ -224,14 +184,14 @@ fn Query.is_unbeatable(self, route: Route) -> Bool {
 }
 
 // Returns how many pasted nodes come before the first of a kind that no host could ever hold.
-fn holdable_count<K: Key + Copy + Owned>(
+internal fn holdable_count<K: Key + Copy + Owned>(
   schema: Schema<K>,
   levels: [Gap<K>],
   pasted: [K],
   may_wrap: Bool,
   edit budget: Budget,
 ) -> Size fails OverBudget {
-  claim succeeds or budget.is_limited()
+  claim if succeeds { result <= pasted.size } else { budget.is_limited() }
 
   budget.spend(lookup_steps * (levels.size + pasted.size))
   var holders = Set.of(levels.filter_map(gap => schema.rank(gap.parent)))

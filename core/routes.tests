@@ -37,15 +37,6 @@ test "there's no route for a node that no host can hold" {
   expect route_for(["paragraph", "doc"]) is none
 }
 
-test "a probe finds how far a paste gets, and what could come next in any host" {
-  var budget = Budget.new(none)
-  schema = writer.schema()
-  pasted: List<Text> = ["text", "paragraph", "doc", "text"]
-  expect longest_start(schema, mid_paragraph(), pasted, edit budget) == 2
-  expect kinds_after(schema, mid_paragraph(), pasted[..2], may_wrap: false, edit budget)
-    == ["section", "heading", "paragraph", "list", "table", "figure", "link", "text"]
-}
-
 const kind_count = 6
 
 // Each kind holds a few of the next, so that a short paste overflows them.

@@ -1,8 +1,11 @@
-// The aids for a long run, on runs that are short enough for the slow model.
+// The aids for a long run, on runs that are short enough for the slow model, and a refusal's
+// probes.
 
 import random { Rng }
 import ./estimates { Estimates }
 import /tests/support/model { Bill, Shape, World }
+import /tests/support/notation
+import /tests/support/writer
 
 const kind_count = 6
 
@@ -181,4 +184,17 @@ test "nestings never change what the best plan costs" {
   expect used.count(nesting => nesting.is_needless) > 100
   expect used.count(nesting => nesting.ends_at_opening == 2 and not nesting.is_needless) > 100
   expect used.count(nesting => nesting.ends_at_opening == 0) > 30
+}
+
+test "probes find how far a paste gets, and what could come next at any level" {
+  var budget = Budget.new(none)
+  schema = writer.schema()
+  section = "section(heading paragraph(text:a text:b) paragraph)"
+  before = notation.tree("doc({section} {section})")
+  levels = schema.levels_at(before, [0, 1, 1])
+  pasted: List<Text> = ["text", "paragraph", "doc", "text"]
+  scope = schema.caret_scope(levels, pasted, edit budget)
+  expect schema.longest_start(scope, pasted, edit budget) == 2
+  expect schema.kinds_after(scope, pasted[..2], may_wrap: false, edit budget)
+    == ["section", "heading", "paragraph", "list", "table", "figure", "link", "text"]
 }

@@ -85,3 +85,15 @@ proof fn Schema.fit_has_start(self, gap: Gap<K>, start: [K], rest: [K]) {
     @fits_without(unfinished, whole, parts)
   }
 }
+
+proof fn Schema.no_fit_without_start(self, scope: Scope<K>, start: [K]) {
+  claim if scope is :parent(gap) and not @may_start(gap.with_paste(start), start.size > 0) {
+    every rest: List<K> { not @may_fit(gap.with_paste(start + rest)) }
+  }
+
+  if scope is :parent(gap) and not @may_start(gap.with_paste(start), start.size > 0) {
+    prove every rest: List<K> { not @may_fit(gap.with_paste(start + rest)) } by {
+      @fit_has_start(gap, start, rest)
+    }
+  }
+}

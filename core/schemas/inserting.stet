@@ -99,8 +99,8 @@ pub fn Schema.insert<K: Key + Copy + Owned, C: Copy + Owned>(
   spec asked = gap.with_paste(kinds)
   var budget = Budget.new(work_limit)
   plan = {
-    found =
-      @plan(gap, kinds, edit budget) else fail @refusal(tree, position, gap, kinds, edit budget)
+    found = @plan(gap, kinds, edit budget)
+      else fail @refusal(tree, position, :parent(gap), kinds, edit budget)
     @spend_on_building(found.steps, position.size, edit budget)
     found
   } catch OverBudget(_) {

@@ -32,7 +32,7 @@ fn Schema.plan(self, gap: Gap<K>, pasted: [K], edit budget: Budget) -> Plan<K>? 
 
   // The estimates can't see that a parent has reached a high limit, and the search would try every
   // way to wrap a long paste before it found that there's no room for any of it.
-  if pasted.size > 1 and not @could_start(gap, pasted[..1], may_wrap: true, edit budget) {
+  if pasted.size > 1 and not @probe(gap, pasted[..1], may_wrap: true, edit budget) {
     proof @fit_has_start(gap, pasted[..1], pasted[1..])
     return none
   }
@@ -74,6 +74,36 @@ fn Schema.plan_as_is(self, gap: Gap<K>, pasted: [K]) -> Plan<K>? {
     steps: List.filled(given.size, :take_given),
     parts: proof_only(given_parts(given, given.size)),
   }
+}
+
+// Whether some paste that starts with these kinds would fit into a gap.
+fn Schema.probe(self, gap: Gap<K>, start: [K], may_wrap: Bool, edit budget: Budget) -> Bool
+    fails OverBudget {
+  spec paste = Paste { ..gap.with_paste(start), is_unfinished: true }
+
+  claim if succeeds {
+    result == @may_start(gap.with_paste(start), may_wrap)
+  } else {
+    budget.is_limited()
+  }
+
+  request = Request {
+    ..(@request(gap, start, edit budget) else return false),
+    may_wrap,
+    is_probe: true,
+  }
+
+  prove every other: List<Part<K>> {
+    if @fits(paste, other) and (may_wrap or has_no_wrapper(other)) {
+      request.is_met_by(self, other)
+    }
+  } by {
+    @fit_is_allowed(request, paste, other)
+  }
+
+  plan = search.find_plan(self, request, edit budget) else return false
+  proof @allowed_fits(request, paste, plan.parts)
+  true
 }
 
 // Returns none if the parent's kind isn't defined.

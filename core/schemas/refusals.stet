@@ -40,93 +40,128 @@ Refusal<K: Key + Copy + Owned + Shown> is Shown {
   }
 }
 
-// Explains a paste for which there's no plan.
+// Where a refused paste was free to go. A refusal means the same in either scope, but what it says
+// is only proved for a parent. Where the two are searched differently, that only saves work.
+type Scope<K: Key + Copy + Owned> =
+  // Among one parent's children, as for `insert`.
+  | parent(read Gap<K>)
+  // Into any of the levels around a caret. Routes are found in this roughened schema.
+  | levels([Gap<K>], Schema<K>)
+
+fn Schema.caret_scope(self, levels: [Gap<K>], pasted: [K], edit budget: Budget) -> Scope<K>
+    fails OverBudget {
+  require levels.size > 0
+  claim succeeds or budget.is_limited()
+  claim if succeeds and result is :parent(gap) { identical(gap, levels[0]) }
+
+  if levels.size == 1 { return :parent(levels[0]) }
+  :levels(levels, @roughened_for(levels, pasted, edit budget))
+}
+
+// Explains a paste that doesn't fit.
 fn Schema.refusal<K: Key + Copy + Owned, C: Owned>(
   self,
   tree: Node<K, C>,
   position: [Int],
-  gap: Gap<K>,
+  scope: Scope<K>,
   pasted: [K],
   edit budget: Budget,
 ) -> Refusal<K> fails OverBudget {
-  proved require gap.is_at(tree, position)
+  proved require if scope is :parent(gap) { gap.is_at(tree, position) }
   claim succeeds or budget.is_limited()
   claim fails or match result {
-    :no_fit(obstacle) => @explains(obstacle, tree, position, pasted)
+    :no_fit(obstacle) => if scope is :parent(_) { @explains(obstacle, tree, position, pasted) }
     :invalid_tree(_) => not @is_valid(tree)
     else => false
   }
 
-  claim if succeeds and result is :invalid_tree(_) {
+  claim if scope is :parent(_) and succeeds and result is :invalid_tree(_) {
     every other: List<K> { not @can_fit(tree, position, other) }
   }
 
-  claim if succeeds and result is :no_fit(obstacle) and obstacle.index < pasted.size {
+  claim if scope is :parent(_)
+      and succeeds
+      and result is :no_fit(obstacle)
+      and obstacle.index < pasted.size {
     every rest: List<K> {
       not @can_fit(tree, position, pasted[..obstacle.index + 1] + rest)
     }
   }
 
-  if not @could_start(gap, [], may_wrap: false, edit budget) {
-    prove every other: List<K> { not @may_fit(gap.with_paste(other)) } by {
-      @fit_has_start(gap, [], other)
+  if not @could_start(scope, [], may_wrap: false, edit budget) {
+    proof @no_fit_without_start(scope, [])
+    @check(tree) catch mismatch { return :invalid_tree(mismatch) }
+    if scope is :parent(_) {
+      proof @valid_tree_can_start(tree, position)
+      unreachable()
     }
 
-    @check(tree) catch mismatch { return :invalid_tree(mismatch) }
-    proof @valid_tree_can_start(tree, position)
-    unreachable()
+    panic("a valid tree takes an empty paste")
   }
 
-  index = @longest_start(gap, pasted, edit budget)
-  prove every rest: List<K> {
-    index == pasted.size or not @may_fit(gap.with_paste(pasted[..index + 1] + rest))
-  } by {
-    // A paste that fitted would have a start that did.
-    if index < pasted.size { @fit_has_start(gap, pasted[..index + 1], rest) }
+  index = @longest_start(scope, pasted, edit budget)
+  proof @no_fit_without_start(scope, pasted[..min(index + 1, pasted.size)])
+  start = pasted[..index]
+  prove if scope is :parent(gap) {
+    every kind: K {
+      @can_start(tree, position, start + [kind], false)
+          == @may_start(gap.with_paste(start + [kind]), false)
+        and @can_start(tree, position, start + [kind], true)
+          == @may_start(gap.with_paste(start + [kind]), true)
+    }
   }
 
-  spec start = pasted[..index]
-  prove every kind: K {
-    @can_start(tree, position, start + [kind], false)
-        == @may_start(gap.with_paste(start + [kind]), false)
-      and @can_start(tree, position, start + [kind], true)
-        == @may_start(gap.with_paste(start + [kind]), true)
-  }
-
-  var expected = @kinds_after(gap, pasted[..index], may_wrap: false, edit budget)
-  prove expected.is_empty()
-    or (expected.has(expected[0])
+  var expected = @kinds_after(scope, start, may_wrap: false, edit budget)
+  prove if scope is :parent(_) and not expected.is_empty() {
+    expected.has(expected[0])
       and @definitions.has(expected[0])
-      and @can_start(tree, position, start + [expected[0]], false))
+      and @can_start(tree, position, start + [expected[0]], false)
+  }
+
   if expected.is_empty() {
-    expected = @kinds_after(gap, pasted[..index], may_wrap: true, edit budget)
+    expected = @kinds_after(scope, start, may_wrap: true, edit budget)
   }
 
   :no_fit(Obstacle { position, index, found: pasted.get(index), expected })
 }
 
-// Returns how many of the pasted nodes could start a paste that fits. If some could then so could
-// fewer, so this is a binary search. It tries one node first, since a parent that's full can be
-// slow to refuse more.
-fn Schema.longest_start(self, gap: Gap<K>, pasted: [K], edit budget: Budget) -> Size
+// Returns how many of the pasted nodes could start a paste that fits. An empty start has to be
+// possible. If some nodes could then so could fewer, so this is a binary search.
+fn Schema.longest_start(self, scope: Scope<K>, pasted: [K], edit budget: Budget) -> Size
     fails OverBudget {
-  proved require @may_start(gap.with_paste([]), true)
-  claim succeeds or budget.is_limited()
-  claim if succeeds {
-    result <= pasted.size and @may_start(gap.with_paste(pasted[..result]), true)
+  proved require if scope is :parent(gap) { @may_start(gap.with_paste([]), true) }
+  claim if succeeds { result <= pasted.size } else { budget.is_limited() }
+  claim if succeeds and scope is :parent(gap) {
+    @may_start(gap.with_paste(pasted[..result]), true)
+      and (result == pasted.size or not @may_start(gap.with_paste(pasted[..result + 1]), true))
   }
 
-  claim fails or result == pasted.size or not @may_start(gap.with_paste(pasted[..result + 1]), true)
+  // Probing several levels is dear, and a paste there mostly goes wrong at a kind that none holds.
+  likely_end: Size? = match scope {
+    :parent(_) => none
+    :levels(levels, rough) =>
+      routes.holdable_count(rough, levels, pasted, may_wrap: true, edit budget)
+  }
 
-  var enough = 0, too_many = pasted.size + 1
+  var enough = 0, too_many = (likely_end else pasted.size) + 1
   while too_many - enough > 1 {
     // The first `enough` nodes could start a paste, and the first `too_many` couldn't.
-    invariant 0 <= enough < too_many <= pasted.size + 1
-      and @may_start(gap.with_paste(pasted[..enough]), true)
-      and (too_many > pasted.size or not @may_start(gap.with_paste(pasted[..too_many]), true))
+    invariant 0 <= enough < too_many <= (likely_end else pasted.size) + 1
+    invariant if scope is :parent(gap) {
+      @may_start(gap.with_paste(pasted[..enough]), true)
+        and (too_many > pasted.size or not @may_start(gap.with_paste(pasted[..too_many]), true))
+    }
 
-    size = if enough == 0 { 1 } else { (enough + too_many) / 2 }
-    if @could_start(gap, pasted[..size], may_wrap: true, edit budget) {
+    // One node is tried first, since a parent that's full can be slow to refuse more.
+    size = if enough == 0 {
+      1
+    } else if likely_end is some(end) and end < too_many {
+      end
+    } else {
+      (enough + too_many) / 2
+    }
+
+    if @could_start(scope, pasted[..size], may_wrap: true, edit budget) {
       enough = size
     } else {
       too_many = size
@@ -136,88 +171,56 @@ fn Schema.longest_start(self, gap: Gap<K>, pasted: [K], edit budget: Budget) -> 
   enough
 }
 
-fn Schema.kinds_after(self, gap: Gap<K>, start: [K], may_wrap: Bool, edit budget: Budget) -> List<K>
-    fails OverBudget {
+// Returns each kind that could come next in a paste that starts with these.
+fn Schema.kinds_after(
+  self,
+  scope: Scope<K>,
+  start: [K],
+  may_wrap: Bool,
+  edit budget: Budget,
+) -> List<K> fails OverBudget {
   claim succeeds or budget.is_limited()
-  claim if succeeds {
+  claim if succeeds and scope is :parent(gap) {
     every kind: K {
       result.has(kind)
         == (@definitions.has(kind) and @may_start(gap.with_paste(start + [kind]), may_wrap))
     }
   }
 
+  // Probing several levels is dear, and this one probe can save one for each kind.
+  if scope is :levels(_, _) and not @could_start(scope, start, may_wrap, edit budget) { return [] }
+
   var found = List<K>()
   for at, kind in @ranked_kinds {
-    invariant every other: K {
-      found.has(other)
-        == (@ranked_kinds[..at].has(other)
-          and @may_start(gap.with_paste(start + [other]), may_wrap))
+    invariant if scope is :parent(gap) {
+      every other: K {
+        found.has(other)
+          == (@ranked_kinds[..at].has(other)
+            and @may_start(gap.with_paste(start + [other]), may_wrap))
+      }
     }
 
-    if @could_start(gap, start + [kind], may_wrap, edit budget) { found.push(kind) }
+    if @could_start(scope, start + [kind], may_wrap, edit budget) { found.push(kind) }
   }
 
   found
 }
 
 // Whether some paste that starts with these kinds would fit.
-fn Schema.could_start(self, gap: Gap<K>, start: [K], may_wrap: Bool, edit budget: Budget) -> Bool
-    fails OverBudget {
-  spec paste = Paste { ..gap.with_paste(start), is_unfinished: true }
-
-  claim if succeeds {
-    result == @may_start(gap.with_paste(start), may_wrap)
-  } else {
-    budget.is_limited()
-  }
-
-  request = Request {
-    ..(@request(gap, start, edit budget) else return false),
-    may_wrap,
-    is_probe: true,
-  }
-
-  prove every other: List<Part<K>> {
-    if @fits(paste, other) and (may_wrap or has_no_wrapper(other)) {
-      request.is_met_by(self, other)
-    }
-  } by {
-    @fit_is_allowed(request, paste, other)
-  }
-
-  plan = search.find_plan(self, request, edit budget) else return false
-  proof @allowed_fits(request, paste, plan.parts)
-  true
-}
-
-// Explains a paste at a caret for which there's no route, by the same rules as `refusal`.
-fn Schema.caret_refusal<K: Key + Copy + Owned, C: Owned>(
+fn Schema.could_start(
   self,
-  tree: Node<K, C>,
-  position: [Int],
-  levels: [Gap<K>],
-  pasted: [K],
+  scope: Scope<K>,
+  start: [K],
+  may_wrap: Bool,
   edit budget: Budget,
-) -> Refusal<K> fails OverBudget {
-  proved require @are_levels(levels, tree, position)
+) -> Bool fails OverBudget {
   claim succeeds or budget.is_limited()
-  claim fails or result is :no_fit(_) or (result is :invalid_tree(_) and not @is_valid(tree))
-
-  if levels.size == 1 {
-    return @refusal(tree, position, levels[0], pasted, edit budget)
+  claim if succeeds and scope is :parent(gap) {
+    result == @may_start(gap.with_paste(start), may_wrap)
   }
 
-  rough = @roughened_for(levels, pasted, edit budget)
-  if not routes.could_start(rough, levels, [], may_wrap: false, edit budget) {
-    @check(tree) catch mismatch { return :invalid_tree(mismatch) }
-    panic("a valid tree takes an empty paste")
+  match scope {
+    :parent(gap) => @probe(gap, start, may_wrap, edit budget)
+    :levels(levels, rough) => routes.probe(rough, levels, start, may_wrap, edit budget)
   }
-
-  index = routes.longest_start(rough, levels, pasted, edit budget)
-  var expected = routes.kinds_after(rough, levels, pasted[..index], may_wrap: false, edit budget)
-  if expected.is_empty() {
-    expected = routes.kinds_after(rough, levels, pasted[..index], may_wrap: true, edit budget)
-  }
-
-  :no_fit(Obstacle { position, index, found: pasted.get(index), expected })
 }

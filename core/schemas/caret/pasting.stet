@@ -96,8 +96,11 @@ pub fn Schema.paste_at_caret<K: Key + Copy + Owned, C: Copy + Owned>(
   kinds = pasted.map(node => node.kind)
   var budget = Budget.new(work_limit)
   plan = {
-    found = @caret_plan(levels, kinds, edit budget)
-      else fail @caret_refusal(tree, position, levels, kinds, edit budget)
+    found = @caret_plan(levels, kinds, edit budget) else {
+      scope = @caret_scope(levels, kinds, edit budget)
+      fail @refusal(tree, position, scope, kinds, edit budget)
+    }
+
     @spend_on_pasting(found, position.size, edit budget)
     found
   } catch OverBudget(_) {
