@@ -19,27 +19,50 @@ fn Schema.moved_beside(
   claim if succeeds { @is_plan_for(result, levels, pasted) } else { budget.is_limited() }
 
   if plan.wrappers_in_own_kind() == 0 { return plan }
+  chosen = plan.kinds_of_wrapper()
 
-  // A route may keep nodes inside by giving them another kind of wrapper, which `insert`'s rules
-  // then don't choose. If so, it's tried again with only the kinds that they did choose.
-  var best = take plan
-  for spared in [Set.of(@ranked_kinds), best.kinds_of_wrapper()] {
-    budget.spend(counting_steps * route.shares.size * (@definitions.size + @most_parts))
-    shunned = levels[..route.shares.size].map(gap => @shunned_by(gap.parent, spared))
-    beside = routes.least_shunned(rough, levels, pasted, route, shunned, edit budget)
-    other = @plan_shares(levels, pasted, beside.shares, edit budget)
-    if other.wrappers_in_own_kind() < best.wrappers_in_own_kind() { best = other }
-    if best.wrappers_in_own_kind() == beside.cost.shunned_wrappers() { break }
-  }
+  // No route has fewer such wrappers than this one, so a plan that has as few is the best.
+  beside = @route_beside(rough, levels, pasted, route, stand_ins: [], edit budget)
+  best = plan.or_better(@plan_shares(levels, pasted, beside.shares, edit budget))
+  if best.wrappers_in_own_kind() == beside.cost.shunned_wrappers() { return best }
 
-  best
+  // That route kept nodes inside by giving them another kind of wrapper, which `insert`'s rules
+  // then didn't choose. So the last try also shuns every kind that they didn't choose for the first
+  // plan.
+  stand_ins = @ranked_kinds.filter(kind => not chosen.has(kind))
+  stricter = @route_beside(rough, levels, pasted, route, stand_ins, edit budget)
+  best.or_better(@plan_shares(levels, pasted, stricter.shares, edit budget))
 }
 
-// A node that could hold its own kind shuns that, and any other that isn't spared.
-fn Schema.shunned_by(self, holder: K, spared: Set<K>) -> Set<Rank> {
+// Returns a route that's as good as this one, with the fewest wrappers that are shunned by the
+// nodes that it leaves.
+fn Schema.route_beside(
+  self,
+  rough: Schema<K>,
+  levels: [Gap<K>],
+  pasted: [K],
+  route: Route,
+  stand_ins: [K],
+  edit budget: Budget,
+) -> Route fails OverBudget {
+  claim succeeds or budget.is_limited()
+
+  budget.spend(counting_steps * route.shares.size * (@definitions.size + @most_parts))
+  shunned = levels[..route.shares.size].map(gap => @shunned_by(gap.parent, stand_ins))
+  routes.least_shunned(rough, levels, pasted, route, shunned, edit budget)
+}
+
+// A node that could hold its own kind shuns that, and the kinds that might stand in for it.
+fn Schema.shunned_by(self, holder: K, stand_ins: [K]) -> Set<Rank> {
   if @definitions[holder].children.most_of(Set.of([holder])) == 0 { return Set() }
-  kinds = @ranked_kinds.filter(kind => kind == holder or not spared.has(kind))
-  Set.of(kinds.filter_map(kind => @rank(kind)))
+  Set.of(([holder] + stand_ins).filter_map(kind => @rank(kind)))
+}
+
+// Keeps this plan, unless the other has fewer wrappers directly inside their own kind.
+fn CaretPlan.or_better(take self, take other: CaretPlan<K>) -> CaretPlan<K> {
+  claim identical(result, old self) or identical(result, old other)
+
+  if other.wrappers_in_own_kind() < @wrappers_in_own_kind() { other } else { self }
 }
 
 fn CaretPlan.wrappers_in_own_kind(self) -> Int {
