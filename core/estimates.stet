@@ -11,10 +11,10 @@ part lemmas/estimate_lemmas
 import ./automata { Move }
 import ./budgets { Budget, OverBudget }
 import ./costs { Cost, ends_per_wrapper, no_cost }
-import ./terms/parts { Part, kinds_in, spans, wrapper_count, wrapper_end_count }
-import ./requests { Handover, Request }
+import ./requests { Handover, Request, wrapper_end_count }
 import ./restarts { Guide }
 import ./schemas { Rank, Schema }
+import ./terms/parts { Part, kinds_in, spans, wrapper_count }
 import ./ways { Cap, Tally, Way, Ways, one_more }
 
 // The work to lay out a move, to keep a spot and a cost at one column, and to try an arc or a hop.

@@ -7,9 +7,9 @@ part lemmas/request_lemmas
 
 import ./costs { Cost, ends_per_wrapper, no_cost }
 import ./nesting { EndCount }
-import ./terms/parts { Part, kinds_in, spans }
 import ./restarts { Pass }
 import ./schemas { Rank, Schema }
+import ./terms/parts { Part, kinds_in, spans, wrapper_count }
 import ./ways { Cap, Tally }
 
 pub data Request {

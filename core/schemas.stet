@@ -12,15 +12,12 @@ import ./budgets { Budget, OverBudget, WorkLimit }
 import ./costs { Cost, ends_per_wrapper, no_cost }
 import ./nesting { Nesting }
 import ./outlines { Outline }
-import ./terms/parts {
-  Part, index_holding, kinds_in, reach, spans, stays_within, wrapper_count, wrapper_end_count,
-  wrappers_in,
-}
 import ./plans { Plan, Step, steps_for, steps_of }
-import ./requests { Request }
+import ./requests { Request, wrapper_end_count }
 import ./routes { Route, Share }
 import ./rules { Progress, Rule, count_among }
 import ./search
+import ./terms/parts { Part, index_holding, kinds_in, reach, spans, wrapper_count, wrappers_in }
 import ./trees { Node, find_next, is_replaced, put_together, replaced_is_found, take_apart }
 import ./unreachable { unreachable }
 

@@ -18,12 +18,12 @@ import ./automata { Automaton, Move, StateId }
 import ./budgets { Budget, OverBudget }
 import ./costs { Cost, ends_per_wrapper, no_cost }
 import ./estimates { Estimates, Finish }
-import ./terms/parts { Part, kinds_in, spans, wrapper_count, wrapper_end_count }
 import ./plans { Plan, Step, steps_for }
-import ./requests { Request }
+import ./requests { Request, wrapper_end_count }
 import ./restarts { Trial }
 import ./rules { Rule }
 import ./schemas { Rank, Schema }
+import ./terms/parts { Part, kinds_in, spans, wrapper_count }
 
 // The work to queue a task and to keep what comes of it, to try a move, to leave a wrapper by one
 // exit, and to compare one part of two rivals' rules.

@@ -45,6 +45,13 @@ spec fn Schema.is_request_for(self, request: Request, paste: Paste<K>) -> Bool {
     }
 }
 
+proof fn stays_within<K: Key + Copy + Owned>(parts: [Part<K>], from: Int, to: Int, at: Int) {
+  require spans(parts, from, to)
+    and 0 <= at < parts.size
+    and every part in parts { part.from <= part.to }
+  claim from <= parts[at].from and parts[at].to <= to
+}
+
 proof fn Schema.allowed_fits(self, request: Request, paste: Paste<K>, parts: [Part<K>]) {
   require @is_request_for(request, paste) and request.is_met_by(self, parts)
   claim @fits(paste, parts) and (request.may_wrap or has_no_wrapper(parts))

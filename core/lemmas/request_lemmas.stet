@@ -2,6 +2,11 @@
 
 part of requests
 
+// Counts the wrappers' ends, which is what a search pays for.
+pub spec fn wrapper_end_count<K: Key + Copy + Owned>(parts: [Part<K>]) -> Int {
+  ends_per_wrapper * wrapper_count(parts)
+}
+
 pub spec fn Request.suits<K: Key + Copy + Owned>(self, schema: Schema<K>) -> Bool {
   @parent < schema.kind_count()
     and @paste_start <= @paste_end <= @kinds.size

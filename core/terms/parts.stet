@@ -2,8 +2,6 @@
 // position, the pasted nodes and the children after it. The claims about insertions are stated in
 // these terms, and none of this is built.
 
-import ../costs { ends_per_wrapper }
-
 pub type Origin = given | filler | wrapper
 
 // One child. It is, or holds, the given nodes `from..to`. Only a wrapper has parts inside it.
@@ -42,20 +40,8 @@ pub spec fn wrapper_count<K: Key + Copy + Owned>(parts: [Part<K>]) -> Int {
   parts.sum(part => wrappers_in(part))
 }
 
-// Counts the wrappers' ends, which is what a search pays for.
-pub spec fn wrapper_end_count<K: Key + Copy + Owned>(parts: [Part<K>]) -> Int {
-  ends_per_wrapper * wrapper_count(parts)
-}
-
 pub spec fn wrappers_in<K: Key + Copy + Owned>(part: Part<K>) -> Int {
   claim result >= 0
 
   if part.origin is :wrapper { 1 + part.inside.sum(inner => wrappers_in(inner)) } else { 0 }
-}
-
-pub proof fn stays_within<K: Key + Copy + Owned>(parts: [Part<K>], from: Int, to: Int, at: Int) {
-  require spans(parts, from, to)
-    and 0 <= at < parts.size
-    and every part in parts { part.from <= part.to }
-  claim from <= parts[at].from and parts[at].to <= to
 }
