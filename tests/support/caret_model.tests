@@ -4,7 +4,7 @@
 import allowed { CaretInsertion, Removal, Split }
 import ./model { Tree, World }
 
-// The fields are in the order that NOTES.md compares them in.
+// The fields are in the order that README.md and NOTES.md compare them in.
 pub data Score {
   wrappers: Int = 0,
   splits: Int = 0,
