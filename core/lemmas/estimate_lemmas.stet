@@ -306,7 +306,7 @@ spec fn Estimates.first_spot(self, wrapper: Rank?) -> Int {
 
 // The wrapper ends that `at` counts. Each wrapper has two.
 pub spec fn Estimates.wrapper_ends_at(self, column: Int, wrapper: Rank?, state: Int) -> Int? {
-  claim if result is some(wrappers) { wrappers >= 0 }
+  claim if result is some(ends) { ends >= 0 }
 
   if 0 <= column < @rows.size {
     @rows[column].wrapper_ends_at(@first_spot(wrapper) + state)
@@ -487,8 +487,8 @@ pub proof fn Estimates.is_low_enough<K: Key + Copy + Owned>(
   state: Size,
 ) {
   require @is_finish_from(schema, request, finish, state)
-  claim @wrapper_ends_at(finish.from, finish.wrapper, state) is some(wrappers)
-    and wrappers <= finish.price()
+  claim @wrapper_ends_at(finish.from, finish.wrapper, state) is some(ends)
+    and ends <= finish.price()
   claim @can_go_inside(schema, request, finish)
 
   @has_way_for(schema, request, finish, state)
